@@ -1,0 +1,68 @@
+// Why two recorded votes are enough to judge a new one.
+//
+// The three ways to conflict come down to two: a recorded vote starts later than the new one and
+// doesn't end later, or it starts earlier and doesn't end earlier. So of the votes that start
+// later, only the one with the earliest target matters, and of those that start earlier, only the
+// one with the latest target.
+
+import ./votes { Conflict, Round, Vote, is_penalized, is_truthful }
+
+// What the two staircases hold for one round.
+pub data Neighbors {
+  latest_earlier: Vote? = none,  // Of the votes that start before the round, the last to end.
+  earliest_later: Vote? = none,  // Of the votes that start after the round, the first to end.
+}
+
+// Takes one more recorded vote into account.
+pub fn Neighbors.include(edit self, round: Round, vote: Vote) {
+  claim every recorded: List<Vote> {
+    if (old self).are_right(recorded, round) { @are_right(recorded + [vote], round) }
+  }
+
+  if vote.start < round {
+    if @latest_earlier is some(best) and best.target >= vote.target { return }
+    @latest_earlier = vote
+  } else if vote.start > round {
+    if @earliest_later is some(best) and best.target <= vote.target { return }
+    @earliest_later = vote
+  }
+}
+
+// Judges a vote by the neighbors of its starting round.
+pub fn Neighbors.conflict_with(self, vote: Vote) -> Conflict? {
+  claim every recorded: List<Vote> {
+    if @are_right(recorded, vote.start) {
+      match result {
+        some(conflict) => recorded.has(conflict.recorded)
+        none => every other in recorded { not is_penalized(vote, other) }
+      }
+    }
+  }
+
+  claim if result is some(conflict) { conflict.refused == vote and is_truthful(conflict) }
+
+  if @earliest_later is some(later) and vote.conflict_with(later) is some(conflict) {
+    return conflict
+  }
+
+  vote.conflict_with(try @latest_earlier)
+}
+
+// Whether these are the neighbors of a round among the recorded votes.
+pub spec fn Neighbors.are_right(self, recorded: [Vote], round: Round) -> Bool {
+  earlier_is_right = match @latest_earlier {
+    some(best) => best.start < round and recorded.has(best) and every vote in recorded {
+      if vote.start < round { vote.target <= best.target }
+    }
+    none => every vote in recorded { vote.start >= round }
+  }
+
+  later_is_right = match @earliest_later {
+    some(best) => best.start > round and recorded.has(best) and every vote in recorded {
+      if vote.start > round { vote.target >= best.target }
+    }
+    none => every vote in recorded { vote.start <= round }
+  }
+
+  earlier_is_right and later_is_right
+}
