@@ -1,0 +1,126 @@
+// The steps of the two staircases, and runs of evenly spaced steps.
+//
+// Among votes that don't conflict, a later start always has a later target. So both staircases
+// rise at the same rounds, those at which some vote starts, and one Step holds a corner of each.
+
+import ./neighbors { Neighbors }
+import ./votes { Round, Vote }
+
+// The earliest and latest targets of the votes that share a start. The votes between those two
+// aren't kept, since whatever conflicts with one of them also conflicts with one of the two.
+pub data Step { start: Round, earliest: Round, latest: Round } where start <= earliest <= latest
+
+pub fn Step.of(vote: Vote) -> Step {
+  Step { start: vote.start, earliest: vote.target, latest: vote.target }
+}
+
+pub fn Step.earliest_vote(self) -> Vote { Vote { start: @start, target: @earliest } }
+pub fn Step.latest_vote(self) -> Vote { Vote { start: @start, target: @latest } }
+
+pub fn Step.widened_to(self, target: Round) -> Step {
+  Step { start: @start, earliest: min(@earliest, target), latest: max(@latest, target) }
+}
+
+fn Step.has_shape_of(self, other: Step) -> Bool {
+  @earliest - @start == other.earliest - other.start
+    and @latest - @start == other.latest - other.start
+}
+
+// A step, and `repeats` more of the same shape, each `stride` rounds after the one before.
+pub data Run { first: Step, repeats: u64 = 0, stride: u64 = 1 } where stride >= 1
+
+pub fn Run.step(self, index: u64) -> Step {
+  require index <= @repeats
+
+  shift = index * @stride
+  Step {
+    start: @first.start + shift,
+    earliest: @first.earliest + shift,
+    latest: @first.latest + shift,
+  }
+}
+
+pub fn Run.last(self) -> Step { @step(@repeats) }
+pub fn Run.last_start(self) -> Round { @first.start + @repeats * @stride }
+
+// Returns the index of the first step that starts at the round or after it.
+fn Run.index_from(self, round: Round) -> u64 {
+  require round <= @last_start()
+
+  if round <= @first.start { 0 } else { (round - @first.start - 1) / @stride + 1 }
+}
+
+fn Run.part(self, first: u64, last: u64) -> Run {
+  Run { first: @step(first), repeats: last - first, stride: if first < last { @stride } else { 1 } }
+}
+
+// Adds this run's two steps on either side of the round to the round's neighbors.
+pub fn Run.find_neighbors(self, round: Round, edit neighbors: Neighbors) {
+  if round > @last_start() {
+    neighbors.include(round, @last().latest_vote())
+    return
+  }
+
+  index = @index_from(round)
+  if index > 0 { neighbors.include(round, @step(index - 1).latest_vote()) }
+
+  step = @step(index)
+  if step.start > round {
+    neighbors.include(round, step.earliest_vote())
+  } else if index < @repeats {
+    neighbors.include(round, @step(index + 1).earliest_vote())
+  }
+}
+
+// Takes over as many steps of the next run as continue this one, and returns the rest.
+pub fn Run.absorb(edit self, next: Run) -> Run? {
+  gap = next.first.start - @last_start()
+  if not next.first.has_shape_of(@first) or (@repeats > 0 and gap != @stride) { return next }
+
+  @stride = gap
+  @repeats += 1
+  if next.repeats == 0 { return none }
+  if next.stride != gap { return next.part(1, next.repeats) }
+
+  @repeats += next.repeats
+  none
+}
+
+// Appends a run, and merges it into the one before as far as it can be.
+pub fn push_merged(edit runs: List<Run>, run: Run) {
+  rest: Run? = if runs.is_empty() { run } else { runs[runs.size - 1].absorb(run) }
+  if rest is some(unmerged) { runs.push(unmerged) }
+}
+
+// Returns the runs with a vote added, which must not conflict with them. The run that it lands in
+// is split, and runs that it joins up are merged.
+pub fn with_vote(runs: [Run], vote: Vote) -> List<Run> {
+  at = runs.partition_point(run => run.last_start() < vote.start)
+  var merged = List<Run>()
+  merged.reserve(runs.size + 2)
+  for run in runs[..at] { push_merged(edit merged, run) }
+
+  if at == runs.size {
+    push_merged(edit merged, Run { first: Step.of(vote) })
+  } else {
+    push_split(edit merged, runs[at], vote)
+    for run in runs[at + 1..] { push_merged(edit merged, run) }
+  }
+
+  merged
+}
+
+// Appends the steps of a run that come before a vote, then the vote's own step, and then the rest.
+fn push_split(edit runs: List<Run>, run: Run, vote: Vote) {
+  index = run.index_from(vote.start)
+  if index > 0 { push_merged(edit runs, run.part(0, index - 1)) }
+
+  step = run.step(index)
+  if step.start == vote.start {
+    push_merged(edit runs, Run { first: step.widened_to(vote.target) })
+    if index < run.repeats { push_merged(edit runs, run.part(index + 1, run.repeats)) }
+  } else {
+    push_merged(edit runs, Run { first: Step.of(vote) })
+    push_merged(edit runs, run.part(index, run.repeats))
+  }
+}
