@@ -1,11 +1,55 @@
 // A compact history of one validator's votes, which catches a new vote that conflicts with an old
 // one.
+//
+//     var history = History.new()
+//     history.record(Vote { start: 10, target: 11 })
+//     if history.check(Vote { start: 9, target: 12 }) is :refused(conflict) { … }
 
 pub module
 
-import ./src/votes
+import ./src/neighbors { Neighbors }
+import ./src/stairs { Stairs }
+import ./src/votes { is_truthful }
 
 pub type Round = votes.Round
 pub type Vote = votes.Vote
 pub type Reason = votes.Reason
 pub type Conflict = votes.Conflict
+
+pub type Verdict = clear | refused(Conflict)
+
+pub type History { stairs: Stairs }
+
+pub fn History.new() -> History { History { stairs: Stairs.new() } }
+
+// Says whether a vote conflicts with a recorded one, and doesn't record it. Before you sign a vote,
+// call `record` instead, or two votes that conflict with each other could both be cleared.
+pub fn History.check(self, vote: Vote) -> Verdict {
+  claim if result is :refused(conflict) { conflict.refused == vote and is_truthful(conflict) }
+
+  conflict = @neighbors(vote.start).conflict_with(vote) else return :clear
+  :refused(conflict)
+}
+
+// Records a vote, unless it conflicts with a recorded one. Votes may come in any order.
+pub fn History.record(edit self, vote: Vote) fails Conflict {
+  claim fails == ((old self).check(vote) is :refused(_))
+  claim if fails { identical(self, old self) }
+
+  if @check(vote) is :refused(conflict) { fail conflict }
+  @stairs.add(vote)
+}
+
+// Of the recorded votes that start after the round, returns the one with the earliest target. A
+// vote that starts at the round has to end before that one does.
+pub fn History.earliest_later(self, round: Round) -> Vote? { @neighbors(round).earliest_later }
+
+// Of the recorded votes that start before the round, returns the one with the latest target. A
+// vote that starts at the round has to end after that one does.
+pub fn History.latest_earlier(self, round: Round) -> Vote? { @neighbors(round).latest_earlier }
+
+fn History.neighbors(self, round: Round) -> Neighbors {
+  var found = Neighbors {}
+  @stairs.find_neighbors(round, edit found)
+  found
+}

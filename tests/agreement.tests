@@ -1,0 +1,95 @@
+import random
+import staircase { Round, Vote }
+
+import ./plain { Pair }
+
+test "every sequence of three votes within five rounds agrees with the plain version" {
+  var votes = List<Vote>()
+  for target in 0..5 {
+    for start in 0..=target {
+      votes.push(Vote { start: Round(start), target: Round(target) })
+    }
+  }
+
+  for first in votes {
+    for second in votes {
+      var pair = Pair {}
+      pair.offer(first)
+      pair.offer(second)
+      for third in votes {
+        var longer = copy pair
+        longer.offer(third)
+        for vote in votes { longer.expect_same_verdict(vote) }
+      }
+    }
+  }
+}
+
+type Start = u64 where it < 60
+type Span = u64 where it < 4
+
+test "crowded votes agree with the plain version" (votes: List<(Start, Span)>) {
+  var pair = Pair {}
+  for (start, span) in votes { pair.offer(Vote { start, target: start + span }) }
+  pair.expect_agreement()
+}
+
+test "votes at any rounds agree with the plain version" (votes: List<Vote>) {
+  var pair = Pair {}
+  for vote in votes { pair.offer(vote) }
+  pair.expect_agreement()
+}
+
+// Stretches of regular voting, with gaps, changes of pace and stalls in which the start stays put.
+fn career(edit rng: random.Rng, size: Int, longest_gap: Int) -> List<Vote> {
+  var votes = List<Vote>(), start: Round = 0, target: Round = 0
+  while votes.size < size {
+    gap = Round(rng.between(1, longest_gap))
+    start += gap
+    target = max(start, target + gap) + Round(rng.below(2))
+    stride = Round(rng.between(1, 3))
+    votes_per_start = if rng.chance(0.25) { stride } else { 1 }
+    for _ in 0..rng.between(1, 4) {
+      start += stride
+      target += stride
+      for extra in 0..votes_per_start { votes.push(Vote { start, target: target + extra }) }
+    }
+
+    target += votes_per_start
+    if rng.chance(0.5) { start = target }
+  }
+
+  votes
+}
+
+type Order = oldest_first | newest_first | a_little_late | shuffled
+type Gaps = short | long | huge
+
+test "a long career agrees with the plain version" (seed: u64, order: Order, gaps: Gaps) {
+  var rng = random.new(seed)
+  var votes = career(edit rng, 150, match gaps {
+    :short => 2
+    :long => 500
+    :huge => 1 << 55
+  })
+
+  match order {
+    :oldest_first => {}
+    :newest_first => votes.reverse()
+    :a_little_late => for at in 20..votes.size { votes.swap(at, at - rng.below(20)) }
+    :shuffled => rng.shuffle(edit votes)
+  }
+
+  var pair = Pair {}
+  for vote in votes {
+    pair.offer(vote)
+
+    // Now and then, try a vote near an earlier one. It may be a repeat, a conflict or a new one.
+    if rng.chance(0.2) and rng.choice(pair.recorded) is some(near) {
+      start = near.start - Round(rng.below(2))
+      pair.offer(Vote { start, target: near.target + Round(rng.below(3)) })
+    }
+  }
+
+  pair.expect_agreement()
+}

@@ -1,0 +1,61 @@
+// The plain version: a list of every recorded vote, searched from end to end. It's written from
+// SPEC.md's words, and shares no logic with the package.
+
+import staircase { History, Reason, Round, Vote }
+
+fn plain_reason(vote: Vote, recorded: Vote) -> Reason? {
+  if vote.start < recorded.start and recorded.target < vote.target { return :encloses }
+  if recorded.start < vote.start and vote.target < recorded.target { return :lies_inside }
+  if vote != recorded and vote.target == recorded.target { return :same_target }
+  none
+}
+
+// A history, and the plain list that it has to agree with.
+pub data Pair { history: History = History.new(), recorded: List<Vote> = [] }
+
+pub fn Pair.expect_same_verdict(self, vote: Vote) {
+  match @history.check(vote) {
+    :clear => expect @recorded.all(other => plain_reason(vote, other) is none)
+    :refused(conflict) => {
+      expect conflict.refused == vote and @recorded.has(conflict.recorded)
+      expect plain_reason(vote, conflict.recorded) == conflict.reason
+    }
+  }
+}
+
+pub fn Pair.expect_same_staircases(self, round: Round) {
+  later = @recorded.filter(vote => vote.start > round)
+  earlier = @recorded.filter(vote => vote.start < round)
+  expect @history.earliest_later(round) == later.min_by(vote => vote.target)
+  expect @history.latest_earlier(round) == earlier.max_by(vote => vote.target)
+}
+
+// Offers a vote to both, and expects both to record it or both to refuse it.
+pub fn Pair.offer(edit self, vote: Vote) {
+  is_allowed = @recorded.all(other => plain_reason(vote, other) is none)
+  @expect_same_verdict(vote)
+  @history.record(vote) catch conflict {
+    expect not is_allowed and @history.check(vote) == :refused(conflict)
+    return
+  }
+
+  expect is_allowed
+  @recorded.push(vote)
+}
+
+// Compares the two at both ends of every recorded vote, and one round to each side.
+pub fn Pair.expect_agreement(self) {
+  for vote in @recorded {
+    expect @history.check(vote) == :clear
+    for start in around(vote.start) {
+      @expect_same_staircases(start)
+      for target in around(vote.target) {
+        if start <= target { @expect_same_verdict(Vote { start, target }) }
+      }
+    }
+  }
+}
+
+fn around(round: Round) -> List<Round> {
+  [-1, 0, 1].filter_map(offset => u64.of(i128(round) + offset))
+}
