@@ -48,6 +48,10 @@ pub fn History.earliest_later(self, round: Round) -> Vote? { @neighbors(round).e
 // vote that starts at the round has to end after that one does.
 pub fn History.latest_earlier(self, round: Round) -> Vote? { @neighbors(round).latest_earlier }
 
+// The bytes that the history's packed runs take, beyond the fixed size of a History. The lists
+// that hold them may have up to as much again in spare capacity.
+pub fn History.heap_size(self) -> Int { @stairs.heap_size() }
+
 fn History.neighbors(self, round: Round) -> Neighbors {
   var found = Neighbors {}
   @stairs.find_neighbors(round, edit found)

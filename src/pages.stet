@@ -6,6 +6,7 @@
 
 import leb128
 
+import ./neighbors { Neighbors }
 import ./runs { Run, Step }
 import ./votes { Round }
 
@@ -51,6 +52,26 @@ fn fields_of(run: Run, base: Round) -> [u64; 5] {
     run.repeats,
     run.stride,
   ]
+}
+
+pub fn Page.first_start(self) -> Round {
+  var reader = @runs()
+  reader.varint()
+}
+
+// Adds this page's two steps on either side of the round to the round's neighbors.
+pub fn Page.find_neighbors(self, round: Round, edit neighbors: Neighbors) {
+  var before: Run? = none
+  for run in @runs() {
+    if run.last_start() < round {
+      before = run
+    } else {
+      run.find_neighbors(round, edit neighbors)
+      if run.last_start() > round { break }
+    }
+  }
+
+  if before is some(run) { run.find_neighbors(round, edit neighbors) }
 }
 
 // Reads a page's runs in order.
