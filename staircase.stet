@@ -8,6 +8,7 @@
 pub module
 
 import ./src/neighbors { Neighbors }
+import ./src/overlay { Overlay }
 import ./src/stairs { Stairs }
 import ./src/votes { is_truthful }
 
@@ -18,15 +19,16 @@ pub type Conflict = votes.Conflict
 
 pub type Verdict = clear | refused(Conflict)
 
-pub type History { stairs: Stairs }
+pub type History { stairs: Stairs, recent: Overlay }
 
-pub fn History.new() -> History { History { stairs: Stairs.new() } }
+pub fn History.new() -> History { History { stairs: Stairs.new(), recent: Overlay.new() } }
 
 // Says whether a vote conflicts with a recorded one, and doesn't record it. Before you sign a vote,
 // call `record` instead, or two votes that conflict with each other could both be cleared.
 pub fn History.check(self, vote: Vote) -> Verdict {
   claim if result is :refused(conflict) { conflict.refused == vote and is_truthful(conflict) }
 
+  if @recent.is_behind(vote) and @stairs.is_behind(vote) { return :clear }
   conflict = @neighbors(vote.start).conflict_with(vote) else return :clear
   :refused(conflict)
 }
@@ -37,7 +39,7 @@ pub fn History.record(edit self, vote: Vote) fails Conflict {
   claim if fails { identical(self, old self) }
 
   if @check(vote) is :refused(conflict) { fail conflict }
-  @stairs.add(vote)
+  @recent.add(vote, edit @stairs)
 }
 
 // Of the recorded votes that start after the round, returns the one with the earliest target. A
@@ -54,6 +56,7 @@ pub fn History.heap_size(self) -> Int { @stairs.heap_size() }
 
 fn History.neighbors(self, round: Round) -> Neighbors {
   var found = Neighbors {}
+  @recent.find_neighbors(round, edit found)
   @stairs.find_neighbors(round, edit found)
   found
 }

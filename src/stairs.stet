@@ -30,6 +30,12 @@ pub fn Stairs.add(edit self, vote: Vote) {
   }
 }
 
+// Whether the vote starts no earlier than every vote here, and ends later.
+pub fn Stairs.is_behind(self, vote: Vote) -> Bool {
+  top = @top else return true
+  vote.follows(top.latest_vote())
+}
+
 pub fn Stairs.find_neighbors(self, round: Round, edit neighbors: Neighbors) {
   top = @top else return
   neighbors.include(round, top.earliest_vote())

@@ -54,6 +54,19 @@ pub fn Vote.conflict_with(self, recorded: Vote) -> Conflict? {
   Conflict { refused: self, reason, recorded }
 }
 
+// Whether a vote starts no earlier than another, and ends later, as an honest validator's next
+// vote does.
+pub fn Vote.follows(self, other: Vote) -> Bool {
+  // Then it's clear of the other vote, and of every vote that's no later than that at either end.
+  claim every older: Vote {
+    if result and older.start <= other.start and older.target <= other.target {
+      not is_penalized(self, older)
+    }
+  }
+
+  @start >= other.start and @target > other.target
+}
+
 // The claims are written in terms of these definitions, which follow SPEC.md's words.
 
 spec fn strictly_encloses(outer: Vote, inner: Vote) -> Bool {

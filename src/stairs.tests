@@ -1,0 +1,19 @@
+// In a History, a handful of votes never get past the overlay, so these go straight to the stairs.
+
+type Start = u64 where it < 40
+type Extra = u64 where it < 3
+
+test "the stairs hold each round's neighbors after every vote" (votes: List<(Start, Extra)>) {
+  var stairs = Stairs.new(), recorded = List<Vote>()
+  for (start, extra) in votes {
+    vote = Vote { start, target: 3 * start + extra }
+    stairs.add(vote)
+    recorded.push(vote)
+    for round in u64(0)..=40 {
+      var found = Neighbors {}, expected = Neighbors {}
+      stairs.find_neighbors(round, edit found)
+      for other in recorded { expected.include(round, other) }
+      expect found == expected
+    }
+  }
+}
