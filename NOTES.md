@@ -14,3 +14,4 @@
 ## Other rules
 - A round is any unsigned 64-bit number. A vote's target may equal its start, but can't come before it.
 - "Strictly" applies to both ends, so votes with the same start and different targets don't conflict.
+- A history is saved and loaded as bytes, and the caller stores them. Bytes that are damaged or cut short are refused whole.

@@ -9,6 +9,7 @@ pub module
 
 import ./src/neighbors { Neighbors }
 import ./src/overlay { Overlay }
+import ./src/saving
 import ./src/stairs { Stairs }
 import ./src/votes { is_truthful }
 
@@ -16,6 +17,7 @@ pub type Round = votes.Round
 pub type Vote = votes.Vote
 pub type Reason = votes.Reason
 pub type Conflict = votes.Conflict
+pub type LoadError = saving.LoadError
 
 pub type Verdict = clear | refused(Conflict)
 
@@ -53,6 +55,19 @@ pub fn History.latest_earlier(self, round: Round) -> Vote? { @neighbors(round).l
 // The bytes that the history's packed runs take, beyond the fixed size of a History. The lists
 // that hold them may have up to as much again in spare capacity.
 pub fn History.heap_size(self) -> Int { @stairs.heap_size() }
+
+// Returns the whole history, with a checksum. The same votes always give the same bytes.
+pub fn History.to_bytes(self) -> List<u8> {
+  var stairs = copy @stairs
+  for vote in @recent.all() { stairs.add(vote) }
+  saving.save(stairs.runs())
+}
+
+// Reads what `to_bytes` wrote. If it fails, don't carry on with an empty history, which would
+// clear any vote.
+pub fn History.from_bytes(saved: [u8]) -> History fails LoadError {
+  History { stairs: saving.load(saved), recent: Overlay.new() }
+}
 
 fn History.neighbors(self, round: Round) -> Neighbors {
   var found = Neighbors {}

@@ -16,6 +16,8 @@ pub fn Overlay.new() -> Overlay {
   Overlay { size: 0, votes: [Vote { start: 0, target: 0 }; capacity] }
 }
 
+pub fn Overlay.all(self) -> [Vote] { @votes[..@size] }
+
 // Adds a vote, which must not conflict with any other. If there's no room, the older half of the
 // votes move down to the staircases.
 pub fn Overlay.add(edit self, vote: Vote, edit stairs: Stairs) {
@@ -39,7 +41,7 @@ fn Overlay.fold(edit self, count: Size, edit stairs: Stairs) {
 }
 
 pub fn Overlay.find_neighbors(self, round: Round, edit neighbors: Neighbors) {
-  for vote in reverse @votes[..@size] {
+  for vote in reverse @all() {
     neighbors.include(round, vote)
     if vote.start < round { break }
   }
@@ -47,6 +49,6 @@ pub fn Overlay.find_neighbors(self, round: Round, edit neighbors: Neighbors) {
 
 // Whether the vote starts no earlier than every vote here, and ends later.
 pub fn Overlay.is_behind(self, vote: Vote) -> Bool {
-  newest = @votes[..@size].last() else return true
+  newest = @all().last() else return true
   vote.follows(newest)
 }

@@ -19,6 +19,17 @@ pub fn PackedRuns.new() -> PackedRuns { PackedRuns {} }
 // The bytes that the pages and their ends take.
 pub fn PackedRuns.heap_size(self) -> Int { @pages.size * (capacity + 1) + @ends.size * 8 }
 
+// Returns all the runs, merged across the pages' boundaries.
+pub fn PackedRuns.list(self) -> List<Run> {
+  var runs = List<Run>()
+  for page in @pages {
+    for run in page.runs() { push_merged(edit runs, run) }
+  }
+
+  if @open is some(open) { push_merged(edit runs, open) }
+  runs
+}
+
 // Appends a run, which has to come after all the others.
 pub fn PackedRuns.push(edit self, run: Run) {
   edit open = @open else {

@@ -50,7 +50,8 @@ fn Run.index_from(self, round: Round) -> u64 {
   if round <= @first.start { 0 } else { (round - @first.start - 1) / @stride + 1 }
 }
 
-fn Run.part(self, first: u64, last: u64) -> Run {
+// Returns the steps from one index to another, including both.
+pub fn Run.part(self, first: u64, last: u64) -> Run {
   Run { first: @step(first), repeats: last - first, stride: if first < last { @stride } else { 1 } }
 }
 

@@ -2,7 +2,7 @@
 
 import ./neighbors { Neighbors }
 import ./packed_runs { PackedRuns }
-import ./runs { Run, Step }
+import ./runs { Run, Step, push_merged }
 import ./votes { Round, Vote }
 
 // The top step stays out of the runs until a later one comes, since another vote with the same
@@ -12,6 +12,19 @@ pub type Stairs { top: Step? = none, lower: PackedRuns = PackedRuns.new() }
 pub fn Stairs.new() -> Stairs { Stairs {} }
 
 pub fn Stairs.heap_size(self) -> Int { @lower.heap_size() }
+
+pub fn Stairs.runs(self) -> List<Run> {
+  var runs = @lower.list()
+  if @top is some(top) { push_merged(edit runs, Run { first: top }) }
+  runs
+}
+
+// Appends a run, which has to start and end later than every vote here.
+pub fn Stairs.push(edit self, run: Run) {
+  if @top is some(top) { @lower.push(Run { first: top }) }
+  if run.repeats > 0 { @lower.push(run.part(0, run.repeats - 1)) }
+  @top = run.last()
+}
 
 // Adds a vote, which must not conflict with those that are here.
 pub fn Stairs.add(edit self, vote: Vote) {

@@ -4,6 +4,7 @@ import staircase { Round, Vote }
 import ./plain { Pair }
 
 test "every sequence of three votes within five rounds agrees with the plain version" {
+  is_reloaded = each(false, true)
   var votes = List<Vote>()
   for target in 0..5 {
     for start in 0..=target {
@@ -16,6 +17,7 @@ test "every sequence of three votes within five rounds agrees with the plain ver
       var pair = Pair {}
       pair.offer(first)
       pair.offer(second)
+      if is_reloaded { pair.save_and_load() }
       for third in votes {
         var longer = copy pair
         longer.offer(third)
@@ -37,6 +39,8 @@ test "crowded votes agree with the plain version" (votes: List<(Start, Span)>) {
 test "votes at any rounds agree with the plain version" (votes: List<Vote>) {
   var pair = Pair {}
   for vote in votes { pair.offer(vote) }
+  pair.expect_agreement()
+  pair.save_and_load()
   pair.expect_agreement()
 }
 
@@ -83,6 +87,7 @@ test "a long career agrees with the plain version" (seed: u64, order: Order, gap
   var pair = Pair {}
   for vote in votes {
     pair.offer(vote)
+    if rng.chance(0.005) { pair.save_and_load() }
 
     // Now and then, try a vote near an earlier one. It may be a repeat, a conflict or a new one.
     if rng.chance(0.2) and rng.choice(pair.recorded) is some(near) {

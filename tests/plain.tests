@@ -43,6 +43,8 @@ pub fn Pair.offer(edit self, vote: Vote) {
   @recorded.push(vote)
 }
 
+pub fn Pair.save_and_load(edit self) { @history = History.from_bytes(@history.to_bytes()) }
+
 // Compares the two at both ends of every recorded vote, and one round to each side.
 pub fn Pair.expect_agreement(self) {
   for vote in @recorded {

@@ -1,0 +1,49 @@
+import codec
+import random
+import staircase { History, Round, Vote }
+
+fn sample_votes() -> List<Vote> {
+  var votes = List<Vote>()
+  for start in u64(0)..300 { votes.push(Vote { start, target: start + 1 }) }
+  for target in u64(303)..310 { votes.push(Vote { start: 301, target }) }
+  for start in u64(310)..400 by 10 { votes.push(Vote { start, target: start + 2 }) }
+  votes
+}
+
+fn history_of(votes: [Vote]) -> History {
+  var history = History.new()
+  for vote in votes { history.record(vote) }
+  history
+}
+
+test "the saved form stays as it is" {
+  saved = history_of(sample_votes()).to_bytes()
+  expect saved[..saved.size - 4]
+    == concat(["stairs1\n", [0, 1, 0, 0xab, 2, 1], [2, 2, 6, 0, 1], [9, 2, 0, 8, 10]])
+  expect codec.hex(saved[saved.size - 4..]) == "b03afe6e"
+}
+
+test "the same votes are saved as the same bytes, in whatever order they came" (seed: u64) {
+  var rng = random.new(seed), votes = sample_votes().filter(_ => rng.chance(0.8))
+  in_order = history_of(votes).to_bytes()
+  rng.shuffle(edit votes)
+  expect history_of(votes).to_bytes() == in_order
+}
+
+test "an empty history can be saved" {
+  expect History.from_bytes(History.new().to_bytes()).earliest_later(0) is none
+}
+
+test "bytes that were cut short or changed are refused" {
+  saved = history_of(sample_votes()).to_bytes()
+  at = each(0..28)
+  var changed = copy saved
+  changed[at] ^= each(u8(1), 0x80)
+  for bytes in [changed, copy saved[..at]] {
+    if at < 8 {
+      expect History.from_bytes(bytes) fails :unknown_format
+    } else {
+      expect History.from_bytes(bytes) fails :damaged
+    }
+  }
+}
