@@ -8,9 +8,13 @@ import ./pages { Page, capacity, packed_size }
 import ./runs { Run, push_merged, with_vote }
 import ./votes { Round, Vote }
 
+// How many pages to either side of a guess are searched first.
+const guess_margin = 8
+
 pub type PackedRuns {
   open: Run? = none,  // The last run isn't packed, so that it can grow without touching a page.
   pages: List<Page> = [],
+  lowest: Round = 0,       // The first start in the first page. It only guides searches.
   ends: List<Round> = [],  // The last start in each page.
 }
 
@@ -91,6 +95,7 @@ fn PackedRuns.insert_in_page(edit self, at: Int, vote: Vote) {
   if high == low + 1 and page_of(runs) is some(page) {
     @pages[low] = page
     @ends[low] = runs[runs.size - 1].last_start()
+    if low == 0 { @lowest = runs[0].first.start }
   } else {
     @pages.remove_range(low, high)
     @ends.remove_range(low, high)
@@ -105,6 +110,7 @@ fn PackedRuns.insert_pages(edit self, at: Int, runs: [Run]) {
   if page_of(runs) is some(page) {
     @pages.insert(at, page)
     @ends.insert(at, runs[runs.size - 1].last_start())
+    if at == 0 { @lowest = runs[0].first.start }
   } else {
     if runs.size < 2 { panic("any one run fits in a page") }
     @insert_pages(at, runs[runs.size / 2..])
@@ -134,7 +140,24 @@ fn total_size(runs: [Run]) -> Int {
 }
 
 // Returns the first page that reaches the round, or the number of pages if none does.
-fn PackedRuns.page_for(self, round: Round) -> Int { @ends.partition_point(end => end < round) }
+fn PackedRuns.page_for(self, round: Round) -> Int {
+  // Among thousands of histories, each probe of a binary search is a cache miss. So it starts where
+  // the round would be if the pages were evenly spread, and fetches that page in the meantime.
+  var low = 0, high = @ends.size
+  if @open is some(open) and @lowest <= round < open.first.start {
+    share = F64(round - @lowest) / F64(open.first.start - @lowest)
+    guess = (share * F64(@ends.size)).to_int_clamped(0, @ends.size)
+    @pages.prefetch(guess)
+    below = guess - guess_margin
+    above = guess + guess_margin
+    if below >= 0 and @ends[below] < round { low = below + 1 }
+    if above < high and @ends[above] >= round { high = above }
+  }
+
+  at = low + @ends[low..high].partition_point(end => end < round)
+  @pages.prefetch(at)
+  at
+}
 
 pub fn PackedRuns.find_neighbors(self, round: Round, edit neighbors: Neighbors) {
   if @open is some(open) {

@@ -1,5 +1,5 @@
 import random
-import staircase { Round, Vote }
+import staircase { History, Round, Vote }
 
 import ./plain { Pair }
 
@@ -97,4 +97,24 @@ test "a long career agrees with the plain version" (seed: u64, order: Order, gap
   }
 
   pair.expect_agreement()
+}
+
+// The search for a page starts from a guess, which is far off when the votes are unevenly spread.
+test "every vote is found among hundreds of pages, however they're spread" {
+  dense_part = each(0..4)
+  is_newest_first = each(false, true)
+  var rng = random.new(dense_part), votes = List<Vote>(), start: Round = 1000
+  for index in 0..6000 {
+    start += Round(rng.between(3, if index / 2000 == dense_part { 9 } else { 9000 }))
+    votes.push(Vote { start, target: start + Round(rng.below(3)) })
+  }
+
+  var history = History.new()
+  for vote in if is_newest_first { votes.reversed() } else { votes } { history.record(vote) }
+  for index, vote in votes {
+    expect history.latest_earlier(vote.start) == votes.get(index - 1)
+    expect history.earliest_later(vote.start) == votes.get(index + 1)
+    expect history.latest_earlier(vote.start + 1) == vote
+    expect history.earliest_later(vote.start - 1) == vote
+  }
 }
