@@ -117,4 +117,9 @@ test "every vote is found among hundreds of pages, however they're spread" {
     expect history.latest_earlier(vote.start + 1) == vote
     expect history.earliest_later(vote.start - 1) == vote
   }
+
+  // A repeat that went to the wrong page would be stored twice.
+  saved = history.to_bytes()
+  for vote in votes { history.record(vote) }
+  expect history.to_bytes() == saved
 }
