@@ -1,4 +1,4 @@
-// Times the package on years of votes from thousands of validators, and checks its answers.
+// Times the package on an operator's load, and checks its answers.
 //
 // The arguments are the number of validators and of rounds. 250,000 rounds are three years' worth,
 // at one every 6.4 minutes.
@@ -6,123 +6,163 @@
 import random
 import staircase { History, Round, Vote }
 
-const query_count = 2_000_000
+import ./chain { Habit, habit_of, most_delay, vote_of }
+import ./timing { timed }
 
-// In each 5,000 rounds, the chain stalls for the last 40, during which all votes share a start.
-fn vote_for(target: Int) -> Vote {
-  stalled_for = max(target % 5000 - 4959, 0)
-  Vote { start: Round(target - 1 - stalled_for), target: Round(target) }
-}
+const checks_per_validator = 2500
+const saved_rounds = 50
+const validators_per_import = 200
 
-// A validator misses about one vote in a hundred.
-fn is_missed(validator: Int, target: Int) -> Bool {
-  mixed = (u64(validator) * 0x1_0000_0001 + u64(target)) *% 0x9e37_79b9_7f4a_7c15
-  ((mixed ^ (mixed >> 32)) *% 0xd6e8_feb8_6659_fd93) < u64.max_value() / 100
-}
+// A vote that's on its way, because it's late or will be sent again.
+data Delayed { validator: Int, vote: Vote }
 
-// Runs some work, which returns how many things it did, and prints the time for each.
-fn timed<E>(name: Str, work: fn() -> Int fails E) fails E {
-  began = Clock.monotonic()
-  count = work()
-  seconds = (Clock.monotonic() - began).float_seconds()
-  each = (seconds * 1e9 / F64(count)).to_fixed(1)
-  Console.print("{name.pad_end(34)} {count.with_commas().pad_start(14)} at {each} ns")
-}
+type Operator { histories: List<History>, delayed: List<List<Delayed>> }
 
-fn record_in_order(edit histories: [History], rounds: Int) -> Int {
-  var count = 0
-  for target in 1..=rounds {
-    vote = vote_for(target)
-    for validator in 0..histories.size {
-      if is_missed(validator, target) { continue }
-      histories[validator].record(vote)
-      count += 1
+// Records each validator's vote for a round, and then the delayed votes that arrive in it.
+inline fn Operator.play(edit self, round: Round, recorded: fn(Int, History)) {
+  for validator, edit history in @histories {
+    habit = habit_of(validator, round)
+    if habit is :missed { continue }
+    vote = vote_of(validator, round)
+    if habit is :late(delay) | :repeated(delay) {
+      @delayed[Int((round + delay) % (most_delay + 1))].push(Delayed { validator, vote })
+      if habit is :late(_) { continue }
     }
+
+    history.record(vote)
+    recorded(validator, history)
+  }
+
+  edit arrived = @delayed[Int(round % (most_delay + 1))]
+  for late in arrived {
+    @histories[late.validator].record(late.vote)
+    recorded(late.validator, @histories[late.validator])
+  }
+
+  arrived.clear()
+}
+
+// Half of the votes are repeats. The others enclose the next vote, or share a recorded target.
+fn check_old_votes(histories: [History], rounds: Int) -> Int {
+  var rng = random.new(2), count = 0
+  while count < checks_per_validator * histories.size {
+    validator = rng.below(histories.size)
+    round = Round(rng.between(200, rounds - 200))
+    if habit_of(validator, round) is :missed { continue }
+    vote = vote_of(validator, round)
+    if rng.chance(0.5) {
+      if histories[validator].check(vote) is :refused(conflict) { fail conflict }
+    } else {
+      forged = Vote { start: vote.start - 1, target: round + Round(rng.below(2)) }
+      if histories[validator].check(forged) is :clear { panic("{forged} was cleared") }
+    }
+
+    count += 1
   }
 
   count
 }
 
-fn check_next_votes(histories: [History], rounds: Int) -> Int {
-  var rng = random.new(1)
-  vote = vote_for(rounds + 1)
-  for _ in 0..query_count {
-    if histories[rng.below(histories.size)].check(vote) is :refused(conflict) { fail conflict }
+fn time_operator(validators: Int, rounds: Int) {
+  var operator = Operator {
+    histories: List.filled(validators, History.new()),
+    delayed: List.filled(Int(most_delay) + 1, List<Delayed>()),
   }
 
-  query_count
-}
-
-// Each vote starts at a random old round and ends after the last, so it encloses the votes since.
-fn check_old_votes(histories: [History], rounds: Int) -> Int {
-  var rng = random.new(2)
-  for _ in 0..query_count {
-    validator = rng.below(histories.size)
-    vote = Vote { start: Round(rng.below(rounds - 100)), target: Round(rounds + 1) }
-    :refused(conflict) = histories[validator].check(vote) else panic("{vote} was cleared")
-    target = Int(conflict.recorded.target)
-    if conflict.recorded != vote_for(target) or is_missed(validator, target) {
-      panic("{conflict.recorded} was never recorded")
-    }
-  }
-
-  query_count
-}
-
-fn time_validators(validators: Int, rounds: Int) {
-  var histories = List.filled(validators, History.new())
-  timed("record, a round at a time", () => record_in_order(edit histories, rounds))
-  timed("check the next vote", () => check_next_votes(histories, rounds))
-  timed("check a vote from long ago", () => check_old_votes(histories, rounds))
-
-  var saved_size = 0
-  timed("save and load a history", () => {
-    for edit history in histories {
-      saved = history.to_bytes()
-      saved_size += saved.size
-      history = History.from_bytes(saved)
+  timed("record, a round at a time", () => {
+    for round in 1..=rounds {
+      operator.play(Round(round), (_, _) => {})
     }
 
+    validators * rounds
+  })
+
+  timed("check a vote from long ago", () => check_old_votes(operator.histories, rounds))
+
+  var files = List.filled(validators, List<u8>())
+  timed("record and save", () => {
+    for round in rounds + 1..=rounds + saved_rounds {
+      operator.play(Round(round), (validator, history) => { files[validator] = history.to_bytes() })
+    }
+
+    validators * saved_rounds
+  })
+
+  packed = operator.histories.sum(history => history.heap_size()) / validators
+  operator.histories.clear()
+  timed("load", () => {
+    for file in files { operator.histories.push(History.from_bytes(file)) }
     validators
   })
 
-  timed("check from long ago, after loading", () => check_old_votes(histories, rounds))
-  heap_size = histories.sum(history => history.heap_size())
-  Console.print(
-    "a history packs into {heap_size / validators} bytes, and saves in {saved_size / validators}"
-  )
-}
-
-// The worst case is a validator who never votes regularly, and whose votes come in no order.
-fn time_irregular(rounds: Int) {
-  var rng = random.new(3), votes = List<Vote>()
-  for index in 0..rounds {
-    start = Round(10 * index + rng.below(5))
-    votes.push(Vote { start, target: start + Round(rng.below(5)) })
+  for validator, history in operator.histories {
+    if history.to_bytes() != files[validator] { panic("loading changed a history") }
   }
 
-  in_order = time_recording("record irregular votes, in order", votes)
-  rng.shuffle(edit votes)
-  shuffled = time_recording("record irregular votes, shuffled", votes)
-  if shuffled.to_bytes() != in_order.to_bytes() { panic("the order changed the history") }
-  Console.print("they pack into {in_order.heap_size()} and {shuffled.heap_size()} bytes")
+  saved = files.sum(file => file.size) / validators
+  Console.print("a history packs into {packed} bytes, and saves in {saved}")
 }
 
-fn time_recording(name: Str, votes: [Vote]) -> History {
-  var history = History.new()
-  timed(name, () => {
-    for vote in votes { history.record(vote) }
-    votes.size
-  })
+fn votes_of(validator: Int, rounds: Int) -> List<Vote> {
+  var votes = List<Vote>()
+  for round in Round(1)..=Round(rounds) {
+    if habit_of(validator, round) is not :missed { votes.push(vote_of(validator, round)) }
+  }
 
+  votes
+}
+
+fn irregular_votes(count: Int) -> List<Vote> {
+  var rng = random.new(3)
+  List.filled_by(count, index => {
+    start = Round(10 * index + rng.below(5))
+    Vote { start, target: start + Round(rng.below(5)) }
+  })
+}
+
+fn history_of(votes: [Vote]) -> History {
+  var history = History.new()
+  for vote in votes { history.record(vote) }
   history
+}
+
+table Order    | phrase: Str {
+  newest_first | "newest first"
+  shuffled     | "shuffled"
+}
+
+fn time_imports(name: Str, count: Int, order: Order, make_votes: fn(Int) -> List<Vote>) {
+  var rng = random.new(4), spent = 0s, vote_count = 0, packed = 0
+  for index in 0..count {
+    var votes = make_votes(index)
+    in_order = history_of(votes).to_bytes()
+    match order {
+      :newest_first => votes.reverse()
+      :shuffled => rng.shuffle(edit votes)
+    }
+
+    began = Clock.monotonic()
+    history = history_of(votes)
+    spent += Clock.monotonic() - began
+    if history.to_bytes() != in_order { panic("the order changed the history") }
+    vote_count += votes.size
+    packed = history.heap_size()
+  }
+
+  timing.report("import {name}, {order.phrase}", vote_count, spent)
+  Console.print("the last packs into {packed} bytes")
 }
 
 fn main() -> u8 {
   numbers = Env.args().map(arg => arg.to_int())
   if numbers is [some(validators), some(rounds)] and validators >= 1 and rounds >= 1000 {
-    time_validators(validators, rounds)
-    time_irregular(rounds)
+    time_operator(validators, rounds)
+    for order in Order.all {
+      count = validators.ceil_div(validators_per_import)
+      time_imports("usual votes", count, order, validator => votes_of(validator, rounds))
+      time_imports("irregular votes", 1, order, _ => irregular_votes(rounds))
+    }
+
     return 0
   }
 
