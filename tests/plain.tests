@@ -10,6 +10,14 @@ fn plain_reason(vote: Vote, recorded: Vote) -> Reason? {
   none
 }
 
+// Of the votes that conflict with a new one, a refusal names the first to end of those that start
+// later, or else the last to end.
+fn plain_witness(vote: Vote, recorded: [Vote]) -> Vote? {
+  conflicting = recorded.filter(other => plain_reason(vote, other) is not none)
+  later = conflicting.filter(other => other.start > vote.start)
+  later.min_by(other => other.target) else conflicting.max_by(other => other.target)
+}
+
 // A history, and the plain list that it has to agree with.
 pub data Pair { history: History = History.new(), recorded: List<Vote> = [] }
 
@@ -19,6 +27,7 @@ pub fn Pair.expect_same_verdict(self, vote: Vote) {
     :refused(conflict) => {
       expect conflict.refused == vote and @recorded.has(conflict.recorded)
       expect plain_reason(vote, conflict.recorded) == conflict.reason
+      expect conflict.recorded == plain_witness(vote, @recorded)
     }
   }
 }

@@ -1,0 +1,106 @@
+// Histories like an operator's, in which most votes start one round before their target.
+
+import random
+import staircase { History, Round, Vote }
+
+import ./plain { Pair }
+
+// How often a validator strays from voting regularly, and for how long at a time.
+table Temper | chance: F64 | longest: Int {
+  steady     | 0.002       | 2
+  usual      | 0.03        | 2
+  erratic    | 0.3         | 3
+  absent     | 0.01        | 300
+}
+
+// The validator misses votes, keeps a start for several, or does both at once.
+fn usual_votes(edit rng: random.Rng, temper: Temper, first: Round, rounds: Int) -> List<Vote> {
+  var votes = List<Vote>(), round = first
+  while round < first + Round(rounds) {
+    length = Round(rng.between(1, temper.longest))
+    if not rng.chance(temper.chance) {
+      votes.push(Vote { start: round, target: round + 1 })
+      round += 1
+    } else {
+      kept_from = if rng.chance(0.6) { Round(rng.between(1, 2)) } else { length + 2 }
+      for extra in kept_from..length + 2 {
+        votes.push(Vote { start: round, target: round + extra })
+      }
+
+      round += length + Round(kept_from <= 2)
+    }
+  }
+
+  votes
+}
+
+type Order = oldest_first | newest_first | some_late | shuffled
+
+fn arrange(edit rng: random.Rng, edit votes: List<Vote>, order: Order) {
+  match order {
+    :oldest_first => {}
+    :newest_first => votes.reverse()
+    :some_late => for at in reverse 0..votes.size {
+      if rng.chance(0.05) {
+        votes[at..min(at + rng.between(2, 50), votes.size)].rotate_left(1)
+      }
+    }
+    :shuffled => rng.shuffle(edit votes)
+  }
+}
+
+fn history_of(votes: [Vote]) -> History {
+  var history = History.new()
+  for vote in votes { history.record(vote) }
+  history
+}
+
+test "usual votes agree with the plain version" (seed: u64, temper: Temper, order: Order) {
+  var rng = random.new(seed), pair = Pair {}
+  first = rng.choice([0, 1000, u64.max_value() - 1000]) else return
+  var votes = usual_votes(edit rng, temper, first, 150)
+  arrange(edit rng, edit votes, order)
+  for vote in votes {
+    pair.offer(vote)
+    if rng.chance(0.01) { pair.save_and_load() }
+    if rng.chance(0.1) and rng.choice(pair.recorded) is some(near) {
+      start = near.start + Round(rng.below(2))
+      pair.offer(Vote { start, target: max(start, near.target) + Round(rng.below(2)) })
+    }
+  }
+
+  pair.expect_agreement()
+}
+
+// The plain version is too slow for this many votes, so they're compared with a sorted list.
+fn expect_staircases(history: History, sorted: [Vote], round: Round) {
+  expect history.latest_earlier(round)
+    == sorted.get(sorted.partition_point(vote => vote.start < round) - 1)
+  expect history.earliest_later(round)
+    == sorted.get(sorted.partition_point(vote => vote.start <= round))
+}
+
+test "a long history is the same in whatever order it came" (
+  seed: u64,
+  temper: Temper,
+  order: Order,
+) {
+  var rng = random.new(seed)
+  sorted = usual_votes(edit rng, temper, 5, 3000)
+  var votes = copy sorted
+  arrange(edit rng, edit votes, order)
+
+  // Halfway through, there are holes everywhere.
+  part = votes[..rng.below(votes.size + 1)]
+  var history = history_of(part)
+  expect history.to_bytes() == history_of(part.sorted_by(vote => vote.target)).to_bytes()
+
+  if rng.chance(0.5) { history = History.from_bytes(history.to_bytes()) }
+  for vote in votes[part.size / 2..] { history.record(vote) }
+  expect history.to_bytes() == history_of(sorted).to_bytes()
+  for round in Round(0)..3010 { expect_staircases(history, sorted, round) }
+  for vote in sorted {
+    expect history.check(vote) == :clear
+    expect history.check(Vote { ..vote, start: vote.start - 1 }) is :refused(_)
+  }
+}
