@@ -1,0 +1,222 @@
+// How the staircases are written as bytes.
+//
+// A step is plain if it's one vote that starts where the step before ended, and ends a round later.
+// An entry is a run of plain steps, and then a step of some other shape, which may repeat.
+//
+// Most entries are short: they're made of the one-byte codes below. Each code stands for a number
+// of rounds by itself, so a round can be found among them by adding them up. Other entries are
+// long, and are a code followed by varints.
+//
+//     0x01          94 plain steps
+//     0x02 to 0x5f  0 to 93 plain steps, and then one that comes after a missed round
+//     0x82 to 0xdf  0 to 93 plain steps, and then one whose start was kept for a second vote
+//     0x61 to 0x7f  That last step ends 1 to 31 rounds later.
+//     0x80          It starts a round earlier.
+//     0xe1 to 0xff  Its start was kept for 1 to 31 rounds more.
+//     0x60          A lone step: its rise, span and width
+//     0xe0          Any entry: its plain steps, rise, span, width and count
+
+import leb128
+
+import ./runs { Run, Step }
+import ./votes { Round }
+
+pub const filler: u8 = 0x01
+pub const filler_steps: u8 = 94
+pub const kept_bit: u8 = 0x80
+
+// A head is the code that has an entry's last plain steps, and the two rounds of its other step.
+pub const head_rounds: u8 = 2
+
+const extension: u8 = 0x60
+const longest_extension: u8 = 31
+const earlier_start: u8 = 0x80
+const lone_step: u8 = 0x60
+const any_entry: u8 = 0xe0
+
+// No code is used more often than this in one entry.
+const most_codes: u64 = 8
+const longest_short_span: u64 = 4
+
+// An entry whose step repeats is written out step by step, if that takes no more bytes than this.
+pub const most_repeated_bytes: u64 = 12
+
+// How a step stands to the one before.
+pub data Shape {
+  rise: u64,   // Its earliest target, less the latest target of the step before.
+  span: u64,   // Its earliest target, less its start.
+  width: u64,  // Its latest target, less its earliest.
+}
+
+pub const plain_shape = Shape { rise: 1, span: 1, width: 0 }
+
+// `base` is the latest target of the step before. For the first step of all, it's its own start.
+pub fn Shape.of(step: Step, base: Round) -> Shape {
+  Shape {
+    rise: step.earliest - base,
+    span: step.earliest - step.start,
+    width: step.latest - step.earliest,
+  }
+}
+
+pub fn Shape.stride(self) -> u64 { @rise + @width }
+
+// Returns the run of one or more steps of this shape that follows the base.
+pub inline fn Shape.run(self, base: Round, count: u64) -> Run {
+  earliest = base + @rise
+  first = Step { start: earliest - @span, earliest, latest: earliest + @width }
+  Run { first, repeats: count - 1, stride: if count > 1 { @stride() } else { 1 } }
+}
+
+pub data Entry { plain: u64, shape: Shape, count: u64 = 1 }
+
+// The latest target of the entry's last step.
+pub fn Entry.end(self, base: Round) -> Round { base + @plain + @shape.stride() * @count }
+
+pub fn Entry.last_start(self, base: Round) -> Round { @end(base) - @shape.width - @shape.span }
+
+pub inline fn Entry.each_run(self, base: Round, visit: fn(Run)) {
+  if @plain > 0 { visit(plain_shape.run(base, @plain)) }
+  visit(@shape.run(base + @plain, @count))
+}
+
+pub inline fn is_head(code: u8) -> Bool { head_rounds <= code & ~kept_bit < extension }
+
+// Whether the code begins a long entry. The bytes of short entries never look like that.
+pub inline fn is_long(code: u8) -> Bool { code & ~kept_bit == lone_step }
+
+// Whether a short entry's code changes the step of the head before it.
+pub inline fn is_extension(code: u8) -> Bool {
+  code & ~kept_bit > extension or code == earlier_start
+}
+
+// The rounds that one code of a short entry stands for.
+pub inline fn rounds_of(code: u8) -> u8 {
+  low = code & ~kept_bit
+  if code == filler { filler_steps } else { min(low, low -% extension) }
+}
+
+pub inline fn Entry.is_short(self) -> Bool {
+  most_rounds = most_codes * longest_extension
+  @plain < most_codes * filler_steps
+    and 1 <= @shape.span <= min(@shape.rise, longest_short_span)
+    and @shape.rise <= most_rounds
+    and @shape.width <= most_rounds
+}
+
+pub fn Entry.size(self) -> Int {
+  var size = 0
+  @write(_ => { size += 1 })
+  size
+}
+
+// The shape mustn't be the plain one.
+pub inline fn Entry.write(self, put: fn(u8)) {
+  if @count > 1 and (@count > most_repeated_bytes or @count * @step_size() > most_repeated_bytes) {
+    @write_any(put)
+  } else {
+    for _ in 0..@count { @write_once(put) }
+  }
+}
+
+fn Entry.step_size(self) -> u64 {
+  var size: u64 = 0
+  @write_once(_ => { size += 1 })
+  size
+}
+
+inline fn Entry.write_once(self, put: fn(u8)) {
+  if @is_short() {
+    @write_short(put)
+  } else if @plain == 0 {
+    put(lone_step)
+    for number in [@shape.rise, @shape.span, @shape.width] { put_varint(number, put) }
+  } else {
+    Entry { ..self, count: 1 }.write_any(put)
+  }
+}
+
+pub inline fn Entry.write_short(self, put: fn(u8)) {
+  var plain = @plain
+  while plain >= filler_steps {
+    put(filler)
+    plain -= filler_steps
+  }
+
+  is_kept = @shape.rise == 1
+  put((u8(plain) + head_rounds) | if is_kept { kept_bit } else { 0 })
+  if @shape.rise > 2 { put_extensions(extension, @shape.rise - 2, put) }
+  for _ in 1..@shape.span { put(earlier_start) }
+  put_extensions(extension | kept_bit, @shape.width - u64(is_kept), put)
+}
+
+inline fn put_extensions(kind: u8, rounds: u64, put: fn(u8)) {
+  var left = rounds
+  while left > 0 {
+    part = min(left, longest_extension)
+    put(kind | u8(part))
+    left -= part
+  }
+}
+
+inline fn Entry.write_any(self, put: fn(u8)) {
+  put(any_entry)
+  for number in [@plain, @shape.rise, @shape.span, @shape.width, @count] { put_varint(number, put) }
+}
+
+inline fn put_varint(number: u64, put: fn(u8)) {
+  var rest = number
+  while rest >= 0x80 {
+    put(u8.wrap(rest) | 0x80)
+    rest >>= 7
+  }
+
+  put(u8(rest))
+}
+
+// Returns none if no whole entry begins there. The bytes may be from outside, but then it's up to
+// the caller to check that the entry's steps make sense.
+pub inline fn read_entry(bytes: [u8], edit at: Int) -> Entry? {
+  code = try bytes.get(at)
+  if not is_long(code) { return read_short(bytes, edit at) }
+
+  at += 1
+  plain = if code == any_entry { try read_varint(bytes, edit at) } else { 0 }
+  shape = Shape {
+    rise: try read_varint(bytes, edit at),
+    span: try read_varint(bytes, edit at),
+    width: try read_varint(bytes, edit at),
+  }
+
+  Entry { plain, shape, count: if code == any_entry { try read_varint(bytes, edit at) } else { 1 } }
+}
+
+pub inline fn read_short(bytes: [u8], edit at: Int) -> Entry? {
+  var plain: u64 = 0
+  while bytes.get(at) == filler {
+    plain += filler_steps
+    at += 1
+  }
+
+  head = try bytes.get(at)
+  if not is_head(head) { return none }
+  at += 1
+  plain += (head & ~kept_bit) - head_rounds
+  var width = u64(head >> 7), rise = 2 - width, span: u64 = 1
+  while bytes.get(at) is some(code) and is_extension(code) {
+    rounds = u64(code & longest_extension)
+    width += rounds * u64(code >> 7)
+    rise += rounds * u64(~code >> 7)
+    span += u64(code == earlier_start)
+    at += 1
+  }
+
+  Entry { plain, shape: Shape { rise, span, width } }
+}
+
+inline fn read_varint(bytes: [u8], edit at: Int) -> u64? {
+  first = try bytes.get(at)
+  if first >= 0x80 { return leb128.read(bytes, edit at) }
+  at += 1
+  u64(first)
+}

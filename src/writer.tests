@@ -1,0 +1,39 @@
+import ./runs { Step }
+
+type Small = u64 where it < 3
+
+test "steps give the same entries one at a time as in runs, and those give the steps back" (
+  stretches: List<(Small, Small, Small, Small)>,
+) {
+  var runs = List<Run>(), base: Round = 10
+  for (rise, span, width, repeats) in stretches {
+    runs.push(Shape { rise: rise + 1, span, width }.run(base, repeats + 1))
+    base = runs[runs.size - 1].last().latest
+  }
+
+  steps = runs.flat_map(steps_of)
+  expect written(runs) == written(steps.map(step => Run { first: step }))
+
+  (entries, writer) = written(runs)
+  var read = List<Step>()
+  for (entry, entry_base) in entries {
+    entry.each_run(entry_base, run => read.append(steps_of(run)))
+  }
+
+  if writer.held() is some(run) { read.append(steps_of(run)) }
+  expect read == steps
+  if steps.last() is some(step) { expect writer.last_start() == step.start }
+}
+
+fn steps_of(run: Run) -> List<Step> {
+  List.filled_by(Int(run.repeats) + 1, index => run.step(u64(index)))
+}
+
+fn written(runs: [Run]) -> (List<(Entry, Round)>, Writer) {
+  var writer = Writer.at(10), entries = List<(Entry, Round)>()
+  for run in runs {
+    writer.push_run(run, (entry, base) => entries.push((entry, base)))
+  }
+
+  (entries, writer)
+}
