@@ -4,7 +4,7 @@
 // that comes in order is appended. A vote that comes out of order rewrites the page that it's in.
 
 import ./neighbors { Neighbors }
-import ./pages { Page, capacity, packed_size }
+import ./run_pages { Page, capacity, packed_size }
 import ./runs { Run, push_merged, with_vote }
 import ./votes { Round, Vote }
 

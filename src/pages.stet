@@ -1,96 +1,152 @@
-// A few runs, packed into the size of a cache line.
-//
-// Each run is five varints: its start's distance from the last start of the run before, its first
-// step's two targets as distances, its repeats and its stride. The first run of a page counts from
-// round 0, so a page can be read and rewritten without the others.
+// Whole entries, packed into the size of a cache line.
 
-import leb128
+import masks
 
+import ./entries { Entry, filler, is_extension, is_long, read_entry, rounds_of }
 import ./neighbors { Neighbors }
-import ./runs { Run, Step }
-import ./votes { Round }
+import ./votes { Round, Vote }
 
-// Even the largest run, at five varints of ten bytes, fits in an empty page.
+// Even the largest entry, at a code and five varints of ten bytes, fits in an empty page.
 pub const capacity = 63
 
-pub type Page { pub readonly size: u8, bytes: [u8; capacity] } where size <= capacity
+// The last byte is the number that are in use. The unused ones are 0, which stands for no rounds.
+pub type Page { bytes: [u8; 64] }
 
-pub fn Page.new() -> Page { Page { size: 0, bytes: [0; capacity] } }
+// Where an entry begins, and the latest target before it.
+pub data Position { at: Int, base: Round }
 
-// Appends a run if there's room. `base` is the last start in this page, or 0 if it's empty.
-pub fn Page.try_push(edit self, run: Run, base: Round) -> Bool {
-  if Int(@size) + packed_size(run, base) > capacity { return false }
-  for number in fields_of(run, base) { @put_varint(number) }
-  true
+pub fn Page.new() -> Page { Page { bytes: [0; 64] } }
+
+pub fn Page.of(entries: [u8]) -> Page {
+  require entries.size <= capacity
+
+  var page = Page.new()
+  page.bytes[..entries.size].copy_from(entries)
+  page.bytes[capacity] = u8(entries.size)
+  page
 }
 
-fn Page.put_varint(edit self, number: u64) {
-  var rest = number
-  while rest >= 0x80 {
-    @put(u8.wrap(rest) | 0x80)
-    rest >>= 7
+pub fn Page.size(self) -> Int { @bytes[capacity] }
+pub fn Page.entries(self) -> [u8] { @bytes[..@size()] }
+
+pub fn Page.put(edit self, byte: u8) {
+  require @size() < capacity
+
+  @bytes[@size()] = byte
+  @bytes[capacity] += 1
+}
+
+// How many rounds before the page's base its first step starts, if it does.
+pub inline fn Page.overlap(self) -> u64 {
+  if not is_long(@bytes[0]) { return 0 }
+  var at = 0
+  first = read_entry(@entries(), edit at) else panic("a page holds only whole entries")
+  if first.plain > 0 { 0 } else { first.shape.span - min(first.shape.span, first.shape.rise) }
+}
+
+// Returns the entry at a position in bytes that are known to be good, and moves past it.
+pub inline fn Position.read(edit self, bytes: [u8]) -> Entry {
+  entry = read_entry(bytes, edit @at) else panic("only whole entries are stored")
+  @base = entry.end(@base)
+  entry
+}
+
+// Moves back over the short entry before this position, or to the beginning of the one that it's
+// in.
+inline fn Position.go_back(edit self, bytes: [u8]) {
+  loop {
+    @at -= 1
+    @base -= rounds_of(bytes[@at])
+    if @is_at_entry(bytes) { return }
+  }
+}
+
+inline fn Position.is_at_entry(self, bytes: [u8]) -> Bool {
+  @at == 0 or @at == bytes.size or not (is_extension(bytes[@at]) or bytes[@at - 1] == filler)
+}
+
+// A code, and the rounds that the codes before it stand for.
+data Spot { at: Int, rounds_before: u64 }
+
+// Finds the code that stands for the round which is this far past the page's base. If there's none,
+// the spot is at or past the page's size. Returns none if the page has a long entry.
+inline fn Page.locate(self, offset: u64) -> Spot? {
+  var rounds = [u8(0); 64]
+  for k in 0..64 { rounds[k] = rounds_of(@bytes[k]) }
+
+  // Each lane takes a pair of codes, and then adds in all the lanes before it.
+  var sums = [u16(0); 32], wider = [u16(0); 32]
+  for k in 0..32 { sums[k] = u16(rounds[2 * k]) +% u16(rounds[2 * k + 1]) }
+  for k in 0..32 {
+    wider[k] = sums[k] +% if k >= 1 { sums[k - 1] } else { 0 }
   }
 
-  @put(u8(rest))
+  for k in 0..32 {
+    sums[k] = wider[k] +% if k >= 2 { wider[k - 2] } else { 0 }
+  }
+
+  for k in 0..32 {
+    wider[k] = sums[k] +% if k >= 4 { sums[k - 4] } else { 0 }
+  }
+
+  for k in 0..32 {
+    sums[k] = wider[k] +% if k >= 8 { wider[k - 8] } else { 0 }
+  }
+
+  for k in 0..32 {
+    wider[k] = sums[k] +% if k >= 16 { sums[k - 16] } else { 0 }
+  }
+
+  if masks.bitmask_x64(k => is_long(@bytes[k])) != 0 { return none }
+  wanted = u16(min(offset, u16.max_value()))
+  pair = (masks.bitmask_x32(k => wider[k] > wanted) | (1 << 31)).trailing_zeros()
+  middle = wider[pair] - rounds[2 * pair + 1]
+  is_second = middle <= wanted
+  Spot {
+    at: 2 * pair + Int(is_second),
+    rounds_before: middle - if is_second { 0 } else { rounds[2 * pair] },
+  }
 }
 
-fn Page.put(edit self, byte: u8) {
-  @bytes[@size] = byte
-  @size += 1
-}
+// Returns a position that's `margin` entries before the first one that reaches the round, or any
+// that's earlier.
+pub simd fn Page.position_before(self, base: Round, round: Round, margin: Int) -> Position {
+  spot = @locate(round - min(round, base)) else return Position { at: 0, base }
+  var position = Position { at: min(spot.at, @size()), base: base + spot.rounds_before }
+  for _ in 0..margin + Int(not position.is_at_entry(@entries())) {
+    if position.at > 0 { position.go_back(@entries()) }
+  }
 
-pub fn packed_size(run: Run, base: Round) -> Int {
-  fields_of(run, base).sum(number => Int((number | 1).bit_width() + 6) / 7)
-}
-
-fn fields_of(run: Run, base: Round) -> [u64; 5] {
-  step = run.first
-  [
-    step.start - base,
-    step.earliest - step.start,
-    step.latest - step.earliest,
-    run.repeats,
-    run.stride,
-  ]
-}
-
-pub fn Page.first_start(self) -> Round {
-  var reader = @runs()
-  reader.varint()
+  position
 }
 
 // Adds this page's two steps on either side of the round to the round's neighbors.
-pub fn Page.find_neighbors(self, round: Round, edit neighbors: Neighbors) {
-  var before: Run? = none
-  for run in @runs() {
-    if run.last_start() < round {
-      before = run
+pub fn Page.find_neighbors(self, base: Round, round: Round, edit neighbors: Neighbors) {
+  var position = @position_before(base, round, 1), earlier: Vote? = none
+  while position.at < @size() {
+    entry_base = position.base
+    entry = position.read(@entries())
+    last_start = entry.last_start(entry_base)
+    if last_start < round {
+      earlier = Vote { start: last_start, target: position.base }
     } else {
-      run.find_neighbors(round, edit neighbors)
-      if run.last_start() > round { break }
+      entry.each_run(entry_base, run => run.find_neighbors(round, edit neighbors))
+      if last_start > round { break }
     }
   }
 
-  if before is some(run) { run.find_neighbors(round, edit neighbors) }
+  if earlier is some(vote) { neighbors.include(round, vote) }
 }
 
-// Reads a page's runs in order.
-pub type Reader { bytes: [u8], at: Int = 0, base: Round = 0 }
-
-pub fn Page.runs(self) -> Reader { Reader { bytes: @bytes[..@size] } }
-
-pub Reader is Iterator {
-  fn next(edit self) -> Run? {
-    if @at >= @bytes.size { return none }
-    start = @base + @varint()
-    earliest = start + @varint()
-    latest = earliest + @varint()
-    run = Run { first: Step { start, earliest, latest }, repeats: @varint(), stride: @varint() }
-    @base = run.last_start()
-    run
+// Returns the position after as many whole entries as fit in the limit, or after one if none does.
+pub fn cut(bytes: [u8], from: Position, limit: Int) -> Position {
+  var position = from
+  while position.at < bytes.size {
+    var next = position
+    _ = next.read(bytes)
+    if next.at - from.at > limit and position.at > from.at { break }
+    position = next
   }
-}
 
-fn Reader.varint(edit self) -> u64 {
-  leb128.read(@bytes, edit @at) else panic("a page holds only whole runs")
+  position
 }

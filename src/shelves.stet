@@ -1,0 +1,208 @@
+// A sorted sequence of pages.
+//
+// The pages are kept on shelves, so that adding one in the middle moves no more than a shelf's
+// worth. The last page isn't on a shelf, so a small history needs no lists, and appending is quick.
+
+import ./entries { Entry }
+import ./pages { Page, Position, capacity }
+import ./votes { Round }
+
+const shelf_capacity = 256
+
+// Two pages are joined if they then leave this much room, so that the next vote doesn't split them.
+const joined_size = capacity - 4
+
+// A page's key is its base, or its first start if that's earlier. So the steps of earlier pages
+// start no later than the key, and the others start no earlier.
+type Shelf { keys: List<Round>, pages: List<Page> }
+
+// Only the last page may be empty, and no shelf is.
+pub type Shelves { last: Page, last_base: Round, shelves: List<Shelf> }
+
+// Which page is meant. The last one counts as the only page of one more shelf.
+pub data Place { shelf: Int, index: Int }
+
+pub const first_place = Place { shelf: 0, index: 0 }
+
+pub fn Shelves.new(base: Round) -> Shelves {
+  Shelves { last: Page.new(), last_base: base, shelves: [] }
+}
+
+// The bytes that the shelves' pages and their keys take.
+pub fn Shelves.heap_size(self) -> Int { @shelves.sum(shelf => shelf.pages.size) * (64 + 8) }
+
+pub fn Shelves.last_place(self) -> Place { Place { shelf: @shelves.size, index: 0 } }
+
+pub inline fn Shelves.page(self, place: Place) -> read Page {
+  if place.shelf == @shelves.size { @last } else { @shelves[place.shelf].pages[place.index] }
+}
+
+pub inline fn Shelves.base(self, place: Place) -> Round {
+  if place.shelf == @shelves.size { return @last_base }
+  shelf = @shelves[place.shelf]
+  shelf.keys[place.index] + shelf.pages[place.index].overlap()
+}
+
+pub fn Shelves.after(self, place: Place) -> Place? {
+  shelf = try @shelves.get(place.shelf)
+  if place.index + 1 < shelf.keys.size { return Place { ..place, index: place.index + 1 } }
+  Place { shelf: place.shelf + 1, index: 0 }
+}
+
+pub fn Shelves.before(self, place: Place) -> Place? {
+  if place.index > 0 { return Place { ..place, index: place.index - 1 } }
+  shelf = try @shelves.get(place.shelf - 1)
+  Place { shelf: place.shelf - 1, index: shelf.keys.size - 1 }
+}
+
+// Returns the last page whose key is before the round, or else the first page.
+pub fn Shelves.find(self, round: Round) -> Place {
+  if @shelves.is_empty() or (@last_base - @last.overlap() < round and @last.size() > 0) {
+    return @last_place()
+  }
+
+  shelf = @shelves[1..].partition_point(later => later.keys[0] < round)
+  Place { shelf, index: @shelves[shelf].keys[1..].partition_point(key => key < round) }
+}
+
+pub inline fn Shelves.each_page(self, visit: fn(Page)) {
+  for shelf in @shelves {
+    for page in shelf.pages { visit(page) }
+  }
+
+  visit(@last)
+}
+
+pub fn Shelves.push(edit self, entry: Entry, base: Round) {
+  if @last.size() + entry.size() > capacity { @push_page(Page.new(), base) }
+  entry.write(byte => @last.put(byte))
+}
+
+// Makes this the last page.
+pub fn Shelves.push_page(edit self, page: Page, base: Round) {
+  if @last.size() > 0 {
+    if @shelves.is_empty() or @shelves[@shelves.size - 1].keys.size == shelf_capacity {
+      @shelves.reserve_exact(1)
+      @shelves.push(Shelf { keys: [], pages: [] })
+    }
+
+    edit shelf = @shelves[@shelves.size - 1]
+    shelf.insert(shelf.keys.size, @last, @last_base)
+  }
+
+  @last = page
+  @last_base = base
+}
+
+// Replaces some pages with others that hold the given entries, which have to end where those did,
+// unless the last page is among them. A small page is joined to one beside it.
+pub fn Shelves.replace(edit self, from: Place, count: Int, take entries: List<u8>, base: Round) {
+  var first = from, left = count, position = Position { at: 0, base }, last = from
+  for _ in 1..count { last = @after(last) else panic("the pages are there") }
+  if @after(last) is some(next) and entries.size + @page(next).size() <= joined_size {
+    entries.extend(@page(next).entries())
+    last = next
+    left += 1
+  } else if @before(first) is some(previous)
+      and entries.size + @page(previous).size() <= joined_size {
+    entries = concat([@page(previous).entries(), entries])
+    first = previous
+    position.base = @base(previous)
+    left += 1
+  }
+
+  if last == @last_place() {
+    @replace_end(first, entries, position.base)
+    return
+  }
+
+  var place = first
+  while position.at < entries.size {
+    // Pages are left with equal room to grow, except that a history which is growing backward only
+    // needs room in its first.
+    size = entries.size - position.at
+    is_front = place == first_place and size > capacity
+    limit = if is_front { size - joined_size } else { size.ceil_div(size.ceil_div(capacity)) + 4 }
+    end = if size <= capacity {
+      Position { ..position, at: entries.size }
+    } else {
+      pages.cut(entries, position, min(limit, capacity))
+    }
+
+    page = Page.of(entries[position.at..end.at])
+    if left > 0 {
+      @set(place, page, position.base)
+    } else {
+      place = @insert(place, page, position.base)
+    }
+
+    place = Place { ..place, index: place.index + 1 }
+    left -= 1
+    if left > 0 and place.index == @shelves[place.shelf].keys.size {
+      place = Place { shelf: place.shelf + 1, index: 0 }
+    }
+
+    position = end
+  }
+
+  for _ in 0..left { place = @remove(place) }
+}
+
+// Replaces the pages from this one on.
+pub fn Shelves.replace_end(edit self, from: Place, entries: [u8], base: Round) {
+  if @shelves.get(from.shelf) is not none {
+    @shelves[from.shelf].keys.truncate(from.index)
+    @shelves[from.shelf].pages.truncate(from.index)
+    @shelves.truncate(from.shelf + Int(from.index > 0))
+  }
+
+  @last = Page.new()
+  var position = Position { at: 0, base }
+  while entries.size - position.at > capacity {
+    end = pages.cut(entries, position, capacity)
+    @push_page(Page.of(entries[position.at..end.at]), position.base)
+    position = end
+  }
+
+  @push_page(Page.of(entries[position.at..]), position.base)
+}
+
+fn Shelves.set(edit self, place: Place, page: Page, base: Round) {
+  edit shelf = @shelves[place.shelf]
+  shelf.pages[place.index] = page
+  shelf.keys[place.index] = base - page.overlap()
+}
+
+// Returns where the page went, which is elsewhere if its shelf had to be split.
+fn Shelves.insert(edit self, place: Place, page: Page, base: Round) -> Place {
+  edit shelf = @shelves[place.shelf]
+  shelf.insert(place.index, page, base)
+  if shelf.keys.size <= shelf_capacity { return place }
+
+  half = shelf_capacity / 2
+  later = Shelf { keys: shelf.keys.split_off(half), pages: shelf.pages.split_off(half) }
+  shelf.keys.shrink_to_fit()
+  shelf.pages.shrink_to_fit()
+  @shelves.insert(place.shelf + 1, later)
+  if place.index < half {
+    place
+  } else {
+    Place { shelf: place.shelf + 1, index: place.index - half }
+  }
+}
+
+// Returns the place of the page that came next.
+fn Shelves.remove(edit self, place: Place) -> Place {
+  edit shelf = @shelves[place.shelf]
+  shelf.keys.remove(place.index)
+  shelf.pages.remove(place.index)
+  if place.index < shelf.keys.size { return place }
+  if place.index > 0 { return Place { shelf: place.shelf + 1, index: 0 } }
+  @shelves.remove(place.shelf)
+  place
+}
+
+fn Shelf.insert(edit self, index: Int, page: Page, base: Round) {
+  @keys.insert(index, base - page.overlap())
+  @pages.insert(index, page)
+}
