@@ -7,8 +7,6 @@
 
 pub module
 
-import ./src/neighbors { Neighbors }
-import ./src/overlay { Overlay }
 import ./src/saving
 import ./src/stairs { Stairs }
 import ./src/votes { is_truthful }
@@ -21,17 +19,17 @@ pub type LoadError = saving.LoadError
 
 pub type Verdict = clear | refused(Conflict)
 
-pub type History { stairs: Stairs, recent: Overlay }
+pub type History { stairs: Stairs }
 
-pub fn History.new() -> History { History { stairs: Stairs.new(), recent: Overlay.new() } }
+pub fn History.new() -> History { History { stairs: Stairs.new() } }
 
 // Says whether a vote conflicts with a recorded one, and doesn't record it. Before you sign a vote,
 // call `record` instead, or two votes that conflict with each other could both be cleared.
 pub fn History.check(self, vote: Vote) -> Verdict {
   claim if result is :refused(conflict) { conflict.refused == vote and is_truthful(conflict) }
 
-  if @recent.is_behind(vote) and @stairs.is_behind(vote) { return :clear }
-  conflict = @neighbors(vote.start).conflict_with(vote) else return :clear
+  if @stairs.is_behind(vote) { return :clear }
+  conflict = @stairs.neighbors(vote.start).conflict_with(vote) else return :clear
   :refused(conflict)
 }
 
@@ -41,37 +39,30 @@ pub fn History.record(edit self, vote: Vote) fails Conflict {
   claim if fails { identical(self, old self) }
 
   if @check(vote) is :refused(conflict) { fail conflict }
-  @recent.add(vote, edit @stairs)
+  @stairs.add(vote)
 }
 
 // Of the recorded votes that start after the round, returns the one with the earliest target. A
 // vote that starts at the round has to end before that one does.
-pub fn History.earliest_later(self, round: Round) -> Vote? { @neighbors(round).earliest_later }
+pub fn History.earliest_later(self, round: Round) -> Vote? {
+  @stairs.neighbors(round).earliest_later
+}
 
 // Of the recorded votes that start before the round, returns the one with the latest target. A
 // vote that starts at the round has to end after that one does.
-pub fn History.latest_earlier(self, round: Round) -> Vote? { @neighbors(round).latest_earlier }
+pub fn History.latest_earlier(self, round: Round) -> Vote? {
+  @stairs.neighbors(round).latest_earlier
+}
 
 // The bytes that the history's packed runs take, beyond the fixed size of a History. The lists
 // that hold them may have up to as much again in spare capacity.
 pub fn History.heap_size(self) -> Int { @stairs.heap_size() }
 
 // Returns the whole history, with a checksum. The same votes always give the same bytes.
-pub fn History.to_bytes(self) -> List<u8> {
-  var stairs = copy @stairs
-  for vote in @recent.all() { stairs.add(vote) }
-  saving.save(stairs.runs())
-}
+pub fn History.to_bytes(self) -> List<u8> { saving.save(@stairs.runs()) }
 
 // Reads what `to_bytes` wrote. If it fails, don't carry on with an empty history, which would
 // clear any vote.
 pub fn History.from_bytes(saved: [u8]) -> History fails LoadError {
-  History { stairs: saving.load(saved), recent: Overlay.new() }
-}
-
-fn History.neighbors(self, round: Round) -> Neighbors {
-  var found = Neighbors {}
-  @recent.find_neighbors(round, edit found)
-  @stairs.find_neighbors(round, edit found)
-  found
+  History { stairs: saving.load(saved) }
 }

@@ -1,54 +1,39 @@
-// The most recent votes, held as they are on top of the staircases.
-//
-// A vote that comes a little late finds its place here, so the staircases still get their votes in
-// order and only have to append them.
+// The most recent votes, held on top of the pages until it's known which run they belong to.
 
+import ./entries { Entry, Shape, plain_shape }
 import ./neighbors { Neighbors }
-import ./stairs { Stairs }
+import ./runs { Run, Step }
 import ./votes { Round, Vote }
+import ./writer { Writer }
 
-const capacity = 16
+// The top step is kept from the writer while more votes with its start are likely, since they
+// would change its shape. If there's none, the writer has the newest step.
+pub data Overlay { writer: Writer, top: Step? = none }
 
-// The votes are in order of target. They don't conflict, so they're in order of start too.
-pub type Overlay { size: Size, votes: [Vote; capacity] } where size <= capacity
-
-pub fn Overlay.new() -> Overlay {
-  Overlay { size: 0, votes: [Vote { start: 0, target: 0 }; capacity] }
+// The vote with the latest target. There has to be one.
+pub fn Overlay.newest(self) -> Vote {
+  @top?.latest_vote() else Vote { start: @writer.last_start(), target: @writer.end }
 }
 
-pub fn Overlay.all(self) -> [Vote] { @votes[..@size] }
-
-// Adds a vote, which must not conflict with any other. If there's no room, the older half of the
-// votes move down to the staircases.
-pub fn Overlay.add(edit self, vote: Vote, edit stairs: Stairs) {
-  if @size == capacity { @fold(capacity / 2, edit stairs) }
-
-  var at = @size
-  while at > 0 and @votes[at - 1].target > vote.target { at -= 1 }
-  if at > 0 and @votes[at - 1] == vote { return }
-
-  for index in reverse at..@size { @votes[index + 1] = @votes[index] }
-  @votes[at] = vote
-  @size += 1
-}
-
-fn Overlay.fold(edit self, count: Size, edit stairs: Stairs) {
-  require count <= @size
-
-  for vote in @votes[..count] { stairs.add(vote) }
-  for index in count..@size { @votes[index - count] = @votes[index] }
-  @size -= count
-}
-
-pub fn Overlay.find_neighbors(self, round: Round, edit neighbors: Neighbors) {
-  for vote in reverse @all() {
-    neighbors.include(round, vote)
-    if vote.start < round { break }
+// Appends a step, which has to start and end later than every vote so far.
+pub inline fn Overlay.push(edit self, step: Step, emit: fn(Entry, Round)) {
+  @write_top(emit)
+  if Shape.of(step, @writer.end) == plain_shape {
+    @writer.push(plain_shape, 1, emit)
+  } else {
+    @top = step
   }
 }
 
-// Whether the vote starts no earlier than every vote here, and ends later.
-pub fn Overlay.is_behind(self, vote: Vote) -> Bool {
-  newest = @all().last() else return true
-  vote.follows(newest)
+pub inline fn Overlay.write_top(edit self, emit: fn(Entry, Round)) {
+  if @top.take() is some(top) { @writer.push(Shape.of(top, @writer.end), 1, emit) }
+}
+
+pub fn Overlay.find_neighbors(self, round: Round, edit neighbors: Neighbors) {
+  if @top is some(top) {
+    neighbors.include(round, top.earliest_vote())
+    neighbors.include(round, top.latest_vote())
+  }
+
+  if @writer.held() is some(run) { run.find_neighbors(round, edit neighbors) }
 }

@@ -1,18 +1,24 @@
-fn vote_at(start: Int) -> Vote { Vote { start: Round(start), target: Round(start + 1) } }
+fn overlay_of(votes: [(Int, Int)], edit written: List<Entry>) -> Overlay {
+  var overlay = Overlay { writer: Writer.at(0) }
+  for (start, target) in votes {
+    step = Step.of(Vote { start: Round(start), target: Round(target) })
+    overlay.push(step, (entry, _) => written.push(entry))
+  }
 
-test "late votes are put in order, and a repeat takes no room" {
-  var overlay = Overlay.new(), stairs = Stairs.new()
-  for start in [5, 2, 9, 5, 2, 7] { overlay.add(vote_at(start), edit stairs) }
-  expect overlay.votes[..overlay.size] == [2, 5, 7, 9].map(vote_at)
+  overlay
 }
 
-test "a full overlay moves its older half to the staircases" {
-  var overlay = Overlay.new(), stairs = Stairs.new()
-  for start in reverse 0..16 { overlay.add(vote_at(start), edit stairs) }
-  overlay.add(vote_at(16), edit stairs)
-  expect overlay.votes[..overlay.size] == List.filled_by(9, index => vote_at(8 + index))
+test "a regular run stays in the overlay" {
+  span = each(1, 2)
+  var written = List<Entry>()
+  overlay = overlay_of(List.filled_by(50, start => (start, start + span)), edit written)
+  expect written.size == span - 1  // The first step rises by its span, so it may not match.
+  expect overlay.newest() == Vote { start: 49, target: Round(49 + span) }
+}
 
-  var neighbors = Neighbors {}
-  stairs.find_neighbors(100, edit neighbors)
-  expect neighbors.latest_earlier == vote_at(7)
+test "an irregular step is written once the next one comes" {
+  var written = List<Entry>()
+  expect overlay_of([(0, 1), (1, 2), (3, 4)], edit written).top is not none and written.is_empty()
+  expect overlay_of([(0, 1), (1, 2), (3, 4), (4, 5)], edit written).top is none
+  expect written == [Entry { plain: 2, shape: Shape { rise: 2, span: 1, width: 0 } }]
 }

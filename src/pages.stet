@@ -110,7 +110,7 @@ inline fn Page.locate(self, offset: u64) -> Spot? {
 
 // Returns a position that's `margin` entries before the first one that reaches the round, or any
 // that's earlier.
-pub simd fn Page.position_before(self, base: Round, round: Round, margin: Int) -> Position {
+simd fn Page.position_before(self, base: Round, round: Round, margin: Int) -> Position {
   spot = @locate(round - min(round, base)) else return Position { at: 0, base }
   var position = Position { at: min(spot.at, @size()), base: base + spot.rounds_before }
   for _ in 0..margin + Int(not position.is_at_entry(@entries())) {
@@ -136,6 +136,27 @@ pub fn Page.find_neighbors(self, base: Round, round: Round, edit neighbors: Neig
   }
 
   if earlier is some(vote) { neighbors.include(round, vote) }
+}
+
+// Returns the position of a late entry whose steps all start before the round, and which is known
+// not to repeat the one before it. A Writer can begin there.
+pub fn Page.restart_before(self, base: Round, round: Round) -> Position? {
+  near = @position_before(base, round, 2)
+  if @restart_after(near, round) is some(position) { return position }
+  if near.at > 0 { @restart_after(Position { at: 0, base }, round) } else { none }
+}
+
+fn Page.restart_after(self, from: Position, round: Round) -> Position? {
+  var position = from, found: Position? = none, previous: Entry? = none
+  while position.at < @size() {
+    before = position
+    entry = position.read(@entries())
+    if entry.last_start(before.base) >= round { break }
+    if entry.plain > 0 or (previous is some(other) and other != entry) { found = before }
+    previous = entry
+  }
+
+  found
 }
 
 // Returns the position after as many whole entries as fit in the limit, or after one if none does.

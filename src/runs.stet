@@ -93,35 +93,18 @@ pub fn push_merged(edit runs: List<Run>, run: Run) {
   if rest is some(unmerged) { runs.push(unmerged) }
 }
 
-// Returns the runs with a vote added, which must not conflict with them. The run that it lands in
-// is split, and runs that it joins up are merged.
-pub fn with_vote(runs: [Run], vote: Vote) -> List<Run> {
-  at = runs.partition_point(run => run.last_start() < vote.start)
-  var merged = List<Run>()
-  merged.reserve(runs.size + 2)
-  for run in runs[..at] { push_merged(edit merged, run) }
+// Visits the steps that come before a vote, then the vote's own step, and then the rest. The vote
+// must not conflict with the run, or start after its last step.
+pub inline fn Run.each_part_with(self, vote: Vote, visit: fn(Run)) {
+  index = @index_from(vote.start)
+  if index > 0 { visit(@part(0, index - 1)) }
 
-  if at == runs.size {
-    push_merged(edit merged, Run { first: Step.of(vote) })
-  } else {
-    push_split(edit merged, runs[at], vote)
-    for run in runs[at + 1..] { push_merged(edit merged, run) }
-  }
-
-  merged
-}
-
-// Appends the steps of a run that come before a vote, then the vote's own step, and then the rest.
-fn push_split(edit runs: List<Run>, run: Run, vote: Vote) {
-  index = run.index_from(vote.start)
-  if index > 0 { push_merged(edit runs, run.part(0, index - 1)) }
-
-  step = run.step(index)
+  step = @step(index)
   if step.start == vote.start {
-    push_merged(edit runs, Run { first: step.widened_to(vote.target) })
-    if index < run.repeats { push_merged(edit runs, run.part(index + 1, run.repeats)) }
+    visit(Run { first: step.widened_to(vote.target) })
+    if index < @repeats { visit(@part(index + 1, @repeats)) }
   } else {
-    push_merged(edit runs, Run { first: Step.of(vote) })
-    push_merged(edit runs, run.part(index, run.repeats))
+    visit(Run { first: Step.of(vote) })
+    visit(@part(index, @repeats))
   }
 }

@@ -1,57 +1,197 @@
 // The two staircases of a set of votes that don't conflict.
+//
+// However the votes came, the pages hold just the entries that a Writer would give for them.
 
+import ./entries { Entry, Shape }
 import ./neighbors { Neighbors }
-import ./packed_runs { PackedRuns }
+import ./overlay { Overlay }
+import ./pages { Position }
 import ./runs { Run, Step, push_merged }
+import ./shelves { Place, Shelves, first_place }
 import ./votes { Round, Vote }
+import ./writer { Writer }
 
-// The top step stays out of the runs until a later one comes, since another vote with the same
-// start would change its shape, and with that the run that it belongs to.
-pub type Stairs { top: Step? = none, lower: PackedRuns = PackedRuns.new() }
+pub type Stairs { overlay: Overlay, is_empty: Bool, shelves: Shelves }
 
-pub fn Stairs.new() -> Stairs { Stairs {} }
+// Where an entry begins.
+data Mark { place: Place, position: Position }
 
-pub fn Stairs.heap_size(self) -> Int { @lower.heap_size() }
+pub fn Stairs.new() -> Stairs { Stairs { ..Stairs.starting_at(0), is_empty: true } }
+
+// The first step that's pushed has to start at this round.
+fn Stairs.starting_at(round: Round) -> Stairs {
+  Stairs {
+    overlay: Overlay { writer: Writer.at(round) },
+    is_empty: false,
+    shelves: Shelves.new(round),
+  }
+}
+
+pub fn Stairs.heap_size(self) -> Int { @shelves.heap_size() }
 
 pub fn Stairs.runs(self) -> List<Run> {
-  var runs = @lower.list()
-  if @top is some(top) { push_merged(edit runs, Run { first: top }) }
+  var runs = List<Run>()
+  for run in @runs_from(@first_mark()) { push_merged(edit runs, run) }
+  if @overlay.top is some(top) { push_merged(edit runs, Run { first: top }) }
   runs
 }
 
 // Appends a run, which has to start and end later than every vote here.
 pub fn Stairs.push(edit self, run: Run) {
-  if @top is some(top) { @lower.push(Run { first: top }) }
-  if run.repeats > 0 { @lower.push(run.part(0, run.repeats - 1)) }
-  @top = run.last()
+  if @is_empty { self = Stairs.starting_at(run.first.start) }
+  @overlay.write_top((entry, base) => @shelves.push(entry, base))
+  @overlay.writer.push_run(run, (entry, base) => @shelves.push(entry, base))
 }
 
 // Adds a vote, which must not conflict with those that are here.
 pub fn Stairs.add(edit self, vote: Vote) {
-  top = @top else {
-    @top = Step.of(vote)
+  if @is_empty {
+    @push(Run { first: Step.of(vote) })
     return
   }
 
-  if vote.start > top.start {
-    @lower.push(Run { first: top })
-    @top = Step.of(vote)
-  } else if vote.start == top.start {
-    @top = top.widened_to(vote.target)
-  } else {
-    @lower.insert(vote)
+  newest = @overlay.newest()
+  if vote.start > newest.start {
+    @overlay.push(Step.of(vote), (entry, base) => @shelves.push(entry, base))
+  } else if vote.start < newest.start {
+    @insert(vote)
+  } else if vote != newest {
+    @overlay.top = (@overlay.top else @pop()).widened_to(vote.target)
   }
 }
 
 // Whether the vote starts no earlier than every vote here, and ends later.
-pub fn Stairs.is_behind(self, vote: Vote) -> Bool {
-  top = @top else return true
-  vote.follows(top.latest_vote())
+pub fn Stairs.is_behind(self, vote: Vote) -> Bool { @is_empty or vote.follows(@overlay.newest()) }
+
+pub fn Stairs.neighbors(self, round: Round) -> Neighbors {
+  var found = Neighbors {}
+  @overlay.find_neighbors(round, edit found)
+  if found.latest_earlier is not none { return found }
+
+  place = @shelves.find(round)
+  var in_pages = Neighbors {}
+  @find_in_page(place, round, edit in_pages)
+
+  // A round at the edge of its page has a neighbor in a page beside it.
+  if in_pages.latest_earlier is none and @shelves.before(place) is some(previous) {
+    @find_in_page(previous, round, edit in_pages)
+  }
+
+  var later = place
+  while in_pages.earliest_later is none {
+    later = @shelves.after(later) else break
+    @find_in_page(later, round, edit in_pages)
+  }
+
+  Neighbors { ..in_pages, earliest_later: in_pages.earliest_later else found.earliest_later }
 }
 
-pub fn Stairs.find_neighbors(self, round: Round, edit neighbors: Neighbors) {
-  top = @top else return
-  neighbors.include(round, top.earliest_vote())
-  neighbors.include(round, top.latest_vote())
-  if round <= top.start { @lower.find_neighbors(round, edit neighbors) }
+fn Stairs.find_in_page(self, place: Place, round: Round, edit neighbors: Neighbors) {
+  @shelves.page(place).find_neighbors(@shelves.base(place), round, edit neighbors)
+}
+
+// Adds a vote that starts before the newest, by writing the entries around it again.
+fn Stairs.insert(edit self, vote: Vote) {
+  from = @mark_before(vote.start)
+  var base = @shelves.base(from.place)
+  var position = copy from.position
+  var place = from.place
+  var page_count = 1
+  var writer = Writer.at(position.base), waiting: Vote? = vote, out = List<u8>()
+  if from == @first_mark() and vote.start < base {
+    base = vote.start
+    writer = Writer.at(base)
+  }
+
+  out.reserve(4 * pages.capacity)
+  out.extend(@shelves.page(place).entries()[..position.at])
+  loop {
+    bytes = @shelves.page(place).entries()
+    if position.at == bytes.size {
+      place = @shelves.after(place) else break
+      position.at = 0
+      page_count += 1
+      continue
+    }
+
+    before = position
+    entry = position.read(bytes)
+    if waiting is none and writer.would_keep(entry, before.base) {
+      writer.flush((written, _) => append(edit out, written))
+      if before.at > 0 { out.extend(bytes[before.at..]) } else { page_count -= 1 }
+      @shelves.replace(from.place, page_count, out, base)
+      return
+    }
+
+    entry.each_run(before.base, run => write_with(run, edit waiting, edit writer, edit out))
+  }
+
+  if @overlay.writer.held() is some(run) { write_with(run, edit waiting, edit writer, edit out) }
+  if waiting is not none { write(Run { first: Step.of(vote) }, edit writer, edit out) }
+  @overlay.writer = writer
+  @shelves.replace_end(from.place, out, base)
+}
+
+// Writes a run, and the waiting vote too if it belongs before the run's end.
+fn write_with(run: Run, edit waiting: Vote?, edit writer: Writer, edit out: List<u8>) {
+  if waiting is some(vote) and vote.start <= run.last_start() {
+    waiting = none
+    run.each_part_with(vote, part => write(part, edit writer, edit out))
+  } else {
+    write(run, edit writer, edit out)
+  }
+}
+
+fn write(run: Run, edit writer: Writer, edit out: List<u8>) {
+  writer.push_run(run, (entry, _) => append(edit out, entry))
+}
+
+fn append(edit out: List<u8>, entry: Entry) { entry.write(byte => out.push(byte)) }
+
+// Takes the newest step back from the writer.
+fn Stairs.pop(edit self) -> Step {
+  from = @mark_before(@overlay.writer.last_start())
+  var runs = @runs_from(from)
+  last = runs.pop() else panic("the writer has had a step")
+  if last.repeats > 0 { runs.push(last.part(0, last.repeats - 1)) }
+
+  var out = copy @shelves.page(from.place).entries()[..from.position.at]
+  @overlay.writer = Writer.at(from.position.base)
+  for run in runs { write(run, edit @overlay.writer, edit out) }
+  @shelves.replace_end(from.place, out, @shelves.base(from.place))
+  last.last()
+}
+
+// Returns the runs from a mark on, without the top step.
+fn Stairs.runs_from(self, from: Mark) -> List<Run> {
+  var runs = List<Run>(), place = from.place, position = copy from.position
+  loop {
+    bytes = @shelves.page(place).entries()
+    while position.at < bytes.size {
+      base = position.base
+      position.read(bytes).each_run(base, run => runs.push(run))
+    }
+
+    place = @shelves.after(place) else break
+    position.at = 0
+  }
+
+  if @overlay.writer.held() is some(run) { runs.push(run) }
+  runs
+}
+
+fn Stairs.first_mark(self) -> Mark {
+  Mark { place: first_place, position: Position { at: 0, base: @shelves.base(first_place) } }
+}
+
+// Returns a mark from which the entries can be written again, with a change at the round.
+fn Stairs.mark_before(self, round: Round) -> Mark {
+  var place = @shelves.find(round)
+  loop {
+    if @shelves.page(place).restart_before(@shelves.base(place), round) is some(position) {
+      return Mark { place, position }
+    }
+
+    place = @shelves.before(place) else return @first_mark()
+  }
 }

@@ -1,5 +1,3 @@
-// In a History, a handful of votes never get past the overlay, so these go straight to the stairs.
-
 type Start = u64 where it < 40
 type Extra = u64 where it < 3
 
@@ -10,10 +8,9 @@ test "the stairs hold each round's neighbors after every vote" (votes: List<(Sta
     stairs.add(vote)
     recorded.push(vote)
     for round in u64(0)..=40 {
-      var found = Neighbors {}, expected = Neighbors {}
-      stairs.find_neighbors(round, edit found)
+      var expected = Neighbors {}
       for other in recorded { expected.include(round, other) }
-      expect found == expected
+      expect stairs.neighbors(round) == expected
     }
   }
 }
