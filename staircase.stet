@@ -59,7 +59,7 @@ pub fn History.latest_earlier(self, round: Round) -> Vote? {
 pub fn History.heap_size(self) -> Int { @stairs.heap_size() }
 
 // Returns the whole history, with a checksum. The same votes always give the same bytes.
-pub fn History.to_bytes(self) -> List<u8> { saving.save(@stairs.runs()) }
+pub fn History.to_bytes(self) -> List<u8> { saving.save(@stairs) }
 
 // Reads what `to_bytes` wrote. If it fails, don't carry on with an empty history, which would
 // clear any vote.

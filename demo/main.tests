@@ -5,7 +5,7 @@ test "the demo shows each kind of answer" {
   code = with Console = edit stdout, Log = FakeLog.new() { main() }
   expect code == 0
   expect stdout.out.utf8_lossy().lines() == [
-    "ada: three years of votes are saved in 26 bytes",
+    "ada: three years of votes are saved in 25 bytes",
     "ada: 250000->250001 may be signed",
     "ada: 1234->1235 may be signed",
     "ada: 70010->70020 may be signed",

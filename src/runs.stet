@@ -21,11 +21,6 @@ pub fn Step.widened_to(self, target: Round) -> Step {
   Step { start: @start, earliest: min(@earliest, target), latest: max(@latest, target) }
 }
 
-fn Step.has_shape_of(self, other: Step) -> Bool {
-  @earliest - @start == other.earliest - other.start
-    and @latest - @start == other.latest - other.start
-}
-
 // A step, and `repeats` more of the same shape, each `stride` rounds after the one before.
 pub data Run { first: Step, repeats: u64 = 0, stride: u64 = 1 } where stride >= 1
 
@@ -71,26 +66,6 @@ pub fn Run.find_neighbors(self, round: Round, edit neighbors: Neighbors) {
   } else if index < @repeats {
     neighbors.include(round, @step(index + 1).earliest_vote())
   }
-}
-
-// Takes over as many steps of the next run as continue this one, and returns the rest.
-pub fn Run.absorb(edit self, next: Run) -> Run? {
-  gap = next.first.start - @last_start()
-  if not next.first.has_shape_of(@first) or (@repeats > 0 and gap != @stride) { return next }
-
-  @stride = gap
-  @repeats += 1
-  if next.repeats == 0 { return none }
-  if next.stride != gap { return next.part(1, next.repeats) }
-
-  @repeats += next.repeats
-  none
-}
-
-// Appends a run, and merges it into the one before as far as it can be.
-pub fn push_merged(edit runs: List<Run>, run: Run) {
-  rest: Run? = if runs.is_empty() { run } else { runs[runs.size - 1].absorb(run) }
-  if rest is some(unmerged) { runs.push(unmerged) }
 }
 
 // Visits the steps that come before a vote, then the vote's own step, and then the rest. The vote

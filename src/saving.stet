@@ -1,17 +1,24 @@
-// The saved form of a history, which doesn't depend on how the history is laid out in memory.
+// The saved form of a history, which doesn't depend on where its pages happen to end.
 //
-// It's the signature, then the runs, and then a little-endian CRC-32 of both. Each run is five
-// varints: its start less the previous run's last start (or 0), its earliest target less its start,
-// its latest target less its earliest, its repeats and its stride.
+// It's the signature, then the votes, and then a little-endian CRC-32 of both. The votes, unless
+// there are none, are the first start as a varint, the entries (entries.stet), a zero, and the
+// number of plain steps after the last entry as a varint.
+//
+// The first version of the form is still read. Its votes are a list of runs, each of five varints:
+// its start less the previous run's last start (or 0), its earliest target less its start, its
+// latest target less its earliest, its repeats and its stride.
 
 import crc
 import leb128
 
+import ./entries { Shape, plain_shape, read_entry }
 import ./runs { Run, Step }
 import ./stairs { Stairs }
 import ./votes { Round }
 
-const signature = "stairs1\n"
+const signature = "stairs2\n"
+const first_signature = "stairs1\n"
+const end_of_entries: u8 = 0
 const checksum_size = 4
 
 pub type LoadError = unknown_format | damaged
@@ -25,15 +32,17 @@ pub LoadError is Shown {
   }
 }
 
-pub fn save(runs: [Run]) -> List<u8> {
-  var out = copy signature.bytes, base: Round = 0
-  for run in runs {
-    leb128.put(edit out, run.first.start - base)
-    leb128.put(edit out, run.first.earliest - run.first.start)
-    leb128.put(edit out, run.first.latest - run.first.earliest)
-    leb128.put(edit out, run.repeats)
-    leb128.put(edit out, run.stride)
-    base = run.last_start()
+pub fn save(stairs: Stairs) -> List<u8> {
+  var out = List<u8>()
+  out.reserve_exact(
+    signature.size + stairs.most_entry_bytes() + 2 * leb128.max_size + 1 + checksum_size
+  )
+  out.extend(signature)
+  if stairs.first_start() is some(start) {
+    leb128.put(edit out, start)
+    plain = stairs.write_entries(edit out)
+    out.push(end_of_entries)
+    leb128.put(edit out, plain)
   }
 
   out.put_le32(crc.crc32(0, out))
@@ -41,15 +50,59 @@ pub fn save(runs: [Run]) -> List<u8> {
 }
 
 pub fn load(saved: [u8]) -> Stairs fails LoadError {
-  if not saved.starts_with(signature) { fail :unknown_format }
+  is_current = saved.starts_with(signature)
+  if not is_current and not saved.starts_with(first_signature) { fail :unknown_format }
   end = saved.size - checksum_size
   if end < signature.size or saved.le32(end) != crc.crc32(0, saved[..end]) { fail :damaged }
 
-  var stairs = Stairs.new(), previous: Step? = none, at = signature.size
-  while at < end {
-    decreases end - at
+  body = saved[signature.size..end]
+  (if is_current { read_entries(body) } else { read_runs(body) }) else fail :damaged
+}
 
-    run = read_run(saved[..end], edit at, previous) else fail :damaged
+fn read_entries(body: [u8]) -> Stairs? {
+  var stairs = Stairs.new(), previous: Step? = none, at = 0
+  if body.is_empty() { return stairs }
+  first_start = try leb128.read(body, edit at)
+  while body.get(at) != end_of_entries {
+    entry = try read_entry(body, edit at)
+    base = previous?.latest else first_start
+    if entry.plain > 0 {
+      previous = try push(edit stairs, plain_shape, entry.plain, base, previous)
+    }
+
+    previous = try push(edit stairs, entry.shape, entry.count, previous?.latest else base, previous)
+  }
+
+  at += 1
+  plain = try leb128.read(body, edit at)
+  if plain > 0 {
+    _ = try push(edit stairs, plain_shape, plain, previous?.latest else first_start, previous)
+  }
+
+  if at == body.size and stairs.first_start() == first_start { stairs } else { none }
+}
+
+// Returns the last of the steps, or none if they can't follow the previous one.
+fn push(edit stairs: Stairs, shape: Shape, count: u64, base: Round, previous: Step?) -> Step? {
+  start = try (try base.checked_add(shape.rise)).checked_sub(shape.span)
+  stride = if count > 1 { try shape.rise.checked_add(shape.width) } else { 1 }
+  run = try checked_run(start, shape.span, shape.width, try count.checked_sub(1), stride, previous)
+  stairs.push(run)
+  run.last()
+}
+
+fn read_runs(body: [u8]) -> Stairs? {
+  var stairs = Stairs.new(), previous: Step? = none, at = 0
+  while at < body.size {
+    decreases body.size - at
+
+    gap = try leb128.read(body, edit at)
+    span = try leb128.read(body, edit at)
+    width = try leb128.read(body, edit at)
+    repeats = try leb128.read(body, edit at)
+    stride = try leb128.read(body, edit at)
+    start = try gap.checked_add(previous?.start else 0)
+    run = try checked_run(start, span, width, repeats, stride, previous)
     stairs.push(run)
     previous = run.last()
   }
@@ -59,9 +112,15 @@ pub fn load(saved: [u8]) -> Stairs fails LoadError {
 
 // Returns none unless the run's votes are all in range, and conflict neither with each other nor
 // with the previous step. A checksum alone wouldn't stop bytes that were made up.
-fn read_run(saved: [u8], edit at: Int, previous: Step?) -> Run? {
+fn checked_run(
+  start: Round,
+  span: u64,
+  width: u64,
+  repeats: u64,
+  stride: u64,
+  previous: Step?,
+) -> Run? {
   claim never panics
-  claim if result is not none { at > old at }
   claim if result is some(run) {
     run.first.latest + run.repeats * run.stride <= u64.max_value()
       and (run.repeats == 0 or run.first.latest < run.first.earliest + run.stride)
@@ -70,13 +129,6 @@ fn read_run(saved: [u8], edit at: Int, previous: Step?) -> Run? {
       }
   }
 
-  gap = try leb128.read(saved, edit at)
-  span = try leb128.read(saved, edit at)
-  width = try leb128.read(saved, edit at)
-  repeats = try leb128.read(saved, edit at)
-  stride = try leb128.read(saved, edit at)
-
-  start = try gap.checked_add(previous?.start else 0)
   earliest = try start.checked_add(span)
   latest = try earliest.checked_add(width)
   _ = try latest.checked_add(try repeats.checked_mul(stride))

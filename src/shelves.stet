@@ -28,8 +28,10 @@ pub fn Shelves.new(base: Round) -> Shelves {
   Shelves { last: Page.new(), last_base: base, shelves: [] }
 }
 
+pub fn Shelves.page_count(self) -> Int { @shelves.sum(shelf => shelf.pages.size) + 1 }
+
 // The bytes that the shelves' pages and their keys take.
-pub fn Shelves.heap_size(self) -> Int { @shelves.sum(shelf => shelf.pages.size) * (64 + 8) }
+pub fn Shelves.heap_size(self) -> Int { (@page_count() - 1) * (64 + 8) }
 
 pub fn Shelves.last_place(self) -> Place { Place { shelf: @shelves.size, index: 0 } }
 

@@ -6,7 +6,7 @@ import ./entries { Entry, Shape }
 import ./neighbors { Neighbors }
 import ./overlay { Overlay }
 import ./pages { Position }
-import ./runs { Run, Step, push_merged }
+import ./runs { Run, Step }
 import ./shelves { Place, Shelves, first_place }
 import ./votes { Round, Vote }
 import ./writer { Writer }
@@ -29,11 +29,20 @@ fn Stairs.starting_at(round: Round) -> Stairs {
 
 pub fn Stairs.heap_size(self) -> Int { @shelves.heap_size() }
 
-pub fn Stairs.runs(self) -> List<Run> {
-  var runs = List<Run>()
-  for run in @runs_from(@first_mark()) { push_merged(edit runs, run) }
-  if @overlay.top is some(top) { push_merged(edit runs, Run { first: top }) }
-  runs
+pub fn Stairs.first_start(self) -> Round? {
+  if @is_empty { none } else { @shelves.base(first_place) }
+}
+
+// The overlay adds at most two entries to those in the pages.
+pub fn Stairs.most_entry_bytes(self) -> Int { (@shelves.page_count() + 2) * pages.capacity }
+
+// Appends every entry, and returns the number of plain steps that come after the last.
+pub fn Stairs.write_entries(self, edit out: List<u8>) -> u64 {
+  @shelves.each_page(page => out.extend(page.entries()))
+  var overlay = copy @overlay
+  overlay.write_top((entry, _) => append(edit out, entry))
+  overlay.writer.flush((entry, _) => append(edit out, entry))
+  overlay.writer.plain()
 }
 
 // Appends a run, which has to start and end later than every vote here.

@@ -18,9 +18,21 @@ fn history_of(votes: [Vote]) -> History {
 
 test "the saved form stays as it is" {
   saved = history_of(sample_votes()).to_bytes()
-  expect saved[..saved.size - 4]
-    == concat(["stairs1\n", [0, 1, 0, 0xab, 2, 1], [2, 2, 6, 0, 1], [9, 2, 0, 8, 10]])
-  expect codec.hex(saved[saved.size - 4..]) == "b03afe6e"
+  expect saved[..saved.size - 4] == concat([
+    "stairs2\n",
+    [0],
+    [1, 1, 1, 0x14, 0x61, 0x80, 0xe6],
+    [0x02, 0x61, 0x80],
+    [0xe0, 0, 10, 2, 0, 8],
+    [0, 0],
+  ])
+  expect codec.hex(saved[saved.size - 4..]) == "ec82cd19"
+}
+
+test "a history that was saved in the first form still loads" {
+  runs = concat([[0, 1, 0, 0xab, 2, 1], [2, 2, 6, 0, 1], [9, 2, 0, 8, 10]])
+  first_form = concat(["stairs1\n", runs, [0xb0, 0x3a, 0xfe, 0x6e]])
+  expect History.from_bytes(first_form).to_bytes() == history_of(sample_votes()).to_bytes()
 }
 
 test "the same votes are saved as the same bytes, in whatever order they came" (seed: u64) {
@@ -36,7 +48,7 @@ test "an empty history can be saved" {
 
 test "bytes that were cut short or changed are refused" {
   saved = history_of(sample_votes()).to_bytes()
-  at = each(0..28)
+  at = each(0..saved.size)
   var changed = copy saved
   changed[at] ^= each(u8(1), 0x80)
   for bytes in [changed, copy saved[..at]] {
