@@ -7,6 +7,9 @@
 
 pub module
 
+import hint
+
+import ./src/neighbors { Neighbors }
 import ./src/saving
 import ./src/stairs { Stairs }
 import ./src/votes { is_truthful }
@@ -19,50 +22,73 @@ pub type LoadError = saving.LoadError
 
 pub type Verdict = clear | refused(Conflict)
 
-pub type History { stairs: Stairs }
+// A vote usually starts where the one before ended, and ends a round later. A streak of those only
+// moves `streak_end` on from the stairs' `open_end`, and the stairs hear of it when it's broken.
+// They're boxed so that the streaks of thousands of histories stay in the processor's cache.
+pub type History { streak_end: Round, stairs: Box<Stairs> }
 
-pub fn History.new() -> History { History { stairs: Stairs.new() } }
+pub fn History.new() -> History { History.of(Stairs.new()) }
+
+fn History.of(take stairs: Stairs) -> History {
+  History { streak_end: stairs.open_end(), stairs: Box.of(stairs) }
+}
 
 // Says whether a vote conflicts with a recorded one, and doesn't record it. Before you sign a vote,
 // call `record` instead, or two votes that conflict with each other could both be cleared.
 pub fn History.check(self, vote: Vote) -> Verdict {
   claim if result is :refused(conflict) { conflict.refused == vote and is_truthful(conflict) }
 
-  if @stairs.is_behind(vote) { return :clear }
-  conflict = @stairs.neighbors(vote.start).conflict_with(vote) else return :clear
+  if @is_behind(vote) { return :clear }
+  conflict = @neighbors(vote.start).conflict_with(vote) else return :clear
   :refused(conflict)
 }
 
 // Records a vote, unless it conflicts with a recorded one. Votes may come in any order.
 pub fn History.record(edit self, vote: Vote) fails Conflict {
-  claim fails == ((old self).check(vote) is :refused(_))
-  claim if fails { identical(self, old self) }
+  tested claim fails == ((old self).check(vote) is :refused(_))
+  tested claim if fails { identical(self, old self) }
 
+  if vote.start == @streak_end and vote.target - vote.start == 1 {
+    @streak_end = vote.target
+  } else if @stairs.try_add_usual(vote, @streak_end) {
+    @streak_end = vote.target
+  } else {
+    @record_unusual(vote)
+  }
+}
+
+fn History.record_unusual(edit self, vote: Vote) fails Conflict {
+  hint.no_inline()
   if @check(vote) is :refused(conflict) { fail conflict }
+  @stairs.extend_to(@streak_end)
   @stairs.add(vote)
+  @streak_end = @stairs.open_end()
 }
 
 // Of the recorded votes that start after the round, returns the one with the earliest target. A
 // vote that starts at the round has to end before that one does.
-pub fn History.earliest_later(self, round: Round) -> Vote? {
-  @stairs.neighbors(round).earliest_later
-}
+pub fn History.earliest_later(self, round: Round) -> Vote? { @neighbors(round).earliest_later }
 
 // Of the recorded votes that start before the round, returns the one with the latest target. A
 // vote that starts at the round has to end after that one does.
-pub fn History.latest_earlier(self, round: Round) -> Vote? {
-  @stairs.neighbors(round).latest_earlier
-}
+pub fn History.latest_earlier(self, round: Round) -> Vote? { @neighbors(round).latest_earlier }
 
 // The bytes that the history's packed runs take, beyond the fixed size of a History. The lists
 // that hold them may have up to as much again in spare capacity.
 pub fn History.heap_size(self) -> Int { @stairs.heap_size() }
 
 // Returns the whole history, with a checksum. The same votes always give the same bytes.
-pub fn History.to_bytes(self) -> List<u8> { saving.save(@stairs) }
+pub fn History.to_bytes(self) -> List<u8> { saving.save(@stairs.value, @streak_end) }
 
 // Reads what `to_bytes` wrote. If it fails, don't carry on with an empty history, which would
 // clear any vote.
-pub fn History.from_bytes(saved: [u8]) -> History fails LoadError {
-  History { stairs: saving.load(saved) }
+pub fn History.from_bytes(saved: [u8]) -> History fails LoadError { History.of(saving.load(saved)) }
+
+// Whether the vote starts no earlier than every recorded vote, and ends later.
+fn History.is_behind(self, vote: Vote) -> Bool {
+  if vote.start >= @streak_end and vote.target > @streak_end { return true }
+  newest = @stairs.newest(@streak_end) else return true
+  vote.follows(newest)
 }
+
+fn History.neighbors(self, round: Round) -> Neighbors { @stairs.neighbors(round, @streak_end) }

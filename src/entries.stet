@@ -80,6 +80,12 @@ pub inline fn Entry.each_run(self, base: Round, visit: fn(Run)) {
   visit(@shape.run(base + @plain, @count))
 }
 
+pub inline fn head(plain: u64, is_kept: Bool) -> u8 {
+  require plain < filler_steps
+
+  u8(plain) + head_rounds + kept_bit * u8(is_kept)
+}
+
 pub inline fn is_head(code: u8) -> Bool { head_rounds <= code & ~kept_bit < extension }
 
 // Whether the code begins a long entry. The bytes of short entries never look like that.
@@ -144,7 +150,7 @@ pub inline fn Entry.write_short(self, put: fn(u8)) {
   }
 
   is_kept = @shape.rise == 1
-  put((u8(plain) + head_rounds) | if is_kept { kept_bit } else { 0 })
+  put(head(plain, is_kept))
   if @shape.rise > 2 { put_extensions(extension, @shape.rise - 2, put) }
   for _ in 1..@shape.span { put(earlier_start) }
   put_extensions(extension | kept_bit, @shape.width - u64(is_kept), put)
@@ -198,11 +204,11 @@ pub inline fn read_short(bytes: [u8], edit at: Int) -> Entry? {
     at += 1
   }
 
-  head = try bytes.get(at)
-  if not is_head(head) { return none }
+  first = try bytes.get(at)
+  if not is_head(first) { return none }
   at += 1
-  plain += (head & ~kept_bit) - head_rounds
-  var width = u64(head >> 7), rise = 2 - width, span: u64 = 1
+  plain += (first & ~kept_bit) - head_rounds
+  var width = u64(first >> 7), rise = 2 - width, span: u64 = 1
   while bytes.get(at) is some(code) and is_extension(code) {
     rounds = u64(code & longest_extension)
     width += rounds * u64(code >> 7)

@@ -10,6 +10,9 @@ import ./writer { Writer }
 // would change its shape. If there's none, the writer has the newest step.
 pub data Overlay { writer: Writer, top: Step? = none }
 
+// Whether plain steps can be appended just by moving the writer's end.
+pub fn Overlay.is_open(self) -> Bool { @top is none and @writer.count == 0 }
+
 // The vote with the latest target. There has to be one.
 pub fn Overlay.newest(self) -> Vote {
   @top?.latest_vote() else Vote { start: @writer.last_start(), target: @writer.end }

@@ -2,7 +2,7 @@
 
 import masks
 
-import ./entries { Entry, filler, is_extension, is_long, read_entry, rounds_of }
+import ./entries { Entry, filler, is_extension, is_long, read_entry, read_short, rounds_of }
 import ./neighbors { Neighbors }
 import ./votes { Round, Vote }
 
@@ -34,6 +34,30 @@ pub fn Page.put(edit self, byte: u8) {
 
   @bytes[@size()] = byte
   @bytes[capacity] += 1
+}
+
+inline fn Page.has_long(self) -> Bool { masks.bitmask_x64(k => is_long(@bytes[k])) != 0 }
+
+// Returns none if the page is empty, or has a long entry.
+pub simd fn Page.last_entry(self) -> Entry? {
+  if @size() == 0 or @has_long() { return none }
+  var at = entry_start(@entries(), @size() - 1)
+  read_short(@entries(), edit at)
+}
+
+// There has to be a `last_entry`.
+pub fn Page.pop_entry(edit self) {
+  size = entry_start(@entries(), @size() - 1)
+  for at in size..@size() { @bytes[at] = 0 }
+  @bytes[capacity] = u8(size)
+}
+
+// Returns where the short entry that has this code begins.
+inline fn entry_start(bytes: [u8], code_at: Int) -> Int {
+  var at = code_at
+  while is_extension(bytes[at]) { at -= 1 }
+  while at > 0 and bytes[at - 1] == filler { at -= 1 }
+  at
 }
 
 // How many rounds before the page's base its first step starts, if it does.
@@ -97,7 +121,7 @@ inline fn Page.locate(self, offset: u64) -> Spot? {
     wider[k] = sums[k] +% if k >= 16 { sums[k - 16] } else { 0 }
   }
 
-  if masks.bitmask_x64(k => is_long(@bytes[k])) != 0 { return none }
+  if @has_long() { return none }
   wanted = u16(min(offset, u16.max_value()))
   pair = (masks.bitmask_x32(k => wider[k] > wanted) | (1 << 31)).trailing_zeros()
   middle = wider[pair] - rounds[2 * pair + 1]

@@ -32,7 +32,7 @@ pub LoadError is Shown {
   }
 }
 
-pub fn save(stairs: Stairs) -> List<u8> {
+pub fn save(stairs: Stairs, streak_end: Round) -> List<u8> {
   var out = List<u8>()
   out.reserve_exact(
     signature.size + stairs.most_entry_bytes() + 2 * leb128.max_size + 1 + checksum_size
@@ -40,7 +40,7 @@ pub fn save(stairs: Stairs) -> List<u8> {
   out.extend(signature)
   if stairs.first_start() is some(start) {
     leb128.put(edit out, start)
-    plain = stairs.write_entries(edit out)
+    plain = stairs.write_entries(streak_end, edit out)
     out.push(end_of_entries)
     leb128.put(edit out, plain)
   }

@@ -83,8 +83,10 @@ fn runs_in(saved: [u8]) -> List<Run> {
   runs
 }
 
+fn saved_form(stairs: Stairs) -> List<u8> { save(stairs, stairs.open_end()) }
+
 fn expect_sound_if_loaded(bytes: [u8]) {
-  saved = save(load(bytes) catch _ { return })
+  saved = saved_form(load(bytes) catch _ { return })
   loaded = runs_in(saved)
   for index in 1..loaded.size {
     before = loaded[index - 1].last()
@@ -94,7 +96,7 @@ fn expect_sound_if_loaded(bytes: [u8]) {
   // However they were written, the same runs are saved in the same way.
   var rebuilt = Stairs.new()
   for run in loaded { rebuilt.push(run) }
-  expect save(rebuilt) == saved and save(load(saved)) == saved
+  expect saved_form(rebuilt) == saved and saved_form(load(saved)) == saved
 }
 
 test "whatever loads is a pair of rising staircases, which can be saved again" (

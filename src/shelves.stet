@@ -3,7 +3,7 @@
 // The pages are kept on shelves, so that adding one in the middle moves no more than a shelf's
 // worth. The last page isn't on a shelf, so a small history needs no lists, and appending is quick.
 
-import ./entries { Entry }
+import ./entries { Entry, filler_steps, head }
 import ./pages { Page, Position, capacity }
 import ./votes { Round }
 
@@ -79,6 +79,21 @@ pub fn Shelves.push(edit self, entry: Entry, base: Round) {
   if @last.size() + entry.size() > capacity { @push_page(Page.new(), base) }
   entry.write(byte => @last.put(byte))
 }
+
+// Appends an entry whose step comes after one missed round, or kept its start for a second vote.
+pub inline fn Shelves.push_usual(edit self, entry: Entry, base: Round) {
+  if entry.plain < filler_steps and @last.size() < capacity {
+    @last.put(head(entry.plain, entry.shape.width > 0))
+  } else {
+    @push(entry, base)
+  }
+}
+
+// Returns none if the last page is empty, or has a long entry.
+pub fn Shelves.last_entry(self) -> Entry? { @last.last_entry() }
+
+// There has to be a `last_entry`.
+pub fn Shelves.pop_entry(edit self) { @last.pop_entry() }
 
 // Makes this the last page.
 pub fn Shelves.push_page(edit self, page: Page, base: Round) {

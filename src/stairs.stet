@@ -2,7 +2,9 @@
 //
 // However the votes came, the pages hold just the entries that a Writer would give for them.
 
-import ./entries { Entry, Shape }
+import hint
+
+import ./entries { Entry, Shape, plain_shape }
 import ./neighbors { Neighbors }
 import ./overlay { Overlay }
 import ./pages { Position }
@@ -12,6 +14,9 @@ import ./votes { Round, Vote }
 import ./writer { Writer }
 
 pub type Stairs { overlay: Overlay, is_empty: Bool, shelves: Shelves }
+
+// No plain step can start at the last round.
+const closed = u64.max_value()
 
 // Where an entry begins.
 data Mark { place: Place, position: Position }
@@ -37,12 +42,52 @@ pub fn Stairs.first_start(self) -> Round? {
 pub fn Stairs.most_entry_bytes(self) -> Int { (@shelves.page_count() + 2) * pages.capacity }
 
 // Appends every entry, and returns the number of plain steps that come after the last.
-pub fn Stairs.write_entries(self, edit out: List<u8>) -> u64 {
+pub fn Stairs.write_entries(self, streak_end: Round, edit out: List<u8>) -> u64 {
   @shelves.each_page(page => out.extend(page.entries()))
-  var overlay = copy @overlay
+  var overlay = @overlay_to(streak_end)
   overlay.write_top((entry, _) => append(edit out, entry))
   overlay.writer.flush((entry, _) => append(edit out, entry))
   overlay.writer.plain()
+}
+
+// Returns the round from which a caller may count a streak of plain steps by itself. The methods
+// that take a `streak_end` treat the steps up to it as if they were here.
+pub fn Stairs.open_end(self) -> Round {
+  if @is_open() { @overlay.writer.end } else { closed }
+}
+
+fn Stairs.is_open(self) -> Bool { not @is_empty and @overlay.is_open() }
+
+pub fn Stairs.extend_to(edit self, streak_end: Round) {
+  if @is_open() { @overlay.writer.end = streak_end }
+}
+
+inline fn Stairs.overlay_to(self, streak_end: Round) -> Overlay {
+  var overlay = @overlay
+  if @is_open() { overlay.writer.end = streak_end }
+  overlay
+}
+
+// Adds the streak and then the vote, if the vote comes after one missed round or keeps the start of
+// the streak's last step. Otherwise returns false, and changes nothing.
+pub fn Stairs.try_add_usual(edit self, vote: Vote, streak_end: Round) -> Bool {
+  hint.no_inline()
+
+  // The two cases come at random, so they're told apart without a branch.
+  span = vote.target - vote.start
+  if streak_end == closed or vote.target <= streak_end or not (1 <= span <= 2) { return false }
+  width = span - 1
+  edit writer = @overlay.writer
+  if vote.target - streak_end != 2 - width or streak_end - writer.written <= width { return false }
+
+  entry = Entry {
+    plain: streak_end - writer.written - width,
+    shape: Shape { rise: 2 - width, span: 1, width },
+  }
+
+  @shelves.push_usual(entry, writer.written)
+  writer = Writer { written: vote.target, end: vote.target, last_shape: entry.shape }
+  true
 }
 
 // Appends a run, which has to start and end later than every vote here.
@@ -69,12 +114,14 @@ pub fn Stairs.add(edit self, vote: Vote) {
   }
 }
 
-// Whether the vote starts no earlier than every vote here, and ends later.
-pub fn Stairs.is_behind(self, vote: Vote) -> Bool { @is_empty or vote.follows(@overlay.newest()) }
+// The vote with the latest target.
+pub fn Stairs.newest(self, streak_end: Round) -> Vote? {
+  if @is_empty { none } else { @overlay_to(streak_end).newest() }
+}
 
-pub fn Stairs.neighbors(self, round: Round) -> Neighbors {
+pub fn Stairs.neighbors(self, round: Round, streak_end: Round) -> Neighbors {
   var found = Neighbors {}
-  @overlay.find_neighbors(round, edit found)
+  @overlay_to(streak_end).find_neighbors(round, edit found)
   if found.latest_earlier is not none { return found }
 
   place = @shelves.find(round)
@@ -159,6 +206,26 @@ fn append(edit out: List<u8>, entry: Entry) { entry.write(byte => out.push(byte)
 
 // Takes the newest step back from the writer.
 fn Stairs.pop(edit self) -> Step {
+  // The writer can only go on from a plain step, or from an entry that has one.
+  edit writer = @overlay.writer
+  if writer.plain() > 1 or (writer.plain() == 1 and (@shelves.last_entry()?.plain else 0) > 0) {
+    writer.end -= 1
+    return plain_shape.run(writer.end, 1).first
+  }
+
+  if writer.end == writer.written and @shelves.last_entry() is some(entry) and entry.plain > 0 {
+    @shelves.pop_entry()
+    writer.end -= entry.shape.stride()
+    writer.written = writer.end - entry.plain
+    return entry.shape.run(writer.end, 1).first
+  }
+
+  if writer.count > 1 {
+    writer.count -= 1
+    writer.end -= writer.last_shape.stride()
+    return writer.last_shape.run(writer.end, 1).first
+  }
+
   from = @mark_before(@overlay.writer.last_start())
   var runs = @runs_from(from)
   last = runs.pop() else panic("the writer has had a step")

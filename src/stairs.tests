@@ -10,7 +10,7 @@ test "the stairs hold each round's neighbors after every vote" (votes: List<(Sta
     for round in u64(0)..=40 {
       var expected = Neighbors {}
       for other in recorded { expected.include(round, other) }
-      expect stairs.neighbors(round) == expected
+      expect stairs.neighbors(round, stairs.open_end()) == expected
     }
   }
 }
