@@ -17,6 +17,14 @@ fn dice(validator: Int, round: Round) -> u64 {
   (mixed ^ (mixed >> 32)) *% 0xd6e8_feb8_6659_fd93
 }
 
+// Whether the vote is on time and starts a round before its target. It's a shortcut, which keeps
+// the benchmark's own work from swamping the package's.
+pub inline fn is_ordinary(validator: Int, round: Round) -> Bool {
+  12 * one_in_1000 <= dice(validator, round) < 980 * one_in_1000
+}
+
+pub fn is_stalled(round: Round) -> Bool { round % stall_period >= stall_period - stall_length }
+
 pub inline fn habit_of(validator: Int, round: Round) -> Habit {
   roll = dice(validator, round)
   if roll >= 12 * one_in_1000 { return :on_time }
@@ -28,9 +36,8 @@ pub inline fn habit_of(validator: Int, round: Round) -> Habit {
 // Two votes in a hundred keep the start of the round before's, as do all the votes of a stall.
 pub inline fn vote_of(validator: Int, target: Round) -> Vote {
   var first = target
-  into_period = target % stall_period
-  if into_period >= stall_period - stall_length {
-    first -= into_period - (stall_period - stall_length)
+  if is_stalled(target) {
+    first -= target % stall_period - (stall_period - stall_length)
   }
 
   while dice(validator, first) >= 980 * one_in_1000 and first > 1 and first % stall_period != 0 {

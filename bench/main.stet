@@ -3,10 +3,11 @@
 // The arguments are the number of validators and of rounds. 250,000 rounds are three years' worth,
 // at one every 6.4 minutes.
 
+import hint
 import random
 import staircase { History, Round, Vote }
 
-import ./chain { Habit, habit_of, most_delay, vote_of }
+import ./chain { habit_of, is_ordinary, is_stalled, most_delay, vote_of }
 import ./timing { timed }
 
 const checks_per_validator = 2500
@@ -19,17 +20,17 @@ data Delayed { validator: Int, vote: Vote }
 type Operator { histories: List<History>, delayed: List<List<Delayed>> }
 
 // Records each validator's vote for a round, and then the delayed votes that arrive in it.
-inline fn Operator.play(edit self, round: Round, recorded: fn(Int, History)) {
+fn Operator.play(edit self, round: Round, recorded: fn(Int, History)) {
+  hint.no_inline()
+  ordinary = Vote { start: round - 1, target: round }
+  is_running = not is_stalled(round)
   for validator, edit history in @histories {
-    habit = habit_of(validator, round)
-    if habit is :missed { continue }
-    vote = vote_of(validator, round)
-    if habit is :late(delay) | :repeated(delay) {
-      @delayed[Int((round + delay) % (most_delay + 1))].push(Delayed { validator, vote })
-      if habit is :late(_) { continue }
+    if is_running and is_ordinary(validator, round) {
+      history.record(ordinary)
+    } else {
+      history.record(cast(validator, round, edit @delayed) else continue)
     }
 
-    history.record(vote)
     recorded(validator, history)
   }
 
@@ -40,6 +41,19 @@ inline fn Operator.play(edit self, round: Round, recorded: fn(Int, History)) {
   }
 
   arrived.clear()
+}
+
+// Returns the validator's vote, unless it's missed or late.
+fn cast(validator: Int, round: Round, edit delayed: [List<Delayed>]) -> Vote? {
+  hint.no_inline()
+  habit = habit_of(validator, round)
+  if habit is :missed { return none }
+  vote = vote_of(validator, round)
+  if habit is :late(delay) | :repeated(delay) {
+    delayed[Int((round + delay) % (most_delay + 1))].push(Delayed { validator, vote })
+  }
+
+  if habit is :late(_) { none } else { vote }
 }
 
 // Half of the votes are repeats. The others enclose the next vote, or share a recorded target.
