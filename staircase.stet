@@ -38,19 +38,38 @@ fn History.of(take stairs: Stairs) -> History {
 pub fn History.check(self, vote: Vote) -> Verdict {
   claim if result is :refused(conflict) { conflict.refused == vote and is_truthful(conflict) }
 
+  if vote.start >= @streak_end and vote.target > @streak_end { return :clear }
+  surroundings = @stairs.surroundings(vote.start)
+  if vote.target - vote.start == 1 and surroundings.is_plain { return :clear }
+  if not surroundings.is_amid_plain { return @check_fully(vote) }
+  :refused(Neighbors.in_plain_run(vote.start).conflict_with(vote) else return :clear)
+}
+
+fn History.check_fully(self, vote: Vote) -> Verdict {
+  claim if result is :refused(conflict) { conflict.refused == vote and is_truthful(conflict) }
+
+  hint.no_inline()
   if @is_behind(vote) { return :clear }
-  conflict = @neighbors(vote.start).conflict_with(vote) else return :clear
-  :refused(conflict)
+  :refused(@neighbors(vote.start).conflict_with(vote) else return :clear)
 }
 
 // Records a vote, unless it conflicts with a recorded one. Votes may come in any order.
 pub fn History.record(edit self, vote: Vote) fails Conflict {
-  tested claim fails == ((old self).check(vote) is :refused(_))
-  tested claim if fails { identical(self, old self) }
+  claim if fails {
+    (old self).check(vote) is :refused(_) and identical(self, old self)
+  }
 
   if vote.start == @streak_end and vote.target - vote.start == 1 {
     @streak_end = vote.target
-  } else if @stairs.try_add_usual(vote, @streak_end) {
+  } else {
+    hint.cold_path()
+    @break_streak(vote)
+  }
+}
+
+fn History.break_streak(edit self, vote: Vote) fails Conflict {
+  hint.no_inline()
+  if @stairs.try_add_usual(vote, @streak_end) {
     @streak_end = vote.target
   } else {
     @record_unusual(vote)
@@ -59,7 +78,7 @@ pub fn History.record(edit self, vote: Vote) fails Conflict {
 
 fn History.record_unusual(edit self, vote: Vote) fails Conflict {
   hint.no_inline()
-  if @check(vote) is :refused(conflict) { fail conflict }
+  if not @is_behind(vote) and @check(vote) is :refused(conflict) { fail conflict }
   @stairs.extend_to(@streak_end)
   @stairs.add(vote)
   @streak_end = @stairs.open_end()
@@ -86,9 +105,11 @@ pub fn History.from_bytes(saved: [u8]) -> History fails LoadError { History.of(s
 
 // Whether the vote starts no earlier than every recorded vote, and ends later.
 fn History.is_behind(self, vote: Vote) -> Bool {
-  if vote.start >= @streak_end and vote.target > @streak_end { return true }
   newest = @stairs.newest(@streak_end) else return true
   vote.follows(newest)
 }
 
-fn History.neighbors(self, round: Round) -> Neighbors { @stairs.neighbors(round, @streak_end) }
+fn History.neighbors(self, round: Round) -> Neighbors {
+  hint.no_inline()
+  @stairs.neighbors(round, @streak_end)
+}

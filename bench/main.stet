@@ -56,25 +56,35 @@ fn cast(validator: Int, round: Round, edit delayed: [List<Delayed>]) -> Vote? {
   if habit is :late(_) { none } else { vote }
 }
 
-// Half of the votes are repeats. The others enclose the next vote, or share a recorded target.
-fn check_old_votes(histories: [History], rounds: Int) -> Int {
-  var rng = random.new(2), count = 0
-  while count < checks_per_validator * histories.size {
-    validator = rng.below(histories.size)
+data Query { validator: Int, vote: Vote, is_repeat: Bool }
+
+// Half of the votes are repeats. The others enclose a recorded vote, or share its target.
+fn old_vote(edit rng: random.Rng, validators: Int, rounds: Int) -> Query {
+  loop {
+    validator = rng.below(validators)
     round = Round(rng.between(200, rounds - 200))
     if habit_of(validator, round) is :missed { continue }
     vote = vote_of(validator, round)
-    if rng.chance(0.5) {
-      if histories[validator].check(vote) is :refused(conflict) { fail conflict }
-    } else {
-      forged = Vote { start: vote.start - 1, target: round + Round(rng.below(2)) }
-      if histories[validator].check(forged) is :clear { panic("{forged} was cleared") }
+    if rng.chance(0.5) { return Query { validator, vote, is_repeat: true } }
+    forged = Vote { start: vote.start - 1, target: round + Round(rng.below(2)) }
+    return Query { validator, vote: forged, is_repeat: false }
+  }
+}
+
+fn time_checks(histories: [History], rounds: Int) {
+  var rng = random.new(2), spent = 0s, wrong = 0
+  for _ in 0..histories.size {
+    queries = List.filled_by(checks_per_validator, _ => old_vote(edit rng, histories.size, rounds))
+    began = Clock.monotonic()
+    for query in queries {
+      wrong += Int((histories[query.validator].check(query.vote) is :clear) != query.is_repeat)
     }
 
-    count += 1
+    spent += Clock.monotonic() - began
   }
 
-  count
+  if wrong > 0 { panic("{wrong} verdicts were wrong") }
+  timing.report("check a vote from long ago", checks_per_validator * histories.size, spent)
 }
 
 fn time_operator(validators: Int, rounds: Int) {
@@ -91,7 +101,7 @@ fn time_operator(validators: Int, rounds: Int) {
     validators * rounds
   })
 
-  timed("check a vote from long ago", () => check_old_votes(operator.histories, rounds))
+  time_checks(operator.histories, rounds)
 
   var files = List.filled(validators, List<u8>())
   timed("record and save", () => {

@@ -102,6 +102,12 @@ pub inline fn rounds_of(code: u8) -> u8 {
   if code == filler { filler_steps } else { min(low, low -% extension) }
 }
 
+// The plain steps that one code of a short entry stands for, which come first among its rounds.
+pub inline fn plain_steps_of(code: u8) -> u8 {
+  steps = (code & ~kept_bit) -% head_rounds
+  if code == filler { filler_steps } else if steps < filler_steps { steps } else { 0 }
+}
+
 pub inline fn Entry.is_short(self) -> Bool {
   most_rounds = most_codes * longest_extension
   @plain < most_codes * filler_steps

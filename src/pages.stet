@@ -2,7 +2,9 @@
 
 import masks
 
-import ./entries { Entry, filler, is_extension, is_long, read_entry, read_short, rounds_of }
+import ./entries {
+  Entry, filler, is_extension, is_long, plain_steps_of, read_entry, read_short, rounds_of,
+}
 import ./neighbors { Neighbors }
 import ./votes { Round, Vote }
 
@@ -89,16 +91,8 @@ inline fn Position.is_at_entry(self, bytes: [u8]) -> Bool {
   @at == 0 or @at == bytes.size or not (is_extension(bytes[@at]) or bytes[@at - 1] == filler)
 }
 
-// A code, and the rounds that the codes before it stand for.
-data Spot { at: Int, rounds_before: u64 }
-
-// Finds the code that stands for the round which is this far past the page's base. If there's none,
-// the spot is at or past the page's size. Returns none if the page has a long entry.
-inline fn Page.locate(self, offset: u64) -> Spot? {
-  var rounds = [u8(0); 64]
-  for k in 0..64 { rounds[k] = rounds_of(@bytes[k]) }
-
-  // Each lane takes a pair of codes, and then adds in all the lanes before it.
+// Returns, for each pair of codes, the rounds that it and all the pairs before it stand for.
+inline fn running_sums(rounds: [u8; 64]) -> [u16; 32] {
   var sums = [u16(0); 32], wider = [u16(0); 32]
   for k in 0..32 { sums[k] = u16(rounds[2 * k]) +% u16(rounds[2 * k + 1]) }
   for k in 0..32 {
@@ -121,14 +115,60 @@ inline fn Page.locate(self, offset: u64) -> Spot? {
     wider[k] = sums[k] +% if k >= 16 { sums[k - 16] } else { 0 }
   }
 
+  wider
+}
+
+// A code, and the rounds that the codes before it stand for.
+data Spot { at: Int, rounds_before: u64 }
+
+// Finds the code that stands for the round which is this far past the page's base. If there's none,
+// the spot is at or past the page's size. Returns none if the page has a long entry.
+inline fn Page.locate(self, offset: u64) -> Spot? {
   if @has_long() { return none }
+  var rounds = [u8(0); 64]
+  for k in 0..64 { rounds[k] = rounds_of(@bytes[k]) }
+  sums = running_sums(rounds)
+
   wanted = u16(min(offset, u16.max_value()))
-  pair = (masks.bitmask_x32(k => wider[k] > wanted) | (1 << 31)).trailing_zeros()
-  middle = wider[pair] - rounds[2 * pair + 1]
-  is_second = middle <= wanted
+  pair = (masks.bitmask_x32(k => sums[k] > wanted) | (1 << 31)).trailing_zeros()
+  middle = u64(sums[pair]) - rounds[2 * pair + 1]
+  is_first = middle > wanted
   Spot {
-    at: 2 * pair + Int(is_second),
-    rounds_before: middle - if is_second { 0 } else { rounds[2 * pair] },
+    at: 2 * pair + 1 - Int(is_first),
+    rounds_before: middle - u64(is_first) * rounds[2 * pair],
+  }
+}
+
+// What can be told about a round from the one code that stands for it: that a plain step starts
+// there, or that plain steps start there and on both sides.
+pub data Surroundings { is_plain: Bool = false, is_amid_plain: Bool = false }
+
+pub inline fn Page.surroundings(self, offset: u64) -> Surroundings {
+  if offset > 64 * u64(u8.max_value()) or @has_long() { return Surroundings {} }
+  var rounds = [u8(0); 64], plain = [u8(0); 64]
+  for k in 0..64 { rounds[k] = rounds_of(@bytes[k]) }
+  for k in 0..64 {
+    plain[k] = if k < capacity { plain_steps_of(@bytes[k]) } else { 0 }
+  }
+
+  sums = running_sums(rounds)
+
+  // How far the round is into each code. That wraps to a large number for the codes after it.
+  var into_second = [u16(0); 32], into = [u16(0); 32], steps = [u16(0); 32]
+  for k in 0..32 {
+    into_second[k] = u16(offset) -% sums[k] +% u16(rounds[2 * k + 1])
+  }
+
+  for k in 0..32 {
+    into_first = into_second[k] +% u16(rounds[2 * k])
+    is_second = into_second[k] <= into_first
+    into[k] = if is_second { into_second[k] } else { into_first }
+    steps[k] = if is_second { u16(plain[2 * k + 1]) } else { u16(plain[2 * k]) }
+  }
+
+  Surroundings {
+    is_plain: masks.bitmask_x32(k => into[k] < steps[k]) != 0,
+    is_amid_plain: masks.bitmask_x32(k => into[k] -% 1 < max(steps[k], 2) -% 2) != 0,
   }
 }
 

@@ -4,17 +4,25 @@
 // worth. The last page isn't on a shelf, so a small history needs no lists, and appending is quick.
 
 import ./entries { Entry, filler_steps, head }
-import ./pages { Page, Position, capacity }
+import ./pages { Page, Position, Surroundings, capacity }
 import ./votes { Round }
 
 const shelf_capacity = 256
+
+// How many keys around a guess are searched first.
+const window = 8
 
 // Two pages are joined if they then leave this much room, so that the next vote doesn't split them.
 const joined_size = capacity - 4
 
 // A page's key is its base, or its first start if that's earlier. So the steps of earlier pages
 // start no later than the key, and the others start no earlier.
-type Shelf { keys: List<Round>, pages: List<Page> }
+type Shelf {
+  keys: List<Round>,
+  pages: List<Page>,
+  first_key: Round = 0,
+  pages_per_round: u64 = 0,  // In units of 2^-64. It only guides searches.
+}
 
 // Only the last page may be empty, and no shelf is.
 pub type Shelves { last: Page, last_base: Round, shelves: List<Shelf> }
@@ -58,13 +66,48 @@ pub fn Shelves.before(self, place: Place) -> Place? {
 }
 
 // Returns the last page whose key is before the round, or else the first page.
-pub fn Shelves.find(self, round: Round) -> Place {
+pub simd fn Shelves.find(self, round: Round) -> Place {
   if @shelves.is_empty() or (@last_base - @last.overlap() < round and @last.size() > 0) {
     return @last_place()
   }
 
-  shelf = @shelves[1..].partition_point(later => later.keys[0] < round)
-  Place { shelf, index: @shelves[shelf].keys[1..].partition_point(key => key < round) }
+  shelf = @shelf_for(round)
+  Place { shelf, index: @shelves[shelf].find(round) }
+}
+
+// Answers for most rounds among regular votes, and waits for memory only once.
+pub simd fn Shelves.surroundings(self, round: Round) -> Surroundings {
+  if round >= @last_base { return @last.surroundings(round - @last_base) }
+  shelf = @shelves.get(@shelf_for(round)) else return Surroundings {}
+  index = shelf.find(round)
+  if round < shelf.keys[index] { return Surroundings {} }
+  shelf.pages[index].surroundings(round - shelf.keys[index])
+}
+
+inline fn Shelves.shelf_for(self, round: Round) -> Int {
+  if @shelves.size <= 1 {
+    0
+  } else {
+    @shelves[1..].partition_point(later => later.first_key < round)
+  }
+}
+
+// Among thousands of histories, each probe of a binary search is a cache miss. So this starts where
+// the round would be if the pages were evenly spread, and fetches the pages there in the meantime.
+inline fn Shelf.find(self, round: Round) -> Int {
+  if @keys.size >= window and round > @first_key {
+    guess = Int(min((round - @first_key).mul_high(@pages_per_round), shelf_capacity))
+    for near in -1..=1 { @pages.prefetch(guess + near) }
+    low = (guess - window / 2 + 1).clamp(0, @keys.size - window)
+    keys = @keys[low..low + window]
+    var earlier = 0
+    for k in 0..window { earlier += Int(keys[k] < round) }
+    if (earlier > 0) & ((earlier < window) | (low + window == @keys.size)) {
+      return low + earlier - 1
+    }
+  }
+
+  @keys[1..].partition_point(key => key < round)
 }
 
 pub inline fn Shelves.each_page(self, visit: fn(Page)) {
@@ -170,6 +213,7 @@ pub fn Shelves.replace_end(edit self, from: Place, entries: [u8], base: Round) {
   if @shelves.get(from.shelf) is not none {
     @shelves[from.shelf].keys.truncate(from.index)
     @shelves[from.shelf].pages.truncate(from.index)
+    @shelves[from.shelf].measure()
     @shelves.truncate(from.shelf + Int(from.index > 0))
   }
 
@@ -188,6 +232,7 @@ fn Shelves.set(edit self, place: Place, page: Page, base: Round) {
   edit shelf = @shelves[place.shelf]
   shelf.pages[place.index] = page
   shelf.keys[place.index] = base - page.overlap()
+  shelf.measure()
 }
 
 // Returns where the page went, which is elsewhere if its shelf had to be split.
@@ -197,9 +242,11 @@ fn Shelves.insert(edit self, place: Place, page: Page, base: Round) -> Place {
   if shelf.keys.size <= shelf_capacity { return place }
 
   half = shelf_capacity / 2
-  later = Shelf { keys: shelf.keys.split_off(half), pages: shelf.pages.split_off(half) }
+  var later = Shelf { keys: shelf.keys.split_off(half), pages: shelf.pages.split_off(half) }
   shelf.keys.shrink_to_fit()
   shelf.pages.shrink_to_fit()
+  shelf.measure()
+  later.measure()
   @shelves.insert(place.shelf + 1, later)
   if place.index < half {
     place
@@ -213,6 +260,7 @@ fn Shelves.remove(edit self, place: Place) -> Place {
   edit shelf = @shelves[place.shelf]
   shelf.keys.remove(place.index)
   shelf.pages.remove(place.index)
+  shelf.measure()
   if place.index < shelf.keys.size { return place }
   if place.index > 0 { return Place { shelf: place.shelf + 1, index: 0 } }
   @shelves.remove(place.shelf)
@@ -222,4 +270,12 @@ fn Shelves.remove(edit self, place: Place) -> Place {
 fn Shelf.insert(edit self, index: Int, page: Page, base: Round) {
   @keys.insert(index, base - page.overlap())
   @pages.insert(index, page)
+  @measure()
+}
+
+// Call this whenever the keys have changed.
+fn Shelf.measure(edit self) {
+  @first_key = @keys.first() else return
+  gaps = u64(@keys.size - 1)
+  @pages_per_round = u64.max_value() / max(@keys[@keys.size - 1] - @first_key, gaps + 1) * gaps
 }

@@ -2,12 +2,10 @@
 //
 // However the votes came, the pages hold just the entries that a Writer would give for them.
 
-import hint
-
 import ./entries { Entry, Shape, plain_shape }
 import ./neighbors { Neighbors }
 import ./overlay { Overlay }
-import ./pages { Position }
+import ./pages { Position, Surroundings }
 import ./runs { Run, Step }
 import ./shelves { Place, Shelves, first_place }
 import ./votes { Round, Vote }
@@ -70,9 +68,7 @@ inline fn Stairs.overlay_to(self, streak_end: Round) -> Overlay {
 
 // Adds the streak and then the vote, if the vote comes after one missed round or keeps the start of
 // the streak's last step. Otherwise returns false, and changes nothing.
-pub fn Stairs.try_add_usual(edit self, vote: Vote, streak_end: Round) -> Bool {
-  hint.no_inline()
-
+pub inline fn Stairs.try_add_usual(edit self, vote: Vote, streak_end: Round) -> Bool {
   // The two cases come at random, so they're told apart without a branch.
   span = vote.target - vote.start
   if streak_end == closed or vote.target <= streak_end or not (1 <= span <= 2) { return false }
@@ -118,6 +114,8 @@ pub fn Stairs.add(edit self, vote: Vote) {
 pub fn Stairs.newest(self, streak_end: Round) -> Vote? {
   if @is_empty { none } else { @overlay_to(streak_end).newest() }
 }
+
+pub fn Stairs.surroundings(self, round: Round) -> Surroundings { @shelves.surroundings(round) }
 
 pub fn Stairs.neighbors(self, round: Round, streak_end: Round) -> Neighbors {
   var found = Neighbors {}
