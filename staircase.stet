@@ -78,7 +78,11 @@ fn History.break_streak(edit self, vote: Vote) fails Conflict {
 
 fn History.record_unusual(edit self, vote: Vote) fails Conflict {
   hint.no_inline()
-  if not @is_behind(vote) and @check(vote) is :refused(conflict) { fail conflict }
+  if not @is_behind(vote) {
+    if @stairs.try_add_old(vote, @streak_end) { return }
+    if @check(vote) is :refused(conflict) { fail conflict }
+  }
+
   @stairs.extend_to(@streak_end)
   @stairs.add(vote)
   @streak_end = @stairs.open_end()

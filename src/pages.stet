@@ -3,7 +3,8 @@
 import masks
 
 import ./entries {
-  Entry, filler, is_extension, is_long, plain_steps_of, read_entry, read_short, rounds_of,
+  Entry, Shape, filler, is_head, plain_shape, is_extension, is_long, plain_steps_of, read_entry,
+  read_short, rounds_of,
 }
 import ./neighbors { Neighbors }
 import ./votes { Round, Vote }
@@ -170,6 +171,119 @@ pub inline fn Page.surroundings(self, offset: u64) -> Surroundings {
     is_plain: masks.bitmask_x32(k => into[k] < steps[k]) != 0,
     is_amid_plain: masks.bitmask_x32(k => into[k] -% 1 < max(steps[k], 2) -% 2) != 0,
   }
+}
+
+// What came of trying to add a vote to a page in place.
+pub type Filling =
+  | not_done
+  | done
+  | freed(u64)  // It's done, and the last entry turned into this many plain steps, which it drops.
+
+// Adds a vote of one round that starts this far past the page's base, if it fills a missed round or
+// is a repeat, and no other page has to change. Such a vote can't conflict with any other.
+pub inline fn Page.try_fill(edit self, offset: u64, may_free: Bool) -> Filling {
+  spot = @locate(offset) else return :not_done
+  if spot.at >= @size() { return :not_done }
+  var from = Position { at: spot.at, base: spot.rounds_before }
+  if not from.is_at_entry(@entries()) { from.go_back(@entries()) }
+  var end = from.at
+  entry = read_short(@entries(), edit end) else panic("a page holds only whole entries")
+
+  if offset < from.base + entry.plain { return :done }
+  missed = entry.shape.rise - entry.shape.span
+  missed_before = offset - from.base - entry.plain
+  if missed_before >= missed {
+    return if missed_before == missed and entry.shape.span == 1 { :done } else { :not_done }
+  }
+
+  // The vote either gets an entry of its own, or joins the plain steps before it.
+  var patch = Patch {}
+  var rest = Entry {
+    plain: 0,
+    shape: Shape { ..entry.shape, rise: entry.shape.rise - missed_before - 1 },
+  }
+
+  if missed_before > 0 {
+    patch.add(Entry {
+      plain: entry.plain,
+      shape: Shape { rise: missed_before + 1, span: 1, width: 0 },
+    })
+  } else {
+    rest.plain = entry.plain + 1
+  }
+
+  first_size = patch.size
+
+  // The entry's own step may now be plain too, and then it belongs to the next entry.
+  if rest.shape == plain_shape {
+    if end == @size() {
+      if not may_free or missed_before > 0 { return :not_done }
+      @pop_entry()
+      return :freed(rest.plain + 1)
+    }
+
+    next = read_short(@entries(), edit end) else panic("a page holds only whole entries")
+    rest = Entry { ..next, plain: rest.plain + 1 + next.plain }
+  }
+
+  if not rest.is_short() { return :not_done }
+  patch.add(rest)
+  if patch.size > 8 or @size() - (end - from.at) + patch.size > capacity { return :not_done }
+
+  page = @patched(from.at, end, patch)
+  if (missed_before > 0) & (entry.plain == 0) & page.may_repeat(from.at, first_size) {
+    return :not_done
+  }
+
+  if (rest.plain == 0) & page.may_repeat(from.at + first_size, patch.size - first_size) {
+    return :not_done
+  }
+
+  self = page
+  :done
+}
+
+// The codes of a few short entries, of which only the first eight are kept.
+data Patch { codes: u64 = 0, size: Int = 0 }
+
+inline fn Patch.add(edit self, entry: Entry) {
+  entry.write_short(code => {
+    @codes |= u64(code) <<% (8 * (@size & 7))
+    @size += 1
+  })
+}
+
+inline fn Page.patched(self, from: Int, to: Int, patch: Patch) -> Page {
+  size = u8(@size() - (to - from) + patch.size)
+  (begin, end, shift) = (u8(from), u8(from + patch.size), u8.wrap(to - from - patch.size))
+  codes = patch.codes.le_bytes()
+  var bytes = [u8(0); 64]
+  for k in 0..64 {
+    lane = u8(k)
+    moved = @bytes[(lane +% shift) & 63]
+    new = codes[(lane -% begin) & 7]
+    code = if lane < begin { @bytes[k] } else if lane < end { new } else { moved }
+    bytes[k] = if lane < size { code } else if k == capacity { size } else { 0 }
+  }
+
+  Page { bytes }
+}
+
+// Whether the entry here might repeat often enough to be written with a count. If it did, its
+// copies would go on for at least four bytes to one side, or to the edge of the page.
+inline fn Page.may_repeat(self, at: Int, size: Int) -> Bool {
+  (step, limit) = (u8(size), u8(@size() - size))
+  differing = masks.bitmask_x64(k => u8(k) < limit and @bytes[k] != @bytes[(u8(k) +% step) & 63])
+  ((differing >> at) & 0xf == 0) | (((differing <<% (63 - at)) >> 59) & 0xf == 0)
+}
+
+// Adds a plain step before the first entry, if that only changes its head.
+pub fn Page.try_prepend(edit self) -> Bool {
+  var at = 0
+  while @bytes[at] == filler { at += 1 }
+  if not is_head(@bytes[at]) or not is_head(@bytes[at] + 1) { return false }
+  @bytes[at] += 1
+  true
 }
 
 // Returns a position that's `margin` entries before the first one that reaches the round, or any

@@ -3,9 +3,11 @@
 // The pages are kept on shelves, so that adding one in the middle moves no more than a shelf's
 // worth. The last page isn't on a shelf, so a small history needs no lists, and appending is quick.
 
+import hint
+
 import ./entries { Entry, filler_steps, head }
-import ./pages { Page, Position, Surroundings, capacity }
-import ./votes { Round }
+import ./pages { Filling, Page, Position, Surroundings, capacity }
+import ./votes { Round, Vote }
 
 const shelf_capacity = 256
 
@@ -137,6 +139,45 @@ pub fn Shelves.last_entry(self) -> Entry? { @last.last_entry() }
 
 // There has to be a `last_entry`.
 pub fn Shelves.pop_entry(edit self) { @last.pop_entry() }
+
+// Adds a vote of one round in place, as `Page.try_fill` does. Only the last page frees steps.
+pub simd fn Shelves.try_fill(edit self, start: Round, may_free: Bool) -> Filling {
+  if start >= @last_base { return @last.try_fill(start - @last_base, may_free) }
+  if @shelves.is_empty() { return :not_done }
+  number = @shelf_for(start)
+  edit shelf = @shelves[number]
+  index = shelf.find(start)
+  if start < shelf.keys[index] { return :not_done }
+
+  filling = shelf.pages[index].try_fill(start - shelf.keys[index], false)
+  if shelf.pages[index].size() < joined_size / 2 { @join_if_small(Place { shelf: number, index }) }
+  filling
+}
+
+fn Shelves.join_if_small(edit self, place: Place) {
+  hint.no_inline()
+  room = joined_size - @page(place).size()
+  if [@before(place), @after(place)].any(
+    beside => beside is some(other) and @page(other).size() <= room
+  ) {
+    @replace(place, 1, copy @page(place).entries(), @base(place))
+  }
+}
+
+// Adds a plain step that ends at the first page's base, if it can be done in place.
+pub inline fn Shelves.try_prepend(edit self, vote: Vote) -> Bool {
+  if @shelves.is_empty() {
+    if vote.target != @last_base or not @last.try_prepend() { return false }
+    @last_base = vote.start
+  } else {
+    edit shelf = @shelves[0]
+    if vote.target != shelf.first_key or not shelf.pages[0].try_prepend() { return false }
+    shelf.keys[0] = vote.start
+    shelf.first_key = vote.start
+  }
+
+  true
+}
 
 // Makes this the last page.
 pub fn Shelves.push_page(edit self, page: Page, base: Round) {

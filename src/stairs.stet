@@ -86,6 +86,23 @@ pub inline fn Stairs.try_add_usual(edit self, vote: Vote, streak_end: Round) -> 
   true
 }
 
+// Adds a vote of one round that comes late, is repeated or comes just before the first, if it's
+// quick to do and plain that it conflicts with nothing. Otherwise returns false.
+pub inline fn Stairs.try_add_old(edit self, vote: Vote, streak_end: Round) -> Bool {
+  if vote.target - vote.start != 1 { return false }
+  edit writer = @overlay.writer
+  if vote.start >= writer.written { return streak_end != closed and vote.target <= streak_end }
+  if @shelves.try_prepend(vote) { return true }
+
+  match @shelves.try_fill(vote.start, writer.count == 0) {
+    :not_done => return false
+    :done => {}
+    :freed(steps) => writer.written -= steps
+  }
+
+  true
+}
+
 // Appends a run, which has to start and end later than every vote here.
 pub fn Stairs.push(edit self, run: Run) {
   if @is_empty { self = Stairs.starting_at(run.first.start) }
@@ -152,7 +169,7 @@ fn Stairs.insert(edit self, vote: Vote) {
   var place = from.place
   var page_count = 1
   var writer = Writer.at(position.base), waiting: Vote? = vote, out = List<u8>()
-  if from == @first_mark() and vote.start < base {
+  if from.place == first_place and position.at == 0 and vote.start < base {
     base = vote.start
     writer = Writer.at(base)
   }
