@@ -17,6 +17,7 @@
 //     0xe0          Any entry: its plain steps, rise, span, width and count
 
 import leb128
+import masks
 
 import ./runs { Run, Step }
 import ./votes { Round }
@@ -224,6 +225,51 @@ pub inline fn read_short(bytes: [u8], edit at: Int) -> Entry? {
   }
 
   Entry { plain, shape: Shape { rise, span, width } }
+}
+
+// Some whole short entries, and the rounds that they stand for.
+pub data Stretch { size: Int, rounds: u64 }
+
+// Measures the longest stretch at the start of these bytes that's within a limit, and that a Writer
+// would plainly have written as it is. Both it and what follows it begin with plain steps, so
+// neither can repeat what came before. Entries that are at all rare end the stretch.
+pub simd fn usual_stretch(bytes: [u8], limit: Int) -> Stretch {
+  require bytes.size >= 64, 0 <= limit < 64
+
+  heads = masks.bitmask_x64(k => is_head(bytes[k]))
+  fillers = masks.bitmask_x64(k => bytes[k] == filler)
+  kept = masks.bitmask_x64(k => bytes[k] >= kept_bit)
+  extensions = masks.bitmask_x64(k => bytes[k] & ~kept_bit > extension)
+  earlier = masks.bitmask_x64(k => bytes[k] == earlier_start)
+  later = extensions & ~kept
+  wider = extensions & kept
+  missed = heads & ~kept
+
+  after_filler = fillers <<% 1
+  without_plain = masks.bitmask_x64(k => bytes[k] & ~kept_bit == head_rounds) & ~after_filler
+  with_plain = (heads | fillers) & ~after_filler & ~without_plain
+
+  // The sum carries each bit over its entry's extensions, to the first code of the next entry.
+  may_repeat = ((without_plain <<% 1) +% (extensions | earlier)) & without_plain
+  allowed = (heads & ~may_repeat)
+    | (fillers & ~(after_filler & (fillers <<% 2)))
+    | (later & (missed <<% 1))
+    | (earlier & ((missed | later) <<% 1))
+    | (wider & ((heads | later | earlier) <<% 1))
+
+  last = min((~allowed).trailing_zeros(), limit)
+  ends = with_plain & (u64.max_value() >> (63 - last))
+  if with_plain & 1 == 0 { return Stretch { size: 0, rounds: 0 } }
+  size = ends.bit_width() - 1
+
+  var rounds: u16 = 0, parts = [u8(0); 64]
+  for k in 0..64 { parts[k] = rounds_of(bytes[k]) }
+  for k in 0..64 {
+    parts[k] = if u8(k) < u8(size) { parts[k] } else { 0 }
+  }
+
+  for k in 0..64 { rounds = rounds +% u16(parts[k]) }
+  Stretch { size, rounds }
 }
 
 inline fn read_varint(bytes: [u8], edit at: Int) -> u64? {

@@ -21,16 +21,21 @@ pub data Position { at: Int, base: Round }
 pub fn Page.new() -> Page { Page { bytes: [0; 64] } }
 
 pub fn Page.of(entries: [u8]) -> Page {
-  require entries.size <= capacity
-
   var page = Page.new()
-  page.bytes[..entries.size].copy_from(entries)
-  page.bytes[capacity] = u8(entries.size)
+  page.extend(entries)
   page
 }
 
 pub fn Page.size(self) -> Int { @bytes[capacity] }
 pub fn Page.entries(self) -> [u8] { @bytes[..@size()] }
+
+pub fn Page.extend(edit self, entries: [u8]) {
+  require @size() + entries.size <= capacity
+
+  size = @size()
+  @bytes[size..size + entries.size].copy_from(entries)
+  @bytes[capacity] = u8(size + entries.size)
+}
 
 pub fn Page.put(edit self, byte: u8) {
   require @size() < capacity

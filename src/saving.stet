@@ -64,6 +64,15 @@ fn read_entries(body: [u8]) -> Stairs? {
   if body.is_empty() { return stairs }
   first_start = try leb128.read(body, edit at)
   while body.get(at) != end_of_entries {
+    if previous is some(step)
+        and step.start < step.latest
+        and stairs.copy_usual(body, edit at) is some(end) {
+      // Plain steps come next, so all that matters of the last step is that it starts before it
+      // ends.
+      previous = plain_shape.run(end - 1, 1).first
+      continue
+    }
+
     entry = try read_entry(body, edit at)
     base = previous?.latest else first_start
     if entry.plain > 0 {

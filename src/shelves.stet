@@ -11,6 +11,9 @@ import ./votes { Round, Vote }
 
 const shelf_capacity = 256
 
+// A shelf's lists grow by this many pages at a time, since doubling would waste too much.
+const growth = 16
+
 // How many keys around a guess are searched first.
 const window = 8
 
@@ -121,8 +124,17 @@ pub inline fn Shelves.each_page(self, visit: fn(Page)) {
 }
 
 pub fn Shelves.push(edit self, entry: Entry, base: Round) {
-  if @last.size() + entry.size() > capacity { @push_page(Page.new(), base) }
+  if entry.size() > @room() { @push_page(Page.new(), base) }
   entry.write(byte => @last.put(byte))
+}
+
+// The bytes that are free in the last page.
+pub fn Shelves.room(self) -> Int { capacity - @last.size() }
+
+// Appends whole entries, which have to fit in one page.
+pub fn Shelves.push_bytes(edit self, entries: [u8], base: Round) {
+  if entries.size > @room() { @push_page(Page.new(), base) }
+  @last.extend(entries)
 }
 
 // Appends an entry whose step comes after one missed round, or kept its start for a second vote.
@@ -309,6 +321,9 @@ fn Shelves.remove(edit self, place: Place) -> Place {
 }
 
 fn Shelf.insert(edit self, index: Int, page: Page, base: Round) {
+  spare = growth - @keys.size % growth
+  @keys.reserve_exact(spare)
+  @pages.reserve_exact(spare)
   @keys.insert(index, base - page.overlap())
   @pages.insert(index, page)
   @measure()

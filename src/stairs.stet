@@ -2,7 +2,7 @@
 //
 // However the votes came, the pages hold just the entries that a Writer would give for them.
 
-import ./entries { Entry, Shape, plain_shape }
+import ./entries { Entry, Shape, plain_shape, usual_stretch }
 import ./neighbors { Neighbors }
 import ./overlay { Overlay }
 import ./pages { Position, Surroundings }
@@ -108,6 +108,23 @@ pub fn Stairs.push(edit self, run: Run) {
   if @is_empty { self = Stairs.starting_at(run.first.start) }
   @overlay.write_top((entry, base) => @shelves.push(entry, base))
   @overlay.writer.push_run(run, (entry, base) => @shelves.push(entry, base))
+}
+
+// Appends some usual entries from outside just as they are, and returns where they end. If it does,
+// the next step that's pushed has to be a plain one. The last step mustn't have ended at its start.
+pub fn Stairs.copy_usual(edit self, bytes: [u8], edit at: Int) -> Round? {
+  if bytes.size - at < 64 or @overlay.top is not none or @overlay.writer.plain() > 0 { return none }
+  var stretch = usual_stretch(bytes[at..], @shelves.room())
+  if stretch.size == 0 { stretch = usual_stretch(bytes[at..], pages.capacity) }
+  if stretch.size == 0 { return none }
+
+  base = @overlay.writer.end
+  end = try base.checked_add(stretch.rounds)
+  @overlay.writer.flush((entry, entry_base) => @shelves.push(entry, entry_base))
+  @shelves.push_bytes(bytes[at..at + stretch.size], base)
+  @overlay.writer = Writer.at(end)
+  at += stretch.size
+  end
 }
 
 // Adds a vote, which must not conflict with those that are here.
