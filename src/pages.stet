@@ -37,6 +37,13 @@ pub fn Page.extend(edit self, entries: [u8]) {
   @bytes[capacity] = u8(size + entries.size)
 }
 
+// Appends the entries. It's quicker to copy the whole page, and then drop what isn't used.
+pub inline fn Page.copy_to(self, edit out: List<u8>) {
+  size = out.size + @size()
+  out.extend(@bytes)
+  out.truncate(size)
+}
+
 pub fn Page.put(edit self, byte: u8) {
   require @size() < capacity
 

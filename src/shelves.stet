@@ -115,12 +115,16 @@ inline fn Shelf.find(self, round: Round) -> Int {
   @keys[1..].partition_point(key => key < round)
 }
 
-pub inline fn Shelves.each_page(self, visit: fn(Page)) {
+// Appends every page's entries.
+pub simd fn Shelves.copy_to(self, edit out: List<u8>) {
   for shelf in @shelves {
-    for page in shelf.pages { visit(page) }
+    for index, page in shelf.pages {
+      shelf.pages.prefetch(index + 16)
+      page.copy_to(edit out)
+    }
   }
 
-  visit(@last)
+  @last.copy_to(edit out)
 }
 
 pub fn Shelves.push(edit self, entry: Entry, base: Round) {

@@ -41,7 +41,7 @@ pub fn Stairs.most_entry_bytes(self) -> Int { (@shelves.page_count() + 2) * page
 
 // Appends every entry, and returns the number of plain steps that come after the last.
 pub fn Stairs.write_entries(self, streak_end: Round, edit out: List<u8>) -> u64 {
-  @shelves.each_page(page => out.extend(page.entries()))
+  @shelves.copy_to(edit out)
   var overlay = @overlay_to(streak_end)
   overlay.write_top((entry, _) => append(edit out, entry))
   overlay.writer.flush((entry, _) => append(edit out, entry))
