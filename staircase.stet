@@ -39,10 +39,14 @@ pub fn History.check(self, vote: Vote) -> Verdict {
   claim if result is :refused(conflict) { conflict.refused == vote and is_truthful(conflict) }
 
   if vote.start >= @streak_end and vote.target > @streak_end { return :clear }
-  surroundings = @stairs.surroundings(vote.start)
-  if vote.target - vote.start == 1 and surroundings.is_plain { return :clear }
-  if not surroundings.is_amid_plain { return @check_fully(vote) }
-  :refused(Neighbors.in_plain_run(vote.start).conflict_with(vote) else return :clear)
+
+  // Among regular votes, one plain step decides. A vote of one round repeats the step at its start,
+  // a longer one conflicts with the step after, and a shorter one with the step before.
+  deciding_end = vote.start + min(vote.target - vote.start, 2)
+  if deciding_end == 0 or not @stairs.has_plain(deciding_end - 1) { return @check_fully(vote) }
+  :refused(
+    vote.conflict_with(Vote { start: deciding_end - 1, target: deciding_end }) else return :clear
+  )
 }
 
 fn History.check_fully(self, vote: Vote) -> Verdict {
@@ -109,6 +113,7 @@ pub fn History.from_bytes(saved: [u8]) -> History fails LoadError { History.of(s
 
 // Whether the vote starts no earlier than every recorded vote, and ends later.
 fn History.is_behind(self, vote: Vote) -> Bool {
+  if vote.target <= @streak_end and @streak_end != stairs.closed { return false }
   newest = @stairs.newest(@streak_end) else return true
   vote.follows(newest)
 }

@@ -13,14 +13,6 @@ pub data Neighbors {
   earliest_later: Vote? = none,  // Of the votes that start after the round, the first to end.
 }
 
-// The neighbors of a round when it and those on both sides each start one vote of one round.
-pub fn Neighbors.in_plain_run(round: Round) -> Neighbors {
-  Neighbors {
-    latest_earlier: Vote { start: round - 1, target: round },
-    earliest_later: Vote { start: round + 1, target: round + 2 },
-  }
-}
-
 // Takes one more recorded vote into account.
 pub fn Neighbors.include(edit self, round: Round, vote: Vote) {
   claim every recorded: List<Vote> {

@@ -152,12 +152,10 @@ inline fn Page.locate(self, offset: u64) -> Spot? {
   }
 }
 
-// What can be told about a round from the one code that stands for it: that a plain step starts
-// there, or that plain steps start there and on both sides.
-pub data Surroundings { is_plain: Bool = false, is_amid_plain: Bool = false }
-
-pub inline fn Page.surroundings(self, offset: u64) -> Surroundings {
-  if offset > 64 * u64(u8.max_value()) or @has_long() { return Surroundings {} }
+// Whether a plain step starts this far past the page's base. It may be false for one that does, if
+// the page has a long entry.
+pub inline fn Page.has_plain(self, offset: u64) -> Bool {
+  if offset > 64 * u64(u8.max_value()) or @has_long() { return false }
   var rounds = [u8(0); 64], plain = [u8(0); 64]
   for k in 0..64 { rounds[k] = rounds_of(@bytes[k]) }
   for k in 0..64 {
@@ -167,22 +165,11 @@ pub inline fn Page.surroundings(self, offset: u64) -> Surroundings {
   sums = running_sums(rounds)
 
   // How far the round is into each code. That wraps to a large number for the codes after it.
-  var into_second = [u16(0); 32], into = [u16(0); 32], steps = [u16(0); 32]
-  for k in 0..32 {
-    into_second[k] = u16(offset) -% sums[k] +% u16(rounds[2 * k + 1])
-  }
-
-  for k in 0..32 {
-    into_first = into_second[k] +% u16(rounds[2 * k])
-    is_second = into_second[k] <= into_first
-    into[k] = if is_second { into_second[k] } else { into_first }
-    steps[k] = if is_second { u16(plain[2 * k + 1]) } else { u16(plain[2 * k]) }
-  }
-
-  Surroundings {
-    is_plain: masks.bitmask_x32(k => into[k] < steps[k]) != 0,
-    is_amid_plain: masks.bitmask_x32(k => into[k] -% 1 < max(steps[k], 2) -% 2) != 0,
-  }
+  var into = [u16(0); 32]
+  for k in 0..32 { into[k] = u16(offset) -% sums[k] +% u16(rounds[2 * k + 1]) }
+  in_second = masks.bitmask_x32(k => into[k] < u16(plain[2 * k + 1]))
+  in_first = masks.bitmask_x32(k => into[k] +% u16(rounds[2 * k]) < u16(plain[2 * k]))
+  in_first | in_second != 0
 }
 
 // What came of trying to add a vote to a page in place.

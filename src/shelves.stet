@@ -6,7 +6,7 @@
 import hint
 
 import ./entries { Entry, filler_steps, head }
-import ./pages { Filling, Page, Position, Surroundings, capacity }
+import ./pages { Filling, Page, Position, capacity }
 import ./votes { Round, Vote }
 
 const shelf_capacity = 256
@@ -30,7 +30,7 @@ type Shelf {
 }
 
 // Only the last page may be empty, and no shelf is.
-pub type Shelves { last: Page, last_base: Round, shelves: List<Shelf> }
+pub type Shelves { last: Page, pub readonly last_base: Round, shelves: List<Shelf> }
 
 // Which page is meant. The last one counts as the only page of one more shelf.
 pub data Place { shelf: Int, index: Int }
@@ -80,13 +80,13 @@ pub simd fn Shelves.find(self, round: Round) -> Place {
   Place { shelf, index: @shelves[shelf].find(round) }
 }
 
-// Answers for most rounds among regular votes, and waits for memory only once.
-pub simd fn Shelves.surroundings(self, round: Round) -> Surroundings {
-  if round >= @last_base { return @last.surroundings(round - @last_base) }
-  shelf = @shelves.get(@shelf_for(round)) else return Surroundings {}
-  index = shelf.find(round)
-  if round < shelf.keys[index] { return Surroundings {} }
-  shelf.pages[index].surroundings(round - shelf.keys[index])
+// As `Page.has_plain`. It's kept short, so that the processor can wait for several checks' pages
+// at once.
+pub simd fn Shelves.has_plain(self, round: Round) -> Bool {
+  if round >= @last_base { return @last.has_plain(round - @last_base) }
+  shelf = @shelves.get(@shelf_for(round + 1)) else return false
+  index = shelf.find(round + 1)
+  round >= shelf.keys[index] and shelf.pages[index].has_plain(round - shelf.keys[index])
 }
 
 inline fn Shelves.shelf_for(self, round: Round) -> Int {
@@ -100,16 +100,14 @@ inline fn Shelves.shelf_for(self, round: Round) -> Int {
 // Among thousands of histories, each probe of a binary search is a cache miss. So this starts where
 // the round would be if the pages were evenly spread, and fetches the pages there in the meantime.
 inline fn Shelf.find(self, round: Round) -> Int {
-  if @keys.size >= window and round > @first_key {
-    guess = Int(min((round - @first_key).mul_high(@pages_per_round), shelf_capacity))
-    for near in -1..=1 { @pages.prefetch(guess + near) }
-    low = (guess - window / 2 + 1).clamp(0, @keys.size - window)
+  guess = Int.wrap((round -% @first_key).mul_high(@pages_per_round))
+  for near in -1..=1 { @pages.prefetch(guess +% near) }
+  low = max(min(guess -% (window / 2 - 1), @keys.size - window), 0)
+  if low + window <= @keys.size {
     keys = @keys[low..low + window]
     var earlier = 0
     for k in 0..window { earlier += Int(keys[k] < round) }
-    if (earlier > 0) & ((earlier < window) | (low + window == @keys.size)) {
-      return low + earlier - 1
-    }
+    if 0 < earlier < window { return low + earlier - 1 }
   }
 
   @keys[1..].partition_point(key => key < round)
@@ -160,9 +158,9 @@ pub fn Shelves.pop_entry(edit self) { @last.pop_entry() }
 pub simd fn Shelves.try_fill(edit self, start: Round, may_free: Bool) -> Filling {
   if start >= @last_base { return @last.try_fill(start - @last_base, may_free) }
   if @shelves.is_empty() { return :not_done }
-  number = @shelf_for(start)
+  number = @shelf_for(start + 1)
   edit shelf = @shelves[number]
-  index = shelf.find(start)
+  index = shelf.find(start + 1)
   if start < shelf.keys[index] { return :not_done }
 
   filling = shelf.pages[index].try_fill(start - shelf.keys[index], false)

@@ -5,7 +5,7 @@
 import ./entries { Entry, Shape, plain_shape, usual_stretch }
 import ./neighbors { Neighbors }
 import ./overlay { Overlay }
-import ./pages { Position, Surroundings }
+import ./pages { Position }
 import ./runs { Run, Step }
 import ./shelves { Place, Shelves, first_place }
 import ./votes { Round, Vote }
@@ -14,7 +14,7 @@ import ./writer { Writer }
 pub type Stairs { overlay: Overlay, is_empty: Bool, shelves: Shelves }
 
 // No plain step can start at the last round.
-const closed = u64.max_value()
+pub const closed = u64.max_value()
 
 // Where an entry begins.
 data Mark { place: Place, position: Position }
@@ -149,29 +149,36 @@ pub fn Stairs.newest(self, streak_end: Round) -> Vote? {
   if @is_empty { none } else { @overlay_to(streak_end).newest() }
 }
 
-pub fn Stairs.surroundings(self, round: Round) -> Surroundings { @shelves.surroundings(round) }
+// Whether a plain step starts at the round. It may be false for one that does.
+pub fn Stairs.has_plain(self, round: Round) -> Bool { @shelves.has_plain(round) }
 
 pub fn Stairs.neighbors(self, round: Round, streak_end: Round) -> Neighbors {
-  var found = Neighbors {}
-  @overlay_to(streak_end).find_neighbors(round, edit found)
-  if found.latest_earlier is not none { return found }
+  if round > @shelves.last_base {
+    var recent = Neighbors {}
+    @overlay_to(streak_end).find_neighbors(round, edit recent)
+    if recent.latest_earlier is not none { return recent }
+  }
 
+  var found = Neighbors {}
   place = @shelves.find(round)
-  var in_pages = Neighbors {}
-  @find_in_page(place, round, edit in_pages)
+  @find_in_page(place, round, edit found)
 
   // A round at the edge of its page has a neighbor in a page beside it.
-  if in_pages.latest_earlier is none and @shelves.before(place) is some(previous) {
-    @find_in_page(previous, round, edit in_pages)
+  if found.latest_earlier is none and @shelves.before(place) is some(previous) {
+    @find_in_page(previous, round, edit found)
   }
 
   var later = place
-  while in_pages.earliest_later is none {
-    later = @shelves.after(later) else break
-    @find_in_page(later, round, edit in_pages)
+  while found.earliest_later is none {
+    later = @shelves.after(later) else {
+      @overlay_to(streak_end).find_neighbors(round, edit found)
+      break
+    }
+
+    @find_in_page(later, round, edit found)
   }
 
-  Neighbors { ..in_pages, earliest_later: in_pages.earliest_later else found.earliest_later }
+  found
 }
 
 fn Stairs.find_in_page(self, place: Place, round: Round, edit neighbors: Neighbors) {
