@@ -35,6 +35,9 @@ const earlier_start: u8 = 0x80
 const lone_step: u8 = 0x60
 const any_entry: u8 = 0xe0
 
+pub const each_byte: u64 = 0x0101_0101_0101_0101
+const top_bits = each_byte * 0x80
+
 // No code is used more often than this in one entry.
 const most_codes: u64 = 8
 const longest_short_span: u64 = 4
@@ -119,12 +122,21 @@ pub inline fn Entry.is_short(self) -> Bool {
 
 pub fn Entry.size(self) -> Int {
   var size = 0
-  @write(_ => { size += 1 })
+  @write((_, copies) => { size += copies })
   size
 }
 
-// The shape mustn't be the plain one.
-pub inline fn Entry.write(self, put: fn(u8)) {
+pub fn Entry.append_to(self, edit out: List<u8>) {
+  @write((byte, copies) => {
+    size = out.size + copies
+    out.put_le64(each_byte * byte)
+    out.truncate(size)
+  })
+}
+
+// The shape mustn't be the plain one. `put` is given a byte and from 0 to 8 copies to make of it,
+// which saves a branch on whether each kind of code is needed.
+pub inline fn Entry.write(self, put: fn(u8, Int)) {
   if @count > 1 and (@count > most_repeated_bytes or @count * @step_size() > most_repeated_bytes) {
     @write_any(put)
   } else {
@@ -133,58 +145,59 @@ pub inline fn Entry.write(self, put: fn(u8)) {
 }
 
 fn Entry.step_size(self) -> u64 {
-  var size: u64 = 0
-  @write_once(_ => { size += 1 })
-  size
+  var size = 0
+  @write_once((_, copies) => { size += copies })
+  u64(size)
 }
 
-inline fn Entry.write_once(self, put: fn(u8)) {
+inline fn Entry.write_once(self, put: fn(u8, Int)) {
   if @is_short() {
     @write_short(put)
   } else if @plain == 0 {
-    put(lone_step)
+    put(lone_step, 1)
     for number in [@shape.rise, @shape.span, @shape.width] { put_varint(number, put) }
   } else {
     Entry { ..self, count: 1 }.write_any(put)
   }
 }
 
-pub inline fn Entry.write_short(self, put: fn(u8)) {
+pub inline fn Entry.write_short(self, put: fn(u8, Int)) {
   var plain = @plain
-  while plain >= filler_steps {
-    put(filler)
-    plain -= filler_steps
+  if plain >= filler_steps {
+    put(filler, Int(plain / filler_steps))
+    plain %= filler_steps
   }
 
   is_kept = @shape.rise == 1
-  put(head(plain, is_kept))
-  if @shape.rise > 2 { put_extensions(extension, @shape.rise - 2, put) }
-  for _ in 1..@shape.span { put(earlier_start) }
+  put(head(plain, is_kept), 1)
+  put_extensions(extension, @shape.rise + u64(is_kept) - 2, put)
+  put(earlier_start, Int(@shape.span - 1))
   put_extensions(extension | kept_bit, @shape.width - u64(is_kept), put)
 }
 
-inline fn put_extensions(kind: u8, rounds: u64, put: fn(u8)) {
+inline fn put_extensions(kind: u8, rounds: u64, put: fn(u8, Int)) {
   var left = rounds
-  while left > 0 {
-    part = min(left, longest_extension)
-    put(kind | u8(part))
-    left -= part
+  if left > longest_extension {
+    put(kind | longest_extension, Int(left / longest_extension))
+    left %= longest_extension
   }
+
+  put(kind | u8(left), Int(left > 0))
 }
 
-inline fn Entry.write_any(self, put: fn(u8)) {
-  put(any_entry)
+inline fn Entry.write_any(self, put: fn(u8, Int)) {
+  put(any_entry, 1)
   for number in [@plain, @shape.rise, @shape.span, @shape.width, @count] { put_varint(number, put) }
 }
 
-inline fn put_varint(number: u64, put: fn(u8)) {
+inline fn put_varint(number: u64, put: fn(u8, Int)) {
   var rest = number
   while rest >= 0x80 {
-    put(u8.wrap(rest) | 0x80)
+    put(u8.wrap(rest) | 0x80, 1)
     rest >>= 7
   }
 
-  put(u8(rest))
+  put(u8(rest), 1)
 }
 
 // Returns none if no whole entry begins there. The bytes may be from outside, but then it's up to
@@ -216,16 +229,30 @@ pub inline fn read_short(bytes: [u8], edit at: Int) -> Entry? {
   at += 1
   plain += (first & ~kept_bit) - head_rounds
   var width = u64(first >> 7), rise = 2 - width, span: u64 = 1
-  while bytes.get(at) is some(code) and is_extension(code) {
-    rounds = u64(code & longest_extension)
-    width += rounds * u64(code >> 7)
-    rise += rounds * u64(~code >> 7)
-    span += u64(code == earlier_start)
-    at += 1
+  loop {
+    // Eight codes are read at once, with a flag in the top bit of each.
+    codes = bytes[at..].load_le64_padded()
+    low = codes & ~top_bits
+    earlier = codes & ~(low +% ~top_bits) & top_bits
+    extensions = ((low +% each_byte * longest_extension) & top_bits) | earlier
+    others = ~extensions & top_bits
+    count = others.trailing_zeros() / 8
+    leading = ((others & (0 -% others)) >> 7) -% 1
+
+    rounds = codes & leading & (each_byte * longest_extension)
+    wider = rounds & (((codes & top_bits) >> 7) *% 0xff)
+    width += sum_of_bytes(wider)
+    rise += sum_of_bytes(rounds ^ wider)
+    span += u64((earlier & leading).count_ones())
+    at += count
+    if count < 8 { break }
   }
 
   Entry { plain, shape: Shape { rise, span, width } }
 }
+
+// The sum has to fit in a byte.
+inline fn sum_of_bytes(word: u64) -> u64 { (word *% each_byte) >> 56 }
 
 // Some whole short entries, and the rounds that they stand for.
 pub data Stretch { size: Int, rounds: u64 }

@@ -1,6 +1,6 @@
 fn bytes_of(entry: Entry) -> List<u8> {
   var bytes = List<u8>()
-  entry.write(byte => bytes.push(byte))
+  entry.append_to(edit bytes)
   bytes
 }
 

@@ -3,8 +3,8 @@
 import masks
 
 import ./entries {
-  Entry, Shape, filler, is_head, plain_shape, is_extension, is_long, plain_steps_of, read_entry,
-  read_short, rounds_of,
+  Entry, Shape, each_byte, filler, is_head, plain_shape, is_extension, is_long, plain_steps_of,
+  read_entry, read_short, rounds_of,
 }
 import ./neighbors { Neighbors }
 import ./votes { Round, Vote }
@@ -90,20 +90,6 @@ pub inline fn Position.read(edit self, bytes: [u8]) -> Entry {
   entry
 }
 
-// Moves back over the short entry before this position, or to the beginning of the one that it's
-// in.
-inline fn Position.go_back(edit self, bytes: [u8]) {
-  loop {
-    @at -= 1
-    @base -= rounds_of(bytes[@at])
-    if @is_at_entry(bytes) { return }
-  }
-}
-
-inline fn Position.is_at_entry(self, bytes: [u8]) -> Bool {
-  @at == 0 or @at == bytes.size or not (is_extension(bytes[@at]) or bytes[@at - 1] == filler)
-}
-
 // Returns, for each pair of codes, the rounds that it and all the pairs before it stand for.
 inline fn running_sums(rounds: [u8; 64]) -> [u16; 32] {
   var sums = [u16(0); 32], wider = [u16(0); 32]
@@ -131,25 +117,26 @@ inline fn running_sums(rounds: [u8; 64]) -> [u16; 32] {
   wider
 }
 
-// A code, and the rounds that the codes before it stand for.
-data Spot { at: Int, rounds_before: u64 }
-
-// Finds the code that stands for the round which is this far past the page's base. If there's none,
-// the spot is at or past the page's size. Returns none if the page has a long entry.
-inline fn Page.locate(self, offset: u64) -> Spot? {
+// Finds the short entry that has the round which is this far past the page's base, or the page's
+// end if none has, and then goes back by a number of entries if it can. The position's base is
+// counted from the page's. Returns none if the page has a long entry.
+inline fn Page.locate(self, offset: u64, margin: Int) -> Position? {
   if @has_long() { return none }
   var rounds = [u8(0); 64]
   for k in 0..64 { rounds[k] = rounds_of(@bytes[k]) }
   sums = running_sums(rounds)
 
   wanted = u16(min(offset, u16.max_value()))
-  pair = (masks.bitmask_x32(k => sums[k] > wanted) | (1 << 31)).trailing_zeros()
-  middle = u64(sums[pair]) - rounds[2 * pair + 1]
-  is_first = middle > wanted
-  Spot {
-    at: 2 * pair + 1 - Int(is_first),
-    rounds_before: middle - u64(is_first) * rounds[2 * pair],
-  }
+  first_lanes = masks.bitmask_x32(k => sums[k] -% u16(rounds[2 * k + 1]) <= wanted)
+  passed = first_lanes.count_ones() + masks.bitmask_x32(k => sums[k] <= wanted).count_ones()
+
+  within = masks.bitmask_x64(k => is_extension(@bytes[k]))
+    | (masks.bitmask_x64(k => @bytes[k] == filler) <<% 1)
+  var starts = ~within & (u64.max_value() >> (63 - min(passed, @size())))
+  for _ in 0..margin { starts = (starts ^ (u64(1) << (starts.bit_width() - 1))) | 1 }
+
+  at = starts.bit_width() - 1
+  Position { at, base: u64(sums[at / 2]) - rounds[at | 1] - u64(at % 2 == 0) * rounds[at] }
 }
 
 // Whether a plain step starts this far past the page's base. It may be false for one that does, if
@@ -181,12 +168,10 @@ pub type Filling =
 // Adds a vote of one round that starts this far past the page's base, if it fills a missed round or
 // is a repeat, and no other page has to change. Such a vote can't conflict with any other.
 pub inline fn Page.try_fill(edit self, offset: u64, may_free: Bool) -> Filling {
-  spot = @locate(offset) else return :not_done
-  if spot.at >= @size() { return :not_done }
-  var from = Position { at: spot.at, base: spot.rounds_before }
-  if not from.is_at_entry(@entries()) { from.go_back(@entries()) }
+  from = @locate(offset, 0) else return :not_done
+  if from.at == @size() { return :not_done }
   var end = from.at
-  entry = read_short(@entries(), edit end) else panic("a page holds only whole entries")
+  entry = read_short(@bytes, edit end) else panic("a page holds only whole entries")
 
   if offset < from.base + entry.plain { return :done }
   missed = entry.shape.rise - entry.shape.span
@@ -221,13 +206,13 @@ pub inline fn Page.try_fill(edit self, offset: u64, may_free: Bool) -> Filling {
       return :freed(rest.plain + 1)
     }
 
-    next = read_short(@entries(), edit end) else panic("a page holds only whole entries")
+    next = read_short(@bytes, edit end) else panic("a page holds only whole entries")
     rest = Entry { ..next, plain: rest.plain + 1 + next.plain }
   }
 
   if not rest.is_short() { return :not_done }
   patch.add(rest)
-  if patch.size > 8 or @size() - (end - from.at) + patch.size > capacity { return :not_done }
+  if patch.size >= 8 or @size() - (end - from.at) + patch.size > capacity { return :not_done }
 
   page = @patched(from.at, end, patch)
   if (missed_before > 0) & (entry.plain == 0) & page.may_repeat(from.at, first_size) {
@@ -242,13 +227,14 @@ pub inline fn Page.try_fill(edit self, offset: u64, may_free: Bool) -> Filling {
   :done
 }
 
-// The codes of a few short entries, of which only the first eight are kept.
+// The codes of a few short entries, which are only right if there are fewer than eight.
 data Patch { codes: u64 = 0, size: Int = 0 }
 
 inline fn Patch.add(edit self, entry: Entry) {
-  entry.write_short(code => {
-    @codes |= u64(code) <<% (8 * (@size & 7))
-    @size += 1
+  entry.write_short((code, copies) => {
+    shift = 8 * (@size & 7)
+    @codes ^= ((@codes >> shift) ^ (each_byte * code)) <<% shift
+    @size += copies
   })
 }
 
@@ -288,13 +274,8 @@ pub fn Page.try_prepend(edit self) -> Bool {
 // Returns a position that's `margin` entries before the first one that reaches the round, or any
 // that's earlier.
 simd fn Page.position_before(self, base: Round, round: Round, margin: Int) -> Position {
-  spot = @locate(round - min(round, base)) else return Position { at: 0, base }
-  var position = Position { at: min(spot.at, @size()), base: base + spot.rounds_before }
-  for _ in 0..margin + Int(not position.is_at_entry(@entries())) {
-    if position.at > 0 { position.go_back(@entries()) }
-  }
-
-  position
+  found = @locate(round - min(round, base), margin) else return Position { at: 0, base }
+  Position { ..found, base: base + found.base }
 }
 
 // Adds this page's two steps on either side of the round to the round's neighbors.
@@ -302,7 +283,7 @@ pub fn Page.find_neighbors(self, base: Round, round: Round, edit neighbors: Neig
   var position = @position_before(base, round, 1), earlier: Vote? = none
   while position.at < @size() {
     entry_base = position.base
-    entry = position.read(@entries())
+    entry = position.read(@bytes)
     last_start = entry.last_start(entry_base)
     if last_start < round {
       earlier = Vote { start: last_start, target: position.base }
@@ -327,7 +308,7 @@ fn Page.restart_after(self, from: Position, round: Round) -> Position? {
   var position = from, found: Position? = none, previous: Entry? = none
   while position.at < @size() {
     before = position
-    entry = position.read(@entries())
+    entry = position.read(@bytes)
     if entry.last_start(before.base) >= round { break }
     if entry.plain > 0 or (previous is some(other) and other != entry) { found = before }
     previous = entry

@@ -15,7 +15,7 @@ fn any_entries(edit rng: random.Rng, base: Round, may_be_long: Bool) -> (List<u8
 
     entry = Entry { plain: u64(rng.below(if rng.chance(0.1) { 200 } else { 3 })), shape }
     if bytes.size + entry.size() > capacity { break }
-    entry.write(byte => bytes.push(byte))
+    entry.append_to(edit bytes)
     entry.each_run(end, run => {
       for index in 0..=run.repeats {
         votes.extend([run.step(index).earliest_vote(), run.step(index).latest_vote()])

@@ -127,7 +127,9 @@ pub simd fn Shelves.copy_to(self, edit out: List<u8>) {
 
 pub fn Shelves.push(edit self, entry: Entry, base: Round) {
   if entry.size() > @room() { @push_page(Page.new(), base) }
-  entry.write(byte => @last.put(byte))
+  entry.write((byte, copies) => {
+    for _ in 0..copies { @last.put(byte) }
+  })
 }
 
 // The bytes that are free in the last page.

@@ -8,7 +8,7 @@ const half = Entry { ..whole, plain: 18 }
 
 fn bytes_of(entry: Entry, count: Int) -> List<u8> {
   var bytes = List<u8>()
-  for _ in 0..count { entry.write(byte => bytes.push(byte)) }
+  for _ in 0..count { entry.append_to(edit bytes) }
   bytes
 }
 

@@ -43,8 +43,8 @@ pub fn Stairs.most_entry_bytes(self) -> Int { (@shelves.page_count() + 2) * page
 pub fn Stairs.write_entries(self, streak_end: Round, edit out: List<u8>) -> u64 {
   @shelves.copy_to(edit out)
   var overlay = @overlay_to(streak_end)
-  overlay.write_top((entry, _) => append(edit out, entry))
-  overlay.writer.flush((entry, _) => append(edit out, entry))
+  overlay.write_top((entry, _) => entry.append_to(edit out))
+  overlay.writer.flush((entry, _) => entry.append_to(edit out))
   overlay.writer.plain()
 }
 
@@ -212,7 +212,7 @@ fn Stairs.insert(edit self, vote: Vote) {
     before = position
     entry = position.read(bytes)
     if waiting is none and writer.would_keep(entry, before.base) {
-      writer.flush((written, _) => append(edit out, written))
+      writer.flush((written, _) => written.append_to(edit out))
       if before.at > 0 { out.extend(bytes[before.at..]) } else { page_count -= 1 }
       @shelves.replace(from.place, page_count, out, base)
       return
@@ -238,10 +238,8 @@ fn write_with(run: Run, edit waiting: Vote?, edit writer: Writer, edit out: List
 }
 
 fn write(run: Run, edit writer: Writer, edit out: List<u8>) {
-  writer.push_run(run, (entry, _) => append(edit out, entry))
+  writer.push_run(run, (entry, _) => entry.append_to(edit out))
 }
-
-fn append(edit out: List<u8>, entry: Entry) { entry.write(byte => out.push(byte)) }
 
 // Takes the newest step back from the writer.
 fn Stairs.pop(edit self) -> Step {
