@@ -10,8 +10,11 @@ import ./writer { Writer }
 // would change its shape. If there's none, the writer has the newest step.
 pub data Overlay { writer: Writer, top: Step? = none }
 
-// Whether plain steps can be appended just by moving the writer's end.
-pub fn Overlay.is_open(self) -> Bool { @top is none and @writer.count == 0 }
+// Whether plain steps can be appended just by moving the writer's end. They can't if the newest
+// step starts where it ends, since the first of them would share its start. There has to be a step.
+pub fn Overlay.is_open(self) -> Bool {
+  @top is none and @writer.count == 0 and @writer.last_start() < @writer.end
+}
 
 // The vote with the latest target. There has to be one.
 pub fn Overlay.newest(self) -> Vote {

@@ -168,8 +168,9 @@ pub type Filling =
 // Adds a vote of one round that starts this far past the page's base, if it fills a missed round or
 // is a repeat, and no other page has to change. Such a vote can't conflict with any other.
 pub inline fn Page.try_fill(edit self, offset: u64, may_free: Bool) -> Filling {
+  // A vote at the base might share its start with the last step of the page before.
   from = @locate(offset, 0) else return :not_done
-  if from.at == @size() { return :not_done }
+  if from.at == @size() or offset == 0 { return :not_done }
   var end = from.at
   entry = read_short(@bytes, edit end) else panic("a page holds only whole entries")
 

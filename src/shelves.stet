@@ -160,13 +160,16 @@ pub fn Shelves.pop_entry(edit self) { @last.pop_entry() }
 pub simd fn Shelves.try_fill(edit self, start: Round, may_free: Bool) -> Filling {
   if start >= @last_base { return @last.try_fill(start - @last_base, may_free) }
   if @shelves.is_empty() { return :not_done }
-  number = @shelf_for(start + 1)
+  number = @shelf_for(start)
   edit shelf = @shelves[number]
-  index = shelf.find(start + 1)
+  index = shelf.find(start)
   if start < shelf.keys[index] { return :not_done }
 
   filling = shelf.pages[index].try_fill(start - shelf.keys[index], false)
-  if shelf.pages[index].size() < joined_size / 2 { @join_if_small(Place { shelf: number, index }) }
+  if filling is :done and shelf.pages[index].size() < joined_size / 2 {
+    @join_if_small(Place { shelf: number, index })
+  }
+
   filling
 }
 

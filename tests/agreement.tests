@@ -27,6 +27,48 @@ test "every sequence of three votes within five rounds agrees with the plain ver
   }
 }
 
+test "four votes within six rounds are saved alike, whether or not they were loaded on the way" {
+  loaded_after = each(1..4)
+  var votes = List<Vote>()
+  for start in Round(0)..5 {
+    for target in start..min(start + 3, 6) { votes.push(Vote { start, target }) }
+  }
+
+  for number in 0..votes.size.pow(4) {
+    var history = History.new(), recorded = List<Vote>(), sorted = History.new()
+    for index in 0..4 {
+      if index == loaded_after { history = History.from_bytes(history.to_bytes()) }
+      vote = votes[number / votes.size.pow(index) % votes.size]
+      history.record(vote) catch _ { continue }
+      recorded.push(vote)
+    }
+
+    for vote in recorded.sorted_by(vote => vote.target) { sorted.record(vote) }
+    expect history.to_bytes() == sorted.to_bytes()
+  }
+}
+
+// Some of these fall at the edge of a page, where the two votes are on different sides of it.
+test "a vote of one round can share its start with a vote of none" {
+  before = each(50..64)
+  var votes = List<Vote>()
+  for index in Round(0)..150 {
+    start = 10 * index
+    votes.extend([Vote { start, target: start + 1 }, Vote { start: start + 1, target: start + 2 }])
+  }
+
+  // Each pair takes two bytes, and a wider vote at the front moves them all along.
+  start = votes[2 * (before / 2)].start + 4
+  votes.push(Vote { start, target: start })
+  if before % 2 == 1 { votes.push(Vote { start: 1, target: 9 }) }
+  var history = History.new(), sorted = History.new()
+  for vote in votes.sorted_by(vote => vote.target) { history.record(vote) }
+  votes.push(Vote { start, target: start + 1 })
+  history.record(Vote { start, target: start + 1 })
+  for vote in votes.sorted_by(vote => vote.target) { sorted.record(vote) }
+  expect history.to_bytes() == sorted.to_bytes()
+}
+
 type Start = u64 where it < 60
 type Span = u64 where it < 4
 

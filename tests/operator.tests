@@ -5,12 +5,13 @@ import staircase { History, Round, Vote }
 
 import ./plain { Pair }
 
-// How often a validator strays from voting regularly, and for how long at a time.
-table Temper | chance: F64 | longest: Int {
-  steady     | 0.002       | 2
-  usual      | 0.03        | 2
-  erratic    | 0.3         | 3
-  absent     | 0.01        | 300
+// How often a validator strays from voting regularly, for how long at a time, and how oddly.
+table Temper | chance: F64 | longest: Int | oddness: F64 {
+  steady     | 0.002       | 2            | 0.0
+  usual      | 0.03        | 2            | 0.0
+  erratic    | 0.3         | 3            | 0.0
+  absent     | 0.01        | 300          | 0.0
+  odd        | 0.1         | 2            | 0.1
 }
 
 // The validator misses votes, keeps a start for several, or does both at once.
@@ -21,6 +22,19 @@ fn usual_votes(edit rng: random.Rng, temper: Temper, first: Round, rounds: Int) 
     if not rng.chance(temper.chance) {
       votes.push(Vote { start: round, target: round + 1 })
       round += 1
+    } else if rng.chance(temper.oddness) {
+      // These votes take long entries, since they have no length or overlap the next.
+      start = round + 1
+      shortest = Round(rng.below(2))
+      for extra in shortest..shortest + Round(rng.between(1, 3)) {
+        votes.push(Vote { start, target: start + extra })
+      }
+
+      round = votes[votes.size - 1].target + Round(rng.below(2))
+      if round > start + 1 and rng.chance(0.5) {
+        round += 1
+        votes.push(Vote { start: start + 1, target: round })
+      }
     } else {
       kept_from = if rng.chance(0.6) { Round(rng.between(1, 2)) } else { length + 2 }
       for extra in kept_from..length + 2 {
