@@ -9,9 +9,9 @@ pub module
 
 import hint
 
-import ./src/neighbors { Neighbors }
 import ./src/saving
 import ./src/stairs { Stairs }
+import ./src/store { Store }
 import ./src/votes { is_truthful }
 
 pub type Round = votes.Round
@@ -24,13 +24,13 @@ pub type Verdict = clear | refused(Conflict)
 
 // A vote usually starts where the one before ended, and ends a round later. A streak of those only
 // moves `streak_end` on from the stairs' `open_end`, and the stairs hear of it when it's broken.
-// They're boxed so that the streaks of thousands of histories stay in the processor's cache.
-pub type History { streak_end: Round, stairs: Box<Stairs> }
+// The store is boxed so that the streaks of thousands of histories stay in the processor's cache.
+pub type History { streak_end: Round, store: Box<Store> }
 
 pub fn History.new() -> History { History.of(Stairs.new()) }
 
 fn History.of(take stairs: Stairs) -> History {
-  History { streak_end: stairs.open_end(), stairs: Box.of(stairs) }
+  History { streak_end: stairs.open_end(), store: Box.of(Store.of(stairs)) }
 }
 
 // Says whether a vote conflicts with a recorded one, and doesn't record it. Before you sign a vote,
@@ -43,7 +43,10 @@ pub fn History.check(self, vote: Vote) -> Verdict {
   // Among regular votes, one plain step decides. A vote of one round repeats the step at its start,
   // a longer one conflicts with the step after, and a shorter one with the step before.
   deciding_end = vote.start + min(vote.target - vote.start, 2)
-  if deciding_end == 0 or not @stairs.has_plain(deciding_end - 1) { return @check_fully(vote) }
+  if deciding_end == 0 or not @store.stairs.has_plain(deciding_end - 1) {
+    return @check_fully(vote)
+  }
+
   :refused(
     vote.conflict_with(Vote { start: deciding_end - 1, target: deciding_end }) else return :clear
   )
@@ -53,8 +56,8 @@ fn History.check_fully(self, vote: Vote) -> Verdict {
   claim if result is :refused(conflict) { conflict.refused == vote and is_truthful(conflict) }
 
   hint.no_inline()
-  if @is_behind(vote) { return :clear }
-  :refused(@neighbors(vote.start).conflict_with(vote) else return :clear)
+  if @store.is_behind(vote, @streak_end) { return :clear }
+  :refused(@store.neighbors(vote.start, @streak_end).conflict_with(vote) else return :clear)
 }
 
 // Records a vote, unless it conflicts with a recorded one. Votes may come in any order.
@@ -73,7 +76,7 @@ pub fn History.record(edit self, vote: Vote) fails Conflict {
 
 fn History.break_streak(edit self, vote: Vote) fails Conflict {
   hint.no_inline()
-  if @stairs.try_add_usual(vote, @streak_end) {
+  if @store.try_add_usual(vote, @streak_end) {
     @streak_end = vote.target
   } else {
     @record_unusual(vote)
@@ -82,43 +85,36 @@ fn History.break_streak(edit self, vote: Vote) fails Conflict {
 
 fn History.record_unusual(edit self, vote: Vote) fails Conflict {
   hint.no_inline()
-  if not @is_behind(vote) {
-    if @stairs.try_add_old(vote, @streak_end) { return }
+  if not @store.is_behind(vote, @streak_end) {
+    if @store.try_add_old(vote, edit @streak_end) { return }
     if @check(vote) is :refused(conflict) { fail conflict }
   }
 
-  @stairs.extend_to(@streak_end)
-  @stairs.add(vote)
-  @streak_end = @stairs.open_end()
+  @streak_end = @store.add(vote, @streak_end)
 }
 
 // Of the recorded votes that start after the round, returns the one with the earliest target. A
 // vote that starts at the round has to end before that one does.
-pub fn History.earliest_later(self, round: Round) -> Vote? { @neighbors(round).earliest_later }
+pub fn History.earliest_later(self, round: Round) -> Vote? {
+  @store.neighbors(round, @streak_end).earliest_later
+}
 
 // Of the recorded votes that start before the round, returns the one with the latest target. A
 // vote that starts at the round has to end after that one does.
-pub fn History.latest_earlier(self, round: Round) -> Vote? { @neighbors(round).latest_earlier }
+pub fn History.latest_earlier(self, round: Round) -> Vote? {
+  @store.neighbors(round, @streak_end).latest_earlier
+}
 
 // The bytes that the history's packed runs take, beyond the fixed size of a History. The lists
 // that hold them may have up to as much again in spare capacity.
-pub fn History.heap_size(self) -> Int { @stairs.heap_size() }
+pub fn History.heap_size(self) -> Int { @store.heap_size() }
 
 // Returns the whole history, with a checksum. The same votes always give the same bytes.
-pub fn History.to_bytes(self) -> List<u8> { saving.save(@stairs.value, @streak_end) }
+pub fn History.to_bytes(self) -> List<u8> {
+  if @store.merged() is some(merged) { return saving.save(merged, merged.open_end()) }
+  saving.save(@store.stairs, @streak_end)
+}
 
 // Reads what `to_bytes` wrote. If it fails, don't carry on with an empty history, which would
 // clear any vote.
 pub fn History.from_bytes(saved: [u8]) -> History fails LoadError { History.of(saving.load(saved)) }
-
-// Whether the vote starts no earlier than every recorded vote, and ends later.
-fn History.is_behind(self, vote: Vote) -> Bool {
-  if vote.target <= @streak_end and @streak_end != stairs.closed { return false }
-  newest = @stairs.newest(@streak_end) else return true
-  vote.follows(newest)
-}
-
-fn History.neighbors(self, round: Round) -> Neighbors {
-  hint.no_inline()
-  @stairs.neighbors(round, @streak_end)
-}

@@ -41,6 +41,7 @@ const top_bits = each_byte * 0x80
 // No code is used more often than this in one entry.
 const most_codes: u64 = 8
 const longest_short_span: u64 = 4
+pub const longest_short_rise = most_codes * longest_extension
 
 // An entry whose step repeats is written out step by step, if that takes no more bytes than this.
 pub const most_repeated_bytes: u64 = 12
@@ -113,11 +114,10 @@ pub inline fn plain_steps_of(code: u8) -> u8 {
 }
 
 pub inline fn Entry.is_short(self) -> Bool {
-  most_rounds = most_codes * longest_extension
   @plain < most_codes * filler_steps
     and 1 <= @shape.span <= min(@shape.rise, longest_short_span)
-    and @shape.rise <= most_rounds
-    and @shape.width <= most_rounds
+    and @shape.rise <= longest_short_rise
+    and @shape.width <= most_codes * longest_extension
 }
 
 pub fn Entry.size(self) -> Int {

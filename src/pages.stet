@@ -162,6 +162,7 @@ pub inline fn Page.has_plain(self, offset: u64) -> Bool {
 // What came of trying to add a vote to a page in place.
 pub type Filling =
   | not_done
+  | repeated
   | done
   | freed(u64)  // It's done, and the last entry turned into this many plain steps, which it drops.
 
@@ -174,11 +175,11 @@ pub inline fn Page.try_fill(edit self, offset: u64, may_free: Bool) -> Filling {
   var end = from.at
   entry = read_short(@bytes, edit end) else panic("a page holds only whole entries")
 
-  if offset < from.base + entry.plain { return :done }
+  if offset < from.base + entry.plain { return :repeated }
   missed = entry.shape.rise - entry.shape.span
   missed_before = offset - from.base - entry.plain
   if missed_before >= missed {
-    return if missed_before == missed and entry.shape.span == 1 { :done } else { :not_done }
+    return if missed_before == missed and entry.shape.span == 1 { :repeated } else { :not_done }
   }
 
   // The vote either gets an entry of its own, or joins the plain steps before it.

@@ -39,7 +39,7 @@ pub fn Run.last(self) -> Step { @step(@repeats) }
 pub fn Run.last_start(self) -> Round { @first.start + @repeats * @stride }
 
 // Returns the index of the first step that starts at the round or after it.
-fn Run.index_from(self, round: Round) -> u64 {
+pub fn Run.index_from(self, round: Round) -> u64 {
   require round <= @last_start()
 
   if round <= @first.start { 0 } else { (round - @first.start - 1) / @stride + 1 }

@@ -41,6 +41,8 @@ pub fn Shelves.new(base: Round) -> Shelves {
   Shelves { last: Page.new(), last_base: base, shelves: [] }
 }
 
+pub fn Shelves.is_empty(self) -> Bool { @shelves.is_empty() and @last.size() == 0 }
+
 pub fn Shelves.page_count(self) -> Int { @shelves.sum(shelf => shelf.pages.size) + 1 }
 
 // The bytes that the shelves' pages and their keys take.

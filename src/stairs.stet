@@ -5,7 +5,7 @@
 import ./entries { Entry, Shape, plain_shape, usual_stretch }
 import ./neighbors { Neighbors }
 import ./overlay { Overlay }
-import ./pages { Position }
+import ./pages { Filling, Position }
 import ./runs { Run, Step }
 import ./shelves { Place, Shelves, first_place }
 import ./votes { Round, Vote }
@@ -36,6 +36,8 @@ pub fn Stairs.first_start(self) -> Round? {
   if @is_empty { none } else { @shelves.base(first_place) }
 }
 
+pub fn Stairs.page_count(self) -> Int { @shelves.page_count() }
+
 // The overlay adds at most two entries to those in the pages.
 pub fn Stairs.most_entry_bytes(self) -> Int { (@shelves.page_count() + 2) * pages.capacity }
 
@@ -58,6 +60,11 @@ fn Stairs.is_open(self) -> Bool { not @is_empty and @overlay.is_open() }
 
 pub fn Stairs.extend_to(edit self, streak_end: Round) {
   if @is_open() { @overlay.writer.end = streak_end }
+}
+
+// Makes `open_end` return `closed` until the next vote is added. There has to be a vote.
+pub fn Stairs.close(edit self) {
+  if @overlay.top is none { @overlay.top = @pop() }
 }
 
 inline fn Stairs.overlay_to(self, streak_end: Round) -> Overlay {
@@ -86,21 +93,28 @@ pub inline fn Stairs.try_add_usual(edit self, vote: Vote, streak_end: Round) -> 
   true
 }
 
-// Adds a vote of one round that comes late, is repeated or comes just before the first, if it's
-// quick to do and plain that it conflicts with nothing. Otherwise returns false.
-pub inline fn Stairs.try_add_old(edit self, vote: Vote, streak_end: Round) -> Bool {
-  if vote.target - vote.start != 1 { return false }
+// Adds a vote of one round that ends at the first start, if it's quick to do.
+pub inline fn Stairs.try_prepend(edit self, vote: Vote) -> Bool {
   edit writer = @overlay.writer
-  if vote.start >= writer.written { return streak_end != closed and vote.target <= streak_end }
-  if @shelves.try_prepend(vote) { return true }
-
-  match @shelves.try_fill(vote.start, writer.count == 0) {
-    :not_done => return false
-    :done => {}
-    :freed(steps) => writer.written -= steps
+  if @shelves.is_empty() and vote.target == writer.written and writer.plain() > 0 {
+    writer.written = vote.start
+    @shelves = Shelves.new(vote.start)
+    return true
   }
 
-  true
+  @shelves.try_prepend(vote)
+}
+
+// Adds a vote of one round that fills a missed round or is a repeat, if it's quick to do.
+pub inline fn Stairs.try_fill(edit self, vote: Vote, streak_end: Round) -> Filling {
+  edit writer = @overlay.writer
+  if vote.start >= writer.written {
+    return if streak_end != closed and vote.target <= streak_end { :repeated } else { :not_done }
+  }
+
+  filling = @shelves.try_fill(vote.start, writer.count == 0)
+  if filling is :freed(steps) { writer.written -= steps }
+  filling
 }
 
 // Appends a run, which has to start and end later than every vote here.
@@ -264,7 +278,8 @@ fn Stairs.pop(edit self) -> Step {
   }
 
   from = @mark_before(@overlay.writer.last_start())
-  var runs = @runs_from(from)
+  var runs = List<Run>()
+  @each_written_run(from, run => runs.push(run))
   last = runs.pop() else panic("the writer has had a step")
   if last.repeats > 0 { runs.push(last.part(0, last.repeats - 1)) }
 
@@ -275,22 +290,33 @@ fn Stairs.pop(edit self) -> Step {
   last.last()
 }
 
-// Returns the runs from a mark on, without the top step.
-fn Stairs.runs_from(self, from: Mark) -> List<Run> {
-  var runs = List<Run>(), place = from.place, position = copy from.position
+// Visits each entry in the pages, along with its base.
+pub fn Stairs.each_entry(self, visit: fn(Entry, Round)) { @each_entry_from(@first_mark(), visit) }
+
+// Visits all the steps, in order.
+pub fn Stairs.each_run(self, visit: fn(Run)) {
+  @each_written_run(@first_mark(), visit)
+  if @overlay.top is some(top) { visit(Run { first: top }) }
+}
+
+// Visits the steps from a mark on, without the top one.
+fn Stairs.each_written_run(self, from: Mark, visit: fn(Run)) {
+  @each_entry_from(from, (entry, base) => entry.each_run(base, visit))
+  if @overlay.writer.held() is some(run) { visit(run) }
+}
+
+fn Stairs.each_entry_from(self, from: Mark, visit: fn(Entry, Round)) {
+  var place = from.place, position = copy from.position
   loop {
     bytes = @shelves.page(place).entries()
     while position.at < bytes.size {
       base = position.base
-      position.read(bytes).each_run(base, run => runs.push(run))
+      visit(position.read(bytes), base)
     }
 
-    place = @shelves.after(place) else break
+    place = @shelves.after(place) else return
     position.at = 0
   }
-
-  if @overlay.writer.held() is some(run) { runs.push(run) }
-  runs
 }
 
 fn Stairs.first_mark(self) -> Mark {

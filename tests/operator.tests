@@ -1,7 +1,7 @@
 // Histories like an operator's, in which most votes start one round before their target.
 
 import random
-import staircase { History, Round, Vote }
+import staircase { Conflict, History, Round, Vote }
 
 import ./plain { Pair }
 
@@ -107,7 +107,9 @@ test "a long history is the same in whatever order it came" (
   // Halfway through, there are holes everywhere.
   part = votes[..rng.below(votes.size + 1)]
   var history = history_of(part)
-  expect history.to_bytes() == history_of(part.sorted_by(vote => vote.target)).to_bytes()
+  sorted_part = part.sorted_by(vote => vote.target)
+  expect history.to_bytes() == history_of(sorted_part).to_bytes()
+  for round in Round(0)..3010 { expect_staircases(history, sorted_part, round) }
 
   if rng.chance(0.5) { history = History.from_bytes(history.to_bytes()) }
   for vote in votes[part.size / 2..] { history.record(vote) }
@@ -117,4 +119,36 @@ test "a long history is the same in whatever order it came" (
     expect history.check(vote) == :clear
     expect history.check(Vote { ..vote, start: vote.start - 1 }) is :refused(_)
   }
+}
+
+// Here the votes conflict, so which ones are recorded depends on what came before.
+test "a crowded, shuffled import refuses just the votes that conflict" (seed: u64) {
+  var rng = random.new(seed), history = History.new(), sorted = List<Vote>()
+  rarity = rng.between(5, 50)
+  for _ in 0..2500 {
+    start = Round(rng.below(2000))
+    span = if rng.below(rarity) > 0 {
+      1
+    } else {
+      rng.below(if rng.chance(0.1) { 80 } else { 4 })
+    }
+
+    vote = Vote { start, target: start + Round(span) }
+
+    // In order of target, the starts have to be in order too.
+    at = sorted.partition_point(other => other.target < vote.target)
+    is_repeat = sorted.get(at) == vote
+    fits = sorted[..at].last_items(1).all(earlier => earlier.start <= start)
+      and sorted[at..].first_items(1)
+        .all(later => later.start >= start and later.target > vote.target)
+    if is_repeat or fits {
+      history.record(vote)
+    } else {
+      expect history.record(vote) fails Conflict { .. }
+    }
+
+    if fits { sorted.insert(at, vote) }
+  }
+
+  expect history.to_bytes() == history_of(sorted).to_bytes()
 }

@@ -1,0 +1,52 @@
+import random
+
+// A store and its streak, which takes votes as a History does.
+data Holder { store: Store = Store.of(Stairs.new()), streak_end: Round = closed }
+
+fn Holder.add(edit self, vote: Vote) {
+  is_new = @store.is_behind(vote, @streak_end)
+  if is_new or not @store.try_add_old(vote, edit @streak_end) {
+    @streak_end = @store.add(vote, @streak_end)
+  }
+}
+
+fn vote_at(start: Int) -> Vote { Vote { start: Round(start), target: Round(start + 1) } }
+
+fn shuffled_votes(count: Int) -> List<Vote> {
+  var rng = random.new(1), votes = List.filled_by(count, vote_at)
+  rng.shuffle(edit votes)
+  votes
+}
+
+test "a shuffled import starts a backlog, and ends it before the last gaps are filled" {
+  var holder = Holder {}
+  for index, vote in shuffled_votes(8000) {
+    holder.add(vote)
+    if index is 1000 | 7000 { expect holder.store.backlog is not none }
+    if index is 100 | 7900 { expect holder.store.backlog is none }
+  }
+
+  expect holder.store.heap_size() == 0
+}
+
+test "a backlog ends when new votes come, and keeps all of its own" {
+  var holder = Holder {}
+  votes = shuffled_votes(8000)[..4000].list()
+  for vote in votes { holder.add(vote) }
+  expect holder.store.backlog is not none
+
+  for start in 8000..8000 + most_new_votes { holder.add(vote_at(start)) }
+  expect holder.store.backlog is none
+  for vote in votes {
+    expect holder.store.neighbors(vote.target, holder.streak_end).latest_earlier == vote
+  }
+}
+
+test "late votes among regular ones start no backlog" {
+  var holder = Holder {}
+  for start in 0..20_000 {
+    if start % 20 != 0 { holder.add(vote_at(start)) }
+    if start % 40 == 5 { holder.add(vote_at(start - 5)) }
+    expect holder.store.backlog is none
+  }
+}
