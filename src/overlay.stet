@@ -10,8 +10,12 @@ import ./writer { Writer }
 // would change its shape. If there's none, the writer has the newest step.
 pub data Overlay { writer: Writer, top: Step? = none }
 
+pub fn Overlay.is_empty(self) -> Bool {
+  @writer.end == @writer.written and @writer.count == 0 and @top is none
+}
+
 // Whether plain steps can be appended just by moving the writer's end. They can't if the newest
-// step starts where it ends, since the first of them would share its start. There has to be a step.
+// step starts where it ends, since the first of them would share its start.
 pub fn Overlay.is_open(self) -> Bool {
   @top is none and @writer.count == 0 and @writer.last_start() < @writer.end
 }

@@ -30,7 +30,7 @@ type Shelf {
 }
 
 // Only the last page may be empty, and no shelf is.
-pub type Shelves { last: Page, pub readonly last_base: Round, shelves: List<Shelf> }
+pub type Shelves { shelves: List<Shelf>, pub readonly last_base: Round, last: Page }
 
 // Which page is meant. The last one counts as the only page of one more shelf.
 pub data Place { shelf: Int, index: Int }
@@ -59,6 +59,9 @@ pub inline fn Shelves.base(self, place: Place) -> Round {
   shelf = @shelves[place.shelf]
   shelf.keys[place.index] + shelf.pages[place.index].overlap()
 }
+
+// The first step of all starts at its base, so that's the first key too.
+pub fn Shelves.first_base(self) -> Round { @shelves.first()?.first_key else @last_base }
 
 pub fn Shelves.after(self, place: Place) -> Place? {
   shelf = try @shelves.get(place.shelf)
@@ -187,6 +190,7 @@ fn Shelves.join_if_small(edit self, place: Place) {
 
 // Adds a plain step that ends at the first page's base, if it can be done in place.
 pub inline fn Shelves.try_prepend(edit self, vote: Vote) -> Bool {
+  if vote.start >= @last_base { return false }
   if @shelves.is_empty() {
     if vote.target != @last_base or not @last.try_prepend() { return false }
     @last_base = vote.start
@@ -275,7 +279,7 @@ pub fn Shelves.replace_end(edit self, from: Place, entries: [u8], base: Round) {
   if @shelves.get(from.shelf) is not none {
     @shelves[from.shelf].keys.truncate(from.index)
     @shelves[from.shelf].pages.truncate(from.index)
-    @shelves[from.shelf].measure()
+    @shelves[from.shelf].measure(from.index)
     @shelves.truncate(from.shelf + Int(from.index > 0))
   }
 
@@ -294,7 +298,7 @@ fn Shelves.set(edit self, place: Place, page: Page, base: Round) {
   edit shelf = @shelves[place.shelf]
   shelf.pages[place.index] = page
   shelf.keys[place.index] = base - page.overlap()
-  shelf.measure()
+  shelf.measure(place.index)
 }
 
 // Returns where the page went, which is elsewhere if its shelf had to be split.
@@ -307,8 +311,8 @@ fn Shelves.insert(edit self, place: Place, page: Page, base: Round) -> Place {
   var later = Shelf { keys: shelf.keys.split_off(half), pages: shelf.pages.split_off(half) }
   shelf.keys.shrink_to_fit()
   shelf.pages.shrink_to_fit()
-  shelf.measure()
-  later.measure()
+  shelf.measure(half)
+  later.measure(0)
   @shelves.insert(place.shelf + 1, later)
   if place.index < half {
     place
@@ -322,7 +326,7 @@ fn Shelves.remove(edit self, place: Place) -> Place {
   edit shelf = @shelves[place.shelf]
   shelf.keys.remove(place.index)
   shelf.pages.remove(place.index)
-  shelf.measure()
+  shelf.measure(place.index)
   if place.index < shelf.keys.size { return place }
   if place.index > 0 { return Place { shelf: place.shelf + 1, index: 0 } }
   @shelves.remove(place.shelf)
@@ -335,12 +339,13 @@ fn Shelf.insert(edit self, index: Int, page: Page, base: Round) {
   @pages.reserve_exact(spare)
   @keys.insert(index, base - page.overlap())
   @pages.insert(index, page)
-  @measure()
+  @measure(index)
 }
 
-// Call this whenever the keys have changed.
-fn Shelf.measure(edit self) {
-  @first_key = @keys.first() else return
+// Call this whenever the keys have changed from some index on.
+fn Shelf.measure(edit self, changed: Int) {
+  if @keys.is_empty() { return }
+  if changed == 0 { @first_key = @keys[0] }
   gaps = u64(@keys.size - 1)
   @pages_per_round = u64.max_value() / max(@keys[@keys.size - 1] - @first_key, gaps + 1) * gaps
 }

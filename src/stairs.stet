@@ -11,7 +11,7 @@ import ./shelves { Place, Shelves, first_place }
 import ./votes { Round, Vote }
 import ./writer { Writer }
 
-pub type Stairs { overlay: Overlay, is_empty: Bool, shelves: Shelves }
+pub type Stairs { overlay: Overlay, shelves: Shelves }
 
 // No plain step can start at the last round.
 pub const closed = u64.max_value()
@@ -19,21 +19,19 @@ pub const closed = u64.max_value()
 // Where an entry begins.
 data Mark { place: Place, position: Position }
 
-pub fn Stairs.new() -> Stairs { Stairs { ..Stairs.starting_at(0), is_empty: true } }
+pub fn Stairs.new() -> Stairs { Stairs.starting_at(0) }
 
 // The first step that's pushed has to start at this round.
 fn Stairs.starting_at(round: Round) -> Stairs {
-  Stairs {
-    overlay: Overlay { writer: Writer.at(round) },
-    is_empty: false,
-    shelves: Shelves.new(round),
-  }
+  Stairs { overlay: Overlay { writer: Writer.at(round) }, shelves: Shelves.new(round) }
 }
+
+inline fn Stairs.is_empty(self) -> Bool { @overlay.is_empty() and @shelves.is_empty() }
 
 pub fn Stairs.heap_size(self) -> Int { @shelves.heap_size() }
 
 pub fn Stairs.first_start(self) -> Round? {
-  if @is_empty { none } else { @shelves.base(first_place) }
+  if @is_empty() { none } else { @shelves.first_base() }
 }
 
 pub fn Stairs.page_count(self) -> Int { @shelves.page_count() }
@@ -53,13 +51,11 @@ pub fn Stairs.write_entries(self, streak_end: Round, edit out: List<u8>) -> u64 
 // Returns the round from which a caller may count a streak of plain steps by itself. The methods
 // that take a `streak_end` treat the steps up to it as if they were here.
 pub fn Stairs.open_end(self) -> Round {
-  if @is_open() { @overlay.writer.end } else { closed }
+  if @overlay.is_open() { @overlay.writer.end } else { closed }
 }
 
-fn Stairs.is_open(self) -> Bool { not @is_empty and @overlay.is_open() }
-
 pub fn Stairs.extend_to(edit self, streak_end: Round) {
-  if @is_open() { @overlay.writer.end = streak_end }
+  if @overlay.is_open() { @overlay.writer.end = streak_end }
 }
 
 // Makes `open_end` return `closed` until the next vote is added. There has to be a vote.
@@ -69,7 +65,7 @@ pub fn Stairs.close(edit self) {
 
 inline fn Stairs.overlay_to(self, streak_end: Round) -> Overlay {
   var overlay = @overlay
-  if @is_open() { overlay.writer.end = streak_end }
+  if @overlay.is_open() { overlay.writer.end = streak_end }
   overlay
 }
 
@@ -119,7 +115,7 @@ pub inline fn Stairs.try_fill(edit self, vote: Vote, streak_end: Round) -> Filli
 
 // Appends a run, which has to start and end later than every vote here.
 pub fn Stairs.push(edit self, run: Run) {
-  if @is_empty { self = Stairs.starting_at(run.first.start) }
+  if @is_empty() { self = Stairs.starting_at(run.first.start) }
   @overlay.write_top((entry, base) => @shelves.push(entry, base))
   @overlay.writer.push_run(run, (entry, base) => @shelves.push(entry, base))
 }
@@ -143,7 +139,7 @@ pub fn Stairs.copy_usual(edit self, bytes: [u8], edit at: Int) -> Round? {
 
 // Adds a vote, which must not conflict with those that are here.
 pub fn Stairs.add(edit self, vote: Vote) {
-  if @is_empty {
+  if @is_empty() {
     @push(Run { first: Step.of(vote) })
     return
   }
@@ -160,7 +156,7 @@ pub fn Stairs.add(edit self, vote: Vote) {
 
 // The vote with the latest target.
 pub fn Stairs.newest(self, streak_end: Round) -> Vote? {
-  if @is_empty { none } else { @overlay_to(streak_end).newest() }
+  if @is_empty() { none } else { @overlay_to(streak_end).newest() }
 }
 
 // Whether a plain step starts at the round. It may be false for one that does.
@@ -320,7 +316,7 @@ fn Stairs.each_entry_from(self, from: Mark, visit: fn(Entry, Round)) {
 }
 
 fn Stairs.first_mark(self) -> Mark {
-  Mark { place: first_place, position: Position { at: 0, base: @shelves.base(first_place) } }
+  Mark { place: first_place, position: Position { at: 0, base: @shelves.first_base() } }
 }
 
 // Returns a mark from which the entries can be written again, with a change at the round.

@@ -18,11 +18,14 @@ const old_votes_per_page = 8
 const most_new_votes = 8
 
 // While there's a backlog the stairs are kept closed, so that no vote gets past this module.
+//
+// A store is three cache lines, and its fields' order puts what a usual vote changes in two of
+// them.
 pub type Store {
-  pub readonly stairs: Stairs,
   backlog: Box<Backlog>? = none,
   // The new votes since a backlog was started, or else the old ones since one wasn't.
   tally: Int = 0,
+  pub readonly stairs: Stairs,
 }
 
 pub fn Store.of(take stairs: Stairs) -> Store { Store { stairs } }

@@ -7,7 +7,12 @@ import ./votes { Round }
 
 // The steps between `written` and `end` are held back, since the next one may continue their run.
 // They're `count` steps of the last shape, or plain steps if the count is 0.
-pub data Writer { written: Round, end: Round, count: u64 = 0, last_shape: Shape = plain_shape }
+pub data Writer {
+  written: Round,
+  end: Round,
+  count: u64 = 0,
+  last_shape: Shape = Shape { rise: 0, span: 0, width: 0 },
+}
 
 // The next step mustn't repeat the shape of an entry that was written before the base, unless that
 // entry has plain steps.
@@ -17,7 +22,7 @@ pub fn Writer.plain(self) -> u64 {
   if @count == 0 { @end - @written } else { 0 }
 }
 
-// There has to have been a step.
+// If there's been no step, it's the same as the end.
 pub fn Writer.last_start(self) -> Round {
   if @plain() > 0 { @end - 1 } else { @end - @last_shape.width - @last_shape.span }
 }
