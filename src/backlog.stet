@@ -17,6 +17,7 @@ pub type Backlog {
   origin: Round,
   words: List<Word>,
   unfilled: Int = 0,  // How many votes are clear, and not yet recorded.
+  pace: u64 = 0,      // The greatest common divisor of the covered steps' rises.
 }
 
 // The bytes that a backlog of so many rounds takes.
@@ -29,14 +30,17 @@ pub fn Backlog.new(origin: Round, end: Round) -> Backlog {
 pub fn Backlog.heap_size(self) -> Int { @words.size * 16 }
 
 // A backlog is worth starting if an eighth of its rounds could be filled, and worth keeping until
-// only a quarter of that is left.
-pub fn Backlog.is_worth_starting(self) -> Bool { @unfilled >= @words.size * 8 }
+// only a quarter of that is left. Regular voting at a slower pace would never get that far.
+pub fn Backlog.is_worth_starting(self) -> Bool { @pace == 1 and @unfilled >= @words.size * 8 }
 pub fn Backlog.is_worth_keeping(self) -> Bool { @unfilled > @words.size * 2 }
 
 // Takes on the missed rounds of an entry, unless it's long. So a vote that's kept here is never far
 // before a step in the pages, which bounds the search for it.
 pub fn Backlog.cover(edit self, entry: Entry, base: Round) {
   if not entry.is_short() { return }
+  if entry.plain > 0 and base > @origin { @pace = 1 }
+  if @pace != 1 { @pace = @pace.gcd(entry.shape.rise) }
+
   first = base + entry.plain
   @edit_bits(first, first + (entry.shape.rise - entry.shape.span), (edit word, bits) => {
     word.clear |= bits

@@ -28,7 +28,9 @@ pub fn Overlay.newest(self) -> Vote {
 // Appends a step, which has to start and end later than every vote so far.
 pub inline fn Overlay.push(edit self, step: Step, emit: fn(Entry, Round)) {
   @write_top(emit)
-  if Shape.of(step, @writer.end) == plain_shape {
+
+  // A plain step is held too if it follows a run, since a second vote may make it part of that.
+  if Shape.of(step, @writer.end) == plain_shape and @writer.count <= 1 {
     @writer.push(plain_shape, 1, emit)
   } else {
     @top = step

@@ -5,7 +5,7 @@
 
 import hint
 
-import ./entries { Entry, filler_steps, head }
+import ./entries { Entry, each_byte, filler_steps, head }
 import ./pages { Filling, Page, Position, capacity }
 import ./votes { Round, Vote }
 
@@ -131,10 +131,13 @@ pub simd fn Shelves.copy_to(self, edit out: List<u8>) {
 }
 
 pub fn Shelves.push(edit self, entry: Entry, base: Round) {
-  if entry.size() > @room() { @push_page(Page.new(), base) }
+  var bytes = [u8(0); 64], size = 0
   entry.write((byte, copies) => {
-    for _ in 0..copies { @last.put(byte) }
+    bytes.store_le64(size, each_byte * byte)
+    size += copies
   })
+
+  @push_bytes(bytes[..size], base)
 }
 
 // The bytes that are free in the last page.
@@ -225,11 +228,13 @@ pub fn Shelves.push_page(edit self, page: Page, base: Round) {
 pub fn Shelves.replace(edit self, from: Place, count: Int, take entries: List<u8>, base: Round) {
   var first = from, left = count, position = Position { at: 0, base }, last = from
   for _ in 1..count { last = @after(last) else panic("the pages are there") }
-  if @after(last) is some(next) and entries.size + @page(next).size() <= joined_size {
+  is_small = entries.size <= joined_size / 2
+  if is_small and @after(last) is some(next) and entries.size + @page(next).size() <= joined_size {
     entries.extend(@page(next).entries())
     last = next
     left += 1
-  } else if @before(first) is some(previous)
+  } else if is_small
+      and @before(first) is some(previous)
       and entries.size + @page(previous).size() <= joined_size {
     entries = concat([@page(previous).entries(), entries])
     first = previous

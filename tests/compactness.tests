@@ -36,10 +36,17 @@ test "regular votes that come in any order end up in a page at most" (seed: u64)
   expect history_of(starts).heap_size() <= page_size
 }
 
-test "a missed vote costs under 7 bytes, or twice that if the votes come newest first" {
+test "so do thousands of them, at any pace" {
+  stride = each(1, 2, 3, 10)
+  var rng = random.new(stride), starts = List.filled_by(5000, index => index * stride)
+  rng.shuffle(edit starts)
+  expect history_of(starts).heap_size() <= page_size
+}
+
+test "a missed vote costs little more than a byte, even if the votes come newest first" {
   starts = List.filled_by(20_000, index => index).filter(start => start % 20 != 0)
-  expect history_of(starts).heap_size() < 1000 * 7
-  expect history_of(starts.reversed()).heap_size() < 1000 * 14
+  expect history_of(starts).heap_size() < 1200
+  expect history_of(starts.reversed()).heap_size() < 1300
 }
 
 test "repeats take no memory" {
