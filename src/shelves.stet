@@ -174,7 +174,7 @@ pub simd fn Shelves.try_fill(edit self, start: Round, may_free: Bool) -> Filling
   if start < shelf.keys[index] { return :not_done }
 
   filling = shelf.pages[index].try_fill(start - shelf.keys[index], false)
-  if filling is :done and shelf.pages[index].size() < joined_size / 2 {
+  if filling is :done and shelf.pages[index].size() <= joined_size / 2 {
     @join_if_small(Place { shelf: number, index })
   }
 
@@ -183,11 +183,10 @@ pub simd fn Shelves.try_fill(edit self, start: Round, may_free: Bool) -> Filling
 
 fn Shelves.join_if_small(edit self, place: Place) {
   hint.no_inline()
-  room = joined_size - @page(place).size()
-  if [@before(place), @after(place)].any(
-    beside => beside is some(other) and @page(other).size() <= room
-  ) {
-    @replace(place, 1, copy @page(place).entries(), @base(place))
+  page = copy @page(place)
+  if (@joinable(@after(place), page.size()) else @joinable(@before(place), page.size()))
+      is not none {
+    @replace(place, 1, page.entries(), @base(place))
   }
 }
 
@@ -223,60 +222,61 @@ pub fn Shelves.push_page(edit self, page: Page, base: Round) {
   @last_base = base
 }
 
-// Replaces some pages with others that hold the given entries, which have to end where those did,
-// unless the last page is among them. A small page is joined to one beside it.
-pub fn Shelves.replace(edit self, from: Place, count: Int, take entries: List<u8>, base: Round) {
-  var first = from, left = count, position = Position { at: 0, base }, last = from
+// Replaces some pages with others that hold the given entries, which have to end where those did.
+// If the entries are few, they're joined to a page beside them.
+pub fn Shelves.replace(edit self, from: Place, count: Int, entries: [u8], base: Round) {
+  var last = from
   for _ in 1..count { last = @after(last) else panic("the pages are there") }
-  is_small = entries.size <= joined_size / 2
-  if is_small and @after(last) is some(next) and entries.size + @page(next).size() <= joined_size {
-    entries.extend(@page(next).entries())
-    last = next
-    left += 1
-  } else if is_small
-      and @before(first) is some(previous)
-      and entries.size + @page(previous).size() <= joined_size {
-    entries = concat([@page(previous).entries(), entries])
-    first = previous
-    position.base = @base(previous)
-    left += 1
-  }
 
-  if last == @last_place() {
-    @replace_end(first, entries, position.base)
-    return
+  if @joinable(@after(last), entries.size) is some(next) {
+    @spread(from, next, count + 1, concat([entries, @page(next).entries()]), base)
+  } else if @joinable(@before(from), entries.size) is some(previous) {
+    joined = concat([@page(previous).entries(), entries])
+    @spread(previous, last, count + 1, joined, @base(previous))
+  } else {
+    @spread(from, last, count, entries, base)
   }
+}
 
-  var place = first
+// Returns the place if so many bytes are few, and fit with its page.
+inline fn Shelves.joinable(self, beside: Place?, size: Int) -> Place? {
+  place = try beside
+  if size <= joined_size / 2 and size + @page(place).size() <= joined_size { place } else { none }
+}
+
+// Puts entries in the pages from one place to another, and adds or removes pages to suit.
+fn Shelves.spread(edit self, first: Place, last: Place, count: Int, entries: [u8], base: Round) {
+  if last == @last_place() { return @replace_end(first, entries, base) }
+
+  var place = first, unused = count, position = Position { at: 0, base }
   while position.at < entries.size {
-    // Pages are left with equal room to grow, except that a history which is growing backward only
-    // needs room in its first.
-    size = entries.size - position.at
-    is_front = place == first_place and size > capacity
-    limit = if is_front { size - joined_size } else { size.ceil_div(size.ceil_div(capacity)) + 4 }
-    end = if size <= capacity {
-      Position { ..position, at: entries.size }
-    } else {
-      pages.cut(entries, position, min(limit, capacity))
-    }
-
+    end = page_end(entries, position, place == first_place)
     page = Page.of(entries[position.at..end.at])
-    if left > 0 {
+    if unused > 0 {
       @set(place, page, position.base)
     } else {
       place = @insert(place, page, position.base)
     }
 
-    place = Place { ..place, index: place.index + 1 }
-    left -= 1
-    if left > 0 and place.index == @shelves[place.shelf].keys.size {
+    unused -= 1
+    place.index += 1
+    if unused > 0 and place.index == @shelves[place.shelf].keys.size {
       place = Place { shelf: place.shelf + 1, index: 0 }
     }
 
     position = end
   }
 
-  for _ in 0..left { place = @remove(place) }
+  for _ in 0..unused { place = @remove(place) }
+}
+
+// Pages are left with equal room to grow, except that a history which is growing backward only
+// needs room in its first. The last page's end has no base, since nothing needs one.
+fn page_end(entries: [u8], from: Position, is_first: Bool) -> Position {
+  size = entries.size - from.at
+  if size <= capacity { return Position { at: entries.size, base: 0 } }
+  limit = if is_first { size - joined_size } else { size.ceil_div(size.ceil_div(capacity)) + 4 }
+  pages.cut(entries, from, min(limit, capacity))
 }
 
 // Replaces the pages from this one on.
