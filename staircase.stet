@@ -75,6 +75,10 @@ pub fn History.record(edit self, vote: Vote) fails Conflict {
 }
 
 fn History.break_streak(edit self, vote: Vote) fails Conflict {
+  claim if fails {
+    (old self).check(vote) is :refused(_) and identical(self, old self)
+  }
+
   hint.no_inline()
   if @store.try_add_usual(vote, @streak_end) {
     @streak_end = vote.target
@@ -84,6 +88,10 @@ fn History.break_streak(edit self, vote: Vote) fails Conflict {
 }
 
 fn History.record_unusual(edit self, vote: Vote) fails Conflict {
+  claim if fails {
+    (old self).check(vote) is :refused(_) and identical(self, old self)
+  }
+
   hint.no_inline()
   if not @store.is_behind(vote, @streak_end) {
     if @store.try_add_old(vote, edit @streak_end) { return }

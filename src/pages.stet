@@ -266,6 +266,8 @@ inline fn Page.may_repeat(self, at: Int, size: Int) -> Bool {
 
 // Adds a plain step before the first entry, if that only changes its head.
 pub fn Page.try_prepend(edit self) -> Bool {
+  claim result or identical(self, old self)
+
   var at = 0
   while @bytes[at] == filler { at += 1 }
   if not is_head(@bytes[at]) or not is_head(@bytes[at] + 1) { return false }

@@ -166,6 +166,8 @@ pub fn Shelves.pop_entry(edit self) { @last.pop_entry() }
 
 // Adds a vote of one round in place, as `Page.try_fill` does. Only the last page frees steps.
 pub simd fn Shelves.try_fill(edit self, start: Round, may_free: Bool) -> Filling {
+  claim if result is :not_done { identical(self, old self) }
+
   if start >= @last_base { return @last.try_fill(start - @last_base, may_free) }
   if @shelves.is_empty() { return :not_done }
   number = @shelf_for(start)
@@ -192,6 +194,8 @@ fn Shelves.join_if_small(edit self, place: Place) {
 
 // Adds a plain step that ends at the first page's base, if it can be done in place.
 pub inline fn Shelves.try_prepend(edit self, vote: Vote) -> Bool {
+  claim result or identical(self, old self)
+
   if vote.start >= @last_base { return false }
   if @shelves.is_empty() {
     if vote.target != @last_base or not @last.try_prepend() { return false }

@@ -46,6 +46,8 @@ pub inline fn Store.is_behind(self, vote: Vote, streak_end: Round) -> Bool {
 // Adds a vote of one round that comes late, is repeated or comes just before the first, if it's
 // quick to do and plain that it conflicts with nothing. Otherwise returns false.
 pub inline fn Store.try_add_old(edit self, vote: Vote, edit streak_end: Round) -> Bool {
+  claim result or (identical(self, old self) and streak_end == old streak_end)
+
   if vote.target - vote.start != 1 { return false }
   if edit @backlog is some(backlog) {
     if not backlog.try_fill(vote.start) {
