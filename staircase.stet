@@ -7,8 +7,6 @@
 
 pub module
 
-import hint
-
 import ./src/saving
 import ./src/stairs { Stairs }
 import ./src/store { Store }
@@ -55,7 +53,6 @@ pub fn History.check(self, vote: Vote) -> Verdict {
 fn History.check_fully(self, vote: Vote) -> Verdict {
   claim if result is :refused(conflict) { conflict.refused == vote and is_truthful(conflict) }
 
-  hint.no_inline()
   if @store.is_behind(vote, @streak_end) { return :clear }
   :refused(@store.neighbors(vote.start, @streak_end).conflict_with(vote) else return :clear)
 }
@@ -69,7 +66,6 @@ pub fn History.record(edit self, vote: Vote) fails Conflict {
   if vote.start == @streak_end and vote.target - vote.start == 1 {
     @streak_end = vote.target
   } else {
-    hint.cold_path()
     @break_streak(vote)
   }
 }
@@ -79,7 +75,6 @@ fn History.break_streak(edit self, vote: Vote) fails Conflict {
     (old self).check(vote) is :refused(_) and identical(self, old self)
   }
 
-  hint.no_inline()
   if @store.try_add_usual(vote, @streak_end) {
     @streak_end = vote.target
   } else {
@@ -92,7 +87,6 @@ fn History.record_unusual(edit self, vote: Vote) fails Conflict {
     (old self).check(vote) is :refused(_) and identical(self, old self)
   }
 
-  hint.no_inline()
   if not @store.is_behind(vote, @streak_end) {
     if @store.try_add_old(vote, edit @streak_end) { return }
     if @check(vote) is :refused(conflict) { fail conflict }

@@ -3,7 +3,6 @@
 // The arguments are the number of validators and of rounds. 250,000 rounds are three years' worth,
 // at one every 6.4 minutes.
 
-import hint
 import random
 import staircase { History, Round, Vote }
 
@@ -21,7 +20,6 @@ type Operator { histories: List<History>, delayed: List<List<Delayed>> }
 
 // Records each validator's vote for a round, and then the delayed votes that arrive in it.
 fn Operator.play(edit self, round: Round, recorded: fn(Int, History)) {
-  hint.no_inline()
   ordinary = Vote { start: round - 1, target: round }
   is_running = not is_stalled(round)
   for validator, edit history in @histories {
@@ -45,7 +43,6 @@ fn Operator.play(edit self, round: Round, recorded: fn(Int, History)) {
 
 // Returns the validator's vote, unless it's missed or late.
 fn cast(validator: Int, round: Round, edit delayed: [List<Delayed>]) -> Vote? {
-  hint.no_inline()
   habit = habit_of(validator, round)
   if habit is :missed { return none }
   vote = vote_of(validator, round)

@@ -3,8 +3,6 @@
 // The pages are kept on shelves, so that adding one in the middle moves no more than a shelf's
 // worth. The last page isn't on a shelf, so a small history needs no lists, and appending is quick.
 
-import hint
-
 import ./entries { Entry, each_byte, filler_steps, head }
 import ./pages { Filling, Page, Position, capacity }
 import ./votes { Round, Vote }
@@ -184,7 +182,6 @@ pub simd fn Shelves.try_fill(edit self, start: Round, may_free: Bool) -> Filling
 }
 
 fn Shelves.join_if_small(edit self, place: Place) {
-  hint.no_inline()
   page = copy @page(place)
   if (@joinable(@after(place), page.size()) else @joinable(@before(place), page.size()))
       is not none {

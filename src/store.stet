@@ -1,7 +1,5 @@
 // Everything in a history but its streak: the staircases, and any backlog of votes for them.
 
-import hint
-
 import ./backlog { Backlog }
 import ./neighbors { Neighbors }
 import ./runs { Run }
@@ -89,7 +87,6 @@ pub fn Store.add(edit self, vote: Vote, streak_end: Round) -> Round {
 
 // Starts a backlog if many rounds are missed, and it wouldn't take much more than the pages do.
 fn Store.review(edit self, streak_end: Round) -> Round {
-  hint.no_inline()
   first = @stairs.first_start() else return streak_end
   last = @stairs.newest(streak_end)?.start else return streak_end
   if @tally < old_votes_per_page * @stairs.page_count()
@@ -109,7 +106,6 @@ fn Store.review(edit self, streak_end: Round) -> Round {
 }
 
 fn Store.end_backlog(edit self) -> Round {
-  hint.no_inline()
   if @merged() is some(stairs) { self = Store.of(stairs) }
   @stairs.open_end()
 }
@@ -128,7 +124,6 @@ pub fn Store.merged(self) -> Stairs? {
 }
 
 pub fn Store.neighbors(self, round: Round, streak_end: Round) -> Neighbors {
-  hint.no_inline()
   var found = @stairs.neighbors(round, streak_end)
   backlog = @backlog else return found
   if backlog.latest_earlier(round) is some(vote) { found.include(round, vote) }
