@@ -34,3 +34,16 @@ test "the first and last rounds can be voted on" {
   expect history.check(vote(0, last)) is :refused(_)
   expect history.earliest_later(last) is none and history.latest_earlier(0) is none
 }
+
+test "regular voting can go on to the last round" {
+  last = u64.max_value()
+  var history = History.new()
+  for start in last - 9..last {
+    if start != last - 5 { history.record(vote(start, start + 1)) }
+  }
+
+  history.record(vote(last - 1, last))
+  history.record(vote(last - 5, last - 4))
+  expect history.record(vote(last, last)) fails Conflict { reason: :same_target, .. }
+  expect History.from_bytes(history.to_bytes()).latest_earlier(last) == vote(last - 1, last)
+}
