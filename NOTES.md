@@ -3,6 +3,7 @@
 ## Open questions about the spec
 - **Is a vote more than its two rounds?** The spec gives it nothing else, so two votes with the same start and target are identical. If a vote also names a block, the caller has to compare that itself.
 - **Can a history hold votes that conflict with each other,** as that of a validator who was already penalized would? Here it can't: the second of the two is refused and isn't recorded, so later votes aren't checked against it. Otherwise a repeat of either vote would have to be both allowed and refused.
+- **Does the first version have to read what this one saves?** Here it doesn't. This version loads both forms, but saves only the new one, which the first version refuses as an unknown format. Keeping the old form would have made a save over seven times as large.
 
 ## Rules that must always hold
 1. I'm never cleared for a vote that strictly encloses one of my recorded votes, lies strictly inside one, or differs from one with the same target, however old that one is and in whatever order they were recorded.

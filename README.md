@@ -31,39 +31,47 @@ fn main() {
 | `check(vote)` | Returns `:clear` or `:refused(conflict)`, and records nothing. |
 | `earliest_later(round)` | Of the votes that start after the round, returns the first to end. |
 | `latest_earlier(round)` | Of the votes that start before the round, returns the last to end. |
-| `to_bytes()`, `History.from_bytes(saved)` | Save and load a history, with a checksum. |
+| `to_bytes()`, `History.from_bytes(saved)` | Save and load a history, with a checksum. What the first version saved still loads. |
 | `heap_size()` | Says how many bytes the packed runs take. |
 
 To guard a signer, `record` the vote, store `to_bytes()` safely, and only then sign. demo/main.stet keeps histories for several validators: `stet build demo/main.stet -o tmp/demo && tmp/demo`.
 
 ## How it works
-A vote is clear exactly when its target falls strictly between the *latest earlier target* and the *earliest later target* of its starting round. Both only rise as the round does, so they're staircases. They rise at the same rounds, so they're stored together, and evenly spaced steps of the same shape are stored as one run. Runs are packed into 64-byte pages, and up to 16 recent votes wait in an overlay, which puts late ones in order. Nothing is pruned: a vote from the first round is protected as well as the newest.
+A vote is clear exactly when its target falls strictly between the *latest earlier target* and the *earliest later target* of its starting round. Both only rise as the round does, so they're staircases. They rise at the same rounds, so they're stored together. Nothing is pruned: a vote from the first round is protected as well as the newest.
+
+- **Runs.** A run of regular votes, along with the missed vote or kept start that ends it, usually takes one byte. Any other evenly spaced steps of one shape are a run too, and take a few bytes (src/entries.stet).
+- **Pages.** Those bytes are packed into 64-byte pages, which are searched with vector instructions. They're the same in whatever order the votes came, so saving a history only copies them.
+- **The overlay.** The newest run and step wait outside the pages, so recording a validator's usual next vote only changes one number.
+- **The backlog.** Halfway through a shuffled import there are no runs to speak of, so its votes are kept as two bits a round. They're merged in once few gaps are left, or after 8 new votes. Until then, each save takes a few milliseconds.
 
 ## Speed and size
-These are for 4,000 validators over 250,000 rounds (a billion votes), who each miss one vote in a hundred, on one core of a Xeon server. To repeat them, run `stet build bench/main.stet -o tmp/bench && tmp/bench 4000 250000`.
+These are for 4,000 validators over 250,000 rounds (a billion votes), on one core of an EPYC server with AVX-512. Each misses one vote in a hundred, keeps the start of the vote before for two in a hundred, and has one in a thousand come late and one repeated. To repeat them, run `stet build bench/main.stet -o tmp/bench && tmp/bench 4000 250000`.
 
 | | |
 |-|-|
-| Check a validator's next vote | 4 ns |
-| Record it | 20 ns |
-| Check a vote from a random round long ago | 500 to 700 ns |
-| Save and load one history | 0.1 ms |
-| One history | 17 KB of pages, or 13 KB saved |
-| The whole process | 80 MB |
-| One history of perfectly regular votes | 400 bytes, none of it on the heap |
+| Record a vote, a round at a time | 2.6 ns, over half of it the benchmark's own |
+| Check a vote from a random round long ago | 85 ns, or 140 ns without AVX-512 |
+| Save a history | 1.6 µs |
+| Load one | 10 µs |
+| Import one, newest first | 18 ns a vote |
+| Import one, shuffled | 35 ns a vote |
+| One history | 9 KB of pages, or 8 KB saved |
+| The whole process | 47 MB, or 83 MB while it also holds every saved history |
+| One history of perfectly regular votes | 208 bytes, and no pages |
 
-The worst case is voting that's never regular, at 5 to 7 bytes a vote if the gaps are small. Recording 250,000 such votes takes 25 ns each in order, and 3 µs each if they're shuffled. That last cost grows with the history, so sort a large import by target.
+All that is for votes that usually start one round before their target. Other regular votes take 13 ns each, and 9 to 12 bytes for each that's missed. The worst case is voting that's never regular, at 4 to 6 bytes a vote if the gaps are small. Recording 250,000 such votes takes 30 ns each in order, 280 ns newest first and 470 ns shuffled.
 
 ## What's proved
 - Two votes are found to conflict exactly when the rule above says so, in either order, and never when they're identical.
-- Given a round's two right neighbors on the staircases, a vote is cleared exactly when it conflicts with no recorded vote, and a refusal names a recorded one. That the runs, pages and overlay give the right neighbors is only tested, as is the shortcut that clears a vote which follows the newest one.
+- Given a round's two right neighbors on the staircases, a vote is cleared exactly when it conflicts with no recorded vote, and a refusal names a recorded one. That the stored history gives the right neighbors is only tested, as are the shortcuts that judge a usual vote without them.
 - In every refusal from `check`, the vote that's named does conflict with the new one, for the reason given.
-- `record` fails exactly when `check` refuses, and then leaves the history as it was.
-- Reading a saved run never panics, and never accepts one whose votes go past the last round, or conflict with each other or with the step before.
+- `record` only fails when `check` refuses, and then leaves the history as it was. That it fails whenever `check` refuses is only tested.
+- The test that loading applies to a run never panics, and never accepts one whose votes go past the last round, or conflict with each other or with the step before. Decoding the bytes is only tested, as is the quicker test that's applied to the usual one-byte runs.
 
 ## What's only tested
 - Whole histories give the same answers as a plain list of every vote (tests/plain.tests), with votes in order, reversed, late and shuffled, with rounds up to 2^64 - 1, and across saving and loading.
-- Regular voting in order takes no heap, and filling in gaps gives pages back.
-- A saved history that was cut short or changed is refused.
+- The same votes are saved as the same bytes, in whatever order they came.
+- Regular voting in order takes no pages, and filling in gaps gives pages back.
+- A saved history that was cut short or changed is refused, and one in the first version's form loads.
 
 Indexes and arithmetic in the runs and pages are checked at run time.

@@ -108,7 +108,7 @@ pub fn History.latest_earlier(self, round: Round) -> Vote? {
 }
 
 // The bytes that the history's packed runs take, beyond the fixed size of a History. The lists
-// that hold them may have up to as much again in spare capacity.
+// that hold them may also have spare capacity.
 pub fn History.heap_size(self) -> Int { @store.heap_size() }
 
 // Returns the whole history, with a checksum. The same votes always give the same bytes.
