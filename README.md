@@ -49,7 +49,7 @@ These are for 4,000 validators over 250,000 rounds (a billion votes), on one cor
 
 | | |
 |-|-|
-| Record a vote, a round at a time | 2.6 ns, over half of it the benchmark's own |
+| Record a vote, a round at a time | 2.6 ns, about half of it the benchmark's own |
 | Check a vote from a random round long ago | 85 ns, or 140 ns without AVX-512 |
 | Save a history | 1.6 µs |
 | Load one | 10 µs |
@@ -59,7 +59,7 @@ These are for 4,000 validators over 250,000 rounds (a billion votes), on one cor
 | The whole process | 47 MB, or 83 MB while it also holds every saved history |
 | One history of perfectly regular votes | 208 bytes, and no pages |
 
-All that is for votes that usually start one round before their target. Other regular votes take 13 ns each, and 9 to 12 bytes for each that's missed. The worst case is voting that's never regular, at 4 to 6 bytes a vote if the gaps are small. Recording 250,000 such votes takes 30 ns each in order, 280 ns newest first and 470 ns shuffled.
+All that is for votes that usually start one round before their target. Other regular votes take 13 ns each, and 9 to 13 bytes for each that's missed. The worst case is voting that's never regular, at 4 to 6 bytes a vote if the gaps are small. Recording 250,000 such votes takes 30 ns each in order, 280 ns newest first and 470 ns shuffled.
 
 ## What's proved
 - Two votes are found to conflict exactly when the rule above says so, in either order, and never when they're identical.
