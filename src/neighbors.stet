@@ -5,6 +5,7 @@
 // later, only the one with the earliest target matters, and of those that start earlier, only the
 // one with the latest target.
 
+import ./model { ExactStep, is_rising, keeps }
 import ./votes { Conflict, Round, Vote, is_penalized, is_truthful }
 
 // What the two staircases hold for one round.
@@ -65,4 +66,84 @@ pub spec fn Neighbors.are_right(self, recorded: [Vote], round: Round) -> Bool {
   }
 
   earlier_is_right and later_is_right
+}
+
+// Whether these are what some earlier neighbors become when they take the steps into account.
+pub spec fn Neighbors.extend(self, before: Neighbors, steps: [ExactStep], round: Round) -> Bool {
+  opaque
+  earlier_is_right = match @latest_earlier {
+    some(best) => (before.latest_earlier == best or (best.start < round and keeps(steps, best)))
+      and (if before.latest_earlier is some(was) { was.target <= best.target })
+      and every step in steps { step.start >= round or step.latest <= best.target }
+    none => before.latest_earlier is none and every step in steps { step.start >= round }
+  }
+
+  later_is_right = match @earliest_later {
+    some(best) => (before.earliest_later == best or (best.start > round and keeps(steps, best)))
+      and (if before.earliest_later is some(was) { was.target >= best.target })
+      and every step in steps { step.start <= round or step.earliest >= best.target }
+    none => before.earliest_later is none and every step in steps { step.start <= round }
+  }
+
+  earlier_is_right and later_is_right
+}
+
+pub proof fn extend_by_nothing(found: Neighbors, round: Round) {
+  claim found.extend(found, [], round)
+
+  unfold found.extend(found, [], round)
+}
+
+// Two lists of steps can be taken into account in either order.
+pub proof fn extend_twice(
+  first: Neighbors,
+  a: [ExactStep],
+  second: Neighbors,
+  b: [ExactStep],
+  third: Neighbors,
+  round: Round,
+) {
+  require second.extend(first, a, round), third.extend(second, b, round)
+  claim third.extend(first, a + b, round) and third.extend(first, b + a, round)
+
+  unfold second.extend(first, a, round)
+  unfold third.extend(second, b, round)
+  unfold third.extend(first, a + b, round)
+  unfold third.extend(first, b + a, round)
+}
+
+// Steps can be passed over if one after them starts before the round.
+pub proof fn skip_earlier(
+  before: Neighbors,
+  skipped: [ExactStep],
+  steps: [ExactStep],
+  found: Neighbors,
+  round: Round,
+) {
+  require is_rising(skipped + steps), found.extend(before, steps, round)
+  require skipped.size == 0 or any step in steps { step.start < round }
+  claim found.extend(before, skipped + steps, round)
+
+  model.rising_split(skipped, steps)
+  model.rising_ends(steps)
+  unfold found.extend(before, steps, round)
+  unfold found.extend(before, skipped + steps, round)
+}
+
+// So can steps that come after one that starts after the round.
+pub proof fn skip_later(
+  before: Neighbors,
+  steps: [ExactStep],
+  skipped: [ExactStep],
+  found: Neighbors,
+  round: Round,
+) {
+  require is_rising(steps + skipped), found.extend(before, steps, round)
+  require skipped.size == 0 or any step in steps { step.start > round }
+  claim found.extend(before, steps + skipped, round)
+
+  model.rising_split(steps, skipped)
+  model.rising_ends(steps)
+  unfold found.extend(before, steps, round)
+  unfold found.extend(before, steps + skipped, round)
 }

@@ -3,6 +3,7 @@
 // Among votes that don't conflict, a later start always has a later target. So both staircases
 // rise at the same rounds, those at which some vote starts, and one Step holds a corner of each.
 
+import ./model { ExactStep, is_rising, spaced, start_before, with_vote }
 import ./neighbors { Neighbors }
 import ./votes { Round, Vote }
 
@@ -26,6 +27,9 @@ pub data Run { first: Step, repeats: u64 = 0, stride: u64 = 1 } where stride >= 
 
 pub fn Run.step(self, index: u64) -> Step {
   require index <= @repeats
+  claim result.exact() == @steps()[index] by {
+    model.spaced_item(@first.exact(), @stride, @repeats + 1, index)
+  }
 
   shift = index * @stride
   Step {
@@ -36,22 +40,50 @@ pub fn Run.step(self, index: u64) -> Step {
 }
 
 pub fn Run.last(self) -> Step { @step(@repeats) }
-pub fn Run.last_start(self) -> Round { @first.start + @repeats * @stride }
+
+pub fn Run.last_start(self) -> Round {
+  claim result == @steps()[@repeats].start by {
+    model.spaced_item(@first.exact(), @stride, @repeats + 1, @repeats)
+  }
+
+  @first.start + @repeats * @stride
+}
 
 // Returns the index of the first step that starts at the round or after it.
 pub fn Run.index_from(self, round: Round) -> u64 {
   require round <= @last_start()
+  claim result <= @repeats and @steps()[result].start >= round
+  claim start_before(@steps()[..result], round)
 
-  if round <= @first.start { 0 } else { (round - @first.start - 1) / @stride + 1 }
+  index = if round <= @first.start { 0 } else { (round - @first.start - 1) / @stride + 1 }
+  prove @first.start + index * @stride >= round
+  prove index == 0 or @first.start + (index - 1) * @stride < round
+  prove index <= @repeats
+  proof model.spaced_item(@first.exact(), @stride, @repeats + 1, index)
+  prove every i in 0..Int(index) { @steps()[i].start < round } by {
+    model.spaced_item(@first.exact(), @stride, @repeats + 1, i)
+  }
+
+  index
 }
 
 // Returns the steps from one index to another, including both.
 pub fn Run.part(self, first: u64, last: u64) -> Run {
+  require first <= last <= @repeats
+  claim result.steps() == @steps()[first..last + 1] by {
+    model.spaced_part(@first.exact(), @stride, @repeats + 1, first, last + 1)
+  }
+
   Run { first: @step(first), repeats: last - first, stride: if first < last { @stride } else { 1 } }
 }
 
 // Adds this run's two steps on either side of the round to the round's neighbors.
 pub fn Run.find_neighbors(self, round: Round, edit neighbors: Neighbors) {
+  proved require is_rising(@steps())
+  claim neighbors.extend(old neighbors, @steps(), round)
+
+  proof unfold is_rising(@steps())
+
   if round > @last_start() {
     neighbors.include(round, @last().latest_vote())
     return
@@ -68,18 +100,28 @@ pub fn Run.find_neighbors(self, round: Round, edit neighbors: Neighbors) {
   }
 }
 
-// Visits the steps that come before a vote, then the vote's own step, and then the rest. The vote
-// must not conflict with the run, or start after its last step.
-pub inline fn Run.each_part_with(self, vote: Vote, visit: fn(Run)) {
+// Returns the steps that come before a vote, the vote's own step, and the rest. The vote must not
+// start after the last step.
+pub inline fn Run.parts_with(self, vote: Vote) -> (Run?, Step, Run?) {
+  claim steps_of(result.0) + [result.1.exact()] + steps_of(result.2) == with_vote(@steps(), vote)
+
   index = @index_from(vote.start)
-  if index > 0 { visit(@part(0, index - 1)) }
+  before: Run? = if index > 0 { @part(0, index - 1) } else { none }
+  prove @steps() == @steps()[..index] + @steps()[index..]
+  proof model.with_vote_at(@steps()[..index], @steps()[index..], vote)
 
   step = @step(index)
-  if step.start == vote.start {
-    visit(Run { first: step.widened_to(vote.target) })
-    if index < @repeats { visit(@part(index + 1, @repeats)) }
-  } else {
-    visit(Run { first: Step.of(vote) })
-    visit(@part(index, @repeats))
-  }
+  if step.start > vote.start { return (before, Step.of(vote), @part(index, @repeats)) }
+  after: Run? = if index < @repeats { @part(index + 1, @repeats) } else { none }
+  (before, step.widened_to(vote.target), after)
+}
+
+pub spec fn Step.exact(self) -> ExactStep {
+  ExactStep { start: @start, earliest: @earliest, latest: @latest }
+}
+
+pub spec fn Run.steps(self) -> [ExactStep] { spaced(@first.exact(), @stride, @repeats + 1) }
+
+pub spec fn steps_of(run: Run?) -> [ExactStep] {
+  if run is some(steps) { steps.steps() } else { [] }
 }

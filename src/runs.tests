@@ -3,21 +3,20 @@ fn run_from(start: Round, repeats: u64, stride: u64) -> Run {
   Run { first: Step { start, earliest: start + 1, latest: start + 1 }, repeats, stride }
 }
 
-fn with_vote(run: Run, start: Round, target: Round) -> List<Run> {
-  var parts = List<Run>()
-  run.each_part_with(Vote { start, target }, part => parts.push(part))
-  parts
+fn parts_with(run: Run, start: Round, target: Round) -> List<Run> {
+  (before, step, after) = run.parts_with(Vote { start, target })
+  [before, some(Run { first: step }), after].filter_map(part => part)
 }
 
 test "a vote between two steps splits their run" {
-  expect with_vote(run_from(0, 4, 10), 23, 24)
+  expect parts_with(run_from(0, 4, 10), 23, 24)
     == [run_from(0, 2, 10), run_from(23, 0, 1), run_from(30, 1, 10)]
 }
 
 test "a second target widens its step, and a repeat changes no step" {
   wide = Run { first: Step { start: 10, earliest: 11, latest: 15 } }
-  expect with_vote(run_from(0, 2, 10), 10, 15) == [run_from(0, 0, 1), wide, run_from(20, 0, 1)]
-  expect with_vote(run_from(0, 2, 10), 0, 1) == [run_from(0, 0, 1), run_from(10, 1, 10)]
+  expect parts_with(run_from(0, 2, 10), 10, 15) == [run_from(0, 0, 1), wide, run_from(20, 0, 1)]
+  expect parts_with(run_from(0, 2, 10), 0, 1) == [run_from(0, 0, 1), run_from(10, 1, 10)]
 }
 
 fn starts_around(round: Round) -> (Round?, Round?) {

@@ -241,7 +241,10 @@ fn Stairs.insert(edit self, vote: Vote) {
 fn write_with(run: Run, edit waiting: Vote?, edit writer: Writer, edit out: List<u8>) {
   if waiting is some(vote) and vote.start <= run.last_start() {
     waiting = none
-    run.each_part_with(vote, part => write(part, edit writer, edit out))
+    (before, step, after) = run.parts_with(vote)
+    if before is some(part) { write(part, edit writer, edit out) }
+    write(Run { first: step }, edit writer, edit out)
+    if after is some(part) { write(part, edit writer, edit out) }
   } else {
     write(run, edit writer, edit out)
   }

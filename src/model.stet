@@ -1,0 +1,292 @@
+// What a history means, for proofs: a plain list of all its steps. None of this is compiled.
+
+import ./votes { Vote }
+
+// A Step whose numbers have no limits, so that any bytes have a meaning.
+pub spec data ExactStep { start: Int, earliest: Int, latest: Int }
+
+pub spec fn step_of(vote: Vote) -> ExactStep {
+  ExactStep { start: vote.start, earliest: vote.target, latest: vote.target }
+}
+
+pub spec fn ExactStep.is_sound(self) -> Bool {
+  0 <= @start <= @earliest <= @latest <= u64.max_value()
+}
+
+pub spec fn ExactStep.precedes(self, later: ExactStep) -> Bool {
+  @start < later.start and @latest < later.earliest
+}
+
+// Whether the steps are two rising staircases.
+pub spec fn is_rising(steps: [ExactStep]) -> Bool {
+  opaque
+  (every step in steps { step.is_sound() }) and every j in 0..steps.size {
+    every i in 0..j { steps[i].precedes(steps[j]) }
+  }
+}
+
+// Whether the vote is one of a step's two corners. Only those are kept.
+pub spec fn keeps(steps: [ExactStep], vote: Vote) -> Bool {
+  any step in steps {
+    step.start == vote.start and (step.earliest == vote.target or step.latest == vote.target)
+  }
+}
+
+// Whether the vote is at a step's corners, or between them.
+pub spec fn covers(steps: [ExactStep], vote: Vote) -> Bool {
+  any step in steps {
+    step.start == vote.start and step.earliest <= vote.target <= step.latest
+  }
+}
+
+// Whether the vote ends after the steps that start earlier, and before those that start later.
+pub spec fn is_clear(steps: [ExactStep], vote: Vote) -> Bool {
+  every step in steps {
+    (step.start >= vote.start or step.latest < vote.target)
+      and (step.start <= vote.start or step.earliest > vote.target)
+  }
+}
+
+pub spec fn start_before(steps: [ExactStep], round: Int) -> Bool {
+  every step in steps { step.start < round }
+}
+
+// The steps, once a vote has widened the one at its start, or has been given its own.
+pub spec fn with_vote(steps: [ExactStep], vote: Vote) -> [ExactStep] {
+  opaque
+
+  claim result.size > 0
+
+  first = steps.first() else return [step_of(vote)]
+  if first.start < vote.start { return [first] + with_vote(steps[1..], vote) }
+  if first.start > vote.start { return [step_of(vote)] + steps }
+  [first.widened_to(vote.target)] + steps[1..]
+}
+
+pub spec fn ExactStep.widened_to(self, target: Int) -> ExactStep {
+  ExactStep { start: @start, earliest: min(@earliest, target), latest: max(@latest, target) }
+}
+
+pub spec fn ExactStep.shifted(self, rounds: Int) -> ExactStep {
+  ExactStep { start: @start + rounds, earliest: @earliest + rounds, latest: @latest + rounds }
+}
+
+// So many steps of one shape, each `stride` rounds after the one before.
+pub spec fn spaced(first: ExactStep, stride: Int, count: Int) -> [ExactStep] {
+  opaque
+
+  decreases max(count, 0)
+  claim result.size == max(count, 0)
+  claim if count > 0 { result[0] == first }
+  claim if count == 1 { result == [first] }
+
+  if count <= 0 { [] } else { [first] + spaced(first.shifted(stride), stride, count - 1) }
+}
+
+pub spec fn plain_step(start: Int) -> ExactStep {
+  ExactStep { start, earliest: start + 1, latest: start + 1 }
+}
+
+// A plain step at each round from one up to another.
+pub spec fn plain_steps(from: Int, to: Int) -> [ExactStep] {
+  opaque
+
+  decreases max(to - from, 0)
+  claim result.size == max(to - from, 0)
+  claim every i, step in result { step == plain_step(from + i) }
+
+  if to <= from { [] } else { [plain_step(from)] + plain_steps(from + 1, to) }
+}
+
+pub proof fn spaced_item(first: ExactStep, stride: Int, count: Int, index: Int) {
+  require 0 <= index < count
+  decreases index
+  claim spaced(first, stride, count)[index] == first.shifted(index * stride)
+
+  unfold spaced(first, stride, count)
+  if index > 0 {
+    spaced_item(first.shifted(stride), stride, count - 1, index - 1)
+  }
+}
+
+pub proof fn spaced_join(first: ExactStep, stride: Int, a: Int, b: Int) {
+  require a >= 0, b >= 0
+  decreases a
+  claim spaced(first, stride, a + b)
+    == spaced(first, stride, a) + spaced(first.shifted(a * stride), stride, b)
+
+  if a > 0 {
+    unfold spaced(first, stride, a + b)
+    unfold spaced(first, stride, a)
+    spaced_join(first.shifted(stride), stride, a - 1, b)
+    prove first.shifted(stride).shifted((a - 1) * stride) == first.shifted(a * stride)
+  }
+}
+
+pub proof fn spaced_part(first: ExactStep, stride: Int, count: Int, from: Int, to: Int) {
+  spec whole = spaced(first, stride, count)
+
+  require 0 <= from < to <= count
+
+  claim whole[from..to] == spaced(whole[from], stride, to - from)
+
+  spaced_item(first, stride, count, from)
+  spaced_join(first, stride, to, count - to)
+  spaced_join(first, stride, from, to - from)
+}
+
+pub proof fn plain_join(from: Int, middle: Int, to: Int) {
+  require from <= middle <= to
+  claim plain_steps(from, to) == plain_steps(from, middle) + plain_steps(middle, to)
+}
+
+pub proof fn plain_is_spaced(from: Int, count: Int) {
+  decreases max(count, 0)
+  claim spaced(plain_step(from), 1, count) == plain_steps(from, from + count)
+
+  if count > 0 {
+    unfold spaced(plain_step(from), 1, count)
+    unfold plain_steps(from, from + count)
+    plain_is_spaced(from + 1, count - 1)
+  }
+}
+
+pub proof fn plain_rises(from: Int, to: Int) {
+  require 0 <= from, to <= u64.max_value()
+  claim is_rising(plain_steps(from, to))
+
+  unfold is_rising(plain_steps(from, to))
+}
+
+pub proof fn spaced_rises(first: ExactStep, stride: Int, count: Int) {
+  require count > 0, first.is_sound(), first.latest + (count - 1) * stride <= u64.max_value()
+  require count == 1 or first.precedes(first.shifted(stride))
+  decreases count
+  claim is_rising(spaced(first, stride, count))
+
+  one_rises(first)
+  if count > 1 {
+    unfold spaced(first, stride, count)
+    prove (count - 2) * stride >= 0
+    spaced_rises(first.shifted(stride), stride, count - 1)
+    rising_join([first], spaced(first.shifted(stride), stride, count - 1))
+  }
+}
+
+pub proof fn one_rises(step: ExactStep) {
+  claim is_rising([step]) == step.is_sound() and is_rising([])
+
+  unfold is_rising([step])
+  unfold is_rising([])
+}
+
+// Rising steps lie between their first and their last.
+pub proof fn rising_ends(steps: [ExactStep]) {
+  require is_rising(steps)
+  claim every step in steps {
+    step.is_sound()
+      and (step == steps[0] or steps[0].precedes(step))
+      and (step == steps[steps.size - 1] or step.precedes(steps[steps.size - 1]))
+  }
+
+  unfold is_rising(steps)
+}
+
+pub proof fn rising_split(a: [ExactStep], b: [ExactStep]) {
+  require is_rising(a + b)
+  claim is_rising(a) and is_rising(b)
+  claim every early in a {
+    every late in b { early.precedes(late) }
+  }
+
+  unfold is_rising(a + b)
+  unfold is_rising(a)
+  unfold is_rising(b)
+  prove every i in 0..a.size { (a + b)[i] == a[i] }
+  prove every i in 0..b.size { (a + b)[a.size + i] == b[i] }
+}
+
+pub proof fn rising_join(a: [ExactStep], b: [ExactStep]) {
+  require is_rising(a), is_rising(b), a.size == 0 or b.size == 0 or a[a.size - 1].precedes(b[0])
+  claim is_rising(a + b)
+
+  rising_ends(a)
+  rising_ends(b)
+  unfold is_rising(a + b)
+  unfold is_rising(a)
+  unfold is_rising(b)
+}
+
+// A vote passes over the steps that start before it.
+pub proof fn with_vote_after(a: [ExactStep], b: [ExactStep], vote: Vote) {
+  require start_before(a, vote.start)
+  claim with_vote(a + b, vote) == a + with_vote(b, vote)
+
+  if a.size > 0 {
+    unfold with_vote(a + b, vote)
+    prove (a + b)[1..] == a[1..] + b
+    with_vote_after(a[1..], b, vote)
+  }
+}
+
+// Nor does it change the steps that come after its place.
+pub proof fn with_vote_before(a: [ExactStep], b: [ExactStep], vote: Vote) {
+  require b.size == 0 or b[0].start > vote.start or not start_before(a, vote.start)
+  claim with_vote(a + b, vote) == with_vote(a, vote) + b
+
+  unfold with_vote(a + b, vote)
+  unfold with_vote(a, vote)
+  if a.size > 0 and a[0].start < vote.start {
+    prove (a + b)[1..] == a[1..] + b
+    with_vote_before(a[1..], b, vote)
+  }
+}
+
+// A vote goes either into the first step that doesn't start before it, or just before that step.
+pub proof fn with_vote_at(a: [ExactStep], b: [ExactStep], vote: Vote) {
+  require start_before(a, vote.start), b.size == 0 or b[0].start >= vote.start
+  claim with_vote(a + b, vote)
+    == if b.size > 0 and b[0].start == vote.start {
+      a + [b[0].widened_to(vote.target)] + b[1..]
+    } else {
+      a + [step_of(vote)] + b
+    }
+
+  with_vote_after(a, b, vote)
+  unfold with_vote(b, vote)
+}
+
+// The number of steps that come before a vote's place.
+spec fn place_of(steps: [ExactStep], vote: Vote) -> Int {
+  claim 0 <= result <= steps.size and start_before(steps[..result], vote.start)
+  claim result == steps.size or steps[result].start >= vote.start
+
+  steps.find_where(step => step.start >= vote.start) else steps.size
+}
+
+// A clear vote keeps the steps rising, and its start is first or last if no step's is beyond it.
+pub proof fn with_vote_rises(steps: [ExactStep], vote: Vote) {
+  spec after = with_vote(steps, vote)
+
+  require is_rising(steps), is_clear(steps, vote)
+
+  claim is_rising(after)
+  claim after[0].start == min(steps.first()?.start else Int(vote.start), vote.start)
+  claim after[after.size - 1].start == max(steps.last()?.start else Int(vote.start), vote.start)
+
+  at = place_of(steps, vote)
+  prove steps == steps[..at] + steps[at..]
+  with_vote_at(steps[..at], steps[at..], vote)
+  unfold is_rising(steps)
+  unfold is_rising(after)
+}
+
+// It loses no vote, and makes none up.
+pub proof fn with_vote_holds(steps: [ExactStep], vote: Vote, other: Vote) {
+  spec after = with_vote(steps, vote)
+  claim if other == vote or covers(steps, other) { covers(after, other) }
+  claim if keeps(after, other) { other == vote or keeps(steps, other) }
+
+  unfold with_vote(steps, vote)
+  if steps.size > 0 { with_vote_holds(steps[1..], vote, other) }
+}
