@@ -16,9 +16,13 @@
 //     0x60          A lone step: its rise, span and width
 //     0xe0          Any entry: its plain steps, rise, span, width and count
 
+part proofs/entries
+
 import leb128
 import masks
 
+import ./format { ExactEntry, Extra, Parsed, extra_in, parse, parse_short, spells, stands_for }
+import ./model { ExactStep, plain_steps, spaced }
 import ./runs { Run, Step }
 import ./votes { Round }
 
@@ -46,6 +50,9 @@ pub const longest_short_rise = most_codes * longest_extension
 // An entry whose step repeats is written out step by step, if that takes no more bytes than this.
 pub const most_repeated_bytes: u64 = 12
 
+// Writing an entry needs this many bytes, since it stores eight at a time.
+pub const room_to_write = 64
+
 // How a step stands to the one before.
 pub data Shape {
   rise: u64,   // Its earliest target, less the latest target of the step before.
@@ -68,6 +75,9 @@ pub fn Shape.stride(self) -> u64 { @rise + @width }
 
 // Returns the run of one or more steps of this shape that follows the base.
 pub inline fn Shape.run(self, base: Round, count: u64) -> Run {
+  claim result.steps() == @steps(base, count) and result.repeats == count - 1
+  claim result.first.exact() == @step(base)
+
   earliest = base + @rise
   first = Step { start: earliest - @span, earliest, latest: earliest + @width }
   Run { first, repeats: count - 1, stride: if count > 1 { @stride() } else { 1 } }
@@ -121,46 +131,80 @@ pub inline fn Entry.is_short(self) -> Bool {
 }
 
 pub fn Entry.size(self) -> Int {
-  var size = 0
-  @write((_, copies) => { size += copies })
-  size
+  proved require @can_be_written()
+
+  var scratch = [u8(0); room_to_write]
+  @write(edit scratch)
 }
 
 pub fn Entry.append_to(self, edit out: List<u8>) {
-  @write((byte, copies) => {
-    size = out.size + copies
-    out.put_le64(each_byte * byte)
-    out.truncate(size)
-  })
+  proved require @can_be_written()
+  claim out.size >= old out.size and out[..old out.size] == old out
+  claim every base: Round { stands_for(out[old out.size..], @exact(), base) }
+
+  at = out.size
+  out.grow_by(room_to_write, 0)
+  size = @write(edit out[at..])
+  spec codes = out[at..][..size]
+  out.truncate(at + size)
+  prove out[at..] == codes
 }
 
-// The shape mustn't be the plain one. `put` is given a byte and from 0 to 8 copies to make of it,
-// which saves a branch on whether each kind of code is needed.
-pub inline fn Entry.write(self, put: fn(u8, Int)) {
+// Writes the entry at the start of the bytes, and returns its size.
+pub inline fn Entry.write(self, edit out: [u8]) -> Int {
+  proved require @can_be_written()
+  claim out.size == old out.size and 0 <= result <= out.size
+  claim every base: Round { stands_for(out[..result], @exact(), base) }
+
+  var size = 0
   if @count > 1 and (@count > most_repeated_bytes or @count * @step_size() > most_repeated_bytes) {
-    @write_any(put)
+    @write_any(edit out, edit size)
+    prove out[..size] == any_codes(self)
+    prove every base: Round { stands_for(out[..size], @exact(), base) } by {
+      any_reads_back(self)
+      format.one_entry(any_codes(self), @exact(), base)
+    }
   } else {
-    for _ in 0..@count { @write_once(put) }
+    for done in 0..@count {
+      invariant out.size == old out.size and 0 <= size <= out.size
+      invariant out[..size] == repeated_codes(self, done)
+
+      @write_once(edit out, edit size)
+    }
+
+    prove every base: Round { stands_for(out[..size], @exact(), base) } by {
+      repeats_read_back(self, @count, base)
+    }
   }
+
+  size
 }
 
 fn Entry.step_size(self) -> u64 {
-  var size = 0
-  @write_once((_, copies) => { size += copies })
+  proved require @can_be_written()
+
+  var scratch = [u8(0); room_to_write], size = 0
+  @write_once(edit scratch, edit size)
   u64(size)
 }
 
-inline fn Entry.write_once(self, put: fn(u8, Int)) {
+inline fn Entry.write_once(self, edit out: [u8], edit size: Int) {
+  proved require 0 <= size <= out.size and @can_be_written()
+  claim out.size == old out.size and 0 <= size <= out.size
+  claim out[..size] == (old out)[..old size] + once_codes(self)
+
   if @is_short() {
-    @write_short(put)
+    @write_short((byte, copies) => put_copies(byte, copies, edit out, edit size))
   } else if @plain == 0 {
-    put(lone_step, 1)
-    for number in [@shape.rise, @shape.span, @shape.width] { put_varint(number, put) }
+    put_copies(lone_step, 1, edit out, edit size)
+    put_shape(@shape, edit out, edit size)
   } else {
-    Entry { ..self, count: 1 }.write_any(put)
+    Entry { ..self, count: 1 }.write_any(edit out, edit size)
   }
 }
 
+// `put` is given a byte and from 0 to 8 copies to make of it, which saves a branch on whether each
+// kind of code is needed.
 pub inline fn Entry.write_short(self, put: fn(u8, Int)) {
   var plain = @plain
   if plain >= filler_steps {
@@ -185,74 +229,195 @@ inline fn put_extensions(kind: u8, rounds: u64, put: fn(u8, Int)) {
   put(kind | u8(left), Int(left > 0))
 }
 
-inline fn Entry.write_any(self, put: fn(u8, Int)) {
-  put(any_entry, 1)
-  for number in [@plain, @shape.rise, @shape.span, @shape.width, @count] { put_varint(number, put) }
+inline fn Entry.write_any(self, edit out: [u8], edit size: Int) {
+  proved require 0 <= size <= out.size
+  claim out.size == old out.size and 0 <= size <= out.size
+  claim out[..size] == (old out)[..old size] + any_codes(self)
+
+  put_copies(any_entry, 1, edit out, edit size)
+  put_varint(@plain, edit out, edit size)
+  put_shape(@shape, edit out, edit size)
+  put_varint(@count, edit out, edit size)
 }
 
-inline fn put_varint(number: u64, put: fn(u8, Int)) {
+inline fn put_shape(shape: Shape, edit out: [u8], edit size: Int) {
+  proved require 0 <= size <= out.size
+  claim out.size == old out.size and 0 <= size <= out.size
+  claim out[..size] == (old out)[..old size] + shape_codes(shape)
+
+  put_varint(shape.rise, edit out, edit size)
+  put_varint(shape.span, edit out, edit size)
+  put_varint(shape.width, edit out, edit size)
+}
+
+inline fn put_varint(number: u64, edit out: [u8], edit size: Int) {
+  proved require 0 <= size <= out.size
+  claim out.size == old out.size and 0 <= size <= out.size
+  claim out[..size] == (old out)[..old size] + leb128.encoding(number)
+
   var rest = number
   while rest >= 0x80 {
-    put(u8.wrap(rest) | 0x80, 1)
+    invariant out.size == old out.size and 0 <= size <= out.size
+    invariant out[..size] + leb128.encoding(rest) == (old out)[..old size] + leb128.encoding(number)
+
+    prove leb128.encoding(rest) == [u8.wrap(rest) | 0x80] + leb128.encoding(rest >> 7)
+    put_copies(u8.wrap(rest) | 0x80, 1, edit out, edit size)
     rest >>= 7
   }
 
-  put(u8(rest), 1)
+  put_copies(u8(rest), 1, edit out, edit size)
+}
+
+inline fn put_copies(byte: u8, copies: Int, edit out: [u8], edit size: Int) {
+  proved require 0 <= size <= out.size and 0 <= copies <= 8
+  claim out.size == old out.size and size == old size + copies and size <= out.size
+  claim out[..size] == (old out)[..old size] + repeated_byte(byte, copies)
+  claim if copies == 1 { out[..size] == (old out)[..old size] + [byte] }
+
+  out.store_le64(size, each_byte * byte)
+  prove every k in 0..8 { out[size + k] == byte }
+  size += copies
 }
 
 // Returns none if no whole entry begins there. The bytes may be from outside, but then it's up to
 // the caller to check that the entry's steps make sense.
 pub inline fn read_entry(bytes: [u8], edit at: Int) -> Entry? {
-  code = try bytes.get(at)
-  if not is_long(code) { return read_short(bytes, edit at) }
+  proved require 0 <= at <= bytes.size
+  claim never panics
+  claim terminates
+  claim is_read(result, at - old at, parse(bytes[old at..]))
+  claim if result is not none { old at < at <= bytes.size }
 
-  at += 1
-  plain = if code == any_entry { try read_varint(bytes, edit at) } else { 0 }
+  code = try bytes.get(at)
+  if is_long(code) { read_long(bytes, edit at) } else { read_short(bytes, edit at) }
+}
+
+inline fn read_long(bytes: [u8], edit at: Int) -> Entry? {
+  proved require 0 <= at < bytes.size and format.begins_long(bytes[at])
+  claim is_read(result, at - old at, format.parse_long(bytes[old at..]))
+
+  codes = bytes[at..]
+  proof unfold format.parse_long(codes)
+  is_any = codes[0] == any_entry
+  var size = 1
+  plain = if is_any { try read_varint(codes, edit size) } else { 0 }
   shape = Shape {
-    rise: try read_varint(bytes, edit at),
-    span: try read_varint(bytes, edit at),
-    width: try read_varint(bytes, edit at),
+    rise: try read_varint(codes, edit size),
+    span: try read_varint(codes, edit size),
+    width: try read_varint(codes, edit size),
   }
 
-  Entry { plain, shape, count: if code == any_entry { try read_varint(bytes, edit at) } else { 1 } }
+  count = if is_any { try read_varint(codes, edit size) } else { 1 }
+  at += size
+  Entry { plain, shape, count }
 }
 
 pub inline fn read_short(bytes: [u8], edit at: Int) -> Entry? {
+  proved require 0 <= at <= bytes.size
+  claim never panics
+  claim terminates
+  claim is_read(result, at - old at, parse_short(bytes[old at..]))
+
   var plain: u64 = 0
   while bytes.get(at) == filler {
+    decreases bytes.size - at
+    invariant old at <= at <= bytes.size and plain == 94 * (at - old at)
+    invariant parse_short(bytes[old at..]) == after_fillers(parse_short(bytes[at..]), at - old at)
+
+    proof unfold parse_short(bytes[at..])
+    prove bytes[at..][1..] == bytes[at + 1..]
     plain += filler_steps
     at += 1
   }
 
+  proof unfold parse_short(bytes[at..])
   first = try bytes.get(at)
   if not is_head(first) { return none }
+  prove bytes[at..][1..] == bytes[at + 1..]
   at += 1
   plain += (first & ~kept_bit) - head_rounds
-  var width = u64(first >> 7), rise = 2 - width, span: u64 = 1
-  loop {
-    // Eight codes are read at once, with a flag in the top bit of each.
-    codes = bytes[at..].load_le64_padded()
-    low = codes & ~top_bits
-    earlier = codes & ~(low +% ~top_bits) & top_bits
-    extensions = ((low +% each_byte * longest_extension) & top_bits) | earlier
-    others = ~extensions & top_bits
-    count = others.trailing_zeros() / 8
-    leading = ((others & (0 -% others)) >> 7) -% 1
-
-    rounds = codes & leading & (each_byte * longest_extension)
-    wider = rounds & (((codes & top_bits) >> 7) *% 0xff)
-    width += sum_of_bytes(wider)
-    rise += sum_of_bytes(rounds ^ wider)
-    span += u64((earlier & leading).count_ones())
-    at += count
-    if count < 8 { break }
-  }
-
-  Entry { plain, shape: Shape { rise, span, width } }
+  width = u64(first >> 7)
+  Entry { plain, shape: read_extensions(Shape { rise: 2 - width, span: 1, width }, bytes, edit at) }
 }
 
-// The sum has to fit in a byte.
-inline fn sum_of_bytes(word: u64) -> u64 { (word *% each_byte) >> 56 }
+// Returns a head's shape, as it's changed by the extensions that come next.
+inline fn read_extensions(head_shape: Shape, bytes: [u8], edit at: Int) -> Shape {
+  spec extra = extra_in(bytes[old at..])
+  proved require 0 <= at <= bytes.size
+  proved require head_shape.rise <= 2 and head_shape.span <= 1 and head_shape.width <= 1
+  claim never panics
+  claim terminates
+  claim at == old at + extra.size and result.rise == head_shape.rise + extra.rise
+  claim result.span == head_shape.span + extra.span
+    and result.width == head_shape.width + extra.width
+
+  var shape = head_shape
+  loop {
+    decreases bytes.size - at
+    invariant old at <= at <= bytes.size
+    invariant at + extra_in(bytes[at..]).size == old at + extra.size
+    invariant shape.rise + extra_in(bytes[at..]).rise == head_shape.rise + extra.rise
+    invariant shape.span + extra_in(bytes[at..]).span == head_shape.span + extra.span
+    invariant shape.width + extra_in(bytes[at..]).width == head_shape.width + extra.width
+
+    codes = bytes[at..].load_le64_padded()
+    (count, more) = leading_extensions(codes)
+    proof extra_by_words(bytes[at..], codes, 0)
+    prove count < 8 or bytes[at..][8..] == bytes[at + 8..]
+    shape.rise += more.rise
+    shape.span += more.span
+    shape.width += more.width
+    at += count
+    if count < 8 { return shape }
+  }
+}
+
+// Returns how many extensions some eight codes begin with, and what they add to a shape.
+inline fn leading_extensions(codes: u64) -> (Int, Shape) {
+  spec extra = extra_in_word(codes, 0)
+  claim never panics
+  claim result.0 == extra.size and result.1.rise == extra.rise
+  claim result.1.span == extra.span and result.1.width == extra.width
+
+  // The codes are tested at once, with a flag in the top bit of each.
+  low = codes & ~top_bits
+  earlier = codes & ~(low +% ~top_bits) & top_bits
+  extensions = ((low +% each_byte * longest_extension) & top_bits) | earlier
+  others = ~extensions & top_bits
+  count = others.trailing_zeros() / 8
+  leading = ((others & (0 -% others)) >> 7) -% 1
+
+  rounds = codes & leading & (each_byte * longest_extension)
+  wider = rounds & (((codes & top_bits) >> 7) *% 0xff)
+  later = rounds ^ wider
+  span = u64((earlier & leading).count_ones())
+  prove 0 <= count <= 8
+  prove every k in 0..8 { k >= count or format.extends(byte_of(codes, k)) } by bits
+  prove every k in 0..8 { k != count or not format.extends(byte_of(codes, k)) } by bits
+  prove every k in 0..8 {
+    byte_of(wider, k) == if k < count { format.extra_of(byte_of(codes, k)).width } else { 0 }
+  } by bits
+
+  prove every k in 0..8 {
+    byte_of(later, k) == if k < count { format.extra_of(byte_of(codes, k)).rise } else { 0 }
+  } by bits
+
+  spec flags = (earlier & leading) >> 7
+  prove every k in 0..8 {
+    byte_of(flags, k) == if k < count { format.extra_of(byte_of(codes, k)).span } else { 0 }
+  } by bits
+
+  prove span == sum_from(flags, 0) by bits
+  proof extra_by_lanes(codes, count, later, flags, wider, 0)
+  (count, Shape { rise: sum_of_bytes(later), span, width: sum_of_bytes(wider) })
+}
+
+inline fn sum_of_bytes(word: u64) -> u64 {
+  proved require every k in 0..8 { byte_of(word, k) <= longest_extension }
+  claim result == sum_from(word, 0) by bits
+
+  (word *% each_byte) >> 56
+}
 
 // Some whole short entries, and the rounds that they stand for.
 pub data Stretch { size: Int, rounds: u64 }
@@ -300,8 +465,48 @@ pub simd fn usual_stretch(bytes: [u8], limit: Int) -> Stretch {
 }
 
 inline fn read_varint(bytes: [u8], edit at: Int) -> u64? {
+  spec varint = format.varint_at(bytes, old at)
+  proved require 0 <= at <= bytes.size
+  claim never panics
+  claim terminates
+  claim (result is none) == (varint is none)
+  claim if result is some(value) { varint == format.Varint { value, end: at } }
+
+  proof unfold format.varint_at(bytes, at)
+
   first = try bytes.get(at)
   if first >= 0x80 { return leb128.read(bytes, edit at) }
   at += 1
   u64(first)
+}
+
+pub spec fn Shape.step(self, base: Int) -> ExactStep {
+  ExactStep { start: base + @rise - @span, earliest: base + @rise, latest: base + @rise + @width }
+}
+
+pub spec fn Shape.steps(self, base: Int, count: Int) -> [ExactStep] {
+  spaced(@step(base), @rise + @width, count)
+}
+
+pub spec fn Entry.exact(self) -> ExactEntry {
+  ExactEntry {
+    plain: @plain,
+    rise: @shape.rise,
+    span: @shape.span,
+    width: @shape.width,
+    count: @count,
+  }
+}
+
+// No code has a plain step for its last, and only a step without plain ones is written repeatedly.
+pub spec fn Entry.can_be_written(self) -> Bool {
+  @shape != plain_shape and (@count == 1 or (@count > 1 and @plain == 0))
+}
+
+// Whether a reader found just the entry that's there, or nothing if there's none.
+pub spec fn is_read(entry: Entry?, size: Int, parsed: Parsed?) -> Bool {
+  match entry {
+    some(found) => parsed == Parsed { entry: found.exact(), size }
+    none => parsed is none
+  }
 }

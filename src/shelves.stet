@@ -3,7 +3,7 @@
 // The pages are kept on shelves, so that adding one in the middle moves no more than a shelf's
 // worth. The last page isn't on a shelf, so a small history needs no lists, and appending is quick.
 
-import ./entries { Entry, each_byte, filler_steps, head }
+import ./entries { Entry, filler_steps, head, room_to_write }
 import ./pages { Filling, Page, Position, capacity }
 import ./votes { Round, Vote }
 
@@ -129,12 +129,8 @@ pub simd fn Shelves.copy_to(self, edit out: List<u8>) {
 }
 
 pub fn Shelves.push(edit self, entry: Entry, base: Round) {
-  var bytes = [u8(0); 64], size = 0
-  entry.write((byte, copies) => {
-    bytes.store_le64(size, each_byte * byte)
-    size += copies
-  })
-
+  var bytes = [u8(0); room_to_write]
+  size = entry.write(edit bytes)
   @push_bytes(bytes[..size], base)
 }
 
