@@ -152,7 +152,12 @@ pub spec fn parse(codes: [u8]) -> Parsed? {
   if codes.size > 0 and begins_long(codes[0]) { parse_long(codes) } else { parse_short(codes) }
 }
 
-// How many of the codes are whole entries, each with a step. The next two functions are about just
+// A stored entry has a step, and only a long one's may start before the step before it has ended.
+pub spec fn may_store(codes: [u8], entry: ExactEntry) -> Bool {
+  entry.count > 0 and codes.size > 0 and (begins_long(codes[0]) or entry.span <= entry.rise)
+}
+
+// How many of the codes are whole entries that may be stored. The next two functions are about just
 // those.
 pub spec fn whole_size(codes: [u8]) -> Int {
   opaque
@@ -162,7 +167,11 @@ pub spec fn whole_size(codes: [u8]) -> Int {
   claim result == 0 or is_unextended(codes)
 
   parsed = parse(codes) else return 0
-  if parsed.entry.count == 0 { 0 } else { parsed.size + whole_size(codes[parsed.size..]) }
+  if not may_store(codes, parsed.entry) {
+    0
+  } else {
+    parsed.size + whole_size(codes[parsed.size..])
+  }
 }
 
 pub spec fn rounds_in(codes: [u8]) -> Int {
@@ -172,7 +181,11 @@ pub spec fn rounds_in(codes: [u8]) -> Int {
   claim result >= 0 and (codes.size > 0 or result == 0)
 
   parsed = parse(codes) else return 0
-  if parsed.entry.count == 0 { 0 } else { parsed.entry.rounds() + rounds_in(codes[parsed.size..]) }
+  if not may_store(codes, parsed.entry) {
+    0
+  } else {
+    parsed.entry.rounds() + rounds_in(codes[parsed.size..])
+  }
 }
 
 pub spec fn steps_in(codes: [u8], base: Int) -> [ExactStep] {
@@ -182,7 +195,7 @@ pub spec fn steps_in(codes: [u8], base: Int) -> [ExactStep] {
   claim (result.size == 0) == (whole_size(codes) == 0)
 
   parsed = parse(codes) else return []
-  if parsed.entry.count == 0 { return [] }
+  if not may_store(codes, parsed.entry) { return [] }
   parsed.entry.steps(base) + steps_in(codes[parsed.size..], base + parsed.entry.rounds())
 }
 
@@ -190,7 +203,7 @@ pub spec fn is_whole(codes: [u8]) -> Bool { whole_size(codes) == codes.size }
 
 // Whether the codes are that one entry, and nothing more.
 pub spec fn spells(codes: [u8], entry: ExactEntry) -> Bool {
-  parse(codes) == Parsed { entry, size: codes.size } and entry.count > 0
+  parse(codes) == Parsed { entry, size: codes.size } and may_store(codes, entry)
 }
 
 // Whether the codes have just the entry's steps, though perhaps as several entries.
@@ -303,7 +316,7 @@ pub proof fn join(a: [u8], b: [u8], base: Int) {
 }
 
 pub proof fn step_over(codes: [u8], parsed: Parsed, base: Int) {
-  require parse(codes) == parsed, parsed.entry.count > 0
+  require parse(codes) == parsed, may_store(codes, parsed.entry)
   claim whole_size(codes) == parsed.size + whole_size(codes[parsed.size..])
   claim rounds_in(codes) == parsed.entry.rounds() + rounds_in(codes[parsed.size..])
   claim steps_in(codes, base)
@@ -367,4 +380,39 @@ pub proof fn last_ends(codes: [u8], base: Int) {
       last_ends(codes[parsed.size..], base + parsed.entry.rounds())
     }
   }
+}
+
+// Whether the codes are whole entries on both sides of a place.
+pub spec fn is_cut(codes: [u8], at: Int) -> Bool {
+  0 <= at <= codes.size and is_whole(codes[..at]) and is_whole(codes[at..])
+}
+
+pub proof fn split(codes: [u8], at: Int, base: Int) {
+  require is_cut(codes, at)
+  claim is_whole(codes) and rounds_in(codes) == rounds_in(codes[..at]) + rounds_in(codes[at..])
+  claim steps_in(codes, base)
+    == steps_in(codes[..at], base) + steps_in(codes[at..], base + rounds_in(codes[..at]))
+
+  prove codes == codes[..at] + codes[at..]
+
+  join(codes[..at], codes[at..], base)
+}
+
+// How many rounds before its base the first step starts, if it does.
+pub spec fn overlap_of(codes: [u8]) -> Int {
+  opaque
+
+  claim result >= 0
+
+  parsed = parse(codes) else return 0
+  if parsed.entry.plain > 0 { 0 } else { max(parsed.entry.span - parsed.entry.rise, 0) }
+}
+
+pub proof fn first_starts(codes: [u8], base: Int) {
+  require is_whole(codes)
+  claim codes.size == 0 or base - overlap_of(codes) == min(base, steps_in(codes, base)[0].start)
+  claim if codes.size == 0 or not begins_long(codes[0]) { overlap_of(codes) == 0 }
+
+  unfold overlap_of(codes)
+  if codes.size > 0 { first_of_whole(codes, base) }
 }

@@ -1,10 +1,11 @@
 // The most recent votes, held on top of the pages until it's known which run they belong to.
 
-import ./entries { Entry, Shape, plain_shape }
+import ./entries { Shape, plain_shape }
+import ./model { ExactStep, is_rising }
 import ./neighbors { Neighbors }
 import ./runs { Run, Step }
 import ./votes { Round, Vote }
-import ./writer { Writer }
+import ./writer { Finished, Writer, finished_steps }
 
 // The top step is kept from the writer while more votes with its start are likely, since they
 // would change its shape. If there's none, the writer has the newest step.
@@ -25,27 +26,51 @@ pub fn Overlay.newest(self) -> Vote {
   @top?.latest_vote() else Vote { start: @writer.last_start(), target: @writer.end }
 }
 
-// Appends a step, which has to start and end later than every vote so far.
-pub inline fn Overlay.push(edit self, step: Step, emit: fn(Entry, Round)) {
-  @write_top(emit)
+// Appends a step, which has to start and end later than every vote so far. There mustn't be a
+// top step.
+pub inline fn Overlay.push(edit self, step: Step) -> Finished? {
+  proved require @writer.is_valid() and @top is none
+  claim @writer.has_finished(old @writer, result)
+  claim finished_steps(result) + @steps() == (old self).steps() + [step.exact()]
+  claim @top is not none or @writer.newest_start() == step.start
 
   // A plain step is held too if it follows a run, since a second vote may make it part of that.
   if Shape.of(step, @writer.end) == plain_shape and @writer.count <= 1 {
-    @writer.push(plain_shape, 1, emit)
-  } else {
-    @top = step
+    return @writer.push(plain_shape, 1)
   }
+
+  @top = step
+  none
 }
 
-pub inline fn Overlay.write_top(edit self, emit: fn(Entry, Round)) {
-  if @top.take() is some(top) { @writer.push(Shape.of(top, @writer.end), 1, emit) }
+pub inline fn Overlay.write_top(edit self) -> Finished? {
+  proved require @writer.is_valid()
+  claim @writer.has_finished(old @writer, result) and @top is none
+  claim finished_steps(result) + @steps() == (old self).steps()
+
+  top = try @top.take()
+  @writer.push(Shape.of(top, @writer.end), 1)
 }
 
-pub fn Overlay.find_neighbors(self, round: Round, edit neighbors: Neighbors) {
+pub fn Overlay.find_neighbors(self, round: Round, edit found: Neighbors) {
+  proved require @writer.is_valid() and is_rising(@steps())
+  claim found.extend(old found, @steps(), round)
+
   if @top is some(top) {
-    neighbors.include(round, top.earliest_vote())
-    neighbors.include(round, top.latest_vote())
+    found.include(round, top.earliest_vote())
+    found.include(round, top.latest_vote())
   }
 
-  if @writer.held() is some(run) { run.find_neighbors(round, edit neighbors) }
+  spec with_top = found
+  proof unfold with_top.extend(old found, @top_steps(), round)
+  proof model.rising_split(@writer.steps(), @top_steps())
+  proof neighbors.extend_by_nothing(found, round)
+  if @writer.held() is some(run) { run.find_neighbors(round, edit found) }
+  proof neighbors.extend_twice(old found, @top_steps(), with_top, @writer.steps(), found, round)
 }
+
+pub spec fn Overlay.top_steps(self) -> [ExactStep] {
+  if @top is some(top) { [top.exact()] } else { [] }
+}
+
+pub spec fn Overlay.steps(self) -> [ExactStep] { @writer.steps() + @top_steps() }

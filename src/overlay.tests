@@ -1,8 +1,11 @@
+import ./entries { Entry }
+
 fn overlay_of(votes: [(Int, Int)], edit written: List<Entry>) -> Overlay {
   var overlay = Overlay { writer: Writer.at(0) }
   for (start, target) in votes {
     step = Step.of(Vote { start: Round(start), target: Round(target) })
-    overlay.push(step, (entry, _) => written.push(entry))
+    if overlay.write_top() is some(done) { written.push(done.entry) }
+    if overlay.push(step) is some(done) { written.push(done.entry) }
   }
 
   overlay

@@ -43,8 +43,8 @@ pub fn Stairs.most_entry_bytes(self) -> Int { (@shelves.page_count() + 2) * page
 pub fn Stairs.write_entries(self, streak_end: Round, edit out: List<u8>) -> u64 {
   @shelves.copy_to(edit out)
   var overlay = @overlay_to(streak_end)
-  overlay.write_top((entry, _) => entry.append_to(edit out))
-  overlay.writer.flush((entry, _) => entry.append_to(edit out))
+  if overlay.write_top() is some(done) { done.entry.append_to(edit out) }
+  if overlay.writer.flush() is some(done) { done.entry.append_to(edit out) }
   overlay.writer.plain()
 }
 
@@ -116,8 +116,12 @@ pub inline fn Stairs.try_fill(edit self, vote: Vote, streak_end: Round) -> Filli
 // Appends a run, which has to start and end later than every vote here.
 pub fn Stairs.push(edit self, run: Run) {
   if @is_empty() { self = Stairs.starting_at(run.first.start) }
-  @overlay.write_top((entry, base) => @shelves.push(entry, base))
-  @overlay.writer.push_run(run, (entry, base) => @shelves.push(entry, base))
+  @write_top()
+  @overlay.writer.push_run(run, done => @shelves.push(done.entry, done.base))
+}
+
+inline fn Stairs.write_top(edit self) {
+  if @overlay.write_top() is some(done) { @shelves.push(done.entry, done.base) }
 }
 
 // Appends some usual entries from outside just as they are, and returns where they end. If it does,
@@ -130,7 +134,7 @@ pub fn Stairs.copy_usual(edit self, bytes: [u8], edit at: Int) -> Round? {
 
   base = @overlay.writer.end
   end = try base.checked_add(stretch.rounds)
-  @overlay.writer.flush((entry, entry_base) => @shelves.push(entry, entry_base))
+  if @overlay.writer.flush() is some(done) { @shelves.push(done.entry, done.base) }
   @shelves.push_bytes(bytes[at..at + stretch.size], base)
   @overlay.writer = Writer.at(end)
   at += stretch.size
@@ -146,7 +150,8 @@ pub fn Stairs.add(edit self, vote: Vote) {
 
   newest = @overlay.newest()
   if vote.start > newest.start {
-    @overlay.push(Step.of(vote), (entry, base) => @shelves.push(entry, base))
+    @write_top()
+    if @overlay.push(Step.of(vote)) is some(done) { @shelves.push(done.entry, done.base) }
   } else if vote.start < newest.start {
     @insert(vote)
   } else if vote != newest {
@@ -222,7 +227,7 @@ fn Stairs.insert(edit self, vote: Vote) {
     before = position
     entry = position.read(bytes)
     if waiting is none and writer.would_keep(entry, before.base) {
-      writer.flush((written, _) => written.append_to(edit out))
+      if writer.flush() is some(done) { done.entry.append_to(edit out) }
       if before.at > 0 { out.extend(bytes[before.at..]) } else { page_count -= 1 }
       @shelves.replace(from.place, page_count, out, base)
       return
@@ -251,7 +256,7 @@ fn write_with(run: Run, edit waiting: Vote?, edit writer: Writer, edit out: List
 }
 
 fn write(run: Run, edit writer: Writer, edit out: List<u8>) {
-  writer.push_run(run, (entry, _) => entry.append_to(edit out))
+  writer.push_run(run, done => done.entry.append_to(edit out))
 }
 
 // Takes the newest step back from the writer.

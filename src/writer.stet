@@ -2,7 +2,8 @@
 // into runs, so entries can be saved just as they're held.
 
 import ./entries { Entry, Shape, plain_shape }
-import ./runs { Run }
+import ./model { ExactStep, plain_steps }
+import ./runs { Run, steps_of }
 import ./votes { Round }
 
 // The steps between `written` and `end` are held back, since the next one may continue their run.
@@ -29,50 +30,122 @@ pub fn Writer.last_start(self) -> Round {
 
 // Returns the steps that are held back.
 pub fn Writer.held(self) -> Run? {
+  proved require @is_valid()
+  claim steps_of(result) == @steps() by { model.plain_is_spaced(@written, @end - @written) }
+
   if @count > 0 { return @last_shape.run(@written, @count) }
   if @end > @written { plain_shape.run(@written, @end - @written) } else { none }
 }
 
-// Appends one or more steps. `emit` is given each entry that's finished, along with its base.
-pub inline fn Writer.push(edit self, shape: Shape, count: u64, emit: fn(Entry, Round)) {
+// An entry that a writer is done with.
+pub data Finished { entry: Entry, base: Round }
+
+// Appends one or more steps, and returns the entry that they finish, if any.
+pub inline fn Writer.push(edit self, shape: Shape, count: u64) -> Finished? {
+  spec pushed = shape.steps(old @end, count)
+  proved require @is_valid() and count > 0
+  claim @has_finished(old self, result)
+  claim finished_steps(result) + @steps() == (old self).steps() + pushed
+  claim @end == pushed[count - 1].latest and @newest_start() == pushed[count - 1].start
+
+  proof model.spaced_item(shape.step(@end), shape.rise + shape.width, count, count - 1)
   if shape == plain_shape {
-    @flush(emit)
+    finished = @flush()
+    proof model.plain_is_spaced(@end, count)
+    proof model.plain_join(@written, @end, @end + count)
     @end += count
-    return
+    return finished
   }
 
-  var left = count
+  var left = count, finished: Finished? = none
   if @plain() > 0 {
-    emit(Entry { plain: @plain(), shape }, @written)
+    finished = Finished { entry: Entry { plain: @plain(), shape }, base: @written }
+    proof model.spaced_join(shape.step(@end), shape.rise + shape.width, 1, count - 1)
     @end += shape.stride()
     @written = @end
     left -= 1
   } else if shape != @last_shape {
-    @flush(emit)
+    finished = @flush()
   }
 
+  prove @end == @written + (shape.rise + shape.width) * @count
+  proof model.spaced_join(shape.step(@written), shape.rise + shape.width, @count, left)
   @last_shape = shape
   @count += left
   @end += left * shape.stride()
+  finished
 }
 
-pub inline fn Writer.push_run(edit self, run: Run, emit: fn(Entry, Round)) {
+// Appends a run, and gives `emit` each entry that's finished.
+pub inline fn Writer.push_run(edit self, run: Run, emit: fn(Finished)) {
+  (first, repeated) = @shapes_of(run)
+  if @push(first, 1) is some(finished) { emit(finished) }
+  if run.repeats > 0 and @push(repeated, run.repeats) is some(finished) { emit(finished) }
+}
+
+// Returns the shape that a run's first step would have if it came next, and that of its others.
+pub inline fn Writer.shapes_of(self, run: Run) -> (Shape, Shape) {
+  claim run.steps() == result.0.steps(@end, 1) + result.1.steps(run.first.latest, run.repeats)
+  claim result.0.step(@end) == run.first.exact()
+
+  proof model.spaced_join(run.first.exact(), run.stride, 1, run.repeats)
   first = Shape.of(run.first, @end)
-  @push(first, 1, emit)
-  if run.repeats > 0 {
-    @push(Shape { ..first, rise: run.stride - first.width }, run.repeats, emit)
-  }
+  (first, if run.repeats > 0 { Shape { ..first, rise: run.stride - first.width } } else { first })
 }
 
-// Writes the steps that are held back, unless they're plain, since no entry ends with those.
-pub inline fn Writer.flush(edit self, emit: fn(Entry, Round)) {
-  if @count == 0 { return }
-  emit(Entry { plain: 0, shape: @last_shape, count: @count }, @written)
+// Finishes the steps that are held back, unless they're plain, since no entry ends with those.
+pub inline fn Writer.flush(edit self) -> Finished? {
+  proved require @is_valid()
+  claim @has_finished(old self, result) and finished_steps(result) + @steps() == (old self).steps()
+  claim @count == 0 and @end == old @end and @newest_start() == (old self).newest_start()
+  claim if old @count > 0 { @written == @end } else { result is none }
+
+  if @count == 0 { return none }
+  finished = Finished {
+    entry: Entry { plain: 0, shape: @last_shape, count: @count },
+    base: @written,
+  }
+
   @written = @end
   @count = 0
+  finished
 }
 
 // Whether the writer would leave an entry that came next as it is, and so everything after it too.
 pub fn Writer.would_keep(self, next: Entry, base: Round) -> Bool {
   @end == base and @plain() == 0 and (@count == 0 or next.plain > 0 or next.shape != @last_shape)
+}
+
+pub spec fn Writer.is_valid(self) -> Bool {
+  @written <= @end
+    and (@count == 0
+      or (@last_shape != plain_shape
+        and @end == @written + (@last_shape.rise + @last_shape.width) * @count))
+}
+
+// The steps that are held back.
+pub spec fn Writer.steps(self) -> [ExactStep] {
+  if @count > 0 { @last_shape.steps(@written, @count) } else { plain_steps(@written, @end) }
+}
+
+pub spec fn Writer.newest_start(self) -> Int {
+  if @count == 0 and @end > @written {
+    @end - 1
+  } else {
+    @end - @last_shape.width - @last_shape.span
+  }
+}
+
+pub spec fn finished_steps(finished: Finished?) -> [ExactStep] {
+  if finished is some(done) { done.entry.exact().steps(done.base) } else { [] }
+}
+
+// Whether the writer has moved on by just that entry, which can be written.
+pub spec fn Writer.has_finished(self, before: Writer, finished: Finished?) -> Bool {
+  @is_valid() and match finished {
+    some(done) => done.entry.can_be_written()
+      and done.base == before.written
+      and @written == done.base + done.entry.exact().rounds()
+    none => @written == before.written
+  }
 }

@@ -11,28 +11,28 @@ test "steps give the same entries one at a time as in runs, and those give the s
     base = runs[runs.size - 1].last().latest
   }
 
-  steps = runs.flat_map(steps_of)
+  steps = runs.flat_map(list_steps)
   expect written(runs) == written(steps.map(step => Run { first: step }))
 
   (entries, writer) = written(runs)
   var read = List<Step>()
   for (entry, entry_base) in entries {
-    entry.each_run(entry_base, run => read.append(steps_of(run)))
+    entry.each_run(entry_base, run => read.append(list_steps(run)))
   }
 
-  if writer.held() is some(run) { read.append(steps_of(run)) }
+  if writer.held() is some(run) { read.append(list_steps(run)) }
   expect read == steps
   if steps.last() is some(step) { expect writer.last_start() == step.start }
 }
 
-fn steps_of(run: Run) -> List<Step> {
+fn list_steps(run: Run) -> List<Step> {
   List.filled_by(Int(run.repeats) + 1, index => run.step(u64(index)))
 }
 
 fn written(runs: [Run]) -> (List<(Entry, Round)>, Writer) {
   var writer = Writer.at(10), entries = List<(Entry, Round)>()
   for run in runs {
-    writer.push_run(run, (entry, base) => entries.push((entry, base)))
+    writer.push_run(run, done => entries.push((done.entry, done.base)))
   }
 
   (entries, writer)
