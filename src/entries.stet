@@ -23,7 +23,8 @@ import masks
 
 import ./format { ExactEntry, Extra, Parsed, extra_in, parse, parse_short, spells, stands_for }
 import ./model { ExactStep, plain_steps, spaced }
-import ./runs { Run, Step }
+import ./runs { Run, Step, steps_of }
+import ./short
 import ./votes { Round }
 
 pub const filler: u8 = 0x01
@@ -86,13 +87,27 @@ pub inline fn Shape.run(self, base: Round, count: u64) -> Run {
 pub data Entry { plain: u64, shape: Shape, count: u64 = 1 }
 
 // The latest target of the entry's last step.
-pub fn Entry.end(self, base: Round) -> Round { base + @plain + @shape.stride() * @count }
+pub fn Entry.end(self, base: Round) -> Round {
+  claim result == base + @exact().rounds()
+
+  base + @plain + @shape.stride() * @count
+}
 
 pub fn Entry.last_start(self, base: Round) -> Round { @end(base) - @shape.width - @shape.span }
 
+// Returns the entry's plain steps, and its others.
+pub inline fn Entry.runs(self, base: Round) -> (Run?, Run) {
+  claim steps_of(result.0) + result.1.steps() == @exact().steps(base)
+
+  proof model.plain_is_spaced(base, @plain)
+  plain: Run? = if @plain > 0 { plain_shape.run(base, @plain) } else { none }
+  (plain, @shape.run(base + @plain, @count))
+}
+
 pub inline fn Entry.each_run(self, base: Round, visit: fn(Run)) {
-  if @plain > 0 { visit(plain_shape.run(base, @plain)) }
-  visit(@shape.run(base + @plain, @count))
+  (plain, others) = @runs(base)
+  if plain is some(run) { visit(run) }
+  visit(others)
 }
 
 pub inline fn head(plain: u64, is_kept: Bool) -> u8 {
@@ -101,24 +116,38 @@ pub inline fn head(plain: u64, is_kept: Bool) -> u8 {
   u8(plain) + head_rounds + kept_bit * u8(is_kept)
 }
 
-pub inline fn is_head(code: u8) -> Bool { head_rounds <= code & ~kept_bit < extension }
+pub inline fn is_head(code: u8) -> Bool {
+  claim result == format.heads(code)
+
+  head_rounds <= code & ~kept_bit < extension
+}
 
 // Whether the code begins a long entry. The bytes of short entries never look like that.
-pub inline fn is_long(code: u8) -> Bool { code & ~kept_bit == lone_step }
+pub inline fn is_long(code: u8) -> Bool {
+  claim result == format.begins_long(code)
+
+  code & ~kept_bit == lone_step
+}
 
 // Whether a short entry's code changes the step of the head before it.
 pub inline fn is_extension(code: u8) -> Bool {
+  claim result == format.extends(code)
+
   code & ~kept_bit > extension or code == earlier_start
 }
 
 // The rounds that one code of a short entry stands for.
 pub inline fn rounds_of(code: u8) -> u8 {
+  claim format.begins_long(code) or result == short.code_rounds(code)
+
   low = code & ~kept_bit
   if code == filler { filler_steps } else { min(low, low -% extension) }
 }
 
 // The plain steps that one code of a short entry stands for, which come first among its rounds.
 pub inline fn plain_steps_of(code: u8) -> u8 {
+  claim result == short.code_plain_steps(code)
+
   steps = (code & ~kept_bit) -% head_rounds
   if code == filler { filler_steps } else if steps < filler_steps { steps } else { 0 }
 }

@@ -290,3 +290,56 @@ pub proof fn with_vote_holds(steps: [ExactStep], vote: Vote, other: Vote) {
   unfold with_vote(steps, vote)
   if steps.size > 0 { with_vote_holds(steps[1..], vote, other) }
 }
+
+// Whether a clear vote was put among some steps, ahead of at least one.
+pub spec fn is_filled(before: [ExactStep], vote: Vote, after: [ExactStep]) -> Bool {
+  opaque
+  is_clear(before, vote)
+    and after == with_vote(before, vote)
+    and any step in before { step_of(vote).precedes(step) }
+}
+
+pub proof fn fill_between(a: [ExactStep], b: [ExactStep], vote: Vote) {
+  require is_rising(a + b), b.size > 0, step_of(vote).precedes(b[0])
+  require a.size == 0 or a[a.size - 1].precedes(step_of(vote))
+  claim is_filled(a + b, vote, a + [step_of(vote)] + b)
+
+  rising_split(a, b)
+  rising_ends(a)
+  rising_ends(b)
+  with_vote_at(a, b, vote)
+  unfold is_filled(a + b, vote, a + [step_of(vote)] + b)
+}
+
+// What's filled in a part of the steps is filled in the whole.
+pub proof fn fill_within(
+  a: [ExactStep],
+  part: [ExactStep],
+  b: [ExactStep],
+  vote: Vote,
+  filled: [ExactStep],
+) {
+  require is_rising(a + part + b), is_filled(part, vote, filled)
+  require a.size == 0 or a[a.size - 1].precedes(step_of(vote))
+  claim is_filled(a + part + b, vote, a + filled + b)
+
+  rising_split(a + part, b)
+  rising_split(a, part)
+  rising_ends(a)
+  rising_ends(part)
+  unfold is_filled(part, vote, filled)
+  with_vote_after(a, part, vote)
+  with_vote_before(a + part, b, vote)
+  unfold is_filled(a + part + b, vote, a + filled + b)
+}
+
+// A vote that's covered is clear, and changes nothing.
+pub proof fn repeat_is_clear(steps: [ExactStep], vote: Vote) {
+  require is_rising(steps), covers(steps, vote)
+  claim is_clear(steps, vote) and with_vote(steps, vote) == steps
+
+  at = place_of(steps, vote)
+  prove steps == steps[..at] + steps[at..]
+  with_vote_at(steps[..at], steps[at..], vote)
+  unfold is_rising(steps)
+}

@@ -1,12 +1,18 @@
 // Whole entries, packed into the size of a cache line.
 
+part proofs/pages
+
 import masks
 
 import ./entries {
   Entry, Shape, each_byte, filler, is_head, plain_shape, is_extension, is_long, plain_steps_of,
   read_entry, read_short, rounds_of,
 }
+import ./format { ExactEntry, is_cut, is_whole, overlap_of, parse, rounds_in, steps_in }
+import ./model { ExactStep, is_filled, is_rising, plain_step, plain_steps }
 import ./neighbors { Neighbors }
+import ./runs { steps_of }
+import ./short { begins_entry, is_short, sum_of_rounds }
 import ./votes { Round, Vote }
 
 // Even the largest entry, at a code and five varints of ten bytes, fits in an empty page.
@@ -14,23 +20,41 @@ pub const capacity = 63
 
 // The last byte is the number that are in use. The unused ones are 0, which stands for no rounds.
 pub type Page { bytes: [u8; 64] }
+  claim @bytes[capacity] <= capacity
+  claim every at in 0..capacity { at < @bytes[capacity] or @bytes[at] == 0 }
 
 // Where an entry begins, and the latest target before it.
 pub data Position { at: Int, base: Round }
 
-pub fn Page.new() -> Page { Page { bytes: [0; 64] } }
+pub fn Page.new() -> Page {
+  claim result.codes() == []
+
+  Page { bytes: [0; 64] }
+}
 
 pub fn Page.of(entries: [u8]) -> Page {
+  claim result.codes() == entries
+
   var page = Page.new()
   page.extend(entries)
   page
 }
 
-pub fn Page.size(self) -> Int { @bytes[capacity] }
-pub fn Page.entries(self) -> [u8] { @bytes[..@size()] }
+pub fn Page.size(self) -> Int {
+  claim result == @codes().size and result <= capacity
+
+  @bytes[capacity]
+}
+
+pub fn Page.entries(self) -> [u8] {
+  claim result == @codes()
+
+  @bytes[..@size()]
+}
 
 pub fn Page.extend(edit self, entries: [u8]) {
   require @size() + entries.size <= capacity
+  claim @codes() == (old self).codes() + entries
 
   size = @size()
   @bytes[size..size + entries.size].copy_from(entries)
@@ -39,6 +63,8 @@ pub fn Page.extend(edit self, entries: [u8]) {
 
 // Appends the entries. It's quicker to copy the whole page, and then drop what isn't used.
 pub inline fn Page.copy_to(self, edit out: List<u8>) {
+  claim out == old out + @codes()
+
   size = out.size + @size()
   out.extend(@bytes)
   out.truncate(size)
@@ -46,37 +72,71 @@ pub inline fn Page.copy_to(self, edit out: List<u8>) {
 
 pub fn Page.put(edit self, byte: u8) {
   require @size() < capacity
+  claim @codes() == (old self).codes() + [byte]
 
   @bytes[@size()] = byte
   @bytes[capacity] += 1
 }
 
-inline fn Page.has_long(self) -> Bool { masks.bitmask_x64(k => is_long(@bytes[k])) != 0 }
+inline fn Page.has_long(self) -> Bool {
+  claim result or is_short(@codes())
+
+  longs = masks.bitmask_x64(k => is_long(@bytes[k]))
+  prove every k in 0..64 { has_bit(longs, k) == format.begins_long(@bytes[k]) }
+  proof zero_has_no_bits()
+  longs != 0
+}
 
 // Returns none if the page is empty, or has a long entry.
 pub simd fn Page.last_entry(self) -> Entry? {
+  proved require is_whole(@codes())
+  claim if result is some(entry) { short.ends_with(@codes(), entry.exact()) }
+
   if @size() == 0 or @has_long() { return none }
-  var at = entry_start(@entries(), @size() - 1)
+  var at = last_entry_start(@entries())
+  proof short.last_entry(@codes(), 0)
   read_short(@entries(), edit at)
 }
 
 // There has to be a `last_entry`.
 pub fn Page.pop_entry(edit self) {
-  size = entry_start(@entries(), @size() - 1)
+  claim @codes() == (old self).codes()[..short.last_start((old self).codes())]
+
+  size = last_entry_start(@entries())
   for at in size..@size() { @bytes[at] = 0 }
   @bytes[capacity] = u8(size)
 }
 
-// Returns where the short entry that has this code begins.
-inline fn entry_start(bytes: [u8], code_at: Int) -> Int {
-  var at = code_at
-  while is_extension(bytes[at]) { at -= 1 }
-  while at > 0 and bytes[at - 1] == filler { at -= 1 }
+// Returns where the last of some short entries begins.
+inline fn last_entry_start(codes: [u8]) -> Int {
+  claim codes.size > 0 and result == short.last_start(codes)
+
+  var at = codes.size - 1
+  while is_extension(codes[at]) {
+    invariant at < codes.size and short.last_start(codes) == short.start_by(codes, at)
+
+    at -= 1
+  }
+
+  while at > 0 and codes[at - 1] == filler {
+    invariant 0 <= at < codes.size and not format.extends(codes[at])
+    invariant short.last_start(codes) == short.start_by(codes, at)
+
+    at -= 1
+  }
+
   at
 }
 
 // How many rounds before the page's base its first step starts, if it does.
 pub inline fn Page.overlap(self) -> u64 {
+  proved require is_whole(@codes())
+  claim result == overlap_of(@codes())
+
+  proof format.first_starts(@codes(), 0)
+  proof unfold overlap_of(@codes())
+  prove @codes()[0..] == @codes()
+
   if not is_long(@bytes[0]) { return 0 }
   var at = 0
   first = read_entry(@entries(), edit at) else panic("a page holds only whole entries")
@@ -85,33 +145,57 @@ pub inline fn Page.overlap(self) -> u64 {
 
 // Returns the entry at a position in bytes that are known to be good, and moves past it.
 pub inline fn Position.read(edit self, bytes: [u8]) -> Entry {
+  proved require is_cut(bytes, @at) and @at < bytes.size
+  claim @has_passed(old self, result, bytes)
+
+  spec before = self
   entry = read_entry(bytes, edit @at) else panic("only whole entries are stored")
   @base = entry.end(@base)
+  proof pass_entry(bytes, before, entry, self)
+  entry
+}
+
+// Does the same in a page. It's quicker to read from all of its bytes, whose number is fixed.
+pub inline fn Page.read(self, edit position: Position) -> Entry {
+  proved require is_cut(@codes(), position.at) and position.at < @codes().size
+  claim position.has_passed(old position, result, @codes())
+
+  spec before = position
+  proof ignore_padding(self, position.at)
+  entry = read_entry(@bytes, edit position.at) else panic("only whole entries are stored")
+  position.base = entry.end(position.base)
+  proof pass_entry(@codes(), before, entry, position)
   entry
 }
 
 // Returns, for each pair of codes, the rounds that it and all the pairs before it stand for.
 inline fn running_sums(rounds: [u8; 64]) -> [u16; 32] {
-  var sums = [u16(0); 32], wider = [u16(0); 32]
+  claim are_sums(result, rounds, 32)
+
+  var sums = [u16(0); 32]
   for k in 0..32 { sums[k] = u16(rounds[2 * k]) +% u16(rounds[2 * k + 1]) }
-  for k in 0..32 {
-    wider[k] = sums[k] +% if k >= 1 { sums[k - 1] } else { 0 }
+  prove every k in 0..32 { sums[k] == window_sum(rounds, k, 1) } by { pair_sum(rounds, k) }
+  proof unfold are_sums(sums, rounds, 1)
+
+  widened(widened(widened(widened(widened(sums, 1), 2), 4), 8), 16)
+}
+
+// Turns sums of so many pairs each into sums of twice as many.
+inline fn widened(sums: [u16; 32], pairs: Int) -> [u16; 32] {
+  proved require 1 <= pairs <= 16
+  claim every rounds: [u8; 64] {
+    if are_sums(sums, rounds, pairs) { are_sums(result, rounds, 2 * pairs) }
   }
 
+  var wider = [u16(0); 32]
   for k in 0..32 {
-    sums[k] = wider[k] +% if k >= 2 { wider[k - 2] } else { 0 }
+    wider[k] = sums[k] +% if k >= pairs { sums[k - pairs] } else { 0 }
   }
 
-  for k in 0..32 {
-    wider[k] = sums[k] +% if k >= 4 { sums[k - 4] } else { 0 }
-  }
-
-  for k in 0..32 {
-    sums[k] = wider[k] +% if k >= 8 { wider[k - 8] } else { 0 }
-  }
-
-  for k in 0..32 {
-    wider[k] = sums[k] +% if k >= 16 { sums[k - 16] } else { 0 }
+  prove every rounds: [u8; 64] {
+    if are_sums(sums, rounds, pairs) { are_sums(wider, rounds, 2 * pairs) }
+  } by {
+    windows_double(rounds, sums, wider, pairs)
   }
 
   wider
@@ -121,41 +205,149 @@ inline fn running_sums(rounds: [u8; 64]) -> [u16; 32] {
 // end if none has, and then goes back by a number of entries if it can. The position's base is
 // counted from the page's. Returns none if the page has a long entry.
 inline fn Page.locate(self, offset: u64, margin: Int) -> Position? {
+  spec codes = @codes()
+  proved require is_whole(codes)
+  claim if result is some(found) {
+    is_short(codes)
+      and found.is_in(codes, 0)
+      and found.base <= offset
+      and (margin <= 0 or found.at == 0 or short.has_entry_by(codes, found.at, offset))
+  }
+
   if @has_long() { return none }
+  rounds = @rounds()
+  sums = running_sums(rounds)
+  proof sums_by_lane(rounds, sums)
+
+  passed = codes_within(rounds, sums, u16(min(offset, u16.max_value())))
+  reach = min(passed, @size())
+  proof sums_rise(rounds, reach, passed)
+
+  begins = @entry_starts()
+  var starts = begins & (u64.max_value() >> (63 - reach))
+  proof first_bits(begins, reach)
+  spec latest = highest_bit(starts)
+  for step in 0..margin {
+    invariant has_bit(starts, 0) and every k in 0..64 {
+      if has_bit(starts, k) {
+        has_bit(begins, k) and k <= latest and (step == 0 or k == 0 or k < latest)
+      }
+    }
+
+    starts = without_highest_bit(starts)
+  }
+
+  at = highest_bit(starts)
+  proof short.cut_at(codes, at)
+  proof sums_are_rounds(self, rounds, at)
+  proof sums_are_rounds(self, rounds, latest)
+  proof sums_rise(rounds, at, reach)
+  proof sums_rise(rounds, latest, reach)
+  proof if at < latest { short.entry_between(codes, at, latest) }
+  prove at | 1 == 2 * (at / 2) + 1
+  proof pair_sum(rounds, at / 2)
+  Position { at, base: u64(sums[at / 2]) - rounds[at | 1] - u64(at % 2 == 0) * rounds[at] }
+}
+
+// Returns the rounds that each byte stands for, if the page has no long entry.
+inline fn Page.rounds(self) -> [u8; 64] {
+  claim every k in 0..64 {
+    format.begins_long(@bytes[k]) or result[k] == short.code_rounds(@bytes[k])
+  }
+
   var rounds = [u8(0); 64]
   for k in 0..64 { rounds[k] = rounds_of(@bytes[k]) }
-  sums = running_sums(rounds)
+  rounds
+}
 
-  wanted = u16(min(offset, u16.max_value()))
-  first_lanes = masks.bitmask_x32(k => sums[k] -% u16(rounds[2 * k + 1]) <= wanted)
-  passed = first_lanes.count_ones() + masks.bitmask_x32(k => sums[k] <= wanted).count_ones()
+// Returns how many codes stand for no more than the wanted rounds.
+inline fn codes_within(rounds: [u8; 64], sums: [u16; 32], wanted: u16) -> Int {
+  proved require are_sums(sums, rounds, 32)
+  claim 0 <= result <= 64 and sum_to(rounds, result) <= wanted
 
-  within = masks.bitmask_x64(k => is_extension(@bytes[k]))
-    | (masks.bitmask_x64(k => @bytes[k] == filler) <<% 1)
-  var starts = ~within & (u64.max_value() >> (63 - min(passed, @size())))
-  for _ in 0..margin { starts = (starts ^ (u64(1) << (starts.bit_width() - 1))) | 1 }
+  proof sums_by_lane(rounds, sums)
+  firsts = masks.bitmask_x32(k => sums[k] -% u16(rounds[2 * k + 1]) <= wanted)
+  seconds = masks.bitmask_x32(k => sums[k] <= wanted)
+  prove every k in 0..32 { has_bit(firsts, k) == (sum_to(rounds, 2 * k + 1) <= wanted) }
+  prove every k in 0..32 { has_bit(seconds, k) == (sum_to(rounds, 2 * k + 2) <= wanted) }
+  proof count_passed(rounds, wanted, firsts, seconds)
+  firsts.count_ones() + seconds.count_ones()
+}
 
-  at = starts.bit_width() - 1
-  Position { at, base: u64(sums[at / 2]) - rounds[at | 1] - u64(at % 2 == 0) * rounds[at] }
+// Returns a bit for each place at which a short entry could begin.
+inline fn Page.entry_starts(self) -> u64 {
+  proved require is_whole(@codes())
+  claim has_bit(result, 0)
+  claim every k in 0..@codes().size + 1 {
+    if has_bit(result, k) { begins_entry(@codes(), k) }
+  }
+
+  extensions = masks.bitmask_x64(k => is_extension(@bytes[k]))
+  fillers = masks.bitmask_x64(k => @bytes[k] == filler)
+  starts = ~(extensions | (fillers <<% 1))
+  prove every k in 0..64 { has_bit(extensions, k) == format.extends(@bytes[k]) }
+  prove every k in 0..64 { has_bit(fillers, k) == (@bytes[k] == filler) }
+  prove every k in 0..64 {
+    has_bit(starts, k) == not (has_bit(extensions, k) or has_bit(fillers, k - 1))
+  } by bits
+
+  starts
+}
+
+inline fn highest_bit(mask: u64) -> Int {
+  proved require mask != 0
+  claim has_bit(mask, result) and every k in 0..64 { k <= result or not has_bit(mask, k) } by bits
+
+  mask.bit_width() - 1
+}
+
+// The lowest bit is always left.
+inline fn without_highest_bit(mask: u64) -> u64 {
+  proved require has_bit(mask, 0)
+  claim every k in 0..64 {
+    has_bit(result, k) == (k == 0 or (has_bit(mask, k) and k != highest_bit(mask)))
+  } by bits
+
+  (mask ^ (u64(1) << highest_bit(mask))) | 1
 }
 
 // Whether a plain step starts this far past the page's base. It may be false for one that does, if
 // the page has a long entry.
 pub inline fn Page.has_plain(self, offset: u64) -> Bool {
+  proved require is_whole(@codes())
+  claim if result { overlap_of(@codes()) == 0 }
+  claim every base: Round {
+    if result { @steps(base).has(plain_step(base + offset)) }
+  }
+
   if offset > 64 * u64(u8.max_value()) or @has_long() { return false }
-  var rounds = [u8(0); 64], plain = [u8(0); 64]
-  for k in 0..64 { rounds[k] = rounds_of(@bytes[k]) }
+  rounds = @rounds()
+  var plain = [u8(0); 64]
   for k in 0..64 {
     plain[k] = if k < capacity { plain_steps_of(@bytes[k]) } else { 0 }
   }
 
   sums = running_sums(rounds)
+  proof sums_by_lane(rounds, sums)
 
   // How far the round is into each code. That wraps to a large number for the codes after it.
   var into = [u16(0); 32]
   for k in 0..32 { into[k] = u16(offset) -% sums[k] +% u16(rounds[2 * k + 1]) }
   in_second = masks.bitmask_x32(k => into[k] < u16(plain[2 * k + 1]))
   in_first = masks.bitmask_x32(k => into[k] +% u16(rounds[2 * k]) < u16(plain[2 * k]))
+  spec lane = masks.first_set_bit(u64(in_first | in_second))
+  spec at = if has_bit(in_first, lane) { 2 * lane } else { 2 * lane + 1 }
+  proof if in_first | in_second != 0 {
+    prove lane < 32 and (has_bit(in_first, lane) or has_bit(in_second, lane)) by bits
+    prove sum_to(rounds, at) <= offset < sum_to(rounds, at) + plain[at]
+    prove at < @codes().size
+    sums_are_rounds(self, rounds, at)
+    format.first_starts(@codes(), 0)
+    prove every base: Round { @steps(base).has(plain_step(base + offset)) } by {
+      short.plain_at(@codes(), base, at, offset)
+    }
+  }
+
   in_first | in_second != 0
 }
 
@@ -266,53 +458,170 @@ inline fn Page.may_repeat(self, at: Int, size: Int) -> Bool {
 
 // Adds a plain step before the first entry, if that only changes its head.
 pub fn Page.try_prepend(edit self) -> Bool {
+  proved require is_whole(@codes())
+  claim if result {
+    is_whole(@codes()) and overlap_of(@codes()) == 0 and overlap_of((old self).codes()) == 0
+  }
+
+  claim if result {
+    (old self).codes().size > 0
+      and @codes().size > 0
+      and rounds_in(@codes()) == rounds_in((old self).codes()) + 1
+  }
+
+  claim every base: Round {
+    if result {
+      @steps(base) == [plain_step(base)] + (old self).steps(base + 1)
+        and plain_step(base).precedes((old self).steps(base + 1)[0])
+    }
+  }
+
   claim result or identical(self, old self)
 
   var at = 0
-  while @bytes[at] == filler { at += 1 }
+  while @bytes[at] == filler {
+    invariant 0 <= at <= 64 and every k in 0..at { @bytes[k] == filler }
+
+    at += 1
+  }
+
   if not is_head(@bytes[at]) or not is_head(@bytes[at] + 1) { return false }
+  spec before = @codes()
+  prove at < before.size
   @bytes[at] += 1
+  prove @codes() == before.with_item_at(at, u8.wrap(before[at] + 1))
+  proof short.one_more_plain(before, @codes(), at, 0)
+  prove every base: Round {
+    @steps(base) == [plain_step(base)] + steps_in(before, base + 1)
+      and plain_step(base).precedes(steps_in(before, base + 1)[0])
+  } by {
+    short.one_more_plain(before, @codes(), at, base)
+  }
+
   true
 }
 
 // Returns a position that's `margin` entries before the first one that reaches the round, or any
 // that's earlier.
 simd fn Page.position_before(self, base: Round, round: Round, margin: Int) -> Position {
+  proved require is_whole(@codes())
+  claim result.is_in(@codes(), base)
+  claim margin <= 0 or result.at == 0 or any step in result.rest(@codes()) { step.start < round }
+
+  prove @codes()[0..] == @codes()
+
   found = @locate(round - min(round, base), margin) else return Position { at: 0, base }
+  proof if margin > 0 and found.at > 0 {
+    short.entry_starts_by(@codes(), found.at, base, round - min(round, base))
+  }
+
   Position { ..found, base: base + found.base }
 }
 
 // Adds this page's two steps on either side of the round to the round's neighbors.
-pub fn Page.find_neighbors(self, base: Round, round: Round, edit neighbors: Neighbors) {
+pub fn Page.find_neighbors(self, base: Round, round: Round, edit found: Neighbors) {
+  spec codes = @codes()
+  proved require is_whole(codes) and is_rising(@steps(base))
+  claim found.extend(old found, @steps(base), round)
+
   var position = @position_before(base, round, 1), earlier: Vote? = none
+  spec from = position
+  spec var passed: List<ExactStep> = []
+  spec var visited: List<ExactStep> = []
+  proof format.split(codes, from.at, base)
+  proof model.rising_split(from.done(codes), from.rest(codes))
+  proof neighbors.extend_by_nothing(found, round)
   while position.at < @size() {
+    invariant is_cut(codes, position.at) and found.extend(old found, visited, round)
+    invariant from.rest(codes) == passed + visited + position.rest(codes)
+    invariant is_latest_earlier(earlier, passed, round)
+    invariant visited.size == 0 or visited[visited.size - 1].start >= round
+
     entry_base = position.base
-    entry = position.read(@bytes)
+    entry = @read(edit position)
+    spec steps = entry.exact().steps(entry_base)
+    prove from.rest(codes) == passed + visited + steps + position.rest(codes)
+    proof model.rising_split(passed + visited + steps, position.rest(codes))
+    proof model.rising_split(passed + visited, steps)
+    proof format.entry_ends(entry.exact(), entry_base)
+
     last_start = entry.last_start(entry_base)
     if last_start < round {
+      prove visited.size == 0
+        or (passed + visited)[passed.size + visited.size - 1].precedes(steps[steps.size - 1])
       earlier = Vote { start: last_start, target: position.base }
+      spec passed = passed + steps
     } else {
-      entry.each_run(entry_base, run => run.find_neighbors(round, edit neighbors))
+      spec before = found
+      find_in_entry(entry, entry_base, round, edit found)
+      proof neighbors.extend_twice(old found, visited, before, steps, found, round)
+      spec visited = visited + steps
       if last_start > round { break }
     }
   }
 
-  if earlier is some(vote) { neighbors.include(round, vote) }
+  spec before = found
+  prove from.rest(codes) == passed + visited + position.rest(codes)
+  prove position.rest(codes).size == 0
+    or (visited.size > 0 and visited[visited.size - 1].start > round)
+  if earlier is some(vote) { found.include(round, vote) }
+  proof {
+    model.rising_split(passed + visited, position.rest(codes))
+    model.rising_split(passed, visited)
+    model.rising_ends(passed)
+    unfold found.extend(before, passed, round)
+    neighbors.extend_twice(old found, visited, before, passed, found, round)
+    neighbors.skip_later(old found, passed + visited, position.rest(codes), found, round)
+    neighbors.skip_earlier(old found, from.done(codes), from.rest(codes), found, round)
+  }
+}
+
+inline fn find_in_entry(entry: Entry, base: Round, round: Round, edit found: Neighbors) {
+  proved require is_rising(entry.exact().steps(base))
+  claim found.extend(old found, entry.exact().steps(base), round)
+
+  (plain, others) = entry.runs(base)
+  proof model.rising_split(steps_of(plain), others.steps())
+  proof neighbors.extend_by_nothing(found, round)
+  if plain is some(run) { run.find_neighbors(round, edit found) }
+  spec with_plain = found
+  others.find_neighbors(round, edit found)
+  proof neighbors.extend_twice(old found, steps_of(plain), with_plain, others.steps(), found, round)
 }
 
 // Returns the position of a late entry whose steps all start before the round, and which is known
 // not to repeat the one before it. A Writer can begin there.
 pub fn Page.restart_before(self, base: Round, round: Round) -> Position? {
+  proved require is_whole(@codes())
+  claim if result is some(found) {
+    found.is_in(@codes(), base) and any step in found.rest(@codes()) { step.start < round }
+  }
+
+  prove @codes()[0..] == @codes()
+
   near = @position_before(base, round, 2)
   if @restart_after(near, round) is some(position) { return position }
   if near.at > 0 { @restart_after(Position { at: 0, base }, round) } else { none }
 }
 
 fn Page.restart_after(self, from: Position, round: Round) -> Position? {
+  spec codes = @codes()
+  proved require is_cut(codes, from.at)
+  claim if result is some(found) {
+    found.is_in(codes, from.origin(codes)) and any step in found.rest(codes) { step.start < round }
+  }
+
   var position = from, found: Position? = none, previous: Entry? = none
   while position.at < @size() {
+    invariant position.is_in(codes, from.origin(codes))
+    invariant if found is some(latest) {
+      latest.is_in(codes, from.origin(codes))
+        and any step in latest.rest(codes) { step.start < round }
+    }
+
     before = position
-    entry = position.read(@bytes)
+    entry = @read(edit position)
+    proof format.entry_ends(entry.exact(), before.base)
     if entry.last_start(before.base) >= round { break }
     if entry.plain > 0 or (previous is some(other) and other != entry) { found = before }
     previous = entry
@@ -323,13 +632,57 @@ fn Page.restart_after(self, from: Position, round: Round) -> Position? {
 
 // Returns the position after as many whole entries as fit in the limit, or after one if none does.
 pub fn cut(bytes: [u8], from: Position, limit: Int) -> Position {
+  proved require is_cut(bytes, from.at)
+  claim result.is_in(bytes, from.origin(bytes)) and (result.at > from.at or from.at == bytes.size)
+  claim result.at >= from.at and is_whole(bytes[from.at..result.at])
+  claim result.base == from.base + rounds_in(bytes[from.at..result.at])
+
   var position = from
   while position.at < bytes.size {
+    invariant position.is_in(bytes, from.origin(bytes)) and position.at >= from.at
+    invariant is_whole(bytes[from.at..position.at])
+    invariant position.base == from.base + rounds_in(bytes[from.at..position.at])
+
     var next = position
     _ = next.read(bytes)
+    prove bytes[from.at..next.at] == bytes[from.at..position.at] + bytes[position.at..next.at]
+    proof format.join(bytes[from.at..position.at], bytes[position.at..next.at], 0)
     if next.at - from.at > limit and position.at > from.at { break }
     position = next
   }
 
   position
+}
+
+pub spec fn Page.codes(self) -> [u8] { @bytes[..min(@bytes[capacity], capacity)] }
+pub spec fn Page.steps(self, base: Int) -> [ExactStep] { steps_in(@codes(), base) }
+
+// The base of the codes that the position is in.
+pub spec fn Position.origin(self, codes: [u8]) -> Int {
+  if 0 <= @at <= codes.size { @base - rounds_in(codes[..@at]) } else { 0 }
+}
+
+pub spec fn Position.is_in(self, codes: [u8], base: Int) -> Bool {
+  is_cut(codes, @at) and @origin(codes) == base
+}
+
+// The steps before the position, and those from it on.
+pub spec fn Position.done(self, codes: [u8]) -> [ExactStep] {
+  if 0 <= @at <= codes.size { steps_in(codes[..@at], @origin(codes)) } else { [] }
+}
+
+pub spec fn Position.rest(self, codes: [u8]) -> [ExactStep] {
+  if 0 <= @at <= codes.size { steps_in(codes[@at..], @base) } else { [] }
+}
+
+// Whether the position has moved on by just that entry.
+pub spec fn Position.has_passed(self, before: Position, entry: Entry, codes: [u8]) -> Bool {
+  steps = entry.exact().steps(before.base)
+  0 <= before.at < @at
+    and @is_in(codes, before.origin(codes))
+    and entry.count > 0
+    and format.stands_for(codes[before.at..@at], entry.exact(), before.base)
+    and @base == before.base + entry.exact().rounds()
+    and @done(codes) == before.done(codes) + steps
+    and before.rest(codes) == steps + @rest(codes)
 }

@@ -1,0 +1,261 @@
+// Why short entries can be searched a code at a time, with no need to read them from the first.
+// None of this is compiled.
+
+import ./format {
+  ExactEntry, Parsed, extra_in, is_cut, is_whole, overlap_of, parse, parse_short, rounds_in, spells,
+  steps_in,
+}
+import ./model { plain_step, plain_steps }
+
+pub spec fn is_short(codes: [u8]) -> Bool {
+  every code in codes { not format.begins_long(code) }
+}
+
+pub spec fn code_plain_steps(code: u8) -> Int {
+  if code == 0x01 { 94 } else if format.heads(code) { Int(code % 0x80) - 2 } else { 0 }
+}
+
+pub spec fn code_rounds(code: u8) -> Int {
+  if code == 0x01 {
+    94
+  } else if code % 0x80 >= 0x60 {
+    Int(code % 0x80) - 0x60
+  } else {
+    Int(code % 0x80)
+  }
+}
+
+pub spec fn sum_of_rounds(codes: [u8]) -> Int { codes.sum(code => code_rounds(code)) }
+
+// Whether a short entry begins here, or they all end here, going by the codes on each side.
+pub spec fn begins_entry(codes: [u8], at: Int) -> Bool {
+  at == 0
+    or at == codes.size
+    or (0 < at < codes.size and not format.extends(codes[at]) and codes[at - 1] != 0x01)
+}
+
+// The last place at which an entry begins, up to this one.
+pub spec fn start_by(codes: [u8], at: Int) -> Int {
+  decreases max(at, 0)
+  claim 0 <= result <= max(at, 0) and begins_entry(codes, result)
+  claim every later in result + 1..at + 1 { not begins_entry(codes, later) }
+
+  if at <= 0 { 0 } else if begins_entry(codes, at) { at } else { start_by(codes, at - 1) }
+}
+
+pub spec fn last_start(codes: [u8]) -> Int { start_by(codes, codes.size - 1) }
+
+// Whether the codes are short entries, and that's the last of them.
+pub spec fn ends_with(codes: [u8], entry: ExactEntry) -> Bool {
+  is_cut(codes, last_start(codes))
+    and spells(codes[last_start(codes)..], entry)
+    and entry.count == 1
+    and entry.span >= 1
+}
+
+// Whether an entry begins here, and ends within so many rounds of the first one's base.
+pub spec fn has_entry_by(codes: [u8], at: Int, rounds: Int) -> Bool {
+  0 <= at < codes.size
+    and parse(codes[at..]) is some(parsed)
+    and rounds_in(codes[..at]) + parsed.entry.rounds() <= rounds
+}
+
+proof fn extensions(codes: [u8]) {
+  spec extra = extra_in(codes)
+  claim every at in 0..extra.size { format.extends(codes[at]) }
+  claim sum_of_rounds(codes[..extra.size]) == extra.rise + extra.width
+
+  unfold extra_in(codes)
+  if not format.is_unextended(codes) {
+    extensions(codes[1..])
+    prove codes[..extra_in(codes).size] == [codes[0]] + codes[1..][..extra_in(codes[1..]).size]
+  }
+}
+
+// What the codes of one short entry are like.
+proof fn one_short(codes: [u8], parsed: Parsed) {
+  require parse_short(codes) == parsed
+  decreases codes.size
+  claim every at in 1..parsed.size { format.extends(codes[at]) or codes[at - 1] == 0x01 }
+  claim codes[parsed.size - 1] != 0x01
+  claim sum_of_rounds(codes[..parsed.size]) == parsed.entry.rounds()
+
+  unfold parse_short(codes)
+  prove codes[..parsed.size] == [codes[0]] + codes[1..][..parsed.size - 1]
+  if codes[0] != 0x01 {
+    extensions(codes[1..])
+  } else if parse_short(codes[1..]) is some(rest) {
+    one_short(codes[1..], rest)
+  }
+}
+
+proof fn plain_in_one(codes: [u8], parsed: Parsed, at: Int) {
+  require parse_short(codes) == parsed, 0 <= at < parsed.size, code_plain_steps(codes[at]) > 0
+  decreases codes.size
+  claim 0 <= sum_of_rounds(codes[..at]) <= parsed.entry.plain - code_plain_steps(codes[at])
+
+  unfold parse_short(codes)
+  if codes[0] != 0x01 {
+    extensions(codes[1..])
+    prove at == 0 or format.extends(codes[1..][at - 1])
+  } else if at > 0 and parse_short(codes[1..]) is some(rest) {
+    prove codes[..at] == [codes[0]] + codes[1..][..at - 1]
+    plain_in_one(codes[1..], rest, at - 1)
+  }
+}
+
+pub proof fn cut_at(codes: [u8], at: Int) {
+  require is_whole(codes), is_short(codes), begins_entry(codes, at)
+  decreases codes.size
+  claim is_cut(codes, at) and rounds_in(codes[..at]) == sum_of_rounds(codes[..at])
+
+  if at == 0 {
+    prove codes[0..] == codes
+  } else {
+    format.first_of_whole(codes, 0)
+    if parse(codes) is some(parsed) {
+      one_short(codes, parsed)
+      rest = codes[parsed.size..]
+      prove parsed.size <= at
+      cut_at(rest, at - parsed.size)
+      prove codes[..at] == codes[..parsed.size] + rest[..at - parsed.size]
+      prove codes[at..] == rest[at - parsed.size..]
+      format.join(codes[..parsed.size], rest[..at - parsed.size], 0)
+    }
+  }
+}
+
+// The entry at one such place ends at the next.
+proof fn entry_at(codes: [u8], at: Int, base: Int) {
+  require is_whole(codes), is_short(codes), begins_entry(codes, at), at < codes.size
+  claim is_cut(codes, at)
+    and parse_short(codes[at..]) is some(parsed)
+    and spells(codes[at..][..parsed.size], parsed.entry)
+    and begins_entry(codes, at + parsed.size)
+    and (every inside in at + 1..at + parsed.size { not begins_entry(codes, inside) })
+    and sum_of_rounds(codes[..at + parsed.size]) == rounds_in(codes[..at]) + parsed.entry.rounds()
+
+  cut_at(codes, at)
+  format.first_of_whole(codes[at..], base)
+  if parse(codes[at..]) is some(parsed) {
+    one_short(codes[at..], parsed)
+    prove codes[..at + parsed.size] == codes[..at] + codes[at..][..parsed.size]
+    prove every inside in 1..parsed.size { not begins_entry(codes, at + inside) } by {
+      prove format.extends(codes[at..][inside]) or codes[at..][inside - 1] == 0x01
+    }
+  }
+}
+
+pub proof fn entry_between(codes: [u8], at: Int, later: Int) {
+  require is_whole(codes), is_short(codes), begins_entry(codes, at), begins_entry(codes, later)
+  require at < later
+  claim has_entry_by(codes, at, sum_of_rounds(codes[..later]))
+
+  entry_at(codes, at, 0)
+  if parse(codes[at..]) is some(parsed) {
+    prove codes[..later] == codes[..at + parsed.size] + codes[at + parsed.size..later]
+    prove sum_of_rounds(codes[at + parsed.size..later]) >= 0
+  }
+}
+
+pub proof fn entry_starts_by(codes: [u8], at: Int, base: Int, rounds: Int) {
+  require is_cut(codes, at), is_short(codes), has_entry_by(codes, at, rounds)
+  claim rounds > 0
+  claim any step in steps_in(codes[at..], base + rounds_in(codes[..at])) {
+    step.start < base + rounds
+  }
+
+  format.first_of_whole(codes[at..], base + rounds_in(codes[..at]))
+  if parse(codes[at..]) is some(parsed) {
+    format.entry_ends(parsed.entry, base + rounds_in(codes[..at]))
+  }
+}
+
+pub proof fn last_entry(codes: [u8], base: Int) {
+  require is_whole(codes), is_short(codes), codes.size > 0
+  claim parse_short(codes[last_start(codes)..]) is some(parsed) and ends_with(codes, parsed.entry)
+
+  entry_at(codes, last_start(codes), base)
+  prove codes[last_start(codes)..][..codes.size - last_start(codes)] == codes[last_start(codes)..]
+}
+
+// The last of some short entries' steps starts before it ends.
+pub proof fn last_has_length(codes: [u8], base: Int) {
+  spec steps = steps_in(codes, base)
+
+  require is_whole(codes), is_short(codes), codes.size > 0
+
+  claim steps[steps.size - 1].start < base + rounds_in(codes)
+
+  at = last_start(codes)
+  last_entry(codes, base)
+  format.split(codes, at, base)
+  if parse_short(codes[at..]) is some(parsed) {
+    format.one_entry(codes[at..], parsed.entry, base + rounds_in(codes[..at]))
+    format.entry_ends(parsed.entry, base + rounds_in(codes[..at]))
+  }
+}
+
+// A code's plain steps come first among its rounds.
+pub proof fn plain_at(codes: [u8], base: Int, at: Int, offset: Int) {
+  require is_whole(codes), is_short(codes), 0 <= at < codes.size
+  require 0 <= offset - sum_of_rounds(codes[..at]) < code_plain_steps(codes[at])
+  claim steps_in(codes, base).has(plain_step(base + offset))
+
+  from = start_by(codes, at)
+  entry_base = base + rounds_in(codes[..from])
+  cut_at(codes, from)
+  entry_at(codes, from, entry_base)
+  format.split(codes, from, base)
+  format.first_of_whole(codes[from..], entry_base)
+  if parse_short(codes[from..]) is some(parsed) {
+    plain_in_one(codes[from..], parsed, at - from)
+    prove codes[..at] == codes[..from] + codes[from..][..at - from]
+    prove plain_steps(entry_base, entry_base + parsed.entry.plain)[base + offset - entry_base]
+      == plain_step(base + offset)
+  }
+}
+
+proof fn raise_head(before: [u8], after: [u8], at: Int, parsed: Parsed) {
+  require 0 <= at < before.size, every k in 0..at { before[k] == 0x01 }
+  require format.heads(before[at]), format.heads(u8.wrap(before[at] + 1))
+  require after == before.with_item_at(at, u8.wrap(before[at] + 1)), parse_short(before) == parsed
+  decreases at
+  claim at < parsed.size
+  claim parse_short(after)
+    == Parsed { ..parsed, entry: ExactEntry { ..parsed.entry, plain: parsed.entry.plain + 1 } }
+
+  unfold parse_short(before)
+  unfold parse_short(after)
+  if at == 0 {
+    prove after[1..] == before[1..]
+  } else if parse_short(before[1..]) is some(rest) {
+    raise_head(before[1..], after[1..], at - 1, rest)
+  }
+}
+
+// Adding one to the first head puts a plain step before all the others.
+pub proof fn one_more_plain(before: [u8], after: [u8], at: Int, base: Int) {
+  require 0 <= at < before.size, every k in 0..at { before[k] == 0x01 }
+  require format.heads(before[at]), format.heads(u8.wrap(before[at] + 1))
+  require after == before.with_item_at(at, u8.wrap(before[at] + 1)), is_whole(before)
+  claim is_whole(after) and overlap_of(after) == 0 and overlap_of(before) == 0
+  claim rounds_in(after) == rounds_in(before) + 1
+  claim steps_in(after, base) == [plain_step(base)] + steps_in(before, base + 1)
+  claim plain_step(base).precedes(steps_in(before, base + 1)[0])
+
+  format.first_of_whole(before, base + 1)
+  if parse_short(before) is some(parsed) {
+    raise_head(before, after, at, parsed)
+    raised = Parsed {
+      ..parsed,
+      entry: ExactEntry { ..parsed.entry, plain: parsed.entry.plain + 1 },
+    }
+
+    format.step_over(after, raised, base)
+    prove after[parsed.size..] == before[parsed.size..]
+    unfold plain_steps(base, base + raised.entry.plain)
+    format.first_starts(before, base)
+    format.first_starts(after, base)
+  }
+}
