@@ -6,7 +6,7 @@ import masks
 
 import ./entries {
   Entry, Shape, each_byte, filler, is_head, plain_shape, is_extension, is_long, plain_steps_of,
-  read_entry, read_short, rounds_of,
+  byte_of, read_entry, rounds_of,
 }
 import ./format { ExactEntry, is_cut, is_whole, overlap_of, parse, rounds_in, steps_in }
 import ./model { ExactStep, is_filled, is_rising, plain_step, plain_steps }
@@ -95,7 +95,7 @@ pub simd fn Page.last_entry(self) -> Entry? {
   if @size() == 0 or @has_long() { return none }
   var at = last_entry_start(@entries())
   proof short.last_entry(@codes(), 0)
-  read_short(@entries(), edit at)
+  entries.read_short(@entries(), edit at)
 }
 
 // There has to be a `last_entry`.
@@ -358,23 +358,39 @@ pub type Filling =
   | done
   | freed(u64)  // It's done, and the last entry turned into this many plain steps, which it drops.
 
-// Adds a vote of one round that starts this far past the page's base, if it fills a missed round or
-// is a repeat, and no other page has to change. Such a vote can't conflict with any other.
-pub inline fn Page.try_fill(edit self, offset: u64, may_free: Bool) -> Filling {
+// Adds a vote of one round, if it fills a missed round or is a repeat, and no other page has to
+// change. Such a vote can't conflict with any other.
+pub inline fn Page.try_fill(edit self, base: Round, vote: Vote, may_free: Bool) -> Filling {
+  spec codes = (old self).codes()
+  proved require is_whole(codes) and base <= vote.start and vote.target == vote.start + 1
+  proved require overlap_of(codes) > 0 or is_rising(steps_in(codes, base))
+  claim if result is :not_done | :repeated { identical(self, old self) }
+  claim if result is not :not_done { overlap_of(codes) == 0 and base < vote.start }
+  claim if result is :repeated { model.covers(@steps(base), vote) }
+  claim if result is :done { is_filled_in(codes, base, vote, @codes(), 0) }
+  claim if result is :done { @codes().size > 0 and overlap_of(@codes()) == 0 }
+  claim if result is :freed(steps) {
+    may_free and steps > 0 and is_filled_in(codes, base, vote, @codes(), steps)
+  }
+
   // A vote at the base might share its start with the last step of the page before.
+  offset = vote.start - base
   from = @locate(offset, 0) else return :not_done
   if from.at == @size() or offset == 0 { return :not_done }
+  proof format.first_starts(codes, base)
   var end = from.at
-  entry = read_short(@bytes, edit end) else panic("a page holds only whole entries")
+  entry = @read_short(edit end)
 
-  if offset < from.base + entry.plain { return :repeated }
   missed = entry.shape.rise - entry.shape.span
+  proof repeat_in_entry(codes, from.at, end, base, entry.exact(), vote)
+  if offset < from.base + entry.plain { return :repeated }
   missed_before = offset - from.base - entry.plain
   if missed_before >= missed {
     return if missed_before == missed and entry.shape.span == 1 { :repeated } else { :not_done }
   }
 
   // The vote either gets an entry of its own, or joins the plain steps before it.
+  spec entry_base = base + from.base
   var patch = Patch {}
   var rest = Entry {
     plain: 0,
@@ -391,20 +407,35 @@ pub inline fn Page.try_fill(edit self, offset: u64, may_free: Bool) -> Filling {
   }
 
   first_size = patch.size
+  proof fill_entry(codes, from.at, end, base, entry.exact(), vote, patch.all, rest.exact())
 
   // The entry's own step may now be plain too, and then it belongs to the next entry.
   if rest.shape == plain_shape {
     if end == @size() {
       if not may_free or missed_before > 0 { return :not_done }
+      proof free_last_entry(codes, from.at, base, vote, rest.exact())
       @pop_entry()
       return :freed(rest.plain + 1)
     }
 
-    next = read_short(@bytes, edit end) else panic("a page holds only whole entries")
+    spec middle = end
+    next = @read_short(edit end)
+    proof join_next_entry(
+      codes,
+      from.at,
+      middle,
+      end,
+      base,
+      vote,
+      patch.all,
+      rest.exact(),
+      next.exact(),
+    )
     rest = Entry { ..next, plain: rest.plain + 1 + next.plain }
   }
 
-  if not rest.is_short() { return :not_done }
+  if not rest.is_short() or rest.shape == plain_shape { return :not_done }
+  spec first_codes = patch.all
   patch.add(rest)
   if patch.size >= 8 or @size() - (end - from.at) + patch.size > capacity { return :not_done }
 
@@ -417,25 +448,80 @@ pub inline fn Page.try_fill(edit self, offset: u64, may_free: Bool) -> Filling {
     return :not_done
   }
 
+  proof finish_patch(
+    codes,
+    from.at,
+    end,
+    base,
+    vote,
+    first_codes,
+    rest.exact(),
+    entries.short_codes(rest),
+  )
+  proof format.first_starts(page.codes(), base)
   self = page
   :done
 }
 
+inline fn Page.read_short(self, edit at: Int) -> Entry {
+  spec codes = @codes()
+  proved require is_short(codes) and is_cut(codes, at) and at < codes.size
+  claim has_entry(codes, old at, at, result.exact()) and result.count == 1
+
+  spec from = at
+  proof ignore_padding(self, at)
+  prove @bytes[at..][0] == codes[at]
+  entry = entries.read_short(@bytes, edit at) else panic("a page holds only whole entries")
+  proof read_one_short(codes, from, at, entry.exact())
+  entry
+}
+
 // The codes of a few short entries, which are only right if there are fewer than eight.
-data Patch { codes: u64 = 0, size: Int = 0 }
+type Patch { codes: u64 = 0, size: Int = 0, all: ProofOnly<List<u8>> = proof_only([]) }
+  claim @size == @all.size
+  claim @size >= 8 or every at in 0..@size { byte_of(@codes, at) == @all[at] }
 
 inline fn Patch.add(edit self, entry: Entry) {
-  entry.write_short((code, copies) => {
-    shift = 8 * (@size & 7)
-    @codes ^= ((@codes >> shift) ^ (each_byte * code)) <<% shift
-    @size += copies
-  })
+  spec codes = entries.short_codes(entry)
+  proved require 1 <= entry.shape.span <= entry.shape.rise and entry.shape != plain_shape
+  proved require entry.count == 1
+  claim @all == old @all + codes
+  claim format.spells(codes, entry.exact()) and not format.begins_long(codes[0]) by {
+    entries.short_reads_back(entry)
+  }
+
+  entry.write_short((code, copies) => @put(code, copies))
+}
+
+inline fn Patch.put(edit self, code: u8, copies: Int) {
+  proved require copies >= 0
+  claim @all == old @all + repeated_byte(code, copies)
+
+  @codes = filled_from(@codes, @size & 7, code)
+  @size += copies
+  @all = proof_only(@all + repeated_byte(code, copies))
+}
+
+// Returns the word with its bytes from one on set to the code.
+inline fn filled_from(word: u64, at: Int, code: u8) -> u64 {
+  proved require 0 <= at < 8
+  claim every k in 0..8 {
+    byte_of(result, k) == if k < at { byte_of(word, k) } else { code }
+  } by bits
+
+  shift = 8 * at
+  word ^ (((word >> shift) ^ (each_byte * code)) <<% shift)
 }
 
 inline fn Page.patched(self, from: Int, to: Int, patch: Patch) -> Page {
+  proved require 0 <= from <= to <= @codes().size and patch.size < 8
+  proved require @codes().size - (to - from) + patch.size <= capacity
+  claim result.codes() == @codes()[..from] + patch.all + @codes()[to..]
+
   size = u8(@size() - (to - from) + patch.size)
   (begin, end, shift) = (u8(from), u8(from + patch.size), u8.wrap(to - from - patch.size))
   codes = patch.codes.le_bytes()
+  prove every k in 0..8 { codes[k] == byte_of(patch.codes, k) }
   var bytes = [u8(0); 64]
   for k in 0..64 {
     lane = u8(k)
@@ -445,6 +531,9 @@ inline fn Page.patched(self, from: Int, to: Int, patch: Patch) -> Page {
     bytes[k] = if lane < size { code } else if k == capacity { size } else { 0 }
   }
 
+  prove every k in 0..from { bytes[k] == @bytes[k] }
+  prove every k in from..Int(end) { bytes[k] == patch.all[k - from] }
+  prove every k in Int(end)..Int(size) { bytes[k] == @bytes[k + to - end] }
   Page { bytes }
 }
 
@@ -685,4 +774,17 @@ pub spec fn Position.has_passed(self, before: Position, entry: Entry, codes: [u8
     and @base == before.base + entry.exact().rounds()
     and @done(codes) == before.done(codes) + steps
     and before.rest(codes) == steps + @rest(codes)
+}
+
+// Whether some codes became others by taking in a vote, and giving up so many plain steps at the
+// end.
+pub spec fn is_filled_in(before: [u8], base: Int, vote: Vote, after: [u8], freed: Int) -> Bool {
+  end = base + rounds_in(before)
+  is_whole(after)
+    and rounds_in(after) == rounds_in(before) - freed
+    and is_filled(
+      steps_in(before, base),
+      vote,
+      steps_in(after, base) + plain_steps(end - freed, end),
+    )
 }

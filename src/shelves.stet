@@ -159,17 +159,18 @@ pub fn Shelves.last_entry(self) -> Entry? { @last.last_entry() }
 pub fn Shelves.pop_entry(edit self) { @last.pop_entry() }
 
 // Adds a vote of one round in place, as `Page.try_fill` does. Only the last page frees steps.
-pub simd fn Shelves.try_fill(edit self, start: Round, may_free: Bool) -> Filling {
+pub simd fn Shelves.try_fill(edit self, vote: Vote, may_free: Bool) -> Filling {
   claim if result is :not_done { identical(self, old self) }
 
-  if start >= @last_base { return @last.try_fill(start - @last_base, may_free) }
+  start = vote.start
+  if start >= @last_base { return @last.try_fill(@last_base, vote, may_free) }
   if @shelves.is_empty() { return :not_done }
   number = @shelf_for(start)
   edit shelf = @shelves[number]
   index = shelf.find(start)
   if start < shelf.keys[index] { return :not_done }
 
-  filling = shelf.pages[index].try_fill(start - shelf.keys[index], false)
+  filling = shelf.pages[index].try_fill(shelf.keys[index], vote, false)
   if filling is :done and shelf.pages[index].size() <= joined_size / 2 {
     @join_if_small(Place { shelf: number, index })
   }

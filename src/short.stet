@@ -179,6 +179,26 @@ pub proof fn last_entry(codes: [u8], base: Int) {
   prove codes[last_start(codes)..][..codes.size - last_start(codes)] == codes[last_start(codes)..]
 }
 
+// No two ways of cutting codes give different last entries.
+pub proof fn is_last(codes: [u8], at: Int, entry: ExactEntry) {
+  require is_short(codes), is_cut(codes, at), at < codes.size
+  require parse_short(codes[at..]) == Parsed { entry, size: codes.size - at }
+  claim at == last_start(codes)
+
+  format.split(codes, at, 0)
+  if at > 0 {
+    front = codes[..at]
+    last_entry(front, 0)
+    if parse_short(front[last_start(front)..]) is some(parsed) {
+      one_short(front[last_start(front)..], parsed)
+      prove codes[at - 1] == front[last_start(front)..][parsed.size - 1]
+    }
+  }
+
+  prove begins_entry(codes, at)
+  entry_at(codes, at, 0)
+}
+
 // The last of some short entries' steps starts before it ends.
 pub proof fn last_has_length(codes: [u8], base: Int) {
   spec steps = steps_in(codes, base)

@@ -108,7 +108,7 @@ pub inline fn Stairs.try_fill(edit self, vote: Vote, streak_end: Round) -> Filli
     return if streak_end != closed and vote.target <= streak_end { :repeated } else { :not_done }
   }
 
-  filling = @shelves.try_fill(vote.start, writer.count == 0)
+  filling = @shelves.try_fill(vote, writer.count == 0)
   if filling is :freed(steps) { writer.written -= steps }
   filling
 }

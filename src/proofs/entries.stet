@@ -189,7 +189,8 @@ pub proof fn fillers_add_up(fillers: Int, rest: [u8]) {
 }
 
 pub proof fn short_reads_back(entry: Entry) {
-  require entry.is_short(), entry.shape != plain_shape
+  require 1 <= entry.shape.span <= entry.shape.rise, entry.shape != plain_shape
+  claim not format.begins_long(short_codes(entry)[0])
   claim spells(short_codes(entry), ExactEntry { ..entry.exact(), count: 1 })
 
   kept = Int(entry.shape.rise == 1)

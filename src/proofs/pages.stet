@@ -154,3 +154,233 @@ proof fn first_bits(mask: u64, last: Int) {
     has_bit(mask & (u64.max_value() >> (63 - last)), k) == (has_bit(mask, k) and k <= last)
   } by bits
 }
+
+// Why filling a missed round in place is right.
+
+// Whether the codes between two places are that one short entry.
+spec fn has_entry(codes: [u8], from: Int, to: Int, entry: ExactEntry) -> Bool {
+  is_cut(codes, from)
+    and is_cut(codes, to)
+    and from < to
+    and format.spells(codes[from..to], entry)
+    and entry.count == 1
+    and 1 <= entry.span <= entry.rise
+    and entry.plain >= 0
+    and entry.width >= 0
+    and (to < codes.size or from == short.last_start(codes))
+}
+
+proof fn read_one_short(codes: [u8], from: Int, to: Int, entry: ExactEntry) {
+  require is_short(codes), is_cut(codes, from), from < codes.size
+  require format.parse_short(codes[from..]) == format.Parsed { entry, size: to - from }
+  claim has_entry(codes, from, to, entry)
+
+  format.first_of_whole(codes[from..], 0)
+  prove codes[from..][..to - from] == codes[from..to] and codes[from..][to - from..] == codes[to..]
+  prove codes[..to] == codes[..from] + codes[from..to]
+  format.join(codes[..from], codes[from..to], 0)
+  if to == codes.size { short.is_last(codes, from, entry) }
+}
+
+// The steps of the codes are those before an entry, its own, and those after it.
+proof fn around_entry(codes: [u8], from: Int, to: Int, base: Int, entry: ExactEntry) {
+  spec entry_base = base + rounds_in(codes[..from])
+
+  require has_entry(codes, from, to, entry)
+
+  claim rounds_in(codes[..to]) == rounds_in(codes[..from]) + entry.rounds()
+  claim steps_in(codes[from..], entry_base)
+    == entry.steps(entry_base) + steps_after(codes, to, base)
+  claim steps_in(codes, base)
+    == steps_in(codes[..from], base) + entry.steps(entry_base) + steps_after(codes, to, base)
+
+  format.one_entry(codes[from..to], entry, entry_base)
+  prove codes[..to] == codes[..from] + codes[from..to]
+  prove codes[from..] == codes[from..to] + codes[to..]
+  format.join(codes[..from], codes[from..to], base)
+  format.join(codes[from..to], codes[to..], entry_base)
+  format.split(codes, from, base)
+}
+
+spec fn steps_after(codes: [u8], at: Int, base: Int) -> [ExactStep] {
+  if 0 <= at <= codes.size { steps_in(codes[at..], base + rounds_in(codes[..at])) } else { [] }
+}
+
+proof fn repeat_in_entry(
+  codes: [u8],
+  from: Int,
+  to: Int,
+  base: Int,
+  entry: ExactEntry,
+  vote: Vote,
+) {
+  spec entry_base = base + rounds_in(codes[..from])
+
+  require has_entry(codes, from, to, entry), vote.target == vote.start + 1
+
+  claim if entry_base <= vote.start < entry_base + entry.plain
+      or (entry.span == 1 and vote.start == entry.step(entry_base).start) {
+    model.covers(steps_in(codes, base), vote)
+  }
+
+  around_entry(codes, from, to, base, entry)
+  index = min(vote.start - entry_base, entry.plain)
+  if index >= 0 {
+    prove steps_in(codes, base).has(entry.steps(entry_base)[index])
+  }
+}
+
+// Whether the vote is filled in by replacing the codes between two places with some others, and
+// then one more entry.
+spec fn is_patch(
+  codes: [u8],
+  from: Int,
+  to: Int,
+  base: Int,
+  vote: Vote,
+  first: [u8],
+  rest: ExactEntry,
+) -> Bool {
+  opaque
+  if not is_cut(codes, from) or not is_cut(codes, to) or not is_whole(first) { return false }
+  first_base = base + rounds_in(codes[..from])
+  rest_base = first_base + rounds_in(first)
+  rest_base + rest.rounds() == base + rounds_in(codes[..to])
+    and is_filled(
+      steps_in(codes, base),
+      vote,
+      steps_in(codes[..from], base)
+        + steps_in(first, first_base)
+        + rest.steps(rest_base)
+        + steps_after(codes, to, base),
+    )
+}
+
+proof fn fill_entry(
+  codes: [u8],
+  from: Int,
+  to: Int,
+  base: Int,
+  entry: ExactEntry,
+  vote: Vote,
+  first: [u8],
+  rest: ExactEntry,
+) {
+  spec entry_base = base + rounds_in(codes[..from])
+  spec missed = vote.start - entry_base - entry.plain
+  spec own = ExactEntry { plain: entry.plain, rise: missed + 1, span: 1, width: 0, count: 1 }
+
+  require is_short(codes), has_entry(codes, from, to, entry), is_rising(steps_in(codes, base))
+  require vote.target == vote.start + 1, 0 <= missed < entry.rise - entry.span
+  require if missed > 0 { format.spells(first, own) } else { first == [] }
+  require rest == ExactEntry {
+    ..entry,
+    plain: if missed > 0 { 0 } else { entry.plain + 1 },
+    rise: entry.rise - missed - 1,
+  }
+
+  claim is_patch(codes, from, to, base, vote, first, rest)
+
+  around_entry(codes, from, to, base, entry)
+  plain = plain_steps(entry_base, entry_base + entry.plain)
+  earlier = steps_in(codes[..from], base)
+  later = [entry.step(entry_base)] + steps_after(codes, to, base)
+  if from > 0 {
+    format.last_ends(codes[..from], base)
+    short.last_has_length(codes[..from], base)
+  }
+
+  prove steps_in(codes, base) == (earlier + plain) + later
+  model.fill_between(earlier + plain, later, vote)
+  if missed > 0 {
+    format.one_entry(first, own, entry_base)
+  } else {
+    model.plain_join(entry_base, vote.start, vote.target)
+    prove plain_steps(vote.start, vote.target) == [model.step_of(vote)]
+  }
+
+  prove steps_in(first, entry_base) + rest.steps(entry_base + rounds_in(first))
+    == plain + [model.step_of(vote)] + [entry.step(entry_base)]
+  prove earlier
+      + steps_in(first, entry_base)
+      + rest.steps(entry_base + rounds_in(first))
+      + steps_after(codes, to, base)
+    == earlier + plain + [model.step_of(vote)] + later
+  unfold is_patch(codes, from, to, base, vote, first, rest)
+}
+
+spec fn is_all_plain(entry: ExactEntry) -> Bool {
+  entry.plain >= 0 and entry.rise == 1 and entry.span == 1 and entry.width == 0 and entry.count == 1
+}
+
+proof fn all_plain(entry: ExactEntry, base: Int) {
+  require is_all_plain(entry)
+  claim entry.steps(base) == plain_steps(base, base + entry.plain + 1)
+}
+
+proof fn free_last_entry(codes: [u8], from: Int, base: Int, vote: Vote, rest: ExactEntry) {
+  require is_patch(codes, from, codes.size, base, vote, [], rest), is_all_plain(rest)
+  claim is_cut(codes, from) and is_filled_in(codes, base, vote, codes[..from], rest.plain + 1)
+
+  unfold is_patch(codes, from, codes.size, base, vote, [], rest)
+  all_plain(rest, base + rounds_in(codes[..from]))
+  prove codes[..codes.size] == codes
+  prove steps_after(codes, codes.size, base) == []
+    and steps_in([], base + rounds_in(codes[..from])) == []
+}
+
+proof fn join_next_entry(
+  codes: [u8],
+  from: Int,
+  middle: Int,
+  to: Int,
+  base: Int,
+  vote: Vote,
+  first: [u8],
+  rest: ExactEntry,
+  next: ExactEntry,
+) {
+  spec joined = ExactEntry { ..next, plain: rest.plain + 1 + next.plain }
+
+  require is_patch(codes, from, middle, base, vote, first, rest), is_all_plain(rest)
+  require has_entry(codes, middle, to, next)
+
+  claim is_patch(codes, from, to, base, vote, first, joined)
+
+  unfold is_patch(codes, from, middle, base, vote, first, rest)
+  first_base = base + rounds_in(codes[..from])
+  rest_base = first_base + rounds_in(first)
+  next_base = base + rounds_in(codes[..middle])
+  all_plain(rest, rest_base)
+  around_entry(codes, middle, to, base, next)
+  model.plain_join(rest_base, next_base, next_base + next.plain)
+  prove joined.steps(rest_base) == rest.steps(rest_base) + next.steps(next_base)
+  earlier = steps_in(codes[..from], base) + steps_in(first, first_base)
+  prove earlier + rest.steps(rest_base) + steps_after(codes, middle, base)
+    == earlier + joined.steps(rest_base) + steps_after(codes, to, base)
+  unfold is_patch(codes, from, to, base, vote, first, joined)
+}
+
+proof fn finish_patch(
+  codes: [u8],
+  from: Int,
+  to: Int,
+  base: Int,
+  vote: Vote,
+  first: [u8],
+  rest: ExactEntry,
+  last: [u8],
+) {
+  require 0 <= from <= to <= codes.size
+  require is_patch(codes, from, to, base, vote, first, rest), format.spells(last, rest)
+  claim is_filled_in(codes, base, vote, codes[..from] + (first + last) + codes[to..], 0)
+
+  unfold is_patch(codes, from, to, base, vote, first, rest)
+  format.one_entry(last, rest, base + rounds_in(codes[..from]) + rounds_in(first))
+  format.join(codes[..from], first, base)
+  format.join(codes[..from] + first, last, base)
+  format.join(codes[..from] + first + last, codes[to..], base)
+  format.split(codes, to, base)
+  prove codes[..from] + (first + last) + codes[to..] == codes[..from] + first + last + codes[to..]
+  prove plain_steps(base + rounds_in(codes), base + rounds_in(codes)) == []
+}
