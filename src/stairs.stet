@@ -269,7 +269,7 @@ fn Stairs.pop(edit self) -> Step {
   }
 
   if writer.end == writer.written and @shelves.last_entry() is some(entry) and entry.plain > 0 {
-    @shelves.pop_entry()
+    @shelves.pop_entry(proof_only(entry))
     writer.end -= entry.shape.stride()
     writer.written = writer.end - entry.plain
     return entry.shape.run(writer.end, 1).first

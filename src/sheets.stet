@@ -1,0 +1,167 @@
+// Pages as one flat list, for proofs. None of this is compiled.
+
+import ./format { is_cut, is_whole, overlap_of, rounds_in, steps_in }
+import ./model { ExactStep, is_rising }
+
+// A page's entries, and the latest target before them.
+pub spec data Sheet { base: Int, codes: List<u8> }
+
+pub spec fn Sheet.end(self) -> Int { @base + rounds_in(@codes) }
+pub spec fn Sheet.key(self) -> Int { @base - overlap_of(@codes) }
+pub spec fn Sheet.steps(self) -> [ExactStep] { steps_in(@codes, @base) }
+
+pub spec fn steps_on(sheets: [Sheet]) -> [ExactStep] { sheets.flat_map(sheet => sheet.steps()) }
+pub spec fn codes_on(sheets: [Sheet]) -> [u8] { sheets.flat_map(sheet => sheet.codes) }
+
+pub spec fn end_of(sheets: [Sheet], origin: Int) -> Int {
+  if sheets.size == 0 { origin } else { sheets[sheets.size - 1].end() }
+}
+
+// Whether each sheet has whole entries, and goes on from where the one before ended.
+pub spec fn follow(sheets: [Sheet], origin: Int) -> Bool {
+  opaque
+  every at, sheet in sheets {
+    is_whole(sheet.codes) and sheet.base == if at == 0 { origin } else { sheets[at - 1].end() }
+  }
+}
+
+pub proof fn one(sheet: Sheet, origin: Int) {
+  claim follow([sheet], origin) == (is_whole(sheet.codes) and sheet.base == origin)
+  claim steps_on([sheet]) == sheet.steps() and follow([], origin)
+
+  unfold follow([sheet], origin)
+  unfold follow([], origin)
+}
+
+pub proof fn join(a: [Sheet], b: [Sheet], origin: Int) {
+  claim follow(a + b, origin) == (follow(a, origin) and follow(b, end_of(a, origin)))
+  claim steps_on(a + b) == steps_on(a) + steps_on(b)
+
+  unfold follow(a + b, origin)
+  unfold follow(a, origin)
+  unfold follow(b, end_of(a, origin))
+  prove every at in 0..a.size { (a + b)[at] == a[at] }
+  prove every at in 0..b.size { (a + b)[a.size + at] == b[at] }
+}
+
+// Some sheets are those before one, that one, and those after it.
+pub proof fn around(sheets: [Sheet], at: Int, origin: Int) {
+  require follow(sheets, origin), 0 <= at < sheets.size
+  claim follow(sheets[..at], origin) and follow(sheets[at + 1..], sheets[at].end())
+  claim is_whole(sheets[at].codes) and sheets[at].base == end_of(sheets[..at], origin)
+  claim at + 1 == sheets.size or sheets[at + 1].base == sheets[at].end()
+  claim steps_on(sheets[..at + 1]) == steps_on(sheets[..at]) + sheets[at].steps()
+  claim steps_on(sheets[at..]) == sheets[at].steps() + steps_on(sheets[at + 1..])
+  claim steps_on(sheets) == steps_on(sheets[..at]) + sheets[at].steps() + steps_on(sheets[at + 1..])
+
+  prove sheets == sheets[..at + 1] + sheets[at + 1..]
+  prove sheets[..at + 1] == sheets[..at] + [sheets[at]]
+  prove sheets[at..] == [sheets[at]] + sheets[at + 1..]
+
+  join(sheets[..at + 1], sheets[at + 1..], origin)
+  join(sheets[..at], [sheets[at]], origin)
+  join([sheets[at]], sheets[at + 1..], origin)
+  one(sheets[at], end_of(sheets[..at], origin))
+  unfold follow(sheets, origin)
+}
+
+// Sheets mean what their entries would, put end to end.
+pub proof fn as_codes(sheets: [Sheet], origin: Int) {
+  require follow(sheets, origin)
+  decreases sheets.size
+  claim is_whole(codes_on(sheets)) and steps_on(sheets) == steps_in(codes_on(sheets), origin)
+  claim end_of(sheets, origin) == origin + rounds_in(codes_on(sheets))
+
+  if sheets.size > 0 {
+    last = sheets.size - 1
+    around(sheets, last, origin)
+    as_codes(sheets[..last], origin)
+    prove sheets == sheets[..last] + [sheets[last]]
+    prove codes_on(sheets) == codes_on(sheets[..last]) + sheets[last].codes
+    format.join(codes_on(sheets[..last]), sheets[last].codes, origin)
+  }
+}
+
+// Their last step ends where they do.
+pub proof fn last_ends(sheets: [Sheet], origin: Int) {
+  require follow(sheets, origin)
+  claim end_of(sheets, origin) == (steps_on(sheets).last()?.latest else origin)
+  claim end_of(sheets, origin) >= origin
+
+  as_codes(sheets, origin)
+  if codes_on(sheets).size > 0 { format.last_ends(codes_on(sheets), origin) }
+}
+
+// No step starts after the key of a later sheet.
+pub proof fn key_bounds(sheets: [Sheet], at: Int, origin: Int) {
+  require follow(sheets, origin), is_rising(steps_on(sheets)), 0 <= at < sheets.size
+  claim is_rising(sheets[at].steps())
+  claim every step in steps_on(sheets[..at]) { step.start <= sheets[at].key() }
+
+  earlier = steps_on(sheets[..at])
+  around(sheets, at, origin)
+  model.rising_split(earlier + sheets[at].steps(), steps_on(sheets[at + 1..]))
+  model.rising_split(earlier, sheets[at].steps())
+  model.rising_ends(earlier)
+  last_ends(sheets[..at], origin)
+  format.first_starts(sheets[at].codes, sheets[at].base)
+}
+
+pub proof fn keys_rise(sheets: [Sheet], at: Int, origin: Int) {
+  require follow(sheets, origin), is_rising(steps_on(sheets)), 0 <= at < sheets.size - 1
+  require sheets[at].codes.size > 0
+  claim sheets[at].key() <= sheets[at + 1].key()
+
+  around(sheets, at, origin)
+  key_bounds(sheets, at + 1, origin)
+  format.first_starts(sheets[at].codes, sheets[at].base)
+  prove steps_on(sheets[..at + 1]).has(sheets[at].steps()[0])
+}
+
+// One sheet can take another's place if it begins and ends where the others need it to.
+pub proof fn swap(sheets: [Sheet], at: Int, sheet: Sheet, origin: Int) {
+  spec after = sheets.with_item_at(at, sheet)
+
+  require follow(sheets, origin), 0 <= at < sheets.size, is_whole(sheet.codes)
+  require at == 0 or sheet.base == sheets[at].base
+  require at == sheets.size - 1 or sheet.end() == sheets[at].end()
+
+  claim follow(after, after[0].base)
+  claim steps_on(after) == steps_on(sheets[..at]) + sheet.steps() + steps_on(sheets[at + 1..])
+
+  unfold follow(sheets, origin)
+  unfold follow(after, after[0].base)
+  around(after, at, after[0].base)
+  prove after[..at] == sheets[..at] and after[at + 1..] == sheets[at + 1..]
+}
+
+// Whether the sheets have some earlier steps, and then the entries up to a place.
+pub spec fn reach(sheets: [Sheet], origin: Int, earlier: [ExactStep], all: Sheet, at: Int) -> Bool {
+  is_cut(all.codes, at)
+    and follow(sheets, origin)
+    and end_of(sheets, origin) == all.base + rounds_in(all.codes[..at])
+    and steps_on(sheets) == earlier + steps_in(all.codes[..at], all.base)
+}
+
+pub proof fn reach_further(
+  sheets: [Sheet],
+  origin: Int,
+  earlier: [ExactStep],
+  all: Sheet,
+  at: Int,
+  to: Int,
+) {
+  spec next = Sheet { base: end_of(sheets, origin), codes: all.codes[at..to] }
+
+  require reach(sheets, origin, earlier, all, at),
+    at <= to,
+    is_cut(all.codes, to),
+    is_whole(next.codes)
+
+  claim reach(sheets + [next], origin, earlier, all, to)
+
+  join(sheets, [next], origin)
+  one(next, next.base)
+  prove all.codes[..to] == all.codes[..at] + next.codes
+  format.join(all.codes[..at], next.codes, all.base)
+}
