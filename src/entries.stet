@@ -456,6 +456,10 @@ pub data Stretch { size: Int, rounds: u64 }
 // neither can repeat what came before. Entries that are at all rare end the stretch.
 pub simd fn usual_stretch(bytes: [u8], limit: Int) -> Stretch {
   require bytes.size >= 64, 0 <= limit < 64
+  claim never panics
+  claim 0 <= result.size <= limit
+  claim if result.size > 0 { short.is_usual(bytes, result.size) }
+  claim result.rounds == short.sum_of_rounds(bytes[..result.size])
 
   heads = masks.bitmask_x64(k => is_head(bytes[k]))
   fillers = masks.bitmask_x64(k => bytes[k] == filler)
@@ -467,7 +471,8 @@ pub simd fn usual_stretch(bytes: [u8], limit: Int) -> Stretch {
   missed = heads & ~kept
 
   after_filler = fillers <<% 1
-  without_plain = masks.bitmask_x64(k => bytes[k] & ~kept_bit == head_rounds) & ~after_filler
+  no_plain = masks.bitmask_x64(k => bytes[k] & ~kept_bit == head_rounds)
+  without_plain = no_plain & ~after_filler
   with_plain = (heads | fillers) & ~after_filler & ~without_plain
 
   // The sum carries each bit over its entry's extensions, to the first code of the next entry.
@@ -483,14 +488,45 @@ pub simd fn usual_stretch(bytes: [u8], limit: Int) -> Stretch {
   if with_plain & 1 == 0 { return Stretch { size: 0, rounds: 0 } }
   size = ends.bit_width() - 1
 
+  prove has_bit(with_plain, size) and size <= last by bits
+  prove every k in 0..64 { k >= size or has_bit(allowed, k) } by bits
+  spec kinds = Kinds { heads, fillers, kept, extensions, earlier }
+  prove every k in 0..64 { not has_bit(allowed, k) or kinds.allow(k) } by bits
+  prove every k in 0..64 {
+    not has_bit(with_plain, k) or (kinds.begin_entry(k) and not has_bit(no_plain, k))
+  } by bits
+
+  prove every k in 0..64 { kinds.describe(bytes, k) }
+  prove every k in 0..size { short.is_usual_code(bytes, k) } by { kinds_allow(kinds, bytes, k) }
+  prove every k in 0..64 { not has_bit(with_plain, k) or short.begins_plain(bytes, k) }
+  prove has_bit(with_plain, 0) by bits
+  Stretch { size, rounds: sum_of_rounds(bytes, size) }
+}
+
+// Adds up the rounds of so many short codes.
+inline fn sum_of_rounds(bytes: [u8], size: Int) -> u16 {
+  proved require bytes.size >= 64 and 0 <= size < 64 and short.is_short(bytes[..size])
+  claim never panics
+  claim result == short.sum_of_rounds(bytes[..size])
+
   var rounds: u16 = 0, parts = [u8(0); 64]
   for k in 0..64 { parts[k] = rounds_of(bytes[k]) }
   for k in 0..64 {
     parts[k] = if u8(k) < u8(size) { parts[k] } else { 0 }
   }
 
-  for k in 0..64 { rounds = rounds +% u16(parts[k]) }
-  Stretch { size, rounds }
+  prove every k in 0..64 {
+    parts[k] == if k < size { short.code_rounds(bytes[..size][k]) } else { 0 }
+  }
+
+  for k in 0..64 {
+    invariant rounds <= 255 * k and rounds == short.sum_of_rounds(bytes[..min(k, size)])
+
+    prove bytes[..k + 1] == bytes[..k] + [bytes[k]]
+    rounds = rounds +% u16(parts[k])
+  }
+
+  rounds
 }
 
 inline fn read_varint(bytes: [u8], edit at: Int) -> u64? {

@@ -201,6 +201,12 @@ pub spec fn steps_in(codes: [u8], base: Int) -> [ExactStep] {
 
 pub spec fn is_whole(codes: [u8]) -> Bool { whole_size(codes) == codes.size }
 
+// The steps of some entries, and then so many plain ones.
+pub spec fn steps_and_plain(codes: [u8], base: Int, plain: Int) -> [ExactStep] {
+  end = base + rounds_in(codes)
+  steps_in(codes, base) + plain_steps(end, end + plain)
+}
+
 // Whether the codes are that one entry, and nothing more.
 pub spec fn spells(codes: [u8], entry: ExactEntry) -> Bool {
   parse(codes) == Parsed { entry, size: codes.size } and may_store(codes, entry)

@@ -291,6 +291,11 @@ pub proof fn with_vote_holds(steps: [ExactStep], vote: Vote, other: Vote) {
   if steps.size > 0 { with_vote_holds(steps[1..], vote, other) }
 }
 
+// Whether a vote was clear of some steps, and has been added to them.
+pub spec fn is_added(before: [ExactStep], vote: Vote, after: [ExactStep]) -> Bool {
+  is_clear(before, vote) and after == with_vote(before, vote)
+}
+
 // Whether a clear vote was put among some steps, ahead of at least one.
 pub spec fn is_filled(before: [ExactStep], vote: Vote, after: [ExactStep]) -> Bool {
   opaque
@@ -342,4 +347,29 @@ pub proof fn repeat_is_clear(steps: [ExactStep], vote: Vote) {
   prove steps == steps[..at] + steps[at..]
   with_vote_at(steps[..at], steps[at..], vote)
   unfold is_rising(steps)
+}
+
+// A vote that starts no earlier than the last step, and ends later, is clear.
+pub proof fn add_last(steps: [ExactStep], vote: Vote) {
+  spec last = steps[steps.size - 1]
+
+  require is_rising(steps), steps.size > 0, last.start <= vote.start
+
+  claim if last.latest < vote.target { is_clear(steps, vote) }
+  claim with_vote(steps, vote)
+    == if last.start < vote.start {
+      steps + [step_of(vote)]
+    } else {
+      steps[..steps.size - 1] + [last.widened_to(vote.target)]
+    }
+
+  rising_ends(steps)
+  if last.start < vote.start {
+    with_vote_at(steps, [], vote)
+    prove steps + [] == steps
+  } else {
+    prove steps == steps[..steps.size - 1] + [last]
+    rising_split(steps[..steps.size - 1], [last])
+    with_vote_at(steps[..steps.size - 1], [last], vote)
+  }
 }

@@ -74,3 +74,8 @@ pub spec fn Overlay.top_steps(self) -> [ExactStep] {
 }
 
 pub spec fn Overlay.steps(self) -> [ExactStep] { @writer.steps() + @top_steps() }
+
+// Whether `newest` would be right about the last of all the steps.
+pub spec fn Overlay.knows_newest(self, steps: [ExactStep]) -> Bool {
+  @top is not none or @writer.newest_start() == (steps.last()?.start else Int(@writer.end))
+}

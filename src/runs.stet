@@ -46,6 +46,11 @@ pub fn Run.last_start(self) -> Round {
     model.spaced_item(@first.exact(), @stride, @repeats + 1, @repeats)
   }
 
+  claim every index, step in @steps() { step.start <= result } by {
+    model.spaced_item(@first.exact(), @stride, @repeats + 1, index)
+    prove index * @stride <= @repeats * @stride
+  }
+
   @first.start + @repeats * @stride
 }
 

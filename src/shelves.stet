@@ -8,6 +8,7 @@ part proofs/shelves
 import ./entries { Entry, filler_steps, head, room_to_write }
 import ./format { is_cut, is_whole, overlap_of, rounds_in, steps_in }
 import ./model { ExactStep, is_filled, is_rising, plain_step, plain_steps }
+import ./neighbors { Neighbors }
 import ./pages { Filling, Page, Position, capacity }
 import ./sheets { Sheet, end_of, follow, reach, steps_on }
 import ./short
@@ -88,7 +89,7 @@ pub inline fn Shelves.base(self, place: Place) -> Round {
 
 // The first step of all starts at its base, so that's the first key too.
 pub fn Shelves.first_base(self) -> Round {
-  proved require @is_linked() and (@steps().size == 0 or @steps()[0].start == @origin())
+  proved require @is_linked() and @starts_at_origin()
   claim result == @origin()
 
   proof at_place(self, first_place)
@@ -190,6 +191,87 @@ inline fn Shelf.find(self, round: Round) -> Int {
   }
 
   @keys[1..].partition_point(key => key < round)
+}
+
+pub inline fn Shelves.neighbors(self, round: Round) -> Neighbors {
+  spec none_yet = Neighbors {}
+  proved require @is_linked() and is_rising(@steps())
+  claim result.extend(none_yet, @steps(), round)
+
+  var place = @find(round)
+  var found = @neighbors_through(place, round)
+  while found.earliest_later is none {
+    invariant @has(place) and found.extend(none_yet, @steps_before(@number(place) + 1), round)
+
+    proof at_place(self, place)
+    proof sheets.around(@sheets(), @number(place), @origin())
+    place = @after(place) else break
+    spec before = found
+    @find_in_page(place, round, edit found)
+    proof at_place(self, place)
+    proof sheets.around(@sheets(), @number(place), @origin())
+    proof neighbors.extend_twice(
+      none_yet,
+      @steps_before(@number(place)),
+      before,
+      @sheet(place).steps(),
+      found,
+      round,
+    )
+  }
+
+  spec searched = @steps_before(@number(place) + 1)
+  proof at_place(self, place)
+  proof sheets.around(@sheets(), @number(place), @origin())
+  proof unfold found.extend(none_yet, searched, round)
+  proof neighbors.skip_later(none_yet, searched, @steps_from(@number(place) + 1), found, round)
+  found
+}
+
+// Returns the round's neighbors in the page that `find` gave, and in all those before it.
+inline fn Shelves.neighbors_through(self, place: Place, round: Round) -> Neighbors {
+  spec none_yet = Neighbors {}
+  spec number = @number(place)
+  proved require @is_linked() and is_rising(@steps()) and @has(place)
+  proved require place == first_place or @sheet(place).key() < round
+  claim result.extend(none_yet, @steps_before(number + 1), round)
+
+  spec steps = @sheet(place).steps()
+  proof at_place(self, place)
+  proof sheets.around(@sheets(), number, @origin())
+  proof model.rising_split(@steps_before(number + 1), @steps_from(number + 1))
+  var found = Neighbors {}
+  @find_in_page(place, round, edit found)
+  spec own = found
+
+  // A round at the edge of its page has a neighbor in the page before.
+  if found.latest_earlier is none and @before(place) is some(previous) {
+    @find_in_page(previous, round, edit found)
+    proof {
+      both = @sheet(previous).steps() + steps
+      at_place(self, previous)
+      sheets.around(@sheets(), number - 1, @origin())
+      sheets.key_bounds(@sheets(), number, @origin())
+      prove @steps_before(number).has(both[0]) and both[0].start < round
+      prove @steps_before(number + 1) == @steps_before(number - 1) + both
+      neighbors.extend_twice(none_yet, steps, own, @sheet(previous).steps(), found, round)
+      neighbors.skip_earlier(none_yet, @steps_before(number - 1), both, found, round)
+    }
+  } else {
+    proof unfold found.extend(none_yet, steps, round)
+    proof neighbors.skip_earlier(none_yet, @steps_before(number), steps, found, round)
+  }
+
+  found
+}
+
+fn Shelves.find_in_page(self, place: Place, round: Round, edit found: Neighbors) {
+  proved require @is_linked() and is_rising(@steps()) and @has(place)
+  claim found.extend(old found, @sheet(place).steps(), round)
+
+  proof at_place(self, place)
+  proof sheets.key_bounds(@sheets(), @number(place), @origin())
+  @page(place).find_neighbors(@base(place), round, edit found)
 }
 
 // Appends every page's entries.
@@ -740,6 +822,19 @@ pub spec fn Shelves.steps(self) -> [ExactStep] { steps_on(@sheets()) }
 pub spec fn Shelves.origin(self) -> Int { @sheets()[0].base }
 pub spec fn Shelves.end(self) -> Int { @last_sheet().end() }
 pub spec fn Shelves.is_linked(self) -> Bool { follow(@sheets(), @origin()) }
+
+pub spec fn Shelves.starts_at_origin(self) -> Bool {
+  @steps().size == 0 or @steps()[0].start == @origin()
+}
+
+// The steps of the pages before one, and of those from it on.
+pub spec fn Shelves.steps_before(self, number: Int) -> [ExactStep] {
+  if 0 <= number <= @sheets().size { steps_on(@sheets()[..number]) } else { [] }
+}
+
+pub spec fn Shelves.steps_from(self, number: Int) -> [ExactStep] {
+  if 0 <= number <= @sheets().size { steps_on(@sheets()[number..]) } else { [] }
+}
 
 spec fn Shelves.filled_sheets(self) -> [Sheet] {
   if @last.codes().size > 0 { @sheets() } else { flat(@shelves) }

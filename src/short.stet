@@ -5,7 +5,7 @@ import ./format {
   ExactEntry, Parsed, extra_in, is_cut, is_whole, overlap_of, parse, parse_short, rounds_in, spells,
   steps_in,
 }
-import ./model { plain_step, plain_steps }
+import ./model { is_rising, plain_step, plain_steps }
 
 pub spec fn is_short(codes: [u8]) -> Bool {
   every code in codes { not format.begins_long(code) }
@@ -278,4 +278,118 @@ pub proof fn one_more_plain(before: [u8], after: [u8], at: Int, base: Int) {
     format.first_starts(before, base)
     format.first_starts(after, base)
   }
+}
+
+// Why loading can take usual entries on trust, after a look at each code and the one before it.
+
+pub spec fn is_usual_code(codes: [u8], at: Int) -> Bool {
+  code = codes.get(at) else return false
+  before = codes.get(at - 1) else 0
+  after_missed = 0x02 <= before <= 0x5f
+  after_later = 0x61 <= before <= 0x7f
+  code == 0x01
+    or format.heads(code)
+    or (0x61 <= code <= 0x7f and after_missed)
+    or (code == 0x80 and (after_missed or after_later))
+    or (code >= 0xe1 and (format.heads(before) or after_later or before == 0x80))
+}
+
+// Whether an entry that has plain steps begins here.
+pub spec fn begins_plain(codes: [u8], at: Int) -> Bool {
+  0 <= at < codes.size and code_plain_steps(codes[at]) > 0 and codes.get(at - 1) != 0x01
+}
+
+// Whether so many codes are usual, and both they and the rest begin with plain steps.
+pub spec fn is_usual(codes: [u8], size: Int) -> Bool {
+  begins_plain(codes, 0)
+    and begins_plain(codes, size)
+    and every at in 0..size { is_usual_code(codes, at) }
+}
+
+// The entry at a place among usual codes is whole, and starts no earlier than its base.
+proof fn usual_entry(codes: [u8], at: Int) {
+  require 0 <= at < codes.size, not format.extends(codes[at]), codes[codes.size - 1] != 0x01
+  require every k in at..codes.size { is_usual_code(codes, k) }
+  decreases codes.size - at
+  claim parse_short(codes[at..]) is some(parsed)
+    and parsed.entry.span <= parsed.entry.rise
+    and format.is_unextended(codes[at + parsed.size..])
+
+  unfold parse_short(codes[at..])
+  prove codes[at..][1..] == codes[at + 1..] and is_usual_code(codes, at)
+  if codes[at] == 0x01 {
+    prove is_usual_code(codes, at + 1)
+    usual_entry(codes, at + 1)
+  } else {
+    usual_extensions(codes, at + 1)
+  }
+}
+
+// A step's start is moved back at most once, and only after a missed round.
+proof fn usual_extensions(codes: [u8], at: Int) {
+  require 0 < at <= codes.size, every k in at..codes.size { is_usual_code(codes, k) }
+  decreases codes.size - at
+  claim extra_in(codes[at..]).span <= Int(codes[at - 1] < 0x80)
+  claim format.is_unextended(codes[at + extra_in(codes[at..]).size..])
+
+  unfold extra_in(codes[at..])
+  if not format.is_unextended(codes[at..]) {
+    prove codes[at..][1..] == codes[at + 1..] and is_usual_code(codes, at)
+    usual_extensions(codes, at + 1)
+  }
+}
+
+proof fn usual_from(codes: [u8], at: Int, base: Int) {
+  spec steps = steps_in(codes[at..], base)
+
+  require 0 <= at < codes.size, not format.extends(codes[at]), codes[codes.size - 1] != 0x01
+  require base >= 0, every k in at..codes.size { is_usual_code(codes, k) }
+  decreases codes.size - at
+
+  claim is_whole(codes[at..]) and steps[0].start >= base and steps[0].earliest > base
+  claim if base + rounds_in(codes[at..]) <= u64.max_value() { is_rising(steps) }
+
+  usual_entry(codes, at)
+  if parse_short(codes[at..]) is some(parsed) {
+    entry = parsed.entry
+    next = at + parsed.size
+    end = base + entry.rounds()
+    format.step_over(codes[at..], parsed, base)
+    prove codes[at..][parsed.size..] == codes[next..]
+    if next < codes.size { usual_from(codes, next, end) }
+    if base + rounds_in(codes[at..]) <= u64.max_value() {
+      model.plain_rises(base, base + entry.plain)
+      model.one_rises(entry.step(base))
+      model.rising_join(plain_steps(base, base + entry.plain), [entry.step(base)])
+      prove next < codes.size or steps_in(codes[next..], end) == []
+      model.rising_join(entry.steps(base), steps_in(codes[next..], end))
+    }
+  }
+}
+
+// Usual codes are whole entries, whose votes conflict neither with each other nor with any that
+// ended by their base and had some length.
+pub proof fn usual_is_sound(codes: [u8], size: Int, base: Int) {
+  spec steps = steps_in(codes[..size], base)
+
+  require is_usual(codes, size), size > 0, base >= 0
+
+  claim is_whole(codes[..size]) and rounds_in(codes[..size]) == sum_of_rounds(codes[..size])
+  claim steps[0].start >= base and steps[0].earliest > base
+  claim steps[steps.size - 1].start
+    < steps[steps.size - 1].latest
+    == base + rounds_in(codes[..size])
+  claim if base + rounds_in(codes[..size]) <= u64.max_value() { is_rising(steps) }
+
+  stretch = codes[..size]
+  prove every at in 0..size { is_usual_code(stretch, at) } by { prove is_usual_code(codes, at) }
+  prove every at in 0..size { not format.begins_long(stretch[at]) } by {
+    prove is_usual_code(codes, at)
+  }
+
+  prove stretch[0..] == stretch and stretch[..size] == stretch
+  usual_from(stretch, 0, base)
+  cut_at(stretch, size)
+  last_has_length(stretch, base)
+  format.last_ends(stretch, base)
 }

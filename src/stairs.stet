@@ -2,35 +2,60 @@
 //
 // However the votes came, the pages hold just the entries that a Writer would give for them.
 
+part proofs/stairs
+
+import ./drafts { Draft, Insertion, append }
 import ./entries { Entry, Shape, plain_shape, usual_stretch }
+import ./format { is_whole, rounds_in, steps_in }
+import ./marks { Mark, Walk }
+import ./model { ExactStep, is_added, is_clear, is_filled, is_rising, plain_steps, with_vote }
 import ./neighbors { Neighbors }
 import ./overlay { Overlay }
-import ./pages { Filling, Position }
-import ./runs { Run, Step }
-import ./shelves { Place, Shelves, first_place }
+import ./pages { Filling }
+import ./runs { Run, Step, steps_of }
+import ./shelves { Place, Shelves, at_place }
+import ./short
 import ./votes { Round, Vote }
-import ./writer { Writer }
+import ./writer { Finished, Writer }
+import ./sheets
 
-pub type Stairs { overlay: Overlay, shelves: Shelves }
+pub type Stairs { overlay: Overlay, pub readonly shelves: Shelves }
 
 // No plain step can start at the last round.
 pub const closed = u64.max_value()
 
-// Where an entry begins.
-data Mark { place: Place, position: Position }
+pub fn Stairs.new() -> Stairs {
+  claim result.is_valid() and result.steps() == []
 
-pub fn Stairs.new() -> Stairs { Stairs.starting_at(0) }
+  Stairs.starting_at(0)
+}
 
 // The first step that's pushed has to start at this round.
 fn Stairs.starting_at(round: Round) -> Stairs {
+  claim result.is_valid() and result.steps() == [] and result.shelves.origin() == round
+
+  proof model.one_rises(model.plain_step(0))
   Stairs { overlay: Overlay { writer: Writer.at(round) }, shelves: Shelves.new(round) }
 }
 
-inline fn Stairs.is_empty(self) -> Bool { @overlay.is_empty() and @shelves.is_empty() }
+inline fn Stairs.is_empty(self) -> Bool {
+  proved require @is_joined()
+  claim result == (@steps().size == 0)
+
+  @overlay.is_empty() and @shelves.is_empty()
+}
 
 pub fn Stairs.heap_size(self) -> Int { @shelves.heap_size() }
 
 pub fn Stairs.first_start(self) -> Round? {
+  proved require @is_intact()
+  claim if result is some(start) {
+    @steps().size > 0 and start == @steps()[0].start
+  } else {
+    @steps().size == 0
+  }
+
+  proof parts(self)
   if @is_empty() { none } else { @shelves.first_base() }
 }
 
@@ -41,234 +66,479 @@ pub fn Stairs.most_entry_bytes(self) -> Int { (@shelves.page_count() + 2) * page
 
 // Appends every entry, and returns the number of plain steps that come after the last.
 pub fn Stairs.write_entries(self, streak_end: Round, edit out: List<u8>) -> u64 {
+  proved require @is_valid() and @allows(streak_end) and @steps().size > 0
+  claim out.size >= old out.size
+    and out[..old out.size] == old out
+    and is_whole(out[old out.size..])
+  claim format.steps_and_plain(out[old out.size..], @steps()[0].start, result)
+    == @steps_to(streak_end)
+
+  proof model.rising_ends(@steps())
+  proof sheets.as_codes(@shelves.sheets(), @shelves.origin())
+  from: ProofOnly<Int> = proof_only(out.size)
+  origin: ProofOnly<Round> = proof_only(u64(@shelves.origin()))
   @shelves.copy_to(edit out)
+  prove out[from..] == sheets.codes_on(@shelves.sheets())
   var overlay = @overlay_to(streak_end)
-  if overlay.write_top() is some(done) { done.entry.append_to(edit out) }
-  if overlay.writer.flush() is some(done) { done.entry.append_to(edit out) }
+  if overlay.write_top() is some(done) { append(done, edit out, from, origin) }
+  prove steps_in(out[from..], origin) + overlay.writer.steps() == @steps_to(streak_end)
+  if overlay.writer.flush() is some(done) { append(done, edit out, from, origin) }
   overlay.writer.plain()
 }
 
 // Returns the round from which a caller may count a streak of plain steps by itself. The methods
 // that take a `streak_end` treat the steps up to it as if they were here.
 pub fn Stairs.open_end(self) -> Round {
+  claim @allows(result) and @steps_to(result) == @steps()
+
   if @overlay.is_open() { @overlay.writer.end } else { closed }
 }
 
 pub fn Stairs.extend_to(edit self, streak_end: Round) {
-  if @overlay.is_open() { @overlay.writer.end = streak_end }
+  proved require @is_valid() and @allows(streak_end)
+  claim @is_valid() and @steps() == (old self).steps_to(streak_end)
+
+  proof streak_rises(self, streak_end)
+  @overlay = @overlay_to(streak_end)
 }
 
 // Makes `open_end` return `closed` until the next vote is added. There has to be a vote.
 pub fn Stairs.close(edit self) {
+  proved require @is_valid()
+  claim @is_valid() and @steps() == (old self).steps() and @is_closed()
+
   if @overlay.top is none { @overlay.top = @pop() }
 }
 
 inline fn Stairs.overlay_to(self, streak_end: Round) -> Overlay {
+  spec steps = @steps_to(streak_end)
+  proved require @is_valid() and @allows(streak_end)
+  claim result.writer.is_valid() and result.writer.written == @overlay.writer.written
+  claim @shelves.steps() + result.steps() == steps and result.knows_newest(steps)
+  claim result.top is not none
+    or steps.size == 0
+    or result.writer.end == steps[steps.size - 1].latest
+
+  proof parts(self)
   var overlay = @overlay
-  if @overlay.is_open() { overlay.writer.end = streak_end }
+  if @overlay.is_open() {
+    proof model.plain_join(overlay.writer.written, overlay.writer.end, streak_end)
+    overlay.writer.end = streak_end
+  }
+
   overlay
 }
 
 // Adds the streak and then the vote, if the vote comes after one missed round or keeps the start of
 // the streak's last step. Otherwise returns false, and changes nothing.
 pub inline fn Stairs.try_add_usual(edit self, vote: Vote, streak_end: Round) -> Bool {
+  proved require @is_valid() and @allows(streak_end)
+  claim result or identical(self, old self)
+  claim if result {
+    @is_valid()
+      and @allows(vote.target)
+      and streak_end != closed
+      and is_added((old self).steps_to(streak_end), vote, @steps_to(vote.target))
+  }
+
   // The two cases come at random, so they're told apart without a branch.
   span = vote.target - vote.start
   if streak_end == closed or vote.target <= streak_end or not (1 <= span <= 2) { return false }
   width = span - 1
-  edit writer = @overlay.writer
-  if vote.target - streak_end != 2 - width or streak_end - writer.written <= width { return false }
+  written = @overlay.writer.written
+  if vote.target - streak_end != 2 - width or streak_end - written <= width { return false }
 
   entry = Entry {
-    plain: streak_end - writer.written - width,
+    plain: streak_end - written - width,
     shape: Shape { rise: 2 - width, span: 1, width },
   }
 
-  @shelves.push_usual(entry, writer.written)
-  writer = Writer { written: vote.target, end: vote.target, last_shape: entry.shape }
+  spec steps = @steps_to(streak_end)
+  proof {
+    streak_rises(self, streak_end)
+    model.plain_join(written, @overlay.writer.end, streak_end)
+    model.plain_join(written, streak_end - 1, streak_end)
+    prove steps == @shelves.steps() + plain_steps(written, streak_end)
+    model.add_last(steps, vote)
+    model.with_vote_rises(steps, vote)
+    prove with_vote(steps, vote) == @shelves.steps() + entry.exact().steps(written) by {
+      cases width
+    }
+  }
+
+  @shelves.push_usual(entry, written)
+  @overlay.writer = Writer { written: vote.target, end: vote.target, last_shape: entry.shape }
+  prove @steps() == with_vote(steps, vote) and @steps_to(vote.target) == @steps()
   true
 }
 
 // Adds a vote of one round that ends at the first start, if it's quick to do.
-pub inline fn Stairs.try_prepend(edit self, vote: Vote) -> Bool {
+pub inline fn Stairs.try_prepend(edit self, vote: Vote, streak_end: ProofOnly<Round>) -> Bool {
+  proved require @is_valid() and @allows(streak_end) and vote.target == vote.start + 1
+  claim if result { @has_taken(old self, vote, streak_end) } else { identical(self, old self) }
+
+  spec steps = @steps()
   edit writer = @overlay.writer
   if @shelves.is_empty() and vote.target == writer.written and writer.plain() > 0 {
+    proof unfold plain_steps(vote.start, writer.end)
     writer.written = vote.start
     @shelves = Shelves.new(vote.start)
-    return true
+  } else if not @shelves.try_prepend(vote) {
+    return false
   }
 
-  @shelves.try_prepend(vote)
+  prove [] + steps == steps and @steps() == [] + [model.step_of(vote)] + steps
+  proof model.fill_between([], steps, vote)
+  proof stay_valid_if_filled(old self, self, vote, streak_end)
+  true
 }
 
 // Adds a vote of one round that fills a missed round or is a repeat, if it's quick to do.
 pub inline fn Stairs.try_fill(edit self, vote: Vote, streak_end: Round) -> Filling {
-  edit writer = @overlay.writer
-  if vote.start >= writer.written {
-    return if streak_end != closed and vote.target <= streak_end { :repeated } else { :not_done }
+  proved require @is_valid() and @allows(streak_end) and vote.target == vote.start + 1
+  claim if result is :not_done | :repeated { identical(self, old self) }
+  claim result is :not_done or @has_taken(old self, vote, streak_end)
+
+  spec steps = @steps_to(streak_end)
+  proof parts(self)
+  proof streak_rises(self, streak_end)
+  if vote.start >= @overlay.writer.written {
+    if streak_end == closed or vote.target > streak_end { return :not_done }
+    proof model.plain_join(@overlay.writer.written, @overlay.writer.end, streak_end)
+    prove steps[@shelves.steps().size + vote.start - @overlay.writer.written] == model.step_of(vote)
+    proof model.repeat_is_clear(steps, vote)
+    return :repeated
   }
 
-  filling = @shelves.try_fill(vote, writer.count == 0)
-  if filling is :freed(steps) { writer.written -= steps }
+  filling = @shelves.try_fill(vote, @overlay.writer.count == 0)
+  if filling is :freed(freed) { @overlay.writer.written -= freed }
+  proof if filling is :repeated { model.repeat_is_clear(steps, vote) }
+  proof if filling is :done | :freed(_) {
+    filled = @shelves.steps() + plain_steps(@shelves.end(), (old @shelves).end())
+    prove [] + (old @shelves).steps() == (old @shelves).steps()
+    model.fill_within([], (old @shelves).steps(), (old @overlay).steps(), vote, filled)
+    model.plain_join(@shelves.end(), (old @shelves).end(), @overlay.writer.end)
+    prove @steps() == [] + filled + (old @overlay).steps()
+    stay_valid_if_filled(old self, self, vote, streak_end)
+  }
+
   filling
 }
 
 // Appends a run, which has to start and end later than every vote here.
 pub fn Stairs.push(edit self, run: Run) {
+  proved require @is_intact() and is_rising(@steps() + run.steps())
+  claim @is_valid() and @steps() == (old self).steps() + run.steps()
+
   if @is_empty() { self = Stairs.starting_at(run.first.start) }
   @write_top()
   @overlay.writer.push_run(run, done => @shelves.push(done.entry, done.base))
+  prove @steps() == (old self).steps() + run.steps()
 }
 
 inline fn Stairs.write_top(edit self) {
+  proved require @is_joined()
+  claim @is_joined() and @steps() == (old self).steps() and @overlay.top is none
+  claim @shelves.origin() == (old @shelves).origin()
+
   if @overlay.write_top() is some(done) { @shelves.push(done.entry, done.base) }
 }
 
 // Appends some usual entries from outside just as they are, and returns where they end. If it does,
 // the next step that's pushed has to be a plain one. The last step mustn't have ended at its start.
 pub fn Stairs.copy_usual(edit self, bytes: [u8], edit at: Int) -> Round? {
+  spec before = (old self).steps()
+  spec base = before[before.size - 1].latest
+  proved require @is_intact() and 0 <= at <= bytes.size
+  proved require before.size > 0 and before[before.size - 1].start < base
+  claim result is not none or (identical(self, old self) and at == old at)
+  claim if result is some(end) {
+    @is_intact()
+      and old at < at < bytes.size
+      and short.code_plain_steps(bytes[at]) > 0
+      and is_whole(bytes[old at..at])
+      and end == base + rounds_in(bytes[old at..at])
+      and @steps() == before + steps_in(bytes[old at..at], base)
+      and @steps().last() is some(last)
+      and last.start < last.latest == end
+  }
+
   if bytes.size - at < 64 or @overlay.top is not none or @overlay.writer.plain() > 0 { return none }
   var stretch = usual_stretch(bytes[at..], @shelves.room())
   if stretch.size == 0 { stretch = usual_stretch(bytes[at..], pages.capacity) }
   if stretch.size == 0 { return none }
 
-  base = @overlay.writer.end
-  end = try base.checked_add(stretch.rounds)
+  from = @overlay.writer.end
+  end = try from.checked_add(stretch.rounds)
+  codes = bytes[at..at + stretch.size]
+  proof parts(self)
+  proof short.usual_is_sound(bytes[at..], stretch.size, from)
+  prove bytes[at..][..stretch.size] == codes and from == base
+  proof model.rising_join(before, steps_in(codes, from))
+
   if @overlay.writer.flush() is some(done) { @shelves.push(done.entry, done.base) }
-  @shelves.push_bytes(bytes[at..at + stretch.size], base)
+  prove @shelves.steps() == before
+  @shelves.push_bytes(codes, from)
   @overlay.writer = Writer.at(end)
+  prove @steps() == before + steps_in(codes, from)
   at += stretch.size
   end
 }
 
 // Adds a vote, which must not conflict with those that are here.
 pub fn Stairs.add(edit self, vote: Vote) {
+  spec steps = (old self).steps()
+  proved require @is_valid() and is_clear(steps, vote)
+  claim @is_valid() and @steps() == with_vote(steps, vote)
+
+  proof model.with_vote_rises(steps, vote)
   if @is_empty() {
+    proof unfold with_vote(steps, vote)
+    prove steps + Run { first: Step.of(vote) }.steps() == with_vote(steps, vote)
     @push(Run { first: Step.of(vote) })
     return
   }
 
+  proof parts(self)
   newest = @overlay.newest()
+  prove newest.start == steps[steps.size - 1].start
+    and newest.target == steps[steps.size - 1].latest
+  if vote.start < newest.start { return @insert(vote) }
+
+  proof model.add_last(steps, vote)
   if vote.start > newest.start {
     @write_top()
     if @overlay.push(Step.of(vote)) is some(done) { @shelves.push(done.entry, done.base) }
-  } else if vote.start < newest.start {
-    @insert(vote)
   } else if vote != newest {
     @overlay.top = (@overlay.top else @pop()).widened_to(vote.target)
+  } else {
+    proof model.rising_ends(steps)
+    proof model.repeat_is_clear(steps, vote)
   }
+
+  prove @steps() == with_vote(steps, vote)
 }
 
 // The vote with the latest target.
 pub fn Stairs.newest(self, streak_end: Round) -> Vote? {
+  spec steps = @steps_to(streak_end)
+  proved require @is_valid() and @allows(streak_end)
+  claim if result is some(vote) {
+    steps.last() is some(last) and last.start == vote.start and last.latest == vote.target
+  } else {
+    steps.size == 0
+  }
+
+  proof streak_rises(self, streak_end)
   if @is_empty() { none } else { @overlay_to(streak_end).newest() }
 }
 
 // Whether a plain step starts at the round. It may be false for one that does.
-pub fn Stairs.has_plain(self, round: Round) -> Bool { @shelves.has_plain(round) }
+pub fn Stairs.has_plain(self, round: Round) -> Bool {
+  proved require @is_joined()
+  claim if result { @steps().has(model.plain_step(round)) }
+
+  @shelves.has_plain(round)
+}
 
 pub fn Stairs.neighbors(self, round: Round, streak_end: Round) -> Neighbors {
+  spec steps = @steps_to(streak_end)
+  spec none_yet = Neighbors {}
+  proved require @is_valid() and @allows(streak_end)
+  claim result.extend(none_yet, steps, round)
+
+  spec recent_steps = @overlay_to(streak_end).steps()
+  proof streak_rises(self, streak_end)
+  proof model.rising_split(@shelves.steps(), recent_steps)
   if round > @shelves.last_base {
     var recent = Neighbors {}
     @overlay_to(streak_end).find_neighbors(round, edit recent)
-    if recent.latest_earlier is not none { return recent }
-  }
-
-  var found = Neighbors {}
-  place = @shelves.find(round)
-  @find_in_page(place, round, edit found)
-
-  // A round at the edge of its page has a neighbor in a page beside it.
-  if found.latest_earlier is none and @shelves.before(place) is some(previous) {
-    @find_in_page(previous, round, edit found)
-  }
-
-  var later = place
-  while found.earliest_later is none {
-    later = @shelves.after(later) else {
-      @overlay_to(streak_end).find_neighbors(round, edit found)
-      break
+    if recent.latest_earlier is not none {
+      proof unfold recent.extend(none_yet, recent_steps, round)
+      proof neighbors.skip_earlier(none_yet, @shelves.steps(), recent_steps, recent, round)
+      return recent
     }
+  }
 
-    @find_in_page(later, round, edit found)
+  var found = @shelves.neighbors(round)
+  spec in_pages = found
+  if found.earliest_later is none {
+    @overlay_to(streak_end).find_neighbors(round, edit found)
+    proof neighbors.extend_twice(none_yet, @shelves.steps(), in_pages, recent_steps, found, round)
+  } else {
+    proof unfold found.extend(none_yet, @shelves.steps(), round)
+    proof neighbors.skip_later(none_yet, @shelves.steps(), recent_steps, found, round)
   }
 
   found
 }
 
-fn Stairs.find_in_page(self, place: Place, round: Round, edit neighbors: Neighbors) {
-  @shelves.page(place).find_neighbors(@shelves.base(place), round, edit neighbors)
-}
-
 // Adds a vote that starts before the newest, by writing the entries around it again.
 fn Stairs.insert(edit self, vote: Vote) {
-  from = @mark_before(vote.start)
-  var base = @shelves.base(from.place)
-  var position = copy from.position
-  var place = from.place
-  var page_count = 1
-  var writer = Writer.at(position.base), waiting: Vote? = vote, out = List<u8>()
-  if from.place == first_place and position.at == 0 and vote.start < base {
-    base = vote.start
-    writer = Writer.at(base)
+  spec steps = (old self).steps()
+  proved require @is_valid() and is_clear(steps, vote)
+  proved require steps.size > 0 and vote.start < steps[steps.size - 1].start
+  claim @is_valid() and @steps() == with_vote(steps, vote)
+
+  proof parts(self)
+  from = Mark.before(@shelves, vote.start)
+  var insertion = @begin_insertion(from, vote)
+  spec in_pages = @shelves.steps()
+  if insert_in_pages(edit @shelves, from, edit insertion) {
+    proof model.with_vote_before(in_pages, @overlay.steps(), vote)
+    proof stay_valid(old self, self, vote)
+    return
   }
 
-  out.reserve(4 * pages.capacity)
-  out.extend(@shelves.page(place).entries()[..position.at])
+  spec written = in_pages + @overlay.writer.steps()
+  if @overlay.writer.held() is some(run) { insertion.write(run, proof_only(in_pages)) }
+  prove @overlay.writer.steps().size > 0 or written == in_pages
+  insertion.finish(proof_only(written))
+  prove steps == written + @overlay.top_steps()
+  proof model.with_vote_before(written, @overlay.top_steps(), vote)
+  @end_with(from.place, insertion.draft)
+  prove @steps() == with_vote(steps, vote)
+  proof stay_valid(old self, self, vote)
+}
+
+inline fn Stairs.begin_insertion(self, from: Mark, vote: Vote) -> Insertion {
+  proved require from.is_on(@shelves) and model.start_before(from.done(@shelves), vote.start)
+  proved require from.is_first() or @shelves.origin() < vote.start
+  claim result.vote == vote and result.is_waiting and result.has_copied(from.done(@shelves))
+  claim result.earlier == @shelves.steps_before(@shelves.number(from.place))
+  claim result.draft.base
+    == if @shelves.number(from.place) == 0 {
+      min(@shelves.origin(), vote.start)
+    } else {
+      @shelves.sheet(from.place).base
+    }
+
+  proof at_place(@shelves, from.place)
+  var draft = Draft.up_to(from, @shelves)
+  if from.is_first() and vote.start < draft.base {
+    draft.base = vote.start
+    draft.writer = Writer.at(vote.start)
+  }
+
+  Insertion { draft, vote, earlier: proof_only(@shelves.steps_before(@shelves.number(from.place))) }
+}
+
+// Copies entries from a mark on, until the vote is in and the rest would stay as they are. Then it
+// replaces their pages. If the pages end first, it leaves them alone, and returns false.
+inline fn insert_in_pages(edit shelves: Shelves, from: Mark, edit insertion: Insertion) -> Bool {
+  spec first = (old shelves).number(from.place)
+  spec steps = (old shelves).steps()
+  proved require from.is_on(shelves)
+    and insertion.has_copied(from.done(shelves))
+    and insertion.is_waiting
+  proved require insertion.earlier == shelves.steps_before(first)
+  proved require first == 0 or insertion.draft.base == shelves.sheet(from.place).base
+  claim insertion.goes_on_from(old insertion)
+  claim result or (identical(shelves, old shelves) and insertion.has_copied(steps))
+  claim if result {
+    shelves.is_linked()
+      and shelves.end() == (old shelves).end()
+      and shelves.origin()
+        == (if first == 0 { Int(insertion.draft.base) } else { (old shelves).origin() })
+      and shelves.steps() == with_vote(steps, insertion.vote)
+      and not model.start_before(steps, insertion.vote.start)
+  }
+
+  var mark = from, page_count = 1
   loop {
-    bytes = @shelves.page(place).entries()
-    if position.at == bytes.size {
-      place = @shelves.after(place) else break
-      position.at = 0
+    invariant identical(shelves, old shelves) and mark.is_on(shelves)
+    invariant insertion.goes_on_from(old insertion) and insertion.has_copied(mark.done(shelves))
+    invariant page_count >= 1 and shelves.number(mark.place) == first + page_count - 1
+    invariant insertion.is_waiting or mark.position.at > 0 or page_count > 1
+
+    if mark.ends_page(shelves) {
+      proof marks.around(mark, shelves)
+      if not mark.turn_page(shelves) { return false }
       page_count += 1
       continue
     }
 
-    before = position
-    entry = position.read(bytes)
-    if waiting is none and writer.would_keep(entry, before.base) {
-      if writer.flush() is some(done) { done.entry.append_to(edit out) }
-      if before.at > 0 { out.extend(bytes[before.at..]) } else { page_count -= 1 }
-      @shelves.replace(from.place, page_count, out, base)
-      return
+    before = mark
+    entry = mark.read(shelves)
+    if not insertion.is_waiting and insertion.draft.writer.would_keep(entry, before.position.base) {
+      proof marks.around(before, shelves)
+      proof model.with_vote_before(before.done(shelves), before.rest(shelves), insertion.vote)
+      replace_up_to(edit shelves, from.place, before, page_count, edit insertion.draft)
+      return true
     }
 
-    entry.each_run(before.base, run => write_with(run, edit waiting, edit writer, edit out))
-  }
-
-  if @overlay.writer.held() is some(run) { write_with(run, edit waiting, edit writer, edit out) }
-  if waiting is not none { write(Run { first: Step.of(vote) }, edit writer, edit out) }
-  @overlay.writer = writer
-  @shelves.replace_end(from.place, out, base)
-}
-
-// Writes a run, and the waiting vote too if it belongs before the run's end.
-fn write_with(run: Run, edit waiting: Vote?, edit writer: Writer, edit out: List<u8>) {
-  if waiting is some(vote) and vote.start <= run.last_start() {
-    waiting = none
-    (before, step, after) = run.parts_with(vote)
-    if before is some(part) { write(part, edit writer, edit out) }
-    write(Run { first: step }, edit writer, edit out)
-    if after is some(part) { write(part, edit writer, edit out) }
-  } else {
-    write(run, edit writer, edit out)
+    insertion.write_entry(entry, before.position.base, proof_only(before.done(shelves)))
   }
 }
 
-fn write(run: Run, edit writer: Writer, edit out: List<u8>) {
-  writer.push_run(run, done => done.entry.append_to(edit out))
+// Puts a draft in place of the entries from a page up to a mark, which is in the last of so many.
+inline fn replace_up_to(
+  edit shelves: Shelves,
+  from: Place,
+  to: Mark,
+  page_count: Int,
+  edit draft: Draft,
+) {
+  spec first = (old shelves).number(from)
+  proved require shelves.has(from) and to.is_on(shelves) and draft.is_valid()
+  proved require shelves.number(to.place) == first + page_count - 1
+  proved require page_count > 1 or (page_count == 1 and to.position.at > 0)
+  proved require draft.writer.end == to.position.base
+  proved require draft.writer.count > 0 or draft.writer.end == draft.writer.written
+  proved require first == 0 or draft.base == shelves.sheet(from).base
+  claim draft.base == old draft.base
+    and shelves.is_linked()
+    and shelves.end() == (old shelves).end()
+  claim shelves.origin() == if first == 0 { Int(draft.base) } else { (old shelves).origin() }
+  claim shelves.steps()
+    == (old shelves).steps_before(first) + (old draft).steps() + to.rest(old shelves)
+
+  spec codes = shelves.sheet(to.place).codes
+  proof at_place(shelves, from)
+  proof at_place(shelves, to.place)
+  proof sheets.around(shelves.sheets(), first + page_count - 1, shelves.origin())
+  proof format.split(codes, to.position.at, shelves.sheet(to.place).base)
+  draft.flush()
+  if to.position.at > 0 {
+    proof format.join(draft.codes, codes[to.position.at..], draft.base)
+    draft.codes.extend(shelves.page(to.place).entries()[to.position.at..])
+  }
+
+  prove codes[0..] == codes
+  shelves.replace(from, page_count - Int(to.position.at == 0), draft.codes, draft.base)
+}
+
+// Puts a draft in place of the pages from one on, and of the writer.
+inline fn Stairs.end_with(edit self, from: Place, draft: Draft) {
+  spec first = (old @shelves).number(from)
+  proved require @shelves.is_linked() and @shelves.has(from) and draft.is_valid()
+  proved require first == 0 or draft.base == @shelves.sheet(from).base
+  claim @is_joined() and @overlay == Overlay { ..old @overlay, writer: draft.writer }
+  claim @shelves.origin() == if first == 0 { Int(draft.base) } else { (old @shelves).origin() }
+  claim @steps() == (old @shelves).steps_before(first) + draft.steps() + @overlay.top_steps()
+
+  @overlay.writer = draft.writer
+  @shelves.replace_end(from, draft.codes, draft.base)
 }
 
 // Takes the newest step back from the writer.
 fn Stairs.pop(edit self) -> Step {
+  proved require @is_valid() and @overlay.top is none
+  claim @is_joined() and @overlay.top is none and @shelves.origin() == (old @shelves).origin()
+  claim @steps() + [result.exact()] == (old self).steps()
+
   // The writer can only go on from a plain step, or from an entry that has one.
   edit writer = @overlay.writer
   if writer.plain() > 1 or (writer.plain() == 1 and (@shelves.last_entry()?.plain else 0) > 0) {
+    proof model.plain_join(writer.written, writer.end - 1, writer.end)
     writer.end -= 1
     return plain_shape.run(writer.end, 1).first
   }
 
-  if writer.end == writer.written and @shelves.last_entry() is some(entry) and entry.plain > 0 {
+  if writer.count == 0
+      and writer.end == writer.written
+      and @shelves.last_entry() is some(entry)
+      and entry.plain > 0 {
     @shelves.pop_entry(proof_only(entry))
     writer.end -= entry.shape.stride()
     writer.written = writer.end - entry.plain
@@ -276,65 +546,109 @@ fn Stairs.pop(edit self) -> Step {
   }
 
   if writer.count > 1 {
+    spec shape = writer.last_shape
+    proof model.spaced_join(
+      shape.step(writer.written),
+      shape.rise + shape.width,
+      writer.count - 1,
+      1,
+    )
     writer.count -= 1
     writer.end -= writer.last_shape.stride()
     return writer.last_shape.run(writer.end, 1).first
   }
 
-  from = @mark_before(@overlay.writer.last_start())
-  var runs = List<Run>()
-  @each_written_run(from, run => runs.push(run))
-  last = runs.pop() else panic("the writer has had a step")
-  if last.repeats > 0 { runs.push(last.part(0, last.repeats - 1)) }
+  @pop_by_rewriting()
+}
 
-  var out = copy @shelves.page(from.place).entries()[..from.position.at]
-  @overlay.writer = Writer.at(from.position.base)
-  for run in runs { write(run, edit @overlay.writer, edit out) }
-  @shelves.replace_end(from.place, out, @shelves.base(from.place))
+fn Stairs.pop_by_rewriting(edit self) -> Step {
+  proved require @is_valid() and @overlay.top is none
+  claim @is_joined() and @overlay.top is none and @shelves.origin() == (old @shelves).origin()
+  claim @steps() + [result.exact()] == (old self).steps()
+
+  proof parts(self)
+  from = Mark.before(@shelves, @overlay.writer.last_start())
+  spec earlier = @shelves.steps_before(@shelves.number(from.place))
+  proof marks.around(from, @shelves)
+  proof at_place(@shelves, from.place)
+  var draft = Draft.up_to(from, @shelves), walk = @walk_from(from)
+  var last = walk.next(@shelves) else panic("the writer has had a step")
+  loop {
+    invariant walk.mark.is_on(@shelves)
+      and draft.is_valid()
+      and draft.base == @shelves.sheet(from.place).base
+    invariant earlier + draft.steps() + last.steps() + walk.rest(@shelves) == @steps()
+
+    next = walk.next(@shelves) else break
+    draft.write(last)
+    last = next
+  }
+
+  prove earlier + draft.steps() + last.steps() == @steps()
+  prove last.steps() == last.steps()[..last.repeats] + [last.steps()[last.repeats]]
+  if last.repeats > 0 { draft.write(last.part(0, last.repeats - 1)) }
+  @end_with(from.place, draft)
   last.last()
 }
 
-// Visits each entry in the pages, along with its base.
-pub fn Stairs.each_entry(self, visit: fn(Entry, Round)) { @each_entry_from(@first_mark(), visit) }
+// Returns a mark before all the entries in the pages.
+pub fn Stairs.first_mark(self) -> Mark {
+  proved require @is_intact()
+  claim result.is_on(@shelves) and result.rest(@shelves) == @shelves.steps()
 
-// Visits all the steps, in order.
-pub fn Stairs.each_run(self, visit: fn(Run)) {
-  @each_written_run(@first_mark(), visit)
-  if @overlay.top is some(top) { visit(Run { first: top }) }
+  proof parts(self)
+  Mark.first(@shelves)
 }
 
-// Visits the steps from a mark on, without the top one.
-fn Stairs.each_written_run(self, from: Mark, visit: fn(Run)) {
-  @each_entry_from(from, (entry, base) => entry.each_run(base, visit))
-  if @overlay.writer.held() is some(run) { visit(run) }
+// Returns a walk through all the steps from a mark on.
+pub fn Stairs.walk_from(self, mark: Mark) -> Walk {
+  proved require @is_joined()
+  claim result.mark == mark and result.rest(@shelves) == mark.rest(@shelves) + @overlay.steps()
+
+  Walk { mark, held: @overlay.writer.held(), top: @overlay.top.map(step => Run { first: step }) }
 }
 
-fn Stairs.each_entry_from(self, from: Mark, visit: fn(Entry, Round)) {
-  var place = from.place, position = copy from.position
-  loop {
-    bytes = @shelves.page(place).entries()
-    while position.at < bytes.size {
-      base = position.base
-      visit(position.read(bytes), base)
-    }
+pub spec fn Stairs.steps(self) -> [ExactStep] { @shelves.steps() + @overlay.steps() }
 
-    place = @shelves.after(place) else return
-    position.at = 0
-  }
+// Whether the overlay goes on from where the pages end.
+pub spec fn Stairs.is_joined(self) -> Bool {
+  @shelves.is_linked() and @overlay.writer.is_valid() and @shelves.end() == @overlay.writer.written
 }
 
-fn Stairs.first_mark(self) -> Mark {
-  Mark { place: first_place, position: Position { at: 0, base: @shelves.first_base() } }
+pub spec fn Stairs.is_intact(self) -> Bool {
+  @is_joined()
+    and is_rising(@steps())
+    and (@steps().size == 0 or @steps()[0].start == @shelves.origin())
 }
 
-// Returns a mark from which the entries can be written again, with a change at the round.
-fn Stairs.mark_before(self, round: Round) -> Mark {
-  var place = @shelves.find(round)
-  loop {
-    if @shelves.page(place).restart_before(@shelves.base(place), round) is some(position) {
-      return Mark { place, position }
-    }
+// Only `copy_usual` leaves the stairs intact and not valid.
+pub spec fn Stairs.is_valid(self) -> Bool { @is_intact() and @overlay.knows_newest(@steps()) }
 
-    place = @shelves.before(place) else return @first_mark()
-  }
+pub spec fn Stairs.is_closed(self) -> Bool { @overlay.top is not none }
+
+pub spec fn Stairs.is_open(self) -> Bool {
+  @overlay.top is none
+    and @overlay.writer.count == 0
+    and @overlay.writer.newest_start() < @overlay.writer.end
+}
+
+// Whether a streak may end there.
+pub spec fn Stairs.allows(self, streak_end: Round) -> Bool {
+  if @is_open() { streak_end >= @overlay.writer.end } else { streak_end == closed }
+}
+
+pub spec fn Stairs.streak(self, streak_end: Round) -> [ExactStep] {
+  if @is_open() { plain_steps(@overlay.writer.end, streak_end) } else { [] }
+}
+
+pub spec fn Stairs.steps_to(self, streak_end: Round) -> [ExactStep] {
+  @steps() + @streak(streak_end)
+}
+
+// Whether a clear vote has been added, and the streak left as it was.
+pub spec fn Stairs.has_taken(self, before: Stairs, vote: Vote, streak_end: Round) -> Bool {
+  @is_valid()
+    and @allows(streak_end)
+    and @is_closed() == before.is_closed()
+    and is_added(before.steps_to(streak_end), vote, @steps_to(streak_end))
 }

@@ -56,7 +56,7 @@ pub inline fn Store.try_add_old(edit self, vote: Vote, edit streak_end: Round) -
     return true
   }
 
-  if @stairs.try_prepend(vote) { return true }
+  if @stairs.try_prepend(vote, proof_only(streak_end)) { return true }
   match @stairs.try_fill(vote, streak_end) {
     :not_done => return false
     :repeated => {}
@@ -96,7 +96,8 @@ fn Store.review(edit self, streak_end: Round) -> Round {
 
   @tally = 0
   var started = Backlog.new(first, last)
-  @stairs.each_entry((entry, base) => started.cover(entry, base))
+  var mark = @stairs.first_mark()
+  while mark.next(@stairs.shelves) is some((entry, base)) { started.cover(entry, base) }
   if not started.is_worth_starting() { return streak_end }
 
   @backlog = Box.of(started)
@@ -114,11 +115,12 @@ fn Store.end_backlog(edit self) -> Round {
 pub fn Store.merged(self) -> Stairs? {
   backlog = try @backlog
   var merged = Stairs.new(), previous: Run? = none
-  @stairs.each_run(run => {
+  var walk = @stairs.walk_from(@stairs.first_mark())
+  while walk.next(@stairs.shelves) is some(run) {
     from = previous.map(before => before.last_start() + 1) else 0
     backlog.merge(from, run, part => merged.push(part))
     previous = run
-  })
+  }
 
   merged
 }

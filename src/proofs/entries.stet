@@ -88,6 +88,37 @@ proof fn extra_by_words(codes: [u8], word: u64, from: Int) {
   }
 }
 
+// A bit for each of 64 codes, for each kind that it may be.
+spec data Kinds { heads: u64, fillers: u64, kept: u64, extensions: u64, earlier: u64 }
+
+spec fn Kinds.describe(self, codes: [u8], k: Int) -> Bool {
+  code = codes.get(k) else return false
+  has_bit(@heads, k) == format.heads(code)
+    and has_bit(@fillers, k) == (code == 0x01)
+    and has_bit(@kept, k) == (code >= 0x80)
+    and has_bit(@earlier, k) == (code == 0x80)
+    and has_bit(@extensions, k) == (format.extends(code) and code != 0x80)
+}
+
+spec fn Kinds.begin_entry(self, k: Int) -> Bool {
+  (has_bit(@heads, k) or has_bit(@fillers, k)) and not has_bit(@fillers, k - 1)
+}
+
+spec fn Kinds.allow(self, k: Int) -> Bool {
+  after_missed = has_bit(@heads, k - 1) and not has_bit(@kept, k - 1)
+  after_later = has_bit(@extensions, k - 1) and not has_bit(@kept, k - 1)
+  after_step = has_bit(@heads, k - 1) or after_later or has_bit(@earlier, k - 1)
+  has_bit(@heads, k)
+    or has_bit(@fillers, k)
+    or (has_bit(@earlier, k) and (after_missed or after_later))
+    or (has_bit(@extensions, k) and if has_bit(@kept, k) { after_step } else { after_missed })
+}
+
+proof fn kinds_allow(kinds: Kinds, codes: [u8], k: Int) {
+  require kinds.allow(k), kinds.describe(codes, k), k == 0 or kinds.describe(codes, k - 1)
+  claim short.is_usual_code(codes, k)
+}
+
 // The codes that each way of writing an entry gives.
 
 spec fn extension_codes(kind: u8, rounds: Int) -> [u8] {

@@ -1,0 +1,157 @@
+// Places among the entries on the shelves, and reading on from them.
+
+import ./entries { Entry }
+import ./format { steps_in }
+import ./model { ExactStep, is_rising, start_before }
+import ./pages { Position }
+import ./runs { Run, steps_of }
+import ./sheets { steps_on }
+import ./shelves { Place, Shelves, at_place, first_place }
+import ./votes { Round }
+
+// Where an entry begins, or a page ends.
+pub data Mark { place: Place, position: Position }
+
+pub fn Mark.first(shelves: Shelves) -> Mark {
+  proved require shelves.is_linked() and shelves.starts_at_origin()
+  claim result.is_on(shelves) and result.is_first()
+  claim result.done(shelves) == [] and result.rest(shelves) == shelves.steps()
+
+  mark = Mark { place: first_place, position: Position { at: 0, base: shelves.first_base() } }
+  proof at_place(shelves, first_place)
+  prove shelves.sheet(first_place).codes[0..] == shelves.sheet(first_place).codes
+  proof around(mark, shelves)
+  mark
+}
+
+// Returns a mark from which the entries can be written again, with a change at the round.
+pub fn Mark.before(shelves: Shelves, round: Round) -> Mark {
+  proved require shelves.is_linked() and shelves.starts_at_origin() and is_rising(shelves.steps())
+  claim result.is_on(shelves) and start_before(result.done(shelves), round)
+  claim result.is_first() or shelves.origin() < round
+
+  var place = shelves.find(round)
+  loop {
+    invariant shelves.has(place)
+
+    proof at_place(shelves, place)
+    if shelves.page(place).restart_before(shelves.base(place), round) is some(position) {
+      mark = Mark { place, position }
+      proof around(mark, shelves)
+      proof model.rising_split(mark.done(shelves), mark.rest(shelves))
+      proof model.rising_ends(shelves.steps())
+      return mark
+    }
+
+    place = shelves.before(place) else return Mark.first(shelves)
+  }
+}
+
+pub inline fn Mark.is_first(self) -> Bool { @place == first_place and @position.at == 0 }
+
+pub inline fn Mark.ends_page(self, shelves: Shelves) -> Bool {
+  proved require @is_on(shelves)
+  claim result == (@position.at == shelves.sheet(@place).codes.size)
+
+  @position.at == shelves.page(@place).size()
+}
+
+// Moves from the end of a page to the start of the next, or returns false if there's none.
+pub inline fn Mark.turn_page(edit self, shelves: Shelves) -> Bool {
+  proved require @is_on(shelves) and @position.at == shelves.sheet(@place).codes.size
+  claim @is_on(shelves) and @done(shelves) == (old self).done(shelves)
+  claim @rest(shelves) == (old self).rest(shelves)
+  claim if result {
+    @position.at == 0 and shelves.number(@place) == shelves.number(old @place) + 1
+  }
+
+  claim result or (self == old self and @rest(shelves) == [])
+
+  spec number = shelves.number(@place)
+  spec codes = shelves.sheet(@place).codes
+  proof at_place(shelves, @place)
+  proof sheets.around(shelves.sheets(), number, shelves.origin())
+  prove codes[..codes.size] == codes and @position.rest(codes) == []
+  @place = shelves.after(@place) else return false
+  @position.at = 0
+  proof at_place(shelves, @place)
+  proof sheets.around(shelves.sheets(), number + 1, shelves.origin())
+  prove shelves.sheet(@place).codes[0..] == shelves.sheet(@place).codes
+  prove @position.done(shelves.sheet(@place).codes) == []
+  true
+}
+
+// Returns the entry that begins here, and moves past it.
+pub inline fn Mark.read(edit self, shelves: Shelves) -> Entry {
+  spec steps = result.exact().steps(old @position.base)
+  proved require @is_on(shelves) and @position.at < shelves.sheet(@place).codes.size
+  claim @is_on(shelves) and @place == old @place and @position.at > 0 and result.count > 0
+  claim @done(shelves) == (old self).done(shelves) + steps
+  claim (old self).rest(shelves) == steps + @rest(shelves)
+
+  proof at_place(shelves, @place)
+  shelves.page(@place).read(edit @position)
+}
+
+// Returns the next entry on any page, along with its base.
+pub inline fn Mark.next(edit self, shelves: Shelves) -> (Entry, Round)? {
+  proved require @is_on(shelves)
+  claim @is_on(shelves) and (result is not none or @rest(shelves) == [])
+  claim if result is some((entry, base)) {
+    entry.count > 0 and (old self).rest(shelves) == entry.exact().steps(base) + @rest(shelves)
+  } else {
+    (old self).rest(shelves) == []
+  }
+
+  while @ends_page(shelves) {
+    invariant @is_on(shelves) and @rest(shelves) == (old self).rest(shelves)
+
+    if not @turn_page(shelves) { return none }
+  }
+
+  base = @position.base
+  (@read(shelves), base)
+}
+
+// Goes through the runs from a mark on, and then through the overlay's.
+pub data Walk { mark: Mark, held: Run?, top: Run?, unread: Run? = none }
+
+pub fn Walk.next(edit self, shelves: Shelves) -> Run? {
+  proved require @mark.is_on(shelves)
+  claim @mark.is_on(shelves) and (old self).rest(shelves) == steps_of(result) + @rest(shelves)
+  claim result is not none or @rest(shelves) == []
+
+  if @unread.take() is some(run) { return run }
+  (entry, base) = @mark.next(shelves) else return @held.take() else @top.take()
+  (plain, others) = entry.runs(base)
+  if plain is none { return others }
+  @unread = others
+  plain
+}
+
+pub spec fn Walk.rest(self, shelves: Shelves) -> [ExactStep] {
+  steps_of(@unread) + @mark.rest(shelves) + steps_of(@held) + steps_of(@top)
+}
+
+pub spec fn Mark.is_on(self, shelves: Shelves) -> Bool {
+  sheet = shelves.sheet(@place)
+  shelves.is_linked() and shelves.has(@place) and @position.is_in(sheet.codes, sheet.base)
+}
+
+// The steps before the mark, and those from it on.
+pub spec fn Mark.done(self, shelves: Shelves) -> [ExactStep] {
+  shelves.steps_before(shelves.number(@place)) + @position.done(shelves.sheet(@place).codes)
+}
+
+pub spec fn Mark.rest(self, shelves: Shelves) -> [ExactStep] {
+  @position.rest(shelves.sheet(@place).codes) + shelves.steps_from(shelves.number(@place) + 1)
+}
+
+pub proof fn around(mark: Mark, shelves: Shelves) {
+  require mark.is_on(shelves)
+  claim shelves.steps() == mark.done(shelves) + mark.rest(shelves)
+
+  at_place(shelves, mark.place)
+  sheets.around(shelves.sheets(), shelves.number(mark.place), shelves.origin())
+  format.split(shelves.sheet(mark.place).codes, mark.position.at, shelves.sheet(mark.place).base)
+}
