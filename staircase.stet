@@ -7,10 +7,12 @@
 
 pub module
 
+import ./src/model
+import ./src/neighbors { Neighbors }
 import ./src/saving
 import ./src/stairs { Stairs }
 import ./src/store { Store }
-import ./src/votes { is_truthful }
+import ./src/votes { is_penalized, is_truthful }
 
 pub type Round = votes.Round
 pub type Vote = votes.Vote
@@ -23,20 +25,53 @@ pub type Verdict = clear | refused(Conflict)
 // A vote usually starts where the one before ended, and ends a round later. A streak of those only
 // moves `streak_end` on from the stairs' `open_end`, and the stairs hear of it when it's broken.
 // The store is boxed so that the streaks of thousands of histories stay in the processor's cache.
-pub type History { streak_end: Round, store: Box<Store> }
+pub type History {
+  streak_end: Round,
+  store: Box<Store>,
+  // Every vote that was loaded or accepted. Only proofs have this list, so it takes no memory.
+  pub readonly recorded: ProofOnly<List<Vote>>,
+}
+  claim @store.is_valid(@streak_end) and @store.stands_for(@recorded, @streak_end)
 
-pub fn History.new() -> History { History.of(Stairs.new()) }
+// Whether a vote strictly encloses one of these, lies strictly inside one, or differs from one with
+// the same target.
+pub spec fn conflicts(vote: Vote, recorded: [Vote]) -> Bool {
+  any other in recorded { is_penalized(vote, other) }
+}
+
+// Whether a refusal is of this vote, names one of these, and says truly how the two conflict.
+pub spec fn is_fair(conflict: Conflict, vote: Vote, recorded: [Vote]) -> Bool {
+  conflict.refused == vote and recorded.has(conflict.recorded) and is_truthful(conflict)
+}
+
+pub fn History.new() -> History {
+  claim result.recorded == []
+
+  proof unfold model.corners([])
+
+  History.of(Stairs.new())
+}
 
 fn History.of(take stairs: Stairs) -> History {
-  History { streak_end: stairs.open_end(), store: Box.of(Store.of(stairs)) }
+  proved require stairs.is_valid()
+  claim result.recorded == model.corners(stairs.steps())
+
+  proof model.rising_ends(stairs.steps())
+  recorded: ProofOnly<List<Vote>> = proof_only(model.corners(stairs.steps()))
+  History { streak_end: stairs.open_end(), store: Box.of(Store.of(stairs)), recorded }
 }
 
 // Says whether a vote conflicts with a recorded one, and doesn't record it. Before you sign a vote,
 // call `record` instead, or two votes that conflict with each other could both be cleared.
 pub fn History.check(self, vote: Vote) -> Verdict {
-  claim if result is :refused(conflict) { conflict.refused == vote and is_truthful(conflict) }
+  claim (result is :refused(_)) == conflicts(vote, @recorded)
+  claim if result is :refused(conflict) { is_fair(conflict, vote, @recorded) }
 
-  if vote.start >= @streak_end and vote.target > @streak_end { return :clear }
+  proof store.clear_of_all(@store, @streak_end, @recorded, vote)
+  if vote.start >= @streak_end and vote.target > @streak_end {
+    proof store.past_streak(@store, @streak_end, vote)
+    return :clear
+  }
 
   // Among regular votes, one plain step decides. A vote of one round repeats the step at its start,
   // a longer one conflicts with the step after, and a shorter one with the step before.
@@ -45,66 +80,107 @@ pub fn History.check(self, vote: Vote) -> Verdict {
     return @check_fully(vote)
   }
 
-  :refused(
-    vote.conflict_with(Vote { start: deciding_end - 1, target: deciding_end }) else return :clear
-  )
+  plain = Vote { start: deciding_end - 1, target: deciding_end }
+  proof store.plain_step_decides(@store, @streak_end, vote, plain)
+  :refused(vote.conflict_with(plain) else return :clear)
 }
 
 fn History.check_fully(self, vote: Vote) -> Verdict {
-  claim if result is :refused(conflict) { conflict.refused == vote and is_truthful(conflict) }
+  claim (result is :refused(_)) == conflicts(vote, @recorded)
+  claim if result is :refused(conflict) { is_fair(conflict, vote, @recorded) }
 
+  proof store.clear_of_all(@store, @streak_end, @recorded, vote)
   if @store.is_behind(vote, @streak_end) { return :clear }
-  :refused(@store.neighbors(vote.start, @streak_end).conflict_with(vote) else return :clear)
+  :refused(@neighbors(vote.start).conflict_with(vote) else return :clear)
+}
+
+inline fn History.neighbors(self, round: Round) -> Neighbors {
+  claim result.are_right(@recorded, round)
+
+  found = @store.neighbors(round, @streak_end)
+  proof store.neighbors_are_right(@store, @streak_end, @recorded, found, round)
+  found
 }
 
 // Records a vote, unless it conflicts with a recorded one. Votes may come in any order.
 pub fn History.record(edit self, vote: Vote) fails Conflict {
-  claim if fails {
-    (old self).check(vote) is :refused(_) and identical(self, old self)
+  claim fails == conflicts(vote, old @recorded)
+  claim fails == ((old self).check(vote) is :refused(_))
+  claim if fails conflict {
+    is_fair(conflict, vote, @recorded) and identical(self, old self)
   }
 
+  claim if succeeds { @recorded == old @recorded + [vote] }
+
   if vote.start == @streak_end and vote.target - vote.start == 1 {
+    proof store.clear_of_all(@store, @streak_end, @recorded, vote)
+    proof store.streak_grows(@store, @streak_end, vote)
     @streak_end = vote.target
+    @recorded = proof_only(@recorded + [vote])
   } else {
     @break_streak(vote)
   }
 }
 
 fn History.break_streak(edit self, vote: Vote) fails Conflict {
-  claim if fails {
-    (old self).check(vote) is :refused(_) and identical(self, old self)
+  claim fails == conflicts(vote, old @recorded)
+  claim if fails conflict {
+    is_fair(conflict, vote, @recorded) and identical(self, old self)
   }
 
+  claim if succeeds { @recorded == old @recorded + [vote] }
+
+  proof store.clear_of_all(@store, @streak_end, @recorded, vote)
   if @store.try_add_usual(vote, @streak_end) {
     @streak_end = vote.target
+    @recorded = proof_only(@recorded + [vote])
   } else {
     @record_unusual(vote)
   }
 }
 
 fn History.record_unusual(edit self, vote: Vote) fails Conflict {
-  claim if fails {
-    (old self).check(vote) is :refused(_) and identical(self, old self)
+  claim fails == conflicts(vote, old @recorded)
+  claim if fails conflict {
+    is_fair(conflict, vote, @recorded) and identical(self, old self)
   }
 
+  claim if succeeds { @recorded == old @recorded + [vote] }
+
+  proof store.clear_of_all(@store, @streak_end, @recorded, vote)
   if not @store.is_behind(vote, @streak_end) {
-    if @store.try_add_old(vote, edit @streak_end) { return }
+    if @store.try_add_old(vote, edit @streak_end) {
+      @recorded = proof_only(@recorded + [vote])
+      return
+    }
+
     if @check(vote) is :refused(conflict) { fail conflict }
   }
 
   @streak_end = @store.add(vote, @streak_end)
+  @recorded = proof_only(@recorded + [vote])
 }
 
 // Of the recorded votes that start after the round, returns the one with the earliest target. A
 // vote that starts at the round has to end before that one does.
 pub fn History.earliest_later(self, round: Round) -> Vote? {
-  @store.neighbors(round, @streak_end).earliest_later
+  claim if result is some(found) { found.start > round and @recorded.has(found) }
+  claim every vote in @recorded {
+    if vote.start > round { result is some(found) and found.target <= vote.target }
+  }
+
+  @neighbors(round).earliest_later
 }
 
 // Of the recorded votes that start before the round, returns the one with the latest target. A
 // vote that starts at the round has to end after that one does.
 pub fn History.latest_earlier(self, round: Round) -> Vote? {
-  @store.neighbors(round, @streak_end).latest_earlier
+  claim if result is some(found) { found.start < round and @recorded.has(found) }
+  claim every vote in @recorded {
+    if vote.start < round { result is some(found) and found.target >= vote.target }
+  }
+
+  @neighbors(round).latest_earlier
 }
 
 // The bytes that the history's packed runs take, beyond the fixed size of a History. The lists

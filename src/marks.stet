@@ -2,7 +2,7 @@
 
 import ./entries { Entry }
 import ./format { steps_in }
-import ./model { ExactStep, is_rising, start_before }
+import ./model { ExactStep, ends_at, is_rising, start_before }
 import ./pages { Position }
 import ./runs { Run, steps_of }
 import ./sheets { steps_on }
@@ -103,12 +103,16 @@ pub inline fn Mark.next(edit self, shelves: Shelves) -> (Entry, Round)? {
     (old self).rest(shelves) == []
   }
 
+  claim if result is some((_, base)) { ends_at((old self).done(shelves), base) }
+
   while @ends_page(shelves) {
     invariant @is_on(shelves) and @rest(shelves) == (old self).rest(shelves)
+    invariant @done(shelves) == (old self).done(shelves)
 
     if not @turn_page(shelves) { return none }
   }
 
+  proof done_ends(self, shelves)
   base = @position.base
   (@read(shelves), base)
 }
@@ -154,4 +158,18 @@ pub proof fn around(mark: Mark, shelves: Shelves) {
   at_place(shelves, mark.place)
   sheets.around(shelves.sheets(), shelves.number(mark.place), shelves.origin())
   format.split(shelves.sheet(mark.place).codes, mark.position.at, shelves.sheet(mark.place).base)
+}
+
+proof fn done_ends(mark: Mark, shelves: Shelves) {
+  require mark.is_on(shelves)
+  claim ends_at(mark.done(shelves), mark.position.base)
+
+  number = shelves.number(mark.place)
+  sheet = shelves.sheet(mark.place)
+  at_place(shelves, mark.place)
+  sheets.around(shelves.sheets(), number, shelves.origin())
+  sheets.last_ends(shelves.sheets()[..number], shelves.origin())
+  if mark.position.at > 0 {
+    format.last_ends(sheet.codes[..mark.position.at], sheet.base)
+  }
 }

@@ -39,6 +39,20 @@ pub spec fn covers(steps: [ExactStep], vote: Vote) -> Bool {
   }
 }
 
+// The votes that the steps keep.
+pub spec fn corners(steps: [ExactStep]) -> [Vote] {
+  opaque
+
+  claim if every step in steps { step.is_sound() } {
+    every vote: Vote { result.has(vote) == keeps(steps, vote) }
+  }
+
+  first = steps.first() else return []
+  if not first.is_sound() { return [] }
+  earliest = Vote { start: u64(first.start), target: u64(first.earliest) }
+  [earliest, Vote { ..earliest, target: u64(first.latest) }] + corners(steps[1..])
+}
+
 // Whether the vote ends after the steps that start earlier, and before those that start later.
 pub spec fn is_clear(steps: [ExactStep], vote: Vote) -> Bool {
   every step in steps {
@@ -49,6 +63,10 @@ pub spec fn is_clear(steps: [ExactStep], vote: Vote) -> Bool {
 
 pub spec fn start_before(steps: [ExactStep], round: Int) -> Bool {
   every step in steps { step.start < round }
+}
+
+pub spec fn ends_at(steps: [ExactStep], round: Int) -> Bool {
+  steps.size == 0 or steps[steps.size - 1].latest == round
 }
 
 // The steps, once a vote has widened the one at its start, or has been given its own.

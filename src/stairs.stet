@@ -645,6 +645,10 @@ pub spec fn Stairs.steps_to(self, streak_end: Round) -> [ExactStep] {
   @steps() + @streak(streak_end)
 }
 
+pub spec fn Stairs.steps_after_pages(self, streak_end: Round) -> [ExactStep] {
+  @overlay.steps() + @streak(streak_end)
+}
+
 // Whether a clear vote has been added, and the streak left as it was.
 pub spec fn Stairs.has_taken(self, before: Stairs, vote: Vote, streak_end: Round) -> Bool {
   @is_valid()

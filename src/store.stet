@@ -1,10 +1,14 @@
 // Everything in a history but its streak: the staircases, and any backlog of votes for them.
 
+part proofs/store
+
 import ./backlog { Backlog }
+import ./model { ExactStep, with_vote }
 import ./neighbors { Neighbors }
-import ./runs { Run }
+import ./pages { Filling }
 import ./stairs { Stairs, closed }
-import ./votes { Round, Vote }
+import ./votes { Round, Vote, is_penalized }
+import ./marks
 
 // Whether a backlog would help is asked after every so many old votes, apart from repeats.
 const review_interval = 256
@@ -26,16 +30,35 @@ pub type Store {
   pub readonly stairs: Stairs,
 }
 
-pub fn Store.of(take stairs: Stairs) -> Store { Store { stairs } }
+pub fn Store.of(take stairs: Stairs) -> Store {
+  claim identical(result.stairs, stairs) and not result.has_backlog()
+
+  Store { stairs }
+}
 
 pub fn Store.heap_size(self) -> Int { @stairs.heap_size() + (@backlog?.heap_size() else 0) }
 
 pub inline fn Store.try_add_usual(edit self, vote: Vote, streak_end: Round) -> Bool {
-  @stairs.try_add_usual(vote, streak_end)
+  proved require @is_valid(streak_end)
+  claim if result {
+    @has_added(vote.target, old self, streak_end, vote)
+  } else {
+    identical(self, old self)
+  }
+
+  is_added = @stairs.try_add_usual(vote, streak_end)
+  proof if is_added { steps_took(old self, streak_end, vote, self, vote.target) }
+  is_added
 }
 
 // Whether the vote starts no earlier than every vote here, and ends later.
 pub inline fn Store.is_behind(self, vote: Vote, streak_end: Round) -> Bool {
+  proved require @is_valid(streak_end)
+  claim if result { @is_clear(vote, streak_end) }
+
+  proof stairs.streak_rises(@stairs, streak_end)
+  proof model.rising_ends(@stairs.steps_to(streak_end))
+
   if vote.target <= streak_end and streak_end != closed { return false }
   newest = @stairs.newest(streak_end) else return true
   vote.follows(newest)
@@ -44,20 +67,25 @@ pub inline fn Store.is_behind(self, vote: Vote, streak_end: Round) -> Bool {
 // Adds a vote of one round that comes late, is repeated or comes just before the first, if it's
 // quick to do and plain that it conflicts with nothing. Otherwise returns false.
 pub inline fn Store.try_add_old(edit self, vote: Vote, edit streak_end: Round) -> Bool {
+  proved require @is_valid(streak_end)
   claim result or (identical(self, old self) and streak_end == old streak_end)
+  claim if result { @has_added(streak_end, old self, old streak_end, vote) }
 
   if vote.target - vote.start != 1 { return false }
   if edit @backlog is some(backlog) {
-    if not backlog.try_fill(vote.start) {
-      return @stairs.try_fill(vote, streak_end) is not :not_done
-    }
-
-    if not backlog.is_worth_keeping() { streak_end = @end_backlog() }
+    if not backlog.try_fill(vote.start) { return @try_fill(vote, streak_end) is not :not_done }
+    is_worth_keeping = backlog.is_worth_keeping()
+    prove @has_added(streak_end, old self, streak_end, vote)
+    if not is_worth_keeping { streak_end = @end_backlog() }
     return true
   }
 
-  if @stairs.try_prepend(vote, proof_only(streak_end)) { return true }
-  match @stairs.try_fill(vote, streak_end) {
+  if @stairs.try_prepend(vote, proof_only(streak_end)) {
+    proof steps_took(old self, streak_end, vote, self, streak_end)
+    return true
+  }
+
+  match @try_fill(vote, streak_end) {
     :not_done => return false
     :repeated => {}
     :done | :freed(_) => {
@@ -69,24 +97,58 @@ pub inline fn Store.try_add_old(edit self, vote: Vote, edit streak_end: Round) -
   true
 }
 
+inline fn Store.try_fill(edit self, vote: Vote, streak_end: Round) -> Filling {
+  proved require @is_valid(streak_end) and vote.target == vote.start + 1
+  claim if result is :not_done { identical(self, old self) }
+  claim result is :not_done or @has_added(streak_end, old self, streak_end, vote)
+  claim identical(@backlog, old @backlog)
+
+  filling = @stairs.try_fill(vote, streak_end)
+  proof if filling is not :not_done {
+    steps_took(old self, streak_end, vote, self, streak_end)
+    if @backlog is some(held) {
+      prove @stairs.steps_to(streak_end) == @stairs.steps()
+      prove (old @stairs).steps_to(streak_end) == (old @stairs).steps()
+      still_fits(held, (old @stairs).steps(), vote)
+    }
+  }
+
+  filling
+}
+
 // Adds the streak and then a vote, which must not conflict. Returns where the next streak may
 // begin.
 pub fn Store.add(edit self, vote: Vote, streak_end: Round) -> Round {
-  if edit @backlog is some(backlog) {
-    backlog.exclude(vote)
-    @tally += Int(@is_behind(vote, streak_end))
+  proved require @is_valid(streak_end) and @is_clear(vote, streak_end)
+  claim @has_added(result, old self, streak_end, vote)
+
+  if @backlog is none {
+    @stairs.extend_to(streak_end)
     @stairs.add(vote)
-    @stairs.close()
-    return if @tally < most_new_votes { closed } else { @end_backlog() }
+    end = @stairs.open_end()
+    proof steps_took(old self, streak_end, vote, self, end)
+    return end
   }
 
-  @stairs.extend_to(streak_end)
+  prove @stairs.steps_to(streak_end) == @stairs.steps()
+  @tally += Int(@is_behind(vote, streak_end))
+  if edit @backlog is some(backlog) {
+    backlog.exclude(vote)
+    proof still_fits(backlog, @stairs.steps(), vote)
+  }
+
   @stairs.add(vote)
-  @stairs.open_end()
+  @stairs.close()
+  prove @stairs.steps_to(closed) == @stairs.steps()
+  proof steps_took(old self, streak_end, vote, self, closed)
+  if @tally < most_new_votes { closed } else { @end_backlog() }
 }
 
 // Starts a backlog if many rounds are missed, and it wouldn't take much more than the pages do.
 fn Store.review(edit self, streak_end: Round) -> Round {
+  proved require @is_valid(streak_end) and not @has_backlog()
+  claim @is_valid(result) and @is_same_as(result, old self, streak_end)
+
   first = @stairs.first_start() else return streak_end
   last = @stairs.newest(streak_end)?.start else return streak_end
   if @tally < old_votes_per_page * @stairs.page_count()
@@ -96,43 +158,188 @@ fn Store.review(edit self, streak_end: Round) -> Round {
 
   @tally = 0
   var started = Backlog.new(first, last)
-  var mark = @stairs.first_mark()
-  while mark.next(@stairs.shelves) is some((entry, base)) { started.cover(entry, base) }
+  spec steps = @stairs.steps_to(streak_end)
+  proof stairs.streak_rises(@stairs, streak_end)
+  cover_pages(edit started, @stairs, proof_only(@stairs.steps_after_pages(streak_end)))
   if not started.is_worth_starting() { return streak_end }
 
   @backlog = Box.of(started)
   @stairs.extend_to(streak_end)
   @stairs.close()
+  prove @stairs.steps_to(closed) == steps
   closed
 }
 
+// Has the backlog take on the missed rounds of every entry in the pages.
+fn cover_pages(edit started: Backlog, stairs: Stairs, later: ProofOnly<List<ExactStep>>) {
+  spec steps = stairs.shelves.steps() + later
+  proved require stairs.is_valid() and model.is_rising(steps) and started.fits(steps)
+  claim started.fits(steps)
+    and every round: Round { started.is_filled(round) == (old started).is_filled(round) }
+
+  var mark = stairs.first_mark()
+  loop {
+    invariant mark.is_on(stairs.shelves) and started.fits(steps)
+    invariant every round: Round { started.is_filled(round) == (old started).is_filled(round) }
+
+    proof marks.around(mark, stairs.shelves)
+    done: ProofOnly<List<ExactStep>> = proof_only(mark.done(stairs.shelves))
+    (entry, base) = mark.next(stairs.shelves) else return
+    prove steps == done + entry.exact().steps(base) + (mark.rest(stairs.shelves) + later)
+    started.cover(entry, base, done, proof_only(mark.rest(stairs.shelves) + later))
+  }
+}
+
 fn Store.end_backlog(edit self) -> Round {
+  proved require @is_valid(closed) and @has_backlog()
+  claim @is_valid(result) and @is_same_as(result, old self, closed)
+
   if @merged() is some(stairs) { self = Store.of(stairs) }
   @stairs.open_end()
 }
 
 // Returns the stairs with the backlog's votes in them, or none if there's no backlog.
 pub fn Store.merged(self) -> Stairs? {
-  backlog = try @backlog
-  var merged = Stairs.new(), previous: Run? = none
-  var walk = @stairs.walk_from(@stairs.first_mark())
-  while walk.next(@stairs.shelves) is some(run) {
-    from = previous.map(before => before.last_start() + 1) else 0
-    backlog.merge(from, run, part => merged.push(part))
-    previous = run
+  proved require not @has_backlog() or @is_valid(closed)
+  claim (result is not none) == @has_backlog()
+  claim if result is some(stairs) {
+    stairs.is_valid() and every vote: Vote {
+      (if @covers(vote, closed) { model.covers(stairs.steps(), vote) })
+        and if model.keeps(stairs.steps(), vote) { @keeps(vote, closed) }
+    }
   }
 
-  merged
+  held = try @backlog
+  prove @stairs.steps_to(closed) == @stairs.steps()
+  spec steps = held.over(@stairs.steps(), 1 << 64)
+  prove every vote: Vote {
+    (if @covers(vote, closed) { model.covers(steps, vote) })
+      and if model.keeps(steps, vote) { @keeps(vote, closed) }
+  } by {
+    backlog.over_holds(held, @stairs.steps(), 1 << 64, vote)
+  }
+
+  held.merged(@stairs)
 }
 
 pub fn Store.neighbors(self, round: Round, streak_end: Round) -> Neighbors {
+  proved require @is_valid(streak_end)
+  claim @has_neighbors(result, round, streak_end)
+
+  spec steps = @stairs.steps_to(streak_end)
   var found = @stairs.neighbors(round, streak_end)
-  backlog = @backlog else return found
-  if backlog.latest_earlier(round) is some(vote) { found.include(round, vote) }
-  if found.earliest_later is some(later)
-      and backlog.earliest_later(round, later.start) is some(vote) {
+  proof stairs.streak_rises(@stairs, streak_end)
+  proof unfold found.extend(Neighbors {}, steps, round)
+  proof unfold @has_neighbors(found, round, streak_end)
+  held = @backlog else return found
+
+  prove steps == @stairs.steps()
+  if held.latest_earlier(round) is some(vote) { found.include(round, vote) }
+  if found.earliest_later is some(later) and held.earliest_later(round, later.start) is some(vote) {
     found.include(round, vote)
   }
 
+  prove every other: Round {
+    if held.is_filled(other) and other < round {
+      found.latest_earlier is some(best) and other < best.target
+    }
+  } by {
+    model.rising_ends(steps)
+  }
+
+  prove every other: Round {
+    if held.is_filled(other) and other > round {
+      found.earliest_later is some(best) and best.target <= other + 1
+    }
+  } by {
+    unfold model.is_rising(steps)
+  }
+
+  proof unfold @has_neighbors(found, round, streak_end)
   found
+}
+
+pub spec fn Store.has_backlog(self) -> Bool { @backlog is not none }
+
+pub spec fn Store.is_valid(self, streak_end: Round) -> Bool {
+  @stairs.is_valid()
+    and @stairs.allows(streak_end)
+    and if @backlog is some(held) { @stairs.is_closed() and held.fits(@stairs.steps()) }
+}
+
+// Whether the backlog has the vote of one round that starts here.
+pub spec fn Store.is_filled(self, round: Round) -> Bool {
+  @backlog is some(held) and held.is_filled(round)
+}
+
+// Whether the vote is stored, in the streak, the overlay, the pages or the backlog.
+pub spec fn Store.keeps(self, vote: Vote, streak_end: Round) -> Bool {
+  model.keeps(@stairs.steps_to(streak_end), vote)
+    or (vote.target == vote.start + 1 and @is_filled(vote.start))
+}
+
+// Whether it's stored, or lies between two stored votes that share its start.
+pub spec fn Store.covers(self, vote: Vote, streak_end: Round) -> Bool {
+  model.covers(@stairs.steps_to(streak_end), vote)
+    or (vote.target == vote.start + 1 and @is_filled(vote.start))
+}
+
+pub spec fn Store.is_clear(self, vote: Vote, streak_end: Round) -> Bool {
+  model.is_clear(@stairs.steps_to(streak_end), vote) and every round: Round {
+    if @is_filled(round) { not backlog.conflicts(round, vote) }
+  }
+}
+
+// Whether the store covers each of the votes, and keeps no other.
+pub spec fn Store.stands_for(self, recorded: [Vote], streak_end: Round) -> Bool {
+  (every vote in recorded { @covers(vote, streak_end) }) and every vote: Vote {
+    if @keeps(vote, streak_end) { recorded.has(vote) }
+  }
+}
+
+// Whether it has lost no vote, and made none up, since it was some other store.
+pub spec fn Store.is_same_as(self, streak_end: Round, before: Store, was: Round) -> Bool {
+  every other: Vote {
+    (if before.covers(other, was) { @covers(other, streak_end) })
+      and if @keeps(other, streak_end) { before.keeps(other, was) }
+  }
+}
+
+// The same, except that it has gained one vote.
+pub spec fn Store.has_recorded(
+  self,
+  streak_end: Round,
+  before: Store,
+  was: Round,
+  vote: Vote,
+) -> Bool {
+  every other: Vote {
+    (if other == vote or before.covers(other, was) { @covers(other, streak_end) })
+      and if @keeps(other, streak_end) { other == vote or before.keeps(other, was) }
+  }
+}
+
+pub spec fn Store.has_added(
+  self,
+  streak_end: Round,
+  before: Store,
+  was: Round,
+  vote: Vote,
+) -> Bool {
+  @is_valid(streak_end)
+    and before.is_clear(vote, was)
+    and @has_recorded(streak_end, before, was, vote)
+}
+
+pub spec fn Store.has_neighbors(self, found: Neighbors, round: Round, streak_end: Round) -> Bool {
+  opaque
+  (if found.latest_earlier is some(best) { best.start < round and @keeps(best, streak_end) })
+    and (if found.earliest_later is some(best) { best.start > round and @keeps(best, streak_end) })
+    and every vote: Vote {
+      if @covers(vote, streak_end) {
+        (vote.start >= round or (found.latest_earlier is some(best) and vote.target <= best.target))
+          and (vote.start <= round
+            or (found.earliest_later is some(best) and vote.target >= best.target))
+      }
+    }
 }

@@ -46,6 +46,20 @@ pub proof fn streak_rises(stairs: Stairs, streak_end: Round) {
   }
 }
 
+// It's one plain step longer when it ends a round later.
+pub proof fn streak_grows(stairs: Stairs, streak_end: Round) {
+  spec steps = stairs.steps_to(streak_end)
+
+  require stairs.is_valid(), stairs.allows(streak_end), streak_end < closed
+
+  claim not stairs.is_closed() and stairs.allows(u64(streak_end + 1))
+  claim stairs.steps_to(u64(streak_end + 1)) == steps + [model.plain_step(streak_end)]
+  claim steps.size > 0 and steps[steps.size - 1].start < streak_end
+
+  model.plain_join(stairs.overlay.writer.end, streak_end, streak_end + 1)
+  prove plain_steps(streak_end, streak_end + 1) == [model.plain_step(streak_end)]
+}
+
 // A clear vote leaves the stairs valid if they still know where they start and end.
 proof fn stay_valid(before: Stairs, after: Stairs, vote: Vote) {
   require before.is_valid(), after.is_joined(), is_added(before.steps(), vote, after.steps())
