@@ -32,6 +32,8 @@ pub type History {
   pub readonly recorded: ProofOnly<List<Vote>>,
 }
   claim @store.is_valid(@streak_end) and @store.stands_for(@recorded, @streak_end)
+  // A history never holds two votes that would get its validator penalized.
+  claim every vote in @recorded { not conflicts(vote, @recorded) }
 
 // Whether a vote strictly encloses one of these, lies strictly inside one, or differs from one with
 // the same target.
@@ -57,6 +59,7 @@ fn History.of(take stairs: Stairs) -> History {
   claim result.recorded == model.corners(stairs.steps())
 
   proof model.rising_ends(stairs.steps())
+  proof unfold model.is_rising(stairs.steps())
   recorded: ProofOnly<List<Vote>> = proof_only(model.corners(stairs.steps()))
   History { streak_end: stairs.open_end(), store: Box.of(Store.of(stairs)), recorded }
 }
@@ -189,10 +192,19 @@ pub fn History.heap_size(self) -> Int { @store.heap_size() }
 
 // Returns the whole history, with a checksum. The same votes always give the same bytes.
 pub fn History.to_bytes(self) -> List<u8> {
+  claim saving.saved_steps(result) is some(steps) and model.stand_for(steps, @recorded)
+
   if @store.merged() is some(merged) { return saving.save(merged, merged.open_end()) }
   saving.save(@store.stairs, @streak_end)
 }
 
 // Reads what `to_bytes` wrote. If it fails, don't carry on with an empty history, which would
 // clear any vote.
-pub fn History.from_bytes(saved: [u8]) -> History fails LoadError { History.of(saving.load(saved)) }
+pub fn History.from_bytes(saved: [u8]) -> History fails LoadError {
+  claim if succeeds { saving.is_sealed(saved) }
+  claim if saving.saved_steps(saved) is some(steps) {
+    succeeds and result.recorded == model.corners(steps)
+  }
+
+  History.of(saving.load(saved))
+}

@@ -529,7 +529,7 @@ inline fn sum_of_rounds(bytes: [u8], size: Int) -> u16 {
   rounds
 }
 
-inline fn read_varint(bytes: [u8], edit at: Int) -> u64? {
+pub inline fn read_varint(bytes: [u8], edit at: Int) -> u64? {
   spec varint = format.varint_at(bytes, old at)
   proved require 0 <= at <= bytes.size
   claim never panics

@@ -53,6 +53,13 @@ pub spec fn corners(steps: [ExactStep]) -> [Vote] {
   [earliest, Vote { ..earliest, target: u64(first.latest) }] + corners(steps[1..])
 }
 
+// Whether the steps cover each of the votes, and keep no other.
+pub spec fn stand_for(steps: [ExactStep], recorded: [Vote]) -> Bool {
+  (every vote in recorded { covers(steps, vote) }) and every vote: Vote {
+    if keeps(steps, vote) { recorded.has(vote) }
+  }
+}
+
 // Whether the vote ends after the steps that start earlier, and before those that start later.
 pub spec fn is_clear(steps: [ExactStep], vote: Vote) -> Bool {
   every step in steps {

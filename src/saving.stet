@@ -8,12 +8,17 @@
 // its start less the previous run's last start (or 0), its earliest target less its start, its
 // latest target less its earliest, its repeats and its stride.
 
+part proofs/saving
+
 import crc
 import leb128
 
-import ./entries { Shape, plain_shape, read_entry }
+import ./entries { Entry, Shape, plain_shape, read_entry, read_varint }
+import ./format { is_whole, rounds_in, steps_in }
+import ./model { ExactStep, is_rising, plain_steps }
 import ./runs { Run, Step }
-import ./stairs { Stairs }
+import ./short
+import ./stairs { Stairs, streak_rises }
 import ./votes { Round }
 
 const signature = "stairs2\n"
@@ -33,23 +38,43 @@ pub LoadError is Shown {
 }
 
 pub fn save(stairs: Stairs, streak_end: Round) -> List<u8> {
+  proved require stairs.is_valid() and stairs.allows(streak_end)
+  claim saved_steps(result) == stairs.steps_to(streak_end)
+
   var out = List<u8>()
   out.reserve_exact(
     signature.size + stairs.most_entry_bytes() + 2 * leb128.max_size + 1 + checksum_size
   )
   out.extend(signature)
-  if stairs.first_start() is some(start) {
-    leb128.put(edit out, start)
-    plain = stairs.write_entries(streak_end, edit out)
-    out.push(end_of_entries)
-    leb128.put(edit out, plain)
-  }
-
+  write_body(stairs, streak_end, edit out)
+  spec unsealed = out
   out.put_le32(crc.crc32(0, out))
+  prove out[..out.size - checksum_size] == unsealed
+  prove out[signature.size..out.size - checksum_size] == unsealed[signature.size..]
   out
 }
 
+inline fn write_body(stairs: Stairs, streak_end: Round, edit out: List<u8>) {
+  proved require stairs.is_valid() and stairs.allows(streak_end)
+  claim out.size >= old out.size and out[..old out.size] == old out
+  claim steps_of_body(out[old out.size..]) == stairs.steps_to(streak_end)
+
+  proof streak_rises(stairs, streak_end)
+  start = stairs.first_start() else return
+  leb128.put(edit out, start)
+  spec from = out.size
+  plain = stairs.write_entries(streak_end, edit out)
+  spec codes = out[from..]
+  prove out == old out + leb128.encoding(start) + codes
+  out.push(end_of_entries)
+  leb128.put(edit out, plain)
+  proof body_reads_back(out[old out.size..], start, codes, plain)
+}
+
 pub fn load(saved: [u8]) -> Stairs fails LoadError {
+  claim if succeeds { result.is_valid() and is_sealed(saved) }
+  claim if saved_steps(saved) is some(steps) { succeeds and result.steps() == steps }
+
   is_current = saved.starts_with(signature)
   if not is_current and not saved.starts_with(first_signature) { fail :unknown_format }
   end = saved.size - checksum_size
@@ -60,50 +85,123 @@ pub fn load(saved: [u8]) -> Stairs fails LoadError {
 }
 
 fn read_entries(body: [u8]) -> Stairs? {
+  spec is_saved = steps_of_body(body) is not none
+  claim terminates
+  claim if result is some(stairs) { stairs.is_valid() }
+  claim if steps_of_body(body) is some(steps) { result is some(stairs) and stairs.steps() == steps }
+
   var stairs = Stairs.new(), previous: Step? = none, at = 0
   if body.is_empty() { return stairs }
-  first_start = try leb128.read(body, edit at)
+  first_start = try read_varint(body, edit at)
   while body.get(at) != end_of_entries {
+    decreases body.size - at
+    invariant 0 <= at <= body.size and ends_with(stairs, previous, is_plain_at(body, at))
+    invariant if is_saved {
+      has_steps(body, stairs.steps(), at, previous?.latest else first_start, first_start)
+    }
+
+    spec from = at
+    base = previous?.latest else first_start
     if previous is some(step)
         and step.start < step.latest
         and stairs.copy_usual(body, edit at) is some(end) {
       // Plain steps come next, so all that matters of the last step is that it starts before it
       // ends.
+      proof if is_saved { at_stretch(body, from, at, base) }
       previous = plain_shape.run(end - 1, 1).first
       continue
     }
 
+    proof if is_saved { at_entry(body, at, base) }
+    proof if is_plain_at(body, at) { plain_comes_first(body[at..]) }
     entry = try read_entry(body, edit at)
-    base = previous?.latest else first_start
-    if entry.plain > 0 {
-      previous = try push(edit stairs, plain_shape, entry.plain, base, previous)
+    proof if is_saved and steps_from(body, at, base + entry.exact().rounds()) is some(rest) {
+      model.rising_split(stairs.steps() + entry.exact().steps(base), rest)
     }
 
-    previous = try push(edit stairs, entry.shape, entry.count, previous?.latest else base, previous)
+    previous = try push_entry(edit stairs, entry, base, previous)
   }
 
+  base = previous?.latest else first_start
+  proof at_end(body, at, base)
   at += 1
-  plain = try leb128.read(body, edit at)
+  plain = try read_varint(body, edit at)
+  proof model.plain_is_spaced(base, plain)
   if plain > 0 {
-    _ = try push(edit stairs, plain_shape, plain, previous?.latest else first_start, previous)
+    _ = try push(edit stairs, plain_shape, plain, base, previous)
   }
 
   if at == body.size and stairs.first_start() == first_start { stairs } else { none }
 }
 
+// Returns the entry's last step, or none if its steps can't follow the previous one.
+inline fn push_entry(edit stairs: Stairs, entry: Entry, base: Round, previous: Step?) -> Step? {
+  spec steps = (old stairs).steps() + entry.exact().steps(base)
+  proved require ends_with(stairs, previous, entry.plain > 0)
+    and base == (previous?.latest else base)
+  claim result is not none or entry.count == 0 or not is_rising(steps)
+  claim if result is some(last) {
+    stairs.steps() == steps
+      and ends_with(stairs, last, false)
+      and last.latest == base + entry.exact().rounds()
+  }
+
+  spec plain = plain_steps(base, base + entry.plain)
+  spec others = entry.shape.steps(base + entry.plain, entry.count)
+  proof model.plain_is_spaced(base, entry.plain)
+  prove steps == stairs.steps() + plain + others
+  proof if is_rising(steps) { model.rising_split(stairs.steps() + plain, others) }
+  proof if entry.count > 0 { format.entry_ends(entry.exact(), base) }
+
+  var before = previous
+  if entry.plain > 0 {
+    before = try push(edit stairs, plain_shape, entry.plain, base, previous)
+  }
+
+  prove stairs.steps() == (old stairs).steps() + plain
+  push(edit stairs, entry.shape, entry.count, before?.latest else base, before)
+}
+
 // Returns the last of the steps, or none if they can't follow the previous one.
 fn push(edit stairs: Stairs, shape: Shape, count: u64, base: Round, previous: Step?) -> Step? {
+  spec steps = (old stairs).steps() + shape.steps(base, count)
+  proved require ends_with(stairs, previous, shape == plain_shape)
+    and base == (previous?.latest else base)
+  claim result is not none or count == 0 or not is_rising(steps)
+  claim if result is some(last) {
+    count > 0 and stairs.steps() == steps and ends_with(stairs, last, false)
+  }
+
+  proof if count > 0 and is_rising(steps) {
+    rising_passes(stairs.steps(), shape.step(base), shape.rise + shape.width, count)
+  }
+
   start = try (try base.checked_add(shape.rise)).checked_sub(shape.span)
   stride = if count > 1 { try shape.rise.checked_add(shape.width) } else { 1 }
   run = try checked_run(start, shape.span, shape.width, try count.checked_sub(1), stride, previous)
+  prove run.steps() == shape.steps(base, count)
+  push_checked(edit stairs, run, proof_only(previous))
+}
+
+// Returns the run's last step.
+inline fn push_checked(edit stairs: Stairs, run: Run, previous: ProofOnly<Step?>) -> Step {
+  proved require ends_with(stairs, previous, true) and may_follow(run, previous)
+  claim stairs.steps() == (old stairs).steps() + run.steps() and ends_with(stairs, result, false)
+
+  proof model.spaced_rises(run.first.exact(), run.stride, run.repeats + 1)
+  proof model.rising_join(stairs.steps(), run.steps())
   stairs.push(run)
   run.last()
 }
 
 fn read_runs(body: [u8]) -> Stairs? {
+  claim terminates
+  claim if result is some(stairs) { stairs.is_valid() }
+
   var stairs = Stairs.new(), previous: Step? = none, at = 0
   while at < body.size {
     decreases body.size - at
+    invariant ends_with(stairs, previous, false)
 
     gap = try leb128.read(body, edit at)
     span = try leb128.read(body, edit at)
@@ -112,8 +210,7 @@ fn read_runs(body: [u8]) -> Stairs? {
     stride = try leb128.read(body, edit at)
     start = try gap.checked_add(previous?.start else 0)
     run = try checked_run(start, span, width, repeats, stride, previous)
-    stairs.push(run)
-    previous = run.last()
+    previous = push_checked(edit stairs, run, proof_only(previous))
   }
 
   stairs
@@ -130,13 +227,7 @@ fn checked_run(
   previous: Step?,
 ) -> Run? {
   claim never panics
-  claim if result is some(run) {
-    run.first.latest + run.repeats * run.stride <= u64.max_value()
-      and (run.repeats == 0 or run.first.latest < run.first.earliest + run.stride)
-      and if previous is some(step) {
-        step.start < run.first.start and step.latest < run.first.earliest
-      }
-  }
+  claim if result is some(run) { may_follow(run, previous) }
 
   earliest = try start.checked_add(span)
   latest = try earliest.checked_add(width)
@@ -145,4 +236,35 @@ fn checked_run(
   if previous is some(step) and (start <= step.start or earliest <= step.latest) { return none }
 
   Run { first: Step { start, earliest, latest }, repeats, stride }
+}
+
+spec fn may_follow(run: Run, previous: Step?) -> Bool {
+  run.first.latest + run.repeats * run.stride <= u64.max_value()
+    and (run.repeats == 0 or run.first.latest < run.first.earliest + run.stride)
+    and if previous is some(step) {
+      step.start < run.first.start and step.latest < run.first.earliest
+    }
+}
+
+// Whether the bytes end with the checksum of all that comes before it.
+pub spec fn is_sealed(saved: [u8]) -> Bool {
+  end = saved.size - 4
+  end >= 8 and saved[end..] == little_endian_bytes(crc.crc32_of(0, saved[..end]))
+}
+
+spec fn little_endian_bytes(number: u32) -> [u8] {
+  [u8.wrap(number), u8.wrap(number >> 8), u8.wrap(number >> 16), u8.wrap(number >> 24)]
+}
+
+// The steps that the bytes hold, if they're in the form that `save` writes.
+pub spec fn saved_steps(saved: [u8]) -> [ExactStep]? {
+  if not is_sealed(saved) or saved[..8] != "stairs2\n".bytes { return none }
+  steps_of_body(saved[8..saved.size - 4])
+}
+
+spec fn steps_of_body(body: [u8]) -> [ExactStep]? {
+  if body.size == 0 { return [] }
+  first = try format.varint_at(body, 0)
+  steps = try steps_from(body, first.end, first.value)
+  if is_rising(steps) and steps.first()?.start == first.value { steps } else { none }
 }

@@ -650,7 +650,6 @@ pub fn Shelves.replace_end(edit self, from: Place, entries: [u8], base: Round) {
   spec earlier = steps_on((old self).sheets()[..number])
   proved require @is_linked() and @has(from) and is_whole(entries)
   proved require number == 0 or base == @sheet(from).base
-  claim 0 <= number < (old self).sheets().size
   claim @is_linked() and @origin() == origin and @end() == base + rounds_in(entries)
   claim @steps() == earlier + steps_in(entries, base)
 
