@@ -106,7 +106,7 @@ inline fn History.neighbors(self, round: Round) -> Neighbors {
 }
 
 // Records a vote, unless it conflicts with a recorded one. Votes may come in any order.
-pub fn History.record(edit self, vote: Vote) fails Conflict {
+pub inline fn History.record(edit self, vote: Vote) fails Conflict {
   claim fails == conflicts(vote, old @recorded)
   claim fails == ((old self).check(vote) is :refused(_))
   claim if fails conflict {
