@@ -14,6 +14,7 @@ pub proof fn repeats_are_clear(history: History, vote: Vote) {
 // between two that are there and share its start. So the same votes conflict as before.
 pub proof fn loading_undoes_saving(history: History, saved: [u8], vote: Vote) {
   require history.to_bytes() returns _, saved == history.to_bytes()
+  claim History.from_bytes(saved) succeeds
   claim if History.from_bytes(saved) returns loaded {
     (not loaded.recorded.has(vote) or history.recorded.has(vote))
       and (not history.recorded.has(vote) or is_between(vote, loaded.recorded))

@@ -201,6 +201,8 @@ pub fn History.to_bytes(self) -> List<u8> {
 // Reads what `to_bytes` wrote. If it fails, don't carry on with an empty history, which would
 // clear any vote.
 pub fn History.from_bytes(saved: [u8]) -> History fails LoadError {
+  claim never panics
+  claim terminates
   claim if succeeds { saving.is_sealed(saved) }
   claim if saving.saved_steps(saved) is some(steps) {
     succeeds and result.recorded == model.corners(steps)

@@ -51,6 +51,9 @@ pub const longest_short_rise = most_codes * longest_extension
 // An entry whose step repeats is written out step by step, if that takes no more bytes than this.
 pub const most_repeated_bytes: u64 = 12
 
+// The most bytes that an entry takes are a code and five varints.
+pub const longest_entry = 1 + 5 * leb128.max_size
+
 // Writing an entry needs this many bytes, since it stores eight at a time.
 pub const room_to_write = 64
 
@@ -181,10 +184,12 @@ pub fn Entry.append_to(self, edit out: List<u8>) {
 
 // Writes the entry at the start of the bytes, and returns its size.
 pub inline fn Entry.write(self, edit out: [u8]) -> Int {
-  proved require @can_be_written()
-  claim out.size == old out.size and 0 <= result <= out.size
+  proved require @can_be_written() and out.size == room_to_write
+  claim never panics
+  claim out.size == old out.size and 0 <= result <= longest_entry
   claim every base: Round { stands_for(out[..result], @exact(), base) }
 
+  proof sizes_are_bounded(self)
   var size = 0
   if @count > 1 and (@count > most_repeated_bytes or @count * @step_size() > most_repeated_bytes) {
     @write_any(edit out, edit size)
@@ -196,7 +201,7 @@ pub inline fn Entry.write(self, edit out: [u8]) -> Int {
   } else {
     for done in 0..@count {
       invariant out.size == old out.size and 0 <= size <= out.size
-      invariant out[..size] == repeated_codes(self, done)
+      invariant out[..size] == repeated_codes(self, done) and size == done * once_codes(self).size
 
       @write_once(edit out, edit size)
     }
@@ -211,14 +216,19 @@ pub inline fn Entry.write(self, edit out: [u8]) -> Int {
 
 fn Entry.step_size(self) -> u64 {
   proved require @can_be_written()
+  claim never panics
+  claim result == once_codes(self).size
 
+  proof sizes_are_bounded(self)
   var scratch = [u8(0); room_to_write], size = 0
   @write_once(edit scratch, edit size)
   u64(size)
 }
 
 inline fn Entry.write_once(self, edit out: [u8], edit size: Int) {
-  proved require 0 <= size <= out.size and @can_be_written()
+  proved require 0 <= size and out.size == room_to_write and @can_be_written()
+  proved require size + once_codes(self).size <= longest_entry
+  claim never panics
   claim out.size == old out.size and 0 <= size <= out.size
   claim out[..size] == (old out)[..old size] + once_codes(self)
 
@@ -259,7 +269,8 @@ inline fn put_extensions(kind: u8, rounds: u64, put: fn(u8, Int)) {
 }
 
 inline fn Entry.write_any(self, edit out: [u8], edit size: Int) {
-  proved require 0 <= size <= out.size
+  proved require 0 <= size and size + any_codes(self).size + 8 <= out.size
+  claim never panics
   claim out.size == old out.size and 0 <= size <= out.size
   claim out[..size] == (old out)[..old size] + any_codes(self)
 
@@ -270,7 +281,8 @@ inline fn Entry.write_any(self, edit out: [u8], edit size: Int) {
 }
 
 inline fn put_shape(shape: Shape, edit out: [u8], edit size: Int) {
-  proved require 0 <= size <= out.size
+  proved require 0 <= size and size + shape_codes(shape).size + 8 <= out.size
+  claim never panics
   claim out.size == old out.size and 0 <= size <= out.size
   claim out[..size] == (old out)[..old size] + shape_codes(shape)
 
@@ -280,7 +292,8 @@ inline fn put_shape(shape: Shape, edit out: [u8], edit size: Int) {
 }
 
 inline fn put_varint(number: u64, edit out: [u8], edit size: Int) {
-  proved require 0 <= size <= out.size
+  proved require 0 <= size and size + leb128.encoding(number).size + 8 <= out.size
+  claim never panics
   claim out.size == old out.size and 0 <= size <= out.size
   claim out[..size] == (old out)[..old size] + leb128.encoding(number)
 
@@ -298,7 +311,8 @@ inline fn put_varint(number: u64, edit out: [u8], edit size: Int) {
 }
 
 inline fn put_copies(byte: u8, copies: Int, edit out: [u8], edit size: Int) {
-  proved require 0 <= size <= out.size and 0 <= copies <= 8
+  proved require 0 <= size <= out.size - 8 and 0 <= copies <= 8
+  claim never panics
   claim out.size == old out.size and size == old size + copies and size <= out.size
   claim out[..size] == (old out)[..old size] + repeated_byte(byte, copies)
   claim if copies == 1 { out[..size] == (old out)[..old size] + [byte] }

@@ -242,6 +242,21 @@ pub proof fn rising_join(a: [ExactStep], b: [ExactStep]) {
   unfold is_rising(b)
 }
 
+// What it takes for evenly spaced steps to rise on from some others.
+pub proof fn spaced_after(done: [ExactStep], first: ExactStep, stride: Int, count: Int) {
+  require count > 0, is_rising(done + spaced(first, stride, count))
+  claim first.is_sound() and first.latest + (count - 1) * stride <= u64.max_value()
+  claim count == 1
+    or (first.precedes(first.shifted(stride)) and first.latest + stride <= u64.max_value())
+  claim done.size == 0 or done[done.size - 1].precedes(first)
+
+  steps = spaced(first, stride, count)
+  rising_split(done, steps)
+  spaced_item(first, stride, count, count - 1)
+  spaced_item(first, stride, count, min(1, count - 1))
+  unfold is_rising(steps)
+}
+
 // A vote passes over the steps that start before it.
 pub proof fn with_vote_after(a: [ExactStep], b: [ExactStep], vote: Vote) {
   require start_before(a, vote.start)

@@ -86,6 +86,7 @@ pub fn load(saved: [u8]) -> Stairs fails LoadError {
 
 fn read_entries(body: [u8]) -> Stairs? {
   spec is_saved = steps_of_body(body) is not none
+  claim never panics
   claim terminates
   claim if result is some(stairs) { stairs.is_valid() }
   claim if steps_of_body(body) is some(steps) { result is some(stairs) and stairs.steps() == steps }
@@ -173,7 +174,7 @@ fn push(edit stairs: Stairs, shape: Shape, count: u64, base: Round, previous: St
   }
 
   proof if count > 0 and is_rising(steps) {
-    rising_passes(stairs.steps(), shape.step(base), shape.rise + shape.width, count)
+    model.spaced_after(stairs.steps(), shape.step(base), shape.rise + shape.width, count)
   }
 
   start = try (try base.checked_add(shape.rise)).checked_sub(shape.span)
@@ -186,8 +187,10 @@ fn push(edit stairs: Stairs, shape: Shape, count: u64, base: Round, previous: St
 // Returns the run's last step.
 inline fn push_checked(edit stairs: Stairs, run: Run, previous: ProofOnly<Step?>) -> Step {
   proved require ends_with(stairs, previous, true) and may_follow(run, previous)
+  claim never panics
   claim stairs.steps() == (old stairs).steps() + run.steps() and ends_with(stairs, result, false)
 
+  prove run.repeats == 0 or run.stride <= run.repeats * run.stride
   proof model.spaced_rises(run.first.exact(), run.stride, run.repeats + 1)
   proof model.rising_join(stairs.steps(), run.steps())
   stairs.push(run)
@@ -195,6 +198,7 @@ inline fn push_checked(edit stairs: Stairs, run: Run, previous: ProofOnly<Step?>
 }
 
 fn read_runs(body: [u8]) -> Stairs? {
+  claim never panics
   claim terminates
   claim if result is some(stairs) { stairs.is_valid() }
 

@@ -107,15 +107,17 @@ pub proof fn key_bounds(sheets: [Sheet], at: Int, origin: Int) {
   format.first_starts(sheets[at].codes, sheets[at].base)
 }
 
-pub proof fn keys_rise(sheets: [Sheet], at: Int, origin: Int) {
-  require follow(sheets, origin), is_rising(steps_on(sheets)), 0 <= at < sheets.size - 1
+pub proof fn keys_rise(sheets: [Sheet], at: Int, later: Int, origin: Int) {
+  require follow(sheets, origin), is_rising(steps_on(sheets)), 0 <= at < later < sheets.size
   require sheets[at].codes.size > 0
-  claim sheets[at].key() <= sheets[at + 1].key()
+  claim sheets[at].key() <= sheets[later].key()
 
   around(sheets, at, origin)
-  key_bounds(sheets, at + 1, origin)
+  around(sheets, later, origin)
+  around(sheets[..later], at, origin)
+  key_bounds(sheets, later, origin)
   format.first_starts(sheets[at].codes, sheets[at].base)
-  prove steps_on(sheets[..at + 1]).has(sheets[at].steps()[0])
+  prove steps_on(sheets[..later]).has(sheets[at].steps()[0])
 }
 
 // One sheet can take another's place if it begins and ends where the others need it to.

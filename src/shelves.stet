@@ -297,7 +297,8 @@ pub simd fn Shelves.copy_to(self, edit out: List<u8>) {
 }
 
 pub fn Shelves.push(edit self, entry: Entry, base: Round) {
-  proved require @is_linked() and base == @end() and entry.can_be_written()
+  proved require @may_append_at(base) and entry.can_be_written()
+  claim never panics
   claim @has_gained(old self, entry.exact().steps(base), entry.exact().rounds())
 
   var bytes = [u8(0); room_to_write]
@@ -310,7 +311,8 @@ pub fn Shelves.room(self) -> Int { capacity - @last.size() }
 
 // Appends whole entries, which have to fit in one page.
 pub fn Shelves.push_bytes(edit self, entries: [u8], base: Round) {
-  proved require @is_linked() and base == @end() and is_whole(entries)
+  proved require @may_append_at(base) and is_whole(entries) and entries.size <= capacity
+  claim never panics
   claim @has_gained(old self, steps_in(entries, base), rounds_in(entries))
 
   if entries.size > @room() { @turn_page(base) }
@@ -322,20 +324,22 @@ pub fn Shelves.push_bytes(edit self, entries: [u8], base: Round) {
 
 // Begins an empty last page.
 inline fn Shelves.turn_page(edit self, base: Round) {
-  proved require @is_linked() and base == @end()
-  claim @has_gained(old self, [], 0)
+  proved require @may_append_at(base)
+  claim never panics
+  claim @has_gained(old self, [], 0) and @last.codes() == []
 
   spec empty = Sheet { base, codes: [] }
   proof sheets.join(@sheets(), [empty], @origin())
   proof sheets.one(empty, base)
   spec filled = @filled_sheets()
   prove filled + [empty] == if @last.codes().size > 0 { @sheets() + [empty] } else { @sheets() }
+  proof last_key_is_latest(self)
   @push_page(Page.new(), base)
 }
 
 // Appends an entry whose step comes after one missed round, or kept its start for a second vote.
 pub inline fn Shelves.push_usual(edit self, entry: Entry, base: Round) {
-  proved require @is_linked() and base == @end() and entry.count == 1 and entry.shape.span == 1
+  proved require @may_append_at(base) and entry.count == 1 and entry.shape.span == 1
   proved require entry.shape.width <= 1 and entry.shape.rise == 2 - entry.shape.width
   claim @has_gained(old self, entry.exact().steps(base), entry.exact().rounds())
 
@@ -870,6 +874,10 @@ pub spec fn Shelves.sheet(self, place: Place) -> Sheet {
 
 pub spec fn Shelves.ends_with(self, entry: Entry) -> Bool {
   short.ends_with(@last.codes(), entry.exact())
+}
+
+pub spec fn Shelves.may_append_at(self, base: Round) -> Bool {
+  @is_linked() and is_rising(@steps()) and base == @end()
 }
 
 // Whether just these steps and rounds have been appended.

@@ -155,6 +155,7 @@ pub inline fn Stairs.try_add_usual(edit self, vote: Vote, streak_end: Round) -> 
 
   spec steps = @steps_to(streak_end)
   proof {
+    parts(self)
     streak_rises(self, streak_end)
     model.plain_join(written, @overlay.writer.end, streak_end)
     model.plain_join(written, streak_end - 1, streak_end)
@@ -228,19 +229,45 @@ pub inline fn Stairs.try_fill(edit self, vote: Vote, streak_end: Round) -> Filli
 // Appends a run, which has to start and end later than every vote here.
 pub fn Stairs.push(edit self, run: Run) {
   proved require @is_intact() and is_rising(@steps() + run.steps())
+  claim never panics
   claim @is_valid() and @steps() == (old self).steps() + run.steps()
 
+  proof model.spaced_after(@steps(), run.first.exact(), run.stride, run.repeats + 1)
   if @is_empty() { self = Stairs.starting_at(run.first.start) }
   @write_top()
-  @overlay.writer.push_run(run, done => @shelves.push(done.entry, done.base))
-  prove @steps() == (old self).steps() + run.steps()
+  proof parts(self)
+  (first, repeated) = @overlay.writer.shapes_of(run)
+  spec others = repeated.steps(run.first.latest, run.repeats)
+  prove @steps() + run.steps() == @steps() + [run.first.exact()] + others
+  proof model.rising_split(@steps() + [run.first.exact()], others)
+  @push_steps(first, 1)
+  if run.repeats > 0 { @push_steps(repeated, run.repeats) }
+}
+
+inline fn Stairs.push_steps(edit self, shape: Shape, count: u64) {
+  spec pushed = shape.steps(old @overlay.writer.end, count)
+  proved require @is_intact()
+    and @overlay.top is none
+    and count > 0
+    and is_rising(@steps() + pushed)
+  proved require @steps().size > 0 or pushed[0].start == @shelves.origin()
+  claim never panics
+  claim @is_valid() and @overlay.top is none and @steps() == (old self).steps() + pushed
+  claim @overlay.writer.end == pushed[count - 1].latest
+
+  proof parts(self)
+  proof model.spaced_after(@steps(), pushed[0], shape.rise + shape.width, count)
+  if @overlay.writer.push(shape, count) is some(done) { @shelves.push(done.entry, done.base) }
+  prove @steps() == (old self).steps() + pushed
 }
 
 inline fn Stairs.write_top(edit self) {
-  proved require @is_joined()
-  claim @is_joined() and @steps() == (old self).steps() and @overlay.top is none
+  proved require @is_intact()
+  claim never panics
+  claim @is_intact() and @steps() == (old self).steps() and @overlay.top is none
   claim @shelves.origin() == (old @shelves).origin()
 
+  proof parts(self)
   if @overlay.write_top() is some(done) { @shelves.push(done.entry, done.base) }
 }
 
@@ -308,6 +335,7 @@ pub fn Stairs.add(edit self, vote: Vote) {
   proof model.add_last(steps, vote)
   if vote.start > newest.start {
     @write_top()
+    proof parts(self)
     if @overlay.push(Step.of(vote)) is some(done) { @shelves.push(done.entry, done.base) }
   } else if vote != newest {
     @overlay.top = (@overlay.top else @pop()).widened_to(vote.target)

@@ -160,6 +160,23 @@ spec fn repeated_codes(entry: Entry, count: Int) -> [u8] {
   if count <= 0 { [] } else { repeated_codes(entry, count - 1) + once_codes(entry) }
 }
 
+proof fn varint_is_short(number: u64) {
+  claim leb128.encoding(number).size <= leb128.max_size
+
+  leb128.reads_back(leb128.encoding(number), number)
+}
+
+proof fn sizes_are_bounded(entry: Entry) {
+  require entry.shape != plain_shape
+  claim any_codes(entry).size <= longest_entry and 1 <= once_codes(entry).size <= longest_entry
+
+  varint_is_short(entry.plain)
+  varint_is_short(entry.shape.rise)
+  varint_is_short(entry.shape.span)
+  varint_is_short(entry.shape.width)
+  varint_is_short(entry.count)
+}
+
 proof fn copies_add_up(code: u8, copies: Int, rest: [u8]) {
   spec one = format.extra_of(code)
 

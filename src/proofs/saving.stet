@@ -105,18 +105,3 @@ proof fn plain_comes_first(codes: [u8]) {
 
   unfold format.parse_short(codes)
 }
-
-// Steps that rise pass every test that loading applies to them.
-proof fn rising_passes(done: [ExactStep], first: ExactStep, stride: Int, count: Int) {
-  require count > 0, is_rising(done + model.spaced(first, stride, count))
-  claim first.is_sound() and first.latest + (count - 1) * stride <= u64.max_value()
-  claim count == 1
-    or (first.precedes(first.shifted(stride)) and first.latest + stride <= u64.max_value())
-  claim done.size == 0 or done[done.size - 1].precedes(first)
-
-  steps = model.spaced(first, stride, count)
-  model.rising_split(done, steps)
-  model.spaced_item(first, stride, count, count - 1)
-  model.spaced_item(first, stride, count, min(1, count - 1))
-  unfold is_rising(steps)
-}
