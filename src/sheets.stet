@@ -107,6 +107,17 @@ pub proof fn key_bounds(sheets: [Sheet], at: Int, origin: Int) {
   format.first_starts(sheets[at].codes, sheets[at].base)
 }
 
+pub proof fn key_is_round(sheets: [Sheet], at: Int, origin: Int) {
+  require follow(sheets, origin), is_rising(steps_on(sheets)), 0 <= at < sheets.size
+  require sheets[at].base >= 0
+  claim sheets[at].key() >= 0
+
+  around(sheets, at, origin)
+  key_bounds(sheets, at, origin)
+  model.rising_ends(sheets[at].steps())
+  format.first_starts(sheets[at].codes, sheets[at].base)
+}
+
 pub proof fn keys_rise(sheets: [Sheet], at: Int, later: Int, origin: Int) {
   require follow(sheets, origin), is_rising(steps_on(sheets)), 0 <= at < later < sheets.size
   require sheets[at].codes.size > 0

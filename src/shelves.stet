@@ -333,7 +333,7 @@ inline fn Shelves.turn_page(edit self, base: Round) {
   proof sheets.one(empty, base)
   spec filled = @filled_sheets()
   prove filled + [empty] == if @last.codes().size > 0 { @sheets() + [empty] } else { @sheets() }
-  proof last_key_is_latest(self)
+  proof sheets.key_is_round(@sheets(), @sheets().size - 1, @origin())
   @push_page(Page.new(), base)
 }
 
@@ -815,8 +815,12 @@ fn Shelf.measure(edit self, changed: Int) {
 
   if @keys.is_empty() { return }
   if changed == 0 { @first_key = @keys[0] }
+
+  // Partway through `spread`, the last key may be an old one that's before the new first. It's
+  // measured again once that has been replaced.
+  rounds = @keys[@keys.size - 1].saturating_sub(@first_key)
   gaps = u64(@keys.size - 1)
-  @pages_per_round = u64.max_value() / max(@keys[@keys.size - 1] - @first_key, gaps + 1) * gaps
+  @pages_per_round = u64.max_value() / max(rounds, gaps + 1) * gaps
 }
 
 pub spec fn Shelves.last_sheet(self) -> Sheet { Sheet { base: @last_base, codes: @last.codes() } }

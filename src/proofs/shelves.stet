@@ -118,26 +118,6 @@ proof fn keys_are_sorted(all: Shelves, at: Int) {
   }
 }
 
-// The last page's key is a round, and no shelf's first key is later.
-proof fn last_key_is_latest(all: Shelves) {
-  spec key = all.last_sheet().key()
-
-  require all.is_linked(), is_rising(all.steps())
-
-  claim key >= 0 and (all.shelves.size == 0 or all.shelves[all.shelves.size - 1].first_key <= key)
-
-  last = all.sheets().size - 1
-  sheets.around(all.sheets(), last, all.origin())
-  sheets.key_bounds(all.sheets(), last, all.origin())
-  model.rising_ends(all.last_sheet().steps())
-  format.first_starts(all.last.codes(), all.last_base)
-  if all.shelves.size > 0 {
-    place = Place { shelf: all.shelves.size - 1, index: 0 }
-    at_place(all, place)
-    sheets.keys_rise(all.sheets(), all.number(place), last, all.origin())
-  }
-}
-
 spec fn Shelf.has_sorted_keys(self) -> Bool {
   every index in 1..@keys.size { @keys[index - 1] <= @keys[index] }
 }
