@@ -7,9 +7,11 @@
 
 pub module
 
+import ./src/counts
 import ./src/model
 import ./src/neighbors { Neighbors }
 import ./src/saving
+import ./src/shelves { Shelves }
 import ./src/stairs { Stairs }
 import ./src/store { Store }
 import ./src/votes { is_penalized, is_truthful }
@@ -67,6 +69,8 @@ fn History.of(take stairs: Stairs) -> History {
 // Says whether a vote conflicts with a recorded one, and doesn't record it. Before you sign a vote,
 // call `record` instead, or two votes that conflict with each other could both be cleared.
 pub fn History.check(self, vote: Vote) -> Verdict {
+  claim never panics
+  claim terminates
   claim (result is :refused(_)) == conflicts(vote, @recorded)
   claim if result is :refused(conflict) { is_fair(conflict, vote, @recorded) }
 
@@ -107,6 +111,8 @@ inline fn History.neighbors(self, round: Round) -> Neighbors {
 
 // Records a vote, unless it conflicts with a recorded one. Votes may come in any order.
 pub inline fn History.record(edit self, vote: Vote) fails Conflict {
+  claim never panics except [counts.plus, Shelves.heap_size, Store.could_use_backlog]
+  claim terminates
   claim fails == conflicts(vote, old @recorded)
   claim fails == ((old self).check(vote) is :refused(_))
   claim if fails conflict {
@@ -167,6 +173,8 @@ fn History.record_unusual(edit self, vote: Vote) fails Conflict {
 // Of the recorded votes that start after the round, returns the one with the earliest target. A
 // vote that starts at the round has to end before that one does.
 pub fn History.earliest_later(self, round: Round) -> Vote? {
+  claim never panics
+  claim terminates
   claim if result is some(found) { found.start > round and @recorded.has(found) }
   claim every vote in @recorded {
     if vote.start > round { result is some(found) and found.target <= vote.target }
@@ -178,6 +186,8 @@ pub fn History.earliest_later(self, round: Round) -> Vote? {
 // Of the recorded votes that start before the round, returns the one with the latest target. A
 // vote that starts at the round has to end after that one does.
 pub fn History.latest_earlier(self, round: Round) -> Vote? {
+  claim never panics
+  claim terminates
   claim if result is some(found) { found.start < round and @recorded.has(found) }
   claim every vote in @recorded {
     if vote.start < round { result is some(found) and found.target >= vote.target }
@@ -192,6 +202,8 @@ pub fn History.heap_size(self) -> Int { @store.heap_size() }
 
 // Returns the whole history, with a checksum. The same votes always give the same bytes.
 pub fn History.to_bytes(self) -> List<u8> {
+  claim never panics except [counts.plus, Stairs.most_entry_bytes, saving.most_bytes]
+  claim terminates
   claim saving.saved_steps(result) is some(steps) and model.stand_for(steps, @recorded)
 
   if @store.merged() is some(merged) { return saving.save(merged, merged.open_end()) }

@@ -5,6 +5,7 @@
 
 part proofs/backlog
 
+import ./counts { plus }
 import ./entries { Entry, longest_short_rise, plain_shape }
 import ./format { ExactEntry }
 import ./model { ExactStep, is_rising, start_before, with_vote }
@@ -29,6 +30,8 @@ pub type Backlog {
 pub fn size_for(rounds: u64) -> u64 { (rounds / 64 + 1) * 16 }
 
 pub fn Backlog.new(origin: Round, end: Round) -> Backlog {
+  proved require origin <= end
+  claim never panics
   claim every round: Round { not result.is_clear(round) and not result.is_filled(round) }
 
   proof zero_has_no_bits()
@@ -60,6 +63,8 @@ pub fn Backlog.cover(
   if entry.plain > 0 and base > @origin { @pace = 1 }
   if @pace != 1 { @pace = @pace.gcd(entry.shape.rise) }
 
+  proof model.rising_ends(steps)
+  prove steps[done.size + entry.plain] == entry.exact().step(base)
   first = base + entry.plain
   end = first + (entry.shape.rise - entry.shape.span)
   prove every round: Round {
@@ -94,9 +99,9 @@ inline fn Backlog.set_clear(edit self, first: Round, end: Round, is_clear: Bool)
     spec before = self
     count = min(limit - at, 64 - at % 64)
     edit word = @words[Int(at / 64)]
-    @unfilled -= (word.clear & ~word.filled).count_ones()
+    unfilled_before = (word.clear & ~word.filled).count_ones()
     word.clear = with_bits(word.clear, at % 64, count, is_clear)
-    @unfilled += (word.clear & ~word.filled).count_ones()
+    @unfilled = plus(@unfilled, (word.clear & ~word.filled).count_ones() - unfilled_before)
     prove @has_set(before, @origin + at, @origin + at + count, is_clear)
     at += count
   }
@@ -128,13 +133,14 @@ pub inline fn Backlog.try_fill(edit self, start: Round) -> Bool {
   proof one_bit(word.clear, at % 64)
   proof one_bit(word.filled, at % 64)
   if word.clear & bit == 0 { return false }
-  @unfilled -= Int(word.filled & bit == 0)
+  @unfilled = plus(@unfilled, -Int(word.filled & bit == 0))
   word.filled |= bit
   true
 }
 
 // Returns the last vote here that starts before the round, unless one in the pages comes between.
 pub fn Backlog.latest_earlier(self, round: Round) -> Vote? {
+  claim never panics
   claim if result is some(vote) { @holds(vote) and vote.start < round }
   claim every other: Round {
     if @is_filled(other) and other < round {
@@ -167,6 +173,8 @@ pub fn Backlog.latest_earlier(self, round: Round) -> Vote? {
 // pages.
 pub fn Backlog.earliest_later(self, round: Round, next_start: Round) -> Vote? {
   proved require round < next_start
+  proved require not @is_filled(u64.max_value())
+  claim never panics
   claim if result is some(vote) { @holds(vote) and round < vote.start }
   claim every other: Round {
     if @is_filled(other) and round < other <= next_start <= other + longest_short_rise {
@@ -193,6 +201,7 @@ fn vote_at(start: Round) -> Vote { Vote { start, target: start + 1 } }
 // returns the limit.
 fn Backlog.first_where(self, is_filled: Bool, from: Round, limit: Round) -> Round {
   proved require from <= limit and (is_filled or from >= @origin)
+  claim never panics
   claim from <= result <= limit and (result == limit or @is_filled(result) == is_filled)
   claim every round: Round {
     if from <= round < result { @is_filled(round) != is_filled }
@@ -223,6 +232,7 @@ fn Backlog.first_where(self, is_filled: Bool, from: Round, limit: Round) -> Roun
 pub fn Backlog.merged(self, stairs: Stairs) -> Stairs {
   spec steps = stairs.steps()
   proved require stairs.is_valid() and @fits(steps)
+  claim never panics
   claim result.is_valid() and result.steps() == @over(steps, 1 << 64)
 
   var merged = Stairs.new(), walk = stairs.walk_from(stairs.first_mark()), previous: Round? = none
@@ -232,6 +242,7 @@ pub fn Backlog.merged(self, stairs: Stairs) -> Stairs {
   loop {
     spec from = if previous is some(start) { Int(start) + 1 } else { 0 }
 
+    decreases walk.rest(stairs.shelves).size
     invariant walk.mark.is_on(stairs.shelves) and steps == passed + walk.rest(stairs.shelves)
     invariant from == (passed.last()?.start else -1) + 1
     invariant merged.is_valid() and start_before(merged.steps(), from)
@@ -271,6 +282,7 @@ fn Backlog.merge(
   proved require is_rising(steps) and @fits(steps) and merged.is_valid()
   proved require @over(steps, from) == merged.steps() + run.steps() + later
   proved require start_before(merged.steps(), from) and from <= last_start
+  claim never panics
   claim merged.is_valid() and start_before(merged.steps(), last_start + 1)
   claim @over(steps, last_start + 1) == merged.steps() + later
 
@@ -281,10 +293,11 @@ fn Backlog.merge(
     invariant rest.steps()[rest.repeats].start == last_start
 
     spec searched = start
+    proof over_rises(self, steps, start)
+    proof model.rising_ends(@over(steps, start))
     start = @first_where(true, start, rest.last_start())
     prove every round in Int(searched)..Int(start) { not @is_filled(u64(round)) }
     proof over_nothing(self, steps, searched, start)
-    proof over_rises(self, steps, start)
     if not @has(start) {
       proof over_nothing(self, steps, start, start + 1)
       return push(edit merged, rest, later)
@@ -306,6 +319,7 @@ fn Backlog.merge(
       proof over_plain(self, steps, merged.steps(), ahead, start, end)
       proof over_rises(self, steps, end)
       proof model.plain_is_spaced(start, end - start)
+      proof model.plain_rises(start, end)
       push(edit merged, plain_shape.run(start, end - start), proof_only(ahead))
       (rest, start) = (rest.part(index, rest.repeats), end)
     } else {

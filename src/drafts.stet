@@ -1,37 +1,71 @@
 // Entries that are being written again, to take the place of some pages.
 
-import ./entries { Entry }
+import ./entries { Entry, Shape }
 import ./format { is_whole, rounds_in, steps_in }
 import ./marks { Mark }
-import ./model { ExactStep, start_before, with_vote }
+import ./model { ExactStep, ends_at, is_clear, is_rising, start_before, with_vote }
+import ./pages
 import ./runs { Run, Step, steps_of }
 import ./shelves { Shelves, at_place }
 import ./votes { Round, Vote }
 import ./writer { Finished, Writer }
-import ./pages
 
-pub data Draft { base: Round, codes: List<u8>, writer: Writer }
+pub data Draft {
+  base: Round,
+  codes: List<u8>,
+  writer: Writer,
+  earlier: ProofOnly<List<ExactStep>>,  // The steps of the pages before it.
+}
 
 // Begins with the entries that come before the mark in its page.
 pub inline fn Draft.up_to(mark: Mark, shelves: Shelves) -> Draft {
   proved require mark.is_on(shelves)
   claim result.is_valid() and result.base == shelves.sheet(mark.place).base
-  claim shelves.steps_before(shelves.number(mark.place)) + result.steps() == mark.done(shelves)
+  claim result.earlier == shelves.steps_before(shelves.number(mark.place))
+  claim result.all_steps() == mark.done(shelves)
   claim result.codes.size == mark.position.at and result.writer == Writer.at(mark.position.base)
 
   var codes = List<u8>()
   codes.reserve(4 * pages.capacity)
   codes.extend(shelves.page(mark.place).entries()[..mark.position.at])
   prove codes == shelves.sheet(mark.place).codes[..mark.position.at]
-  Draft { base: shelves.base(mark.place), codes, writer: Writer.at(mark.position.base) }
+  proof marks.around(mark, shelves)
+  proof marks.done_ends(mark, shelves)
+  proof model.rising_split(mark.done(shelves), mark.rest(shelves))
+  Draft {
+    base: shelves.base(mark.place),
+    codes,
+    writer: Writer.at(mark.position.base),
+    earlier: proof_only(shelves.steps_before(shelves.number(mark.place))),
+  }
 }
 
-pub fn Draft.write(edit self, run: Run) {
-  proved require @is_valid()
-  claim @is_valid() and @base == old @base and @steps() == (old self).steps() + run.steps()
-  claim @knows_newest()
+pub fn Draft.write(edit self, run: Run, later: ProofOnly<List<ExactStep>>) {
+  proved require @is_valid() and is_rising(@all_steps() + run.steps() + later)
+  proved require @all_steps().size > 0 or @writer.end <= run.first.earliest
+  claim never panics
+  claim @has_written(old self, run.steps())
 
-  @writer.push_run(run, done => append_to_all(done, edit @codes, @base))
+  proof model.rising_split(@all_steps() + run.steps(), later)
+  proof model.rising_split(@all_steps(), run.steps())
+  (first, repeated) = @writer.shapes_of(run)
+  spec others = repeated.steps(run.first.latest, run.repeats)
+  prove @all_steps() + run.steps() == @all_steps() + [run.first.exact()] + others
+  proof model.rising_split(@all_steps() + [run.first.exact()], others)
+  @push(first, 1)
+  if run.repeats > 0 { @push(repeated, run.repeats) }
+}
+
+inline fn Draft.push(edit self, shape: Shape, count: u64) {
+  spec pushed = shape.steps(old @writer.end, count)
+  proved require @is_valid() and count > 0 and is_rising(@all_steps() + pushed)
+  claim never panics
+  claim @has_written(old self, pushed)
+
+  proof model.rising_split(@all_steps(), pushed)
+  proof model.rising_ends(pushed)
+  if @writer.push(shape, count) is some(done) { append_to_all(done, edit @codes, @base) }
+  prove @all_steps() == (old self).all_steps() + pushed
 }
 
 // Writes the steps that the writer holds back, which mustn't be plain.
@@ -76,13 +110,27 @@ pub inline fn append(
 }
 
 pub spec fn Draft.is_valid(self) -> Bool {
-  is_whole(@codes) and @writer.is_valid() and @writer.written == @base + rounds_in(@codes)
+  is_whole(@codes)
+    and @writer.is_valid()
+    and @writer.written == @base + rounds_in(@codes)
+    and is_rising(@all_steps())
+    and ends_at(@all_steps(), @writer.end)
 }
 
 pub spec fn Draft.steps(self) -> [ExactStep] { steps_in(@codes, @base) + @writer.steps() }
+pub spec fn Draft.all_steps(self) -> [ExactStep] { @earlier + @steps() }
 
 pub spec fn Draft.knows_newest(self) -> Bool {
   @steps().last() is some(last) and last.start == @writer.newest_start()
+}
+
+spec fn Draft.has_written(self, before: Draft, steps: [ExactStep]) -> Bool {
+  @is_valid()
+    and @base == before.base
+    and @earlier == before.earlier
+    and @knows_newest()
+    and @steps() == before.steps() + steps
+    and @all_steps() == before.all_steps() + steps
 }
 
 // A draft that a vote goes into, when the steps that are copied reach its start.
@@ -90,25 +138,36 @@ pub data Insertion {
   draft: Draft,
   vote: Vote,
   is_waiting: Bool = true,
-  earlier: ProofOnly<List<ExactStep>>,  // The steps of the pages before the draft.
+  steps: ProofOnly<List<ExactStep>>,  // All the steps that there were.
 }
 
 pub fn Insertion.write(edit self, run: Run, seen: ProofOnly<List<ExactStep>>) {
-  proved require @has_copied(seen)
+  proved require @has_copied(seen) and (seen + run.steps()).is_prefix_of(@steps)
+  claim never panics
   claim @goes_on_from(old self) and @has_copied(seen + run.steps())
 
+  proof prefix_takes_vote(seen + run.steps(), @steps, @vote)
+  proof model.rising_split(seen, run.steps())
+  proof model.rising_ends(run.steps())
+  prove (seen + run.steps())[seen.size] == run.first.exact()
   if not @is_waiting or @vote.start > run.last_start() {
     proof if not @is_waiting { model.with_vote_before(seen, run.steps(), @vote) }
-    @draft.write(run)
+    @draft.write(run, proof_only([]))
     return
   }
 
   @is_waiting = false
   proof model.with_vote_after(seen, run.steps(), @vote)
   (before, step, after) = run.parts_with(@vote)
-  if before is some(part) { @draft.write(part) }
-  @draft.write(Run { first: step })
-  if after is some(part) { @draft.write(part) }
+  prove with_vote(seen + run.steps(), @vote)
+    == seen + steps_of(before) + [step.exact()] + steps_of(after)
+  proof model.with_vote_rises(run.steps(), @vote)
+  if before is some(part) {
+    @draft.write(part, proof_only([step.exact()] + steps_of(after)))
+  }
+
+  @draft.write(Run { first: step }, proof_only(steps_of(after)))
+  if after is some(part) { @draft.write(part, proof_only([])) }
   prove (seen + run.steps())[seen.size + run.repeats].start >= @vote.start
 }
 
@@ -118,37 +177,57 @@ pub inline fn Insertion.write_entry(
   base: Round,
   seen: ProofOnly<List<ExactStep>>,
 ) {
-  proved require @has_copied(seen)
-  claim @goes_on_from(old self) and @has_copied(seen + entry.exact().steps(base))
+  spec steps = entry.exact().steps(base)
+  proved require @has_copied(seen) and (seen + steps).is_prefix_of(@steps)
+  proved require entry.count > 0 and is_rising(steps)
+  claim @goes_on_from(old self) and @has_copied(seen + steps)
 
   (plain, others) = entry.runs(base)
+  prove seen + steps_of(plain) + others.steps() == seen + steps
   if plain is some(run) { @write(run, seen) }
-  prove seen + steps_of(plain) + others.steps() == seen + entry.exact().steps(base)
   prove plain is not none or seen + steps_of(plain) == seen
   @write(others, proof_only(seen + steps_of(plain)))
 }
 
 // Writes the vote last, if no step has reached its start.
 pub inline fn Insertion.finish(edit self, seen: ProofOnly<List<ExactStep>>) {
-  proved require @has_copied(seen)
+  proved require @has_copied(seen) and seen.is_prefix_of(@steps)
   claim @goes_on_from(old self) and @draft.is_valid() and @draft.knows_newest()
-  claim @earlier + @draft.steps() == with_vote(seen, @vote)
+  claim @draft.all_steps() == with_vote(seen, @vote)
 
   if @is_waiting {
+    proof prefix_takes_vote(seen, @steps, @vote)
     proof model.with_vote_at(seen, [], @vote)
     prove seen + [] == seen
-    @draft.write(Run { first: Step.of(@vote) })
+    @draft.write(Run { first: Step.of(@vote) }, proof_only([]))
   }
+}
+
+proof fn prefix_takes_vote(prefix: [ExactStep], steps: [ExactStep], vote: Vote) {
+  require prefix.is_prefix_of(steps), is_rising(steps), is_clear(steps, vote)
+  claim is_rising(prefix) and is_clear(prefix, vote) and is_rising(with_vote(prefix, vote))
+
+  prove steps == prefix + steps[prefix.size..]
+
+  model.rising_split(prefix, steps[prefix.size..])
+  model.with_vote_rises(prefix, vote)
 }
 
 // Whether the draft has these steps, and the vote too if they reach its start.
 pub spec fn Insertion.has_copied(self, seen: [ExactStep]) -> Bool {
   @draft.is_valid()
+    and @steps.size > 0
+    and is_rising(@steps)
+    and is_clear(@steps, @vote)
+    and (seen.size > 0 or @draft.writer.end <= min(@vote.start, @steps[0].start))
     and @is_waiting == start_before(seen, @vote.start)
     and (@is_waiting or @draft.knows_newest())
-    and @earlier + @draft.steps() == if @is_waiting { seen } else { with_vote(seen, @vote) }
+    and @draft.all_steps() == if @is_waiting { seen } else { with_vote(seen, @vote) }
 }
 
 pub spec fn Insertion.goes_on_from(self, before: Insertion) -> Bool {
-  @draft.base == before.draft.base and @vote == before.vote and @earlier == before.earlier
+  @draft.base == before.draft.base
+    and @draft.earlier == before.draft.earlier
+    and @vote == before.vote
+    and @steps == before.steps
 }

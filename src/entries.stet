@@ -22,7 +22,7 @@ import leb128
 import masks
 
 import ./format { ExactEntry, Extra, Parsed, extra_in, parse, parse_short, spells, stands_for }
-import ./model { ExactStep, plain_steps, spaced }
+import ./model { ExactStep, is_rising, plain_steps, spaced }
 import ./runs { Run, Step, steps_of }
 import ./short
 import ./votes { Round }
@@ -77,40 +77,64 @@ pub fn Shape.of(step: Step, base: Round) -> Shape {
 
 pub fn Shape.stride(self) -> u64 { @rise + @width }
 
+// Returns the step of this shape that follows the base.
+pub inline fn Shape.first_step(self, base: Round) -> Step {
+  proved require @step(base).is_sound()
+  claim never panics
+  claim result.exact() == @step(base)
+
+  earliest = base + @rise
+  Step { start: earliest - @span, earliest, latest: earliest + @width }
+}
+
 // Returns the run of one or more steps of this shape that follows the base.
 pub inline fn Shape.run(self, base: Round, count: u64) -> Run {
+  proved require count > 0 and is_rising(@steps(base, count))
+  claim never panics
   claim result.steps() == @steps(base, count) and result.repeats == count - 1
   claim result.first.exact() == @step(base)
 
-  earliest = base + @rise
-  first = Step { start: earliest - @span, earliest, latest: earliest + @width }
-  Run { first, repeats: count - 1, stride: if count > 1 { @stride() } else { 1 } }
+  prove [] + @steps(base, count) == @steps(base, count)
+  proof model.spaced_after([], @step(base), @rise + @width, count)
+  Run {
+    first: @first_step(base),
+    repeats: count - 1,
+    stride: if count > 1 { @stride() } else { 1 },
+  }
 }
 
 pub data Entry { plain: u64, shape: Shape, count: u64 = 1 }
 
 // The latest target of the entry's last step.
 pub fn Entry.end(self, base: Round) -> Round {
+  proved require @count > 0 and base + @exact().rounds() <= u64.max_value()
+  claim never panics
   claim result == base + @exact().rounds()
 
+  prove @shape.rise + @shape.width <= (@shape.rise + @shape.width) * @count
   base + @plain + @shape.stride() * @count
 }
 
-pub fn Entry.last_start(self, base: Round) -> Round { @end(base) - @shape.width - @shape.span }
+pub fn Entry.last_start(self, base: Round) -> Round {
+  proved require @count > 0 and model.are_sound(@exact().steps(base))
+  claim never panics
+  claim result == @exact().steps(base).last()?.start
+
+  proof format.entry_ends(@exact(), base)
+  @end(base) - @shape.width - @shape.span
+}
 
 // Returns the entry's plain steps, and its others.
 pub inline fn Entry.runs(self, base: Round) -> (Run?, Run) {
+  proved require @count > 0 and is_rising(@exact().steps(base))
+  claim never panics
   claim steps_of(result.0) + result.1.steps() == @exact().steps(base)
 
+  proof model.rising_split(plain_steps(base, base + @plain), @shape.steps(base + @plain, @count))
+  proof model.rising_ends(plain_steps(base, base + @plain))
   proof model.plain_is_spaced(base, @plain)
   plain: Run? = if @plain > 0 { plain_shape.run(base, @plain) } else { none }
   (plain, @shape.run(base + @plain, @count))
-}
-
-pub inline fn Entry.each_run(self, base: Round, visit: fn(Run)) {
-  (plain, others) = @runs(base)
-  if plain is some(run) { visit(run) }
-  visit(others)
 }
 
 pub inline fn head(plain: u64, is_kept: Bool) -> u8 {
@@ -171,6 +195,7 @@ pub fn Entry.size(self) -> Int {
 
 pub fn Entry.append_to(self, edit out: List<u8>) {
   proved require @can_be_written()
+  claim never panics
   claim out.size >= old out.size and out[..old out.size] == old out
   claim every base: Round { stands_for(out[old out.size..], @exact(), base) }
 

@@ -88,10 +88,10 @@ pub spec fn parse_short(codes: [u8]) -> Parsed? {
     0 < parsed.size <= codes.size
       and (codes[0] == 0x01 or heads(codes[0]))
       and parsed.entry.count == 1
-      and parsed.entry.plain >= 0
-      and parsed.entry.width >= 0
-      and parsed.entry.rise >= 1
-      and parsed.entry.span >= 1
+      and 0 <= parsed.entry.plain <= 94 * parsed.size
+      and 0 <= parsed.entry.width <= 31 * parsed.size
+      and 1 <= parsed.entry.rise <= 31 * parsed.size
+      and 1 <= parsed.entry.span <= parsed.size
   }
 
   code = try codes.first()
@@ -152,9 +152,14 @@ pub spec fn parse(codes: [u8]) -> Parsed? {
   if codes.size > 0 and begins_long(codes[0]) { parse_long(codes) } else { parse_short(codes) }
 }
 
-// A stored entry has a step, and only a long one's may start before the step before it has ended.
-pub spec fn may_store(codes: [u8], entry: ExactEntry) -> Bool {
-  entry.count > 0 and codes.size > 0 and (begins_long(codes[0]) or entry.span <= entry.rise)
+// A stored entry has a step and fits in a page. Only a long one's step may start before the step
+// before it has ended.
+pub spec fn may_store(codes: [u8], parsed: Parsed) -> Bool {
+  entry = parsed.entry
+  entry.count > 0
+    and parsed.size <= 63
+    and codes.size > 0
+    and (begins_long(codes[0]) or entry.span <= entry.rise)
 }
 
 // How many of the codes are whole entries that may be stored. The next two functions are about just
@@ -167,11 +172,7 @@ pub spec fn whole_size(codes: [u8]) -> Int {
   claim result == 0 or is_unextended(codes)
 
   parsed = parse(codes) else return 0
-  if not may_store(codes, parsed.entry) {
-    0
-  } else {
-    parsed.size + whole_size(codes[parsed.size..])
-  }
+  if not may_store(codes, parsed) { 0 } else { parsed.size + whole_size(codes[parsed.size..]) }
 }
 
 pub spec fn rounds_in(codes: [u8]) -> Int {
@@ -181,7 +182,7 @@ pub spec fn rounds_in(codes: [u8]) -> Int {
   claim result >= 0 and (codes.size > 0 or result == 0)
 
   parsed = parse(codes) else return 0
-  if not may_store(codes, parsed.entry) {
+  if not may_store(codes, parsed) {
     0
   } else {
     parsed.entry.rounds() + rounds_in(codes[parsed.size..])
@@ -195,7 +196,7 @@ pub spec fn steps_in(codes: [u8], base: Int) -> [ExactStep] {
   claim (result.size == 0) == (whole_size(codes) == 0)
 
   parsed = parse(codes) else return []
-  if not may_store(codes, parsed.entry) { return [] }
+  if not may_store(codes, parsed) { return [] }
   parsed.entry.steps(base) + steps_in(codes[parsed.size..], base + parsed.entry.rounds())
 }
 
@@ -209,7 +210,8 @@ pub spec fn steps_and_plain(codes: [u8], base: Int, plain: Int) -> [ExactStep] {
 
 // Whether the codes are that one entry, and nothing more.
 pub spec fn spells(codes: [u8], entry: ExactEntry) -> Bool {
-  parse(codes) == Parsed { entry, size: codes.size } and may_store(codes, entry)
+  parsed = Parsed { entry, size: codes.size }
+  parse(codes) == parsed and may_store(codes, parsed)
 }
 
 // Whether the codes have just the entry's steps, though perhaps as several entries.
@@ -322,7 +324,7 @@ pub proof fn join(a: [u8], b: [u8], base: Int) {
 }
 
 pub proof fn step_over(codes: [u8], parsed: Parsed, base: Int) {
-  require parse(codes) == parsed, may_store(codes, parsed.entry)
+  require parse(codes) == parsed, may_store(codes, parsed)
   claim whole_size(codes) == parsed.size + whole_size(codes[parsed.size..])
   claim rounds_in(codes) == parsed.entry.rounds() + rounds_in(codes[parsed.size..])
   claim steps_in(codes, base)

@@ -13,7 +13,7 @@ import ./votes { Round }
 pub data Mark { place: Place, position: Position }
 
 pub fn Mark.first(shelves: Shelves) -> Mark {
-  proved require shelves.is_linked() and shelves.starts_at_origin()
+  proved require shelves.is_linked() and shelves.starts_at_origin() and is_rising(shelves.steps())
   claim result.is_on(shelves) and result.is_first()
   claim result.done(shelves) == [] and result.rest(shelves) == shelves.steps()
 
@@ -27,6 +27,7 @@ pub fn Mark.first(shelves: Shelves) -> Mark {
 // Returns a mark from which the entries can be written again, with a change at the round.
 pub fn Mark.before(shelves: Shelves, round: Round) -> Mark {
   proved require shelves.is_linked() and shelves.starts_at_origin() and is_rising(shelves.steps())
+  claim never panics
   claim result.is_on(shelves) and start_before(result.done(shelves), round)
   claim result.is_first() or shelves.origin() < round
 
@@ -35,6 +36,7 @@ pub fn Mark.before(shelves: Shelves, round: Round) -> Mark {
     invariant shelves.has(place)
 
     proof at_place(shelves, place)
+    proof sheets.are_in_range(shelves.sheets(), shelves.number(place), shelves.origin())
     if shelves.page(place).restart_before(shelves.base(place), round) is some(position) {
       mark = Mark { place, position }
       proof around(mark, shelves)
@@ -85,12 +87,19 @@ pub inline fn Mark.turn_page(edit self, shelves: Shelves) -> Bool {
 pub inline fn Mark.read(edit self, shelves: Shelves) -> Entry {
   spec steps = result.exact().steps(old @position.base)
   proved require @is_on(shelves) and @position.at < shelves.sheet(@place).codes.size
+  claim never panics
+  claim is_rising(steps)
   claim @is_on(shelves) and @place == old @place and @position.at > 0 and result.count > 0
   claim @done(shelves) == (old self).done(shelves) + steps
   claim (old self).rest(shelves) == steps + @rest(shelves)
 
   proof at_place(shelves, @place)
-  shelves.page(@place).read(edit @position)
+  proof around(self, shelves)
+  proof model.rising_split(@done(shelves), @rest(shelves))
+  proof model.rising_ends(@rest(shelves))
+  entry = shelves.page(@place).read(edit @position)
+  proof model.rising_split(entry.exact().steps(old @position.base), @rest(shelves))
+  entry
 }
 
 // Returns the next entry on any page, along with its base.
@@ -103,7 +112,9 @@ pub inline fn Mark.next(edit self, shelves: Shelves) -> (Entry, Round)? {
     (old self).rest(shelves) == []
   }
 
-  claim if result is some((_, base)) { ends_at((old self).done(shelves), base) }
+  claim if result is some((entry, base)) {
+    is_rising(entry.exact().steps(base)) and ends_at((old self).done(shelves), base)
+  }
 
   while @ends_page(shelves) {
     invariant @is_on(shelves) and @rest(shelves) == (old self).rest(shelves)
@@ -122,6 +133,7 @@ pub data Walk { mark: Mark, held: Run?, top: Run?, unread: Run? = none }
 
 pub fn Walk.next(edit self, shelves: Shelves) -> Run? {
   proved require @mark.is_on(shelves)
+  claim never panics
   claim @mark.is_on(shelves) and (old self).rest(shelves) == steps_of(result) + @rest(shelves)
   claim result is not none or @rest(shelves) == []
 
@@ -139,7 +151,10 @@ pub spec fn Walk.rest(self, shelves: Shelves) -> [ExactStep] {
 
 pub spec fn Mark.is_on(self, shelves: Shelves) -> Bool {
   sheet = shelves.sheet(@place)
-  shelves.is_linked() and shelves.has(@place) and @position.is_in(sheet.codes, sheet.base)
+  shelves.is_linked()
+    and is_rising(shelves.steps())
+    and shelves.has(@place)
+    and @position.is_in(sheet.codes, sheet.base)
 }
 
 // The steps before the mark, and those from it on.
@@ -160,15 +175,21 @@ pub proof fn around(mark: Mark, shelves: Shelves) {
   format.split(shelves.sheet(mark.place).codes, mark.position.at, shelves.sheet(mark.place).base)
 }
 
-proof fn done_ends(mark: Mark, shelves: Shelves) {
+pub proof fn done_ends(mark: Mark, shelves: Shelves) {
   require mark.is_on(shelves)
   claim ends_at(mark.done(shelves), mark.position.base)
+  claim mark.done(shelves).size > 0 or (mark.is_first() and mark.position.base == shelves.origin())
 
   number = shelves.number(mark.place)
   sheet = shelves.sheet(mark.place)
   at_place(shelves, mark.place)
   sheets.around(shelves.sheets(), number, shelves.origin())
   sheets.last_ends(shelves.sheets()[..number], shelves.origin())
+  if number > 0 {
+    at_place(shelves, first_place)
+    sheets.around(shelves.sheets()[..number], 0, shelves.origin())
+  }
+
   if mark.position.at > 0 {
     format.last_ends(sheet.codes[..mark.position.at], sheet.base)
   }

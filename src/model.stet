@@ -17,10 +17,15 @@ pub spec fn ExactStep.precedes(self, later: ExactStep) -> Bool {
   @start < later.start and @latest < later.earliest
 }
 
+// Whether all their rounds are in range, so that working them out can't overflow.
+pub spec fn are_sound(steps: [ExactStep]) -> Bool {
+  every step in steps { step.is_sound() }
+}
+
 // Whether the steps are two rising staircases.
 pub spec fn is_rising(steps: [ExactStep]) -> Bool {
   opaque
-  (every step in steps { step.is_sound() }) and every j in 0..steps.size {
+  are_sound(steps) and every j in 0..steps.size {
     every i in 0..j { steps[i].precedes(steps[j]) }
   }
 }
@@ -43,7 +48,7 @@ pub spec fn covers(steps: [ExactStep], vote: Vote) -> Bool {
 pub spec fn corners(steps: [ExactStep]) -> [Vote] {
   opaque
 
-  claim if every step in steps { step.is_sound() } {
+  claim if are_sound(steps) {
     every vote: Vote { result.has(vote) == keeps(steps, vote) }
   }
 

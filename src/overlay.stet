@@ -30,6 +30,8 @@ pub fn Overlay.newest(self) -> Vote {
 // top step.
 pub inline fn Overlay.push(edit self, step: Step) -> Finished? {
   proved require @writer.is_valid() and @top is none
+  proved require @writer.end < step.earliest
+  claim never panics
   claim @writer.has_finished(old @writer, result)
   claim finished_steps(result) + @steps() == (old self).steps() + [step.exact()]
   claim @top is not none or @writer.newest_start() == step.start
@@ -45,6 +47,8 @@ pub inline fn Overlay.push(edit self, step: Step) -> Finished? {
 
 pub inline fn Overlay.write_top(edit self) -> Finished? {
   proved require @writer.is_valid()
+  proved require @top_follows()
+  claim never panics
   claim @writer.has_finished(old @writer, result) and @top is none
   claim finished_steps(result) + @steps() == (old self).steps()
 
@@ -54,6 +58,7 @@ pub inline fn Overlay.write_top(edit self) -> Finished? {
 
 pub fn Overlay.find_neighbors(self, round: Round, edit found: Neighbors) {
   proved require @writer.is_valid() and is_rising(@steps())
+  claim never panics
   claim found.extend(old found, @steps(), round)
 
   if @top is some(top) {
@@ -78,4 +83,10 @@ pub spec fn Overlay.steps(self) -> [ExactStep] { @writer.steps() + @top_steps() 
 // Whether `newest` would be right about the last of all the steps.
 pub spec fn Overlay.knows_newest(self, steps: [ExactStep]) -> Bool {
   @top is not none or @writer.newest_start() == (steps.last()?.start else Int(@writer.end))
+}
+
+pub spec fn Overlay.top_follows(self) -> Bool {
+  if @top is some(top) {
+    @writer.end < top.earliest or (@writer.end == top.earliest and @writer.count == 0)
+  }
 }

@@ -9,7 +9,7 @@ import ./entries {
   byte_of, read_entry, rounds_of,
 }
 import ./format { ExactEntry, is_cut, is_whole, overlap_of, parse, rounds_in, steps_in }
-import ./model { ExactStep, is_filled, is_rising, plain_step, plain_steps }
+import ./model { ExactStep, are_sound, is_filled, is_rising, plain_step, plain_steps }
 import ./neighbors { Neighbors }
 import ./runs { steps_of }
 import ./short { begins_entry, is_short, sum_of_rounds }
@@ -90,6 +90,7 @@ inline fn Page.has_long(self) -> Bool {
 // Returns none if the page is empty, or has a long entry.
 pub simd fn Page.last_entry(self) -> Entry? {
   proved require is_whole(@codes())
+  claim never panics
   claim if result is some(entry) { short.ends_with(@codes(), entry.exact()) }
 
   if @size() == 0 or @has_long() { return none }
@@ -100,6 +101,8 @@ pub simd fn Page.last_entry(self) -> Entry? {
 
 // There has to be a `last_entry`.
 pub fn Page.pop_entry(edit self) {
+  proved require @codes().size > 0 and is_whole(@codes())
+  claim never panics
   claim @codes() == (old self).codes()[..short.last_start((old self).codes())]
 
   size = last_entry_start(@entries())
@@ -109,11 +112,13 @@ pub fn Page.pop_entry(edit self) {
 
 // Returns where the last of some short entries begins.
 inline fn last_entry_start(codes: [u8]) -> Int {
-  claim codes.size > 0 and result == short.last_start(codes)
+  proved require codes.size > 0 and format.is_unextended(codes)
+  claim never panics
+  claim result == short.last_start(codes)
 
   var at = codes.size - 1
   while is_extension(codes[at]) {
-    invariant at < codes.size and short.last_start(codes) == short.start_by(codes, at)
+    invariant 0 <= at < codes.size and short.last_start(codes) == short.start_by(codes, at)
 
     at -= 1
   }
@@ -131,6 +136,7 @@ inline fn last_entry_start(codes: [u8]) -> Int {
 // How many rounds before the page's base its first step starts, if it does.
 pub inline fn Page.overlap(self) -> u64 {
   proved require is_whole(@codes())
+  claim never panics
   claim result == overlap_of(@codes())
 
   proof format.first_starts(@codes(), 0)
@@ -146,8 +152,11 @@ pub inline fn Page.overlap(self) -> u64 {
 // Returns the entry at a position in bytes that are known to be good, and moves past it.
 pub inline fn Position.read(edit self, bytes: [u8]) -> Entry {
   proved require is_cut(bytes, @at) and @at < bytes.size
+  proved require are_sound(@rest(bytes))
+  claim never panics
   claim @has_passed(old self, result, bytes)
 
+  proof first_fits(bytes, self)
   spec before = self
   entry = read_entry(bytes, edit @at) else panic("only whole entries are stored")
   @base = entry.end(@base)
@@ -158,8 +167,11 @@ pub inline fn Position.read(edit self, bytes: [u8]) -> Entry {
 // Does the same in a page. It's quicker to read from all of its bytes, whose number is fixed.
 pub inline fn Page.read(self, edit position: Position) -> Entry {
   proved require is_cut(@codes(), position.at) and position.at < @codes().size
+  proved require are_sound(position.rest(@codes()))
+  claim never panics
   claim position.has_passed(old position, result, @codes())
 
+  proof first_fits(@codes(), position)
   spec before = position
   proof ignore_padding(self, position.at)
   entry = read_entry(@bytes, edit position.at) else panic("only whole entries are stored")
@@ -207,10 +219,11 @@ inline fn widened(sums: [u16; 32], pairs: Int) -> [u16; 32] {
 inline fn Page.locate(self, offset: u64, margin: Int) -> Position? {
   spec codes = @codes()
   proved require is_whole(codes)
+  claim never panics
   claim if result is some(found) {
     is_short(codes)
       and found.is_in(codes, 0)
-      and found.base <= offset
+      and found.base <= min(offset, u16.max_value())
       and (margin <= 0 or found.at == 0 or short.has_entry_by(codes, found.at, offset))
   }
 
@@ -315,6 +328,7 @@ inline fn without_highest_bit(mask: u64) -> u64 {
 // the page has a long entry.
 pub inline fn Page.has_plain(self, offset: u64) -> Bool {
   proved require is_whole(@codes())
+  claim never panics
   claim if result { overlap_of(@codes()) == 0 }
   claim every base: Round {
     if result { @steps(base).has(plain_step(base + offset)) }
@@ -364,6 +378,7 @@ pub inline fn Page.try_fill(edit self, base: Round, vote: Vote, may_free: Bool) 
   spec codes = (old self).codes()
   proved require is_whole(codes) and base <= vote.start and vote.target == vote.start + 1
   proved require overlap_of(codes) > 0 or is_rising(steps_in(codes, base))
+  claim never panics
   claim if result is :not_done | :repeated { identical(self, old self) }
   claim if result is not :not_done { overlap_of(codes) == 0 and base < vote.start }
   claim if result is :repeated { model.covers(@steps(base), vote) }
@@ -407,6 +422,7 @@ pub inline fn Page.try_fill(edit self, base: Round, vote: Vote, may_free: Bool) 
   }
 
   first_size = patch.size
+  if first_size >= 8 { return :not_done }
   proof fill_entry(codes, from.at, end, base, entry.exact(), vote, patch.all, rest.exact())
 
   // The entry's own step may now be plain too, and then it belongs to the next entry.
@@ -466,6 +482,7 @@ pub inline fn Page.try_fill(edit self, base: Round, vote: Vote, may_free: Bool) 
 inline fn Page.read_short(self, edit at: Int) -> Entry {
   spec codes = @codes()
   proved require is_short(codes) and is_cut(codes, at) and at < codes.size
+  claim never panics
   claim has_entry(codes, old at, at, result.exact()) and result.count == 1
 
   spec from = at
@@ -485,8 +502,12 @@ inline fn Patch.add(edit self, entry: Entry) {
   spec codes = entries.short_codes(entry)
   proved require 1 <= entry.shape.span <= entry.shape.rise and entry.shape != plain_shape
   proved require entry.count == 1
+  proved require @size < 8
+    and max(entry.plain, max(entry.shape.rise, entry.shape.width)) <= u16.max_value()
+  claim never panics
   claim @all == old @all + codes
-  claim format.spells(codes, entry.exact()) and not format.begins_long(codes[0]) by {
+  claim (codes.size >= 8 or format.spells(codes, entry.exact()))
+      and not format.begins_long(codes[0]) by {
     entries.short_reads_back(entry)
   }
 
@@ -494,7 +515,7 @@ inline fn Patch.add(edit self, entry: Entry) {
 }
 
 inline fn Patch.put(edit self, code: u8, copies: Int) {
-  proved require copies >= 0
+  proved require copies >= 0 and @size + copies <= Int.max_value()
   claim @all == old @all + repeated_byte(code, copies)
 
   @codes = filled_from(@codes, @size & 7, code)
@@ -516,6 +537,7 @@ inline fn filled_from(word: u64, at: Int, code: u8) -> u64 {
 inline fn Page.patched(self, from: Int, to: Int, patch: Patch) -> Page {
   proved require 0 <= from <= to <= @codes().size and patch.size < 8
   proved require @codes().size - (to - from) + patch.size <= capacity
+  claim never panics
   claim result.codes() == @codes()[..from] + patch.all + @codes()[to..]
 
   size = u8(@size() - (to - from) + patch.size)
@@ -540,6 +562,9 @@ inline fn Page.patched(self, from: Int, to: Int, patch: Patch) -> Page {
 // Whether the entry here might repeat often enough to be written with a count. If it did, its
 // copies would go on for at least four bytes to one side, or to the edge of the page.
 inline fn Page.may_repeat(self, at: Int, size: Int) -> Bool {
+  proved require 0 <= at <= capacity and 0 <= size <= @codes().size
+  claim never panics
+
   (step, limit) = (u8(size), u8(@size() - size))
   differing = masks.bitmask_x64(k => u8(k) < limit and @bytes[k] != @bytes[(u8(k) +% step) & 63])
   ((differing >> at) & 0xf == 0) | (((differing <<% (63 - at)) >> 59) & 0xf == 0)
@@ -548,6 +573,7 @@ inline fn Page.may_repeat(self, at: Int, size: Int) -> Bool {
 // Adds a plain step before the first entry, if that only changes its head.
 pub fn Page.try_prepend(edit self) -> Bool {
   proved require is_whole(@codes())
+  claim never panics
   claim if result {
     is_whole(@codes()) and overlap_of(@codes()) == 0 and overlap_of((old self).codes()) == 0
   }
@@ -569,7 +595,7 @@ pub fn Page.try_prepend(edit self) -> Bool {
 
   var at = 0
   while @bytes[at] == filler {
-    invariant 0 <= at <= 64 and every k in 0..at { @bytes[k] == filler }
+    invariant 0 <= at <= capacity and every k in 0..at { @bytes[k] == filler }
 
     at += 1
   }
@@ -594,12 +620,15 @@ pub fn Page.try_prepend(edit self) -> Bool {
 // that's earlier.
 simd fn Page.position_before(self, base: Round, round: Round, margin: Int) -> Position {
   proved require is_whole(@codes())
+  proved require base + rounds_in(@codes()) <= u64.max_value()
+  claim never panics
   claim result.is_in(@codes(), base)
   claim margin <= 0 or result.at == 0 or any step in result.rest(@codes()) { step.start < round }
 
   prove @codes()[0..] == @codes()
 
   found = @locate(round - min(round, base), margin) else return Position { at: 0, base }
+  proof format.split(@codes(), found.at, base)
   proof if margin > 0 and found.at > 0 {
     short.entry_starts_by(@codes(), found.at, base, round - min(round, base))
   }
@@ -611,8 +640,11 @@ simd fn Page.position_before(self, base: Round, round: Round, margin: Int) -> Po
 pub fn Page.find_neighbors(self, base: Round, round: Round, edit found: Neighbors) {
   spec codes = @codes()
   proved require is_whole(codes) and is_rising(@steps(base))
+  claim never panics
   claim found.extend(old found, @steps(base), round)
 
+  proof model.rising_ends(@steps(base))
+  proof if codes.size > 0 { format.last_ends(codes, base) }
   var position = @position_before(base, round, 1), earlier: Vote? = none
   spec from = position
   spec var passed: List<ExactStep> = []
@@ -626,12 +658,15 @@ pub fn Page.find_neighbors(self, base: Round, round: Round, edit found: Neighbor
     invariant is_latest_earlier(earlier, passed, round)
     invariant visited.size == 0 or visited[visited.size - 1].start >= round
 
+    proof model.rising_split(passed + visited, position.rest(codes))
+    proof model.rising_ends(position.rest(codes))
     entry_base = position.base
     entry = @read(edit position)
     spec steps = entry.exact().steps(entry_base)
     prove from.rest(codes) == passed + visited + steps + position.rest(codes)
     proof model.rising_split(passed + visited + steps, position.rest(codes))
     proof model.rising_split(passed + visited, steps)
+    proof model.rising_ends(steps)
     proof format.entry_ends(entry.exact(), entry_base)
 
     last_start = entry.last_start(entry_base)
@@ -667,6 +702,8 @@ pub fn Page.find_neighbors(self, base: Round, round: Round, edit found: Neighbor
 
 inline fn find_in_entry(entry: Entry, base: Round, round: Round, edit found: Neighbors) {
   proved require is_rising(entry.exact().steps(base))
+  proved require entry.count > 0
+  claim never panics
   claim found.extend(old found, entry.exact().steps(base), round)
 
   (plain, others) = entry.runs(base)
@@ -682,13 +719,17 @@ inline fn find_in_entry(entry: Entry, base: Round, round: Round, edit found: Nei
 // not to repeat the one before it. A Writer can begin there.
 pub fn Page.restart_before(self, base: Round, round: Round) -> Position? {
   proved require is_whole(@codes())
+  proved require are_sound(@steps(base))
+  claim never panics
   claim if result is some(found) {
     found.is_in(@codes(), base) and any step in found.rest(@codes()) { step.start < round }
   }
 
+  proof if @codes().size > 0 { format.last_ends(@codes(), base) }
   prove @codes()[0..] == @codes()
 
   near = @position_before(base, round, 2)
+  proof format.split(@codes(), near.at, base)
   if @restart_after(near, round) is some(position) { return position }
   if near.at > 0 { @restart_after(Position { at: 0, base }, round) } else { none }
 }
@@ -696,13 +737,15 @@ pub fn Page.restart_before(self, base: Round, round: Round) -> Position? {
 fn Page.restart_after(self, from: Position, round: Round) -> Position? {
   spec codes = @codes()
   proved require is_cut(codes, from.at)
+  proved require are_sound(from.rest(codes))
+  claim never panics
   claim if result is some(found) {
     found.is_in(codes, from.origin(codes)) and any step in found.rest(codes) { step.start < round }
   }
 
   var position = from, found: Position? = none, previous: Entry? = none
   while position.at < @size() {
-    invariant position.is_in(codes, from.origin(codes))
+    invariant position.is_in(codes, from.origin(codes)) and are_sound(position.rest(codes))
     invariant if found is some(latest) {
       latest.is_in(codes, from.origin(codes))
         and any step in latest.rest(codes) { step.start < round }
@@ -722,6 +765,9 @@ fn Page.restart_after(self, from: Position, round: Round) -> Position? {
 // Returns the position after as many whole entries as fit in the limit, or after one if none does.
 pub fn cut(bytes: [u8], from: Position, limit: Int) -> Position {
   proved require is_cut(bytes, from.at)
+  proved require are_sound(from.rest(bytes))
+  claim never panics
+  claim are_sound(result.rest(bytes)) and result.at - from.at <= max(limit, capacity)
   claim result.is_in(bytes, from.origin(bytes)) and (result.at > from.at or from.at == bytes.size)
   claim result.at >= from.at and is_whole(bytes[from.at..result.at])
   claim result.base == from.base + rounds_in(bytes[from.at..result.at])
@@ -729,7 +775,8 @@ pub fn cut(bytes: [u8], from: Position, limit: Int) -> Position {
   var position = from
   while position.at < bytes.size {
     invariant position.is_in(bytes, from.origin(bytes)) and position.at >= from.at
-    invariant is_whole(bytes[from.at..position.at])
+    invariant is_whole(bytes[from.at..position.at]) and are_sound(position.rest(bytes))
+    invariant position.at - from.at <= max(limit, capacity)
     invariant position.base == from.base + rounds_in(bytes[from.at..position.at])
 
     var next = position
@@ -767,7 +814,7 @@ pub spec fn Position.rest(self, codes: [u8]) -> [ExactStep] {
 // Whether the position has moved on by just that entry.
 pub spec fn Position.has_passed(self, before: Position, entry: Entry, codes: [u8]) -> Bool {
   steps = entry.exact().steps(before.base)
-  0 <= before.at < @at
+  0 <= before.at < @at <= before.at + capacity
     and @is_in(codes, before.origin(codes))
     and entry.count > 0
     and format.stands_for(codes[before.at..@at], entry.exact(), before.base)

@@ -1,6 +1,7 @@
 import random
 
 import ./entries { Shape }
+import ./helpers { runs_of }
 
 // Returns as many random entries as fit in a page, and the votes at the corners of their steps.
 fn any_entries(edit rng: random.Rng, base: Round, may_be_long: Bool) -> (List<u8>, List<Vote>) {
@@ -16,11 +17,11 @@ fn any_entries(edit rng: random.Rng, base: Round, may_be_long: Bool) -> (List<u8
     entry = Entry { plain: u64(rng.below(if rng.chance(0.1) { 200 } else { 3 })), shape }
     if bytes.size + entry.size() > capacity { break }
     entry.append_to(edit bytes)
-    entry.each_run(end, run => {
+    for run in runs_of(entry, end) {
       for index in 0..=run.repeats {
         votes.extend([run.step(index).earliest_vote(), run.step(index).latest_vote()])
       }
-    })
+    }
 
     end = entry.end(end)
   }

@@ -3,7 +3,7 @@
 // Among votes that don't conflict, a later start always has a later target. So both staircases
 // rise at the same rounds, those at which some vote starts, and one Step holds a corner of each.
 
-import ./model { ExactStep, is_rising, spaced, start_before, with_vote }
+import ./model { ExactStep, are_sound, is_rising, spaced, start_before, with_vote }
 import ./neighbors { Neighbors }
 import ./votes { Round, Vote }
 
@@ -26,11 +26,13 @@ pub fn Step.widened_to(self, target: Round) -> Step {
 pub data Run { first: Step, repeats: u64 = 0, stride: u64 = 1 } where stride >= 1
 
 pub fn Run.step(self, index: u64) -> Step {
+  proved require are_sound(@steps())
   require index <= @repeats
-  claim result.exact() == @steps()[index] by {
-    model.spaced_item(@first.exact(), @stride, @repeats + 1, index)
-  }
+  claim never panics
+  claim result.exact() == @steps()[index]
 
+  proof model.spaced_item(@first.exact(), @stride, @repeats + 1, index)
+  prove @first.exact().shifted(index * @stride).is_sound()
   shift = index * @stride
   Step {
     start: @first.start + shift,
@@ -39,27 +41,33 @@ pub fn Run.step(self, index: u64) -> Step {
   }
 }
 
-pub fn Run.last(self) -> Step { @step(@repeats) }
+pub fn Run.last(self) -> Step {
+  proved require are_sound(@steps())
+
+  @step(@repeats)
+}
 
 pub fn Run.last_start(self) -> Round {
-  claim result == @steps()[@repeats].start by {
-    model.spaced_item(@first.exact(), @stride, @repeats + 1, @repeats)
-  }
-
+  proved require are_sound(@steps())
+  claim never panics
+  claim result == @steps()[@repeats].start
   claim every index, step in @steps() { step.start <= result } by {
     model.spaced_item(@first.exact(), @stride, @repeats + 1, index)
     prove index * @stride <= @repeats * @stride
   }
 
+  proof model.spaced_item(@first.exact(), @stride, @repeats + 1, @repeats)
   @first.start + @repeats * @stride
 }
 
 // Returns the index of the first step that starts at the round or after it.
 pub fn Run.index_from(self, round: Round) -> u64 {
-  require round <= @last_start()
+  proved require are_sound(@steps()) and round <= @steps()[@repeats].start
+  claim never panics
   claim result <= @repeats and @steps()[result].start >= round
   claim start_before(@steps()[..result], round)
 
+  proof model.spaced_item(@first.exact(), @stride, @repeats + 1, @repeats)
   index = if round <= @first.start { 0 } else { (round - @first.start - 1) / @stride + 1 }
   prove @first.start + index * @stride >= round
   prove index == 0 or @first.start + (index - 1) * @stride < round
@@ -74,7 +82,9 @@ pub fn Run.index_from(self, round: Round) -> u64 {
 
 // Returns the steps from one index to another, including both.
 pub fn Run.part(self, first: u64, last: u64) -> Run {
+  proved require are_sound(@steps())
   require first <= last <= @repeats
+  claim never panics
   claim result.steps() == @steps()[first..last + 1] by {
     model.spaced_part(@first.exact(), @stride, @repeats + 1, first, last + 1)
   }
@@ -85,6 +95,7 @@ pub fn Run.part(self, first: u64, last: u64) -> Run {
 // Adds this run's two steps on either side of the round to the round's neighbors.
 pub fn Run.find_neighbors(self, round: Round, edit neighbors: Neighbors) {
   proved require is_rising(@steps())
+  claim never panics
   claim neighbors.extend(old neighbors, @steps(), round)
 
   proof unfold is_rising(@steps())
@@ -108,6 +119,8 @@ pub fn Run.find_neighbors(self, round: Round, edit neighbors: Neighbors) {
 // Returns the steps that come before a vote, the vote's own step, and the rest. The vote must not
 // start after the last step.
 pub inline fn Run.parts_with(self, vote: Vote) -> (Run?, Step, Run?) {
+  proved require are_sound(@steps()) and vote.start <= @steps()[@repeats].start
+  claim never panics
   claim steps_of(result.0) + [result.1.exact()] + steps_of(result.2) == with_vote(@steps(), vote)
 
   index = @index_from(vote.start)

@@ -42,9 +42,7 @@ pub fn save(stairs: Stairs, streak_end: Round) -> List<u8> {
   claim saved_steps(result) == stairs.steps_to(streak_end)
 
   var out = List<u8>()
-  out.reserve_exact(
-    signature.size + stairs.most_entry_bytes() + 2 * leb128.max_size + 1 + checksum_size
-  )
+  out.reserve_exact(most_bytes(stairs))
   out.extend(signature)
   write_body(stairs, streak_end, edit out)
   spec unsealed = out
@@ -52,6 +50,10 @@ pub fn save(stairs: Stairs, streak_end: Round) -> List<u8> {
   prove out[..out.size - checksum_size] == unsealed
   prove out[signature.size..out.size - checksum_size] == unsealed[signature.size..]
   out
+}
+
+pub inline fn most_bytes(stairs: Stairs) -> Int {
+  signature.size + stairs.most_entry_bytes() + 2 * leb128.max_size + 1 + checksum_size
 }
 
 inline fn write_body(stairs: Stairs, streak_end: Round, edit out: List<u8>) {
@@ -109,7 +111,7 @@ fn read_entries(body: [u8]) -> Stairs? {
       // Plain steps come next, so all that matters of the last step is that it starts before it
       // ends.
       proof if is_saved { at_stretch(body, from, at, base) }
-      previous = plain_shape.run(end - 1, 1).first
+      previous = plain_shape.first_step(end - 1)
       continue
     }
 

@@ -1,5 +1,7 @@
 import random
 
+import ./helpers { runs_of }
+
 // Bytes with the first form's signature and a right checksum around any varints.
 fn forged(numbers: [u64]) -> List<u8> {
   var out = copy first_signature.bytes
@@ -73,7 +75,7 @@ fn runs_in(saved: [u8]) -> List<Run> {
   if saved.size == signature.size + checksum_size { return runs }
   var base = leb128.read(saved, edit at) else panic("it has a first start")
   while read_entry(saved, edit at) is some(entry) {
-    entry.each_run(base, run => runs.push(run))
+    runs.append(runs_of(entry, base))
     base = entry.end(base)
   }
 

@@ -107,15 +107,17 @@ pub proof fn key_bounds(sheets: [Sheet], at: Int, origin: Int) {
   format.first_starts(sheets[at].codes, sheets[at].base)
 }
 
-pub proof fn key_is_round(sheets: [Sheet], at: Int, origin: Int) {
+pub proof fn are_in_range(sheets: [Sheet], at: Int, origin: Int) {
   require follow(sheets, origin), is_rising(steps_on(sheets)), 0 <= at < sheets.size
-  require sheets[at].base >= 0
-  claim sheets[at].key() >= 0
+  require 0 <= sheets[at].base, sheets[at].codes.size > 0 or sheets[at].base <= u64.max_value()
+  claim model.are_sound(sheets[at].steps()) and sheets[at].key() >= 0
+  claim sheets[at].end() <= u64.max_value()
 
   around(sheets, at, origin)
   key_bounds(sheets, at, origin)
   model.rising_ends(sheets[at].steps())
   format.first_starts(sheets[at].codes, sheets[at].base)
+  if sheets[at].codes.size > 0 { format.last_ends(sheets[at].codes, sheets[at].base) }
 }
 
 pub proof fn keys_rise(sheets: [Sheet], at: Int, later: Int, origin: Int) {
@@ -171,10 +173,15 @@ pub proof fn reach_further(
     is_cut(all.codes, to),
     is_whole(next.codes)
 
-  claim reach(sheets + [next], origin, earlier, all, to)
+  require all.base >= 0, model.are_sound(all.steps())
 
+  claim reach(sheets + [next], origin, earlier, all, to) and next.key() >= 0
+
+  format.split(all.codes, to, all.base)
+  format.first_starts(next.codes, next.base)
   join(sheets, [next], origin)
   one(next, next.base)
   prove all.codes[..to] == all.codes[..at] + next.codes
   format.join(all.codes[..at], next.codes, all.base)
+  prove next.codes.size == 0 or all.steps().has(next.steps()[0])
 }

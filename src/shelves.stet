@@ -5,9 +5,10 @@
 
 part proofs/shelves
 
+import ./counts { plus }
 import ./entries { Entry, filler_steps, head, room_to_write }
 import ./format { is_cut, is_whole, overlap_of, rounds_in, steps_in }
-import ./model { ExactStep, is_filled, is_rising, plain_step, plain_steps }
+import ./model { ExactStep, are_sound, is_filled, is_rising, plain_step, plain_steps }
 import ./neighbors { Neighbors }
 import ./pages { Filling, Page, Position, capacity }
 import ./sheets { Sheet, end_of, follow, reach, steps_on }
@@ -64,7 +65,11 @@ pub fn Shelves.is_empty(self) -> Bool {
   @shelves.is_empty() and @last.size() == 0
 }
 
-pub fn Shelves.page_count(self) -> Int { @shelves.sum(shelf => shelf.pages.size) + 1 }
+pub fn Shelves.page_count(self) -> Int {
+  var count = 1
+  for shelf in @shelves { count = plus(count, shelf.pages.size) }
+  count
+}
 
 // The bytes that the shelves' pages and their keys take.
 pub fn Shelves.heap_size(self) -> Int { (@page_count() - 1) * (64 + 8) }
@@ -80,8 +85,12 @@ pub inline fn Shelves.page(self, place: Place) -> read Page {
 
 pub inline fn Shelves.base(self, place: Place) -> Round {
   proved require @has(place)
+  proved require @is_linked() and is_rising(@steps())
+  claim never panics
   claim result == @sheet(place).base
 
+  proof at_place(self, place)
+  proof sheets.are_in_range(@sheets(), @number(place), @origin())
   if place.shelf == @shelves.size { return @last_base }
   shelf = @shelves[place.shelf]
   shelf.keys[place.index] + shelf.pages[place.index].overlap()
@@ -126,8 +135,10 @@ pub fn Shelves.before(self, place: Place) -> Place? {
 // Returns the last page whose key is before the round, or else the first page.
 pub simd fn Shelves.find(self, round: Round) -> Place {
   proved require @is_linked() and is_rising(@steps())
+  claim never panics
   claim @has(result) and (result == first_place or @sheet(result).key() < round)
 
+  proof sheets.are_in_range(@sheets(), @sheets().size - 1, @origin())
   if @shelves.is_empty() or (@last_base - @last.overlap() < round and @last.size() > 0) {
     return @last_place()
   }
@@ -141,6 +152,7 @@ pub simd fn Shelves.find(self, round: Round) -> Place {
 // at once.
 pub simd fn Shelves.has_plain(self, round: Round) -> Bool {
   proved require @is_linked()
+  claim never panics
   claim if result { @steps().has(plain_step(round)) }
 
   proof at_place(self, @last_place())
@@ -196,6 +208,7 @@ inline fn Shelf.find(self, round: Round) -> Int {
 pub inline fn Shelves.neighbors(self, round: Round) -> Neighbors {
   spec none_yet = Neighbors {}
   proved require @is_linked() and is_rising(@steps())
+  claim never panics
   claim result.extend(none_yet, @steps(), round)
 
   var place = @find(round)
@@ -267,6 +280,7 @@ inline fn Shelves.neighbors_through(self, place: Place, round: Round) -> Neighbo
 
 fn Shelves.find_in_page(self, place: Place, round: Round, edit found: Neighbors) {
   proved require @is_linked() and is_rising(@steps()) and @has(place)
+  claim never panics
   claim found.extend(old found, @sheet(place).steps(), round)
 
   proof at_place(self, place)
@@ -333,7 +347,7 @@ inline fn Shelves.turn_page(edit self, base: Round) {
   proof sheets.one(empty, base)
   spec filled = @filled_sheets()
   prove filled + [empty] == if @last.codes().size > 0 { @sheets() + [empty] } else { @sheets() }
-  proof sheets.key_is_round(@sheets(), @sheets().size - 1, @origin())
+  proof sheets.are_in_range(@sheets(), @sheets().size - 1, @origin())
   @push_page(Page.new(), base)
 }
 
@@ -395,6 +409,8 @@ pub simd fn Shelves.try_fill(edit self, vote: Vote, may_free: Bool) -> Filling {
   place = Place { shelf: number, index: @shelves[number].find(vote.start) }
   filling = @try_fill_shelved(place, vote)
   if filling is :done and @shelves[number].pages[place.index].size() <= joined_size / 2 {
+    proof unfold is_filled((old self).steps(), vote, @steps() + plain_steps(@end(), @end()))
+    proof model.with_vote_rises((old self).steps(), vote)
     @join_if_small(place)
   }
 
@@ -451,8 +467,11 @@ inline fn Shelves.try_fill_shelved(edit self, place: Place, vote: Vote) -> Filli
 
 fn Shelves.join_if_small(edit self, place: Place) {
   proved require @is_linked() and @has(place)
+  proved require is_rising(@steps())
   claim @has_gained(old self, [], 0)
 
+  proof at_place(self, place)
+  proof sheets.are_in_range(@sheets(), @number(place), @origin())
   proof at_place(self, place)
   proof sheets.around(@sheets(), @number(place), @origin())
 
@@ -466,6 +485,7 @@ fn Shelves.join_if_small(edit self, place: Place) {
 // Adds a plain step that ends at the first page's base, if it can be done in place.
 pub inline fn Shelves.try_prepend(edit self, vote: Vote) -> Bool {
   proved require @is_linked() and vote.target == vote.start + 1
+  claim never panics
   claim result or identical(self, old self)
   claim if result {
     @is_linked() and @origin() == vote.start and @end() == (old self).end()
@@ -500,6 +520,8 @@ pub inline fn Shelves.try_prepend(edit self, vote: Vote) -> Bool {
 // Makes this the last page.
 pub fn Shelves.push_page(edit self, page: Page, base: Round) {
   proved require is_whole(page.codes())
+  proved require @last_sheet().key() >= 0
+  claim never panics
   claim @sheets() == (old self).filled_sheets() + [Sheet { base, codes: page.codes() }]
   claim @last_sheet() == Sheet { base, codes: page.codes() }
 
@@ -542,17 +564,19 @@ pub fn Shelves.replace(edit self, from: Place, count: Int, entries: [u8], base: 
     proof at_place(self, next)
     proof sheets.around(before, first + count - 1, @origin())
     proof sheets.around(before, first + count, @origin())
+    proof sheets.are_in_range(before, first + count, @origin())
     proof format.join(entries, @sheet(next).codes, base)
     joined = concat([entries, @page(next).entries()])
     prove joined == entries + @sheet(next).codes
-    @spread(from, next, count + 1, joined, base)
+    @spread(from, next, plus(count, 1), joined, base)
   } else if @joinable(@before(from), entries.size) is some(previous) {
     proof at_place(self, previous)
     proof sheets.around(before, first - 1, @origin())
+    proof sheets.are_in_range(before, first - 1, @origin())
     proof format.join(@sheet(previous).codes, entries, @sheet(previous).base)
     joined = concat([@page(previous).entries(), entries])
     prove joined == @sheet(previous).codes + entries
-    @spread(previous, last, count + 1, joined, @base(previous))
+    @spread(previous, last, plus(count, 1), joined, @base(previous))
   } else {
     @spread(from, last, count, entries, base)
   }
@@ -574,6 +598,7 @@ fn Shelves.spread(edit self, first: Place, last: Place, count: Int, entries: [u8
   spec all = Sheet { base, codes: entries }
   proved require @has(first) and @has(last) and @number(last) == number + count - 1
   proved require @may_replace(number, count, all)
+  claim never panics
   claim @has_replaced(before, number, count, all)
 
   proof at_place(self, first)
@@ -591,10 +616,12 @@ fn Shelves.spread(edit self, first: Place, last: Place, count: Int, entries: [u8
   while position.at < entries.size {
     invariant reach(done, origin, earlier, all, position.at)
     invariant position.at == entries.size or position.is_in(entries, base)
-    invariant unused <= count and @sheets() == done + before[number + count - max(unused, 0)..]
+    invariant count - position.at <= unused <= count
+      and @sheets() == done + before[number + count - max(unused, 0)..]
     invariant @number(place) == done.size
       and if unused > 0 { @has(place) } else { @has_room(place) }
 
+    proof format.split(entries, position.at, base)
     end = page_end(entries, position, place == first_place)
     page = Page.of(entries[position.at..end.at])
     proof sheets.reach_further(done, origin, earlier, all, position.at, end.at)
@@ -635,6 +662,9 @@ fn Shelves.spread(edit self, first: Place, last: Place, count: Int, entries: [u8
 // needs room in its first. The last page's end has no base, since nothing needs one.
 fn page_end(entries: [u8], from: Position, is_first: Bool) -> Position {
   proved require is_cut(entries, from.at) and from.at < entries.size
+  proved require are_sound(from.rest(entries))
+  claim never panics
+  claim result.at - from.at <= capacity
   claim from.at < result.at and is_cut(entries, result.at) and is_whole(entries[from.at..result.at])
   claim result.at == entries.size or result.is_in(entries, from.origin(entries))
 
@@ -654,6 +684,8 @@ pub fn Shelves.replace_end(edit self, from: Place, entries: [u8], base: Round) {
   spec earlier = steps_on((old self).sheets()[..number])
   proved require @is_linked() and @has(from) and is_whole(entries)
   proved require number == 0 or base == @sheet(from).base
+  proved require are_sound(steps_in(entries, base))
+  claim never panics
   claim @is_linked() and @origin() == origin and @end() == base + rounds_in(entries)
   claim @steps() == earlier + steps_in(entries, base)
 
@@ -663,11 +695,13 @@ pub fn Shelves.replace_end(edit self, from: Place, entries: [u8], base: Round) {
   proof sheets.one(all, origin)
   prove entries[0..] == entries
   @truncate(from)
+  proof format.first_starts([], 0)
   var position = Position { at: 0, base }
   while entries.size - position.at > capacity {
     invariant reach(@filled_sheets(), origin, earlier, all, position.at)
-    invariant position.is_in(entries, base)
+    invariant position.is_in(entries, base) and @last_sheet().key() >= 0
 
+    proof format.split(entries, position.at, base)
     end = pages.cut(entries, position, capacity)
     proof sheets.reach_further(@filled_sheets(), origin, earlier, all, position.at, end.at)
     @push_page(Page.of(entries[position.at..end.at]), position.base)
@@ -684,6 +718,7 @@ pub fn Shelves.replace_end(edit self, from: Place, entries: [u8], base: Round) {
 // Drops the pages from this one on, which leaves the last page empty and its base out of date.
 inline fn Shelves.truncate(edit self, from: Place) {
   proved require @has(from)
+  claim @last.codes() == []
   claim @filled_sheets() == (old self).sheets().first_items((old self).number(from))
 
   proof at_place(self, from)
@@ -708,6 +743,8 @@ fn Shelves.set(edit self, place: Place, page: Page, base: Round) {
     and not @is_last(place)
     and page.codes().size > 0
     and is_whole(page.codes())
+  proved require base >= overlap_of(page.codes())
+  claim never panics
   claim 0 <= number < (old self).sheets().size and @has(place) and not @is_last(place)
   claim @sheets() == (old self).sheets().with_item_at(number, sheet) and @number(place) == number
 
@@ -723,6 +760,8 @@ fn Shelves.insert(edit self, place: Place, page: Page, base: Round) -> Place {
   spec number = (old self).number(place)
   spec before = (old self).sheets()
   proved require @has_room(place) and page.codes().size > 0 and is_whole(page.codes())
+  proved require base >= overlap_of(page.codes())
+  claim never panics
   claim 0 <= number < before.size
     and @has(result)
     and not @is_last(result)
@@ -771,6 +810,7 @@ fn Shelves.remove(edit self, place: Place) -> Place {
   spec number = (old self).number(place)
   spec before = (old self).sheets()
   proved require @has(place) and not @is_last(place)
+  claim never panics
   claim 0 <= number < before.size and @has(result) and @number(result) == number
   claim @sheets() == before[..number] + before[number + 1..]
 
@@ -798,6 +838,8 @@ fn Shelf.insert(edit self, index: Int, page: Page, base: Round) {
     and 0 <= index <= @pages.size
     and page.codes().size > 0
     and is_whole(page.codes())
+  proved require base >= overlap_of(page.codes())
+  claim never panics
   claim @is_tidy() and @pages.size == old @pages.size + 1
   claim @sheets() == before[..index] + [Sheet { base, codes: page.codes() }] + before[index..]
 
@@ -811,6 +853,7 @@ fn Shelf.insert(edit self, index: Int, page: Page, base: Round) {
 
 // Call this whenever the keys have changed from some index on.
 fn Shelf.measure(edit self, changed: Int) {
+  claim never panics
   claim @first_key == if changed == 0 and @keys.size > 0 { @keys[0] } else { old @first_key }
 
   if @keys.is_empty() { return }
@@ -904,6 +947,8 @@ pub spec fn Shelves.has_filled(self, before: Shelves, vote: Vote, freed: Int) ->
 // Only the first page's base may change.
 pub spec fn Shelves.may_replace(self, first: Int, count: Int, all: Sheet) -> Bool {
   @is_linked()
+    and is_rising(@steps())
+    and are_sound(all.steps())
     and 0 <= first < first + count <= @sheets().size
     and is_whole(all.codes)
     and (first == 0 or all.base == @sheets()[first].base)

@@ -343,7 +343,7 @@ proof fn usual_from(codes: [u8], at: Int, base: Int) {
   spec steps = steps_in(codes[at..], base)
 
   require 0 <= at < codes.size, not format.extends(codes[at]), codes[codes.size - 1] != 0x01
-  require base >= 0, every k in at..codes.size { is_usual_code(codes, k) }
+  require base >= 0, codes.size <= 63, every k in at..codes.size { is_usual_code(codes, k) }
   decreases codes.size - at
 
   claim is_whole(codes[at..]) and steps[0].start >= base and steps[0].earliest > base
@@ -372,7 +372,7 @@ proof fn usual_from(codes: [u8], at: Int, base: Int) {
 pub proof fn usual_is_sound(codes: [u8], size: Int, base: Int) {
   spec steps = steps_in(codes[..size], base)
 
-  require is_usual(codes, size), size > 0, base >= 0
+  require is_usual(codes, size), 0 < size <= 63, base >= 0
 
   claim is_whole(codes[..size]) and rounds_in(codes[..size]) == sum_of_rounds(codes[..size])
   claim steps[0].start >= base and steps[0].earliest > base

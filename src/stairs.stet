@@ -4,6 +4,7 @@
 
 part proofs/stairs
 
+import ./counts { plus }
 import ./drafts { Draft, Insertion, append }
 import ./entries { Entry, Shape, plain_shape, usual_stretch }
 import ./format { is_whole, rounds_in, steps_in }
@@ -67,6 +68,7 @@ pub fn Stairs.most_entry_bytes(self) -> Int { (@shelves.page_count() + 2) * page
 // Appends every entry, and returns the number of plain steps that come after the last.
 pub fn Stairs.write_entries(self, streak_end: Round, edit out: List<u8>) -> u64 {
   proved require @is_valid() and @allows(streak_end) and @steps().size > 0
+  claim never panics
   claim out.size >= old out.size
     and out[..old out.size] == old out
     and is_whole(out[old out.size..])
@@ -89,8 +91,11 @@ pub fn Stairs.write_entries(self, streak_end: Round, edit out: List<u8>) -> u64 
 // Returns the round from which a caller may count a streak of plain steps by itself. The methods
 // that take a `streak_end` treat the steps up to it as if they were here.
 pub fn Stairs.open_end(self) -> Round {
+  proved require @is_valid()
+  claim never panics
   claim @allows(result) and @steps_to(result) == @steps()
 
+  proof model.rising_ends(@steps())
   if @overlay.is_open() { @overlay.writer.end } else { closed }
 }
 
@@ -105,6 +110,8 @@ pub fn Stairs.extend_to(edit self, streak_end: Round) {
 // Makes `open_end` return `closed` until the next vote is added. There has to be a vote.
 pub fn Stairs.close(edit self) {
   proved require @is_valid()
+  proved require @steps().size > 0
+  claim never panics
   claim @is_valid() and @steps() == (old self).steps() and @is_closed()
 
   if @overlay.top is none { @overlay.top = @pop() }
@@ -113,12 +120,16 @@ pub fn Stairs.close(edit self) {
 inline fn Stairs.overlay_to(self, streak_end: Round) -> Overlay {
   spec steps = @steps_to(streak_end)
   proved require @is_valid() and @allows(streak_end)
+  claim never panics
   claim result.writer.is_valid() and result.writer.written == @overlay.writer.written
-  claim @shelves.steps() + result.steps() == steps and result.knows_newest(steps)
+  claim result.top_follows()
+    and @shelves.steps() + result.steps() == steps
+    and result.knows_newest(steps)
   claim result.top is not none
     or steps.size == 0
     or result.writer.end == steps[steps.size - 1].latest
 
+  proof model.rising_ends(@steps())
   proof parts(self)
   var overlay = @overlay
   if @overlay.is_open() {
@@ -133,6 +144,7 @@ inline fn Stairs.overlay_to(self, streak_end: Round) -> Overlay {
 // the streak's last step. Otherwise returns false, and changes nothing.
 pub inline fn Stairs.try_add_usual(edit self, vote: Vote, streak_end: Round) -> Bool {
   proved require @is_valid() and @allows(streak_end)
+  claim never panics
   claim result or identical(self, old self)
   claim if result {
     @is_valid()
@@ -176,6 +188,7 @@ pub inline fn Stairs.try_add_usual(edit self, vote: Vote, streak_end: Round) -> 
 // Adds a vote of one round that ends at the first start, if it's quick to do.
 pub inline fn Stairs.try_prepend(edit self, vote: Vote, streak_end: ProofOnly<Round>) -> Bool {
   proved require @is_valid() and @allows(streak_end) and vote.target == vote.start + 1
+  claim never panics
   claim if result { @has_taken(old self, vote, streak_end) } else { identical(self, old self) }
 
   spec steps = @steps()
@@ -236,6 +249,7 @@ pub fn Stairs.push(edit self, run: Run) {
   if @is_empty() { self = Stairs.starting_at(run.first.start) }
   @write_top()
   proof parts(self)
+  proof model.rising_split(@steps(), run.steps())
   (first, repeated) = @overlay.writer.shapes_of(run)
   spec others = repeated.steps(run.first.latest, run.repeats)
   prove @steps() + run.steps() == @steps() + [run.first.exact()] + others
@@ -257,6 +271,8 @@ inline fn Stairs.push_steps(edit self, shape: Shape, count: u64) {
 
   proof parts(self)
   proof model.spaced_after(@steps(), pushed[0], shape.rise + shape.width, count)
+  proof model.rising_split(@steps(), pushed)
+  proof model.rising_ends(pushed)
   if @overlay.writer.push(shape, count) is some(done) { @shelves.push(done.entry, done.base) }
   prove @steps() == (old self).steps() + pushed
 }
@@ -327,6 +343,7 @@ pub fn Stairs.add(edit self, vote: Vote) {
   }
 
   proof parts(self)
+  proof model.rising_ends(steps)
   newest = @overlay.newest()
   prove newest.start == steps[steps.size - 1].start
     and newest.target == steps[steps.size - 1].latest
@@ -340,7 +357,6 @@ pub fn Stairs.add(edit self, vote: Vote) {
   } else if vote != newest {
     @overlay.top = (@overlay.top else @pop()).widened_to(vote.target)
   } else {
-    proof model.rising_ends(steps)
     proof model.repeat_is_clear(steps, vote)
   }
 
@@ -351,6 +367,7 @@ pub fn Stairs.add(edit self, vote: Vote) {
 pub fn Stairs.newest(self, streak_end: Round) -> Vote? {
   spec steps = @steps_to(streak_end)
   proved require @is_valid() and @allows(streak_end)
+  claim never panics
   claim if result is some(vote) {
     steps.last() is some(last) and last.start == vote.start and last.latest == vote.target
   } else {
@@ -358,6 +375,7 @@ pub fn Stairs.newest(self, streak_end: Round) -> Vote? {
   }
 
   proof streak_rises(self, streak_end)
+  proof model.rising_ends(steps)
   if @is_empty() { none } else { @overlay_to(streak_end).newest() }
 }
 
@@ -373,6 +391,7 @@ pub fn Stairs.neighbors(self, round: Round, streak_end: Round) -> Neighbors {
   spec steps = @steps_to(streak_end)
   spec none_yet = Neighbors {}
   proved require @is_valid() and @allows(streak_end)
+  claim never panics
   claim result.extend(none_yet, steps, round)
 
   spec recent_steps = @overlay_to(streak_end).steps()
@@ -432,8 +451,10 @@ fn Stairs.insert(edit self, vote: Vote) {
 inline fn Stairs.begin_insertion(self, from: Mark, vote: Vote) -> Insertion {
   proved require from.is_on(@shelves) and model.start_before(from.done(@shelves), vote.start)
   proved require from.is_first() or @shelves.origin() < vote.start
+  proved require @is_intact() and @steps().size > 0 and is_clear(@steps(), vote)
+  claim result.steps == @steps()
   claim result.vote == vote and result.is_waiting and result.has_copied(from.done(@shelves))
-  claim result.earlier == @shelves.steps_before(@shelves.number(from.place))
+  claim result.draft.earlier == @shelves.steps_before(@shelves.number(from.place))
   claim result.draft.base
     == if @shelves.number(from.place) == 0 {
       min(@shelves.origin(), vote.start)
@@ -442,13 +463,14 @@ inline fn Stairs.begin_insertion(self, from: Mark, vote: Vote) -> Insertion {
     }
 
   proof at_place(@shelves, from.place)
+  proof marks.done_ends(from, @shelves)
   var draft = Draft.up_to(from, @shelves)
   if from.is_first() and vote.start < draft.base {
     draft.base = vote.start
     draft.writer = Writer.at(vote.start)
   }
 
-  Insertion { draft, vote, earlier: proof_only(@shelves.steps_before(@shelves.number(from.place))) }
+  Insertion { draft, vote, steps: proof_only(@steps()) }
 }
 
 // Copies entries from a mark on, until the vote is in and the rest would stay as they are. Then it
@@ -459,8 +481,9 @@ inline fn insert_in_pages(edit shelves: Shelves, from: Mark, edit insertion: Ins
   proved require from.is_on(shelves)
     and insertion.has_copied(from.done(shelves))
     and insertion.is_waiting
-  proved require insertion.earlier == shelves.steps_before(first)
+  proved require insertion.draft.earlier == shelves.steps_before(first)
   proved require first == 0 or insertion.draft.base == shelves.sheet(from.place).base
+  proved require steps.is_prefix_of(insertion.steps)
   claim insertion.goes_on_from(old insertion)
   claim result or (identical(shelves, old shelves) and insertion.has_copied(steps))
   claim if result {
@@ -474,15 +497,17 @@ inline fn insert_in_pages(edit shelves: Shelves, from: Mark, edit insertion: Ins
 
   var mark = from, page_count = 1
   loop {
+    decreases (mark.rest(shelves).size, shelves.sheets().size - shelves.number(mark.place))
     invariant identical(shelves, old shelves) and mark.is_on(shelves)
     invariant insertion.goes_on_from(old insertion) and insertion.has_copied(mark.done(shelves))
     invariant page_count >= 1 and shelves.number(mark.place) == first + page_count - 1
     invariant insertion.is_waiting or mark.position.at > 0 or page_count > 1
 
+    proof at_place(shelves, mark.place)
     if mark.ends_page(shelves) {
       proof marks.around(mark, shelves)
       if not mark.turn_page(shelves) { return false }
-      page_count += 1
+      page_count = plus(page_count, 1)
       continue
     }
 
@@ -495,6 +520,7 @@ inline fn insert_in_pages(edit shelves: Shelves, from: Mark, edit insertion: Ins
       return true
     }
 
+    proof marks.around(mark, shelves)
     insertion.write_entry(entry, before.position.base, proof_only(before.done(shelves)))
   }
 }
@@ -526,6 +552,8 @@ inline fn replace_up_to(
   proof at_place(shelves, to.place)
   proof sheets.around(shelves.sheets(), first + page_count - 1, shelves.origin())
   proof format.split(codes, to.position.at, shelves.sheet(to.place).base)
+  proof model.rising_ends(draft.all_steps())
+  proof sheets.are_in_range(shelves.sheets(), first + page_count - 1, shelves.origin())
   draft.flush()
   if to.position.at > 0 {
     proof format.join(draft.codes, codes[to.position.at..], draft.base)
@@ -545,6 +573,7 @@ inline fn Stairs.end_with(edit self, from: Place, draft: Draft) {
   claim @shelves.origin() == if first == 0 { Int(draft.base) } else { (old @shelves).origin() }
   claim @steps() == (old @shelves).steps_before(first) + draft.steps() + @overlay.top_steps()
 
+  proof model.rising_ends(draft.all_steps())
   @overlay.writer = draft.writer
   @shelves.replace_end(from, draft.codes, draft.base)
 }
@@ -552,15 +581,19 @@ inline fn Stairs.end_with(edit self, from: Place, draft: Draft) {
 // Takes the newest step back from the writer.
 fn Stairs.pop(edit self) -> Step {
   proved require @is_valid() and @overlay.top is none
+  proved require @steps().size > 0
+  claim never panics
   claim @is_joined() and @overlay.top is none and @shelves.origin() == (old @shelves).origin()
   claim @steps() + [result.exact()] == (old self).steps()
+
+  proof model.rising_ends(@steps())
 
   // The writer can only go on from a plain step, or from an entry that has one.
   edit writer = @overlay.writer
   if writer.plain() > 1 or (writer.plain() == 1 and (@shelves.last_entry()?.plain else 0) > 0) {
     proof model.plain_join(writer.written, writer.end - 1, writer.end)
     writer.end -= 1
-    return plain_shape.run(writer.end, 1).first
+    return plain_shape.first_step(writer.end)
   }
 
   if writer.count == 0
@@ -570,7 +603,8 @@ fn Stairs.pop(edit self) -> Step {
     @shelves.pop_entry(proof_only(entry))
     writer.end -= entry.shape.stride()
     writer.written = writer.end - entry.plain
-    return entry.shape.run(writer.end, 1).first
+    prove (old self).steps().has(entry.shape.step(writer.end))
+    return entry.shape.first_step(writer.end)
   }
 
   if writer.count > 1 {
@@ -583,38 +617,48 @@ fn Stairs.pop(edit self) -> Step {
     )
     writer.count -= 1
     writer.end -= writer.last_shape.stride()
-    return writer.last_shape.run(writer.end, 1).first
+    prove (old self).steps().has(shape.step(writer.end))
+    return writer.last_shape.first_step(writer.end)
   }
 
   @pop_by_rewriting()
 }
 
 fn Stairs.pop_by_rewriting(edit self) -> Step {
-  proved require @is_valid() and @overlay.top is none
+  proved require @is_valid() and @overlay.top is none and @steps().size > 0
+  claim never panics
   claim @is_joined() and @overlay.top is none and @shelves.origin() == (old @shelves).origin()
   claim @steps() + [result.exact()] == (old self).steps()
 
   proof parts(self)
+  proof model.rising_ends(@steps())
   from = Mark.before(@shelves, @overlay.writer.last_start())
-  spec earlier = @shelves.steps_before(@shelves.number(from.place))
   proof marks.around(from, @shelves)
   proof at_place(@shelves, from.place)
+  proof marks.done_ends(from, @shelves)
   var draft = Draft.up_to(from, @shelves), walk = @walk_from(from)
+  prove draft.all_steps() + walk.rest(@shelves) == @steps()
   var last = walk.next(@shelves) else panic("the writer has had a step")
   loop {
-    invariant walk.mark.is_on(@shelves)
-      and draft.is_valid()
-      and draft.base == @shelves.sheet(from.place).base
-    invariant earlier + draft.steps() + last.steps() + walk.rest(@shelves) == @steps()
+    decreases walk.rest(@shelves).size
+    invariant walk.mark.is_on(@shelves) and draft.is_valid()
+    invariant draft.base == @shelves.sheet(from.place).base
+    invariant draft.earlier == @shelves.steps_before(@shelves.number(from.place))
+    invariant draft.all_steps() + last.steps() + walk.rest(@shelves) == @steps()
+    invariant draft.all_steps().size > 0 or draft.writer.end <= last.first.start
 
+    later: ProofOnly<List<ExactStep>> = proof_only(walk.rest(@shelves))
     next = walk.next(@shelves) else break
-    draft.write(last)
+    draft.write(last, later)
     last = next
   }
 
-  prove earlier + draft.steps() + last.steps() == @steps()
+  prove draft.all_steps() + last.steps() == @steps()
   prove last.steps() == last.steps()[..last.repeats] + [last.steps()[last.repeats]]
-  if last.repeats > 0 { draft.write(last.part(0, last.repeats - 1)) }
+  if last.repeats > 0 {
+    draft.write(last.part(0, last.repeats - 1), proof_only([last.steps()[last.repeats]]))
+  }
+
   @end_with(from.place, draft)
   last.last()
 }
@@ -630,9 +674,10 @@ pub fn Stairs.first_mark(self) -> Mark {
 
 // Returns a walk through all the steps from a mark on.
 pub fn Stairs.walk_from(self, mark: Mark) -> Walk {
-  proved require @is_joined()
+  proved require @is_intact()
   claim result.mark == mark and result.rest(@shelves) == mark.rest(@shelves) + @overlay.steps()
 
+  proof parts(self)
   Walk { mark, held: @overlay.writer.held(), top: @overlay.top.map(step => Run { first: step }) }
 }
 

@@ -3,6 +3,7 @@
 part proofs/store
 
 import ./backlog { Backlog }
+import ./counts { plus }
 import ./model { ExactStep, with_vote }
 import ./neighbors { Neighbors }
 import ./pages { Filling }
@@ -89,7 +90,7 @@ pub inline fn Store.try_add_old(edit self, vote: Vote, edit streak_end: Round) -
     :not_done => return false
     :repeated => {}
     :done | :freed(_) => {
-      @tally += 1
+      @tally = plus(@tally, 1)
       if @tally % review_interval == 0 { streak_end = @review(streak_end) }
     }
   }
@@ -131,7 +132,7 @@ pub fn Store.add(edit self, vote: Vote, streak_end: Round) -> Round {
   }
 
   prove @stairs.steps_to(streak_end) == @stairs.steps()
-  @tally += Int(@is_behind(vote, streak_end))
+  @tally = plus(@tally, Int(@is_behind(vote, streak_end)))
   if edit @backlog is some(backlog) {
     backlog.exclude(vote)
     proof still_fits(backlog, @stairs.steps(), vote)
@@ -151,15 +152,13 @@ fn Store.review(edit self, streak_end: Round) -> Round {
 
   first = @stairs.first_start() else return streak_end
   last = @stairs.newest(streak_end)?.start else return streak_end
-  if @tally < old_votes_per_page * @stairs.page_count()
-      or backlog.size_for(last - first) > 3 * u64(@stairs.heap_size()) {
-    return streak_end
-  }
+  proof stairs.streak_rises(@stairs, streak_end)
+  proof model.rising_ends(@stairs.steps_to(streak_end))
+  if not @could_use_backlog(last - first) { return streak_end }
 
   @tally = 0
   var started = Backlog.new(first, last)
   spec steps = @stairs.steps_to(streak_end)
-  proof stairs.streak_rises(@stairs, streak_end)
   cover_pages(edit started, @stairs, proof_only(@stairs.steps_after_pages(streak_end)))
   if not started.is_worth_starting() { return streak_end }
 
@@ -168,6 +167,11 @@ fn Store.review(edit self, streak_end: Round) -> Round {
   @stairs.close()
   prove @stairs.steps_to(closed) == steps
   closed
+}
+
+pub fn Store.could_use_backlog(self, rounds: u64) -> Bool {
+  @tally >= old_votes_per_page * @stairs.page_count()
+    and backlog.size_for(rounds) <= 3 * u64(@stairs.heap_size())
 }
 
 // Has the backlog take on the missed rounds of every entry in the pages.
@@ -179,6 +183,7 @@ fn cover_pages(edit started: Backlog, stairs: Stairs, later: ProofOnly<List<Exac
 
   var mark = stairs.first_mark()
   loop {
+    decreases mark.rest(stairs.shelves).size
     invariant mark.is_on(stairs.shelves) and started.fits(steps)
     invariant every round: Round { started.is_filled(round) == (old started).is_filled(round) }
 
@@ -224,6 +229,7 @@ pub fn Store.merged(self) -> Stairs? {
 
 pub fn Store.neighbors(self, round: Round, streak_end: Round) -> Neighbors {
   proved require @is_valid(streak_end)
+  claim never panics
   claim @has_neighbors(result, round, streak_end)
 
   spec steps = @stairs.steps_to(streak_end)

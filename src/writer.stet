@@ -31,8 +31,11 @@ pub fn Writer.last_start(self) -> Round {
 // Returns the steps that are held back.
 pub fn Writer.held(self) -> Run? {
   proved require @is_valid()
-  claim steps_of(result) == @steps() by { model.plain_is_spaced(@written, @end - @written) }
+  proved require model.is_rising(@steps())
+  claim never panics
+  claim steps_of(result) == @steps()
 
+  proof model.plain_is_spaced(@written, @end - @written)
   if @count > 0 { return @last_shape.run(@written, @count) }
   if @end > @written { plain_shape.run(@written, @end - @written) } else { none }
 }
@@ -43,12 +46,15 @@ pub data Finished { entry: Entry, base: Round }
 // Appends one or more steps, and returns the entry that they finish, if any.
 pub inline fn Writer.push(edit self, shape: Shape, count: u64) -> Finished? {
   spec pushed = shape.steps(old @end, count)
-  proved require @is_valid() and count > 0
+  proved require @is_valid() and count > 0 and pushed[count - 1].latest <= u64.max_value()
+  proved require @count == 0 or shape.rise > 0
+  claim never panics
   claim @has_finished(old self, result)
   claim finished_steps(result) + @steps() == (old self).steps() + pushed
   claim @end == pushed[count - 1].latest and @newest_start() == pushed[count - 1].start
 
   proof model.spaced_item(shape.step(@end), shape.rise + shape.width, count, count - 1)
+  prove shape.rise + shape.width <= (shape.rise + shape.width) * count
   if shape == plain_shape {
     finished = @flush()
     proof model.plain_is_spaced(@end, count)
@@ -70,24 +76,23 @@ pub inline fn Writer.push(edit self, shape: Shape, count: u64) -> Finished? {
 
   prove @end == @written + (shape.rise + shape.width) * @count
   proof model.spaced_join(shape.step(@written), shape.rise + shape.width, @count, left)
+  prove @count == 0 or @count + left <= (shape.rise + shape.width) * (@count + left)
   @last_shape = shape
   @count += left
   @end += left * shape.stride()
   finished
 }
 
-// Appends a run, and gives `emit` each entry that's finished.
-pub inline fn Writer.push_run(edit self, run: Run, emit: fn(Finished)) {
-  (first, repeated) = @shapes_of(run)
-  if @push(first, 1) is some(finished) { emit(finished) }
-  if run.repeats > 0 and @push(repeated, run.repeats) is some(finished) { emit(finished) }
-}
-
 // Returns the shape that a run's first step would have if it came next, and that of its others.
 pub inline fn Writer.shapes_of(self, run: Run) -> (Shape, Shape) {
+  proved require model.is_rising(run.steps()) and @end <= run.first.earliest
+  claim never panics
+  claim run.repeats == 0 or result.1.rise > 0
   claim run.steps() == result.0.steps(@end, 1) + result.1.steps(run.first.latest, run.repeats)
   claim result.0.step(@end) == run.first.exact()
 
+  prove [] + run.steps() == run.steps()
+  proof model.spaced_after([], run.first.exact(), run.stride, run.repeats + 1)
   proof model.spaced_join(run.first.exact(), run.stride, 1, run.repeats)
   first = Shape.of(run.first, @end)
   (first, if run.repeats > 0 { Shape { ..first, rise: run.stride - first.width } } else { first })

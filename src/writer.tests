@@ -1,3 +1,4 @@
+import ./helpers { runs_of }
 import ./runs { Step }
 
 type Small = u64 where it < 3
@@ -17,7 +18,7 @@ test "steps give the same entries one at a time as in runs, and those give the s
   (entries, writer) = written(runs)
   var read = List<Step>()
   for (entry, entry_base) in entries {
-    entry.each_run(entry_base, run => read.append(list_steps(run)))
+    read.append(runs_of(entry, entry_base).flat_map(list_steps))
   }
 
   if writer.held() is some(run) { read.append(list_steps(run)) }
@@ -32,7 +33,12 @@ fn list_steps(run: Run) -> List<Step> {
 fn written(runs: [Run]) -> (List<(Entry, Round)>, Writer) {
   var writer = Writer.at(10), entries = List<(Entry, Round)>()
   for run in runs {
-    writer.push_run(run, done => entries.push((done.entry, done.base)))
+    (first, repeated) = writer.shapes_of(run)
+    for (shape, count) in [(first, u64(1)), (repeated, run.repeats)] {
+      if count > 0 and writer.push(shape, count) is some(done) {
+        entries.push((done.entry, done.base))
+      }
+    }
   }
 
   (entries, writer)

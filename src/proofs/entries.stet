@@ -239,7 +239,9 @@ pub proof fn fillers_add_up(fillers: Int, rest: [u8]) {
 pub proof fn short_reads_back(entry: Entry) {
   require 1 <= entry.shape.span <= entry.shape.rise, entry.shape != plain_shape
   claim not format.begins_long(short_codes(entry)[0])
-  claim spells(short_codes(entry), ExactEntry { ..entry.exact(), count: 1 })
+  claim if short_codes(entry).size <= 63 {
+    spells(short_codes(entry), ExactEntry { ..entry.exact(), count: 1 })
+  }
 
   kept = Int(entry.shape.rise == 1)
   code = u8(entry.plain % 94 + 2 + 0x80 * kept)
@@ -287,9 +289,10 @@ proof fn shape_reads_back(codes: [u8], before: [u8], shape: Shape, after: [u8]) 
 }
 
 proof fn any_reads_back(entry: Entry) {
-  require entry.count > 0
+  require entry.count > 0, entry.shape != plain_shape
   claim spells(any_codes(entry), entry.exact())
 
+  sizes_are_bounded(entry)
   codes = any_codes(entry)
   plain = [u8(0xe0)] + leb128.encoding(entry.plain)
   count = leb128.encoding(entry.count)
@@ -303,6 +306,7 @@ proof fn once_reads_back(entry: Entry) {
   require entry.shape != plain_shape
   claim spells(once_codes(entry), ExactEntry { ..entry.exact(), count: 1 })
 
+  sizes_are_bounded(entry)
   if entry.is_short() {
     short_reads_back(entry)
   } else if entry.plain == 0 {

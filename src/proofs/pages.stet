@@ -16,6 +16,21 @@ proof fn ignore_padding(page: Page, at: Int) {
   }
 }
 
+// The next entry ends within the rounds that there are.
+proof fn first_fits(codes: [u8], position: Position) {
+  require is_cut(codes, position.at), position.at < codes.size, are_sound(position.rest(codes))
+  claim parse(codes[position.at..]) is some(parsed)
+    and parsed.entry.count > 0
+    and position.base + parsed.entry.rounds() <= u64.max_value()
+
+  format.first_of_whole(codes[position.at..], position.base)
+  if parse(codes[position.at..]) is some(parsed) {
+    steps = parsed.entry.steps(position.base)
+    format.entry_ends(parsed.entry, position.base)
+    prove position.rest(codes)[steps.size - 1] == steps[steps.size - 1]
+  }
+}
+
 proof fn pass_entry(codes: [u8], before: Position, entry: Entry, after: Position) {
   require is_cut(codes, before.at), before.at < codes.size
   require entries.is_read(entry, after.at - before.at, parse(codes[before.at..]))
@@ -164,9 +179,9 @@ spec fn has_entry(codes: [u8], from: Int, to: Int, entry: ExactEntry) -> Bool {
     and from < to
     and format.spells(codes[from..to], entry)
     and entry.count == 1
-    and 1 <= entry.span <= entry.rise
-    and entry.plain >= 0
-    and entry.width >= 0
+    and 1 <= entry.span <= entry.rise <= 31 * capacity
+    and 0 <= entry.plain <= 94 * capacity
+    and 0 <= entry.width <= 31 * capacity
     and (to < codes.size or from == short.last_start(codes))
 }
 

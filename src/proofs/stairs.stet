@@ -11,10 +11,11 @@ proof fn parts(stairs: Stairs) {
 
   claim writer.end == (written.last()?.latest else stairs.shelves.origin())
   claim is_rising(stairs.shelves.steps()) and stairs.shelves.starts_at_origin()
-  claim if stairs.overlay.top is some(top) { writer.end <= top.earliest }
+  claim stairs.overlay.top_follows() and is_rising(writer.steps())
 
   prove stairs.steps() == written + stairs.overlay.top_steps()
   model.rising_split(written, stairs.overlay.top_steps())
+  model.rising_split(stairs.shelves.steps(), writer.steps())
   sheets.last_ends(stairs.shelves.sheets(), stairs.shelves.origin())
   model.rising_split(stairs.shelves.steps(), stairs.overlay.steps())
   if writer.count > 0 {
