@@ -54,3 +54,41 @@ test "repeats take no memory" {
   expect history_of(starts + starts + starts).heap_size()
     <= history_of(starts).heap_size() + page_size
 }
+
+type Past = empty | with_gaps | half_imported | loaded
+
+fn history_after(past: Past) -> History {
+  var rng = random.new(1), starts = List.filled_by(6000, index => index)
+  rng.shuffle(edit starts)
+  match past {
+    :empty => History.new()
+    :with_gaps => history_of(starts[..5000].sorted())
+    :half_imported => history_of(starts[..3000])
+    :loaded => History.from_bytes(history_of(starts[..3000]).to_bytes())
+  }
+}
+
+test "regular voting doesn't make a history grow, whatever came before" {
+  var history = history_after(each(Past.all)), heap_size = 0, saved_size = 0
+  (stride, span, votes_per_start) = each((1, 1, 1), (1, 3, 1), (2, 1, 2), (7, 0, 1), (300, 2, 3))
+  for index in 0..2000 {
+    // By now the run has begun, and its count takes two bytes.
+    if index == 200 {
+      (heap_size, saved_size) = (history.heap_size(), history.to_bytes().size)
+    }
+
+    start = Round(10_000 + index * stride)
+    for extra in 0..votes_per_start {
+      vote = Vote { start, target: start + Round(span + extra) }
+      history.record(vote)
+      if index % 10 == 0 { history.record(vote) }
+    }
+  }
+
+  expect history.heap_size() == heap_size and history.to_bytes().size == saved_size
+}
+
+test "a backlog's bits count toward the size" {
+  history = history_after(:half_imported)
+  expect history.heap_size() >= 6000 / 4
+}

@@ -1,4 +1,6 @@
 import codec
+import crc
+import leb128
 import random
 import staircase { History, Round, Vote }
 
@@ -58,4 +60,29 @@ test "bytes that were cut short or changed are refused" {
       expect History.from_bytes(bytes) fails :damaged
     }
   }
+}
+
+type Small = u64 where it < 4
+
+test "any runs in the first form load as their votes" (runs: List<[Small; 5]>, is_far: Bool) {
+  var saved = copy "stairs1\n".bytes, votes = List<Vote>(), last_start: Round = 0
+  for numbers in runs {
+    [gap, least_span, width, repeats, spare] = numbers
+    start = last_start + 1 + gap + if is_far { u64(1) << 50 } else { 0 }
+    earliest = max(start + least_span, (votes.last()?.target else 0) + 1)
+    stride = width + 1 + spare
+    for number in [start - last_start, earliest - start, width, repeats, stride] {
+      leb128.put(edit saved, number)
+    }
+
+    for index in 0..=repeats {
+      last_start = start + index * stride
+      for extra in 0..=width {
+        votes.push(Vote { start: last_start, target: earliest + index * stride + extra })
+      }
+    }
+  }
+
+  saved.put_le32(crc.crc32(0, saved))
+  expect History.from_bytes(saved).to_bytes() == history_of(votes).to_bytes()
 }
