@@ -15,6 +15,9 @@ fn any_entries(edit rng: random.Rng, base: Round, may_be_long: Bool) -> (List<u8
     }
 
     entry = Entry { plain: u64(rng.below(if rng.chance(0.1) { 200 } else { 3 })), shape }
+
+    // No history has two steps that share a start.
+    if votes.last()?.start == runs_of(entry, end)[0].first.start { continue }
     if bytes.size + entry.size() > capacity { break }
     entry.append_to(edit bytes)
     for run in runs_of(entry, end) {
