@@ -56,11 +56,8 @@ proof fn corners_stand_for(steps: [model.ExactStep], recorded: [Vote], vote: Vot
   claim not recorded.has(vote) or is_between(vote, corners)
   claim conflicts(vote, corners) == conflicts(vote, recorded)
 
-  model.rising_ends(steps)
   prove every step in steps {
     corners.has(Vote { start: u64(step.start), target: u64(step.earliest) })
       and corners.has(Vote { start: u64(step.start), target: u64(step.latest) })
   }
-
-  prove every other in recorded { is_between(other, corners) }
 }

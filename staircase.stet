@@ -33,6 +33,7 @@ pub type History {
   // Every vote that was loaded or accepted. Only proofs have this list, so it takes no memory.
   pub readonly recorded: ProofOnly<List<Vote>>,
 }
+  // Each of those is stored, or lies between two stored votes with its start. No other is stored.
   claim @store.is_valid(@streak_end) and @store.stands_for(@recorded, @streak_end)
   // A history never holds two votes that would get its validator penalized.
   claim every vote in @recorded { not conflicts(vote, @recorded) }
@@ -50,8 +51,6 @@ pub spec fn is_fair(conflict: Conflict, vote: Vote, recorded: [Vote]) -> Bool {
 
 pub fn History.new() -> History {
   claim result.recorded == []
-
-  proof unfold model.corners([])
 
   History.of(Stairs.new())
 }
@@ -88,6 +87,8 @@ pub fn History.check(self, vote: Vote) -> Verdict {
   }
 
   plain = Vote { start: deciding_end - 1, target: deciding_end }
+
+  // That vote was recorded, and one that's clear of it is clear of all the others too.
   proof store.plain_step_decides(@store, @streak_end, vote, plain)
   :refused(vote.conflict_with(plain) else return :clear)
 }
@@ -96,7 +97,6 @@ fn History.check_fully(self, vote: Vote) -> Verdict {
   claim (result is :refused(_)) == conflicts(vote, @recorded)
   claim if result is :refused(conflict) { is_fair(conflict, vote, @recorded) }
 
-  proof store.clear_of_all(@store, @streak_end, @recorded, vote)
   if @store.is_behind(vote, @streak_end) { return :clear }
   :refused(@neighbors(vote.start).conflict_with(vote) else return :clear)
 }
@@ -105,12 +105,15 @@ inline fn History.neighbors(self, round: Round) -> Neighbors {
   claim result.are_right(@recorded, round)
 
   found = @store.neighbors(round, @streak_end)
+
+  // The store has only recorded votes, and leaves out only those that can't be a neighbor.
   proof store.neighbors_are_right(@store, @streak_end, @recorded, found, round)
   found
 }
 
 // Records a vote, unless it conflicts with a recorded one. Votes may come in any order.
 pub inline fn History.record(edit self, vote: Vote) fails Conflict {
+  // The exceptions only count pages, bytes and votes.
   claim never panics except [counts.plus, Shelves.heap_size, Store.could_use_backlog]
   claim terminates
   claim fails == conflicts(vote, old @recorded)
@@ -122,7 +125,6 @@ pub inline fn History.record(edit self, vote: Vote) fails Conflict {
   claim if succeeds { @recorded == old @recorded + [vote] }
 
   if vote.start == @streak_end and vote.target - vote.start == 1 {
-    proof store.clear_of_all(@store, @streak_end, @recorded, vote)
     proof store.streak_grows(@store, @streak_end, vote)
     @streak_end = vote.target
     @recorded = proof_only(@recorded + [vote])
@@ -202,6 +204,7 @@ pub fn History.heap_size(self) -> Int { @store.heap_size() }
 
 // Returns the whole history, with a checksum. The same votes always give the same bytes.
 pub fn History.to_bytes(self) -> List<u8> {
+  // The exceptions only count pages and bytes.
   claim never panics except [counts.plus, Stairs.most_entry_bytes, saving.most_bytes]
   claim terminates
   claim saving.saved_steps(result) is some(steps) and model.stand_for(steps, @recorded)

@@ -34,8 +34,6 @@ pub fn Backlog.new(origin: Round, end: Round) -> Backlog {
   claim never panics
   claim every round: Round { not result.is_clear(round) and not result.is_filled(round) }
 
-  proof zero_has_no_bits()
-
   Backlog { origin, words: List.filled(Int((end - origin) / 64) + 1, Word {}) }
 }
 
@@ -63,15 +61,8 @@ pub fn Backlog.cover(
   if entry.plain > 0 and base > @origin { @pace = 1 }
   if @pace != 1 { @pace = @pace.gcd(entry.shape.rise) }
 
-  proof model.rising_ends(steps)
-  prove steps[done.size + entry.plain] == entry.exact().step(base)
   first = base + entry.plain
   end = first + (entry.shape.rise - entry.shape.span)
-  prove every round: Round {
-    if first <= round < end { has_room(steps, round) }
-  } by {
-    missed_has_room(done, entry.exact(), base, rest, round)
-  }
 
   @set_clear(first, end, true)
 }
@@ -130,8 +121,6 @@ pub inline fn Backlog.try_fill(edit self, start: Round) -> Bool {
   at = start - @origin
   edit word = @words.get(Int(at / 64)) else return false
   bit = u64(1) << (at % 64)
-  proof one_bit(word.clear, at % 64)
-  proof one_bit(word.filled, at % 64)
   if word.clear & bit == 0 { return false }
   @unfilled = plus(@unfilled, -Int(word.filled & bit == 0))
   word.filled |= bit
@@ -210,11 +199,6 @@ fn Backlog.first_where(self, is_filled: Bool, from: Round, limit: Round) -> Roun
   if limit <= @origin { return limit }
   var at = max(from, @origin) - @origin
   while at < limit - @origin {
-    invariant from <= @origin + at
-    invariant every round: Round {
-      if from <= round < @origin + at { @is_filled(round) != is_filled }
-    }
-
     word = @words.get(Int(at / 64)) else return if is_filled { limit } else { @origin + at }
     bits = (if is_filled { word.filled } else { ~word.filled }) >> (at % 64)
     proof lowest_from(word.filled, is_filled, at % 64)
@@ -237,7 +221,6 @@ pub fn Backlog.merged(self, stairs: Stairs) -> Stairs {
 
   var merged = Stairs.new(), walk = stairs.walk_from(stairs.first_mark()), previous: Round? = none
   spec var passed: List<ExactStep> = []
-  proof unfold @over(steps, 0)
   proof model.rising_ends(steps)
   loop {
     spec from = if previous is some(start) { Int(start) + 1 } else { 0 }
@@ -296,7 +279,6 @@ fn Backlog.merge(
     proof over_rises(self, steps, start)
     proof model.rising_ends(@over(steps, start))
     start = @first_where(true, start, rest.last_start())
-    prove every round in Int(searched)..Int(start) { not @is_filled(u64(round)) }
     proof over_nothing(self, steps, searched, start)
     if not @has(start) {
       proof over_nothing(self, steps, start, start + 1)
@@ -315,7 +297,6 @@ fn Backlog.merge(
     step = rest.step(index)
     if start < step.start {
       end = @first_where(false, start, step.start)
-      prove every round in Int(start)..Int(end) { @is_filled(u64(round)) }
       proof over_plain(self, steps, merged.steps(), ahead, start, end)
       proof over_rises(self, steps, end)
       proof model.plain_is_spaced(start, end - start)
@@ -327,13 +308,11 @@ fn Backlog.merge(
       spec beyond = rest.steps()[index + 1..] + later
       prove ahead[1..] == beyond
       proof model.with_vote_at(merged.steps(), ahead, vote)
-      proof unfold @over(steps, vote.target)
       proof over_rises(self, steps, vote.target)
       proof model.rising_split(merged.steps(), ahead)
-      proof model.rising_ends(ahead)
       push(edit merged, Run { first: step.widened_to(vote.target) }, proof_only(beyond))
       if index == rest.repeats { return }
-      prove ahead[0].precedes(ahead[rest.repeats - index]) by { unfold is_rising(ahead) }
+      prove ahead[0].precedes(ahead[rest.repeats - index])
       (rest, start) = (rest.part(index + 1, rest.repeats), vote.target)
     }
   }
@@ -343,7 +322,6 @@ inline fn push(edit stairs: Stairs, run: Run, later: ProofOnly<List<ExactStep>>)
   proved require stairs.is_valid() and is_rising(stairs.steps() + run.steps() + later)
   claim stairs.is_valid() and stairs.steps() == (old stairs).steps() + run.steps()
 
-  proof model.rising_split(stairs.steps() + run.steps(), later)
   stairs.push(run)
 }
 

@@ -46,12 +46,7 @@ pub fn Draft.write(edit self, run: Run, later: ProofOnly<List<ExactStep>>) {
   claim never panics
   claim @has_written(old self, run.steps())
 
-  proof model.rising_split(@all_steps() + run.steps(), later)
-  proof model.rising_split(@all_steps(), run.steps())
   (first, repeated) = @writer.shapes_of(run)
-  spec others = repeated.steps(run.first.latest, run.repeats)
-  prove @all_steps() + run.steps() == @all_steps() + [run.first.exact()] + others
-  proof model.rising_split(@all_steps() + [run.first.exact()], others)
   @push(first, 1)
   if run.repeats > 0 { @push(repeated, run.repeats) }
 }
@@ -62,8 +57,6 @@ inline fn Draft.push(edit self, shape: Shape, count: u64) {
   claim never panics
   claim @has_written(old self, pushed)
 
-  proof model.rising_split(@all_steps(), pushed)
-  proof model.rising_ends(pushed)
   if @writer.push(shape, count) is some(done) { append_to_all(done, edit @codes, @base) }
   prove @all_steps() == (old self).all_steps() + pushed
 }
@@ -84,9 +77,7 @@ inline fn append_to_all(done: Finished, edit codes: List<u8>, base: Round) {
   claim is_whole(codes) and rounds_in(codes) == rounds_in(old codes) + done.entry.exact().rounds()
   claim steps_in(codes, base) == steps_in(old codes, base) + done.entry.exact().steps(done.base)
 
-  prove codes[0..] == codes
   append(done, edit codes, proof_only(0), proof_only(base))
-  prove codes[0..] == codes
 }
 
 // Appends an entry to those that the bytes have from some place on.
@@ -105,7 +96,6 @@ pub inline fn append(
 
   done.entry.append_to(edit out)
   prove format.stands_for(out[old out.size..], done.entry.exact(), done.base)
-  prove out[from..] == (old out)[from..] + out[old out.size..]
   proof format.join((old out)[from..], out[old out.size..], base)
 }
 
@@ -147,8 +137,6 @@ pub fn Insertion.write(edit self, run: Run, seen: ProofOnly<List<ExactStep>>) {
   claim @goes_on_from(old self) and @has_copied(seen + run.steps())
 
   proof prefix_takes_vote(seen + run.steps(), @steps, @vote)
-  proof model.rising_split(seen, run.steps())
-  proof model.rising_ends(run.steps())
   prove (seen + run.steps())[seen.size] == run.first.exact()
   if not @is_waiting or @vote.start > run.last_start() {
     proof if not @is_waiting { model.with_vote_before(seen, run.steps(), @vote) }
@@ -161,14 +149,12 @@ pub fn Insertion.write(edit self, run: Run, seen: ProofOnly<List<ExactStep>>) {
   (before, step, after) = run.parts_with(@vote)
   prove with_vote(seen + run.steps(), @vote)
     == seen + steps_of(before) + [step.exact()] + steps_of(after)
-  proof model.with_vote_rises(run.steps(), @vote)
   if before is some(part) {
     @draft.write(part, proof_only([step.exact()] + steps_of(after)))
   }
 
   @draft.write(Run { first: step }, proof_only(steps_of(after)))
   if after is some(part) { @draft.write(part, proof_only([])) }
-  prove (seen + run.steps())[seen.size + run.repeats].start >= @vote.start
 }
 
 pub inline fn Insertion.write_entry(
@@ -183,9 +169,7 @@ pub inline fn Insertion.write_entry(
   claim @goes_on_from(old self) and @has_copied(seen + steps)
 
   (plain, others) = entry.runs(base)
-  prove seen + steps_of(plain) + others.steps() == seen + steps
   if plain is some(run) { @write(run, seen) }
-  prove plain is not none or seen + steps_of(plain) == seen
   @write(others, proof_only(seen + steps_of(plain)))
 }
 
@@ -196,9 +180,7 @@ pub inline fn Insertion.finish(edit self, seen: ProofOnly<List<ExactStep>>) {
   claim @draft.all_steps() == with_vote(seen, @vote)
 
   if @is_waiting {
-    proof prefix_takes_vote(seen, @steps, @vote)
     proof model.with_vote_at(seen, [], @vote)
-    prove seen + [] == seen
     @draft.write(Run { first: Step.of(@vote) }, proof_only([]))
   }
 }
@@ -207,9 +189,6 @@ proof fn prefix_takes_vote(prefix: [ExactStep], steps: [ExactStep], vote: Vote) 
   require prefix.is_prefix_of(steps), is_rising(steps), is_clear(steps, vote)
   claim is_rising(prefix) and is_clear(prefix, vote) and is_rising(with_vote(prefix, vote))
 
-  prove steps == prefix + steps[prefix.size..]
-
-  model.rising_split(prefix, steps[prefix.size..])
   model.with_vote_rises(prefix, vote)
 }
 

@@ -94,8 +94,6 @@ pub inline fn Shape.run(self, base: Round, count: u64) -> Run {
   claim result.steps() == @steps(base, count) and result.repeats == count - 1
   claim result.first.exact() == @step(base)
 
-  prove [] + @steps(base, count) == @steps(base, count)
-  proof model.spaced_after([], @step(base), @rise + @width, count)
   Run {
     first: @first_step(base),
     repeats: count - 1,
@@ -111,7 +109,6 @@ pub fn Entry.end(self, base: Round) -> Round {
   claim never panics
   claim result == base + @exact().rounds()
 
-  prove @shape.rise + @shape.width <= (@shape.rise + @shape.width) * @count
   base + @plain + @shape.stride() * @count
 }
 
@@ -130,8 +127,6 @@ pub inline fn Entry.runs(self, base: Round) -> (Run?, Run) {
   claim never panics
   claim steps_of(result.0) + result.1.steps() == @exact().steps(base)
 
-  proof model.rising_split(plain_steps(base, base + @plain), @shape.steps(base + @plain, @count))
-  proof model.rising_ends(plain_steps(base, base + @plain))
   proof model.plain_is_spaced(base, @plain)
   plain: Run? = if @plain > 0 { plain_shape.run(base, @plain) } else { none }
   (plain, @shape.run(base + @plain, @count))
@@ -202,9 +197,7 @@ pub fn Entry.append_to(self, edit out: List<u8>) {
   at = out.size
   out.grow_by(room_to_write, 0)
   size = @write(edit out[at..])
-  spec codes = out[at..][..size]
   out.truncate(at + size)
-  prove out[at..] == codes
 }
 
 // Writes the entry at the start of the bytes, and returns its size.
@@ -218,14 +211,9 @@ pub inline fn Entry.write(self, edit out: [u8]) -> Int {
   var size = 0
   if @count > 1 and (@count > most_repeated_bytes or @count * @step_size() > most_repeated_bytes) {
     @write_any(edit out, edit size)
-    prove out[..size] == any_codes(self)
-    prove every base: Round { stands_for(out[..size], @exact(), base) } by {
-      any_reads_back(self)
-      format.one_entry(any_codes(self), @exact(), base)
-    }
+    prove every base: Round { stands_for(out[..size], @exact(), base) } by { any_reads_back(self) }
   } else {
     for done in 0..@count {
-      invariant out.size == old out.size and 0 <= size <= out.size
       invariant out[..size] == repeated_codes(self, done) and size == done * once_codes(self).size
 
       @write_once(edit out, edit size)
@@ -343,7 +331,6 @@ inline fn put_copies(byte: u8, copies: Int, edit out: [u8], edit size: Int) {
   claim if copies == 1 { out[..size] == (old out)[..old size] + [byte] }
 
   out.store_le64(size, each_byte * byte)
-  prove every k in 0..8 { out[size + k] == byte }
   size += copies
 }
 
@@ -365,7 +352,6 @@ inline fn read_long(bytes: [u8], edit at: Int) -> Entry? {
   claim is_read(result, at - old at, format.parse_long(bytes[old at..]))
 
   codes = bytes[at..]
-  proof unfold format.parse_long(codes)
   is_any = codes[0] == any_entry
   var size = 1
   plain = if is_any { try read_varint(codes, edit size) } else { 0 }
@@ -389,19 +375,14 @@ pub inline fn read_short(bytes: [u8], edit at: Int) -> Entry? {
   var plain: u64 = 0
   while bytes.get(at) == filler {
     decreases bytes.size - at
-    invariant old at <= at <= bytes.size and plain == 94 * (at - old at)
     invariant parse_short(bytes[old at..]) == after_fillers(parse_short(bytes[at..]), at - old at)
 
-    proof unfold parse_short(bytes[at..])
-    prove bytes[at..][1..] == bytes[at + 1..]
     plain += filler_steps
     at += 1
   }
 
-  proof unfold parse_short(bytes[at..])
   first = try bytes.get(at)
   if not is_head(first) { return none }
-  prove bytes[at..][1..] == bytes[at + 1..]
   at += 1
   plain += (first & ~kept_bit) - head_rounds
   width = u64(first >> 7)
@@ -422,7 +403,6 @@ inline fn read_extensions(head_shape: Shape, bytes: [u8], edit at: Int) -> Shape
   var shape = head_shape
   loop {
     decreases bytes.size - at
-    invariant old at <= at <= bytes.size
     invariant at + extra_in(bytes[at..]).size == old at + extra.size
     invariant shape.rise + extra_in(bytes[at..]).rise == head_shape.rise + extra.rise
     invariant shape.span + extra_in(bytes[at..]).span == head_shape.span + extra.span
@@ -431,7 +411,6 @@ inline fn read_extensions(head_shape: Shape, bytes: [u8], edit at: Int) -> Shape
     codes = bytes[at..].load_le64_padded()
     (count, more) = leading_extensions(codes)
     proof extra_by_words(bytes[at..], codes, 0)
-    prove count < 8 or bytes[at..][8..] == bytes[at + 8..]
     shape.rise += more.rise
     shape.span += more.span
     shape.width += more.width
@@ -461,7 +440,6 @@ inline fn leading_extensions(codes: u64) -> (Int, Shape) {
   span = u64((earlier & leading).count_ones())
   prove 0 <= count <= 8
   prove every k in 0..8 { k >= count or format.extends(byte_of(codes, k)) } by bits
-  prove every k in 0..8 { k != count or not format.extends(byte_of(codes, k)) } by bits
   prove every k in 0..8 {
     byte_of(wider, k) == if k < count { format.extra_of(byte_of(codes, k)).width } else { 0 }
   } by bits
@@ -554,14 +532,9 @@ inline fn sum_of_rounds(bytes: [u8], size: Int) -> u16 {
     parts[k] = if u8(k) < u8(size) { parts[k] } else { 0 }
   }
 
-  prove every k in 0..64 {
-    parts[k] == if k < size { short.code_rounds(bytes[..size][k]) } else { 0 }
-  }
-
   for k in 0..64 {
     invariant rounds <= 255 * k and rounds == short.sum_of_rounds(bytes[..min(k, size)])
 
-    prove bytes[..k + 1] == bytes[..k] + [bytes[k]]
     rounds = rounds +% u16(parts[k])
   }
 
@@ -575,8 +548,6 @@ pub inline fn read_varint(bytes: [u8], edit at: Int) -> u64? {
   claim terminates
   claim (result is none) == (varint is none)
   claim if result is some(value) { varint == format.Varint { value, end: at } }
-
-  proof unfold format.varint_at(bytes, at)
 
   first = try bytes.get(at)
   if first >= 0x80 { return leb128.read(bytes, edit at) }

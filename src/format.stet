@@ -230,8 +230,6 @@ proof fn extra_is_local(a: [u8], b: [u8]) {
   require agree(a, b, extra_in(a).size), is_unextended(b[extra_in(a).size..])
   claim extra_in(b) == extra_in(a)
 
-  unfold extra_in(a)
-  unfold extra_in(b)
   if not is_unextended(a) { extra_is_local(a[1..], b[1..]) }
 }
 
@@ -240,8 +238,6 @@ proof fn short_is_local(a: [u8], b: [u8], parsed: Parsed) {
   decreases a.size
   claim parse_short(b) == parsed
 
-  unfold parse_short(a)
-  unfold parse_short(b)
   if a[0] != 0x01 {
     extra_is_local(a[1..], b[1..])
   } else if parse_short(a[1..]) is some(rest) {
@@ -271,8 +267,6 @@ proof fn varint_is_local(a: [u8], b: [u8], at: Int) {
   }
 
   if varint_at(a, at) is some(varint) and agree(a, b, varint.end) {
-    unfold varint_at(a, at)
-    unfold varint_at(b, at)
     end_is_local(a[at..], b[at..], 0)
     value_is_local(a[at..], b[at..], varint.end - at)
   }
@@ -287,9 +281,6 @@ proof fn long_is_local(a: [u8], b: [u8], parsed: Parsed) {
   } by {
     varint_is_local(a, b, at)
   }
-
-  unfold parse_long(a)
-  unfold parse_long(b)
 }
 
 // An entry is read the same whatever follows it, unless that's an extension.
@@ -297,8 +288,6 @@ pub proof fn parse_is_local(a: [u8], b: [u8], parsed: Parsed) {
   require parse(a) == parsed, parsed.size <= b.size, a[..parsed.size] == b[..parsed.size]
   require is_unextended(b[parsed.size..])
   claim parse(b) == parsed
-
-  prove every i in 0..parsed.size { a[..parsed.size][i] == b[..parsed.size][i] }
 
   if begins_long(a[0]) { long_is_local(a, b, parsed) } else { short_is_local(a, b, parsed) }
 }
@@ -311,15 +300,10 @@ pub proof fn join(a: [u8], b: [u8], base: Int) {
   claim rounds_in(a + b) == rounds_in(a) + rounds_in(b)
   claim steps_in(a + b, base) == steps_in(a, base) + steps_in(b, base + rounds_in(a))
 
-  unfold whole_size(a)
-  if a.size == 0 {
-    prove a + b == b
-  } else if parse(a) is some(parsed) {
-    prove (a + b)[parsed.size..] == a[parsed.size..] + b
+  if a.size == 0 {} else if parse(a) is some(parsed) {
     parse_is_local(a, a + b, parsed)
     join(a[parsed.size..], b, base + parsed.entry.rounds())
     step_over(a, parsed, base)
-    step_over(a + b, parsed, base)
   }
 }
 
@@ -329,17 +313,11 @@ pub proof fn step_over(codes: [u8], parsed: Parsed, base: Int) {
   claim rounds_in(codes) == parsed.entry.rounds() + rounds_in(codes[parsed.size..])
   claim steps_in(codes, base)
     == parsed.entry.steps(base) + steps_in(codes[parsed.size..], base + parsed.entry.rounds())
-
-  unfold whole_size(codes)
-  unfold rounds_in(codes)
-  unfold steps_in(codes, base)
 }
 
 pub proof fn one_entry(codes: [u8], entry: ExactEntry, base: Int) {
   require spells(codes, entry)
   claim stands_for(codes, entry, base)
-
-  step_over(codes, Parsed { entry, size: codes.size }, base)
 }
 
 // Whole entries are their first one, and then more whole entries.
@@ -353,12 +331,7 @@ pub proof fn first_of_whole(codes: [u8], base: Int) {
     and steps_in(codes, base)
       == parsed.entry.steps(base) + steps_in(codes[parsed.size..], base + parsed.entry.rounds())
 
-  unfold whole_size(codes)
-  if parse(codes) is some(parsed) {
-    step_over(codes, parsed, base)
-    parse_is_local(codes, codes[..parsed.size], parsed)
-    one_entry(codes[..parsed.size], parsed.entry, base)
-  }
+  if parse(codes) is some(parsed) { parse_is_local(codes, codes[..parsed.size], parsed) }
 }
 
 pub proof fn entry_ends(entry: ExactEntry, base: Int) {
@@ -381,7 +354,6 @@ pub proof fn last_ends(codes: [u8], base: Int) {
 
   claim steps[steps.size - 1].latest == base + rounds_in(codes)
 
-  first_of_whole(codes, base)
   if parse(codes) is some(parsed) {
     entry_ends(parsed.entry, base)
     if parsed.size < codes.size {
@@ -401,8 +373,6 @@ pub proof fn split(codes: [u8], at: Int, base: Int) {
   claim steps_in(codes, base)
     == steps_in(codes[..at], base) + steps_in(codes[at..], base + rounds_in(codes[..at]))
 
-  prove codes == codes[..at] + codes[at..]
-
   join(codes[..at], codes[at..], base)
 }
 
@@ -420,7 +390,4 @@ pub proof fn first_starts(codes: [u8], base: Int) {
   require is_whole(codes)
   claim codes.size == 0 or base - overlap_of(codes) == min(base, steps_in(codes, base)[0].start)
   claim if codes.size == 0 or not begins_long(codes[0]) { overlap_of(codes) == 0 }
-
-  unfold overlap_of(codes)
-  if codes.size > 0 { first_of_whole(codes, base) }
 }

@@ -19,8 +19,6 @@ pub fn Mark.first(shelves: Shelves) -> Mark {
 
   mark = Mark { place: first_place, position: Position { at: 0, base: shelves.first_base() } }
   proof at_place(shelves, first_place)
-  prove shelves.sheet(first_place).codes[0..] == shelves.sheet(first_place).codes
-  proof around(mark, shelves)
   mark
 }
 
@@ -33,8 +31,6 @@ pub fn Mark.before(shelves: Shelves, round: Round) -> Mark {
 
   var place = shelves.find(round)
   loop {
-    invariant shelves.has(place)
-
     proof at_place(shelves, place)
     proof sheets.are_in_range(shelves.sheets(), shelves.number(place), shelves.origin())
     if shelves.page(place).restart_before(shelves.base(place), round) is some(position) {
@@ -70,16 +66,11 @@ pub inline fn Mark.turn_page(edit self, shelves: Shelves) -> Bool {
   claim result or (self == old self and @rest(shelves) == [])
 
   spec number = shelves.number(@place)
-  spec codes = shelves.sheet(@place).codes
   proof at_place(shelves, @place)
-  proof sheets.around(shelves.sheets(), number, shelves.origin())
-  prove codes[..codes.size] == codes and @position.rest(codes) == []
   @place = shelves.after(@place) else return false
   @position.at = 0
   proof at_place(shelves, @place)
   proof sheets.around(shelves.sheets(), number + 1, shelves.origin())
-  prove shelves.sheet(@place).codes[0..] == shelves.sheet(@place).codes
-  prove @position.done(shelves.sheet(@place).codes) == []
   true
 }
 
@@ -93,12 +84,8 @@ pub inline fn Mark.read(edit self, shelves: Shelves) -> Entry {
   claim @done(shelves) == (old self).done(shelves) + steps
   claim (old self).rest(shelves) == steps + @rest(shelves)
 
-  proof at_place(shelves, @place)
   proof around(self, shelves)
-  proof model.rising_split(@done(shelves), @rest(shelves))
-  proof model.rising_ends(@rest(shelves))
   entry = shelves.page(@place).read(edit @position)
-  proof model.rising_split(entry.exact().steps(old @position.base), @rest(shelves))
   entry
 }
 
@@ -183,7 +170,6 @@ pub proof fn done_ends(mark: Mark, shelves: Shelves) {
   number = shelves.number(mark.place)
   sheet = shelves.sheet(mark.place)
   at_place(shelves, mark.place)
-  sheets.around(shelves.sheets(), number, shelves.origin())
   sheets.last_ends(shelves.sheets()[..number], shelves.origin())
   if number > 0 {
     at_place(shelves, first_place)

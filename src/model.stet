@@ -133,7 +133,6 @@ pub proof fn spaced_item(first: ExactStep, stride: Int, count: Int, index: Int) 
   decreases index
   claim spaced(first, stride, count)[index] == first.shifted(index * stride)
 
-  unfold spaced(first, stride, count)
   if index > 0 {
     spaced_item(first.shifted(stride), stride, count - 1, index - 1)
   }
@@ -145,12 +144,7 @@ pub proof fn spaced_join(first: ExactStep, stride: Int, a: Int, b: Int) {
   claim spaced(first, stride, a + b)
     == spaced(first, stride, a) + spaced(first.shifted(a * stride), stride, b)
 
-  if a > 0 {
-    unfold spaced(first, stride, a + b)
-    unfold spaced(first, stride, a)
-    spaced_join(first.shifted(stride), stride, a - 1, b)
-    prove first.shifted(stride).shifted((a - 1) * stride) == first.shifted(a * stride)
-  }
+  if a > 0 { spaced_join(first.shifted(stride), stride, a - 1, b) }
 }
 
 pub proof fn spaced_part(first: ExactStep, stride: Int, count: Int, from: Int, to: Int) {
@@ -160,8 +154,6 @@ pub proof fn spaced_part(first: ExactStep, stride: Int, count: Int, from: Int, t
 
   claim whole[from..to] == spaced(whole[from], stride, to - from)
 
-  spaced_item(first, stride, count, from)
-  spaced_join(first, stride, to, count - to)
   spaced_join(first, stride, from, to - from)
 }
 
@@ -174,18 +166,12 @@ pub proof fn plain_is_spaced(from: Int, count: Int) {
   decreases max(count, 0)
   claim spaced(plain_step(from), 1, count) == plain_steps(from, from + count)
 
-  if count > 0 {
-    unfold spaced(plain_step(from), 1, count)
-    unfold plain_steps(from, from + count)
-    plain_is_spaced(from + 1, count - 1)
-  }
+  if count > 0 { plain_is_spaced(from + 1, count - 1) }
 }
 
 pub proof fn plain_rises(from: Int, to: Int) {
   require 0 <= from, to <= u64.max_value()
   claim is_rising(plain_steps(from, to))
-
-  unfold is_rising(plain_steps(from, to))
 }
 
 pub proof fn spaced_rises(first: ExactStep, stride: Int, count: Int) {
@@ -194,20 +180,7 @@ pub proof fn spaced_rises(first: ExactStep, stride: Int, count: Int) {
   decreases count
   claim is_rising(spaced(first, stride, count))
 
-  one_rises(first)
-  if count > 1 {
-    unfold spaced(first, stride, count)
-    prove (count - 2) * stride >= 0
-    spaced_rises(first.shifted(stride), stride, count - 1)
-    rising_join([first], spaced(first.shifted(stride), stride, count - 1))
-  }
-}
-
-pub proof fn one_rises(step: ExactStep) {
-  claim is_rising([step]) == step.is_sound() and is_rising([])
-
-  unfold is_rising([step])
-  unfold is_rising([])
+  if count > 1 { spaced_rises(first.shifted(stride), stride, count - 1) }
 }
 
 // Rising steps lie between their first and their last.
@@ -218,8 +191,6 @@ pub proof fn rising_ends(steps: [ExactStep]) {
       and (step == steps[0] or steps[0].precedes(step))
       and (step == steps[steps.size - 1] or step.precedes(steps[steps.size - 1]))
   }
-
-  unfold is_rising(steps)
 }
 
 pub proof fn rising_split(a: [ExactStep], b: [ExactStep]) {
@@ -228,23 +199,11 @@ pub proof fn rising_split(a: [ExactStep], b: [ExactStep]) {
   claim every early in a {
     every late in b { early.precedes(late) }
   }
-
-  unfold is_rising(a + b)
-  unfold is_rising(a)
-  unfold is_rising(b)
-  prove every i in 0..a.size { (a + b)[i] == a[i] }
-  prove every i in 0..b.size { (a + b)[a.size + i] == b[i] }
 }
 
 pub proof fn rising_join(a: [ExactStep], b: [ExactStep]) {
   require is_rising(a), is_rising(b), a.size == 0 or b.size == 0 or a[a.size - 1].precedes(b[0])
   claim is_rising(a + b)
-
-  rising_ends(a)
-  rising_ends(b)
-  unfold is_rising(a + b)
-  unfold is_rising(a)
-  unfold is_rising(b)
 }
 
 // What it takes for evenly spaced steps to rise on from some others.
@@ -255,11 +214,7 @@ pub proof fn spaced_after(done: [ExactStep], first: ExactStep, stride: Int, coun
     or (first.precedes(first.shifted(stride)) and first.latest + stride <= u64.max_value())
   claim done.size == 0 or done[done.size - 1].precedes(first)
 
-  steps = spaced(first, stride, count)
-  rising_split(done, steps)
   spaced_item(first, stride, count, count - 1)
-  spaced_item(first, stride, count, min(1, count - 1))
-  unfold is_rising(steps)
 }
 
 // A vote passes over the steps that start before it.
@@ -267,11 +222,7 @@ pub proof fn with_vote_after(a: [ExactStep], b: [ExactStep], vote: Vote) {
   require start_before(a, vote.start)
   claim with_vote(a + b, vote) == a + with_vote(b, vote)
 
-  if a.size > 0 {
-    unfold with_vote(a + b, vote)
-    prove (a + b)[1..] == a[1..] + b
-    with_vote_after(a[1..], b, vote)
-  }
+  if a.size > 0 { with_vote_after(a[1..], b, vote) }
 }
 
 // Nor does it change the steps that come after its place.
@@ -279,12 +230,7 @@ pub proof fn with_vote_before(a: [ExactStep], b: [ExactStep], vote: Vote) {
   require b.size == 0 or b[0].start > vote.start or not start_before(a, vote.start)
   claim with_vote(a + b, vote) == with_vote(a, vote) + b
 
-  unfold with_vote(a + b, vote)
-  unfold with_vote(a, vote)
-  if a.size > 0 and a[0].start < vote.start {
-    prove (a + b)[1..] == a[1..] + b
-    with_vote_before(a[1..], b, vote)
-  }
+  if a.size > 0 and a[0].start < vote.start { with_vote_before(a[1..], b, vote) }
 }
 
 // A vote goes either into the first step that doesn't start before it, or just before that step.
@@ -296,9 +242,6 @@ pub proof fn with_vote_at(a: [ExactStep], b: [ExactStep], vote: Vote) {
     } else {
       a + [step_of(vote)] + b
     }
-
-  with_vote_after(a, b, vote)
-  unfold with_vote(b, vote)
 }
 
 // The number of steps that come before a vote's place.
@@ -322,8 +265,6 @@ pub proof fn with_vote_rises(steps: [ExactStep], vote: Vote) {
   at = place_of(steps, vote)
   prove steps == steps[..at] + steps[at..]
   with_vote_at(steps[..at], steps[at..], vote)
-  unfold is_rising(steps)
-  unfold is_rising(after)
 }
 
 // It loses no vote, and makes none up.
@@ -332,7 +273,6 @@ pub proof fn with_vote_holds(steps: [ExactStep], vote: Vote, other: Vote) {
   claim if other == vote or covers(steps, other) { covers(after, other) }
   claim if keeps(after, other) { other == vote or keeps(steps, other) }
 
-  unfold with_vote(steps, vote)
   if steps.size > 0 { with_vote_holds(steps[1..], vote, other) }
 }
 
@@ -354,11 +294,7 @@ pub proof fn fill_between(a: [ExactStep], b: [ExactStep], vote: Vote) {
   require a.size == 0 or a[a.size - 1].precedes(step_of(vote))
   claim is_filled(a + b, vote, a + [step_of(vote)] + b)
 
-  rising_split(a, b)
-  rising_ends(a)
-  rising_ends(b)
   with_vote_at(a, b, vote)
-  unfold is_filled(a + b, vote, a + [step_of(vote)] + b)
 }
 
 // What's filled in a part of the steps is filled in the whole.
@@ -373,25 +309,14 @@ pub proof fn fill_within(
   require a.size == 0 or a[a.size - 1].precedes(step_of(vote))
   claim is_filled(a + part + b, vote, a + filled + b)
 
-  rising_split(a + part, b)
-  rising_split(a, part)
-  rising_ends(a)
-  rising_ends(part)
-  unfold is_filled(part, vote, filled)
   with_vote_after(a, part, vote)
   with_vote_before(a + part, b, vote)
-  unfold is_filled(a + part + b, vote, a + filled + b)
 }
 
 // A vote that's covered is clear, and changes nothing.
 pub proof fn repeat_is_clear(steps: [ExactStep], vote: Vote) {
   require is_rising(steps), covers(steps, vote)
   claim is_clear(steps, vote) and with_vote(steps, vote) == steps
-
-  at = place_of(steps, vote)
-  prove steps == steps[..at] + steps[at..]
-  with_vote_at(steps[..at], steps[at..], vote)
-  unfold is_rising(steps)
 }
 
 // A vote that starts no earlier than the last step, and ends later, is clear.
@@ -407,14 +332,4 @@ pub proof fn add_last(steps: [ExactStep], vote: Vote) {
     } else {
       steps[..steps.size - 1] + [last.widened_to(vote.target)]
     }
-
-  rising_ends(steps)
-  if last.start < vote.start {
-    with_vote_at(steps, [], vote)
-    prove steps + [] == steps
-  } else {
-    prove steps == steps[..steps.size - 1] + [last]
-    rising_split(steps[..steps.size - 1], [last])
-    with_vote_at(steps[..steps.size - 1], [last], vote)
-  }
 }

@@ -88,12 +88,6 @@ pub spec fn Neighbors.extend(self, before: Neighbors, steps: [ExactStep], round:
   earlier_is_right and later_is_right
 }
 
-pub proof fn extend_by_nothing(found: Neighbors, round: Round) {
-  claim found.extend(found, [], round)
-
-  unfold found.extend(found, [], round)
-}
-
 // Two lists of steps can be taken into account in either order.
 pub proof fn extend_twice(
   first: Neighbors,
@@ -105,11 +99,6 @@ pub proof fn extend_twice(
 ) {
   require second.extend(first, a, round), third.extend(second, b, round)
   claim third.extend(first, a + b, round) and third.extend(first, b + a, round)
-
-  unfold second.extend(first, a, round)
-  unfold third.extend(second, b, round)
-  unfold third.extend(first, a + b, round)
-  unfold third.extend(first, b + a, round)
 }
 
 // Steps can be passed over if one after them starts before the round.
@@ -123,11 +112,6 @@ pub proof fn skip_earlier(
   require is_rising(skipped + steps), found.extend(before, steps, round)
   require skipped.size == 0 or any step in steps { step.start < round }
   claim found.extend(before, skipped + steps, round)
-
-  model.rising_split(skipped, steps)
-  model.rising_ends(steps)
-  unfold found.extend(before, steps, round)
-  unfold found.extend(before, skipped + steps, round)
 }
 
 // So can steps that come after one that starts after the round.
@@ -141,9 +125,4 @@ pub proof fn skip_later(
   require is_rising(steps + skipped), found.extend(before, steps, round)
   require skipped.size == 0 or any step in steps { step.start > round }
   claim found.extend(before, steps + skipped, round)
-
-  model.rising_split(steps, skipped)
-  model.rising_ends(steps)
-  unfold found.extend(before, steps, round)
-  unfold found.extend(before, steps + skipped, round)
 }

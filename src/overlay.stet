@@ -66,12 +66,7 @@ pub fn Overlay.find_neighbors(self, round: Round, edit found: Neighbors) {
     found.include(round, top.latest_vote())
   }
 
-  spec with_top = found
-  proof unfold with_top.extend(old found, @top_steps(), round)
-  proof model.rising_split(@writer.steps(), @top_steps())
-  proof neighbors.extend_by_nothing(found, round)
   if @writer.held() is some(run) { run.find_neighbors(round, edit found) }
-  proof neighbors.extend_twice(old found, @top_steps(), with_top, @writer.steps(), found, round)
 }
 
 pub spec fn Overlay.top_steps(self) -> [ExactStep] {

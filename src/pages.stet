@@ -82,8 +82,6 @@ inline fn Page.has_long(self) -> Bool {
   claim result or is_short(@codes())
 
   longs = masks.bitmask_x64(k => is_long(@bytes[k]))
-  prove every k in 0..64 { has_bit(longs, k) == format.begins_long(@bytes[k]) }
-  proof zero_has_no_bits()
   longs != 0
 }
 
@@ -117,18 +115,9 @@ inline fn last_entry_start(codes: [u8]) -> Int {
   claim result == short.last_start(codes)
 
   var at = codes.size - 1
-  while is_extension(codes[at]) {
-    invariant 0 <= at < codes.size and short.last_start(codes) == short.start_by(codes, at)
+  while is_extension(codes[at]) { at -= 1 }
 
-    at -= 1
-  }
-
-  while at > 0 and codes[at - 1] == filler {
-    invariant 0 <= at < codes.size and not format.extends(codes[at])
-    invariant short.last_start(codes) == short.start_by(codes, at)
-
-    at -= 1
-  }
+  while at > 0 and codes[at - 1] == filler { at -= 1 }
 
   at
 }
@@ -138,10 +127,6 @@ pub inline fn Page.overlap(self) -> u64 {
   proved require is_whole(@codes())
   claim never panics
   claim result == overlap_of(@codes())
-
-  proof format.first_starts(@codes(), 0)
-  proof unfold overlap_of(@codes())
-  prove @codes()[0..] == @codes()
 
   if not is_long(@bytes[0]) { return 0 }
   var at = 0
@@ -186,8 +171,6 @@ inline fn running_sums(rounds: [u8; 64]) -> [u16; 32] {
 
   var sums = [u16(0); 32]
   for k in 0..32 { sums[k] = u16(rounds[2 * k]) +% u16(rounds[2 * k + 1]) }
-  prove every k in 0..32 { sums[k] == window_sum(rounds, k, 1) } by { pair_sum(rounds, k) }
-  proof unfold are_sums(sums, rounds, 1)
 
   widened(widened(widened(widened(widened(sums, 1), 2), 4), 8), 16)
 }
@@ -202,12 +185,6 @@ inline fn widened(sums: [u16; 32], pairs: Int) -> [u16; 32] {
   var wider = [u16(0); 32]
   for k in 0..32 {
     wider[k] = sums[k] +% if k >= pairs { sums[k - pairs] } else { 0 }
-  }
-
-  prove every rounds: [u8; 64] {
-    if are_sums(sums, rounds, pairs) { are_sums(wider, rounds, 2 * pairs) }
-  } by {
-    windows_double(rounds, sums, wider, pairs)
   }
 
   wider
@@ -258,7 +235,6 @@ inline fn Page.locate(self, offset: u64, margin: Int) -> Position? {
   proof sums_rise(rounds, latest, reach)
   proof if at < latest { short.entry_between(codes, at, latest) }
   prove at | 1 == 2 * (at / 2) + 1
-  proof pair_sum(rounds, at / 2)
   Position { at, base: u64(sums[at / 2]) - rounds[at | 1] - u64(at % 2 == 0) * rounds[at] }
 }
 
@@ -278,11 +254,8 @@ inline fn codes_within(rounds: [u8; 64], sums: [u16; 32], wanted: u16) -> Int {
   proved require are_sums(sums, rounds, 32)
   claim 0 <= result <= 64 and sum_to(rounds, result) <= wanted
 
-  proof sums_by_lane(rounds, sums)
   firsts = masks.bitmask_x32(k => sums[k] -% u16(rounds[2 * k + 1]) <= wanted)
   seconds = masks.bitmask_x32(k => sums[k] <= wanted)
-  prove every k in 0..32 { has_bit(firsts, k) == (sum_to(rounds, 2 * k + 1) <= wanted) }
-  prove every k in 0..32 { has_bit(seconds, k) == (sum_to(rounds, 2 * k + 2) <= wanted) }
   proof count_passed(rounds, wanted, firsts, seconds)
   firsts.count_ones() + seconds.count_ones()
 }
@@ -298,11 +271,6 @@ inline fn Page.entry_starts(self) -> u64 {
   extensions = masks.bitmask_x64(k => is_extension(@bytes[k]))
   fillers = masks.bitmask_x64(k => @bytes[k] == filler)
   starts = ~(extensions | (fillers <<% 1))
-  prove every k in 0..64 { has_bit(extensions, k) == format.extends(@bytes[k]) }
-  prove every k in 0..64 { has_bit(fillers, k) == (@bytes[k] == filler) }
-  prove every k in 0..64 {
-    has_bit(starts, k) == not (has_bit(extensions, k) or has_bit(fillers, k - 1))
-  } by bits
 
   starts
 }
@@ -429,7 +397,6 @@ pub inline fn Page.try_fill(edit self, base: Round, vote: Vote, may_free: Bool) 
   if rest.shape == plain_shape {
     if end == @size() {
       if not may_free or missed_before > 0 { return :not_done }
-      proof free_last_entry(codes, from.at, base, vote, rest.exact())
       @pop_entry()
       return :freed(rest.plain + 1)
     }
@@ -487,7 +454,6 @@ inline fn Page.read_short(self, edit at: Int) -> Entry {
 
   spec from = at
   proof ignore_padding(self, at)
-  prove @bytes[at..][0] == codes[at]
   entry = entries.read_short(@bytes, edit at) else panic("a page holds only whole entries")
   proof read_one_short(codes, from, at, entry.exact())
   entry
@@ -553,9 +519,6 @@ inline fn Page.patched(self, from: Int, to: Int, patch: Patch) -> Page {
     bytes[k] = if lane < size { code } else if k == capacity { size } else { 0 }
   }
 
-  prove every k in 0..from { bytes[k] == @bytes[k] }
-  prove every k in from..Int(end) { bytes[k] == patch.all[k - from] }
-  prove every k in Int(end)..Int(size) { bytes[k] == @bytes[k + to - end] }
   Page { bytes }
 }
 
@@ -604,7 +567,6 @@ pub fn Page.try_prepend(edit self) -> Bool {
   spec before = @codes()
   prove at < before.size
   @bytes[at] += 1
-  prove @codes() == before.with_item_at(at, u8.wrap(before[at] + 1))
   proof short.one_more_plain(before, @codes(), at, 0)
   prove every base: Round {
     @steps(base) == [plain_step(base)] + steps_in(before, base + 1)
@@ -625,13 +587,7 @@ simd fn Page.position_before(self, base: Round, round: Round, margin: Int) -> Po
   claim result.is_in(@codes(), base)
   claim margin <= 0 or result.at == 0 or any step in result.rest(@codes()) { step.start < round }
 
-  prove @codes()[0..] == @codes()
-
   found = @locate(round - min(round, base), margin) else return Position { at: 0, base }
-  proof format.split(@codes(), found.at, base)
-  proof if margin > 0 and found.at > 0 {
-    short.entry_starts_by(@codes(), found.at, base, round - min(round, base))
-  }
 
   Position { ..found, base: base + found.base }
 }
@@ -651,22 +607,16 @@ pub fn Page.find_neighbors(self, base: Round, round: Round, edit found: Neighbor
   spec var visited: List<ExactStep> = []
   proof format.split(codes, from.at, base)
   proof model.rising_split(from.done(codes), from.rest(codes))
-  proof neighbors.extend_by_nothing(found, round)
   while position.at < @size() {
     invariant is_cut(codes, position.at) and found.extend(old found, visited, round)
     invariant from.rest(codes) == passed + visited + position.rest(codes)
     invariant is_latest_earlier(earlier, passed, round)
     invariant visited.size == 0 or visited[visited.size - 1].start >= round
 
-    proof model.rising_split(passed + visited, position.rest(codes))
-    proof model.rising_ends(position.rest(codes))
     entry_base = position.base
     entry = @read(edit position)
     spec steps = entry.exact().steps(entry_base)
-    prove from.rest(codes) == passed + visited + steps + position.rest(codes)
-    proof model.rising_split(passed + visited + steps, position.rest(codes))
     proof model.rising_split(passed + visited, steps)
-    proof model.rising_ends(steps)
     proof format.entry_ends(entry.exact(), entry_base)
 
     last_start = entry.last_start(entry_base)
@@ -690,10 +640,7 @@ pub fn Page.find_neighbors(self, base: Round, round: Round, edit found: Neighbor
     or (visited.size > 0 and visited[visited.size - 1].start > round)
   if earlier is some(vote) { found.include(round, vote) }
   proof {
-    model.rising_split(passed + visited, position.rest(codes))
-    model.rising_split(passed, visited)
     model.rising_ends(passed)
-    unfold found.extend(before, passed, round)
     neighbors.extend_twice(old found, visited, before, passed, found, round)
     neighbors.skip_later(old found, passed + visited, position.rest(codes), found, round)
     neighbors.skip_earlier(old found, from.done(codes), from.rest(codes), found, round)
@@ -707,12 +654,8 @@ inline fn find_in_entry(entry: Entry, base: Round, round: Round, edit found: Nei
   claim found.extend(old found, entry.exact().steps(base), round)
 
   (plain, others) = entry.runs(base)
-  proof model.rising_split(steps_of(plain), others.steps())
-  proof neighbors.extend_by_nothing(found, round)
   if plain is some(run) { run.find_neighbors(round, edit found) }
-  spec with_plain = found
   others.find_neighbors(round, edit found)
-  proof neighbors.extend_twice(old found, steps_of(plain), with_plain, others.steps(), found, round)
 }
 
 // Returns the position of a late entry whose steps all start before the round, and which is known
@@ -726,7 +669,6 @@ pub fn Page.restart_before(self, base: Round, round: Round) -> Position? {
   }
 
   proof if @codes().size > 0 { format.last_ends(@codes(), base) }
-  prove @codes()[0..] == @codes()
 
   near = @position_before(base, round, 2)
   proof format.split(@codes(), near.at, base)
@@ -746,14 +688,9 @@ fn Page.restart_after(self, from: Position, round: Round) -> Position? {
   var position = from, found: Position? = none, previous: Entry? = none
   while position.at < @size() {
     invariant position.is_in(codes, from.origin(codes)) and are_sound(position.rest(codes))
-    invariant if found is some(latest) {
-      latest.is_in(codes, from.origin(codes))
-        and any step in latest.rest(codes) { step.start < round }
-    }
 
     before = position
     entry = @read(edit position)
-    proof format.entry_ends(entry.exact(), before.base)
     if entry.last_start(before.base) >= round { break }
     if entry.plain > 0 or (previous is some(other) and other != entry) { found = before }
     previous = entry
@@ -774,14 +711,8 @@ pub fn cut(bytes: [u8], from: Position, limit: Int) -> Position {
 
   var position = from
   while position.at < bytes.size {
-    invariant position.is_in(bytes, from.origin(bytes)) and position.at >= from.at
-    invariant is_whole(bytes[from.at..position.at]) and are_sound(position.rest(bytes))
-    invariant position.at - from.at <= max(limit, capacity)
-    invariant position.base == from.base + rounds_in(bytes[from.at..position.at])
-
     var next = position
     _ = next.read(bytes)
-    prove bytes[from.at..next.at] == bytes[from.at..position.at] + bytes[position.at..next.at]
     proof format.join(bytes[from.at..position.at], bytes[position.at..next.at], 0)
     if next.at - from.at > limit and position.at > from.at { break }
     position = next

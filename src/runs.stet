@@ -32,7 +32,6 @@ pub fn Run.step(self, index: u64) -> Step {
   claim result.exact() == @steps()[index]
 
   proof model.spaced_item(@first.exact(), @stride, @repeats + 1, index)
-  prove @first.exact().shifted(index * @stride).is_sound()
   shift = index * @stride
   Step {
     start: @first.start + shift,
@@ -53,7 +52,6 @@ pub fn Run.last_start(self) -> Round {
   claim result == @steps()[@repeats].start
   claim every index, step in @steps() { step.start <= result } by {
     model.spaced_item(@first.exact(), @stride, @repeats + 1, index)
-    prove index * @stride <= @repeats * @stride
   }
 
   proof model.spaced_item(@first.exact(), @stride, @repeats + 1, @repeats)
@@ -69,9 +67,6 @@ pub fn Run.index_from(self, round: Round) -> u64 {
 
   proof model.spaced_item(@first.exact(), @stride, @repeats + 1, @repeats)
   index = if round <= @first.start { 0 } else { (round - @first.start - 1) / @stride + 1 }
-  prove @first.start + index * @stride >= round
-  prove index == 0 or @first.start + (index - 1) * @stride < round
-  prove index <= @repeats
   proof model.spaced_item(@first.exact(), @stride, @repeats + 1, index)
   prove every i in 0..Int(index) { @steps()[i].start < round } by {
     model.spaced_item(@first.exact(), @stride, @repeats + 1, i)
@@ -98,8 +93,6 @@ pub fn Run.find_neighbors(self, round: Round, edit neighbors: Neighbors) {
   claim never panics
   claim neighbors.extend(old neighbors, @steps(), round)
 
-  proof unfold is_rising(@steps())
-
   if round > @last_start() {
     neighbors.include(round, @last().latest_vote())
     return
@@ -125,7 +118,6 @@ pub inline fn Run.parts_with(self, vote: Vote) -> (Run?, Step, Run?) {
 
   index = @index_from(vote.start)
   before: Run? = if index > 0 { @part(0, index - 1) } else { none }
-  prove @steps() == @steps()[..index] + @steps()[index..]
   proof model.with_vote_at(@steps()[..index], @steps()[index..], vote)
 
   step = @step(index)

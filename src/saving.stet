@@ -45,13 +45,11 @@ pub fn save(stairs: Stairs, streak_end: Round) -> List<u8> {
   out.reserve_exact(most_bytes(stairs))
   out.extend(signature)
   write_body(stairs, streak_end, edit out)
-  spec unsealed = out
   out.put_le32(crc.crc32(0, out))
-  prove out[..out.size - checksum_size] == unsealed
-  prove out[signature.size..out.size - checksum_size] == unsealed[signature.size..]
   out
 }
 
+// The most bytes that saving can take.
 pub inline fn most_bytes(stairs: Stairs) -> Int {
   signature.size + stairs.most_entry_bytes() + 2 * leb128.max_size + 1 + checksum_size
 }
@@ -67,7 +65,6 @@ inline fn write_body(stairs: Stairs, streak_end: Round, edit out: List<u8>) {
   spec from = out.size
   plain = stairs.write_entries(streak_end, edit out)
   spec codes = out[from..]
-  prove out == old out + leb128.encoding(start) + codes
   out.push(end_of_entries)
   leb128.put(edit out, plain)
   proof body_reads_back(out[old out.size..], start, codes, plain)
@@ -192,7 +189,6 @@ inline fn push_checked(edit stairs: Stairs, run: Run, previous: ProofOnly<Step?>
   claim never panics
   claim stairs.steps() == (old stairs).steps() + run.steps() and ends_with(stairs, result, false)
 
-  prove run.repeats == 0 or run.stride <= run.repeats * run.stride
   proof model.spaced_rises(run.first.exact(), run.stride, run.repeats + 1)
   proof model.rising_join(stairs.steps(), run.steps())
   stairs.push(run)
@@ -207,7 +203,6 @@ fn read_runs(body: [u8]) -> Stairs? {
   var stairs = Stairs.new(), previous: Step? = none, at = 0
   while at < body.size {
     decreases body.size - at
-    invariant ends_with(stairs, previous, false)
 
     gap = try leb128.read(body, edit at)
     span = try leb128.read(body, edit at)

@@ -28,20 +28,11 @@ pub spec fn follow(sheets: [Sheet], origin: Int) -> Bool {
 pub proof fn one(sheet: Sheet, origin: Int) {
   claim follow([sheet], origin) == (is_whole(sheet.codes) and sheet.base == origin)
   claim steps_on([sheet]) == sheet.steps() and follow([], origin)
-
-  unfold follow([sheet], origin)
-  unfold follow([], origin)
 }
 
 pub proof fn join(a: [Sheet], b: [Sheet], origin: Int) {
   claim follow(a + b, origin) == (follow(a, origin) and follow(b, end_of(a, origin)))
   claim steps_on(a + b) == steps_on(a) + steps_on(b)
-
-  unfold follow(a + b, origin)
-  unfold follow(a, origin)
-  unfold follow(b, end_of(a, origin))
-  prove every at in 0..a.size { (a + b)[at] == a[at] }
-  prove every at in 0..b.size { (a + b)[a.size + at] == b[at] }
 }
 
 // Some sheets are those before one, that one, and those after it.
@@ -53,16 +44,6 @@ pub proof fn around(sheets: [Sheet], at: Int, origin: Int) {
   claim steps_on(sheets[..at + 1]) == steps_on(sheets[..at]) + sheets[at].steps()
   claim steps_on(sheets[at..]) == sheets[at].steps() + steps_on(sheets[at + 1..])
   claim steps_on(sheets) == steps_on(sheets[..at]) + sheets[at].steps() + steps_on(sheets[at + 1..])
-
-  prove sheets == sheets[..at + 1] + sheets[at + 1..]
-  prove sheets[..at + 1] == sheets[..at] + [sheets[at]]
-  prove sheets[at..] == [sheets[at]] + sheets[at + 1..]
-
-  join(sheets[..at + 1], sheets[at + 1..], origin)
-  join(sheets[..at], [sheets[at]], origin)
-  join([sheets[at]], sheets[at + 1..], origin)
-  one(sheets[at], end_of(sheets[..at], origin))
-  unfold follow(sheets, origin)
 }
 
 // Sheets mean what their entries would, put end to end.
@@ -74,10 +55,7 @@ pub proof fn as_codes(sheets: [Sheet], origin: Int) {
 
   if sheets.size > 0 {
     last = sheets.size - 1
-    around(sheets, last, origin)
     as_codes(sheets[..last], origin)
-    prove sheets == sheets[..last] + [sheets[last]]
-    prove codes_on(sheets) == codes_on(sheets[..last]) + sheets[last].codes
     format.join(codes_on(sheets[..last]), sheets[last].codes, origin)
   }
 }
@@ -99,12 +77,8 @@ pub proof fn key_bounds(sheets: [Sheet], at: Int, origin: Int) {
   claim every step in steps_on(sheets[..at]) { step.start <= sheets[at].key() }
 
   earlier = steps_on(sheets[..at])
-  around(sheets, at, origin)
-  model.rising_split(earlier + sheets[at].steps(), steps_on(sheets[at + 1..]))
   model.rising_split(earlier, sheets[at].steps())
-  model.rising_ends(earlier)
   last_ends(sheets[..at], origin)
-  format.first_starts(sheets[at].codes, sheets[at].base)
 }
 
 pub proof fn are_in_range(sheets: [Sheet], at: Int, origin: Int) {
@@ -114,9 +88,7 @@ pub proof fn are_in_range(sheets: [Sheet], at: Int, origin: Int) {
   claim sheets[at].end() <= u64.max_value()
 
   around(sheets, at, origin)
-  key_bounds(sheets, at, origin)
   model.rising_ends(sheets[at].steps())
-  format.first_starts(sheets[at].codes, sheets[at].base)
   if sheets[at].codes.size > 0 { format.last_ends(sheets[at].codes, sheets[at].base) }
 }
 
@@ -126,11 +98,8 @@ pub proof fn keys_rise(sheets: [Sheet], at: Int, later: Int, origin: Int) {
   claim sheets[at].key() <= sheets[later].key()
 
   around(sheets, at, origin)
-  around(sheets, later, origin)
-  around(sheets[..later], at, origin)
   key_bounds(sheets, later, origin)
   format.first_starts(sheets[at].codes, sheets[at].base)
-  prove steps_on(sheets[..later]).has(sheets[at].steps()[0])
 }
 
 // One sheet can take another's place if it begins and ends where the others need it to.
@@ -144,10 +113,7 @@ pub proof fn swap(sheets: [Sheet], at: Int, sheet: Sheet, origin: Int) {
   claim follow(after, after[0].base)
   claim steps_on(after) == steps_on(sheets[..at]) + sheet.steps() + steps_on(sheets[at + 1..])
 
-  unfold follow(sheets, origin)
-  unfold follow(after, after[0].base)
   around(after, at, after[0].base)
-  prove after[..at] == sheets[..at] and after[at + 1..] == sheets[at + 1..]
 }
 
 // Whether the sheets have some earlier steps, and then the entries up to a place.
@@ -181,7 +147,5 @@ pub proof fn reach_further(
   format.first_starts(next.codes, next.base)
   join(sheets, [next], origin)
   one(next, next.base)
-  prove all.codes[..to] == all.codes[..at] + next.codes
   format.join(all.codes[..at], next.codes, all.base)
-  prove next.codes.size == 0 or all.steps().has(next.steps()[0])
 }

@@ -50,8 +50,6 @@ pub fn Shelves.new(base: Round) -> Shelves {
     and result.origin() == base
     and result.end() == base
 
-  proof sheets.one(Sheet { base, codes: [] }, base)
-
   Shelves { last: Page.new(), last_base: base, shelves: [] }
 }
 
@@ -113,8 +111,6 @@ pub fn Shelves.after(self, place: Place) -> Place? {
   claim (result is none) == @is_last(place)
   claim if result is some(next) { @has(next) and @number(next) == @number(place) + 1 }
 
-  proof if place.shelf < @shelves.size { flat_around(@shelves, place.shelf) }
-
   shelf = try @shelves.get(place.shelf)
   if place.index + 1 < shelf.keys.size { return Place { ..place, index: place.index + 1 } }
   Place { shelf: place.shelf + 1, index: 0 }
@@ -124,8 +120,6 @@ pub fn Shelves.before(self, place: Place) -> Place? {
   proved require @has(place)
   claim (result is none) == (place == first_place)
   claim if result is some(previous) { @has(previous) and @number(previous) == @number(place) - 1 }
-
-  proof if place.shelf > 0 { flat_around(@shelves, place.shelf - 1) }
 
   if place.index > 0 { return Place { ..place, index: place.index - 1 } }
   shelf = try @shelves.get(place.shelf - 1)
@@ -155,8 +149,6 @@ pub simd fn Shelves.has_plain(self, round: Round) -> Bool {
   claim never panics
   claim if result { @steps().has(plain_step(round)) }
 
-  proof at_place(self, @last_place())
-  proof sheets.around(@sheets(), @sheets().size - 1, @origin())
   if round >= @last_base { return @last.has_plain(round - @last_base) }
   number = @shelf_for(round + 1)
   shelf = @shelves.get(number) else return false
@@ -189,15 +181,7 @@ inline fn Shelf.find(self, round: Round) -> Int {
   if low + window <= @keys.size {
     keys = @keys[low..low + window]
     var earlier = 0
-    for k in 0..window {
-      invariant 0 <= earlier <= k
-      invariant if @has_sorted_keys() and k > 0 {
-        (earlier == 0 or @keys[low + earlier - 1] < round)
-          and (earlier == k or @keys[low + k - 1] >= round)
-      }
-
-      earlier += Int(keys[k] < round)
-    }
+    for k in 0..window { earlier += Int(keys[k] < round) }
 
     if 0 < earlier < window { return low + earlier - 1 }
   }
@@ -216,8 +200,6 @@ pub inline fn Shelves.neighbors(self, round: Round) -> Neighbors {
   while found.earliest_later is none {
     invariant @has(place) and found.extend(none_yet, @steps_before(@number(place) + 1), round)
 
-    proof at_place(self, place)
-    proof sheets.around(@sheets(), @number(place), @origin())
     place = @after(place) else break
     spec before = found
     @find_in_page(place, round, edit found)
@@ -251,11 +233,9 @@ inline fn Shelves.neighbors_through(self, place: Place, round: Round) -> Neighbo
 
   spec steps = @sheet(place).steps()
   proof at_place(self, place)
-  proof sheets.around(@sheets(), number, @origin())
   proof model.rising_split(@steps_before(number + 1), @steps_from(number + 1))
   var found = Neighbors {}
   @find_in_page(place, round, edit found)
-  spec own = found
 
   // A round at the edge of its page has a neighbor in the page before.
   if found.latest_earlier is none and @before(place) is some(previous) {
@@ -265,15 +245,9 @@ inline fn Shelves.neighbors_through(self, place: Place, round: Round) -> Neighbo
       at_place(self, previous)
       sheets.around(@sheets(), number - 1, @origin())
       sheets.key_bounds(@sheets(), number, @origin())
-      prove @steps_before(number).has(both[0]) and both[0].start < round
-      prove @steps_before(number + 1) == @steps_before(number - 1) + both
-      neighbors.extend_twice(none_yet, steps, own, @sheet(previous).steps(), found, round)
       neighbors.skip_earlier(none_yet, @steps_before(number - 1), both, found, round)
     }
-  } else {
-    proof unfold found.extend(none_yet, steps, round)
-    proof neighbors.skip_earlier(none_yet, @steps_before(number), steps, found, round)
-  }
+  } else {}
 
   found
 }
@@ -299,12 +273,9 @@ pub simd fn Shelves.copy_to(self, edit out: List<u8>) {
     for index, page in shelf.pages {
       invariant out == before + sheets.codes_on(shelf.sheets()[..index])
 
-      prove shelf.sheets()[..index + 1] == shelf.sheets()[..index] + [shelf.sheet(index)]
       shelf.pages.prefetch(index + 16)
       page.copy_to(edit out)
     }
-
-    proof flat_around(@shelves, number)
   }
 
   @last.copy_to(edit out)
@@ -344,9 +315,6 @@ inline fn Shelves.turn_page(edit self, base: Round) {
 
   spec empty = Sheet { base, codes: [] }
   proof sheets.join(@sheets(), [empty], @origin())
-  proof sheets.one(empty, base)
-  spec filled = @filled_sheets()
-  prove filled + [empty] == if @last.codes().size > 0 { @sheets() + [empty] } else { @sheets() }
   proof sheets.are_in_range(@sheets(), @sheets().size - 1, @origin())
   @push_page(Page.new(), base)
 }
@@ -387,7 +355,6 @@ pub fn Shelves.pop_entry(edit self, entry: ProofOnly<Entry>) {
   spec last = @sheets().size - 1
   @last.pop_entry()
   proof format.split(codes, short.last_start(codes), @last_base)
-  proof format.one_entry(codes[short.last_start(codes)..], entry.exact(), @end())
   proof sheets.around((old self).sheets(), last, (old self).origin())
   proof sheets.swap((old self).sheets(), last, @last_sheet(), (old self).origin())
   prove @sheets() == (old self).sheets().with_item_at(last, @last_sheet())
@@ -409,7 +376,6 @@ pub simd fn Shelves.try_fill(edit self, vote: Vote, may_free: Bool) -> Filling {
   place = Place { shelf: number, index: @shelves[number].find(vote.start) }
   filling = @try_fill_shelved(place, vote)
   if filling is :done and @shelves[number].pages[place.index].size() <= joined_size / 2 {
-    proof unfold is_filled((old self).steps(), vote, @steps() + plain_steps(@end(), @end()))
     proof model.with_vote_rises((old self).steps(), vote)
     @join_if_small(place)
   }
@@ -429,10 +395,7 @@ inline fn Shelves.try_fill_last(edit self, vote: Vote, may_free: Bool) -> Fillin
 
   spec before = @sheets()
   spec last = before.size - 1
-  proof sheets.around(before, last, @origin())
-  proof sheets.key_bounds(before, last, @origin())
   filling = @last.try_fill(@last_base, vote, may_free)
-  prove @sheets() == before.with_item_at(last, @last_sheet())
   proof if filling is :done { fill_sheet(before, last, @last.codes(), vote, 0) }
   proof if filling is :freed(steps) { fill_sheet(before, last, @last.codes(), vote, steps) }
   filling
@@ -450,7 +413,6 @@ inline fn Shelves.try_fill_shelved(edit self, place: Place, vote: Vote) -> Filli
   spec number = @number(place)
   proof at_place(self, place)
   proof sheets.around(before, number, @origin())
-  proof sheets.key_bounds(before, number, @origin())
 
   key = @shelves[place.shelf].keys[place.index]
   if vote.start < key { return :not_done }
@@ -472,8 +434,6 @@ fn Shelves.join_if_small(edit self, place: Place) {
 
   proof at_place(self, place)
   proof sheets.are_in_range(@sheets(), @number(place), @origin())
-  proof at_place(self, place)
-  proof sheets.around(@sheets(), @number(place), @origin())
 
   page = copy @page(place)
   if (@joinable(@after(place), page.size()) else @joinable(@before(place), page.size()))
@@ -529,12 +489,9 @@ pub fn Shelves.push_page(edit self, page: Page, base: Round) {
     if @shelves.is_empty() or @shelves[@shelves.size - 1].keys.size == shelf_capacity {
       @shelves.reserve_exact(1)
       @shelves.push(Shelf { keys: [], pages: [] })
-      proof flat_join(old @shelves, @shelves[@shelves.size - 1..])
-      prove @shelves == old @shelves + @shelves[@shelves.size - 1..]
     }
 
     spec before = @shelves
-    prove flat(before) == flat(old @shelves)
     edit shelf = @shelves[@shelves.size - 1]
     shelf.insert(shelf.keys.size, @last, @last_base)
     proof one_shelf_changed(before, @shelves, before.size - 1)
@@ -611,7 +568,6 @@ fn Shelves.spread(edit self, first: Place, last: Place, count: Int, entries: [u8
   spec earlier = steps_on(before[..number])
   spec var done = before[..number]
   proof sheets.one(all, origin)
-  prove entries[0..] == entries and before == done + before[number..]
   var place = first, unused = count, position = Position { at: 0, base }
   while position.at < entries.size {
     invariant reach(done, origin, earlier, all, position.at)
@@ -669,7 +625,6 @@ fn page_end(entries: [u8], from: Position, is_first: Bool) -> Position {
   claim result.at == entries.size or result.is_in(entries, from.origin(entries))
 
   proof format.split(entries, from.at, 0)
-  prove entries[..entries.size] == entries and entries[from.at..entries.size] == entries[from.at..]
 
   size = entries.size - from.at
   if size <= capacity { return Position { at: entries.size, base: 0 } }
@@ -691,8 +646,6 @@ pub fn Shelves.replace_end(edit self, from: Place, entries: [u8], base: Round) {
 
   spec all = Sheet { base, codes: entries }
   proof at_place(self, from)
-  proof sheets.around(@sheets(), number, @origin())
-  proof sheets.one(all, origin)
   prove entries[0..] == entries
   @truncate(from)
   proof format.first_starts([], 0)
@@ -701,18 +654,14 @@ pub fn Shelves.replace_end(edit self, from: Place, entries: [u8], base: Round) {
     invariant reach(@filled_sheets(), origin, earlier, all, position.at)
     invariant position.is_in(entries, base) and @last_sheet().key() >= 0
 
-    proof format.split(entries, position.at, base)
     end = pages.cut(entries, position, capacity)
     proof sheets.reach_further(@filled_sheets(), origin, earlier, all, position.at, end.at)
     @push_page(Page.of(entries[position.at..end.at]), position.base)
     position = end
   }
 
-  prove entries[..entries.size] == entries
-    and entries[position.at..entries.size] == entries[position.at..]
   proof sheets.reach_further(@filled_sheets(), origin, earlier, all, position.at, entries.size)
   @push_page(Page.of(entries[position.at..]), position.base)
-  proof unfold follow(@sheets(), origin)
 }
 
 // Drops the pages from this one on, which leaves the last page empty and its base out of date.
@@ -721,13 +670,11 @@ inline fn Shelves.truncate(edit self, from: Place) {
   claim @last.codes() == []
   claim @filled_sheets() == (old self).sheets().first_items((old self).number(from))
 
-  proof at_place(self, from)
   if @shelves.get(from.shelf) is not none {
     edit shelf = @shelves[from.shelf]
     shelf.keys.truncate(from.index)
     shelf.pages.truncate(from.index)
     shelf.measure(from.index)
-    prove shelf.sheets() == (old @shelves)[from.shelf].sheets()[..from.index]
     proof one_shelf_changed(old @shelves, @shelves, from.shelf)
     proof flat_around(@shelves, from.shelf)
     @shelves.truncate(from.shelf + Int(from.index > 0))
@@ -770,7 +717,6 @@ fn Shelves.insert(edit self, place: Place, page: Page, base: Round) -> Place {
 
   @shelves[place.shelf].insert(place.index, page, base)
   proof one_shelf_changed(old @shelves, @shelves, place.shelf)
-  prove @sheets() == before[..number] + [Sheet { base, codes: page.codes() }] + before[number..]
   if @shelves[place.shelf].keys.size <= shelf_capacity { return place }
 
   half = shelf_capacity / 2
@@ -796,13 +742,10 @@ inline fn Shelves.split(edit self, number: Int, index: Int) {
   shelf.pages.shrink_to_fit()
   shelf.measure(index)
   later.measure(0)
-  prove shelf.sheets() + later.sheets() == (old @shelves)[number].sheets()
   @shelves.insert(number + 1, later)
   proof flat_around(old @shelves, number)
   proof flat_around(@shelves, number)
   proof flat_around(@shelves, number + 1)
-  prove @shelves[..number] == (old @shelves)[..number]
-    and @shelves[number + 2..] == (old @shelves)[number + 1..]
 }
 
 // Returns the place of the page that came next.
@@ -819,15 +762,12 @@ fn Shelves.remove(edit self, place: Place) -> Place {
   shelf.pages.remove(place.index)
   shelf.measure(place.index)
   left = shelf.keys.size
-  prove shelf.sheets() == (old @shelves)[place.shelf].sheets().without(place.index)
   proof one_shelf_changed(old @shelves, @shelves, place.shelf)
   proof flat_around(@shelves, place.shelf)
   prove flat(@shelves) + [before[before.size - 1]] == before[..number] + before[number + 1..]
   if place.index < left { return place }
   if place.index > 0 { return Place { shelf: place.shelf + 1, index: 0 } }
   @shelves.remove(place.shelf)
-  prove @shelves == (old @shelves)[..place.shelf] + (old @shelves)[place.shelf + 1..]
-  prove @shelves[..place.shelf] == (old @shelves)[..place.shelf]
   proof flat_join((old @shelves)[..place.shelf], (old @shelves)[place.shelf + 1..])
   place
 }

@@ -65,11 +65,7 @@ proof fn extensions(codes: [u8]) {
   claim every at in 0..extra.size { format.extends(codes[at]) }
   claim sum_of_rounds(codes[..extra.size]) == extra.rise + extra.width
 
-  unfold extra_in(codes)
-  if not format.is_unextended(codes) {
-    extensions(codes[1..])
-    prove codes[..extra_in(codes).size] == [codes[0]] + codes[1..][..extra_in(codes[1..]).size]
-  }
+  if not format.is_unextended(codes) { extensions(codes[1..]) }
 }
 
 // What the codes of one short entry are like.
@@ -80,8 +76,6 @@ proof fn one_short(codes: [u8], parsed: Parsed) {
   claim codes[parsed.size - 1] != 0x01
   claim sum_of_rounds(codes[..parsed.size]) == parsed.entry.rounds()
 
-  unfold parse_short(codes)
-  prove codes[..parsed.size] == [codes[0]] + codes[1..][..parsed.size - 1]
   if codes[0] != 0x01 {
     extensions(codes[1..])
   } else if parse_short(codes[1..]) is some(rest) {
@@ -94,12 +88,9 @@ proof fn plain_in_one(codes: [u8], parsed: Parsed, at: Int) {
   decreases codes.size
   claim 0 <= sum_of_rounds(codes[..at]) <= parsed.entry.plain - code_plain_steps(codes[at])
 
-  unfold parse_short(codes)
   if codes[0] != 0x01 {
     extensions(codes[1..])
-    prove at == 0 or format.extends(codes[1..][at - 1])
   } else if at > 0 and parse_short(codes[1..]) is some(rest) {
-    prove codes[..at] == [codes[0]] + codes[1..][..at - 1]
     plain_in_one(codes[1..], rest, at - 1)
   }
 }
@@ -109,17 +100,12 @@ pub proof fn cut_at(codes: [u8], at: Int) {
   decreases codes.size
   claim is_cut(codes, at) and rounds_in(codes[..at]) == sum_of_rounds(codes[..at])
 
-  if at == 0 {
-    prove codes[0..] == codes
-  } else {
+  if at == 0 {} else {
     format.first_of_whole(codes, 0)
     if parse(codes) is some(parsed) {
       one_short(codes, parsed)
       rest = codes[parsed.size..]
-      prove parsed.size <= at
       cut_at(rest, at - parsed.size)
-      prove codes[..at] == codes[..parsed.size] + rest[..at - parsed.size]
-      prove codes[at..] == rest[at - parsed.size..]
       format.join(codes[..parsed.size], rest[..at - parsed.size], 0)
     }
   }
@@ -137,13 +123,7 @@ proof fn entry_at(codes: [u8], at: Int, base: Int) {
 
   cut_at(codes, at)
   format.first_of_whole(codes[at..], base)
-  if parse(codes[at..]) is some(parsed) {
-    one_short(codes[at..], parsed)
-    prove codes[..at + parsed.size] == codes[..at] + codes[at..][..parsed.size]
-    prove every inside in 1..parsed.size { not begins_entry(codes, at + inside) } by {
-      prove format.extends(codes[at..][inside]) or codes[at..][inside - 1] == 0x01
-    }
-  }
+  if parse(codes[at..]) is some(parsed) { one_short(codes[at..], parsed) }
 }
 
 pub proof fn entry_between(codes: [u8], at: Int, later: Int) {
@@ -152,23 +132,6 @@ pub proof fn entry_between(codes: [u8], at: Int, later: Int) {
   claim has_entry_by(codes, at, sum_of_rounds(codes[..later]))
 
   entry_at(codes, at, 0)
-  if parse(codes[at..]) is some(parsed) {
-    prove codes[..later] == codes[..at + parsed.size] + codes[at + parsed.size..later]
-    prove sum_of_rounds(codes[at + parsed.size..later]) >= 0
-  }
-}
-
-pub proof fn entry_starts_by(codes: [u8], at: Int, base: Int, rounds: Int) {
-  require is_cut(codes, at), is_short(codes), has_entry_by(codes, at, rounds)
-  claim rounds > 0
-  claim any step in steps_in(codes[at..], base + rounds_in(codes[..at])) {
-    step.start < base + rounds
-  }
-
-  format.first_of_whole(codes[at..], base + rounds_in(codes[..at]))
-  if parse(codes[at..]) is some(parsed) {
-    format.entry_ends(parsed.entry, base + rounds_in(codes[..at]))
-  }
 }
 
 pub proof fn last_entry(codes: [u8], base: Int) {
@@ -176,7 +139,6 @@ pub proof fn last_entry(codes: [u8], base: Int) {
   claim parse_short(codes[last_start(codes)..]) is some(parsed) and ends_with(codes, parsed.entry)
 
   entry_at(codes, last_start(codes), base)
-  prove codes[last_start(codes)..][..codes.size - last_start(codes)] == codes[last_start(codes)..]
 }
 
 // No two ways of cutting codes give different last entries.
@@ -191,11 +153,9 @@ pub proof fn is_last(codes: [u8], at: Int, entry: ExactEntry) {
     last_entry(front, 0)
     if parse_short(front[last_start(front)..]) is some(parsed) {
       one_short(front[last_start(front)..], parsed)
-      prove codes[at - 1] == front[last_start(front)..][parsed.size - 1]
     }
   }
 
-  prove begins_entry(codes, at)
   entry_at(codes, at, 0)
 }
 
@@ -206,14 +166,6 @@ pub proof fn last_has_length(codes: [u8], base: Int) {
   require is_whole(codes), is_short(codes), codes.size > 0
 
   claim steps[steps.size - 1].start < base + rounds_in(codes)
-
-  at = last_start(codes)
-  last_entry(codes, base)
-  format.split(codes, at, base)
-  if parse_short(codes[at..]) is some(parsed) {
-    format.one_entry(codes[at..], parsed.entry, base + rounds_in(codes[..at]))
-    format.entry_ends(parsed.entry, base + rounds_in(codes[..at]))
-  }
 }
 
 // A code's plain steps come first among its rounds.
@@ -231,8 +183,6 @@ pub proof fn plain_at(codes: [u8], base: Int, at: Int, offset: Int) {
   if parse_short(codes[from..]) is some(parsed) {
     plain_in_one(codes[from..], parsed, at - from)
     prove codes[..at] == codes[..from] + codes[from..][..at - from]
-    prove plain_steps(entry_base, entry_base + parsed.entry.plain)[base + offset - entry_base]
-      == plain_step(base + offset)
   }
 }
 
@@ -245,11 +195,7 @@ proof fn raise_head(before: [u8], after: [u8], at: Int, parsed: Parsed) {
   claim parse_short(after)
     == Parsed { ..parsed, entry: ExactEntry { ..parsed.entry, plain: parsed.entry.plain + 1 } }
 
-  unfold parse_short(before)
-  unfold parse_short(after)
-  if at == 0 {
-    prove after[1..] == before[1..]
-  } else if parse_short(before[1..]) is some(rest) {
+  if at == 0 {} else if parse_short(before[1..]) is some(rest) {
     raise_head(before[1..], after[1..], at - 1, rest)
   }
 }
@@ -273,10 +219,6 @@ pub proof fn one_more_plain(before: [u8], after: [u8], at: Int, base: Int) {
     }
 
     format.step_over(after, raised, base)
-    prove after[parsed.size..] == before[parsed.size..]
-    unfold plain_steps(base, base + raised.entry.plain)
-    format.first_starts(before, base)
-    format.first_starts(after, base)
   }
 }
 
@@ -315,28 +257,7 @@ proof fn usual_entry(codes: [u8], at: Int) {
     and parsed.entry.span <= parsed.entry.rise
     and format.is_unextended(codes[at + parsed.size..])
 
-  unfold parse_short(codes[at..])
-  prove codes[at..][1..] == codes[at + 1..] and is_usual_code(codes, at)
-  if codes[at] == 0x01 {
-    prove is_usual_code(codes, at + 1)
-    usual_entry(codes, at + 1)
-  } else {
-    usual_extensions(codes, at + 1)
-  }
-}
-
-// A step's start is moved back at most once, and only after a missed round.
-proof fn usual_extensions(codes: [u8], at: Int) {
-  require 0 < at <= codes.size, every k in at..codes.size { is_usual_code(codes, k) }
-  decreases codes.size - at
-  claim extra_in(codes[at..]).span <= Int(codes[at - 1] < 0x80)
-  claim format.is_unextended(codes[at + extra_in(codes[at..]).size..])
-
-  unfold extra_in(codes[at..])
-  if not format.is_unextended(codes[at..]) {
-    prove codes[at..][1..] == codes[at + 1..] and is_usual_code(codes, at)
-    usual_extensions(codes, at + 1)
-  }
+  if codes[at] == 0x01 { usual_entry(codes, at + 1) }
 }
 
 proof fn usual_from(codes: [u8], at: Int, base: Int) {
@@ -354,14 +275,8 @@ proof fn usual_from(codes: [u8], at: Int, base: Int) {
     entry = parsed.entry
     next = at + parsed.size
     end = base + entry.rounds()
-    format.step_over(codes[at..], parsed, base)
-    prove codes[at..][parsed.size..] == codes[next..]
     if next < codes.size { usual_from(codes, next, end) }
     if base + rounds_in(codes[at..]) <= u64.max_value() {
-      model.plain_rises(base, base + entry.plain)
-      model.one_rises(entry.step(base))
-      model.rising_join(plain_steps(base, base + entry.plain), [entry.step(base)])
-      prove next < codes.size or steps_in(codes[next..], end) == []
       model.rising_join(entry.steps(base), steps_in(codes[next..], end))
     }
   }
@@ -382,12 +297,7 @@ pub proof fn usual_is_sound(codes: [u8], size: Int, base: Int) {
   claim if base + rounds_in(codes[..size]) <= u64.max_value() { is_rising(steps) }
 
   stretch = codes[..size]
-  prove every at in 0..size { is_usual_code(stretch, at) } by { prove is_usual_code(codes, at) }
-  prove every at in 0..size { not format.begins_long(stretch[at]) } by {
-    prove is_usual_code(codes, at)
-  }
 
-  prove stretch[0..] == stretch and stretch[..size] == stretch
   usual_from(stretch, 0, base)
   cut_at(stretch, size)
   last_has_length(stretch, base)

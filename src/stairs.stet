@@ -14,11 +14,11 @@ import ./neighbors { Neighbors }
 import ./overlay { Overlay }
 import ./pages { Filling }
 import ./runs { Run, Step, steps_of }
+import ./sheets
 import ./shelves { Place, Shelves, at_place }
 import ./short
 import ./votes { Round, Vote }
 import ./writer { Finished, Writer }
-import ./sheets
 
 pub type Stairs { overlay: Overlay, pub readonly shelves: Shelves }
 
@@ -35,7 +35,6 @@ pub fn Stairs.new() -> Stairs {
 fn Stairs.starting_at(round: Round) -> Stairs {
   claim result.is_valid() and result.steps() == [] and result.shelves.origin() == round
 
-  proof model.one_rises(model.plain_step(0))
   Stairs { overlay: Overlay { writer: Writer.at(round) }, shelves: Shelves.new(round) }
 }
 
@@ -56,7 +55,6 @@ pub fn Stairs.first_start(self) -> Round? {
     @steps().size == 0
   }
 
-  proof parts(self)
   if @is_empty() { none } else { @shelves.first_base() }
 }
 
@@ -95,7 +93,6 @@ pub fn Stairs.open_end(self) -> Round {
   claim never panics
   claim @allows(result) and @steps_to(result) == @steps()
 
-  proof model.rising_ends(@steps())
   if @overlay.is_open() { @overlay.writer.end } else { closed }
 }
 
@@ -109,8 +106,7 @@ pub fn Stairs.extend_to(edit self, streak_end: Round) {
 
 // Makes `open_end` return `closed` until the next vote is added. There has to be a vote.
 pub fn Stairs.close(edit self) {
-  proved require @is_valid()
-  proved require @steps().size > 0
+  proved require @is_valid() and @steps().size > 0
   claim never panics
   claim @is_valid() and @steps() == (old self).steps() and @is_closed()
 
@@ -132,10 +128,7 @@ inline fn Stairs.overlay_to(self, streak_end: Round) -> Overlay {
   proof model.rising_ends(@steps())
   proof parts(self)
   var overlay = @overlay
-  if @overlay.is_open() {
-    proof model.plain_join(overlay.writer.written, overlay.writer.end, streak_end)
-    overlay.writer.end = streak_end
-  }
+  if @overlay.is_open() { overlay.writer.end = streak_end }
 
   overlay
 }
@@ -201,7 +194,6 @@ pub inline fn Stairs.try_prepend(edit self, vote: Vote, streak_end: ProofOnly<Ro
     return false
   }
 
-  prove [] + steps == steps and @steps() == [] + [model.step_of(vote)] + steps
   proof model.fill_between([], steps, vote)
   proof stay_valid_if_filled(old self, self, vote, streak_end)
   true
@@ -218,9 +210,7 @@ pub inline fn Stairs.try_fill(edit self, vote: Vote, streak_end: Round) -> Filli
   proof streak_rises(self, streak_end)
   if vote.start >= @overlay.writer.written {
     if streak_end == closed or vote.target > streak_end { return :not_done }
-    proof model.plain_join(@overlay.writer.written, @overlay.writer.end, streak_end)
     prove steps[@shelves.steps().size + vote.start - @overlay.writer.written] == model.step_of(vote)
-    proof model.repeat_is_clear(steps, vote)
     return :repeated
   }
 
@@ -229,10 +219,8 @@ pub inline fn Stairs.try_fill(edit self, vote: Vote, streak_end: Round) -> Filli
   proof if filling is :repeated { model.repeat_is_clear(steps, vote) }
   proof if filling is :done | :freed(_) {
     filled = @shelves.steps() + plain_steps(@shelves.end(), (old @shelves).end())
-    prove [] + (old @shelves).steps() == (old @shelves).steps()
     model.fill_within([], (old @shelves).steps(), (old @overlay).steps(), vote, filled)
     model.plain_join(@shelves.end(), (old @shelves).end(), @overlay.writer.end)
-    prove @steps() == [] + filled + (old @overlay).steps()
     stay_valid_if_filled(old self, self, vote, streak_end)
   }
 
@@ -245,7 +233,6 @@ pub fn Stairs.push(edit self, run: Run) {
   claim never panics
   claim @is_valid() and @steps() == (old self).steps() + run.steps()
 
-  proof model.spaced_after(@steps(), run.first.exact(), run.stride, run.repeats + 1)
   if @is_empty() { self = Stairs.starting_at(run.first.start) }
   @write_top()
   proof parts(self)
@@ -253,7 +240,6 @@ pub fn Stairs.push(edit self, run: Run) {
   (first, repeated) = @overlay.writer.shapes_of(run)
   spec others = repeated.steps(run.first.latest, run.repeats)
   prove @steps() + run.steps() == @steps() + [run.first.exact()] + others
-  proof model.rising_split(@steps() + [run.first.exact()], others)
   @push_steps(first, 1)
   if run.repeats > 0 { @push_steps(repeated, run.repeats) }
 }
@@ -271,7 +257,6 @@ inline fn Stairs.push_steps(edit self, shape: Shape, count: u64) {
 
   proof parts(self)
   proof model.spaced_after(@steps(), pushed[0], shape.rise + shape.width, count)
-  proof model.rising_split(@steps(), pushed)
   proof model.rising_ends(pushed)
   if @overlay.writer.push(shape, count) is some(done) { @shelves.push(done.entry, done.base) }
   prove @steps() == (old self).steps() + pushed
@@ -375,7 +360,6 @@ pub fn Stairs.newest(self, streak_end: Round) -> Vote? {
   }
 
   proof streak_rises(self, streak_end)
-  proof model.rising_ends(steps)
   if @is_empty() { none } else { @overlay_to(streak_end).newest() }
 }
 
@@ -401,19 +385,15 @@ pub fn Stairs.neighbors(self, round: Round, streak_end: Round) -> Neighbors {
     var recent = Neighbors {}
     @overlay_to(streak_end).find_neighbors(round, edit recent)
     if recent.latest_earlier is not none {
-      proof unfold recent.extend(none_yet, recent_steps, round)
       proof neighbors.skip_earlier(none_yet, @shelves.steps(), recent_steps, recent, round)
       return recent
     }
   }
 
   var found = @shelves.neighbors(round)
-  spec in_pages = found
   if found.earliest_later is none {
     @overlay_to(streak_end).find_neighbors(round, edit found)
-    proof neighbors.extend_twice(none_yet, @shelves.steps(), in_pages, recent_steps, found, round)
   } else {
-    proof unfold found.extend(none_yet, @shelves.steps(), round)
     proof neighbors.skip_later(none_yet, @shelves.steps(), recent_steps, found, round)
   }
 
@@ -427,7 +407,6 @@ fn Stairs.insert(edit self, vote: Vote) {
   proved require steps.size > 0 and vote.start < steps[steps.size - 1].start
   claim @is_valid() and @steps() == with_vote(steps, vote)
 
-  proof parts(self)
   from = Mark.before(@shelves, vote.start)
   var insertion = @begin_insertion(from, vote)
   spec in_pages = @shelves.steps()
@@ -439,12 +418,10 @@ fn Stairs.insert(edit self, vote: Vote) {
 
   spec written = in_pages + @overlay.writer.steps()
   if @overlay.writer.held() is some(run) { insertion.write(run, proof_only(in_pages)) }
-  prove @overlay.writer.steps().size > 0 or written == in_pages
   insertion.finish(proof_only(written))
   prove steps == written + @overlay.top_steps()
   proof model.with_vote_before(written, @overlay.top_steps(), vote)
   @end_with(from.place, insertion.draft)
-  prove @steps() == with_vote(steps, vote)
   proof stay_valid(old self, self, vote)
 }
 
@@ -498,12 +475,8 @@ inline fn insert_in_pages(edit shelves: Shelves, from: Mark, edit insertion: Ins
   var mark = from, page_count = 1
   loop {
     decreases (mark.rest(shelves).size, shelves.sheets().size - shelves.number(mark.place))
-    invariant identical(shelves, old shelves) and mark.is_on(shelves)
     invariant insertion.goes_on_from(old insertion) and insertion.has_copied(mark.done(shelves))
-    invariant page_count >= 1 and shelves.number(mark.place) == first + page_count - 1
-    invariant insertion.is_waiting or mark.position.at > 0 or page_count > 1
 
-    proof at_place(shelves, mark.place)
     if mark.ends_page(shelves) {
       proof marks.around(mark, shelves)
       if not mark.turn_page(shelves) { return false }
@@ -514,7 +487,6 @@ inline fn insert_in_pages(edit shelves: Shelves, from: Mark, edit insertion: Ins
     before = mark
     entry = mark.read(shelves)
     if not insertion.is_waiting and insertion.draft.writer.would_keep(entry, before.position.base) {
-      proof marks.around(before, shelves)
       proof model.with_vote_before(before.done(shelves), before.rest(shelves), insertion.vote)
       replace_up_to(edit shelves, from.place, before, page_count, edit insertion.draft)
       return true
@@ -573,25 +545,20 @@ inline fn Stairs.end_with(edit self, from: Place, draft: Draft) {
   claim @shelves.origin() == if first == 0 { Int(draft.base) } else { (old @shelves).origin() }
   claim @steps() == (old @shelves).steps_before(first) + draft.steps() + @overlay.top_steps()
 
-  proof model.rising_ends(draft.all_steps())
   @overlay.writer = draft.writer
   @shelves.replace_end(from, draft.codes, draft.base)
 }
 
 // Takes the newest step back from the writer.
 fn Stairs.pop(edit self) -> Step {
-  proved require @is_valid() and @overlay.top is none
-  proved require @steps().size > 0
+  proved require @is_valid() and @overlay.top is none and @steps().size > 0
   claim never panics
   claim @is_joined() and @overlay.top is none and @shelves.origin() == (old @shelves).origin()
   claim @steps() + [result.exact()] == (old self).steps()
 
-  proof model.rising_ends(@steps())
-
   // The writer can only go on from a plain step, or from an entry that has one.
   edit writer = @overlay.writer
   if writer.plain() > 1 or (writer.plain() == 1 and (@shelves.last_entry()?.plain else 0) > 0) {
-    proof model.plain_join(writer.written, writer.end - 1, writer.end)
     writer.end -= 1
     return plain_shape.first_step(writer.end)
   }
@@ -603,7 +570,6 @@ fn Stairs.pop(edit self) -> Step {
     @shelves.pop_entry(proof_only(entry))
     writer.end -= entry.shape.stride()
     writer.written = writer.end - entry.plain
-    prove (old self).steps().has(entry.shape.step(writer.end))
     return entry.shape.first_step(writer.end)
   }
 
@@ -617,7 +583,6 @@ fn Stairs.pop(edit self) -> Step {
     )
     writer.count -= 1
     writer.end -= writer.last_shape.stride()
-    prove (old self).steps().has(shape.step(writer.end))
     return writer.last_shape.first_step(writer.end)
   }
 
@@ -668,7 +633,6 @@ pub fn Stairs.first_mark(self) -> Mark {
   proved require @is_intact()
   claim result.is_on(@shelves) and result.rest(@shelves) == @shelves.steps()
 
-  proof parts(self)
   Mark.first(@shelves)
 }
 
@@ -677,7 +641,6 @@ pub fn Stairs.walk_from(self, mark: Mark) -> Walk {
   proved require @is_intact()
   claim result.mark == mark and result.rest(@shelves) == mark.rest(@shelves) + @overlay.steps()
 
-  proof parts(self)
   Walk { mark, held: @overlay.writer.held(), top: @overlay.top.map(step => Run { first: step }) }
 }
 

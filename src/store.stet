@@ -4,12 +4,12 @@ part proofs/store
 
 import ./backlog { Backlog }
 import ./counts { plus }
+import ./marks
 import ./model { ExactStep, with_vote }
 import ./neighbors { Neighbors }
 import ./pages { Filling }
 import ./stairs { Stairs, closed }
 import ./votes { Round, Vote, is_penalized }
-import ./marks
 
 // Whether a backlog would help is asked after every so many old votes, apart from repeats.
 const review_interval = 256
@@ -75,9 +75,7 @@ pub inline fn Store.try_add_old(edit self, vote: Vote, edit streak_end: Round) -
   if vote.target - vote.start != 1 { return false }
   if edit @backlog is some(backlog) {
     if not backlog.try_fill(vote.start) { return @try_fill(vote, streak_end) is not :not_done }
-    is_worth_keeping = backlog.is_worth_keeping()
-    prove @has_added(streak_end, old self, streak_end, vote)
-    if not is_worth_keeping { streak_end = @end_backlog() }
+    if not backlog.is_worth_keeping() { streak_end = @end_backlog() }
     return true
   }
 
@@ -107,11 +105,7 @@ inline fn Store.try_fill(edit self, vote: Vote, streak_end: Round) -> Filling {
   filling = @stairs.try_fill(vote, streak_end)
   proof if filling is not :not_done {
     steps_took(old self, streak_end, vote, self, streak_end)
-    if @backlog is some(held) {
-      prove @stairs.steps_to(streak_end) == @stairs.steps()
-      prove (old @stairs).steps_to(streak_end) == (old @stairs).steps()
-      still_fits(held, (old @stairs).steps(), vote)
-    }
+    if @backlog is some(held) { still_fits(held, (old @stairs).steps(), vote) }
   }
 
   filling
@@ -131,7 +125,6 @@ pub fn Store.add(edit self, vote: Vote, streak_end: Round) -> Round {
     return end
   }
 
-  prove @stairs.steps_to(streak_end) == @stairs.steps()
   @tally = plus(@tally, Int(@is_behind(vote, streak_end)))
   if edit @backlog is some(backlog) {
     backlog.exclude(vote)
@@ -140,7 +133,6 @@ pub fn Store.add(edit self, vote: Vote, streak_end: Round) -> Round {
 
   @stairs.add(vote)
   @stairs.close()
-  prove @stairs.steps_to(closed) == @stairs.steps()
   proof steps_took(old self, streak_end, vote, self, closed)
   if @tally < most_new_votes { closed } else { @end_backlog() }
 }
@@ -169,6 +161,7 @@ fn Store.review(edit self, streak_end: Round) -> Round {
   closed
 }
 
+// Whether enough old votes have come, and a backlog of so many rounds would be small enough.
 pub fn Store.could_use_backlog(self, rounds: u64) -> Bool {
   @tally >= old_votes_per_page * @stairs.page_count()
     and backlog.size_for(rounds) <= 3 * u64(@stairs.heap_size())
@@ -184,8 +177,6 @@ fn cover_pages(edit started: Backlog, stairs: Stairs, later: ProofOnly<List<Exac
   var mark = stairs.first_mark()
   loop {
     decreases mark.rest(stairs.shelves).size
-    invariant mark.is_on(stairs.shelves) and started.fits(steps)
-    invariant every round: Round { started.is_filled(round) == (old started).is_filled(round) }
 
     proof marks.around(mark, stairs.shelves)
     done: ProofOnly<List<ExactStep>> = proof_only(mark.done(stairs.shelves))
@@ -215,7 +206,6 @@ pub fn Store.merged(self) -> Stairs? {
   }
 
   held = try @backlog
-  prove @stairs.steps_to(closed) == @stairs.steps()
   spec steps = held.over(@stairs.steps(), 1 << 64)
   prove every vote: Vote {
     (if @covers(vote, closed) { model.covers(steps, vote) })
@@ -234,9 +224,6 @@ pub fn Store.neighbors(self, round: Round, streak_end: Round) -> Neighbors {
 
   spec steps = @stairs.steps_to(streak_end)
   var found = @stairs.neighbors(round, streak_end)
-  proof stairs.streak_rises(@stairs, streak_end)
-  proof unfold found.extend(Neighbors {}, steps, round)
-  proof unfold @has_neighbors(found, round, streak_end)
   held = @backlog else return found
 
   prove steps == @stairs.steps()
@@ -257,11 +244,8 @@ pub fn Store.neighbors(self, round: Round, streak_end: Round) -> Neighbors {
     if held.is_filled(other) and other > round {
       found.earliest_later is some(best) and best.target <= other + 1
     }
-  } by {
-    unfold model.is_rising(steps)
   }
 
-  proof unfold @has_neighbors(found, round, streak_end)
   found
 }
 

@@ -91,9 +91,6 @@ pub inline fn Writer.shapes_of(self, run: Run) -> (Shape, Shape) {
   claim run.steps() == result.0.steps(@end, 1) + result.1.steps(run.first.latest, run.repeats)
   claim result.0.step(@end) == run.first.exact()
 
-  prove [] + run.steps() == run.steps()
-  proof model.spaced_after([], run.first.exact(), run.stride, run.repeats + 1)
-  proof model.spaced_join(run.first.exact(), run.stride, 1, run.repeats)
   first = Shape.of(run.first, @end)
   (first, if run.repeats > 0 { Shape { ..first, rise: run.stride - first.width } } else { first })
 }

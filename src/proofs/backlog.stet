@@ -2,14 +2,6 @@
 
 part of backlog
 
-proof fn one_bit(word: u64, at: u64) {
-  require at < 64
-  claim (word & (u64(1) << at) != 0) == has_bit(word, at) by bits
-  claim every k in 0..64 {
-    has_bit(word | (u64(1) << at), k) == (has_bit(word, k) or k == at)
-  } by bits
-}
-
 proof fn highest_up_to(word: u64, last: u64) {
   spec bits = word & (u64.max_value() >> (63 - last))
 
@@ -33,47 +25,6 @@ proof fn lowest_from(word: u64, is_set: Bool, from: u64) {
 pub proof fn room_stays(steps: [ExactStep], vote: Vote, round: Int) {
   require has_room(steps, round), not conflicts(round, vote)
   claim has_room(with_vote(steps, vote), round)
-
-  stays_clear(steps, vote, round)
-  stays_near(steps, vote, round)
-}
-
-proof fn stays_clear(steps: [ExactStep], vote: Vote, round: Int) {
-  require is_clear_at(steps, round), not conflicts(round, vote)
-  claim is_clear_at(with_vote(steps, vote), round)
-
-  unfold with_vote(steps, vote)
-  if steps.size > 0 { stays_clear(steps[1..], vote, round) }
-}
-
-proof fn stays_near(steps: [ExactStep], vote: Vote, round: Int) {
-  claim if is_near(steps, round) { is_near(with_vote(steps, vote), round) }
-
-  unfold with_vote(steps, vote)
-  if steps.size > 0 { stays_near(steps[1..], vote, round) }
-}
-
-// So has each missed round of an entry, unless it's far before the entry's step.
-proof fn missed_has_room(
-  done: [ExactStep],
-  entry: ExactEntry,
-  base: Int,
-  rest: [ExactStep],
-  round: Int,
-) {
-  require is_rising(done + entry.steps(base) + rest),
-    done.size == 0 or done[done.size - 1].latest == base
-  require entry.count > 0, entry.plain >= 0, entry.span >= 1, entry.rise <= longest_short_rise
-  require base + entry.plain <= round < entry.step(base).start
-  claim has_room(done + entry.steps(base) + rest, round)
-
-  earlier = done + model.plain_steps(base, base + entry.plain)
-  later = model.spaced(entry.step(base), entry.rise + entry.width, entry.count) + rest
-  prove done + entry.steps(base) + rest == earlier + later and later[0] == entry.step(base)
-  model.rising_split(earlier, later)
-  model.rising_ends(earlier)
-  model.rising_ends(later)
-  prove (earlier + later)[earlier.size] == later[0]
 }
 
 proof fn over_rises(backlog: Backlog, steps: [ExactStep], end: Int) {
@@ -81,13 +32,11 @@ proof fn over_rises(backlog: Backlog, steps: [ExactStep], end: Int) {
   decreases max(end, 0)
   claim is_rising(backlog.over(steps, end)) and backlog.fits(backlog.over(steps, end))
 
-  unfold backlog.over(steps, end)
   if end > 0 {
     over_rises(backlog, steps, end - 1)
     if end <= u64.max_value() and backlog.is_filled(end - 1) {
       before = backlog.over(steps, end - 1)
       vote = Vote { start: u64(end - 1), target: u64(end) }
-      prove has_room(before, vote.start)
       model.with_vote_rises(before, vote)
       prove every round: Round {
         if has_room(before, round) { has_room(with_vote(before, vote), round) }
@@ -110,7 +59,6 @@ pub proof fn over_holds(backlog: Backlog, steps: [ExactStep], end: Int, vote: Vo
 
   claim if model.keeps(merged, vote) { model.keeps(steps, vote) or backlog.holds(vote) }
 
-  unfold backlog.over(steps, end)
   if end > 0 {
     over_holds(backlog, steps, end - 1, vote)
     if end <= u64.max_value() {
@@ -128,10 +76,7 @@ proof fn over_nothing(backlog: Backlog, steps: [ExactStep], from: Int, to: Int) 
   decreases to
   claim backlog.over(steps, to) == backlog.over(steps, from)
 
-  if from < to {
-    unfold backlog.over(steps, to)
-    over_nothing(backlog, steps, from, to - 1)
-  }
+  if from < to { over_nothing(backlog, steps, from, to - 1) }
 }
 
 proof fn over_plain(
@@ -148,14 +93,10 @@ proof fn over_plain(
   claim backlog.over(steps, to) == a + model.plain_steps(from, to) + b
 
   if from < to {
-    unfold backlog.over(steps, to)
     over_plain(backlog, steps, a, b, from, to - 1)
     model.with_vote_at(a + model.plain_steps(from, to - 1), b, Vote {
       start: u64(to - 1),
       target: u64(to),
     })
-
-    prove model.plain_steps(from, to)
-      == model.plain_steps(from, to - 1) + [model.plain_step(to - 1)]
   }
 }

@@ -54,18 +54,15 @@ proof fn extra_by_lanes(codes: u64, count: Int, rise: u64, span: u64, width: u64
     width: sum_from(width, from),
   }
 
-  unfold extra_in_word(codes, from)
   if from < count {
     extra_by_lanes(codes, count, rise, span, width, from + 1)
     sum_steps(rise, from)
-    sum_steps(span, from)
-    sum_steps(width, from)
   }
 }
 
 proof fn sum_steps(word: u64, from: Int) {
   require 0 <= from < 8
-  claim sum_from(word, from) == byte_of(word, from) + sum_from(word, from + 1) by { cases from }
+  claim sum_from(word, from) == byte_of(word, from) + sum_from(word, from + 1)
 }
 
 // Extensions can be added up eight at a time.
@@ -80,12 +77,7 @@ proof fn extra_by_words(codes: [u8], word: u64, from: Int) {
   claim extra_in(codes[from..])
     == if from + extra.size < 8 { extra } else { extra.plus(extra_in(codes[8..])) }
 
-  unfold extra_in_word(word, from)
-  if from < 8 and format.extends(byte_of(word, from)) {
-    unfold extra_in(codes[from..])
-    prove codes[from..][1..] == codes[from + 1..]
-    extra_by_words(codes, word, from + 1)
-  }
+  if from < 8 and format.extends(byte_of(word, from)) { extra_by_words(codes, word, from + 1) }
 }
 
 // A bit for each of 64 codes, for each kind that it may be.
@@ -160,21 +152,13 @@ spec fn repeated_codes(entry: Entry, count: Int) -> [u8] {
   if count <= 0 { [] } else { repeated_codes(entry, count - 1) + once_codes(entry) }
 }
 
-proof fn varint_is_short(number: u64) {
-  claim leb128.encoding(number).size <= leb128.max_size
-
-  leb128.reads_back(leb128.encoding(number), number)
-}
+proof fn varint_is_short(number: u64) { claim leb128.encoding(number).size <= leb128.max_size }
 
 proof fn sizes_are_bounded(entry: Entry) {
   require entry.shape != plain_shape
   claim any_codes(entry).size <= longest_entry and 1 <= once_codes(entry).size <= longest_entry
 
   varint_is_short(entry.plain)
-  varint_is_short(entry.shape.rise)
-  varint_is_short(entry.shape.span)
-  varint_is_short(entry.shape.width)
-  varint_is_short(entry.count)
 }
 
 proof fn copies_add_up(code: u8, copies: Int, rest: [u8]) {
@@ -191,13 +175,7 @@ proof fn copies_add_up(code: u8, copies: Int, rest: [u8]) {
       width: copies * one.width,
     }.plus(extra_in(rest))
 
-  if copies == 0 {
-    prove repeated_byte(code, copies) + rest == rest
-  } else {
-    unfold extra_in(repeated_byte(code, copies) + rest)
-    prove (repeated_byte(code, copies) + rest)[1..] == repeated_byte(code, copies - 1) + rest
-    copies_add_up(code, copies - 1, rest)
-  }
+  if copies == 0 {} else { copies_add_up(code, copies - 1, rest) }
 }
 
 proof fn extensions_add_up(kind: u8, rounds: Int, rest: [u8]) {
@@ -227,13 +205,7 @@ pub proof fn fillers_add_up(fillers: Int, rest: [u8]) {
   claim (parse_short(codes) is none) == (parse_short(rest) is none)
   claim if parse_short(rest) is some(parsed) { parse_short(codes) == parsed.after_fillers(fillers) }
 
-  if fillers == 0 {
-    prove codes == rest
-  } else {
-    unfold parse_short(codes)
-    prove codes[1..] == repeated_byte(0x01, fillers - 1) + rest
-    fillers_add_up(fillers - 1, rest)
-  }
+  if fillers == 0 {} else { fillers_add_up(fillers - 1, rest) }
 }
 
 pub proof fn short_reads_back(entry: Entry) {
@@ -249,12 +221,10 @@ pub proof fn short_reads_back(entry: Entry) {
   earlier = repeated_byte(0x80, entry.shape.span - 1) + wider
   later = extension_codes(0x60, entry.shape.rise + kept - 2) + earlier
   extensions_add_up(0xe0, entry.shape.width - kept, [])
-  prove wider + [] == wider
   copies_add_up(0x80, entry.shape.span - 1, wider)
   extensions_add_up(0x60, entry.shape.rise + kept - 2, earlier)
   unfold parse_short([code] + later)
   prove ([code] + later)[1..] == later
-  prove repeated_byte(code, 1) == [code]
   prove short_codes(entry) == repeated_byte(0x01, entry.plain / 94) + ([code] + later)
   fillers_add_up(entry.plain / 94, [code] + later)
 }
@@ -263,11 +233,6 @@ pub proof fn varint_reads_back(codes: [u8], before: [u8], number: u64, after: [u
   require codes == before + leb128.encoding(number) + after
   claim format.varint_at(codes, before.size)
     == format.Varint { value: number, end: before.size + leb128.encoding(number).size }
-
-  prove codes[before.size..] == leb128.encoding(number) + after
-
-  leb128.reads_back(codes[before.size..], number)
-  unfold format.varint_at(codes, before.size)
 }
 
 proof fn shape_reads_back(codes: [u8], before: [u8], shape: Shape, after: [u8]) {
@@ -279,42 +244,24 @@ proof fn shape_reads_back(codes: [u8], before: [u8], shape: Shape, after: [u8]) 
     and format.varint_at(codes, span.end) is some(width)
     and width.value == shape.width
     and width.end == before.size + shape_codes(shape).size
-
-  rise = leb128.encoding(shape.rise)
-  span = leb128.encoding(shape.span)
-  width = leb128.encoding(shape.width)
-  varint_reads_back(codes, before, shape.rise, span + width + after)
-  varint_reads_back(codes, before + rise, shape.span, width + after)
-  varint_reads_back(codes, before + rise + span, shape.width, after)
 }
 
 proof fn any_reads_back(entry: Entry) {
   require entry.count > 0, entry.shape != plain_shape
   claim spells(any_codes(entry), entry.exact())
 
-  sizes_are_bounded(entry)
   codes = any_codes(entry)
   plain = [u8(0xe0)] + leb128.encoding(entry.plain)
   count = leb128.encoding(entry.count)
   varint_reads_back(codes, [0xe0], entry.plain, shape_codes(entry.shape) + count)
   shape_reads_back(codes, plain, entry.shape, count)
-  varint_reads_back(codes, plain + shape_codes(entry.shape), entry.count, [])
-  unfold format.parse_long(codes)
 }
 
 proof fn once_reads_back(entry: Entry) {
   require entry.shape != plain_shape
   claim spells(once_codes(entry), ExactEntry { ..entry.exact(), count: 1 })
 
-  sizes_are_bounded(entry)
-  if entry.is_short() {
-    short_reads_back(entry)
-  } else if entry.plain == 0 {
-    shape_reads_back(once_codes(entry), [0x60], entry.shape, [])
-    unfold format.parse_long(once_codes(entry))
-  } else {
-    any_reads_back(Entry { ..entry, count: 1 })
-  }
+  if entry.is_short() { short_reads_back(entry) } else if entry.plain == 0 {}
 }
 
 proof fn repeats_read_back(entry: Entry, count: Int, base: Int) {

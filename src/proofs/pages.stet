@@ -7,11 +7,7 @@ proof fn ignore_padding(page: Page, at: Int) {
   require is_cut(page.codes(), at), at < page.codes().size
   claim parse(page.bytes[at..]) == parse(page.codes()[at..])
 
-  format.first_of_whole(page.codes()[at..], 0)
   if parse(page.codes()[at..]) is some(parsed) {
-    prove page.bytes[at..][..parsed.size] == page.codes()[at..][..parsed.size]
-    prove at + parsed.size == page.codes().size
-      or page.bytes[at + parsed.size] == page.codes()[at..][parsed.size..][0]
     format.parse_is_local(page.codes()[at..], page.bytes[at..], parsed)
   }
 }
@@ -23,12 +19,7 @@ proof fn first_fits(codes: [u8], position: Position) {
     and parsed.entry.count > 0
     and position.base + parsed.entry.rounds() <= u64.max_value()
 
-  format.first_of_whole(codes[position.at..], position.base)
-  if parse(codes[position.at..]) is some(parsed) {
-    steps = parsed.entry.steps(position.base)
-    format.entry_ends(parsed.entry, position.base)
-    prove position.rest(codes)[steps.size - 1] == steps[steps.size - 1]
-  }
+  if parse(codes[position.at..]) is some(parsed) { format.entry_ends(parsed.entry, position.base) }
 }
 
 proof fn pass_entry(codes: [u8], before: Position, entry: Entry, after: Position) {
@@ -38,9 +29,6 @@ proof fn pass_entry(codes: [u8], before: Position, entry: Entry, after: Position
   claim after.has_passed(before, entry, codes)
 
   format.first_of_whole(codes[before.at..], before.base)
-  prove codes[before.at..][..after.at - before.at] == codes[before.at..after.at]
-  prove codes[before.at..][after.at - before.at..] == codes[after.at..]
-  prove codes[..after.at] == codes[..before.at] + codes[before.at..after.at]
   format.join(codes[..before.at], codes[before.at..after.at], before.origin(codes))
 }
 
@@ -73,35 +61,12 @@ spec fn are_sums(sums: [u16; 32], numbers: [u8; 64], pairs: Int) -> Bool {
   every k in 0..32 { sums[k] == window_sum(numbers, k, pairs) }
 }
 
-proof fn pair_sum(numbers: [u8; 64], pair: Int) {
-  require 0 <= pair < 32
-  claim sum_to(numbers, 2 * pair + 1) == sum_to(numbers, 2 * pair) + numbers[2 * pair]
-  claim sum_to(numbers, 2 * pair + 2) == sum_to(numbers, 2 * pair + 1) + numbers[2 * pair + 1]
-
-  unfold sum_to(numbers, 2 * pair + 2) 2
-}
-
 proof fn sums_rise(numbers: [u8; 64], count: Int, more: Int) {
   require 0 <= count <= more <= 64
   decreases more
   claim sum_to(numbers, count) <= sum_to(numbers, more)
 
-  if count < more {
-    unfold sum_to(numbers, more)
-    sums_rise(numbers, count, more - 1)
-  }
-}
-
-proof fn windows_double(numbers: [u8; 64], sums: [u16; 32], wider: [u16; 32], pairs: Int) {
-  require 1 <= pairs <= 16, are_sums(sums, numbers, pairs)
-  require every k in 0..32 {
-    wider[k] == sums[k] +% if k >= pairs { sums[k - pairs] } else { 0 }
-  }
-
-  claim are_sums(wider, numbers, 2 * pairs)
-
-  unfold are_sums(sums, numbers, pairs)
-  unfold are_sums(wider, numbers, 2 * pairs)
+  if count < more { sums_rise(numbers, count, more - 1) }
 }
 
 proof fn sums_by_lane(numbers: [u8; 64], sums: [u16; 32]) {
@@ -110,9 +75,6 @@ proof fn sums_by_lane(numbers: [u8; 64], sums: [u16; 32]) {
     sums[k] == sum_to(numbers, 2 * k + 2)
       and sums[k] - numbers[2 * k + 1] == sum_to(numbers, 2 * k + 1)
       and sums[k] - numbers[2 * k + 1] - numbers[2 * k] == sum_to(numbers, 2 * k)
-  } by {
-    unfold are_sums(sums, numbers, 32)
-    pair_sum(numbers, k)
   }
 }
 
@@ -125,11 +87,7 @@ proof fn sums_are_rounds(page: Page, rounds: [u8; 64], count: Int) {
   decreases count
   claim sum_to(rounds, count) == sum_of_rounds(page.codes()[..count])
 
-  if count > 0 {
-    unfold sum_to(rounds, count)
-    sums_are_rounds(page, rounds, count - 1)
-    prove page.codes()[..count] == page.codes()[..count - 1] + [page.codes()[count - 1]]
-  }
+  if count > 0 { sums_are_rounds(page, rounds, count - 1) }
 }
 
 // If no set bit comes after a clear one, counting them gives the place of the first clear one.
@@ -150,17 +108,8 @@ proof fn count_passed(numbers: [u8; 64], wanted: Int, firsts: u32, seconds: u32)
 
   claim count <= 64 and sum_to(numbers, count) <= wanted
 
-  prove every k in 1..32 { has_bit(firsts, k - 1) or not has_bit(firsts, k) } by {
-    sums_rise(numbers, 2 * k - 1, 2 * k + 1)
-  }
-
-  prove every k in 1..32 { has_bit(seconds, k - 1) or not has_bit(seconds, k) } by {
-    sums_rise(numbers, 2 * k, 2 * k + 2)
-  }
-
   count_leading(firsts)
   count_leading(seconds)
-  sums_rise(numbers, count, max(2 * firsts.count_ones() - 1, 2 * seconds.count_ones()))
 }
 
 proof fn first_bits(mask: u64, last: Int) {
@@ -191,8 +140,6 @@ proof fn read_one_short(codes: [u8], from: Int, to: Int, entry: ExactEntry) {
   claim has_entry(codes, from, to, entry)
 
   format.first_of_whole(codes[from..], 0)
-  prove codes[from..][..to - from] == codes[from..to] and codes[from..][to - from..] == codes[to..]
-  prove codes[..to] == codes[..from] + codes[from..to]
   format.join(codes[..from], codes[from..to], 0)
   if to == codes.size { short.is_last(codes, from, entry) }
 }
@@ -210,8 +157,6 @@ proof fn around_entry(codes: [u8], from: Int, to: Int, base: Int, entry: ExactEn
     == steps_in(codes[..from], base) + entry.steps(entry_base) + steps_after(codes, to, base)
 
   format.one_entry(codes[from..to], entry, entry_base)
-  prove codes[..to] == codes[..from] + codes[from..to]
-  prove codes[from..] == codes[from..to] + codes[to..]
   format.join(codes[..from], codes[from..to], base)
   format.join(codes[from..to], codes[to..], entry_base)
   format.split(codes, from, base)
@@ -307,21 +252,10 @@ proof fn fill_entry(
 
   prove steps_in(codes, base) == (earlier + plain) + later
   model.fill_between(earlier + plain, later, vote)
-  if missed > 0 {
-    format.one_entry(first, own, entry_base)
-  } else {
-    model.plain_join(entry_base, vote.start, vote.target)
-    prove plain_steps(vote.start, vote.target) == [model.step_of(vote)]
-  }
+  if missed > 0 { format.one_entry(first, own, entry_base) }
 
   prove steps_in(first, entry_base) + rest.steps(entry_base + rounds_in(first))
     == plain + [model.step_of(vote)] + [entry.step(entry_base)]
-  prove earlier
-      + steps_in(first, entry_base)
-      + rest.steps(entry_base + rounds_in(first))
-      + steps_after(codes, to, base)
-    == earlier + plain + [model.step_of(vote)] + later
-  unfold is_patch(codes, from, to, base, vote, first, rest)
 }
 
 spec fn is_all_plain(entry: ExactEntry) -> Bool {
@@ -331,17 +265,6 @@ spec fn is_all_plain(entry: ExactEntry) -> Bool {
 proof fn all_plain(entry: ExactEntry, base: Int) {
   require is_all_plain(entry)
   claim entry.steps(base) == plain_steps(base, base + entry.plain + 1)
-}
-
-proof fn free_last_entry(codes: [u8], from: Int, base: Int, vote: Vote, rest: ExactEntry) {
-  require is_patch(codes, from, codes.size, base, vote, [], rest), is_all_plain(rest)
-  claim is_cut(codes, from) and is_filled_in(codes, base, vote, codes[..from], rest.plain + 1)
-
-  unfold is_patch(codes, from, codes.size, base, vote, [], rest)
-  all_plain(rest, base + rounds_in(codes[..from]))
-  prove codes[..codes.size] == codes
-  prove steps_after(codes, codes.size, base) == []
-    and steps_in([], base + rounds_in(codes[..from])) == []
 }
 
 proof fn join_next_entry(
@@ -369,11 +292,6 @@ proof fn join_next_entry(
   all_plain(rest, rest_base)
   around_entry(codes, middle, to, base, next)
   model.plain_join(rest_base, next_base, next_base + next.plain)
-  prove joined.steps(rest_base) == rest.steps(rest_base) + next.steps(next_base)
-  earlier = steps_in(codes[..from], base) + steps_in(first, first_base)
-  prove earlier + rest.steps(rest_base) + steps_after(codes, middle, base)
-    == earlier + joined.steps(rest_base) + steps_after(codes, to, base)
-  unfold is_patch(codes, from, to, base, vote, first, joined)
 }
 
 proof fn finish_patch(
@@ -396,6 +314,4 @@ proof fn finish_patch(
   format.join(codes[..from] + first, last, base)
   format.join(codes[..from] + first + last, codes[to..], base)
   format.split(codes, to, base)
-  prove codes[..from] + (first + last) + codes[to..] == codes[..from] + first + last + codes[to..]
-  prove plain_steps(base + rounds_in(codes), base + rounds_in(codes)) == []
 }

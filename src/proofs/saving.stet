@@ -26,14 +26,6 @@ proof fn at_entry(body: [u8], at: Int, base: Int) {
     and parsed.entry.count > 0
     and steps_from(body, at + parsed.size, base + parsed.entry.rounds()) is some(rest)
     and steps_from(body, at, base) == parsed.entry.steps(base) + rest
-
-  unfold steps_from(body, at, base)
-  unfold format.whole_size(body[at..])
-  if format.parse(body[at..]) is some(parsed) {
-    format.step_over(body[at..], parsed, base)
-    prove body[at..][parsed.size..] == body[at + parsed.size..]
-    unfold steps_from(body, at + parsed.size, base + parsed.entry.rounds())
-  }
 }
 
 proof fn at_stretch(body: [u8], at: Int, to: Int, base: Int) {
@@ -42,11 +34,7 @@ proof fn at_stretch(body: [u8], at: Int, to: Int, base: Int) {
   claim steps_from(body, to, base + rounds_in(body[at..to])) is some(rest)
     and steps_from(body, at, base) == steps_in(body[at..to], base) + rest
 
-  prove body[at..] == body[at..to] + body[to..]
-
   format.join(body[at..to], body[to..], base)
-  unfold steps_from(body, at, base)
-  unfold steps_from(body, to, base + rounds_in(body[at..to]))
 }
 
 proof fn at_end(body: [u8], at: Int, base: Int) {
@@ -57,10 +45,6 @@ proof fn at_end(body: [u8], at: Int, base: Int) {
     } else {
       none
     }
-
-  unfold format.whole_size(body[at..])
-  unfold format.rounds_in(body[at..])
-  unfold steps_from(body, at, base)
 }
 
 proof fn body_reads_back(body: [u8], start: Round, codes: [u8], plain: u64) {
@@ -71,13 +55,7 @@ proof fn body_reads_back(body: [u8], start: Round, codes: [u8], plain: u64) {
 
   at = leb128.encoding(start).size
   entries.varint_reads_back(body, [], start, codes + [0] + leb128.encoding(plain))
-  entries.varint_reads_back(body, leb128.encoding(start) + codes + [0], plain, [])
-  at_end(body, at + codes.size, start + rounds_in(codes))
-  prove body[at..] == codes + body[at + codes.size..]
-  unfold format.whole_size(body[at + codes.size..])
-  unfold format.rounds_in(body[at + codes.size..])
   format.join(codes, body[at + codes.size..], start)
-  unfold steps_from(body, at, start)
 }
 
 // Whether the stairs end with that step. After `copy_usual` it may start later, as long as it
@@ -102,6 +80,4 @@ spec fn is_plain_at(body: [u8], at: Int) -> Bool {
 proof fn plain_comes_first(codes: [u8]) {
   require codes.size > 0, short.code_plain_steps(codes[0]) > 0
   claim if format.parse(codes) is some(parsed) { parsed.entry.plain > 0 }
-
-  unfold format.parse_short(codes)
 }

@@ -39,23 +39,12 @@ spec fn flat(shelves: [Shelf]) -> [Sheet] {
 proof fn flat_join(a: [Shelf], b: [Shelf]) {
   claim flat(a + b) == flat(a) + flat(b)
   claim if b.size == 1 { flat(b) == b[0].sheets() }
-
-  unfold flat(a + b)
-  unfold flat(a)
-  unfold flat(b)
-  prove b.size != 1 or b == [b[0]]
 }
 
 proof fn flat_around(shelves: [Shelf], at: Int) {
   require 0 <= at < shelves.size
   claim flat(shelves[..at + 1]) == flat(shelves[..at]) + shelves[at].sheets()
   claim flat(shelves) == flat(shelves[..at]) + shelves[at].sheets() + flat(shelves[at + 1..])
-
-  prove shelves == shelves[..at + 1] + shelves[at + 1..]
-  prove shelves[..at + 1] == shelves[..at] + [shelves[at]]
-
-  flat_join(shelves[..at + 1], shelves[at + 1..])
-  flat_join(shelves[..at], [shelves[at]])
 }
 
 // Changing one shelf leaves the others' pages where they were.
@@ -66,9 +55,7 @@ proof fn one_shelf_changed(before: [Shelf], after: [Shelf], at: Int) {
   claim flat(before) == flat(before[..at]) + before[at].sheets() + flat(before[at + 1..])
   claim flat(after) == flat(before[..at]) + after[at].sheets() + flat(before[at + 1..])
 
-  flat_around(before, at)
   flat_around(after, at)
-  prove after[..at] == before[..at] and after[at + 1..] == before[at + 1..]
 }
 
 proof fn one_page_changed(before: [Shelf], after: [Shelf], place: Place, sheet: Sheet) {
@@ -97,11 +84,7 @@ pub proof fn at_place(all: Shelves, place: Place) {
   claim all.is_last(place) or all.sheet(place).codes.size > 0
 
   if place.shelf > 0 { flat_around(all.shelves, place.shelf - 1) }
-  if place.shelf < all.shelves.size {
-    flat_around(all.shelves, place.shelf)
-  } else {
-    prove all.shelves[..place.shelf] == all.shelves
-  }
+  if place.shelf < all.shelves.size { flat_around(all.shelves, place.shelf) }
 }
 
 proof fn keys_are_sorted(all: Shelves, at: Int) {
@@ -143,11 +126,7 @@ proof fn fill_sheet(before: [Sheet], at: Int, codes: [u8], vote: Vote, freed: In
   sheets.swap(before, at, after[at], origin)
   sheets.last_ends(before[..at], origin)
   model.rising_ends(steps_on(before))
-  prove earlier.size == 0 or steps_on(before)[earlier.size - 1] == earlier[earlier.size - 1]
   model.fill_within(earlier, before[at].steps(), later, vote, filled)
-  prove earlier + filled + later == steps_on(after) + plain_steps(end - freed, end) by {
-    cases freed == 0
-  }
 }
 
 proof fn last_grew(before: Shelves, after: Shelves, entries: [u8]) {

@@ -15,9 +15,7 @@ proof fn parts(stairs: Stairs) {
 
   prove stairs.steps() == written + stairs.overlay.top_steps()
   model.rising_split(written, stairs.overlay.top_steps())
-  model.rising_split(stairs.shelves.steps(), writer.steps())
   sheets.last_ends(stairs.shelves.sheets(), stairs.shelves.origin())
-  model.rising_split(stairs.shelves.steps(), stairs.overlay.steps())
   if writer.count > 0 {
     shape = writer.last_shape
     model.spaced_item(
@@ -42,12 +40,7 @@ pub proof fn streak_rises(stairs: Stairs, streak_end: Round) {
   }
 
   parts(stairs)
-  if stairs.is_open() {
-    model.plain_rises(stairs.overlay.writer.end, streak_end)
-    model.rising_join(stairs.steps(), stairs.streak(streak_end))
-  } else {
-    prove steps == stairs.steps()
-  }
+  if stairs.is_open() { model.plain_rises(stairs.overlay.writer.end, streak_end) }
 }
 
 // It's one plain step longer when it ends a round later.
@@ -59,9 +52,6 @@ pub proof fn streak_grows(stairs: Stairs, streak_end: Round) {
   claim not stairs.is_closed() and stairs.allows(u64(streak_end + 1))
   claim stairs.steps_to(u64(streak_end + 1)) == steps + [model.plain_step(streak_end)]
   claim steps.size > 0 and steps[steps.size - 1].start < streak_end
-
-  model.plain_join(stairs.overlay.writer.end, streak_end, streak_end + 1)
-  prove plain_steps(streak_end, streak_end + 1) == [model.plain_step(streak_end)]
 }
 
 // A clear vote leaves the stairs valid if they still know where they start and end.
@@ -92,16 +82,11 @@ proof fn stay_valid_if_filled(before: Stairs, after: Stairs, vote: Vote, streak_
       and before.overlay.writer.written > vote.start)
   claim after.has_taken(before, vote, streak_end)
 
-  unfold is_filled(before.steps(), vote, after.steps())
   stay_valid(before, after, vote)
-  parts(before)
-  parts(after)
   model.rising_ends(before.steps())
   streak_rises(before, streak_end)
   streak = before.streak(streak_end)
-  prove [] + before.steps() == before.steps() and [] + after.steps() == after.steps()
   model.fill_within([], before.steps(), streak, vote, after.steps())
-  unfold is_filled(before.steps() + streak, vote, after.steps() + streak)
   prove before.overlay.top is not none
     or after.overlay.writer.newest_start() == before.overlay.writer.newest_start()
 }

@@ -30,9 +30,7 @@ pub proof fn covered_is_clear(store: Store, streak_end: Round, vote: Vote) {
   require store.is_valid(streak_end), store.covers(vote, streak_end)
   claim store.is_clear(vote, streak_end)
 
-  steps = store.stairs.steps_to(streak_end)
   stairs.streak_rises(store.stairs, streak_end)
-  if model.covers(steps, vote) { model.repeat_is_clear(steps, vote) }
 }
 
 pub proof fn neighbors_are_right(
@@ -44,8 +42,6 @@ pub proof fn neighbors_are_right(
 ) {
   require store.stands_for(recorded, streak_end), store.has_neighbors(found, round, streak_end)
   claim found.are_right(recorded, round)
-
-  unfold store.has_neighbors(found, round, streak_end)
 }
 
 // A vote that's added to the steps is recorded, whatever the backlog holds.
@@ -90,11 +86,8 @@ pub proof fn streak_grows(store: Store, streak_end: Round, vote: Vote) {
   claim store.is_valid(vote.target) and store.is_clear(vote, streak_end)
   claim store.has_recorded(vote.target, store, streak_end, vote)
 
-  steps = store.stairs.steps_to(streak_end)
   stairs.streak_grows(store.stairs, streak_end)
   stairs.streak_rises(store.stairs, streak_end)
-  model.add_last(steps, vote)
-  steps_took(store, streak_end, vote, store, vote.target)
 }
 
 // A vote that starts no earlier than the streak's end, and ends later, is clear.
@@ -103,7 +96,6 @@ pub proof fn past_streak(store: Store, streak_end: Round, vote: Vote) {
   claim store.is_clear(vote, streak_end)
 
   stairs.streak_rises(store.stairs, streak_end)
-  model.rising_ends(store.stairs.steps_to(streak_end))
 }
 
 // The plain step that `History.check` looks at was recorded, and the vote is clear of all if it is
@@ -113,8 +105,6 @@ pub proof fn plain_step_decides(store: Store, streak_end: Round, vote: Vote, pla
   require plain.target == plain.start + 1, plain.target == min(vote.target, vote.start + 2)
   claim store.keeps(plain, streak_end)
   claim is_penalized(vote, plain) or store.is_clear(vote, streak_end)
-
-  prove store.stairs.steps_to(streak_end).has(model.step_of(plain))
 
   covered_is_clear(store, streak_end, plain)
 }
