@@ -7,10 +7,11 @@
 
 ## Rules that must always hold
 1. I'm never cleared for a vote that strictly encloses one of my recorded votes, lies strictly inside one, or differs from one with the same target, however old that one is and in whatever order they were recorded.
-2. I'm never refused any other vote. In particular, I can always repeat a vote.
+2. I'm never refused any other vote, and none makes the package panic. In particular, I can always repeat a vote.
 3. A refusal names a vote that I really recorded, and says truly how the two conflict.
 4. A refused vote leaves my history as it was.
 5. Regular voting doesn't make my history grow.
+6. What I saved loads, and then refuses just the votes that it did before.
 
 ## Other rules
 - A round is any unsigned 64-bit number. A vote's target may equal its start, but can't come before it.

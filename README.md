@@ -62,16 +62,27 @@ These are for 4,000 validators over 250,000 rounds (a billion votes), on one cor
 All that is for votes that usually start one round before their target. Other regular votes take 13 ns each, and 9 to 13 bytes for each that's missed. The worst case is voting that's never regular, at 4 to 6 bytes a vote if the gaps are small. Recording 250,000 such votes takes 30 ns each in order, 280 ns newest first and 470 ns shuffled.
 
 ## What's proved
-- Two votes are found to conflict exactly when the rule above says so, in either order, and never when they're identical.
-- Given a round's two right neighbors on the staircases, a vote is cleared exactly when it conflicts with no recorded vote, and a refusal names a recorded one. That the stored history gives the right neighbors is only tested, as are the shortcuts that judge a usual vote without them.
-- In every refusal from `check`, the vote that's named does conflict with the new one, for the reason given.
-- `record` only fails when `check` refuses, and then leaves the history as it was. That it fails whenever `check` refuses is only tested.
-- The test that loading applies to a run never panics, and never accepts one whose votes go past the last round, or conflict with each other or with the step before. Decoding the bytes is only tested, as is the quicker test that's applied to the usual one-byte runs.
+These hold for every history that the package can build, for every round up to 2^64 - 1, and for votes in any order. They're proved of the code that runs, with its shortcuts, bytes and vector searches. The claims are in staircase.stet and proved.stet, in terms of a list of every recorded vote that only proofs have.
+
+- `check` refuses a vote exactly when it strictly encloses a recorded one, lies strictly inside one, or differs from one with the same target. So a recorded vote can always be repeated.
+- A refusal names a vote that was recorded, and says truly how the two conflict.
+- `record` fails exactly when `check` refuses, and then leaves the history as it was. Otherwise the vote is recorded, and no other is lost or made up.
+- A history never holds two votes that conflict, even one that was loaded from made-up bytes.
+- `earliest_later` and `latest_earlier` return the recorded vote that the table above says, and none only if there's none.
+- What `to_bytes` wrote always loads, and the loaded history refuses just the votes that the saved one did. It has no vote that wasn't recorded. Of the votes that share a start, only the first and the last to end are saved, since they stand for those between.
+- Bytes only load if they end with the right checksum.
+- `check`, `earliest_later`, `latest_earlier` and `from_bytes` always end and never panic, whatever they're given. The same is true of `record` and `to_bytes`, unless a count of pages, bytes or votes overflows 64 bits. Those counts are checked at run time.
+
+The proofs take the claims of Stet's standard library as given, including its CRC-32 and varints, and assume that memory doesn't run out. They say nothing about time or size, or about how you store the bytes: an older save loads as well as the newest, and lacks the votes since.
+
+To read them, start with src/model.stet, which treats a history as a list of steps, and src/format.stet, which says what any bytes mean. Each layer claims what it does to that list. src/short.stet, src/sheets.stet and src/proofs/ have the lemmas.
 
 ## What's only tested
-- Whole histories give the same answers as a plain list of every vote (tests/plain.tests), with votes in order, reversed, late and shuffled, with rounds up to 2^64 - 1, and across saving and loading.
-- The same votes are saved as the same bytes, in whatever order they came.
-- Regular voting in order takes no pages, and filling in gaps gives pages back.
-- A saved history that was cut short or changed is refused, and one in the first version's form loads.
+- Regular voting in order takes no pages, and doesn't make any history grow. Filling in gaps gives pages back, and `heap_size` counts them.
+- The same votes are saved as the same bytes, in whatever order they came, and the saved form stays as it is.
+- A history in the first version's form loads with the votes that it had. Only its loading safely, with no two votes in conflict, is proved.
+- A saved history that was cut short or changed is refused. That rests on the checksum, which can't stop a deliberate change.
+- Which vote a refusal names, if several conflict: the first to end of those that start later, or else the last to end.
+- A shuffled import starts a backlog, which later ends. That's only for speed, as the shortcuts are, and no proof or test says that a shortcut is ever taken. The benchmark shows it.
 
-Indexes and arithmetic in the runs and pages are checked at run time.
+The tests also compare whole histories with a plain list of every vote (tests/plain.tests), and test/load.sh checks a billion votes on the built code.
