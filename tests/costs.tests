@@ -8,15 +8,40 @@ import tasks
 // A list of pages grows by 16 at a time.
 const spare_bytes = 16 * 72
 
-data Memory { held: Int, reported: Int }
+type Order = oldest_first | newest_first | shuffled | gaps_filled_forward | gaps_filled_backward
 
-// Returns the memory that the votes' history holds beyond an empty one's, and its `heap_size`.
+fn arranged(edit rng: random.Rng, sorted: [Vote], order: Order) -> List<Vote> {
+  var votes = copy sorted
+  half = votes.size / 2
+  if order is not :oldest_first | :newest_first { rng.shuffle(edit votes) }
+  if order is :gaps_filled_forward | :gaps_filled_backward {
+    votes[half..].sort_by(vote => vote.target)
+  }
+
+  if order is :newest_first { votes.reverse() }
+  if order is :gaps_filled_backward { votes[half..].reverse() }
+  votes
+}
+
+fn regular_votes(count: Int, stride: Int, span: Int) -> List<Vote> {
+  List.filled_by(count, index => {
+    Vote { start: Round(index * stride), target: Round(index * stride + span) }
+  })
+}
+
+// The bytes that a history holds beyond an empty one's, its `heap_size`, and the most that was.
+data Memory { held: Int, reported: Int, most_reported: Int }
+
 fn memory_of(votes: [Vote]) -> Memory {
   tasks.isolated(limits: tasks.Limits { memory: 1 << 30 }, () => {
-    var history = History.new()
+    var history = History.new(), most_reported = 0
     before = memory_left()
-    for vote in votes { history.record(vote) }
-    Memory { held: before - memory_left(), reported: history.heap_size() }
+    for vote in votes {
+      history.record(vote)
+      most_reported = max(most_reported, history.heap_size())
+    }
+
+    Memory { held: before - memory_left(), reported: history.heap_size(), most_reported }
   })
 }
 
@@ -26,10 +51,28 @@ fn memory_left() -> Int {
 
 test "a shuffled import gives back the memory that it needed halfway" {
   var rng = random.new(1)
-  var votes =
-    List.filled_by(20_000, index => Vote { start: Round(index), target: Round(index + 2) })
-  votes.retain(vote => vote.start % 100 != 0)
-  rng.shuffle(edit votes)
-  memory = memory_of(votes)
+  votes = regular_votes(20_000, 1, 2).filter(vote => vote.start % 100 != 0)
+  memory = memory_of(arranged(edit rng, votes, :shuffled))
   expect memory.held <= 2 * memory.reported + spare_bytes
+}
+
+type Stride = Int where 1 <= it <= 3
+type Span = Int where 0 <= it <= 3
+type MissesIn1000 = Int where 0 <= it <= 100
+
+// There's a list for every 128 pages that a history has had, and each may have its spare bytes.
+test "a history holds little more memory than it reports" (
+  seed: u64,
+  stride: Stride,
+  span: Span,
+  misses: MissesIn1000,
+) {
+  set_time_limit(120s)
+  var rng = random.new(seed)
+  votes = regular_votes(8000, stride, span).filter(_ => rng.below(1000) >= misses)
+  for order in Order.all {
+    memory = memory_of(arranged(edit rng, votes, order))
+    expect memory.reported <= memory.held
+    expect memory.held <= memory.reported + memory.most_reported / 7 + 2 * spare_bytes
+  }
 }
