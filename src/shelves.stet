@@ -674,10 +674,12 @@ inline fn Shelves.truncate(edit self, from: Place) {
     edit shelf = @shelves[from.shelf]
     shelf.keys.truncate(from.index)
     shelf.pages.truncate(from.index)
+    shelf.free_spare()
     shelf.measure(from.index)
     proof one_shelf_changed(old @shelves, @shelves, from.shelf)
     proof flat_around(@shelves, from.shelf)
     @shelves.truncate(from.shelf + Int(from.index > 0))
+    @shelves.shrink_to_fit()
   }
 
   @last = Page.new()
@@ -738,8 +740,7 @@ inline fn Shelves.split(edit self, number: Int, index: Int) {
 
   edit shelf = @shelves[number]
   var later = Shelf { keys: shelf.keys.split_off(index), pages: shelf.pages.split_off(index) }
-  shelf.keys.shrink_to_fit()
-  shelf.pages.shrink_to_fit()
+  shelf.free_spare()
   shelf.measure(index)
   later.measure(0)
   @shelves.insert(number + 1, later)
@@ -760,6 +761,7 @@ fn Shelves.remove(edit self, place: Place) -> Place {
   edit shelf = @shelves[place.shelf]
   shelf.keys.remove(place.index)
   shelf.pages.remove(place.index)
+  shelf.free_spare()
   shelf.measure(place.index)
   left = shelf.keys.size
   proof one_shelf_changed(old @shelves, @shelves, place.shelf)
@@ -768,6 +770,7 @@ fn Shelves.remove(edit self, place: Place) -> Place {
   if place.index < left { return place }
   if place.index > 0 { return Place { shelf: place.shelf + 1, index: 0 } }
   @shelves.remove(place.shelf)
+  @shelves.shrink_to_fit()
   proof flat_join((old @shelves)[..place.shelf], (old @shelves)[place.shelf + 1..])
   place
 }
@@ -789,6 +792,13 @@ fn Shelf.insert(edit self, index: Int, page: Page, base: Round) {
   @keys.insert(index, base - page.overlap())
   @pages.insert(index, page)
   @measure(index)
+}
+
+// Call this whenever pages have been taken off, or a history would hold on to the most memory that
+// it ever needed.
+inline fn Shelf.free_spare(edit self) {
+  @keys.shrink_to_fit()
+  @pages.shrink_to_fit()
 }
 
 // Call this whenever the keys have changed from some index on.

@@ -29,19 +29,20 @@ fn regular_votes(count: Int, stride: Int, span: Int) -> List<Vote> {
   })
 }
 
-// The bytes that a history holds beyond an empty one's, its `heap_size`, and the most that was.
-data Memory { held: Int, reported: Int, most_reported: Int }
+// The bytes that a history holds beyond an empty one's, and its `heap_size`.
+data Memory { held: Int, reported: Int }
 
-fn memory_of(votes: [Vote]) -> Memory {
+// Records the votes, and measures the history after each.
+fn memory_after_each(votes: [Vote]) -> List<Memory> {
   tasks.isolated(limits: tasks.Limits { memory: 1 << 30 }, () => {
-    var history = History.new(), most_reported = 0
+    var history = History.new(), all = List.filled(votes.size, Memory { held: 0, reported: 0 })
     before = memory_left()
-    for vote in votes {
+    for index, vote in votes {
       history.record(vote)
-      most_reported = max(most_reported, history.heap_size())
+      all[index] = Memory { held: before - memory_left(), reported: history.heap_size() }
     }
 
-    Memory { held: before - memory_left(), reported: history.heap_size(), most_reported }
+    all
   })
 }
 
@@ -52,7 +53,7 @@ fn memory_left() -> Int {
 test "a shuffled import gives back the memory that it needed halfway" {
   var rng = random.new(1)
   votes = regular_votes(20_000, 1, 2).filter(vote => vote.start % 100 != 0)
-  memory = memory_of(arranged(edit rng, votes, :shuffled))
+  memory = memory_after_each(arranged(edit rng, votes, :shuffled))[votes.size - 1]
   expect memory.held <= 2 * memory.reported + spare_bytes
 }
 
@@ -71,8 +72,10 @@ test "a history holds little more memory than it reports" (
   var rng = random.new(seed)
   votes = regular_votes(8000, stride, span).filter(_ => rng.below(1000) >= misses)
   for order in Order.all {
-    memory = memory_of(arranged(edit rng, votes, order))
-    expect memory.reported <= memory.held
-    expect memory.held <= memory.reported + memory.most_reported / 7 + 2 * spare_bytes
+    var most_reported = 0
+    for Memory { held, reported } in memory_after_each(arranged(edit rng, votes, order)) {
+      most_reported = max(most_reported, reported)
+      expect reported <= held <= reported + most_reported / 7 + 2 * spare_bytes
+    }
   }
 }
