@@ -79,3 +79,22 @@ test "a history holds little more memory than it reports" (
     }
   }
 }
+
+// Returns the steps that the test runner counts while the votes are recorded.
+fn work_to_record(edit history: History, votes: [Vote]) -> Int {
+  before = steps_so_far()
+  for vote in votes { history.record(vote) }
+  steps_so_far() - before
+}
+
+fn steps_so_far() -> Int { runtime.read(:test_steps) else panic("this is a test") }
+
+test "in a shuffled import, a vote from late in a stall takes no more work than an early one" {
+  var rng = random.new(1), history = History.new()
+  after_stall = arranged(edit rng, regular_votes(300_000, 1, 1)[100_000..], :shuffled)
+  history.record(Vote { start: 0, target: 1 })
+  for vote in after_stall[..100_000] { history.record(vote) }
+
+  early = work_to_record(edit history, [Vote { start: 0, target: 200 }])
+  expect work_to_record(edit history, [Vote { start: 0, target: 100_000 }]) <= 2 * early
+}
