@@ -98,3 +98,36 @@ test "in a shuffled import, a vote from late in a stall takes no more work than 
   early = work_to_record(edit history, [Vote { start: 0, target: 200 }])
   expect work_to_record(edit history, [Vote { start: 0, target: 100_000 }]) <= 2 * early
 }
+
+// What a validator does for the first third of the rounds, before it votes regularly.
+type Opening = regular | stall | lag | slower_pace
+
+fn opening_vote(opening: Opening, index: Round, third: Round) -> Vote {
+  match opening {
+    :regular => Vote { start: index, target: index + 1 }
+    :stall => Vote { start: 0, target: index + 1 }
+    :lag => Vote { start: index / 4, target: third / 2 + index / 4 }
+    :slower_pace => Vote { start: index / 3 * 3, target: index / 3 * 3 + 2 }
+  }
+}
+
+// Imports half of the regular votes, and returns the median work to record one of the opening's.
+fn work_halfway(rounds: Int, opening: Opening, order: Order) -> Int {
+  var rng = random.new(1), history = History.new()
+  third = rounds / 3
+  history.record(opening_vote(opening, 0, Round(third)))
+  later = arranged(edit rng, regular_votes(rounds, 1, 1)[third..], order)
+  for vote in later[..third] { history.record(vote) }
+
+  works = List.filled_by(101, _ => {
+    work_to_record(edit history, [opening_vote(opening, Round(rng.below(third)), Round(third))])
+  })
+
+  works.sorted()[50]
+}
+
+test "a vote takes little more work in a history that's a hundred times as long" {
+  set_time_limit(120s)
+  (opening, order) = (each(Opening.all), each(Order.all))
+  expect work_halfway(600_000, opening, order) <= 2 * work_halfway(6000, opening, order)
+}
