@@ -44,8 +44,8 @@ pub fn Backlog.heap_size(self) -> Int { @words.size * 16 }
 pub fn Backlog.is_worth_starting(self) -> Bool { @pace == 1 and @unfilled >= @words.size * 8 }
 pub fn Backlog.is_worth_keeping(self) -> Bool { @unfilled > @words.size * 2 }
 
-// Takes on the missed rounds of an entry, unless it's long. So a vote that's kept here is never far
-// before a step in the pages, which bounds the search for it.
+// Takes on the missed rounds of an entry, unless it's long. So each round here is never far before
+// the end of a later vote in the pages, which bounds the search for it.
 pub fn Backlog.cover(
   edit self,
   entry: Entry,
@@ -68,14 +68,18 @@ pub fn Backlog.cover(
 }
 
 // Gives up the rounds whose votes would conflict with one that's going in the pages.
-pub fn Backlog.exclude(edit self, vote: Vote) {
+pub fn Backlog.exclude(edit self, vote: Vote, steps: ProofOnly<List<ExactStep>>) {
+  proved require @fits(steps) and model.is_clear(steps, vote)
   claim every round: Round {
     @is_filled(round) == (old self).is_filled(round)
       and @is_clear(round) == ((old self).is_clear(round) and not conflicts(round, vote))
   }
 
   first = if vote.start < vote.target { vote.start + 1 } else { max(vote.start, 1) - 1 }
-  @set_clear(first, vote.target, false)
+
+  // However long the vote is, only its last rounds can be clear. An earlier one would have a step
+  // not far after it, which the vote would enclose.
+  @set_clear(max(first, vote.target.saturating_sub(longest_short_rise)), vote.target, false)
 }
 
 inline fn Backlog.set_clear(edit self, first: Round, end: Round, is_clear: Bool) {
@@ -364,7 +368,9 @@ spec fn is_clear_at(steps: [ExactStep], round: Int) -> Bool {
 }
 
 spec fn is_near(steps: [ExactStep], round: Int) -> Bool {
-  any step in steps { round < step.start <= round + longest_short_rise }
+  any step in steps {
+    round < step.start <= step.earliest <= round + longest_short_rise
+  }
 }
 
 // Whether a vote of one round could start here, with a step not far after it.

@@ -127,7 +127,7 @@ pub fn Store.add(edit self, vote: Vote, streak_end: Round) -> Round {
 
   @tally = plus(@tally, Int(@is_behind(vote, streak_end)))
   if edit @backlog is some(backlog) {
-    backlog.exclude(vote)
+    backlog.exclude(vote, proof_only(@stairs.steps()))
     proof still_fits(backlog, @stairs.steps(), vote)
   }
 
