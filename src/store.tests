@@ -50,3 +50,23 @@ test "late votes among regular ones start no backlog" {
     expect holder.store.backlog is none
   }
 }
+
+// The validator keeps each start for up to so many rounds, and votes in all of them.
+fn votes_with_stalls(edit rng: random.Rng, rounds: Int, longest: Int) -> List<Vote> {
+  var votes = List<Vote>()
+  while votes.size < rounds {
+    start = Round(votes.size)
+    for span in 1..=Round(rng.between(1, longest)) {
+      votes.push(Vote { start, target: start + span })
+    }
+  }
+
+  votes
+}
+
+test "a backlog ends when longer votes have closed its gaps" {
+  var rng = random.new(1), holder = Holder {}, votes = votes_with_stalls(edit rng, 8000, 3)
+  rng.shuffle(edit votes)
+  for vote in votes.sorted_by(vote => vote.target - vote.start) { holder.add(vote) }
+  expect holder.store.backlog is none
+}

@@ -92,3 +92,27 @@ test "a backlog's bits count toward the size" {
   history = history_after(:half_imported)
   expect history.heap_size() >= 6000 / 4
 }
+
+fn history_of_votes(votes: [Vote]) -> History {
+  var history = History.new()
+  for vote in votes { history.record(vote) }
+  history
+}
+
+// Each start is `stride` rounds after the one before, and has a vote of each span.
+fn regular_votes(starts: Int, stride: Int, spans: [Int]) -> List<Vote> {
+  var votes = List<Vote>()
+  for start in 0..starts * stride by stride {
+    for span in spans {
+      votes.push(Vote { start: Round(start), target: Round(start + span) })
+    }
+  }
+
+  votes
+}
+
+test "regular votes that keep their starts end up in a page at most, if they're shuffled" {
+  var rng = random.new(1), votes = regular_votes(5000, 3, [1, 2])
+  rng.shuffle(edit votes)
+  expect history_of_votes(votes).heap_size() <= page_size
+}
