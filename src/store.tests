@@ -70,3 +70,19 @@ test "a backlog ends when longer votes have closed its gaps" {
   for vote in votes.sorted_by(vote => vote.target - vote.start) { holder.add(vote) }
   expect holder.store.backlog is none
 }
+
+type Longest = Int where 1 <= it <= 6
+type Order = shuffled | shortest_first | longest_first
+
+test "no backlog outlasts an import that leaves no gaps" (
+  seed: u64,
+  longest: Longest,
+  order: Order,
+) {
+  var rng = random.new(seed), holder = Holder {}, votes = votes_with_stalls(edit rng, 4000, longest)
+  rng.shuffle(edit votes)
+  if order is not :shuffled { votes.sort_by(vote => vote.target - vote.start) }
+  if order is :longest_first { votes.reverse() }
+  for vote in votes { holder.add(vote) }
+  expect holder.store.backlog is none
+}

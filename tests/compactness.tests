@@ -116,3 +116,17 @@ test "regular votes that keep their starts end up in a page at most, if they're 
   rng.shuffle(edit votes)
   expect history_of_votes(votes).heap_size() <= page_size
 }
+
+type Small = Int where 0 <= it <= 3
+
+test "so do shuffled regular votes of any shape" (
+  seed: u64,
+  span: Small,
+  width: Small,
+  gap: Small,
+) {
+  var rng = random.new(seed)
+  var votes = regular_votes(3000, width + 1 + gap, List.filled_by(width + 1, extra => span + extra))
+  rng.shuffle(edit votes)
+  expect history_of_votes(votes).heap_size() <= page_size
+}
