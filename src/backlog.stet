@@ -20,10 +20,10 @@ data Word {
 }
 
 pub type Backlog {
-  origin: Round,
+  pub readonly origin: Round,
   words: List<Word>,
   unfilled: Int = 0,  // How many votes are clear, and not yet recorded.
-  pace: u64 = 0,      // The greatest common divisor of the covered steps' rises.
+  pace: u64 = 0,      // The greatest common divisor of the covered steps' starts, from the origin.
 }
 
 // The bytes that a backlog of so many rounds takes.
@@ -32,6 +32,7 @@ pub fn size_for(rounds: u64) -> u64 { (rounds / 64 + 1) * 16 }
 pub fn Backlog.new(origin: Round, end: Round) -> Backlog {
   proved require origin <= end
   claim never panics
+  claim result.origin == origin
   claim every round: Round { not result.is_clear(round) and not result.is_filled(round) }
 
   Backlog { origin, words: List.filled(Int((end - origin) / 64) + 1, Word {}) }
@@ -55,14 +56,17 @@ pub fn Backlog.cover(
 ) {
   spec steps = done + entry.exact().steps(base) + rest
   proved require @fits(steps) and is_rising(steps) and model.ends_at(done, base) and entry.count > 0
+  proved require @origin <= base
+  claim @origin == old @origin
   claim @fits(steps) and every round: Round { @is_filled(round) == (old self).is_filled(round) }
 
   if not entry.is_short() { return }
-  if entry.plain > 0 and base > @origin { @pace = 1 }
-  if @pace != 1 { @pace = @pace.gcd(entry.shape.rise) }
-
   first = base + entry.plain
   end = first + (entry.shape.rise - entry.shape.span)
+
+  // Regular votes start at a steady pace, even if they share their starts and so end at another.
+  if entry.plain > 1 { @pace = 1 }
+  if @pace != 1 { @pace = @pace.gcd(end - @origin) }
 
   @set_clear(first, end, true)
 }

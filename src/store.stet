@@ -134,7 +134,10 @@ pub fn Store.add(edit self, vote: Vote, streak_end: Round) -> Round {
   @stairs.add(vote)
   @stairs.close()
   proof steps_took(old self, streak_end, vote, self, closed)
-  if @tally < most_new_votes { closed } else { @end_backlog() }
+
+  // The vote may have closed the last gaps.
+  is_needed = @tally < most_new_votes and @backlog is some(held) and held.is_worth_keeping()
+  if is_needed { closed } else { @end_backlog() }
 }
 
 // Starts a backlog if many rounds are missed, and it wouldn't take much more than the pages do.
@@ -171,12 +174,14 @@ pub fn Store.could_use_backlog(self, rounds: u64) -> Bool {
 fn cover_pages(edit started: Backlog, stairs: Stairs, later: ProofOnly<List<ExactStep>>) {
   spec steps = stairs.shelves.steps() + later
   proved require stairs.is_valid() and model.is_rising(steps) and started.fits(steps)
+  proved require started.origin == stairs.shelves.origin()
   claim started.fits(steps)
     and every round: Round { started.is_filled(round) == (old started).is_filled(round) }
 
   var mark = stairs.first_mark()
   loop {
     decreases mark.rest(stairs.shelves).size
+    invariant started.origin <= mark.position.base
 
     proof marks.around(mark, stairs.shelves)
     done: ProofOnly<List<ExactStep>> = proof_only(mark.done(stairs.shelves))
