@@ -14,3 +14,30 @@ test "the stairs hold each round's neighbors after every vote" (votes: List<(Sta
     }
   }
 }
+
+fn vote_at(start: Round) -> Vote { Vote { start, target: start + 1 } }
+
+// Every answer would be right if these were never taken, so no claim says that they are.
+test "the shortcuts are taken for usual votes" {
+  var stairs = Stairs.new()
+  stairs.add(vote_at(10))
+
+  // After each streak comes a missed round and then a kept start, until there are several pages.
+  for from in Round(20)..4000 by 20 {
+    expect stairs.try_add_usual(vote_at(from + 1), from)
+    expect stairs.try_add_usual(Vote { start: from + 9, target: from + 11 }, from + 10)
+  }
+
+  end = stairs.open_end()
+  expect stairs.try_prepend(vote_at(9), proof_only(end))
+  for missed in [Round(20), 2000, 3960] {
+    expect stairs.has_plain(missed - 1) and not stairs.has_plain(missed)
+    expect stairs.try_fill(vote_at(missed), end) == :done
+    expect stairs.try_fill(vote_at(missed), end) == :repeated
+  }
+
+  var entries = List<u8>(), loaded = Stairs.new(), at = 0
+  _ = stairs.write_entries(end, edit entries)
+  loaded.push(Run { first: Step { start: 0, earliest: 2, latest: 2 } })
+  expect loaded.copy_usual(entries, edit at) is not none and at > pages.capacity / 2
+}
