@@ -672,14 +672,16 @@ inline fn Shelves.truncate(edit self, from: Place) {
 
   if @shelves.get(from.shelf) is not none {
     edit shelf = @shelves[from.shelf]
+    room = shelf.keys.size.round_up(growth)
     shelf.keys.truncate(from.index)
     shelf.pages.truncate(from.index)
-    shelf.free_spare()
+
+    // A page or two are usually about to be put back, so their room is kept.
+    if room - from.index >= growth { shelf.free_spare() }
     shelf.measure(from.index)
     proof one_shelf_changed(old @shelves, @shelves, from.shelf)
     proof flat_around(@shelves, from.shelf)
     @shelves.truncate(from.shelf + Int(from.index > 0))
-    @shelves.shrink_to_fit()
   }
 
   @last = Page.new()
