@@ -3,13 +3,14 @@ import staircase { History, Round, Vote }
 
 const page_size = 72
 
-fn history_of(starts: [Int]) -> History {
+fn history_of_votes(votes: [Vote]) -> History {
   var history = History.new()
-  for start in starts {
-    history.record(Vote { start: Round(start), target: Round(start + 1) })
-  }
-
+  for vote in votes { history.record(vote) }
   history
+}
+
+fn history_of(starts: [Int]) -> History {
+  history_of_votes(starts.map(start => Vote { start: Round(start), target: Round(start + 1) }))
 }
 
 test "regular voting takes no heap, at any pace" {
@@ -91,12 +92,6 @@ test "regular voting doesn't make a history grow, whatever came before" {
 test "a backlog's bits count toward the size" {
   history = history_after(:half_imported)
   expect history.heap_size() >= 6000 / 4
-}
-
-fn history_of_votes(votes: [Vote]) -> History {
-  var history = History.new()
-  for vote in votes { history.record(vote) }
-  history
 }
 
 // Each start is `stride` rounds after the one before, and has a vote of each span.

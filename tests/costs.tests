@@ -80,10 +80,10 @@ test "a history holds little more memory than it reports" (
   }
 }
 
-// Returns the steps that the test runner counts while the votes are recorded.
-fn work_to_record(edit history: History, votes: [Vote]) -> Int {
+// Returns the steps that the test runner counts while the vote is recorded.
+fn work_to_record(edit history: History, vote: Vote) -> Int {
   before = steps_so_far()
-  for vote in votes { history.record(vote) }
+  history.record(vote)
   steps_so_far() - before
 }
 
@@ -95,8 +95,8 @@ test "in a shuffled import, a vote from late in a stall takes no more work than 
   history.record(Vote { start: 0, target: 1 })
   for vote in after_stall[..100_000] { history.record(vote) }
 
-  early = work_to_record(edit history, [Vote { start: 0, target: 200 }])
-  expect work_to_record(edit history, [Vote { start: 0, target: 100_000 }]) <= 2 * early
+  early = work_to_record(edit history, Vote { start: 0, target: 200 })
+  expect work_to_record(edit history, Vote { start: 0, target: 100_000 }) <= 2 * early
 }
 
 // What a validator does for the first third of the rounds, before it votes regularly.
@@ -120,7 +120,7 @@ fn work_halfway(rounds: Int, opening: Opening, order: Order) -> Int {
   for vote in later[..third] { history.record(vote) }
 
   works = List.filled_by(101, _ => {
-    work_to_record(edit history, [opening_vote(opening, Round(rng.below(third)), Round(third))])
+    work_to_record(edit history, opening_vote(opening, Round(rng.below(third)), Round(third)))
   })
 
   works.sorted()[50]
