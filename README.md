@@ -32,7 +32,7 @@ fn main() {
 | `earliest_later(round)` | Of the votes that start after the round, returns the first to end. |
 | `latest_earlier(round)` | Of the votes that start before the round, returns the last to end. |
 | `to_bytes()`, `History.from_bytes(saved)` | Save and load a history, with a checksum. What the first version saved still loads. |
-| `heap_size()` | Says how many bytes the packed runs take. |
+| `heap_size()` | Says how many bytes the packed runs and any backlog take, without their lists' spare room. |
 
 To guard a signer, `record` the vote, store `to_bytes()` safely, and only then sign. demo/main.stet keeps histories for several validators: `stet build demo/main.stet -o tmp/demo && tmp/demo`.
 
@@ -42,7 +42,7 @@ A vote is clear exactly when its target falls strictly between the *latest earli
 - **Runs.** A run of regular votes, along with the missed vote or kept start that ends it, usually takes one byte. Any other evenly spaced steps of one shape are a run too, and take a few bytes (src/entries.stet).
 - **Pages.** Those bytes are packed into 64-byte pages, which are searched with vector instructions. They're the same in whatever order the votes came, so saving a history only copies them.
 - **The overlay.** The newest run and step wait outside the pages, so recording a validator's usual next vote only changes one number.
-- **The backlog.** Halfway through a shuffled import there are no runs to speak of, so its votes are kept as two bits a round. They're merged in once few gaps are left, or after 8 new votes. Until then, each save takes a few milliseconds.
+- **The backlog.** Halfway through a shuffled import there are no runs to speak of, so its votes are kept as two bits a round. They're merged in once few gaps are left, or after 8 new votes. Until then, each save takes a few milliseconds. An import can't tell when it's over, so one with gaps in more than 3% of its rounds may end with a backlog, and at a few times its usual size. Saving and loading the history drops it.
 
 ## Speed and size
 These are for 4,000 validators over 250,000 rounds (a billion votes), on one core of an EPYC server with AVX-512. Each misses one vote in a hundred, keeps the start of the vote before for two in a hundred, and has one in a thousand come late and one repeated. To repeat them, run `stet build bench/main.stet -o tmp/bench && tmp/bench 4000 250000`.
@@ -73,16 +73,18 @@ These hold for every history that the package can build, for every round up to 2
 - Bytes only load if they end with the right checksum.
 - `check`, `earliest_later`, `latest_earlier` and `from_bytes` always end and never panic, whatever they're given. The same is true of `record` and `to_bytes`, unless a count of pages, bytes or votes overflows 64 bits. Those counts are checked at run time.
 
-The proofs take the claims of Stet's standard library as given, including its CRC-32 and varints, and assume that memory doesn't run out. They say nothing about time or size, or about how you store the bytes: an older save loads as well as the newest, and lacks the votes since.
+The proofs take the claims of Stet's standard library as given, including its CRC-32 and varints, and assume that memory doesn't run out. They say nothing about time or size, or about how you store the bytes: an older save loads as well as the newest, and lacks the votes since. A save doesn't name its validator either, so another's loads too.
 
 To read them, start with src/model.stet, which treats a history as a list of steps, and src/format.stet, which says what any bytes mean. Each layer claims what it does to that list. src/short.stet, src/sheets.stet and src/proofs/ have the lemmas.
 
 ## What's only tested
-- Regular voting in order takes no pages, and doesn't make any history grow. Filling in gaps gives pages back, and `heap_size` counts them.
+- Regular voting takes no pages in order, and at most one if it's shuffled. It doesn't keep any history growing, though its first few votes may add a page or merge a backlog, and a save takes a few bytes to count them.
+- Filling in gaps gives memory back, and a history holds little more than `heap_size` says.
+- Recording a vote takes little more work in a history that's a hundred times as long.
 - The same votes are saved as the same bytes, in whatever order they came, and the saved form stays as it is.
 - A history in the first version's form loads with the votes that it had. Only its loading safely, with no two votes in conflict, is proved.
 - A saved history that was cut short or changed is refused. That rests on the checksum, which can't stop a deliberate change.
 - Which vote a refusal names, if several conflict: the first to end of those that start later, or else the last to end.
-- A shuffled import starts a backlog, which later ends. That's only for speed, as the shortcuts are, and no proof or test says that a shortcut is ever taken. The benchmark shows it.
+- A shuffled import starts a backlog, which ends if no gaps are left, and usual votes meet the shortcuts' conditions. Those are only for speed, and it's the benchmark that shows what they save.
 
 The tests also compare whole histories with a plain list of every vote (tests/plain.tests), and test/load.sh checks a billion votes on the built code.

@@ -198,8 +198,8 @@ pub fn History.latest_earlier(self, round: Round) -> Vote? {
   @neighbors(round).latest_earlier
 }
 
-// The bytes that the history's packed runs take, beyond the fixed size of a History. The lists
-// that hold them may also have spare capacity.
+// The bytes that the history's packed runs and any backlog take, beyond the fixed size of a
+// History. The lists that hold them may also have a little spare capacity.
 pub fn History.heap_size(self) -> Int { @store.heap_size() }
 
 // Returns the whole history, with a checksum. The same votes always give the same bytes.
