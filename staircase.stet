@@ -16,6 +16,8 @@ import ./src/stairs { Stairs }
 import ./src/store { Store }
 import ./src/votes { is_penalized, is_truthful }
 
+pub type Clash = votes.Clash
+
 pub type Round = votes.Round
 pub type Vote = votes.Vote
 pub type Reason = votes.Reason

@@ -1,6 +1,6 @@
 import random
 
-import ./helpers { runs_of }
+import ./helpers { runs_of, saved_form }
 
 // Bytes with the first form's signature and a right checksum around any varints.
 fn forged(numbers: [u64]) -> List<u8> {
@@ -84,8 +84,6 @@ fn runs_in(saved: [u8]) -> List<Run> {
   if plain > 0 { runs.push(plain_shape.run(base, plain)) }
   runs
 }
-
-fn saved_form(stairs: Stairs) -> List<u8> { save(stairs, stairs.open_end()) }
 
 fn expect_sound_if_loaded(bytes: [u8]) {
   saved = saved_form(load(bytes) catch _ { return })

@@ -17,7 +17,7 @@ pub Vote is Shown {
   fn text(self) -> Text { "{@start}->{@target}" }
 }
 
-// How a new vote stands to the recorded vote that it conflicts with.
+// How a vote stands to the one that it conflicts with.
 pub table Reason | phrase: Str {
   encloses       | "encloses"
   lies_inside    | "lies inside"
@@ -54,6 +54,22 @@ pub fn Vote.conflict_with(self, recorded: Vote) -> Conflict? {
   Conflict { refused: self, reason, recorded }
 }
 
+// Two signed votes that conflict, and how the first stands to the second.
+pub data Clash { first: Vote, reason: Reason, second: Vote }
+
+pub Clash is Shown {
+  fn text(self) -> Text { "vote {@first} {@reason.phrase} vote {@second}" }
+}
+
+pub fn Vote.clash_with(self, second: Vote) -> Clash? {
+  claim (result is not none) == is_penalized(self, second)
+  claim if result is some(clash) {
+    clash.first == self and clash.second == second and clash.is_true()
+  }
+
+  Clash { first: self, reason: (try @conflict_with(second)).reason, second }
+}
+
 // Whether a vote starts no earlier than another, and ends later, as an honest validator's next
 // vote does.
 pub fn Vote.follows(self, other: Vote) -> Bool {
@@ -87,4 +103,8 @@ pub spec fn is_truthful(conflict: Conflict) -> Bool {
       conflict.refused != conflict.recorded and conflict.refused.target == conflict.recorded.target
     }
   }
+}
+
+pub spec fn Clash.is_true(self) -> Bool {
+  is_truthful(Conflict { refused: @first, reason: @reason, recorded: @second })
 }

@@ -25,3 +25,8 @@ test "a conflict reads as a sentence" {
   conflict = Vote { start: 1, target: 9 }.conflict_with(Vote { start: 2, target: 3 })
   expect conflict.map(found => "{found}") == "vote 1->9 encloses recorded vote 2->3"
 }
+
+test "so does a clash" {
+  clash = Vote { start: 2, target: 3 }.clash_with(Vote { start: 1, target: 9 })
+  expect clash.map(found => "{found}") == "vote 2->3 lies inside vote 1->9"
+}
