@@ -44,6 +44,16 @@ pub spec fn covers(steps: [ExactStep], vote: Vote) -> Bool {
   }
 }
 
+// Whether a step has a vote that starts no earlier than this one, and ends no later.
+pub spec fn has_within(steps: [ExactStep], vote: Vote) -> Bool {
+  any step in steps { step.start >= vote.start and step.earliest <= vote.target }
+}
+
+// Whether a step has a vote that starts no later than this one, and ends no earlier.
+pub spec fn has_around(steps: [ExactStep], vote: Vote) -> Bool {
+  any step in steps { step.start <= vote.start and step.latest >= vote.target }
+}
+
 // The votes that the steps keep.
 pub spec fn corners(steps: [ExactStep]) -> [Vote] {
   opaque

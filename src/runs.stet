@@ -75,6 +75,16 @@ pub fn Run.index_from(self, round: Round) -> u64 {
   index
 }
 
+// Returns the index of the first step whose earliest target is the round or after it.
+pub fn Run.index_ending_from(self, round: Round) -> u64 {
+  proved require are_sound(@steps()) and round <= @steps()[@repeats].earliest
+  claim never panics
+  claim result <= @repeats
+  claim every index, step in @steps() { (step.earliest < round) == (index < result) }
+
+  if round <= @first.earliest { 0 } else { (round - @first.earliest - 1) / @stride + 1 }
+}
+
 // Returns the steps from one index to another, including both.
 pub fn Run.part(self, first: u64, last: u64) -> Run {
   proved require are_sound(@steps())

@@ -71,6 +71,12 @@ pub fn Zip.next(edit self) -> Run? {
   Run { first, repeats, stride: mine.stride }
 }
 
+// The earliest target of the votes that are left.
+pub fn Zip.earliest_target(self) -> Round? {
+  mine = @mine.first_vote() else return @theirs.first_vote()?.target
+  min(mine.target, @theirs.first_vote()?.target else mine.target)
+}
+
 // Returns the index of the last step that starts before the round, as the first has to.
 fn last_before(run: Run, round: Round) -> u64 {
   if run.last_start() < round { run.repeats } else { run.index_from(round) - 1 }
