@@ -29,6 +29,23 @@ pub fn Neighbors.include(edit self, round: Round, vote: Vote) {
   }
 }
 
+// Takes into account the same round's neighbors among some other votes, which may conflict with
+// these.
+pub fn Neighbors.join(edit self, other: Neighbors) {
+  if other.latest_earlier is some(vote) and ends_first(@latest_earlier else vote, vote) {
+    @latest_earlier = vote
+  }
+
+  if other.earliest_later is some(vote) and ends_first(vote, @earliest_later else vote) {
+    @earliest_later = vote
+  }
+}
+
+// Where targets tie, the vote that starts later counts as ending first. So does a vote with itself.
+fn ends_first(vote: Vote, other: Vote) -> Bool {
+  vote.target < other.target or (vote.target == other.target and vote.start >= other.start)
+}
+
 // Judges a vote by the neighbors of its starting round.
 pub fn Neighbors.conflict_with(self, vote: Vote) -> Conflict? {
   claim every recorded: List<Vote> {

@@ -1,0 +1,110 @@
+// Votes that may conflict, kept as several sets of stairs, in each of which none do.
+//
+// A vote goes in the first layer that it's clear of, or else starts one. Any number of layers can
+// be replaced by the two of their envelope, which drops the votes that can't decide anything.
+
+import ./envelopes { Envelope, innermost, outermost }
+import ./model
+import ./neighbors { Neighbors }
+import ./pages
+import ./stairs { Stairs }
+import ./votes { Round, Vote }
+import ./zips { Cursor }
+
+// The bytes that a set of stairs takes apart from its heap, and that a list does.
+const stairs_size = 176
+const list_size = 24
+
+// The weight of a layer that has no entries.
+const least_weight = 16
+
+pub type Layers {
+  // The votes since the last one that came out of order. They're only ever added at the end, so
+  // regular ones are a run in the overlay, whatever the other layers have around them.
+  recent: Stairs,
+  // These are taken in pairs, and each pair is usually over twice as heavy as the next.
+  settled: List<Stairs>,
+}
+
+pub fn Layers.of(take settled: List<Stairs>) -> Layers { Layers { recent: Stairs.new(), settled } }
+
+pub fn Layers.heap_size(self) -> Int {
+  list_size
+    + stairs_size
+    + @recent.heap_size()
+    + @settled.sum(layer => stairs_size + layer.heap_size())
+}
+
+pub fn Layers.neighbors(self, round: Round) -> Neighbors {
+  var found = neighbors_in(@recent, round)
+  for layer in @settled { found.join(neighbors_in(layer, round)) }
+  found
+}
+
+fn neighbors_in(layer: Stairs, round: Round) -> Neighbors {
+  layer.neighbors(round, layer.open_end())
+}
+
+fn is_clear_of(layer: Stairs, vote: Vote) -> Bool {
+  neighbors_in(layer, vote.start).conflict_with(vote) is none
+}
+
+pub fn Layers.envelope(self) -> Envelope { envelope_of(@settled, @recent) }
+
+// The later layers are lighter, so they're joined first.
+fn envelope_of(layers: [Stairs], last: Stairs) -> Envelope {
+  var envelope = Envelope.of(last)
+  for layer in reverse layers {
+    envelope = Envelope {
+      inner: innermost(layer, envelope.inner),
+      outer: outermost(layer, envelope.outer),
+    }
+  }
+
+  envelope
+}
+
+pub fn Layers.add(edit self, vote: Vote) {
+  is_early = @recent.newest(@recent.open_end()) is some(newest) and vote.start < newest.start
+  if is_early or not is_clear_of(@recent, vote) {
+    settle_all(edit @settled, @recent)
+    @recent = Stairs.new()
+  }
+
+  @recent.add(vote)
+}
+
+// The votes were added one at a time, so this takes a little more work for each of those calls.
+fn settle_all(edit layers: List<Stairs>, recent: Stairs) {
+  var cursor = Cursor.of(recent)
+  while cursor.run is not none {
+    step = cursor.take_through(0).first
+    settle(edit layers, step.earliest_vote())
+    if step.latest > step.earliest { settle(edit layers, step.latest_vote()) }
+  }
+}
+
+fn settle(edit layers: List<Stairs>, vote: Vote) {
+  if layers.find_where(layer => is_clear_of(layer, vote)) is some(index) {
+    return layers[index].add(vote)
+  }
+
+  var layer = Stairs.new()
+  layer.add(vote)
+  layers.push(layer)
+
+  // Only pairs of a like weight are joined, so a long history isn't rewritten for a few votes.
+  while layers.size >= 4 and layers.size % 2 == 0 {
+    from = layers.size - 4
+    if weight(layers[from..from + 2]) / 2 > weight(layers[from + 2..]) { return }
+    envelope = envelope_of(layers[from..from + 3], layers[from + 3])
+    layers.truncate(from)
+    layers.push(take envelope.inner)
+    layers.push(take envelope.outer)
+  }
+}
+
+// About how many bytes the layers' entries take.
+fn weight(layers: [Stairs]) -> Int {
+  layers.sum(layer => least_weight + layer.heap_size() + pages.capacity - layer.shelves.room())
+}
