@@ -4,6 +4,10 @@
 // there are none, are the first start as a varint, the entries (entries.stet), a zero, and the
 // number of plain steps after the last entry as a varint.
 //
+// Votes that conflict have a signature of their own, which earlier versions refuse. Then come the
+// size of the inner votes as a varint, the inner votes and the outer ones (envelopes.stet), each in
+// the form above, and the CRC-32.
+//
 // The first version of the form is still read. Its votes are a list of runs, each of five varints:
 // its start less the previous run's last start (or 0), its earliest target less its start, its
 // latest target less its earliest, its repeats and its stride.
@@ -14,6 +18,7 @@ import crc
 import leb128
 
 import ./entries { Entry, Shape, plain_shape, read_entry, read_varint }
+import ./envelopes { Envelope }
 import ./format { is_whole, rounds_in, steps_in }
 import ./model { ExactStep, is_rising, plain_steps }
 import ./runs { Run, Step }
@@ -23,6 +28,7 @@ import ./votes { Round }
 
 const signature = "stairs2\n"
 const first_signature = "stairs1\n"
+const envelope_signature = "layers1\n"
 const end_of_entries: u8 = 0
 const checksum_size = 4
 
@@ -45,6 +51,16 @@ pub fn save(stairs: Stairs, streak_end: Round) -> List<u8> {
   out.reserve_exact(most_bytes(stairs))
   out.extend(signature)
   write_body(stairs, streak_end, edit out)
+  out.put_le32(crc.crc32(0, out))
+  out
+}
+
+pub fn save_envelope(envelope: Envelope) -> List<u8> {
+  var inner = List<u8>(), out = copy envelope_signature.bytes
+  write_body(envelope.inner, envelope.inner.open_end(), edit inner)
+  leb128.put(edit out, u64(inner.size))
+  out.extend(inner)
+  write_body(envelope.outer, envelope.outer.open_end(), edit out)
   out.put_le32(crc.crc32(0, out))
   out
 }
@@ -76,11 +92,28 @@ pub fn load(saved: [u8]) -> Stairs fails LoadError {
 
   is_current = saved.starts_with(signature)
   if not is_current and not saved.starts_with(first_signature) { fail :unknown_format }
-  end = saved.size - checksum_size
-  if end < signature.size or saved.le32(end) != crc.crc32(0, saved[..end]) { fail :damaged }
-
-  body = saved[signature.size..end]
+  body = checked_body(saved) else fail :damaged
   (if is_current { read_entries(body) } else { read_runs(body) }) else fail :damaged
+}
+
+pub fn is_envelope(saved: [u8]) -> Bool { saved.starts_with(envelope_signature) }
+
+// Returns the inner and the outer stairs that `save_envelope` wrote, or none if they're damaged.
+// Made-up bytes may give two that aren't an envelope, so use them as layers, which can be any.
+pub fn load_layers(saved: [u8]) -> List<Stairs>? {
+  body = try checked_body(saved)
+  var at = 0
+  size = try read_varint(body, edit at)
+  if size > body.size - at { return none }
+  middle = at + Int(size)
+  [try read_entries(body[at..middle]), try read_entries(body[middle..])]
+}
+
+// Returns what's between the signature and the checksum, if that's right.
+inline fn checked_body(saved: [u8]) -> [u8]? {
+  end = saved.size - checksum_size
+  if end < signature.size or saved.le32(end) != crc.crc32(0, saved[..end]) { return none }
+  saved[signature.size..end]
 }
 
 fn read_entries(body: [u8]) -> Stairs? {

@@ -1,6 +1,6 @@
 import random
 
-import ./helpers { runs_of, saved_form }
+import ./helpers { runs_of, saved_form, some_runs, stairs_of }
 
 // Bytes with the first form's signature and a right checksum around any varints.
 fn forged(numbers: [u64]) -> List<u8> {
@@ -119,6 +119,33 @@ test "so are codes in any order, which a writer might not have given" (seed: u64
   }
 
   expect_sound_if_loaded(sealed(body + [0, 0]))
+}
+
+test "an envelope loads as its two sets of stairs" (seed: u64) {
+  var rng = random.new(seed)
+  (inner, outer) = (stairs_of(some_runs(edit rng)), stairs_of(some_runs(edit rng)))
+  saved = save_envelope(Envelope { inner, outer })
+  expect is_envelope(saved)
+  expect load_layers(saved)?.map(saved_form) == [saved_form(inner), saved_form(outer)]
+
+  // This is all that the version before could do with it.
+  expect load(saved) fails :unknown_format
+}
+
+fn loads_layers(body: List<u8>) -> Bool {
+  var saved = concat([envelope_signature, body])
+  saved.put_le32(crc.crc32(0, saved))
+  load_layers(saved) is not none
+}
+
+test loads_layers {
+  [3, 7, 0, 3, 5, 0, 1]    => true
+  []                       => false  // It has no size.
+  [7, 7, 0, 3, 5, 0, 1]    => false  // The inner votes go past its end.
+  [2, 7, 0, 3, 5, 0, 1]    => false  // They're cut short.
+  [3, 7, 0, 3, 5, 0]       => false  // The outer ones are.
+  [3, 7, 0, 3, 5, 0, 1, 0] => false
+  last_round               => false
 }
 
 expect "{LoadError.damaged}" == "the saved vote history is damaged"
