@@ -8,12 +8,13 @@
 pub module
 
 import ./src/counts
+import ./src/layers as layering { Layers }
 import ./src/model
 import ./src/neighbors { Neighbors }
 import ./src/saving
 import ./src/shelves { Shelves }
-import ./src/stairs { Stairs }
-import ./src/store { Store }
+import ./src/stairs { Stairs, closed }
+import ./src/store as stores { Store }
 import ./src/votes { is_penalized, is_truthful }
 
 pub type Clash = votes.Clash
@@ -26,19 +27,26 @@ pub type LoadError = saving.LoadError
 
 pub type Verdict = clear | refused(Conflict)
 
+// A history is one store until it holds two votes that conflict. This takes no more room than the
+// store alone.
+type Body = single(Store) | layered(Box<Layers>)
+
 // A vote usually starts where the one before ended, and ends a round later. A streak of those only
 // moves `streak_end` on from the stairs' `open_end`, and the stairs hear of it when it's broken.
-// The store is boxed so that the streaks of thousands of histories stay in the processor's cache.
+// The body is boxed so that the streaks of thousands of histories stay in the processor's cache.
 pub type History {
   streak_end: Round,
-  store: Box<Store>,
-  // Every vote that was loaded or accepted. Only proofs have this list, so it takes no memory.
+  body: Box<Body>,
+  // Every vote that's held: loaded, recorded, taken in or merged in. Only proofs have this list, so
+  // it takes no memory.
   pub readonly recorded: ProofOnly<List<Vote>>,
 }
-  // Each of those is stored, or lies between two stored votes with its start. No other is stored.
-  claim @store.is_valid(@streak_end) and @store.stands_for(@recorded, @streak_end)
-  // A history never holds two votes that would get its validator penalized.
-  claim every vote in @recorded { not conflicts(vote, @recorded) }
+  // Each of those is stored, or has one stored vote within it and one around it. No other is
+  // stored.
+  claim match @body.value {
+    :single(store) => store.is_valid(@streak_end) and store.stands_for(@recorded, @streak_end)
+    :layered(layers) => @streak_end == closed and layers.is_valid() and layers.stand_for(@recorded)
+  }
 
 // Whether a vote strictly encloses one of these, lies strictly inside one, or differs from one with
 // the same target.
@@ -49,6 +57,16 @@ pub spec fn conflicts(vote: Vote, recorded: [Vote]) -> Bool {
 // Whether a refusal is of this vote, names one of these, and says truly how the two conflict.
 pub spec fn is_fair(conflict: Conflict, vote: Vote, recorded: [Vote]) -> Bool {
   conflict.refused == vote and recorded.has(conflict.recorded) and is_truthful(conflict)
+}
+
+// Whether a vote of mine conflicts with one of theirs.
+pub spec fn have_conflict(mine: [Vote], theirs: [Vote]) -> Bool {
+  any vote in mine { conflicts(vote, theirs) }
+}
+
+// Whether a clash names a vote of mine and then one of theirs, and says truly how they conflict.
+pub spec fn is_real(clash: Clash, mine: [Vote], theirs: [Vote]) -> Bool {
+  mine.has(clash.first) and theirs.has(clash.second) and clash.is_true()
 }
 
 pub fn History.new() -> History {
@@ -64,10 +82,17 @@ fn History.of(take stairs: Stairs) -> History {
   proof model.rising_ends(stairs.steps())
   proof unfold model.is_rising(stairs.steps())
   recorded: ProofOnly<List<Vote>> = proof_only(model.corners(stairs.steps()))
-  History { streak_end: stairs.open_end(), store: Box.of(Store.of(stairs)), recorded }
+  History { streak_end: stairs.open_end(), body: Box.of(:single(Store.of(stairs))), recorded }
 }
 
-// Says whether a vote conflicts with a recorded one, and doesn't record it. Before you sign a vote,
+fn History.of_layers(take layers: Layers, recorded: ProofOnly<List<Vote>>) -> History {
+  proved require layers.is_valid() and layers.stand_for(recorded)
+  claim result.recorded == recorded
+
+  History { streak_end: closed, body: Box.of(:layered(Box.of(layers))), recorded }
+}
+
+// Says whether a vote conflicts with a held one, and doesn't record it. Before you sign a vote,
 // call `record` instead, or two votes that conflict with each other could both be cleared.
 pub fn History.check(self, vote: Vote) -> Verdict {
   claim never panics
@@ -75,23 +100,22 @@ pub fn History.check(self, vote: Vote) -> Verdict {
   claim (result is :refused(_)) == conflicts(vote, @recorded)
   claim if result is :refused(conflict) { is_fair(conflict, vote, @recorded) }
 
-  proof store.clear_of_all(@store, @streak_end, @recorded, vote)
+  :single(store) = @body.value else return @check_fully(vote)
+  proof stores.clear_of_all(store, @streak_end, @recorded, vote)
   if vote.start >= @streak_end and vote.target > @streak_end {
-    proof store.past_streak(@store, @streak_end, vote)
+    proof stores.past_streak(store, @streak_end, vote)
     return :clear
   }
 
   // Among regular votes, one plain step decides. A vote of one round repeats the step at its start,
   // a longer one conflicts with the step after, and a shorter one with the step before.
   deciding_end = vote.start + min(vote.target - vote.start, 2)
-  if deciding_end == 0 or not @store.stairs.has_plain(deciding_end - 1) {
-    return @check_fully(vote)
-  }
+  if deciding_end == 0 or not store.stairs.has_plain(deciding_end - 1) { return @check_fully(vote) }
 
   plain = Vote { start: deciding_end - 1, target: deciding_end }
 
   // That vote was recorded, and one that's clear of it is clear of all the others too.
-  proof store.plain_step_decides(@store, @streak_end, vote, plain)
+  proof stores.plain_step_decides(store, @streak_end, vote, plain)
   :refused(vote.conflict_with(plain) else return :clear)
 }
 
@@ -99,21 +123,26 @@ fn History.check_fully(self, vote: Vote) -> Verdict {
   claim (result is :refused(_)) == conflicts(vote, @recorded)
   claim if result is :refused(conflict) { is_fair(conflict, vote, @recorded) }
 
-  if @store.is_behind(vote, @streak_end) { return :clear }
+  if @body.value is :single(store) and store.is_behind(vote, @streak_end) { return :clear }
   :refused(@neighbors(vote.start).conflict_with(vote) else return :clear)
 }
 
 inline fn History.neighbors(self, round: Round) -> Neighbors {
   claim result.are_right(@recorded, round)
 
-  found = @store.neighbors(round, @streak_end)
+  match @body.value {
+    :single(store) => {
+      found = store.neighbors(round, @streak_end)
 
-  // The store has only recorded votes, and leaves out only those that can't be a neighbor.
-  proof store.neighbors_are_right(@store, @streak_end, @recorded, found, round)
-  found
+      // The store has only recorded votes, and leaves out only those that can't be a neighbor.
+      proof stores.neighbors_are_right(store, @streak_end, @recorded, found, round)
+      found
+    }
+    :layered(layers) => layers.neighbors(round)
+  }
 }
 
-// Records a vote, unless it conflicts with a recorded one. Votes may come in any order.
+// Records a vote, unless it conflicts with a held one. Votes may come in any order.
 pub inline fn History.record(edit self, vote: Vote) fails Conflict {
   // The exceptions only count pages, bytes and votes.
   claim never panics except [counts.plus, Shelves.heap_size, Store.could_use_backlog]
@@ -127,7 +156,7 @@ pub inline fn History.record(edit self, vote: Vote) fails Conflict {
   claim if succeeds { @recorded == old @recorded + [vote] }
 
   if vote.start == @streak_end and vote.target - vote.start == 1 {
-    proof store.streak_grows(@store, @streak_end, vote)
+    proof if @body.value is :single(store) { stores.streak_grows(store, @streak_end, vote) }
     @streak_end = vote.target
     @recorded = proof_only(@recorded + [vote])
   } else {
@@ -143,8 +172,11 @@ fn History.break_streak(edit self, vote: Vote) fails Conflict {
 
   claim if succeeds { @recorded == old @recorded + [vote] }
 
-  proof store.clear_of_all(@store, @streak_end, @recorded, vote)
-  if @store.try_add_usual(vote, @streak_end) {
+  proof if @body.value is :single(store) {
+    stores.clear_of_all(store, @streak_end, @recorded, vote)
+  }
+
+  if edit @body.value is :single(store) and store.try_add_usual(vote, @streak_end) {
     @streak_end = vote.target
     @recorded = proof_only(@recorded + [vote])
   } else {
@@ -160,9 +192,12 @@ fn History.record_unusual(edit self, vote: Vote) fails Conflict {
 
   claim if succeeds { @recorded == old @recorded + [vote] }
 
-  proof store.clear_of_all(@store, @streak_end, @recorded, vote)
-  if not @store.is_behind(vote, @streak_end) {
-    if @store.try_add_old(vote, edit @streak_end) {
+  proof if @body.value is :single(store) {
+    stores.clear_of_all(store, @streak_end, @recorded, vote)
+  }
+
+  if not (@body.value is :single(store) and store.is_behind(vote, @streak_end)) {
+    if edit @body.value is :single(store) and store.try_add_old(vote, edit @streak_end) {
       @recorded = proof_only(@recorded + [vote])
       return
     }
@@ -170,12 +205,49 @@ fn History.record_unusual(edit self, vote: Vote) fails Conflict {
     if @check(vote) is :refused(conflict) { fail conflict }
   }
 
-  @streak_end = @store.add(vote, @streak_end)
+  match edit @body.value {
+    :single(store) => @streak_end = store.add(vote, @streak_end)
+    :layered(layers) => layers.add(vote)
+  }
+
   @recorded = proof_only(@recorded + [vote])
 }
 
-// Of the recorded votes that start after the round, returns the one with the earliest target. A
-// vote that starts at the round has to end before that one does.
+// Holds a vote that's already signed, even if it conflicts, and returns what `check` would have
+// just before. Never sign a vote because this took it.
+pub fn History.take_in(edit self, vote: Vote) -> Verdict {
+  claim terminates
+  claim @recorded == old @recorded + [vote]
+  claim (result is :refused(_)) == conflicts(vote, old @recorded)
+  claim if result is :refused(conflict) { is_fair(conflict, vote, old @recorded) }
+  claim result == (old self).check(vote)
+
+  @record(vote) catch conflict {
+    if @body.value is :single(store) {
+      self = History.of_layers(Layers.of([store.to_stairs(@streak_end)]), @recorded)
+    }
+
+    if edit @body.value is :layered(layers) { layers.add(vote) }
+    @recorded = proof_only(@recorded + [vote])
+    return :refused(conflict)
+  }
+
+  :clear
+}
+
+// Returns two held votes that conflict, if there are any.
+pub fn History.find_clash(self) -> Clash? {
+  claim terminates
+  claim (result is not none) == have_conflict(@recorded, @recorded)
+  claim if result is some(clash) { is_real(clash, @recorded, @recorded) }
+
+  :layered(layers) = @body.value else return none
+  _ = layers.envelope().to_stairs() catch clash { return clash }
+  none
+}
+
+// Of the held votes that start after the round, returns the one with the earliest target, or the
+// last to start if several share it. A vote that starts at the round has to end before it does.
 pub fn History.earliest_later(self, round: Round) -> Vote? {
   claim never panics
   claim terminates
@@ -184,11 +256,15 @@ pub fn History.earliest_later(self, round: Round) -> Vote? {
     if vote.start > round { result is some(found) and found.target <= vote.target }
   }
 
+  claim every vote in @recorded {
+    if result is some(found) and vote.target == found.target { vote.start <= found.start }
+  }
+
   @neighbors(round).earliest_later
 }
 
-// Of the recorded votes that start before the round, returns the one with the latest target. A
-// vote that starts at the round has to end after that one does.
+// Of the held votes that start before the round, returns the one with the latest target, or the
+// first to start if several share it. A vote that starts at the round has to end after it does.
 pub fn History.latest_earlier(self, round: Round) -> Vote? {
   claim never panics
   claim terminates
@@ -197,22 +273,46 @@ pub fn History.latest_earlier(self, round: Round) -> Vote? {
     if vote.start < round { result is some(found) and found.target >= vote.target }
   }
 
+  claim every vote in @recorded {
+    if result is some(found) and vote.target == found.target { vote.start >= found.start }
+  }
+
   @neighbors(round).latest_earlier
 }
 
-// The bytes that the history's packed runs and any backlog take, beyond the fixed size of a
-// History. The lists that hold them may also have a little spare capacity.
-pub fn History.heap_size(self) -> Int { @store.heap_size() }
+// The bytes that the history's packed runs and any backlog or layers take, beyond the fixed size
+// of a History. The lists that hold them may also have a little spare capacity.
+pub fn History.heap_size(self) -> Int {
+  match @body.value {
+    :single(store) => store.heap_size()
+    :layered(layers) => layers.heap_size()
+  }
+}
 
 // Returns the whole history, with a checksum. The same votes always give the same bytes.
 pub fn History.to_bytes(self) -> List<u8> {
   // The exceptions only count pages and bytes.
   claim never panics except [counts.plus, Stairs.most_entry_bytes, saving.most_bytes]
   claim terminates
-  claim saving.saved_steps(result) is some(steps) and model.stand_for(steps, @recorded)
+  claim if have_conflict(@recorded, @recorded) {
+    saving.saved_envelope(result) is some((inner, outer)) and model.bound(inner, outer, @recorded)
+  } else {
+    saving.saved_steps(result) is some(steps) and model.stand_for(steps, @recorded)
+  }
 
-  if @store.merged() is some(merged) { return saving.save(merged, merged.open_end()) }
-  saving.save(@store.stairs, @streak_end)
+  match @body.value {
+    :single(store) => {
+      if store.merged() is some(merged) { return saving.save(merged, merged.open_end()) }
+      saving.save(store.stairs, @streak_end)
+    }
+    :layered(layers) => {
+      envelope = layers.envelope()
+
+      // Layers only lack a conflict if they were loaded from made-up bytes.
+      stairs = envelope.to_stairs() catch _ { return saving.save_envelope(envelope) }
+      saving.save(stairs, stairs.open_end())
+    }
+  }
 }
 
 // Reads what `to_bytes` wrote. If it fails, don't carry on with an empty history, which would
@@ -225,5 +325,13 @@ pub fn History.from_bytes(saved: [u8]) -> History fails LoadError {
     succeeds and result.recorded == model.corners(steps)
   }
 
-  History.of(saving.load(saved))
+  claim if saving.saved_envelope(saved) is some((inner, outer)) {
+    succeeds and result.recorded == model.corners(inner) + model.corners(outer)
+  }
+
+  if not saving.is_envelope(saved) { return History.of(saving.load(saved)) }
+  both = saving.load_layers(saved) else fail :damaged
+  recorded: ProofOnly<List<Vote>> =
+    proof_only(model.corners(both[0].steps()) + model.corners(both[1].steps()))
+  History.of_layers(Layers.of(both), recorded)
 }

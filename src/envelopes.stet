@@ -63,3 +63,9 @@ pub fn outermost(mine: Stairs, theirs: Stairs) -> Stairs {
 
   outer
 }
+
+pub spec fn Envelope.is_valid(self) -> Bool { @inner.is_valid() and @outer.is_valid() }
+
+pub spec fn Envelope.stands_for(self, recorded: [Vote]) -> Bool {
+  model.bound(@inner.steps(), @outer.steps(), recorded)
+}

@@ -108,3 +108,38 @@ fn settle(edit layers: List<Stairs>, vote: Vote) {
 fn weight(layers: [Stairs]) -> Int {
   layers.sum(layer => least_weight + layer.heap_size() + pages.capacity - layer.shelves.room())
 }
+
+spec fn are_valid(layers: [Stairs]) -> Bool {
+  every layer in layers { layer.is_valid() }
+}
+
+spec fn have_within(layers: [Stairs], vote: Vote) -> Bool {
+  any layer in layers { model.has_within(layer.steps(), vote) }
+}
+
+spec fn have_around(layers: [Stairs], vote: Vote) -> Bool {
+  any layer in layers { model.has_around(layer.steps(), vote) }
+}
+
+spec fn keep(layers: [Stairs], vote: Vote) -> Bool {
+  any layer in layers { model.keeps(layer.steps(), vote) }
+}
+
+pub spec fn Layers.is_valid(self) -> Bool { @recent.is_valid() and are_valid(@settled) }
+
+// Whether some stored vote is within this one, and some is around it.
+pub spec fn Layers.bounds(self, vote: Vote) -> Bool {
+  (model.has_within(@recent.steps(), vote) or have_within(@settled, vote))
+    and (model.has_around(@recent.steps(), vote) or have_around(@settled, vote))
+}
+
+pub spec fn Layers.keeps(self, vote: Vote) -> Bool {
+  model.keeps(@recent.steps(), vote) or keep(@settled, vote)
+}
+
+// Whether the layers bound each of the votes, and keep no other.
+pub spec fn Layers.stand_for(self, recorded: [Vote]) -> Bool {
+  (every vote in recorded { @bounds(vote) }) and every vote: Vote {
+    if @keeps(vote) { recorded.has(vote) }
+  }
+}

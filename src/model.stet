@@ -75,6 +75,15 @@ pub spec fn stand_for(steps: [ExactStep], recorded: [Vote]) -> Bool {
   }
 }
 
+// Whether each of the votes has an inner one within it and an outer one around it, and the steps
+// keep no other.
+pub spec fn bound(inner: [ExactStep], outer: [ExactStep], recorded: [Vote]) -> Bool {
+  (every vote in recorded { has_within(inner, vote) and has_around(outer, vote) })
+    and every vote: Vote {
+      if keeps(inner, vote) or keeps(outer, vote) { recorded.has(vote) }
+    }
+}
+
 // Whether the vote ends after the steps that start earlier, and before those that start later.
 pub spec fn is_clear(steps: [ExactStep], vote: Vote) -> Bool {
   every step in steps {

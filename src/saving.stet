@@ -296,6 +296,17 @@ pub spec fn saved_steps(saved: [u8]) -> [ExactStep]? {
   steps_of_body(saved[8..saved.size - 4])
 }
 
+// The inner and the outer steps that the bytes hold, if they're in the form that `save_envelope`
+// writes.
+pub spec fn saved_envelope(saved: [u8]) -> ([ExactStep], [ExactStep])? {
+  if not is_sealed(saved) or saved[..8] != "layers1\n".bytes { return none }
+  body = saved[8..saved.size - 4]
+  size = try format.varint_at(body, 0)
+  middle = size.end + size.value
+  if middle > body.size { return none }
+  (try steps_of_body(body[size.end..middle]), try steps_of_body(body[middle..]))
+}
+
 spec fn steps_of_body(body: [u8]) -> [ExactStep]? {
   if body.size == 0 { return [] }
   first = try format.varint_at(body, 0)

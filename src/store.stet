@@ -222,6 +222,14 @@ pub fn Store.merged(self) -> Stairs? {
   held.merged(@stairs)
 }
 
+// Returns all the votes as one set of stairs.
+pub fn Store.to_stairs(self, streak_end: Round) -> Stairs {
+  if @merged() is some(merged) { return merged }
+  var all = copy @stairs
+  all.extend_to(streak_end)
+  all
+}
+
 pub fn Store.neighbors(self, round: Round, streak_end: Round) -> Neighbors {
   proved require @is_valid(streak_end)
   claim never panics

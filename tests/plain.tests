@@ -1,7 +1,7 @@
-// The plain version: a list of every recorded vote, searched from end to end. It's written from
-// SPEC.md's words, and shares no logic with the package.
+// The plain version: a list of every held vote, searched from end to end. It's written from
+// the words of SPEC.md and NOTES.md, and shares no logic with the package.
 
-import staircase { History, Reason, Round, Vote }
+import staircase { Clash, History, Reason, Round, Vote }
 
 fn plain_reason(vote: Vote, recorded: Vote) -> Reason? {
   if vote.start < recorded.start and recorded.target < vote.target { return :encloses }
@@ -10,12 +10,34 @@ fn plain_reason(vote: Vote, recorded: Vote) -> Reason? {
   none
 }
 
+// Where targets tie, the first to end is the one that starts last.
+fn first_to_end(votes: [Vote]) -> Vote? {
+  target = try votes.map(vote => vote.target).min()
+  votes.filter(vote => vote.target == target).max_by(vote => vote.start)
+}
+
+// And the last to end is the one that starts first.
+fn last_to_end(votes: [Vote]) -> Vote? {
+  target = try votes.map(vote => vote.target).max()
+  votes.filter(vote => vote.target == target).min_by(vote => vote.start)
+}
+
+fn expect_true_answer(answer: Clash?, mine: [Vote], theirs: [Vote]) {
+  match answer {
+    some(clash) => {
+      expect mine.has(clash.first) and theirs.has(clash.second)
+      expect plain_reason(clash.first, clash.second) == clash.reason
+    }
+    none => expect mine.all(vote => theirs.all(other => plain_reason(vote, other) is none))
+  }
+}
+
 // Of the votes that conflict with a new one, a refusal names the first to end of those that start
 // later, or else the last to end.
 fn plain_witness(vote: Vote, recorded: [Vote]) -> Vote? {
   conflicting = recorded.filter(other => plain_reason(vote, other) is not none)
   later = conflicting.filter(other => other.start > vote.start)
-  later.min_by(other => other.target) else conflicting.max_by(other => other.target)
+  first_to_end(later) else last_to_end(conflicting)
 }
 
 // A history, and the plain list that it has to agree with.
@@ -35,8 +57,8 @@ pub fn Pair.expect_same_verdict(self, vote: Vote) {
 pub fn Pair.expect_same_staircases(self, round: Round) {
   later = @recorded.filter(vote => vote.start > round)
   earlier = @recorded.filter(vote => vote.start < round)
-  expect @history.earliest_later(round) == later.min_by(vote => vote.target)
-  expect @history.latest_earlier(round) == earlier.max_by(vote => vote.target)
+  expect @history.earliest_later(round) == first_to_end(later)
+  expect @history.latest_earlier(round) == last_to_end(earlier)
 }
 
 // Offers a vote to both, and expects both to record it or both to refuse it.
@@ -52,12 +74,21 @@ pub fn Pair.offer(edit self, vote: Vote) {
   @recorded.push(vote)
 }
 
+pub fn Pair.take_in(edit self, vote: Vote) {
+  @expect_same_verdict(vote)
+  verdict = @history.check(vote)
+  expect @history.take_in(vote) == verdict
+  @recorded.push(vote)
+}
+
 pub fn Pair.save_and_load(edit self) { @history = History.from_bytes(@history.to_bytes()) }
 
-// Compares the two at both ends of every recorded vote, and one round to each side.
+// Compares the two at both ends of every held vote, and one round to each side.
 pub fn Pair.expect_agreement(self) {
+  clash = @history.find_clash()
+  expect_true_answer(clash, @recorded, @recorded)
   for vote in @recorded {
-    expect @history.check(vote) == :clear
+    if clash is none { expect @history.check(vote) == :clear }
     for start in around(vote.start) {
       @expect_same_staircases(start)
       for target in around(vote.target) {

@@ -31,6 +31,23 @@ test "the saved form stays as it is" {
   expect codec.hex(saved[saved.size - 4..]) == "ec82cd19"
 }
 
+fn sample_with_conflict() -> History {
+  var history = history_of(sample_votes())
+  _ = history.take_in(Vote { start: 5, target: 500 })
+  history
+}
+
+test "so does the form for votes that conflict" {
+  saved = sample_with_conflict().to_bytes()
+  expect saved[..saved.size - 4] == concat([
+    "layers1\n",
+    [18],
+    [0, 1, 1, 1, 0x14, 0x61, 0x80, 0x02, 0x67, 0x80, 0xe0, 0, 10, 2, 0, 8, 0, 0],
+    [0, 0xe0, 5, 0xef, 3, 0xef, 3, 0, 1, 0, 0],
+  ])
+  expect codec.hex(saved[saved.size - 4..]) == "fe1d91b2"
+}
+
 test "a history that was saved in the first form still loads" {
   runs = concat([[0, 1, 0, 0xab, 2, 1], [2, 2, 6, 0, 1], [9, 2, 0, 8, 10]])
   first_form = concat(["stairs1\n", runs, [0xb0, 0x3a, 0xfe, 0x6e]])
@@ -49,7 +66,8 @@ test "an empty history can be saved" {
 }
 
 test "bytes that were cut short or changed are refused" {
-  saved = history_of(sample_votes()).to_bytes()
+  saved =
+    (if each(false, true) { sample_with_conflict() } else { history_of(sample_votes()) }).to_bytes()
   at = each(0..saved.size)
   var changed = copy saved
   changed[at] ^= each(u8(1), 0x80)
