@@ -8,6 +8,7 @@
 pub module
 
 import ./src/counts
+import ./src/envelopes { Envelope }
 import ./src/layers as layering { Layers }
 import ./src/model
 import ./src/neighbors { Neighbors }
@@ -233,6 +234,50 @@ pub fn History.take_in(edit self, vote: Vote) -> Verdict {
   }
 
   :clear
+}
+
+// Holds every vote of another history too, even those that conflict. Returns one of mine and one of
+// theirs that do, if there are any. Nothing here can tell if the other is another validator's.
+pub fn History.merge(edit self, other: History) -> Clash? {
+  claim terminates
+  claim @recorded == old @recorded + other.recorded
+  claim (result is not none) == have_conflict(old @recorded, other.recorded)
+  claim if result is some(clash) { is_real(clash, old @recorded, other.recorded) }
+
+  if @try_merge_stores(other) { return none }
+
+  (mine, theirs) = (@envelope(), other.envelope())
+  both = mine.join(theirs)
+  recorded: ProofOnly<List<Vote>> = proof_only(@recorded + other.recorded)
+
+  // An envelope has most votes twice, so it may take more room than the layers that it came from.
+  if @body.value is :layered(_) and both.is_same(mine) {
+    @recorded = recorded
+  } else {
+    self = History.of_layers(Layers.of([take both.inner, take both.outer]), recorded)
+  }
+
+  mine.clash_with(theirs)
+}
+
+// Merges two histories if there's no conflict in either or between them. Otherwise returns false,
+// and changes nothing.
+fn History.try_merge_stores(edit self, other: History) -> Bool {
+  :single(theirs) = other.body.value else return false
+  :single(store) = edit @body.value else return false
+  @streak_end = store.try_merge(theirs.to_stairs(other.streak_end), @streak_end) catch _ {
+    return false
+  }
+
+  @recorded = proof_only(@recorded + other.recorded)
+  true
+}
+
+fn History.envelope(self) -> Envelope {
+  match @body.value {
+    :single(store) => Envelope.of(store.to_stairs(@streak_end))
+    :layered(layers) => layers.envelope()
+  }
 }
 
 // Returns two held votes that conflict, if there are any.

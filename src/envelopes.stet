@@ -19,6 +19,10 @@ pub fn Envelope.join(self, other: Envelope) -> Envelope {
   Envelope { inner: innermost(@inner, other.inner), outer: outermost(@outer, other.outer) }
 }
 
+pub fn Envelope.is_same(self, other: Envelope) -> Bool {
+  @inner.is_same(other.inner) and @outer.is_same(other.outer)
+}
+
 // Returns one of my votes and one of the other's that conflict, if there are any.
 pub fn Envelope.clash_with(self, other: Envelope) -> Clash? {
   _ = union(@outer, other.inner) catch clash { return clash }

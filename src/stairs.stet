@@ -86,6 +86,18 @@ pub fn Stairs.write_entries(self, streak_end: Round, edit out: List<u8>) -> u64 
   overlay.writer.plain()
 }
 
+// Whether the two have the same steps, wherever their pages end.
+pub fn Stairs.is_same(self, other: Stairs) -> Bool {
+  proved require @is_valid() and other.is_valid()
+  claim if result { @steps() == other.steps() }
+
+  if @first_start() != other.first_start() { return false }
+  if @is_empty() { return true }
+  var mine = List<u8>(), theirs = List<u8>()
+  @write_entries(@open_end(), edit mine) == other.write_entries(other.open_end(), edit theirs)
+    and mine == theirs
+}
+
 // Returns the round from which a caller may count a streak of plain steps by itself. The methods
 // that take a `streak_end` treat the steps up to it as if they were here.
 pub fn Stairs.open_end(self) -> Round {

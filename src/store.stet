@@ -9,7 +9,8 @@ import ./model { ExactStep, with_vote }
 import ./neighbors { Neighbors }
 import ./pages { Filling }
 import ./stairs { Stairs, closed }
-import ./votes { Round, Vote, is_penalized }
+import ./votes { Clash, Round, Vote, is_penalized }
+import ./zips { union }
 
 // Whether a backlog would help is asked after every so many old votes, apart from repeats.
 const review_interval = 256
@@ -224,10 +225,26 @@ pub fn Store.merged(self) -> Stairs? {
 
 // Returns all the votes as one set of stairs.
 pub fn Store.to_stairs(self, streak_end: Round) -> Stairs {
-  if @merged() is some(merged) { return merged }
+  @merged() else @with_streak(streak_end)
+}
+
+fn Store.with_streak(self, streak_end: Round) -> Stairs {
   var all = copy @stairs
   all.extend_to(streak_end)
   all
+}
+
+// Adds the votes of some other stairs, and returns where the next streak may begin. If one of them
+// conflicts with one here, it fails with the two, and changes nothing.
+pub fn Store.try_merge(edit self, theirs: Stairs, streak_end: Round) -> Round fails Clash {
+  mine = @with_streak(streak_end)
+  var joined = union(mine, theirs)
+
+  // Writing the same votes again might take more room, above all if that ended a backlog.
+  if joined.is_same(mine) { return streak_end }
+  if @merged() is some(merged) { joined = union(merged, theirs) }
+  self = Store.of(joined)
+  @stairs.open_end()
 }
 
 pub fn Store.neighbors(self, round: Round, streak_end: Round) -> Neighbors {

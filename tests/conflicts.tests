@@ -1,4 +1,4 @@
-// Histories that hold votes which conflict.
+// Taking in signed votes and merging histories, which may leave votes that conflict.
 
 import random
 import staircase { Clash, Conflict, History, Reason, Round, Vote }
@@ -79,19 +79,25 @@ test "every three votes within five rounds agree with the plain version when the
 
 type Start = u64 where it < 60
 type Span = u64 where it < 8
-type Call = record(Start, Span) | take_in(Start, Span) | reload
+type Call = record(Start, Span) | take_in(Start, Span) | reload | merge | swap
 
-test "any calls agree with the plain version" (calls: List<Call>) {
-  var pair = Pair {}
+test "any calls on two histories agree with the plain version" (calls: List<Call>) {
+  var pair = Pair {}, other = Pair {}
   for call in calls {
     match call {
       :record(start, span) => pair.offer(vote(start, start + span))
       :take_in(start, span) => pair.take_in(vote(start, start + span))
       :reload => pair.save_and_load()
+      :merge => pair.merge(other)
+      :swap => swap(edit pair, edit other)
     }
+
+    // Merging back and forth would double the lists each time.
+    pair.recorded = Set.of(pair.recorded).keys()
   }
 
   pair.expect_agreement()
+  other.expect_agreement()
 }
 
 test "any votes that are taken in agree with the plain version" (votes: List<Vote>) {
@@ -123,4 +129,92 @@ test "many votes give the same staircases and bytes, in whatever order they came
   for _ in 0..20 { pair.expect_same_staircases(Round(rng.below(3000))) }
   expect pair.history.to_bytes() == taken_in(votes.sorted_by(signed => signed.start)).to_bytes()
   expect reloaded(pair.history).to_bytes() == pair.history.to_bytes()
+}
+
+fn recorded(rounds: [(Round, Round)]) -> History {
+  var history = History.new()
+  for (start, target) in rounds { history.record(vote(start, target)) }
+  history
+}
+
+test "merging histories that don't conflict is like recording all of their votes" {
+  var a = recorded([(1, 2), (2, 3), (5, 6)])
+  b = recorded([(2, 3), (3, 4), (3, 5)])
+  b_saved = b.to_bytes()
+  for _ in 0..2 {
+    expect a.merge(b) is none and a.find_clash() is none
+    expect a.to_bytes() == recorded([(1, 2), (2, 3), (3, 4), (3, 5), (5, 6)]).to_bytes()
+    expect b.to_bytes() == b_saved
+    expect refusal(a, 4, 5) == (:same_target, vote(3, 5))
+  }
+}
+
+test "merging says how my vote conflicts with theirs, and holds both" {
+  var a = recorded([(10, 11)]), b = recorded([(5, 20)])
+  expect a.merge(b) == Clash { first: vote(10, 11), reason: :lies_inside, second: vote(5, 20) }
+  expect b.merge(recorded([(10, 11)]))
+    == Clash { first: vote(5, 20), reason: :encloses, second: vote(10, 11) }
+
+  for merged in [a, b] {
+    expect refusal(merged, 12, 13) == (:lies_inside, vote(5, 20))
+    expect refusal(merged, 7, 15) == (:encloses, vote(10, 11))
+    for (start, target) in [(4, 5), (5, 10), (10, 21)] {
+      expect refusal(merged, Round(start), Round(target)) is none
+    }
+  }
+}
+
+test "merging doesn't report a conflict that's all one history's own" {
+  var a = taken_in([vote(1, 4), vote(2, 3)]), empty = History.new()
+  b = recorded([(4, 5)])
+  clash = Clash { first: vote(1, 4), reason: :encloses, second: vote(2, 3) }
+  expect a.merge(b) is none
+  expect a.find_clash() == clash and b.find_clash() is none
+  expect empty.merge(a) is none
+  expect empty.find_clash() == clash
+}
+
+test "every two histories of two votes within four rounds merge as the plain version does" {
+  var votes = List<Vote>(), pairs = List<Pair>()
+  for target in Round(0)..4 {
+    for start in 0..=target { votes.push(vote(start, target)) }
+  }
+
+  for index, first in votes {
+    for second in votes[index..] {
+      pairs.push(Pair { history: taken_in([first, second]), recorded: [first, second] })
+    }
+  }
+
+  for mine in pairs {
+    for theirs in pairs {
+      var merged = copy mine
+      merged.merge(theirs)
+      merged.expect_agreement()
+    }
+  }
+}
+
+// Some of the parts have a backlog, and some have a conflict.
+test "parts of a long history merge into the whole, in any order" (seed: u64) {
+  set_time_limit(120s)
+  var rng = random.new(seed), parts = List.filled(3, List<Vote>())
+  for start in Round(0)..3000 {
+    for edit part in parts {
+      if rng.chance(0.6) { part.push(vote(start, start + 1)) }
+    }
+  }
+
+  for edit part in parts {
+    start = Round(rng.below(3000))
+    if rng.chance(0.3) { part.push(vote(start, start + Round(rng.below(4)))) }
+    if rng.chance(0.5) { rng.shuffle(edit part) }
+  }
+
+  whole = taken_in(parts.flat_map(part => part)).to_bytes()
+  var histories = parts.map(part => taken_in(part))
+  rng.shuffle(edit histories)
+  var merged = histories.remove(0)
+  for history in histories { _ = merged.merge(history) }
+  expect merged.to_bytes() == whole
 }

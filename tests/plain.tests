@@ -81,6 +81,11 @@ pub fn Pair.take_in(edit self, vote: Vote) {
   @recorded.push(vote)
 }
 
+pub fn Pair.merge(edit self, other: Pair) {
+  expect_true_answer(@history.merge(other.history), @recorded, other.recorded)
+  @recorded.extend(other.recorded)
+}
+
 pub fn Pair.save_and_load(edit self) { @history = History.from_bytes(@history.to_bytes()) }
 
 // Compares the two at both ends of every held vote, and one round to each side.
