@@ -174,6 +174,65 @@ fn time_imports(name: Str, count: Int, order: Order, make_votes: fn(Int) -> List
   Console.print("the last packs into {packed} bytes")
 }
 
+// Each of a validator's two machines has most of its votes.
+fn time_merges(rounds: Int) {
+  var rng = random.new(5)
+  votes = votes_of(0, rounds)
+  halves = [0, 1].map(
+    half => votes.filter(vote => vote.target / 1000 % 2 == u64(half) or rng.chance(0.99))
+  )
+  var mine = history_of(halves[0]), theirs = history_of(halves[1])
+  timed("merge two histories", () => {
+    if mine.merge(theirs) is not none { panic("these don't conflict") }
+    1
+  })
+
+  if mine.to_bytes() != history_of(votes).to_bytes() { panic("merging lost a vote") }
+  _ = theirs.take_in(Vote { start: 500, target: 600 })
+  for name in ["merge one that conflicts", "merge it again"] {
+    timed(name, () => {
+      if mine.merge(theirs) is none { panic("these conflict") }
+      1
+    })
+  }
+
+  timed("in conflict, record a vote", () => {
+    for round in Round(rounds)..2 * Round(rounds) {
+      if habit_of(0, round + 1) is not :missed { mine.record(vote_of(0, round + 1)) }
+    }
+
+    rounds
+  })
+
+  timed("in conflict, save", () => Int(not mine.to_bytes().is_empty()))
+  Console.print("it packs into {mine.heap_size()} bytes, and saves in {mine.to_bytes().size}")
+}
+
+fn time_taking_in(name: Str, votes: [Vote]) {
+  var history = History.new()
+  timed("take in {name}", () => {
+    for vote in votes { _ = history.take_in(vote) }
+    votes.size
+  })
+
+  timed("check them", () => votes.count(vote => history.check(vote) is :refused(_)))
+  Console.print("they pack into {history.heap_size()} bytes")
+}
+
+fn time_conflicts(count: Int) {
+  var rng = random.new(6)
+  var nested =
+    List.filled_by(count, index => Vote { start: Round(index), target: Round(2 * count - index) })
+  time_taking_in("nested votes, inward", nested)
+  time_taking_in("nested votes, outward", nested.reversed())
+  rng.shuffle(edit nested)
+  time_taking_in("nested votes, shuffled", nested)
+  time_taking_in("random votes", List.filled_by(count, _ => {
+    start = Round(rng.below(10 * count))
+    Vote { start, target: start + Round(rng.below(100)) }
+  }))
+}
+
 fn main() -> u8 {
   numbers = Env.args().map(arg => arg.to_int())
   if numbers is [some(validators), some(rounds)] and validators >= 1 and rounds >= 1000 {
@@ -184,6 +243,8 @@ fn main() -> u8 {
       time_imports("irregular votes", 1, order, _ => irregular_votes(rounds))
     }
 
+    time_merges(rounds)
+    time_conflicts(rounds)
     return 0
   }
 

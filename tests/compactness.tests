@@ -1,5 +1,5 @@
 import random
-import staircase { History, Round, Vote }
+import staircase { Conflict, History, Round, Vote }
 
 const page_size = 72
 
@@ -124,4 +124,131 @@ test "so do shuffled regular votes of any shape" (
   var votes = regular_votes(3000, width + 1 + gap, List.filled_by(width + 1, extra => span + extra))
   rng.shuffle(edit votes)
   expect history_of_votes(votes).heap_size() <= page_size
+}
+
+fn take_in_all(edit history: History, votes: [Vote]) {
+  for vote in votes { _ = history.take_in(vote) }
+}
+
+// The regular votes begin at round 10,000, so they may conflict with this one for a while, or for
+// good.
+table Blunder | start: Round | target: Round {
+  long_ago    | 100          | 200
+  ends_midway | 100          | 10_500
+  never_ends  | 100          | 1 << 62
+}
+
+test "past its first 20 starts, regular voting adds no memory" (
+  seed: u64,
+  past: Past,
+  blunders: List<Blunder>,
+  span: Small,
+  width: Small,
+  gap: Small,
+) {
+  set_time_limit(120s)
+  var rng = random.new(seed), history = history_after(past), heap_size = 0
+
+  // These leave the last page more or less full.
+  for start in Round(7000)..7000 + Round(rng.below(400)) {
+    if rng.chance(0.7) { history.record(Vote { start, target: start + 1 }) }
+  }
+
+  for blunder in blunders.first_items(2) {
+    _ = history.take_in(Vote { start: blunder.start, target: blunder.target })
+  }
+
+  if history.find_clash() is not none and rng.chance(0.5) {
+    _ = history.take_in(Vote { start: 1 << 40, target: 1 << 40 })
+  }
+
+  if rng.chance(0.3) { history = History.from_bytes(history.to_bytes()) }
+  for index in 0..1000 {
+    start = Round(10_000 + index * (width + 1 + gap))
+    for extra in 0..=width {
+      for _ in 0..rng.between(1, 2) {
+        _ = history.take_in(Vote { start, target: start + Round(span + extra) })
+      }
+
+      if index < 20 { heap_size = history.heap_size() }
+      expect history.heap_size() <= heap_size
+    }
+  }
+}
+
+// NOTES.md has a question about this.
+test "regular votes below a far later one add a page at most" (
+  seed: u64,
+  span: Small,
+  width: Small,
+) {
+  var rng = random.new(seed), heap_size = 0
+  var history =
+    history_of(List.filled_by(rng.below(600), index => index).filter(_ => rng.chance(0.7)))
+  for start in [Round(1) << 40, 1 << 41] { history.record(Vote { start, target: start }) }
+  for index, vote in regular_votes(
+    500,
+    width + 1,
+    List.filled_by(width + 1, extra => span + extra),
+  ) {
+    history.record(Vote { start: vote.start + 1000, target: vote.target + 1000 })
+    if index < 20 * (width + 1) { heap_size = history.heap_size() }
+    expect history.heap_size() <= heap_size + page_size
+  }
+}
+
+test "one long vote around 250,000 regular ones takes under 2 KB" {
+  set_time_limit(120s)
+  var history = History.new()
+  long = Vote { start: 0, target: 250_001 }
+  votes = regular_votes(250_000, 1, [1])
+  if each("first", "last") == "first" {
+    history.record(long)
+    take_in_all(edit history, votes)
+  } else {
+    history = history_of_votes(votes)
+    expect history.take_in(long) is :refused(conflict)
+      and conflict.reason == :encloses
+      and conflict.recorded != votes[0]
+  }
+
+  expect history.heap_size() < 1000 and history.to_bytes().size < 100
+  expect history.check(votes[0]) == :clear
+  expect history.check(Vote { start: 250_000, target: 250_002 }) == :clear
+  expect history.check(votes[7])
+    == :refused(Conflict { refused: votes[7], reason: :lies_inside, recorded: long })
+}
+
+test "so does one around shuffled regular votes of any shape, whenever it comes" (
+  seed: u64,
+  span: Small,
+  width: Small,
+  gap: Small,
+) {
+  set_time_limit(120s)
+  var rng = random.new(seed), history = History.new()
+  var votes = regular_votes(2000, width + 1 + gap, List.filled_by(width + 1, extra => span + extra))
+  rng.shuffle(edit votes)
+  votes.insert(rng.choice([0, votes.size / 2, votes.size]) else 0, Vote {
+    start: 0,
+    target: 20_000,
+  })
+
+  take_in_all(edit history, votes)
+  expect history.heap_size() < 1500 and history.to_bytes().size < 100
+}
+
+test "merging the same history again doesn't make mine grow, even after more votes" {
+  var history = History.new(), other = history_after(:with_gaps)
+  if each(false, true) { _ = other.take_in(Vote { start: 100, target: 200 }) }
+  _ = history.merge(other)
+
+  // Shuffled, these start a backlog.
+  var rng = random.new(1), later = regular_votes(20_000, 1, [1])[6000..].list()
+  rng.shuffle(edit later)
+  take_in_all(edit history, later[..each(0, 10, 7000)])
+
+  (heap_size, saved) = (history.heap_size(), history.to_bytes())
+  _ = history.merge(other)
+  expect history.heap_size() == heap_size and history.to_bytes() == saved
 }

@@ -131,6 +131,17 @@ test "many votes give the same staircases and bytes, in whatever order they came
   expect reloaded(pair.history).to_bytes() == pair.history.to_bytes()
 }
 
+test "250,000 votes that all conflict with each other can be taken in" {
+  set_time_limit(120s)
+  var rng = random.new(1), votes = List.filled_by(250_000, i => vote(Round(i), Round(500_000 - i)))
+  rng.shuffle(edit votes)
+  history = taken_in(votes)
+  expect history.earliest_later(1000) == vote(249_999, 250_001)
+  expect history.latest_earlier(1000) == vote(0, 500_000)
+  expect refusal(history, 0, 250_000) is none and refusal(history, 249_999, 500_001) is none
+  expect refusal(history, 1, 250_000) == (:lies_inside, vote(0, 500_000))
+}
+
 fn recorded(rounds: [(Round, Round)]) -> History {
   var history = History.new()
   for (start, target) in rounds { history.record(vote(start, target)) }
