@@ -6,7 +6,6 @@
 import ./envelopes { Envelope, innermost, outermost }
 import ./model
 import ./neighbors { Neighbors }
-import ./pages
 import ./stairs { Stairs }
 import ./votes { Round, Vote }
 import ./zips { Cursor }
@@ -15,14 +14,11 @@ import ./zips { Cursor }
 const stairs_size = 176
 const list_size = 24
 
-// The weight of a layer that has no entries.
-const least_weight = 16
-
 pub type Layers {
   // The votes since the last one that came out of order. They're only ever added at the end, so
   // regular ones are a run in the overlay, whatever the other layers have around them.
   recent: Stairs,
-  // These are taken in pairs, and each pair is usually over twice as heavy as the next.
+  // These are taken in pairs, and each pair usually has over twice the steps of the next.
   settled: List<Stairs>,
 }
 
@@ -51,7 +47,7 @@ fn is_clear_of(layer: Stairs, vote: Vote) -> Bool {
 
 pub fn Layers.envelope(self) -> Envelope { envelope_of(@settled, @recent) }
 
-// The later layers are lighter, so they're joined first.
+// The later layers are smaller, so they're joined first.
 fn envelope_of(layers: [Stairs], last: Stairs) -> Envelope {
   var envelope = Envelope.of(last)
   for layer in reverse layers {
@@ -93,10 +89,11 @@ fn settle(edit layers: List<Stairs>, vote: Vote) {
   layer.add(vote)
   layers.push(layer)
 
-  // Only pairs of a like weight are joined, so a long history isn't rewritten for a few votes.
+  // Only pairs of a like size are joined, so a long history isn't rewritten for a few votes.
   while layers.size >= 4 and layers.size % 2 == 0 {
     from = layers.size - 4
-    if weight(layers[from..from + 2]) / 2 > weight(layers[from + 2..]) { return }
+    limit = 2 * count_steps(layers[from + 2..], u64.max_value())
+    if count_steps(layers[from..from + 2], limit) > limit { return }
     envelope = envelope_of(layers[from..from + 3], layers[from + 3])
     layers.truncate(from)
     layers.push(take envelope.inner)
@@ -104,9 +101,18 @@ fn settle(edit layers: List<Stairs>, vote: Vote) {
   }
 }
 
-// About how many bytes the layers' entries take.
-fn weight(layers: [Stairs]) -> Int {
-  layers.sum(layer => least_weight + layer.heap_size() + pages.capacity - layer.shelves.room())
+// Counts the layers' steps, and stops once there are more than the limit. Their bytes wouldn't say
+// how long joining takes, since runs that conflict may have to be compared a step at a time.
+fn count_steps(layers: [Stairs], limit: i128) -> i128 {
+  var count: i128 = 0
+  for layer in layers {
+    var cursor = Cursor.of(layer)
+    while count <= limit and cursor.run is some(run) {
+      count += i128(cursor.take_through(run.repeats).repeats) + 1
+    }
+  }
+
+  count
 }
 
 spec fn are_valid(layers: [Stairs]) -> Bool {

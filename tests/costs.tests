@@ -131,3 +131,25 @@ test "a vote takes little more work in a history that's a hundred times as long"
   (opening, order) = (each(Opening.all), each(Order.all))
   expect work_halfway(600_000, opening, order) <= 2 * work_halfway(6000, opening, order)
 }
+
+// The two runs take few bytes, but their votes can only be compared one by one.
+fn work_for_nested_votes(rounds: Int) -> Int {
+  var history = History.new()
+  for vote in regular_votes(rounds, 1, 1) + regular_votes(rounds, 2, 5) {
+    _ = history.take_in(vote)
+  }
+
+  _ = history.take_in(Vote { start: 0, target: 0 })
+
+  before = steps_so_far()
+  for index in Round(0)..200 {
+    _ = history.take_in(Vote { start: 1_000_000 + index, target: 2_000_000 - index })
+  }
+
+  steps_so_far() - before
+}
+
+test "so does one that's taken in among conflicts" {
+  set_time_limit(120s)
+  expect work_for_nested_votes(10_000) <= 2 * work_for_nested_votes(100)
+}
