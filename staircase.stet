@@ -79,7 +79,9 @@ pub fn History.new() -> History {
 fn History.of(take stairs: Stairs) -> History {
   proved require stairs.is_valid()
   claim result.recorded == model.corners(stairs.steps())
+  claim not have_conflict(result.recorded, result.recorded)
 
+  proof model.kept_votes_agree(stairs.steps())
   proof model.rising_ends(stairs.steps())
   proof unfold model.is_rising(stairs.steps())
   recorded: ProofOnly<List<Vote>> = proof_only(model.corners(stairs.steps()))
@@ -129,7 +131,7 @@ fn History.check_fully(self, vote: Vote) -> Verdict {
 }
 
 inline fn History.neighbors(self, round: Round) -> Neighbors {
-  claim result.are_right(@recorded, round)
+  claim result.are_right(@recorded, round) and result.break_ties(@recorded)
 
   match @body.value {
     :single(store) => {
@@ -137,9 +139,10 @@ inline fn History.neighbors(self, round: Round) -> Neighbors {
 
       // The store has only recorded votes, and leaves out only those that can't be a neighbor.
       proof stores.neighbors_are_right(store, @streak_end, @recorded, found, round)
+      proof stores.has_no_conflict(store, @streak_end, @recorded)
       found
     }
-    :layered(layers) => layers.neighbors(round)
+    :layered(layers) => layers.neighbors(round, @recorded)
   }
 }
 
@@ -217,6 +220,8 @@ fn History.record_unusual(edit self, vote: Vote) fails Conflict {
 // Holds a vote that's already signed, even if it conflicts, and returns what `check` would have
 // just before. Never sign a vote because this took it.
 pub fn History.take_in(edit self, vote: Vote) -> Verdict {
+  // The exceptions are `record`'s.
+  claim never panics except [counts.plus, Shelves.heap_size, Store.could_use_backlog]
   claim terminates
   claim @recorded == old @recorded + [vote]
   claim (result is :refused(_)) == conflicts(vote, old @recorded)
@@ -239,6 +244,7 @@ pub fn History.take_in(edit self, vote: Vote) -> Verdict {
 // Holds every vote of another history too, even those that conflict. Returns one of mine and one of
 // theirs that do, if there are any. Nothing here can tell if the other is another validator's.
 pub fn History.merge(edit self, other: History) -> Clash? {
+  claim never panics
   claim terminates
   claim @recorded == old @recorded + other.recorded
   claim (result is not none) == have_conflict(old @recorded, other.recorded)
@@ -257,23 +263,42 @@ pub fn History.merge(edit self, other: History) -> Clash? {
     self = History.of_layers(Layers.of([take both.inner, take both.outer]), recorded)
   }
 
-  mine.clash_with(theirs)
+  clash = mine.clash_with(theirs)
+  prove if clash is some(found) {
+    is_real(found, old @recorded, other.recorded)
+      and is_penalized(found.first, found.second)
+      and conflicts(found.first, other.recorded)
+  }
+
+  clash
 }
 
 // Merges two histories if there's no conflict in either or between them. Otherwise returns false,
 // and changes nothing.
 fn History.try_merge_stores(edit self, other: History) -> Bool {
+  claim if result {
+    @recorded == old @recorded + other.recorded and not have_conflict(old @recorded, other.recorded)
+  } else {
+    identical(self, old self)
+  }
+
   :single(theirs) = other.body.value else return false
   :single(store) = edit @body.value else return false
   @streak_end = store.try_merge(theirs.to_stairs(other.streak_end), @streak_end) catch _ {
     return false
   }
 
+  proof stores.has_no_conflict(store, @streak_end, @recorded + other.recorded)
   @recorded = proof_only(@recorded + other.recorded)
   true
 }
 
 fn History.envelope(self) -> Envelope {
+  claim result.is_valid() and result.stands_for(@recorded)
+  claim if @body.value is :layered(layers) {
+    every vote: Vote { result.bounds(vote) == layers.bounds(vote) }
+  }
+
   match @body.value {
     :single(store) => Envelope.of(store.to_stairs(@streak_end))
     :layered(layers) => layers.envelope()
@@ -282,12 +307,15 @@ fn History.envelope(self) -> Envelope {
 
 // Returns two held votes that conflict, if there are any.
 pub fn History.find_clash(self) -> Clash? {
+  claim never panics
   claim terminates
   claim (result is not none) == have_conflict(@recorded, @recorded)
   claim if result is some(clash) { is_real(clash, @recorded, @recorded) }
 
-  :layered(layers) = @body.value else return none
-  _ = layers.envelope().to_stairs() catch clash { return clash }
+  proof if @body.value is :single(store) { stores.has_no_conflict(store, @streak_end, @recorded) }
+  if @body.value is :single(_) { return none }
+  all = @envelope().to_stairs() catch clash { return clash }
+  proof model.covered_votes_agree(all.steps())
   none
 }
 
@@ -347,6 +375,7 @@ pub fn History.to_bytes(self) -> List<u8> {
 
   match @body.value {
     :single(store) => {
+      proof stores.has_no_conflict(store, @streak_end, @recorded)
       if store.merged() is some(merged) { return saving.save(merged, merged.open_end()) }
       saving.save(store.stairs, @streak_end)
     }
@@ -355,6 +384,7 @@ pub fn History.to_bytes(self) -> List<u8> {
 
       // Layers only lack a conflict if they were loaded from made-up bytes.
       stairs = envelope.to_stairs() catch _ { return saving.save_envelope(envelope) }
+      proof model.covered_votes_agree(stairs.steps())
       saving.save(stairs, stairs.open_end())
     }
   }
@@ -366,6 +396,10 @@ pub fn History.from_bytes(saved: [u8]) -> History fails LoadError {
   claim never panics
   claim terminates
   claim if succeeds { saving.is_sealed(saved) }
+  claim if succeeds and not saving.is_envelope(saved) {
+    not have_conflict(result.recorded, result.recorded)
+  }
+
   claim if saving.saved_steps(saved) is some(steps) {
     succeeds and result.recorded == model.corners(steps)
   }

@@ -4,11 +4,13 @@
 // for the earliest later target, and the other is for the latest earlier one. So only the innermost
 // and the outermost votes can decide anything, and neither kind conflict among themselves.
 
-import ./model { has_around, has_within, keeps }
-import ./runs { Run, Step }
+part proofs/envelopes
+
+import ./model { ExactStep, covers, has_around, has_within, is_rising, keeps }
+import ./runs { Run, steps_of }
 import ./stairs { Stairs }
 import ./votes { Clash, Round, Vote, is_penalized }
-import ./zips { Zip, union }
+import ./zips { Zip, is_taken, keeps_no_other, leads, union }
 
 pub data Envelope { inner: Stairs, outer: Stairs }
 
@@ -16,60 +18,183 @@ pub fn Envelope.of(take stairs: Stairs) -> Envelope { Envelope { inner: stairs, 
 
 // Returns the envelope of both's votes. It depends on nothing but which votes those are.
 pub fn Envelope.join(self, other: Envelope) -> Envelope {
+  proved require @is_valid() and other.is_valid()
+  claim result.is_valid() and every vote: Vote {
+    (if @bounds(vote) or other.bounds(vote) { result.bounds(vote) })
+      and if result.keeps(vote) { @keeps(vote) or other.keeps(vote) }
+  }
+
   Envelope { inner: innermost(@inner, other.inner), outer: outermost(@outer, other.outer) }
 }
 
 pub fn Envelope.is_same(self, other: Envelope) -> Bool {
+  proved require @is_valid() and other.is_valid()
+  claim if result {
+    @inner.steps() == other.inner.steps() and @outer.steps() == other.outer.steps()
+  }
+
   @inner.is_same(other.inner) and @outer.is_same(other.outer)
 }
 
 // Returns one of my votes and one of the other's that conflict, if there are any.
 pub fn Envelope.clash_with(self, other: Envelope) -> Clash? {
-  _ = union(@outer, other.inner) catch clash { return clash }
-  _ = union(@inner, other.outer) catch clash { return clash }
+  proved require @is_valid() and other.is_valid()
+  claim if result is some(clash) {
+    clash.is_true() and @keeps(clash.first) and other.keeps(clash.second)
+  }
+
+  claim result is not none or every mine: Vote {
+    every theirs: Vote {
+      if @bounds(mine) and other.bounds(theirs) { not is_penalized(mine, theirs) }
+    }
+  }
+
+  first = union(@outer, other.inner) catch clash { return clash }
+  second = union(@inner, other.outer) catch clash { return clash }
+  proof are_in_order(@outer.steps(), other.inner.steps(), first.steps())
+  proof are_in_order(other.outer.steps(), @inner.steps(), second.steps())
   none
 }
 
 // Returns the votes as one set of stairs, or fails with two of them that conflict.
-pub fn Envelope.to_stairs(self) -> Stairs fails Clash { union(@outer, @inner) }
+pub fn Envelope.to_stairs(self) -> Stairs fails Clash {
+  proved require @is_valid()
+  claim if fails clash {
+    clash.is_true() and @keeps(clash.first) and @keeps(clash.second)
+  }
+
+  claim if succeeds {
+    result.is_valid() and every vote: Vote {
+      (if @bounds(vote) { covers(result.steps(), vote) })
+        and if keeps(result.steps(), vote) { @keeps(vote) }
+    }
+  }
+
+  joined = union(@outer, @inner)
+  proof bounded_is_covered(@outer.steps(), @inner.steps(), joined.steps())
+  joined
+}
 
 // Returns the votes of both that have no other within them.
 pub fn innermost(mine: Stairs, theirs: Stairs) -> Stairs {
-  var zip = Zip.of(mine, theirs), inner = Stairs.new()
-  while zip.next() is some(steps) {
-    var run = Run { ..steps, first: Step.of(steps.first.earliest_vote()) }
-    if zip.earliest_target() is some(limit) and limit <= run.last().earliest {
-      count = run.index_ending_from(limit)
-      if count == 0 { continue }
-      run = run.part(0, count - 1)
-    }
-
-    inner.push(run)
+  spec all = mine.steps() + theirs.steps()
+  proved require mine.is_valid() and theirs.is_valid()
+  claim result.is_valid() and every vote: Vote {
+    has_within(result.steps(), vote)
+        == (has_within(mine.steps(), vote) or has_within(theirs.steps(), vote))
+      and if keeps(result.steps(), vote) {
+        keeps(mine.steps(), vote) or keeps(theirs.steps(), vote)
+      }
   }
 
+  var zip = Zip.of(mine, theirs), inner = Stairs.new()
+  loop {
+    decreases zip.steps().size
+    invariant zip.is_valid() and inner.is_valid() and leads(inner.steps(), zip.steps())
+    invariant keeps_no_other(inner.steps(), zip.steps(), all)
+    invariant every vote: Vote {
+      if has_within(all, vote) {
+        has_within(inner.steps(), vote) or has_within(zip.steps(), vote)
+      }
+    }
+
+    spec before = zip.steps()
+    taken = zip.next() else break
+    run = ending_before(taken.earliest_votes(), zip.earliest_target())
+    proof inner_goes_on(inner.steps(), before, taken.steps(), zip.steps(), all, steps_of(run))
+    if run is some(kept) { inner.push(kept) }
+  }
+
+  proof kept_bounds(inner.steps(), mine.steps(), theirs.steps())
   inner
 }
 
 // Returns the votes of both that are within no other.
 pub fn outermost(mine: Stairs, theirs: Stairs) -> Stairs {
-  var zip = Zip.of(mine, theirs), outer = Stairs.new(), reached: Round? = none
-  while zip.next() is some(steps) {
-    var run = Run { ..steps, first: Step.of(steps.first.latest_vote()) }
-    end = run.last().latest
-    if reached is some(limit) and limit >= run.first.latest {
-      if limit >= end { continue }
-      run = run.part(run.index_ending_from(limit + 1), run.repeats)
-    }
-
-    outer.push(run)
-    reached = end
+  spec all = mine.steps() + theirs.steps()
+  proved require mine.is_valid() and theirs.is_valid()
+  claim result.is_valid() and every vote: Vote {
+    has_around(result.steps(), vote)
+        == (has_around(mine.steps(), vote) or has_around(theirs.steps(), vote))
+      and if keeps(result.steps(), vote) {
+        keeps(mine.steps(), vote) or keeps(theirs.steps(), vote)
+      }
   }
 
+  var zip = Zip.of(mine, theirs), outer = Stairs.new(), reached: Round? = none
+  loop {
+    decreases zip.steps().size
+    invariant zip.is_valid()
+      and outer.is_valid()
+      and keeps_no_other(outer.steps(), zip.steps(), all)
+    invariant every step in zip.steps() { model.start_before(outer.steps(), step.start) }
+    invariant if reached is some(round) {
+      outer.steps().size > 0 and model.ends_at(outer.steps(), round)
+    } else {
+      outer.steps().size == 0
+    }
+
+    invariant every vote: Vote {
+      if has_around(all, vote) {
+        has_around(outer.steps(), vote) or has_around(zip.steps(), vote)
+      }
+    }
+
+    spec before = zip.steps()
+    taken = zip.next() else break
+    run = ending_after(taken.latest_votes(), reached)
+    proof outer_goes_on(outer.steps(), before, taken.steps(), zip.steps(), all, steps_of(run))
+    if run is some(kept) {
+      outer.push(kept)
+      reached = kept.last().latest
+    }
+  }
+
+  proof kept_bounds(outer.steps(), mine.steps(), theirs.steps())
   outer
+}
+
+// Returns the run's steps whose earliest targets are before the limit, if there is one.
+fn ending_before(run: Run, limit: Round?) -> Run? {
+  spec count = steps_of(result).size
+  proved require is_rising(run.steps())
+  claim count <= run.steps().size and steps_of(result) == run.steps()[..count]
+  claim every index, step in run.steps() {
+    (index < count) == (if limit is some(round) { step.earliest < round })
+  }
+
+  proof model.rising_ends(run.steps())
+  round = limit else return run
+  if run.last().earliest < round { return run }
+  kept = run.index_ending_from(round)
+  if kept > 0 { run.part(0, kept - 1) } else { none }
+}
+
+// The same, for those after it.
+fn ending_after(run: Run, limit: Round?) -> Run? {
+  spec count = run.steps().size - steps_of(result).size
+  proved require is_rising(run.steps())
+  claim count >= 0 and steps_of(result) == run.steps()[count..]
+  claim every index, step in run.steps() {
+    (index >= count) == (if limit is some(round) { step.earliest > round })
+  }
+
+  proof model.rising_ends(run.steps())
+  round = limit else return run
+  if run.last().earliest <= round { return none }
+  run.part(run.index_ending_from(round + 1), run.repeats)
 }
 
 pub spec fn Envelope.is_valid(self) -> Bool { @inner.is_valid() and @outer.is_valid() }
 
 pub spec fn Envelope.stands_for(self, recorded: [Vote]) -> Bool {
   model.bound(@inner.steps(), @outer.steps(), recorded)
+}
+
+pub spec fn Envelope.bounds(self, vote: Vote) -> Bool {
+  has_within(@inner.steps(), vote) and has_around(@outer.steps(), vote)
+}
+
+pub spec fn Envelope.keeps(self, vote: Vote) -> Bool {
+  keeps(@inner.steps(), vote) or keeps(@outer.steps(), vote)
 }

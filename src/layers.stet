@@ -3,8 +3,10 @@
 // A vote goes in the first layer that it's clear of, or else starts one. Any number of layers can
 // be replaced by the two of their envelope, which drops the votes that can't decide anything.
 
+part proofs/layers
+
 import ./envelopes { Envelope, innermost, outermost }
-import ./model
+import ./model { ExactStep, has_around, has_within, keeps, step_of }
 import ./neighbors { Neighbors }
 import ./stairs { Stairs }
 import ./votes { Round, Vote }
@@ -22,7 +24,15 @@ pub type Layers {
   settled: List<Stairs>,
 }
 
-pub fn Layers.of(take settled: List<Stairs>) -> Layers { Layers { recent: Stairs.new(), settled } }
+pub fn Layers.of(take settled: List<Stairs>) -> Layers {
+  proved require are_valid(settled)
+  claim result.is_valid() and every vote: Vote {
+    result.bounds(vote) == (have_within(settled, vote) and have_around(settled, vote))
+      and result.keeps(vote) == keep(settled, vote)
+  }
+
+  Layers { recent: Stairs.new(), settled }
+}
 
 pub fn Layers.heap_size(self) -> Int {
   list_size
@@ -31,26 +41,62 @@ pub fn Layers.heap_size(self) -> Int {
     + @settled.sum(layer => stairs_size + layer.heap_size())
 }
 
-pub fn Layers.neighbors(self, round: Round) -> Neighbors {
+pub fn Layers.neighbors(self, round: Round, recorded: ProofOnly<List<Vote>>) -> Neighbors {
+  proved require @is_valid() and @stand_for(recorded)
+  claim result.are_right(recorded, round) and result.break_ties(recorded)
+
   var found = neighbors_in(@recent, round)
-  for layer in @settled { found.join(neighbors_in(layer, round)) }
+  for index, layer in @settled {
+    invariant are_beside(found, round) and beat(found, @recent.steps(), round)
+    invariant every done in 0..index { beat(found, @settled[done].steps(), round) }
+    invariant if found.latest_earlier is some(vote) { @keeps(vote) }
+    invariant if found.earliest_later is some(vote) { @keeps(vote) }
+
+    found.join(neighbors_in(layer, round))
+  }
+
+  proof beat_all(self, recorded, found, round)
   found
 }
 
 fn neighbors_in(layer: Stairs, round: Round) -> Neighbors {
-  layer.neighbors(round, layer.open_end())
+  proved require layer.is_valid()
+  claim are_beside(result, round) and beat(result, layer.steps(), round)
+  claim if result.latest_earlier is some(vote) { keeps(layer.steps(), vote) }
+  claim if result.earliest_later is some(vote) { keeps(layer.steps(), vote) }
+
+  found = layer.neighbors(round, layer.open_end())
+  proof have_no_ties(found, layer.steps(), round)
+  found
 }
 
 fn is_clear_of(layer: Stairs, vote: Vote) -> Bool {
+  proved require layer.is_valid()
+  claim if result { model.is_clear(layer.steps(), vote) }
+
   neighbors_in(layer, vote.start).conflict_with(vote) is none
 }
 
-pub fn Layers.envelope(self) -> Envelope { envelope_of(@settled, @recent) }
+pub fn Layers.envelope(self) -> Envelope {
+  proved require @is_valid()
+  claim result.is_valid() and every vote: Vote {
+    result.bounds(vote) == @bounds(vote) and if result.keeps(vote) { @keeps(vote) }
+  }
+
+  envelope_of(@settled, @recent)
+}
 
 // The later layers are smaller, so they're joined first.
 fn envelope_of(layers: [Stairs], last: Stairs) -> Envelope {
+  proved require are_valid(layers) and last.is_valid()
+  claim is_envelope(result, layers, last)
+
   var envelope = Envelope.of(last)
-  for layer in reverse layers {
+  for index, layer in reverse layers {
+    invariant is_envelope(envelope, layers[index..], last)
+
+    proof first_and_rest(layers[index..])
+    prove layers[index..][1..] == layers[index + 1..]
     envelope = Envelope {
       inner: innermost(layer, envelope.inner),
       outer: outermost(layer, envelope.outer),
@@ -61,53 +107,107 @@ fn envelope_of(layers: [Stairs], last: Stairs) -> Envelope {
 }
 
 pub fn Layers.add(edit self, vote: Vote) {
+  proved require @is_valid()
+  claim @is_valid() and every other: Vote {
+    (if other == vote or (old self).bounds(other) { @bounds(other) })
+      and if @keeps(other) { other == vote or (old self).keeps(other) }
+  }
+
   is_early = @recent.newest(@recent.open_end()) is some(newest) and vote.start < newest.start
   if is_early or not is_clear_of(@recent, vote) {
     settle_all(edit @settled, @recent)
     @recent = Stairs.new()
   }
 
-  @recent.add(vote)
+  add_to(edit @recent, vote)
+}
+
+inline fn add_to(edit layer: Stairs, vote: Vote) {
+  proved require layer.is_valid() and model.is_clear(layer.steps(), vote)
+  claim layer.is_valid() and has_gained(layer.steps(), (old layer).steps(), [step_of(vote)])
+
+  proof gains_vote(layer.steps(), vote)
+  layer.add(vote)
 }
 
 // The votes were added one at a time, so this takes a little more work for each of those calls.
 fn settle_all(edit layers: List<Stairs>, recent: Stairs) {
+  proved require are_valid(layers) and recent.is_valid()
+  claim are_valid(layers) and have_gained(layers, old layers, recent.steps())
+
   var cursor = Cursor.of(recent)
+  spec var done: List<ExactStep> = []
   while cursor.run is not none {
+    decreases cursor.steps().size
+    invariant cursor.is_valid() and recent.steps() == done + cursor.steps()
+    invariant are_valid(layers) and have_gained(layers, old layers, done)
+
+    spec before = layers
     step = cursor.take_through(0).first
     settle(edit layers, step.earliest_vote())
     if step.latest > step.earliest { settle(edit layers, step.latest_vote()) }
+    prove have_gained(layers, before, [step.exact()])
+    spec done = done + [step.exact()]
   }
 }
 
 fn settle(edit layers: List<Stairs>, vote: Vote) {
-  if layers.find_where(layer => is_clear_of(layer, vote)) is some(index) {
-    return layers[index].add(vote)
+  proved require are_valid(layers)
+  claim are_valid(layers) and have_gained(layers, old layers, [step_of(vote)])
+
+  for index in 0..layers.size {
+    if is_clear_of(layers[index], vote) {
+      add_to(edit layers[index], vote)
+      proof one_gains(layers, old layers, index, [step_of(vote)])
+      return
+    }
   }
 
   var layer = Stairs.new()
-  layer.add(vote)
+  add_to(edit layer, vote)
   layers.push(layer)
+  proof last_and_rest(layers)
+  prove layers[..layers.size - 1] == old layers
+  prove have_gained(layers, old layers, [step_of(vote)])
+  compact(edit layers)
+}
 
-  // Only pairs of a like size are joined, so a long history isn't rewritten for a few votes.
+// Only pairs of a like size are joined, so a long history isn't rewritten for a few votes.
+fn compact(edit layers: List<Stairs>) {
+  proved require are_valid(layers)
+  claim are_valid(layers) and have_gained(layers, old layers, [])
+
   while layers.size >= 4 and layers.size % 2 == 0 {
+    decreases layers.size
+    invariant are_valid(layers) and have_gained(layers, old layers, [])
+
     from = layers.size - 4
     limit = 2 * count_steps(layers[from + 2..], u64.max_value())
     if count_steps(layers[from..from + 2], limit) > limit { return }
+
+    spec before = layers
     envelope = envelope_of(layers[from..from + 3], layers[from + 3])
+    proof envelope_replaces(before, from, envelope)
     layers.truncate(from)
-    layers.push(take envelope.inner)
-    layers.push(take envelope.outer)
+    layers.extend([envelope.inner, envelope.outer])
   }
 }
 
 // Counts the layers' steps, and stops once there are more than the limit. Their bytes wouldn't say
 // how long joining takes, since runs that conflict may have to be compared a step at a time.
 fn count_steps(layers: [Stairs], limit: i128) -> i128 {
+  proved require are_valid(layers) and 0 <= limit <= 1 << 100
+  claim 0 <= result <= limit + (1 << 64)
+
   var count: i128 = 0
   for layer in layers {
+    invariant 0 <= count <= limit + (1 << 64)
+
     var cursor = Cursor.of(layer)
     while count <= limit and cursor.run is some(run) {
+      decreases cursor.steps().size
+      invariant cursor.is_valid() and 0 <= count <= limit + (1 << 64)
+
       count += i128(cursor.take_through(run.repeats).repeats) + 1
     }
   }
@@ -115,32 +215,32 @@ fn count_steps(layers: [Stairs], limit: i128) -> i128 {
   count
 }
 
-spec fn are_valid(layers: [Stairs]) -> Bool {
+pub spec fn are_valid(layers: [Stairs]) -> Bool {
   every layer in layers { layer.is_valid() }
 }
 
-spec fn have_within(layers: [Stairs], vote: Vote) -> Bool {
-  any layer in layers { model.has_within(layer.steps(), vote) }
+pub spec fn have_within(layers: [Stairs], vote: Vote) -> Bool {
+  any layer in layers { has_within(layer.steps(), vote) }
 }
 
-spec fn have_around(layers: [Stairs], vote: Vote) -> Bool {
-  any layer in layers { model.has_around(layer.steps(), vote) }
+pub spec fn have_around(layers: [Stairs], vote: Vote) -> Bool {
+  any layer in layers { has_around(layer.steps(), vote) }
 }
 
-spec fn keep(layers: [Stairs], vote: Vote) -> Bool {
-  any layer in layers { model.keeps(layer.steps(), vote) }
+pub spec fn keep(layers: [Stairs], vote: Vote) -> Bool {
+  any layer in layers { keeps(layer.steps(), vote) }
 }
 
 pub spec fn Layers.is_valid(self) -> Bool { @recent.is_valid() and are_valid(@settled) }
 
 // Whether some stored vote is within this one, and some is around it.
 pub spec fn Layers.bounds(self, vote: Vote) -> Bool {
-  (model.has_within(@recent.steps(), vote) or have_within(@settled, vote))
-    and (model.has_around(@recent.steps(), vote) or have_around(@settled, vote))
+  (has_within(@recent.steps(), vote) or have_within(@settled, vote))
+    and (has_around(@recent.steps(), vote) or have_around(@settled, vote))
 }
 
 pub spec fn Layers.keeps(self, vote: Vote) -> Bool {
-  model.keeps(@recent.steps(), vote) or keep(@settled, vote)
+  keeps(@recent.steps(), vote) or keep(@settled, vote)
 }
 
 // Whether the layers bound each of the votes, and keep no other.

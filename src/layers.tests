@@ -11,7 +11,7 @@ test "the layers hold each round's neighbors after every vote" (votes: List<(Sta
     for round in Round(0)..=30 {
       later = held.filter(vote => vote.start > round)
       earlier = held.filter(vote => vote.start < round)
-      expect layers.neighbors(round) == Neighbors {
+      expect layers.neighbors(round, proof_only(held)) == Neighbors {
         earliest_later: later.min_by(vote => (vote.target, ~vote.start)),
         latest_earlier: earlier.max_by(vote => (vote.target, ~vote.start)),
       }

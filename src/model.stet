@@ -1,6 +1,6 @@
 // What a history means, for proofs: a plain list of all its steps. None of this is compiled.
 
-import ./votes { Vote }
+import ./votes { Vote, is_penalized }
 
 // A Step whose numbers have no limits, so that any bytes have a meaning.
 pub spec data ExactStep { start: Int, earliest: Int, latest: Int }
@@ -293,6 +293,53 @@ pub proof fn with_vote_holds(steps: [ExactStep], vote: Vote, other: Vote) {
   claim if keeps(after, other) { other == vote or keeps(steps, other) }
 
   if steps.size > 0 { with_vote_holds(steps[1..], vote, other) }
+}
+
+// Whatever the steps or the vote were within or around, they still are.
+pub proof fn with_vote_bounds(steps: [ExactStep], vote: Vote, other: Vote) {
+  spec after = with_vote(steps, vote)
+  claim if has_within(steps, other) or has_within([step_of(vote)], other) {
+    has_within(after, other)
+  }
+
+  claim if has_around(steps, other) or has_around([step_of(vote)], other) {
+    has_around(after, other)
+  }
+
+  if steps.size > 0 { with_vote_bounds(steps[1..], vote, other) }
+}
+
+// No two votes that rising steps cover conflict.
+pub proof fn covered_votes_agree(steps: [ExactStep]) {
+  require is_rising(steps)
+  claim every vote: Vote {
+    every other: Vote {
+      if covers(steps, vote) and covers(steps, other) { not is_penalized(vote, other) }
+    }
+  }
+
+  unfold is_rising(steps)
+}
+
+pub proof fn kept_votes_agree(steps: [ExactStep]) {
+  require is_rising(steps)
+  claim every vote: Vote {
+    every other: Vote {
+      if keeps(steps, vote) and keeps(steps, other) { not is_penalized(vote, other) }
+    }
+  }
+
+  covered_votes_agree(steps)
+  rising_ends(steps)
+}
+
+// Sound steps keep their two corners.
+pub proof fn corners_are_kept(steps: [ExactStep]) {
+  require are_sound(steps)
+  claim every step in steps {
+    keeps(steps, Vote { start: u64(step.start), target: u64(step.earliest) })
+      and keeps(steps, Vote { start: u64(step.start), target: u64(step.latest) })
+  }
 }
 
 // Whether a vote was clear of some steps, and has been added to them.

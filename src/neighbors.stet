@@ -85,6 +85,16 @@ pub spec fn Neighbors.are_right(self, recorded: [Vote], round: Round) -> Bool {
   earlier_is_right and later_is_right
 }
 
+// Whether no vote with the same target starts after the later one, or before the earlier one.
+pub spec fn Neighbors.break_ties(self, recorded: [Vote]) -> Bool {
+  every vote in recorded {
+    (if @earliest_later is some(best) and best.target == vote.target { vote.start <= best.start })
+      and if @latest_earlier is some(best) and best.target == vote.target {
+        vote.start >= best.start
+      }
+  }
+}
+
 // Whether these are what some earlier neighbors become when they take the steps into account.
 pub spec fn Neighbors.extend(self, before: Neighbors, steps: [ExactStep], round: Round) -> Bool {
   opaque

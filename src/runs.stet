@@ -80,8 +80,11 @@ pub fn Run.index_ending_from(self, round: Round) -> u64 {
   proved require are_sound(@steps()) and round <= @steps()[@repeats].earliest
   claim never panics
   claim result <= @repeats
-  claim every index, step in @steps() { (step.earliest < round) == (index < result) }
+  claim every index, step in @steps() { (step.earliest < round) == (index < result) } by {
+    model.spaced_item(@first.exact(), @stride, @repeats + 1, index)
+  }
 
+  proof model.spaced_item(@first.exact(), @stride, @repeats + 1, @repeats)
   if round <= @first.earliest { 0 } else { (round - @first.earliest - 1) / @stride + 1 }
 }
 
@@ -95,6 +98,32 @@ pub fn Run.part(self, first: u64, last: u64) -> Run {
   }
 
   Run { first: @step(first), repeats: last - first, stride: if first < last { @stride } else { 1 } }
+}
+
+// Returns the run with only the earliest vote of each step.
+pub fn Run.earliest_votes(self) -> Run {
+  proved require is_rising(@steps())
+  claim is_rising(result.steps()) and result.steps().size == @steps().size
+  claim every index, step in @steps() {
+    result.steps()[index] == ExactStep { ..step, latest: step.earliest }
+  }
+
+  narrowed = Run { ..self, first: Step.of(@first.earliest_vote()) }
+  proof shifts_alike(self, narrowed)
+  narrowed
+}
+
+// Returns it with only the latest.
+pub fn Run.latest_votes(self) -> Run {
+  proved require is_rising(@steps())
+  claim is_rising(result.steps()) and result.steps().size == @steps().size
+  claim every index, step in @steps() {
+    result.steps()[index] == ExactStep { ..step, earliest: step.latest }
+  }
+
+  narrowed = Run { ..self, first: Step.of(@first.latest_vote()) }
+  proof shifts_alike(self, narrowed)
+  narrowed
 }
 
 // Adds this run's two steps on either side of the round to the round's neighbors.
@@ -144,4 +173,15 @@ pub spec fn Run.steps(self) -> [ExactStep] { spaced(@first.exact(), @stride, @re
 
 pub spec fn steps_of(run: Run?) -> [ExactStep] {
   if run is some(steps) { steps.steps() } else { [] }
+}
+
+proof fn shifts_alike(a: Run, b: Run) {
+  require a.repeats == b.repeats, a.stride == b.stride
+  claim every index, step in a.steps() {
+    b.steps()[index] == b.first.exact().shifted(step.start - a.first.start)
+      and step == a.first.exact().shifted(step.start - a.first.start)
+  } by {
+    model.spaced_item(a.first.exact(), a.stride, a.repeats + 1, index)
+    model.spaced_item(b.first.exact(), b.stride, b.repeats + 1, index)
+  }
 }

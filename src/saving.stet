@@ -56,12 +56,21 @@ pub fn save(stairs: Stairs, streak_end: Round) -> List<u8> {
 }
 
 pub fn save_envelope(envelope: Envelope) -> List<u8> {
+  proved require envelope.is_valid()
+  claim saved_envelope(result) is some((inner, outer))
+    and inner == envelope.inner.steps()
+    and outer == envelope.outer.steps()
+
   var inner = List<u8>(), out = copy envelope_signature.bytes
   write_body(envelope.inner, envelope.inner.open_end(), edit inner)
   leb128.put(edit out, u64(inner.size))
   out.extend(inner)
+  spec middle = out.size
   write_body(envelope.outer, envelope.outer.open_end(), edit out)
+  proof parts_read_back(out[8..], inner, out[middle..])
+  spec body = out[8..]
   out.put_le32(crc.crc32(0, out))
+  prove out[8..out.size - 4] == body and is_sealed(out)
   out
 }
 
@@ -101,6 +110,14 @@ pub fn is_envelope(saved: [u8]) -> Bool { saved.starts_with(envelope_signature) 
 // Returns the inner and the outer stairs that `save_envelope` wrote, or none if they're damaged.
 // Made-up bytes may give two that aren't an envelope, so use them as layers, which can be any.
 pub fn load_layers(saved: [u8]) -> List<Stairs>? {
+  claim if result is some(both) {
+    is_sealed(saved) and both.size == 2 and both[0].is_valid() and both[1].is_valid()
+  }
+
+  claim if saved_envelope(saved) is some((inner, outer)) {
+    result is some(both) and both[0].steps() == inner and both[1].steps() == outer
+  }
+
   body = try checked_body(saved)
   var at = 0
   size = try read_varint(body, edit at)
@@ -111,6 +128,9 @@ pub fn load_layers(saved: [u8]) -> List<Stairs>? {
 
 // Returns what's between the signature and the checksum, if that's right.
 inline fn checked_body(saved: [u8]) -> [u8]? {
+  claim (result is not none) == is_sealed(saved)
+  claim if result is some(body) { body == saved[8..saved.size - 4] }
+
   end = saved.size - checksum_size
   if end < signature.size or saved.le32(end) != crc.crc32(0, saved[..end]) { return none }
   saved[signature.size..end]
@@ -300,7 +320,10 @@ pub spec fn saved_steps(saved: [u8]) -> [ExactStep]? {
 // writes.
 pub spec fn saved_envelope(saved: [u8]) -> ([ExactStep], [ExactStep])? {
   if not is_sealed(saved) or saved[..8] != "layers1\n".bytes { return none }
-  body = saved[8..saved.size - 4]
+  steps_of_parts(saved[8..saved.size - 4])
+}
+
+spec fn steps_of_parts(body: [u8]) -> ([ExactStep], [ExactStep])? {
   size = try format.varint_at(body, 0)
   middle = size.end + size.value
   if middle > body.size { return none }

@@ -225,10 +225,19 @@ pub fn Store.merged(self) -> Stairs? {
 
 // Returns all the votes as one set of stairs.
 pub fn Store.to_stairs(self, streak_end: Round) -> Stairs {
+  proved require @is_valid(streak_end)
+  claim result.is_valid() and every vote: Vote {
+    (if @covers(vote, streak_end) { model.covers(result.steps(), vote) })
+      and if model.keeps(result.steps(), vote) { @keeps(vote, streak_end) }
+  }
+
   @merged() else @with_streak(streak_end)
 }
 
 fn Store.with_streak(self, streak_end: Round) -> Stairs {
+  proved require @is_valid(streak_end)
+  claim result.is_valid() and result.steps() == @stairs.steps_to(streak_end)
+
   var all = copy @stairs
   all.extend_to(streak_end)
   all
@@ -237,6 +246,25 @@ fn Store.with_streak(self, streak_end: Round) -> Stairs {
 // Adds the votes of some other stairs, and returns where the next streak may begin. If one of them
 // conflicts with one here, it fails with the two, and changes nothing.
 pub fn Store.try_merge(edit self, theirs: Stairs, streak_end: Round) -> Round fails Clash {
+  proved require @is_valid(streak_end) and theirs.is_valid()
+  claim if fails clash {
+    identical(self, old self)
+      and clash.is_true()
+      and @keeps(clash.first, streak_end)
+      and model.keeps(theirs.steps(), clash.second)
+  }
+
+  claim if succeeds {
+    @is_valid(result) and every vote: Vote {
+      (if (old self).covers(vote, streak_end) or model.covers(theirs.steps(), vote) {
+        @covers(vote, result)
+      })
+        and if @keeps(vote, result) {
+          (old self).keeps(vote, streak_end) or model.keeps(theirs.steps(), vote)
+        }
+    }
+  }
+
   mine = @with_streak(streak_end)
   var joined = union(mine, theirs)
 

@@ -58,6 +58,17 @@ proof fn body_reads_back(body: [u8], start: Round, codes: [u8], plain: u64) {
   format.join(codes, body[at + codes.size..], start)
 }
 
+proof fn parts_read_back(body: [u8], inner: [u8], outer: [u8]) {
+  require inner.size <= u64.max_value(), body == leb128.encoding(u64(inner.size)) + inner + outer
+  claim format.varint_at(body, 0) is some(size)
+    and size.value == inner.size
+    and size.end + size.value <= body.size
+    and body[size.end..size.end + size.value] == inner
+    and body[size.end + size.value..] == outer
+
+  entries.varint_reads_back(body, [], u64(inner.size), inner + outer)
+}
+
 // Whether the stairs end with that step. After `copy_usual` it may start later, as long as it
 // starts before it ends, since a plain step comes next.
 spec fn ends_with(stairs: Stairs, previous: Step?, is_plain_next: Bool) -> Bool {

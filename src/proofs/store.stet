@@ -33,6 +33,16 @@ pub proof fn covered_is_clear(store: Store, streak_end: Round, vote: Vote) {
   stairs.streak_rises(store.stairs, streak_end)
 }
 
+pub proof fn has_no_conflict(store: Store, streak_end: Round, recorded: [Vote]) {
+  require store.is_valid(streak_end), store.stands_for(recorded, streak_end)
+  claim every vote in recorded {
+    every other in recorded { not is_penalized(vote, other) }
+  } by {
+    covered_is_clear(store, streak_end, vote)
+    clear_of_all(store, streak_end, recorded, vote)
+  }
+}
+
 pub proof fn neighbors_are_right(
   store: Store,
   streak_end: Round,

@@ -1,0 +1,181 @@
+// Why the innermost and outermost votes can stand in for all the others.
+
+part of envelopes
+
+// Of the steps that were taken, `kept` has the earliest votes that end before all that are left.
+proof fn inner_goes_on(
+  done: [ExactStep],
+  before: [ExactStep],
+  taken: [ExactStep],
+  left: [ExactStep],
+  all: [ExactStep],
+  kept: [ExactStep],
+) {
+  require is_taken(before, taken, left),
+    is_rising(done),
+    leads(done, before),
+    keeps_no_other(done, before, all)
+  require kept.size <= taken.size,
+    every index, step in kept {
+      step == ExactStep { ..taken[index], latest: taken[index].earliest }
+        and every later in left { step.earliest < later.earliest }
+    }
+
+  require every index in kept.size..taken.size {
+    any later in left { later.earliest <= taken[index].earliest }
+  }
+
+  claim is_rising(done + kept)
+    and leads(done + kept, left)
+    and keeps_no_other(done + kept, left, all)
+  claim every vote: Vote {
+    if has_within(done, vote) or has_within(before, vote) {
+      has_within(done + kept, vote) or has_within(left, vote)
+    }
+  }
+
+  zips.goes_on(done, before, taken, left, all)
+  model.rising_split(done, taken)
+  prove is_rising(kept)
+  model.rising_join(done, kept)
+  prove every vote: Vote {
+    if has_within(taken, vote) { has_within(kept, vote) or has_within(left, vote) }
+  }
+
+  prove every vote: Vote {
+    if has_within(before, vote) { has_within(taken, vote) or has_within(left, vote) }
+  }
+
+  prove every vote: Vote {
+    if keeps(kept, vote) { keeps(taken, vote) }
+  }
+}
+
+// Here it has the latest votes that end after all that are done.
+proof fn outer_goes_on(
+  done: [ExactStep],
+  before: [ExactStep],
+  taken: [ExactStep],
+  left: [ExactStep],
+  all: [ExactStep],
+  kept: [ExactStep],
+) {
+  spec dropped = taken.size - kept.size
+
+  require is_taken(before, taken, left), is_rising(done), keeps_no_other(done, before, all)
+  require every step in before { model.start_before(done, step.start) }
+  require dropped >= 0,
+    every index, step in kept {
+      step == ExactStep { ..taken[dropped + index], earliest: taken[dropped + index].latest }
+        and (done.size == 0 or done[done.size - 1].latest < step.latest)
+    }
+
+  require every index in 0..dropped {
+    done.size > 0 and taken[index].latest <= done[done.size - 1].latest
+  }
+
+  claim is_rising(done + kept) and keeps_no_other(done + kept, left, all)
+  claim every step in left { model.start_before(done + kept, step.start) }
+  claim every vote: Vote {
+    if has_around(done, vote) or has_around(before, vote) {
+      has_around(done + kept, vote) or has_around(left, vote)
+    }
+  }
+
+  zips.goes_on([], before, taken, left, all)
+  prove every step in taken { model.start_before(done, step.start) }
+  prove is_rising(kept)
+  model.rising_join(done, kept)
+  prove every index, step in taken {
+    index < dropped or kept[index - dropped].latest == step.latest
+  }
+
+  prove every vote: Vote {
+    if has_around(taken, vote) { has_around(kept, vote) or has_around(done, vote) }
+  }
+
+  prove every vote: Vote {
+    if has_around(before, vote) { has_around(taken, vote) or has_around(left, vote) }
+  }
+
+  prove every vote: Vote {
+    if keeps(kept, vote) { keeps(taken, vote) }
+  }
+}
+
+// Steps that keep only some others' votes are within or around nothing that those aren't.
+proof fn kept_bounds(steps: [ExactStep], a: [ExactStep], b: [ExactStep]) {
+  require is_rising(steps), is_rising(a), is_rising(b), keeps_no_other(steps, [], a + b)
+  claim every vote: Vote {
+    (if has_within(steps, vote) { has_within(a, vote) or has_within(b, vote) })
+      and if has_around(steps, vote) { has_around(a, vote) or has_around(b, vote) }
+  }
+
+  model.rising_ends(steps)
+  model.rising_ends(a)
+  model.rising_ends(b)
+  model.corners_are_kept(steps)
+  prove every step in steps {
+    (any other in a + b {
+      other.start == step.start and other.earliest <= step.earliest
+    }) and any other in a + b { other.start == step.start and other.latest >= step.latest }
+  } by {
+    prove keeps(a + b, Vote { start: u64(step.start), target: u64(step.earliest) })
+    prove keeps(a + b, Vote { start: u64(step.start), target: u64(step.latest) })
+  }
+}
+
+spec fn covers_all(joined: [ExactStep], steps: [ExactStep]) -> Bool {
+  every vote: Vote {
+    if covers(steps, vote) { covers(joined, vote) }
+  }
+}
+
+proof fn covering_bounds(joined: [ExactStep], steps: [ExactStep]) {
+  require is_rising(steps), covers_all(joined, steps)
+  claim every vote: Vote {
+    (if has_within(steps, vote) { has_within(joined, vote) })
+      and if has_around(steps, vote) { has_around(joined, vote) }
+  }
+
+  model.rising_ends(steps)
+  prove every step in steps {
+    (any other in joined {
+      other.start == step.start and other.earliest <= step.earliest
+    }) and any other in joined { other.start == step.start and other.latest >= step.latest }
+  } by {
+    prove covers(steps, Vote { start: u64(step.start), target: u64(step.earliest) })
+    prove covers(steps, Vote { start: u64(step.start), target: u64(step.latest) })
+  }
+}
+
+// If outer and inner steps can be joined, then a vote that's within the outer ones ends before any
+// that starts later and is around the inner ones.
+proof fn are_in_order(outer: [ExactStep], inner: [ExactStep], joined: [ExactStep]) {
+  require is_rising(outer), is_rising(inner), is_rising(joined)
+  require covers_all(joined, outer), covers_all(joined, inner)
+  claim every early: Vote {
+    every late: Vote {
+      if has_around(outer, early) and has_within(inner, late) and early.start < late.start {
+        early.target < late.target
+      }
+    }
+  }
+
+  covering_bounds(joined, outer)
+  covering_bounds(joined, inner)
+  unfold is_rising(joined)
+}
+
+// And a vote that's between the two is one that they cover.
+proof fn bounded_is_covered(outer: [ExactStep], inner: [ExactStep], joined: [ExactStep]) {
+  require is_rising(outer), is_rising(inner), is_rising(joined)
+  require covers_all(joined, outer), covers_all(joined, inner)
+  claim every vote: Vote {
+    if has_around(outer, vote) and has_within(inner, vote) { covers(joined, vote) }
+  }
+
+  covering_bounds(joined, outer)
+  covering_bounds(joined, inner)
+  unfold is_rising(joined)
+}
