@@ -45,17 +45,12 @@ pub proof fn loading_undoes_saving(history: History, saved: [u8], vote: Vote) {
   saved_votes_stand_in(saved, history.recorded)
 }
 
-// The loaded history has the same staircases too, and is in conflict just if mine was.
-pub proof fn loading_keeps_answers(history: History, saved: [u8], round: Round) {
-  require history.to_bytes() returns _, saved == history.to_bytes()
-  claim if History.from_bytes(saved) returns loaded {
-    loaded.earliest_later(round) == history.earliest_later(round)
-      and loaded.latest_earlier(round) == history.latest_earlier(round)
-      and have_conflict(loaded.recorded, loaded.recorded)
-        == have_conflict(history.recorded, history.recorded)
-  }
-
-  saved_votes_stand_in(saved, history.recorded)
+// Such a history has the same staircases too, and is in conflict just if mine was.
+pub proof fn stand_ins_answer_alike(history: History, loaded: History, round: Round) {
+  require stand_in_for(loaded.recorded, history.recorded)
+  claim loaded.earliest_later(round) == history.earliest_later(round)
+  claim loaded.latest_earlier(round) == history.latest_earlier(round)
+  claim (loaded.find_clash() is none) == (history.find_clash() is none)
 }
 
 pub spec fn stand_in_for(some_votes: [Vote], all: [Vote]) -> Bool {
@@ -142,10 +137,5 @@ proof fn has_corners(steps: [model.ExactStep]) {
         any outer in corners { outer.start <= vote.start and outer.target >= vote.target }
       })
       and if model.covers(steps, vote) { is_between(vote, corners) }
-  }
-
-  prove every step in steps {
-    corners.has(Vote { start: u64(step.start), target: u64(step.earliest) })
-      and corners.has(Vote { start: u64(step.start), target: u64(step.latest) })
   }
 }

@@ -215,7 +215,11 @@ fn time_taking_in(name: Str, votes: [Vote]) {
     votes.size
   })
 
-  timed("check them", () => votes.count(vote => history.check(vote) is :refused(_)))
+  timed("check them", () => {
+    if votes.count(vote => history.check(vote) is :refused(_)) == 0 { panic("these conflict") }
+    votes.size
+  })
+
   Console.print("they pack into {history.heap_size()} bytes")
 }
 

@@ -124,6 +124,8 @@ pub fn outermost(mine: Stairs, theirs: Stairs) -> Stairs {
   var zip = Zip.of(mine, theirs), outer = Stairs.new(), reached: Round? = none
   loop {
     decreases zip.steps().size
+
+    // What's kept starts before all that's left, so only its last target can rule a vote out.
     invariant zip.is_valid()
       and outer.is_valid()
       and keeps_no_other(outer.steps(), zip.steps(), all)
@@ -163,7 +165,6 @@ fn ending_before(run: Run, limit: Round?) -> Run? {
     (index < count) == (if limit is some(round) { step.earliest < round })
   }
 
-  proof model.rising_ends(run.steps())
   round = limit else return run
   if run.last().earliest < round { return run }
   kept = run.index_ending_from(round)
@@ -179,7 +180,6 @@ fn ending_after(run: Run, limit: Round?) -> Run? {
     (index >= count) == (if limit is some(round) { step.earliest > round })
   }
 
-  proof model.rising_ends(run.steps())
   round = limit else return run
   if run.last().earliest <= round { return none }
   run.part(run.index_ending_from(round + 1), run.repeats)

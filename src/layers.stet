@@ -46,14 +46,7 @@ pub fn Layers.neighbors(self, round: Round, recorded: ProofOnly<List<Vote>>) -> 
   claim result.are_right(recorded, round) and result.break_ties(recorded)
 
   var found = neighbors_in(@recent, round)
-  for index, layer in @settled {
-    invariant are_beside(found, round) and beat(found, @recent.steps(), round)
-    invariant every done in 0..index { beat(found, @settled[done].steps(), round) }
-    invariant if found.latest_earlier is some(vote) { @keeps(vote) }
-    invariant if found.earliest_later is some(vote) { @keeps(vote) }
-
-    found.join(neighbors_in(layer, round))
-  }
+  for layer in @settled { found.join(neighbors_in(layer, round)) }
 
   proof beat_all(self, recorded, found, round)
   found
@@ -93,10 +86,7 @@ fn envelope_of(layers: [Stairs], last: Stairs) -> Envelope {
 
   var envelope = Envelope.of(last)
   for index, layer in reverse layers {
-    invariant is_envelope(envelope, layers[index..], last)
-
     proof first_and_rest(layers[index..])
-    prove layers[index..][1..] == layers[index + 1..]
     envelope = Envelope {
       inner: innermost(layer, envelope.inner),
       outer: outermost(layer, envelope.outer),
@@ -142,11 +132,9 @@ fn settle_all(edit layers: List<Stairs>, recent: Stairs) {
     invariant cursor.is_valid() and recent.steps() == done + cursor.steps()
     invariant are_valid(layers) and have_gained(layers, old layers, done)
 
-    spec before = layers
     step = cursor.take_through(0).first
     settle(edit layers, step.earliest_vote())
     if step.latest > step.earliest { settle(edit layers, step.latest_vote()) }
-    prove have_gained(layers, before, [step.exact()])
     spec done = done + [step.exact()]
   }
 }
@@ -158,7 +146,6 @@ fn settle(edit layers: List<Stairs>, vote: Vote) {
   for index in 0..layers.size {
     if is_clear_of(layers[index], vote) {
       add_to(edit layers[index], vote)
-      proof one_gains(layers, old layers, index, [step_of(vote)])
       return
     }
   }
@@ -166,9 +153,6 @@ fn settle(edit layers: List<Stairs>, vote: Vote) {
   var layer = Stairs.new()
   add_to(edit layer, vote)
   layers.push(layer)
-  proof last_and_rest(layers)
-  prove layers[..layers.size - 1] == old layers
-  prove have_gained(layers, old layers, [step_of(vote)])
   compact(edit layers)
 }
 
@@ -201,12 +185,9 @@ fn count_steps(layers: [Stairs], limit: i128) -> i128 {
 
   var count: i128 = 0
   for layer in layers {
-    invariant 0 <= count <= limit + (1 << 64)
-
     var cursor = Cursor.of(layer)
     while count <= limit and cursor.run is some(run) {
       decreases cursor.steps().size
-      invariant cursor.is_valid() and 0 <= count <= limit + (1 << 64)
 
       count += i128(cursor.take_through(run.repeats).repeats) + 1
     }

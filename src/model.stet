@@ -295,20 +295,6 @@ pub proof fn with_vote_holds(steps: [ExactStep], vote: Vote, other: Vote) {
   if steps.size > 0 { with_vote_holds(steps[1..], vote, other) }
 }
 
-// Whatever the steps or the vote were within or around, they still are.
-pub proof fn with_vote_bounds(steps: [ExactStep], vote: Vote, other: Vote) {
-  spec after = with_vote(steps, vote)
-  claim if has_within(steps, other) or has_within([step_of(vote)], other) {
-    has_within(after, other)
-  }
-
-  claim if has_around(steps, other) or has_around([step_of(vote)], other) {
-    has_around(after, other)
-  }
-
-  if steps.size > 0 { with_vote_bounds(steps[1..], vote, other) }
-}
-
 // No two votes that rising steps cover conflict.
 pub proof fn covered_votes_agree(steps: [ExactStep]) {
   require is_rising(steps)
@@ -317,10 +303,9 @@ pub proof fn covered_votes_agree(steps: [ExactStep]) {
       if covers(steps, vote) and covers(steps, other) { not is_penalized(vote, other) }
     }
   }
-
-  unfold is_rising(steps)
 }
 
+// Nor do two that they keep.
 pub proof fn kept_votes_agree(steps: [ExactStep]) {
   require is_rising(steps)
   claim every vote: Vote {
@@ -328,9 +313,6 @@ pub proof fn kept_votes_agree(steps: [ExactStep]) {
       if keeps(steps, vote) and keeps(steps, other) { not is_penalized(vote, other) }
     }
   }
-
-  covered_votes_agree(steps)
-  rising_ends(steps)
 }
 
 // Sound steps keep their two corners.

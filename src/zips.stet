@@ -27,9 +27,6 @@ pub fn Cursor.take_through(edit self, last: u64) -> Run {
   claim result.steps() == steps_of(old @run)[..last + 1] and is_rising(result.steps())
 
   run = @run else panic("there's a step left")
-  proof model.rising_split(run.steps(), @walk.rest(@stairs.shelves))
-  proof model.rising_ends(run.steps())
-  prove run.steps() == run.steps()[..last + 1] + run.steps()[last + 1..]
   proof model.rising_split(
     run.steps()[..last + 1],
     run.steps()[last + 1..] + @walk.rest(@stairs.shelves),
@@ -54,8 +51,6 @@ fn Cursor.take_before(edit self, other: Cursor) -> Run {
   claim is_taken(other.steps() + (old self).steps(), result.steps(), other.steps() + @steps())
 
   run = @run else panic("there's a step left")
-  proof model.rising_split(run.steps(), @walk.rest(@stairs.shelves))
-  proof model.rising_ends(run.steps())
   var last = run.repeats
   if other.run is some(next) and next.first.start <= run.last_start() {
     last = run.index_from(next.first.start) - 1
@@ -76,7 +71,6 @@ pub fn Cursor.first_vote(self) -> Vote? {
       and every step in @steps() { vote.start <= step.start and vote.target <= step.earliest }
   }
 
-  proof model.rising_ends(@steps())
   @run?.first.earliest_vote()
 }
 
@@ -161,10 +155,12 @@ pub fn union(mine: Stairs, theirs: Stairs) -> Stairs fails Clash {
   spec all = mine.steps() + theirs.steps()
   loop {
     decreases zip.steps().size
+
+    // What's joined comes before all that's left, and together they have the votes of both.
     invariant zip.is_valid() and joined.is_valid() and leads(joined.steps(), zip.steps())
+    invariant keeps_no_other(joined.steps(), zip.steps(), all)
     invariant every step in zip.mine.steps() { mine.steps().has(step) }
     invariant every step in zip.theirs.steps() { theirs.steps().has(step) }
-    invariant keeps_no_other(joined.steps(), zip.steps(), all)
     invariant every vote: Vote {
       if covers(all, vote) { covers(joined.steps(), vote) or covers(zip.steps(), vote) }
     }

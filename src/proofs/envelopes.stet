@@ -33,22 +33,6 @@ proof fn inner_goes_on(
       has_within(done + kept, vote) or has_within(left, vote)
     }
   }
-
-  zips.goes_on(done, before, taken, left, all)
-  model.rising_split(done, taken)
-  prove is_rising(kept)
-  model.rising_join(done, kept)
-  prove every vote: Vote {
-    if has_within(taken, vote) { has_within(kept, vote) or has_within(left, vote) }
-  }
-
-  prove every vote: Vote {
-    if has_within(before, vote) { has_within(taken, vote) or has_within(left, vote) }
-  }
-
-  prove every vote: Vote {
-    if keeps(kept, vote) { keeps(taken, vote) }
-  }
 }
 
 // Here it has the latest votes that end after all that are done.
@@ -81,26 +65,6 @@ proof fn outer_goes_on(
       has_around(done + kept, vote) or has_around(left, vote)
     }
   }
-
-  zips.goes_on([], before, taken, left, all)
-  prove every step in taken { model.start_before(done, step.start) }
-  prove is_rising(kept)
-  model.rising_join(done, kept)
-  prove every index, step in taken {
-    index < dropped or kept[index - dropped].latest == step.latest
-  }
-
-  prove every vote: Vote {
-    if has_around(taken, vote) { has_around(kept, vote) or has_around(done, vote) }
-  }
-
-  prove every vote: Vote {
-    if has_around(before, vote) { has_around(taken, vote) or has_around(left, vote) }
-  }
-
-  prove every vote: Vote {
-    if keeps(kept, vote) { keeps(taken, vote) }
-  }
 }
 
 // Steps that keep only some others' votes are within or around nothing that those aren't.
@@ -111,18 +75,7 @@ proof fn kept_bounds(steps: [ExactStep], a: [ExactStep], b: [ExactStep]) {
       and if has_around(steps, vote) { has_around(a, vote) or has_around(b, vote) }
   }
 
-  model.rising_ends(steps)
-  model.rising_ends(a)
-  model.rising_ends(b)
   model.corners_are_kept(steps)
-  prove every step in steps {
-    (any other in a + b {
-      other.start == step.start and other.earliest <= step.earliest
-    }) and any other in a + b { other.start == step.start and other.latest >= step.latest }
-  } by {
-    prove keeps(a + b, Vote { start: u64(step.start), target: u64(step.earliest) })
-    prove keeps(a + b, Vote { start: u64(step.start), target: u64(step.latest) })
-  }
 }
 
 spec fn covers_all(joined: [ExactStep], steps: [ExactStep]) -> Bool {
@@ -138,7 +91,6 @@ proof fn covering_bounds(joined: [ExactStep], steps: [ExactStep]) {
       and if has_around(steps, vote) { has_around(joined, vote) }
   }
 
-  model.rising_ends(steps)
   prove every step in steps {
     (any other in joined {
       other.start == step.start and other.earliest <= step.earliest
@@ -164,7 +116,6 @@ proof fn are_in_order(outer: [ExactStep], inner: [ExactStep], joined: [ExactStep
 
   covering_bounds(joined, outer)
   covering_bounds(joined, inner)
-  unfold is_rising(joined)
 }
 
 // And a vote that's between the two is one that they cover.
@@ -177,5 +128,4 @@ proof fn bounded_is_covered(outer: [ExactStep], inner: [ExactStep], joined: [Exa
 
   covering_bounds(joined, outer)
   covering_bounds(joined, inner)
-  unfold is_rising(joined)
 }

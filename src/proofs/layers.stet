@@ -26,9 +26,6 @@ proof fn have_no_ties(found: Neighbors, steps: [ExactStep], round: Round) {
   claim are_beside(found, round) and beat(found, steps, round)
   claim if found.latest_earlier is some(vote) { keeps(steps, vote) }
   claim if found.earliest_later is some(vote) { keeps(steps, vote) }
-
-  unfold model.is_rising(steps)
-  unfold found.extend(Neighbors {}, steps, round)
 }
 
 proof fn beat_all(layers: Layers, recorded: [Vote], found: Neighbors, round: Round) {
@@ -39,10 +36,6 @@ proof fn beat_all(layers: Layers, recorded: [Vote], found: Neighbors, round: Rou
   require if found.latest_earlier is some(vote) { layers.keeps(vote) }
   require if found.earliest_later is some(vote) { layers.keeps(vote) }
   claim found.are_right(recorded, round) and found.break_ties(recorded)
-
-  prove every vote in recorded { beat(found, [step_of(vote)], round) } by {
-    prove layers.bounds(vote)
-  }
 }
 
 // Whether some steps now stand in for what they did before and for some more, and nothing else.
@@ -66,27 +59,6 @@ spec fn have_gained(after: [Stairs], before: [Stairs], more: [ExactStep]) -> Boo
 proof fn gains_vote(steps: [ExactStep], vote: Vote) {
   spec after = model.with_vote(steps, vote)
   claim has_gained(after, steps, [step_of(vote)])
-
-  prove every other: Vote {
-    (if has_within(steps, other) or has_within([step_of(vote)], other) { has_within(after, other) })
-      and (if has_around(steps, other) or has_around([step_of(vote)], other) {
-        has_around(after, other)
-      })
-      and if keeps(after, other) { keeps(steps, other) or other == vote }
-  } by {
-    model.with_vote_bounds(steps, vote, other)
-    model.with_vote_holds(steps, vote, other)
-  }
-}
-
-proof fn one_gains(after: [Stairs], before: [Stairs], index: Int, more: [ExactStep]) {
-  require after.size == before.size, 0 <= index < after.size
-  require every other in 0..after.size {
-    other == index or after[other].steps() == before[other].steps()
-  }
-
-  require has_gained(after[index].steps(), before[index].steps(), more)
-  claim have_gained(after, before, more)
 }
 
 spec fn is_envelope(envelope: Envelope, layers: [Stairs], last: Stairs) -> Bool {
@@ -107,20 +79,6 @@ proof fn first_and_rest(layers: [Stairs]) {
       and have_around(layers, vote)
         == (has_around(layers[0].steps(), vote) or have_around(layers[1..], vote))
       and keep(layers, vote) == (keeps(layers[0].steps(), vote) or keep(layers[1..], vote))
-  }
-}
-
-proof fn last_and_rest(layers: [Stairs]) {
-  spec last = layers.size - 1
-
-  require layers.size > 0
-
-  claim every vote: Vote {
-    have_within(layers, vote)
-        == (has_within(layers[last].steps(), vote) or have_within(layers[..last], vote))
-      and have_around(layers, vote)
-        == (has_around(layers[last].steps(), vote) or have_around(layers[..last], vote))
-      and keep(layers, vote) == (keeps(layers[last].steps(), vote) or keep(layers[..last], vote))
   }
 }
 

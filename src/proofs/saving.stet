@@ -65,8 +65,6 @@ proof fn parts_read_back(body: [u8], inner: [u8], outer: [u8]) {
     and size.end + size.value <= body.size
     and body[size.end..size.end + size.value] == inner
     and body[size.end + size.value..] == outer
-
-  entries.varint_reads_back(body, [], u64(inner.size), inner + outer)
 }
 
 // Whether the stairs end with that step. After `copy_usual` it may start later, as long as it

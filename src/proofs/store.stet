@@ -39,7 +39,6 @@ pub proof fn has_no_conflict(store: Store, streak_end: Round, recorded: [Vote]) 
     every other in recorded { not is_penalized(vote, other) }
   } by {
     covered_is_clear(store, streak_end, vote)
-    clear_of_all(store, streak_end, recorded, vote)
   }
 }
 

@@ -7,10 +7,6 @@ proof fn one_is_taken(taken: [ExactStep], rest: [ExactStep], other: [ExactStep])
   require other.size == 0 or taken[taken.size - 1].start < other[0].start
   claim is_taken(taken + rest + other, taken, rest + other)
   claim is_taken(other + (taken + rest), taken, other + rest)
-
-  model.rising_split(taken, rest)
-  model.rising_ends(taken)
-  model.rising_ends(other)
 }
 
 // Whether each step is made of two that share its start.
@@ -46,7 +42,6 @@ proof fn runs_blend(a: Run, b: Run, both: Run) {
     model.spaced_item(both.first.exact(), both.stride, count, index)
   }
 
-  prove a.steps()[..count][both.repeats].is_sound() and b.steps()[..count][both.repeats].is_sound()
   model.spaced_rises(both.first.exact(), both.stride, count)
 }
 
@@ -59,9 +54,6 @@ proof fn both_are_taken(
 ) {
   require is_rising(a + a_rest), is_rising(b + b_rest), is_blend(a, b, both), is_rising(both)
   claim is_taken(a + a_rest + (b + b_rest), both, a_rest + b_rest)
-
-  model.rising_split(a, a_rest)
-  model.rising_split(b, b_rest)
 }
 
 // What a loop over a zip knows of each run that it takes.
@@ -82,8 +74,4 @@ pub proof fn goes_on(
   claim every vote: Vote {
     if covers(before, vote) { covers(taken, vote) or covers(left, vote) }
   }
-
-  model.rising_ends(taken)
-  prove leads(done, taken)
-  model.rising_join(done, taken)
 }
