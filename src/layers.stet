@@ -17,8 +17,8 @@ const stairs_size = 176
 const list_size = 24
 
 pub type Layers {
-  // The votes since the last one that came out of order. They're only ever added at the end, so
-  // regular ones are a run in the overlay, whatever the other layers have around them.
+  // The latest votes that came in order. They're only ever added at the end, so regular ones are a
+  // run in the overlay, whatever the other layers have around them.
   recent: Stairs,
   // These are taken in pairs, and each pair usually has over twice the steps of the next.
   settled: List<Stairs>,
@@ -104,7 +104,9 @@ pub fn Layers.add(edit self, vote: Vote) {
   }
 
   is_early = @recent.newest(@recent.open_end()) is some(newest) and vote.start < newest.start
-  if is_early or not is_clear_of(@recent, vote) {
+
+  // Votes that have filled a page aren't regular, and may be those that a layer is missing.
+  if is_early or @recent.page_count() > 1 or not is_clear_of(@recent, vote) {
     settle_all(edit @settled, @recent)
     @recent = Stairs.new()
   }

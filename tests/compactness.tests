@@ -149,15 +149,13 @@ test "past its first 20 starts, regular voting adds no memory" (
   set_time_limit(120s)
   var rng = random.new(seed), history = history_after(past), heap_size = 0
 
-  // These leave the last page more or less full.
-  for start in Round(7000)..7000 + Round(rng.below(400)) {
-    if rng.chance(0.7) { history.record(Vote { start, target: start + 1 }) }
-  }
-
+  // The other votes leave the last page more or less full.
+  var votes = regular_votes(7000 + rng.below(400), 1, [1])[7000..].filter(_ => rng.chance(0.7))
   for blunder in blunders.first_items(2) {
-    _ = history.take_in(Vote { start: blunder.start, target: blunder.target })
+    votes.insert(rng.below(votes.size + 1), Vote { start: blunder.start, target: blunder.target })
   }
 
+  take_in_all(edit history, votes)
   if history.find_clash() is not none and rng.chance(0.5) {
     _ = history.take_in(Vote { start: 1 << 40, target: 1 << 40 })
   }

@@ -153,3 +153,18 @@ test "so does one that's taken in among conflicts" {
   set_time_limit(120s)
   expect work_for_nested_votes(10_000) <= 2 * work_for_nested_votes(100)
 }
+
+test "a history of one long vote around regular ones really holds under 2 KB" {
+  var rng = random.new(1), votes = arranged(edit rng, regular_votes(20_000, 1, 1), each(Order.all))
+  votes.insert(each(0, votes.size), Vote { start: 0, target: 20_001 })
+  held = tasks.isolated(limits: tasks.Limits { memory: 1 << 30 }, () => {
+    before = memory_left()
+    var history = History.new()
+    for vote in votes { _ = history.take_in(vote) }
+    held = before - memory_left()
+    expect history.heap_size() <= held
+    held
+  })
+
+  expect held < 2000
+}
