@@ -48,6 +48,15 @@ test "so does the form for votes that conflict" {
   expect codec.hex(saved[saved.size - 4..]) == "fe1d91b2"
 }
 
+test "made-up bytes in that form are saved in the usual one, if they have no conflict" {
+  var saved = concat(["layers1\n", [3], [7, 0, 1], [5, 0, 1]])
+  saved.put_le32(crc.crc32(0, saved))
+  loaded = History.from_bytes(saved)
+  expect loaded.find_clash() is none
+  expect loaded.to_bytes()
+    == history_of([Vote { start: 5, target: 6 }, Vote { start: 7, target: 8 }]).to_bytes()
+}
+
 test "a history that was saved in the first form still loads" {
   runs = concat([[0, 1, 0, 0xab, 2, 1], [2, 2, 6, 0, 1], [9, 2, 0, 8, 10]])
   first_form = concat(["stairs1\n", runs, [0xb0, 0x3a, 0xfe, 0x6e]])
