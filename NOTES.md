@@ -1,7 +1,7 @@
 # Notes
 
 ## Open questions about the spec
-- **Are votes that start before a held one "regular voting", in a history with no conflicts?** Here they're an import, and are packed just as they were before, since such a history has to stay as small and as fast as it was. So regular votes below a far later one can still add one 72-byte page after their first 20 starts, and those that fall between held votes take what any import does. To rule that out, the memory would have to be set aside early, which makes those histories larger. With conflicts, rule 6 holds wherever the votes fall.
+- **Are votes that start before a held one "regular voting", in a history with no conflicts?** Here they're an import, and are packed just as they were before, since such a history has to stay as small and as fast as it was. So regular votes below a far later one can still add one 72-byte page after their first 20 starts, and those that fall between held votes take what any import does. To rule that out, the memory would have to be set aside early, which makes those histories larger. With conflicts, regular voting adds nothing wherever it falls.
 
 ## Rules that must always hold
 A vote is *held* if it was recorded, taken in or merged in. Two votes *conflict* if one strictly encloses the other, or they differ and have the same target.
@@ -20,4 +20,3 @@ A vote is *held* if it was recorded, taken in or merged in. Two votes *conflict*
 - "Strictly" applies to both ends, so votes with the same start and different targets don't conflict.
 - Regular voting is votes of one shape at a steady pace, oldest first. The vote that first puts a history in conflict takes memory, wherever it comes.
 - A history is saved and loaded as bytes, and the caller stores them. Bytes that are damaged or cut short are refused whole. An older version needn't read a newer save.
-- Merging in votes that are all held already changes nothing.

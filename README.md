@@ -1,6 +1,6 @@
 # staircase
 
-A compact history of one validator's votes. It refuses a new vote that strictly encloses a recorded one, lies strictly inside one, or differs from one with the same target, and it names that recorded vote. Repeating a vote is allowed.
+A compact history of one validator's votes. It refuses a new vote that strictly encloses a held one, lies strictly inside one, or differs from one with the same target, and it names that held vote. A vote is *held* if it was recorded, taken in or merged in. Repeating a vote is allowed, unless it conflicts with another that's held.
 
 Add it to a program with `stet add PATH_TO_THIS_FOLDER local/staircase`, and keep a `History` for each validator:
 
@@ -29,20 +29,56 @@ fn main() {
 | `Vote.of(start, target)` | Makes a vote from outside input, or returns none if the target comes before the start. |
 | `record(vote)` | Records the vote, or fails with a `Conflict` and changes nothing. |
 | `check(vote)` | Returns `:clear` or `:refused(conflict)`, and records nothing. |
-| `earliest_later(round)` | Of the votes that start after the round, returns the first to end. |
-| `latest_earlier(round)` | Of the votes that start before the round, returns the last to end. |
-| `to_bytes()`, `History.from_bytes(saved)` | Save and load a history, with a checksum. What the first version saved still loads. |
-| `heap_size()` | Says how many bytes the packed runs and any backlog take, without their lists' spare room. |
+| `take_in(vote)` | Holds a vote that's already signed, even if it conflicts, and returns what `check` would have just before. |
+| `merge(other)` | Holds every vote of another history too. Returns a `Clash` of one of mine (`first`) with one of theirs (`second`), or none if no such two conflict. |
+| `find_clash()` | Says whether the history is in conflict: returns a `Clash` of two held votes, or none. |
+| `earliest_later(round)` | Of the votes that start after the round, returns the first to end. If several do, it's the one that starts last. |
+| `latest_earlier(round)` | Of the votes that start before the round, returns the last to end. If several do, it's the one that starts first. |
+| `to_bytes()`, `History.from_bytes(saved)` | Save and load a history, with a checksum. What earlier versions saved still loads. They refuse the save of a history that's in conflict. |
+| `heap_size()` | Says how many bytes the packed runs and any backlog or layers take, without their lists' spare room. |
 
 To guard a signer, `record` the vote, store `to_bytes()` safely, and only then sign. demo/main.stet keeps histories for several validators: `stet build demo/main.stet -o tmp/demo && tmp/demo`.
 
+## Moving between machines
+Stop both machines from signing, and take the newest save of each. Don't copy votes with `record`, which drops just the ones that conflict.
+
+**A save doesn't name its validator, so `merge` can't notice a mix-up.** If you merge in another validator's save, its votes are held for good, and refuse votes that are safe. Worse, the save that you meant is still missing, so votes that conflict with it are cleared. Check whose saves they are first, and keep both.
+
+```stet
+import io
+import local/staircase { History, Vote }
+
+fn main() {
+  // This machine signed 10->11 and 11->12, and the old one signed 10->13.
+  var history = History.from_bytes(io.read("here.votes"))
+  old_machine = History.from_bytes(io.read("old.votes"))
+
+  // Both votes are held either way. This only tells you that a penalty may be coming.
+  if history.merge(old_machine) is some(clash) {
+    Console.print("{clash}")  // vote 11->12 lies inside vote 10->13
+  }
+
+  io.save("merged.votes", history.to_bytes())
+
+  // Recording 12->13 would fail now, since it has the same target as 10->13.
+  next = Vote { start: 12, target: 14 }
+  history.record(next)
+  io.save("merged.votes", history.to_bytes())
+  Console.print("{next} may be signed")
+}
+```
+
+If all you have of a machine is the votes that it signed, `take_in` each of them.
+
 ## How it works
-A vote is clear exactly when its target falls strictly between the *latest earlier target* and the *earliest later target* of its starting round. Both only rise as the round does, so they're staircases. They rise at the same rounds, so they're stored together. Nothing is pruned: a vote from the first round is protected as well as the newest.
+A vote is clear exactly when its target falls strictly between the *latest earlier target* and the *earliest later target* of its starting round. Both only rise as the round does, so they're staircases. Without conflicts they rise at the same rounds, so they're stored together. Nothing is pruned for its age: a vote from the first round is protected as well as the newest.
 
 - **Runs.** A run of regular votes, along with the missed vote or kept start that ends it, usually takes one byte. Any other evenly spaced steps of one shape are a run too, and take a few bytes (src/entries.stet).
 - **Pages.** Those bytes are packed into 64-byte pages, which are searched with vector instructions. They're the same in whatever order the votes came, so saving a history only copies them.
 - **The overlay.** The newest run and step wait outside the pages, so recording a validator's usual next vote only changes one number.
 - **The backlog.** Halfway through a shuffled import there are no runs to speak of, so its votes are kept as two bits a round. They're merged in once few gaps are left, or after 8 new votes. Until then, each save takes a few milliseconds. An import can't tell when it's over, so one with gaps in more than 3% of its rounds may end with a backlog, and at a few times its usual size. Saving and loading the history drops it.
+- **Layers.** Once two held votes conflict, the history is several such sets of stairs, with no conflict inside any, and a check looks at each. The latest votes have one to themselves, so regular voting stays a single run. Layers of a like size are replaced by their innermost and their outermost votes, since no others can decide an answer. Those two sets are also what's saved (src/layers.stet, src/envelopes.stet).
+- **Merging** goes through both histories a run at a time. Runs that overlap at different paces, or conflict all along, go a step at a time, so the time is at worst in proportion to the votes.
 
 ## Speed and size
 These are for 4,000 validators over 250,000 rounds (a billion votes), on one core of an EPYC server with AVX-512. Each misses one vote in a hundred, keeps the start of the vote before for two in a hundred, and has one in a thousand come late and one repeated. To repeat them, run `stet build bench/main.stet -o tmp/bench && tmp/bench 4000 250000`.
@@ -61,30 +97,46 @@ These are for 4,000 validators over 250,000 rounds (a billion votes), on one cor
 
 All that is for votes that usually start one round before their target. Other regular votes take 13 ns each, and 9 to 13 bytes for each that's missed. The worst case is voting that's never regular, at 4 to 6 bytes a vote if the gaps are small. Recording 250,000 such votes takes 30 ns each in order, 280 ns newest first and 470 ns shuffled.
 
-## What's proved
-These hold for every history that the package can build, for every round up to 2^64 - 1, and for votes in any order. They're proved of the code that runs, with its shortcuts, bytes and vector searches. The claims are in staircase.stet and proved.stet, in terms of a list of every recorded vote that only proofs have.
+A history in conflict is slower and larger. These are for one validator and 250,000 votes:
 
-- `check` refuses a vote exactly when it strictly encloses a recorded one, lies strictly inside one, or differs from one with the same target. So a recorded vote can always be repeated.
-- A refusal names a vote that was recorded, and says truly how the two conflict.
-- `record` fails exactly when `check` refuses, and then leaves the history as it was. Otherwise the vote is recorded, and no other is lost or made up.
-- A history never holds two votes that conflict, even one that was loaded from made-up bytes.
-- `earliest_later` and `latest_earlier` return the recorded vote that the table above says, and none only if there's none.
-- What `to_bytes` wrote always loads, and the loaded history refuses just the votes that the saved one did. It has no vote that wasn't recorded. Of the votes that share a start, only the first and the last to end are saved, since they stand for those between.
+| | |
+|-|-|
+| Merge two histories of usual votes | 1 ms, or 4 to 6 ms if they conflict |
+| Record a usual vote | 110 ns |
+| Save it, or `find_clash` | 1 to 2 ms |
+| Its size, with usual votes | Up to about three times what it would be |
+| One long vote around regular ones | Under 1 KB of heap, and 29 bytes saved |
+| Take in votes that all conflict with each other | 0.2 s in all, and then 0.1 µs a check |
+| Take in random votes, most of which conflict | 0.4 s in all, and then 1 µs a check |
+
+## What's proved
+These hold for every history that the package can build, for every round up to 2^64 - 1, and for votes in any order. They're proved of the code that runs, with its shortcuts, bytes and vector searches. The claims are in staircase.stet and proved.stet, in terms of a list of every held vote that only proofs have.
+
+- `check` refuses a vote exactly when it strictly encloses a held one, lies strictly inside one, or differs from one with the same target. So a held vote can be repeated, unless it conflicts with another.
+- A refusal names a vote that's held, and says truly how the two conflict.
+- `record` fails exactly when `check` refuses, and then leaves the history as it was. Otherwise the vote is held, and no other is lost or made up. It never puts a history in conflict.
+- `take_in` always holds the vote, and answers just as `check` would have. `merge` holds every vote of both. Neither loses a vote or makes one up.
+- `merge` reports a clash exactly when a vote of mine conflicts with one of theirs, and `find_clash` exactly when two held votes do. A clash names such votes, and says truly how they conflict.
+- `earliest_later` and `latest_earlier` return the held vote that the table above says, ties included, and none only if there's none.
+- Two histories that hold the same votes refuse the same ones and have the same staircases, however the votes came.
+- What `to_bytes` wrote always loads. The loaded history refuses just the votes that the saved one did, has the same staircases, and is in conflict just if that was. It has no vote that wasn't held. Of the votes that share a start, only the first and the last to end are saved, since they stand for those between. With conflicts, a vote may be left out if one that's saved is within it and another is around it.
+- The new form is written just when a history is in conflict. Bytes in an earlier form never load with a conflict, even if they were made up.
 - Bytes only load if they end with the right checksum.
-- `check`, `earliest_later`, `latest_earlier` and `from_bytes` always end and never panic, whatever they're given. The same is true of `record` and `to_bytes`, unless a count of pages, bytes or votes overflows 64 bits. Those counts are checked at run time.
+- `check`, `merge`, `find_clash`, `earliest_later`, `latest_earlier` and `from_bytes` always end and never panic, whatever they're given. The same is true of `record`, `take_in` and `to_bytes`, unless a count of pages, bytes or votes overflows 64 bits. Those counts are checked at run time.
 
 The proofs take the claims of Stet's standard library as given, including its CRC-32 and varints, and assume that memory doesn't run out. They say nothing about time or size, or about how you store the bytes: an older save loads as well as the newest, and lacks the votes since. A save doesn't name its validator either, so another's loads too.
 
-To read them, start with src/model.stet, which treats a history as a list of steps, and src/format.stet, which says what any bytes mean. Each layer claims what it does to that list. src/short.stet, src/sheets.stet and src/proofs/ have the lemmas.
+To read them, start with src/model.stet, which treats a history as a list of steps, and src/format.stet, which says what any bytes mean. Each module claims what it does to that list. src/short.stet, src/sheets.stet and src/proofs/ have the lemmas.
 
 ## What's only tested
-- Regular voting takes no pages in order, and at most one if it's shuffled. It doesn't keep any history growing, though its first few votes may add a page or merge a backlog, and a save takes a few bytes to count them.
+- Regular voting takes no pages in order, and at most one if it's shuffled. Past its first 20 starts it adds no memory, with or without conflicts, though a save takes a few bytes to count the votes. In a history with no conflicts, that's for votes that come after all the held ones: NOTES.md has a question about the others.
 - Filling in gaps gives memory back, and a history holds little more than `heap_size` says.
 - Recording a vote takes little more work in a history that's a hundred times as long.
-- The same votes are saved as the same bytes, in whatever order they came, and the saved form stays as it is.
+- Merging the same history again doesn't make mine grow, and one long vote around regular ones takes under 2 KB.
+- The same votes are saved as the same bytes, however they came, and both saved forms stay as they are. The reader of the earlier forms refuses the new one.
 - A history in the first version's form loads with the votes that it had. Only its loading safely, with no two votes in conflict, is proved.
 - A saved history that was cut short or changed is refused. That rests on the checksum, which can't stop a deliberate change.
 - Which vote a refusal names, if several conflict: the first to end of those that start later, or else the last to end.
 - A shuffled import starts a backlog, which ends if no gaps are left, and usual votes meet the shortcuts' conditions. Those are only for speed, and it's the benchmark that shows what they save.
 
-The tests also compare whole histories with a plain list of every vote (tests/plain.tests), and test/load.sh checks a billion votes on the built code.
+The tests also compare whole histories with a plain list of every vote (tests/plain.tests), and test/load.sh checks a billion votes on the built code, and merges and takes in 250,000.

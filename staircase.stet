@@ -18,12 +18,11 @@ import ./src/stairs { Stairs, closed }
 import ./src/store as stores { Store }
 import ./src/votes { is_penalized, is_truthful }
 
-pub type Clash = votes.Clash
-
 pub type Round = votes.Round
 pub type Vote = votes.Vote
 pub type Reason = votes.Reason
 pub type Conflict = votes.Conflict
+pub type Clash = votes.Clash
 pub type LoadError = saving.LoadError
 
 pub type Verdict = clear | refused(Conflict)
