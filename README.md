@@ -129,7 +129,7 @@ The proofs take the claims of Stet's standard library as given, including its CR
 To read them, start with src/model.stet, which treats a history as a list of steps, and src/format.stet, which says what any bytes mean. Each module claims what it does to that list. src/short.stet, src/sheets.stet and src/proofs/ have the lemmas.
 
 ## What's only tested
-- Regular voting takes no pages in order, and at most one if it's shuffled. Past its first 20 starts it adds no memory, with or without conflicts, though a save takes a few bytes to count the votes. In a history with no conflicts, that's for votes that come after all the held ones: NOTES.md has a question about the others.
+- Regular voting takes no pages in order, and at most one if it's shuffled. Past its first 20 starts it adds no memory, with or without conflicts, though a save takes a few bytes to count the votes. In a history with no conflicts, that's for votes that come after all the held ones, since the others are an import.
 - Filling in gaps gives memory back, and a history holds little more than `heap_size` says.
 - Recording a vote takes little more work in a history that's a hundred times as long.
 - Merging the same history again doesn't make mine grow, and one long vote around regular ones takes under 2 KB.

@@ -174,7 +174,7 @@ test "past its first 20 starts, regular voting adds no memory" (
   }
 }
 
-// NOTES.md has a question about this.
+// These count as an import, since they start before a held vote.
 test "regular votes below a far later one add a page at most" (
   seed: u64,
   span: Small,
