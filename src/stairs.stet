@@ -360,6 +360,25 @@ pub fn Stairs.add(edit self, vote: Vote) {
   prove @steps() == with_vote(steps, vote)
 }
 
+// Removes the vote with the latest target, and returns it. If it shares its start, its step doesn't
+// say which vote is then the latest, so that one's target has to be given.
+pub fn Stairs.take_back(edit self, overtaken: Round) -> Vote {
+  newest = @overlay.newest()
+  before = @neighbors(newest.start, @open_end()).latest_earlier
+  last = @overlay.top.take() else @pop()
+
+  // A writer that has given up a step may not know the one before, so that one goes on top.
+  if last.earliest < last.latest {
+    @overlay.top = Step { ..last, latest: overtaken }
+  } else if before is some(vote) {
+    @overlay.top = @pop_by_rewriting(vote.start)
+  } else {
+    self = Stairs.new()
+  }
+
+  newest
+}
+
 // The vote with the latest target.
 pub fn Stairs.newest(self, streak_end: Round) -> Vote? {
   spec steps = @steps_to(streak_end)
@@ -598,18 +617,19 @@ fn Stairs.pop(edit self) -> Step {
     return writer.last_shape.first_step(writer.end)
   }
 
-  @pop_by_rewriting()
+  @pop_by_rewriting(@overlay.writer.last_start())
 }
 
-fn Stairs.pop_by_rewriting(edit self) -> Step {
-  proved require @is_valid() and @overlay.top is none and @steps().size > 0
+fn Stairs.pop_by_rewriting(edit self, last_start: Round) -> Step {
+  proved require @is_intact() and @overlay.top is none
+  proved require @steps().last() is some(last) and last.start == last_start
   claim never panics
   claim @is_joined() and @overlay.top is none and @shelves.origin() == (old @shelves).origin()
   claim @steps() + [result.exact()] == (old self).steps()
 
   proof parts(self)
   proof model.rising_ends(@steps())
-  from = Mark.before(@shelves, @overlay.writer.last_start())
+  from = Mark.before(@shelves, last_start)
   proof marks.around(from, @shelves)
   proof at_place(@shelves, from.place)
   proof marks.done_ends(from, @shelves)

@@ -1,3 +1,7 @@
+import random
+
+import ./helpers { saved_form, some_runs, stairs_of }
+
 type Start = u64 where it < 40
 type Extra = u64 where it < 3
 
@@ -40,4 +44,21 @@ test "the shortcuts are taken for usual votes" {
   _ = stairs.write_entries(end, edit entries)
   loaded.push(Run { first: Step { start: 0, earliest: 2, latest: 2 } })
   expect loaded.copy_usual(entries, edit at) is not none and at > pages.capacity / 2
+}
+
+test "stairs that give a vote back are like those that never had it" (seed: u64) {
+  var rng = random.new(seed), stairs = Stairs.new()
+  votes = some_runs(edit rng)
+  for index, vote in votes {
+    overtaken = stairs.newest(stairs.open_end())?.target else 0
+    stairs.add(vote)
+    if rng.chance(0.5) { continue }
+
+    expect stairs.take_back(overtaken) == vote
+    expect stairs.newest(stairs.open_end()) == votes.get(index - 1)
+    expect saved_form(stairs) == saved_form(stairs_of(votes[..index]))
+    stairs.add(vote)
+  }
+
+  expect saved_form(stairs) == saved_form(stairs_of(votes))
 }
