@@ -36,9 +36,12 @@ type Body = single(Store) | layered(Box<Layers>)
 // The body is boxed so that the streaks of thousands of histories stay in the processor's cache.
 pub type History {
   streak_end: Round,
+  // While the last vote that was recorded can be taken back, this is the target that it overtook.
+  // The body may have dropped that one, if the two votes share their start.
+  overtaken: Round? = none,
   body: Box<Body>,
-  // Every vote that's held: loaded, recorded, taken in or merged in. Only proofs have this list, so
-  // it takes no memory.
+  // Every vote that's held: loaded, recorded, taken in or merged in, and not taken back. Only
+  // proofs have this list, so it takes no memory.
   pub readonly recorded: ProofOnly<List<Vote>>,
 }
   // Each of those is stored, or has one stored vote within it and one around it. No other is
@@ -160,6 +163,7 @@ pub inline fn History.record(edit self, vote: Vote) fails Conflict {
 
   if vote.start == @streak_end and vote.target - vote.start == 1 {
     proof if @body.value is :single(store) { stores.streak_grows(store, @streak_end, vote) }
+    @overtaken = @streak_end
     @streak_end = vote.target
     @recorded = proof_only(@recorded + [vote])
   } else {
@@ -180,6 +184,7 @@ fn History.break_streak(edit self, vote: Vote) fails Conflict {
   }
 
   if edit @body.value is :single(store) and store.try_add_usual(vote, @streak_end) {
+    @overtaken = @streak_end
     @streak_end = vote.target
     @recorded = proof_only(@recorded + [vote])
   } else {
@@ -199,8 +204,14 @@ fn History.record_unusual(edit self, vote: Vote) fails Conflict {
     stores.clear_of_all(store, @streak_end, @recorded, vote)
   }
 
-  if not (@body.value is :single(store) and store.is_behind(vote, @streak_end)) {
+  overtaken: Round? = match @body.value {
+    :single(store) => store.overtaken_by(vote, @streak_end)
+    :layered(_) => none
+  }
+
+  if overtaken is none {
     if edit @body.value is :single(store) and store.try_add_old(vote, edit @streak_end) {
+      @overtaken = none
       @recorded = proof_only(@recorded + [vote])
       return
     }
@@ -213,7 +224,22 @@ fn History.record_unusual(edit self, vote: Vote) fails Conflict {
     :layered(layers) => layers.add(vote)
   }
 
+  @overtaken = overtaken
   @recorded = proof_only(@recorded + [vote])
+}
+
+// Removes the vote that the last successful `record` added, and returns it. This is for when its
+// save couldn't be stored. Never call it once the signer has been given that vote.
+//
+// It returns none, and changes nothing, unless that vote ended after every held one, which a late
+// vote or a repeat doesn't. It also does after a `take_back`, a `take_in`, a `merge` or a load.
+pub fn History.take_back(edit self) -> Vote? {
+  overtaken = try @overtaken
+  :single(store) = edit @body.value else return none
+  vote = store.take_back(overtaken, edit @streak_end)
+  @overtaken = none
+  @recorded = proof_only(@recorded[..@recorded.size - 1])
+  vote
 }
 
 // Holds a vote that's already signed, even if it conflicts, and returns what `check` would have
@@ -233,10 +259,12 @@ pub fn History.take_in(edit self, vote: Vote) -> Verdict {
     }
 
     if edit @body.value is :layered(layers) { layers.add(vote) }
+    @overtaken = none
     @recorded = proof_only(@recorded + [vote])
     return :refused(conflict)
   }
 
+  @overtaken = none
   :clear
 }
 
@@ -249,6 +277,7 @@ pub fn History.merge(edit self, other: History) -> Clash? {
   claim (result is not none) == have_conflict(old @recorded, other.recorded)
   claim if result is some(clash) { is_real(clash, old @recorded, other.recorded) }
 
+  @overtaken = none
   if @try_merge_stores(other) { return none }
 
   (mine, theirs) = (@envelope(), other.envelope())

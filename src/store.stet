@@ -66,6 +66,13 @@ pub inline fn Store.is_behind(self, vote: Vote, streak_end: Round) -> Bool {
   vote.follows(newest)
 }
 
+// If the store is behind the vote, returns what `take_back` would need once the vote is added. It's
+// the latest target so far, or 0 if there's none.
+pub inline fn Store.overtaken_by(self, vote: Vote, streak_end: Round) -> Round? {
+  if not @is_behind(vote, streak_end) { return none }
+  @stairs.newest(streak_end)?.target else 0
+}
+
 // Adds a vote of one round that comes late, is repeated or comes just before the first, if it's
 // quick to do and plain that it conflicts with nothing. Otherwise returns false.
 pub inline fn Store.try_add_old(edit self, vote: Vote, edit streak_end: Round) -> Bool {
@@ -139,6 +146,16 @@ pub fn Store.add(edit self, vote: Vote, streak_end: Round) -> Round {
   // The vote may have closed the last gaps.
   is_needed = @tally < most_new_votes and @backlog is some(held) and held.is_worth_keeping()
   if is_needed { closed } else { @end_backlog() }
+}
+
+// Removes the vote that was just added, which the store had been behind, and returns it.
+pub fn Store.take_back(edit self, overtaken: Round, edit streak_end: Round) -> Vote {
+  // A backlog's rounds each need a later step, which may be the one that's going.
+  if @backlog is not none { streak_end = @end_backlog() }
+  @stairs.extend_to(streak_end)
+  vote = @stairs.take_back(overtaken)
+  streak_end = @stairs.open_end()
+  vote
 }
 
 // Starts a backlog if many rounds are missed, and it wouldn't take much more than the pages do.
