@@ -204,9 +204,9 @@ fn History.record_unusual(edit self, vote: Vote) fails Conflict {
     stores.clear_of_all(store, @streak_end, @recorded, vote)
   }
 
-  overtaken: Round? = match @body.value {
+  overtaken = match @body.value {
     :single(store) => store.overtaken_by(vote, @streak_end)
-    :layered(_) => none
+    :layered(layers) => layers.overtaken_by(vote)
   }
 
   if overtaken is none {
@@ -235,8 +235,11 @@ fn History.record_unusual(edit self, vote: Vote) fails Conflict {
 // vote or a repeat doesn't. It also does after a `take_back`, a `take_in`, a `merge` or a load.
 pub fn History.take_back(edit self) -> Vote? {
   overtaken = try @overtaken
-  :single(store) = edit @body.value else return none
-  vote = store.take_back(overtaken, edit @streak_end)
+  vote = match edit @body.value {
+    :single(store) => store.take_back(overtaken, edit @streak_end)
+    :layered(layers) => layers.take_back(overtaken)
+  }
+
   @overtaken = none
   @recorded = proof_only(@recorded[..@recorded.size - 1])
   vote

@@ -96,6 +96,24 @@ fn envelope_of(layers: [Stairs], last: Stairs) -> Envelope {
   envelope
 }
 
+// If the vote starts no earlier than every vote here, and ends later, returns what `take_back`
+// would need once it's added. That's the latest recent target, or 0 if there's none.
+pub fn Layers.overtaken_by(self, vote: Vote) -> Round? {
+  if not is_behind(@recent, vote) or @settled.any(layer => not is_behind(layer, vote)) {
+    return none
+  }
+
+  @recent.newest(@recent.open_end())?.target else 0
+}
+
+fn is_behind(layer: Stairs, vote: Vote) -> Bool {
+  vote.follows(layer.newest(layer.open_end()) else return true)
+}
+
+// Removes the vote that was just added, which overtook all the others, and returns it. Only the
+// next vote could have settled it, so no vote has been dropped for its sake.
+pub fn Layers.take_back(edit self, overtaken: Round) -> Vote { @recent.take_back(overtaken) }
+
 pub fn Layers.add(edit self, vote: Vote) {
   proved require @is_valid()
   claim @is_valid() and every other: Vote {

@@ -1,6 +1,6 @@
 // Taking back a vote that was recorded and never signed.
 
-import staircase { Conflict, History, Reason, Round, Vote }
+import staircase { Clash, Conflict, History, Reason, Round, Vote }
 
 fn vote(start: Round, target: Round) -> Vote { Vote { start, target } }
 
@@ -100,4 +100,35 @@ test "the last of 250,000 regular votes can be taken back, and recorded again" {
   history.record(vote(249_999, 250_000))
   history.record(vote(250_000, 250_001))
   expect history.to_bytes() == recorded(rounds).to_bytes()
+}
+
+fn taken_in(rounds: [(Round, Round)]) -> History {
+  var history = History.new()
+  for (start, target) in rounds { _ = history.take_in(vote(start, target)) }
+  history
+}
+
+test "a vote can be taken back from a history that's in conflict" {
+  var history = taken_in([(1, 4), (2, 3)])
+  history.record(vote(4, 5))
+  expect refusal(history, 3, 5) == (:same_target, vote(4, 5))
+  expect history.take_back() == vote(4, 5)
+  expect refusal(history, 3, 5) is none
+  expect history.find_clash() == Clash { first: vote(1, 4), reason: :encloses, second: vote(2, 3) }
+}
+
+test "there too, the votes that shared its start are as they were" {
+  signed: List<(Round, Round)> = [(5, 20), (10, 11), (10, 13)]
+  var history = taken_in(signed)
+  history.record(vote(10, 21))
+  expect history.take_back() == vote(10, 21)
+  expect history.latest_earlier(11) == vote(5, 20)
+  expect history.to_bytes() == taken_in(signed).to_bytes()
+}
+
+test "there too, a vote is late if it ends before any held one" {
+  var history = taken_in([(10, 30), (20, 21), (1, 2)])
+  history.record(vote(2, 3))
+  expect history.take_back() is none
+  expect refusal(history, 1, 3) == (:same_target, vote(2, 3))
 }
