@@ -174,6 +174,38 @@ test "past its first 20 starts, regular voting adds no memory" (
   }
 }
 
+test "nor does it if some of its votes are taken back and recorded again" (
+  seed: u64,
+  past: Past,
+  is_in_conflict: Bool,
+  span: Small,
+  width: Small,
+  gap: Small,
+) {
+  set_time_limit(120s)
+  var rng = random.new(seed), history = history_after(past), heap_size = 0
+  if is_in_conflict { _ = history.take_in(Vote { start: 100, target: 200 }) }
+  take_in_all(
+    edit history,
+    regular_votes(7000 + rng.below(400), 1, [1])[7000..].filter(_ => rng.chance(0.7)),
+  )
+
+  for index in 0..200 {
+    start = Round(10_000 + index * (width + 1 + gap))
+    for extra in 0..=width {
+      vote = Vote { start, target: start + Round(span + extra) }
+      history.record(vote)
+      if rng.chance(0.1) {
+        expect history.take_back() == vote
+        history.record(vote)
+      }
+
+      if index < 20 { heap_size = history.heap_size() }
+      expect history.heap_size() <= heap_size
+    }
+  }
+}
+
 // These count as an import, since they start before a held vote.
 test "regular votes below a far later one add a page at most" (
   seed: u64,

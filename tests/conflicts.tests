@@ -79,7 +79,7 @@ test "every three votes within five rounds agree with the plain version when the
 
 type Start = u64 where it < 60
 type Span = u64 where it < 8
-type Call = record(Start, Span) | take_in(Start, Span) | reload | merge | swap
+type Call = record(Start, Span) | take_in(Start, Span) | take_back | reload | merge | swap
 
 test "any calls on two histories agree with the plain version" (calls: List<Call>) {
   var pair = Pair {}, other = Pair {}
@@ -87,6 +87,7 @@ test "any calls on two histories agree with the plain version" (calls: List<Call
     match call {
       :record(start, span) => pair.offer(vote(start, start + span))
       :take_in(start, span) => pair.take_in(vote(start, start + span))
+      :take_back => pair.take_back()
       :reload => pair.save_and_load()
       :merge => pair.merge(other)
       :swap => swap(edit pair, edit other)

@@ -41,7 +41,11 @@ fn plain_witness(vote: Vote, recorded: [Vote]) -> Vote? {
 }
 
 // A history, and the plain list that it has to agree with.
-pub data Pair { history: History = History.new(), recorded: List<Vote> = [] }
+pub data Pair {
+  history: History = History.new(),
+  recorded: List<Vote> = [],
+  chance: Vote? = none,  // The vote that can be taken back.
+}
 
 pub fn Pair.expect_same_verdict(self, vote: Vote) {
   match @history.check(vote) {
@@ -71,7 +75,14 @@ pub fn Pair.offer(edit self, vote: Vote) {
   }
 
   expect is_allowed
+  is_late = @recorded.any(other => vote.target < other.target)
+  @chance = if is_late or @recorded.has(vote) { none } else { vote }
   @recorded.push(vote)
+}
+
+pub fn Pair.take_back(edit self) {
+  expect @history.take_back() == @chance
+  if @chance.take() is some(taken) { @recorded.retain(vote => vote != taken) }
 }
 
 pub fn Pair.take_in(edit self, vote: Vote) {
@@ -79,14 +90,19 @@ pub fn Pair.take_in(edit self, vote: Vote) {
   verdict = @history.check(vote)
   expect @history.take_in(vote) == verdict
   @recorded.push(vote)
+  @chance = none
 }
 
 pub fn Pair.merge(edit self, other: Pair) {
   expect_true_answer(@history.merge(other.history), @recorded, other.recorded)
   @recorded.extend(other.recorded)
+  @chance = none
 }
 
-pub fn Pair.save_and_load(edit self) { @history = History.from_bytes(@history.to_bytes()) }
+pub fn Pair.save_and_load(edit self) {
+  @history = History.from_bytes(@history.to_bytes())
+  @chance = none
+}
 
 // Compares the two at both ends of every held vote, and one round to each side.
 pub fn Pair.expect_agreement(self) {

@@ -1,6 +1,9 @@
 // Taking back a vote that was recorded and never signed.
 
+import random
 import staircase { Clash, Conflict, History, Reason, Round, Vote }
+
+import ./plain { Pair }
 
 fn vote(start: Round, target: Round) -> Vote { Vote { start, target } }
 
@@ -131,4 +134,81 @@ test "there too, a vote is late if it ends before any held one" {
   history.record(vote(2, 3))
   expect history.take_back() is none
   expect refusal(history, 1, 3) == (:same_target, vote(2, 3))
+}
+
+// The bytes of a history that was given just these votes, and took nothing back.
+fn saved_form(votes: [Vote]) -> List<u8> {
+  taken_in(votes.map(held => (held.start, held.target))).to_bytes()
+}
+
+test "after any three votes within five rounds, taking back agrees with the plain version" {
+  set_time_limit(120s)
+  first_round = each(0, u64.max_value() - 4)
+  var votes = List<Vote>()
+  for target in Round(0)..5 {
+    for start in 0..=target { votes.push(vote(first_round + start, first_round + target)) }
+  }
+
+  for number in 0..votes.size.pow(2) {
+    var pair = Pair {}
+    pair.take_in(votes[number % votes.size])
+    pair.take_in(votes[number / votes.size])
+    for third in votes {
+      var longer = copy pair
+      longer.offer(third)
+      longer.take_back()
+      longer.expect_agreement()
+      expect longer.history.to_bytes() == saved_form(longer.recorded)
+    }
+  }
+}
+
+// A validator's next vote. It's usually a round on from the last, and now and then it changes pace.
+fn next_vote(edit rng: random.Rng, last: Vote, edit pace: (Round, Round)) -> Vote {
+  if rng.chance(0.2) {
+    pace = if rng.chance(0.5) { (1, 1) } else { (Round(rng.between(1, 40)), Round(rng.below(3))) }
+  }
+
+  target = last.target + pace.0
+  if rng.chance(0.1) { return vote(last.start, target) }
+  vote(max(last.start, target.saturating_sub(pace.1)), target)
+}
+
+type Past = empty | half_imported | in_conflict
+
+// Half an import leaves a backlog.
+fn pair_after(edit rng: random.Rng, past: Past) -> Pair {
+  var votes = List.filled_by(2000, index => vote(Round(index), Round(index + 1)))
+  rng.shuffle(edit votes)
+  votes.truncate(match past {
+    :empty => 0
+    :half_imported => 1000
+    :in_conflict => 100
+  })
+
+  if past is :in_conflict { votes.push(vote(5, 1990)) }
+  Pair { history: taken_in(votes.map(held => (held.start, held.target))), recorded: votes }
+}
+
+// There are enough votes for several pages, so some are taken back at the edge of one.
+test "a long career with failed stores agrees with the plain version" (seed: u64, past: Past) {
+  set_time_limit(120s)
+  var rng = random.new(seed), pair = pair_after(edit rng, past)
+  var last = vote(1999, 2000), pace: (Round, Round) = (1, 1)
+  for _ in 0..200 {
+    next = next_vote(edit rng, last, edit pace)
+    (saved, count) = (pair.history.to_bytes(), pair.recorded.size)
+    pair.offer(next)
+    if rng.chance(0.05) {
+      pair.offer(vote(last.start - Round(rng.below(2)), last.target))
+    }
+
+    if rng.chance(0.01) { pair.save_and_load() }
+    if rng.chance(0.4) { pair.take_back() }
+    pair.expect_same_staircases(next.start + 1)
+    if pair.recorded.size == count { expect pair.history.to_bytes() == saved }
+    if pair.recorded.has(next) { last = next }
+  }
+
+  expect pair.history.to_bytes() == saved_form(pair.recorded)
 }
