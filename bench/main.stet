@@ -174,6 +174,33 @@ fn time_imports(name: Str, count: Int, order: Order, make_votes: fn(Int) -> List
   Console.print("the last packs into {packed} bytes")
 }
 
+// Takes a new vote back from copies of a history, since each only gives one back.
+fn time_taking_back(name: Str, history: History) {
+  end = history.latest_earlier(u64.max_value())?.target else 0
+  next = Vote { start: end, target: end + 1 }
+  var copies = List.filled(20, history)
+  for edit retrying in copies { retrying.record(next) }
+  timed("take back, {name}", () => {
+    for edit retrying in copies {
+      if retrying.take_back() != next { panic("the vote wasn't taken back") }
+    }
+
+    copies.size
+  })
+
+  if copies[0].to_bytes() != history.to_bytes() { panic("taking back changed the other votes") }
+}
+
+fn time_failed_stores(rounds: Int) {
+  var rng = random.new(7), votes = votes_of(0, rounds), history = history_of(votes)
+  time_taking_back("after usual votes", history)
+  time_taking_back("after irregular votes", history_of(irregular_votes(rounds)))
+  _ = history.take_in(Vote { start: 500, target: 600 })
+  time_taking_back("in conflict", history)
+  rng.shuffle(edit votes)
+  time_taking_back("halfway through an import", history_of(votes[..votes.size / 2]))
+}
+
 // Each of a validator's two machines has most of its votes.
 fn time_merges(rounds: Int) {
   var rng = random.new(5)
@@ -247,6 +274,7 @@ fn main() -> u8 {
       time_imports("irregular votes", 1, order, _ => irregular_votes(rounds))
     }
 
+    time_failed_stores(rounds)
     time_merges(rounds)
     time_conflicts(rounds)
     return 0
