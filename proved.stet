@@ -2,7 +2,7 @@
 
 import ./src/model
 import ./src/saving
-import ./staircase { History, Round, Vote, conflicts, have_conflict }
+import ./staircase { History, Round, Vote, conflicts, ends_after, have_conflict }
 
 // I can always repeat a vote, unless it conflicts with another that I hold.
 pub proof fn repeats_are_clear(history: History, vote: Vote) {
@@ -18,6 +18,18 @@ pub fn recording_adds_no_conflict(take history: History, vote: Vote) -> Bool {
   was_in_conflict = history.find_clash() is not none
   history.record(vote) catch _ {}
   was_in_conflict == (history.find_clash() is not none)
+}
+
+// Taking back undoes a recording that was neither late nor a repeat, and otherwise does nothing.
+pub fn taking_back_undoes_recording(edit history: History, vote: Vote) -> Vote? {
+  spec before = old history.recorded
+  claim if succeeds and ends_after(vote, before) { result == vote and history.recorded == before }
+  claim if succeeds and not ends_after(vote, before) {
+    result is none and history.recorded == before + [vote]
+  }
+
+  history.record(vote)
+  history.take_back()
 }
 
 // My answers depend only on which votes I hold, and not on their order or how they came.
@@ -76,6 +88,19 @@ pub fn signs_safely(take history: History, first: Vote, second: Vote) -> Bool {
   proof saved_votes_stand_in(saved, history.recorded)
   restarted.record(second) catch _ { return true }
   are_harmless(first, second)
+}
+
+// Nor does taking back the recording after it, even if that was the signed vote again, and however
+// often I call it.
+pub fn takes_back_safely(take history: History, signed: Vote, unsigned: Vote, next: Vote) -> Bool {
+  claim result
+
+  history.record(signed) catch _ { return true }
+  history.record(unsigned) catch _ { return true }
+  _ = history.take_back()
+  _ = history.take_back()
+  history.record(next) catch _ { return true }
+  are_harmless(signed, next)
 }
 
 // Nor does a move get me penalized again for a vote that the old machine signed, whatever else the

@@ -51,6 +51,25 @@ pub type History {
     :layered(layers) => @streak_end == closed and layers.is_valid() and layers.stand_for(@recorded)
   }
 
+  // A vote that can be taken back is the last of them, and came after all the others.
+  claim if @overtaken is some(round) {
+    earlier = but_last(@recorded)
+    @recorded.last() is some(vote) and model.follows_all(vote, earlier) and match @body.value {
+      :single(_) => model.is_latest_target(round, earlier)
+      :layered(layers) => layers.can_give_back(vote, round, earlier)
+    }
+  }
+
+spec fn but_last(votes: [Vote]) -> [Vote] { votes[..max(votes.size - 1, 0)] }
+
+// Whether `take_back` would return a vote.
+pub spec fn History.can_take_back(self) -> Bool { @overtaken is not none }
+
+// Whether a vote is neither late nor a repeat.
+pub spec fn ends_after(vote: Vote, recorded: [Vote]) -> Bool {
+  every other in recorded { other.target < vote.target }
+}
+
 // Whether a vote strictly encloses one of these, lies strictly inside one, or differs from one with
 // the same target.
 pub spec fn conflicts(vote: Vote, recorded: [Vote]) -> Bool {
@@ -73,14 +92,14 @@ pub spec fn is_real(clash: Clash, mine: [Vote], theirs: [Vote]) -> Bool {
 }
 
 pub fn History.new() -> History {
-  claim result.recorded == []
+  claim result.recorded == [] and not result.can_take_back()
 
   History.of(Stairs.new())
 }
 
 fn History.of(take stairs: Stairs) -> History {
   proved require stairs.is_valid()
-  claim result.recorded == model.corners(stairs.steps())
+  claim result.recorded == model.corners(stairs.steps()) and not result.can_take_back()
   claim not have_conflict(result.recorded, result.recorded)
 
   proof model.kept_votes_agree(stairs.steps())
@@ -92,7 +111,7 @@ fn History.of(take stairs: Stairs) -> History {
 
 fn History.of_layers(take layers: Layers, recorded: ProofOnly<List<Vote>>) -> History {
   proved require layers.is_valid() and layers.stand_for(recorded)
-  claim result.recorded == recorded
+  claim result.recorded == recorded and not result.can_take_back()
 
   History { streak_end: closed, body: Box.of(:layered(Box.of(layers))), recorded }
 }
@@ -160,9 +179,14 @@ pub inline fn History.record(edit self, vote: Vote) fails Conflict {
   }
 
   claim if succeeds { @recorded == old @recorded + [vote] }
+  claim if succeeds { @can_take_back() == ends_after(vote, old @recorded) }
 
   if vote.start == @streak_end and vote.target - vote.start == 1 {
-    proof if @body.value is :single(store) { stores.streak_grows(store, @streak_end, vote) }
+    proof if @body.value is :single(store) {
+      stores.streak_grows(store, @streak_end, vote)
+      stores.last_step_leads(store, @streak_end, @recorded, vote)
+    }
+
     @overtaken = @streak_end
     @streak_end = vote.target
     @recorded = proof_only(@recorded + [vote])
@@ -178,9 +202,11 @@ fn History.break_streak(edit self, vote: Vote) fails Conflict {
   }
 
   claim if succeeds { @recorded == old @recorded + [vote] }
+  claim if succeeds { @can_take_back() == ends_after(vote, old @recorded) }
 
   proof if @body.value is :single(store) {
     stores.clear_of_all(store, @streak_end, @recorded, vote)
+    stores.last_step_leads(store, @streak_end, @recorded, vote)
   }
 
   if edit @body.value is :single(store) and store.try_add_usual(vote, @streak_end) {
@@ -199,11 +225,14 @@ fn History.record_unusual(edit self, vote: Vote) fails Conflict {
   }
 
   claim if succeeds { @recorded == old @recorded + [vote] }
+  claim if succeeds { @can_take_back() == ends_after(vote, old @recorded) }
 
   proof if @body.value is :single(store) {
     stores.clear_of_all(store, @streak_end, @recorded, vote)
+    stores.last_step_leads(store, @streak_end, @recorded, vote)
   }
 
+  proof if @body.value is :layered(layers) { layering.stored_votes_lead(layers, @recorded, vote) }
   overtaken = match @body.value {
     :single(store) => store.overtaken_by(vote, @streak_end)
     :layered(layers) => layers.overtaken_by(vote)
@@ -234,14 +263,26 @@ fn History.record_unusual(edit self, vote: Vote) fails Conflict {
 // It returns none, and changes nothing, unless that vote ended after every held one, which a late
 // vote or a repeat doesn't. It also does after a `take_back`, a `take_in`, a `merge` or a load.
 pub fn History.take_back(edit self) -> Vote? {
+  claim never panics
+  claim terminates
+  claim (result is not none) == (old self).can_take_back() and not @can_take_back()
+  claim if result is some(vote) {
+    old @recorded == @recorded + [vote] and not @recorded.has(vote)
+  } else {
+    identical(self, old self)
+  }
+
   overtaken = try @overtaken
+  earlier: ProofOnly<List<Vote>> = proof_only(but_last(@recorded))
+  added: ProofOnly<Vote> = proof_only(@recorded[@recorded.size - 1])
+  prove @recorded == earlier + [added]
   vote = match edit @body.value {
-    :single(store) => store.take_back(overtaken, edit @streak_end)
-    :layered(layers) => layers.take_back(overtaken)
+    :single(store) => store.take_back(overtaken, edit @streak_end, earlier, added)
+    :layered(layers) => layers.take_back(overtaken, earlier, added)
   }
 
   @overtaken = none
-  @recorded = proof_only(@recorded[..@recorded.size - 1])
+  @recorded = earlier
   vote
 }
 
@@ -251,7 +292,7 @@ pub fn History.take_in(edit self, vote: Vote) -> Verdict {
   // The exceptions are `record`'s.
   claim never panics except [counts.plus, Shelves.heap_size, Store.could_use_backlog]
   claim terminates
-  claim @recorded == old @recorded + [vote]
+  claim @recorded == old @recorded + [vote] and not @can_take_back()
   claim (result is :refused(_)) == conflicts(vote, old @recorded)
   claim if result is :refused(conflict) { is_fair(conflict, vote, old @recorded) }
   claim result == (old self).check(vote)
@@ -276,7 +317,7 @@ pub fn History.take_in(edit self, vote: Vote) -> Verdict {
 pub fn History.merge(edit self, other: History) -> Clash? {
   claim never panics
   claim terminates
-  claim @recorded == old @recorded + other.recorded
+  claim @recorded == old @recorded + other.recorded and not @can_take_back()
   claim (result is not none) == have_conflict(old @recorded, other.recorded)
   claim if result is some(clash) { is_real(clash, old @recorded, other.recorded) }
 
@@ -307,6 +348,8 @@ pub fn History.merge(edit self, other: History) -> Clash? {
 // Merges two histories if there's no conflict in either or between them. Otherwise returns false,
 // and changes nothing.
 fn History.try_merge_stores(edit self, other: History) -> Bool {
+  proved require not @can_take_back()
+  claim not @can_take_back()
   claim if result {
     @recorded == old @recorded + other.recorded and not have_conflict(old @recorded, other.recorded)
   } else {
@@ -426,7 +469,7 @@ pub fn History.to_bytes(self) -> List<u8> {
 pub fn History.from_bytes(saved: [u8]) -> History fails LoadError {
   claim never panics
   claim terminates
-  claim if succeeds { saving.is_sealed(saved) }
+  claim if succeeds { saving.is_sealed(saved) and not result.can_take_back() }
   claim if succeeds and not saving.is_envelope(saved) {
     not have_conflict(result.recorded, result.recorded)
   }

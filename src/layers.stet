@@ -99,6 +99,10 @@ fn envelope_of(layers: [Stairs], last: Stairs) -> Envelope {
 // If the vote starts no earlier than every vote here, and ends later, returns what `take_back`
 // would need once it's added. That's the latest recent target, or 0 if there's none.
 pub fn Layers.overtaken_by(self, vote: Vote) -> Round? {
+  proved require @is_valid()
+  claim (result is not none) == @are_behind(vote)
+  claim if result is some(round) { @recent_ends_at(round) }
+
   if not is_behind(@recent, vote) or @settled.any(layer => not is_behind(layer, vote)) {
     return none
   }
@@ -107,18 +111,42 @@ pub fn Layers.overtaken_by(self, vote: Vote) -> Round? {
 }
 
 fn is_behind(layer: Stairs, vote: Vote) -> Bool {
+  proved require layer.is_valid()
+  claim result == model.are_behind(layer.steps(), vote)
+
+  proof model.rising_ends(layer.steps())
   vote.follows(layer.newest(layer.open_end()) else return true)
 }
 
 // Removes the vote that was just added, which overtook all the others, and returns it. Only the
 // next vote could have settled it, so no vote has been dropped for its sake.
-pub fn Layers.take_back(edit self, overtaken: Round) -> Vote { @recent.take_back(overtaken) }
+pub fn Layers.take_back(
+  edit self,
+  overtaken: Round,
+  earlier: ProofOnly<List<Vote>>,
+  added: ProofOnly<Vote>,
+) -> Vote {
+  proved require @is_valid() and @can_give_back(added, overtaken, earlier)
+  claim result == added and @is_valid() and @stand_for(earlier)
+
+  @recent.take_back(overtaken)
+}
 
 pub fn Layers.add(edit self, vote: Vote) {
   proved require @is_valid()
   claim @is_valid() and every other: Vote {
     (if other == vote or (old self).bounds(other) { @bounds(other) })
       and if @keeps(other) { other == vote or (old self).keeps(other) }
+  }
+
+  claim every overtaken: Round {
+    every earlier: List<Vote> {
+      if (old self).stand_for(earlier)
+          and (old self).are_behind(vote)
+          and (old self).recent_ends_at(overtaken) {
+        @can_give_back(vote, overtaken, earlier)
+      }
+    }
   }
 
   is_early = @recent.newest(@recent.open_end()) is some(newest) and vote.start < newest.start
@@ -129,12 +157,23 @@ pub fn Layers.add(edit self, vote: Vote) {
     @recent = Stairs.new()
   }
 
+  spec before = @recent.steps()
   add_to(edit @recent, vote)
+  prove every overtaken: Round {
+    if model.are_behind(before, vote) and model.ends_at(before, overtaken) {
+      model.is_newest(@recent.steps(), vote)
+        and model.can_give_back(@recent.steps(), overtaken)
+        and model.given_back(@recent.steps(), overtaken) == before
+    }
+  } by {
+    model.giving_back_undoes(before, vote, overtaken)
+  }
 }
 
 inline fn add_to(edit layer: Stairs, vote: Vote) {
   proved require layer.is_valid() and model.is_clear(layer.steps(), vote)
   claim layer.is_valid() and has_gained(layer.steps(), (old layer).steps(), [step_of(vote)])
+  claim layer.steps() == model.with_vote((old layer).steps(), vote)
 
   proof gains_vote(layer.steps(), vote)
   layer.add(vote)
@@ -249,4 +288,27 @@ pub spec fn Layers.stand_for(self, recorded: [Vote]) -> Bool {
   (every vote in recorded { @bounds(vote) }) and every vote: Vote {
     if @keeps(vote) { recorded.has(vote) }
   }
+}
+
+pub spec fn Layers.are_behind(self, vote: Vote) -> Bool {
+  model.are_behind(@recent.steps(), vote)
+    and every layer in @settled { model.are_behind(layer.steps(), vote) }
+}
+
+pub spec fn Layers.recent_ends_at(self, round: Round) -> Bool {
+  model.ends_at(@recent.steps(), round)
+}
+
+// Whether the vote is the newest recent one, and the layers would stand for the others without it.
+pub spec fn Layers.can_give_back(self, vote: Vote, overtaken: Round, earlier: [Vote]) -> Bool {
+  left = model.given_back(@recent.steps(), overtaken)
+  model.is_newest(@recent.steps(), vote)
+    and model.can_give_back(@recent.steps(), overtaken)
+    and (every other in earlier {
+      (has_within(left, other) or have_within(@settled, other))
+        and (has_around(left, other) or have_around(@settled, other))
+    })
+    and every other: Vote {
+      if keeps(left, other) or keep(@settled, other) { earlier.has(other) }
+    }
 }

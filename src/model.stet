@@ -381,3 +381,65 @@ pub proof fn add_last(steps: [ExactStep], vote: Vote) {
       steps[..steps.size - 1] + [last.widened_to(vote.target)]
     }
 }
+
+// Whether the vote is the last step's latest.
+pub spec fn is_newest(steps: [ExactStep], vote: Vote) -> Bool {
+  steps.last() is some(last) and last.start == vote.start and last.latest == vote.target
+}
+
+// Whether that vote has its step to itself, or else `overtaken` could be the step's latest target.
+pub spec fn can_give_back(steps: [ExactStep], overtaken: Int) -> Bool {
+  steps.last() is some(last)
+    and (last.earliest == last.latest or last.earliest <= overtaken < last.latest)
+}
+
+// The steps without that vote.
+pub spec fn given_back(steps: [ExactStep], overtaken: Int) -> [ExactStep] {
+  last = steps.last() else return []
+  others = steps[..steps.size - 1]
+  if last.earliest < last.latest {
+    others + [ExactStep { ..last, latest: overtaken }]
+  } else {
+    others
+  }
+}
+
+// Whether the vote starts no earlier than every step, and ends later.
+pub spec fn are_behind(steps: [ExactStep], vote: Vote) -> Bool {
+  every step in steps { step.start <= vote.start and step.latest < vote.target }
+}
+
+// Giving such a vote back undoes adding it.
+pub proof fn giving_back_undoes(steps: [ExactStep], vote: Vote, overtaken: Int) {
+  require is_rising(steps), are_behind(steps, vote), ends_at(steps, overtaken)
+  claim is_newest(with_vote(steps, vote), vote) and can_give_back(with_vote(steps, vote), overtaken)
+  claim given_back(with_vote(steps, vote), overtaken) == steps
+
+  if steps.size > 0 { add_last(steps, vote) } else { unfold with_vote(steps, vote) }
+  rising_ends(steps)
+}
+
+// Whether the vote starts no earlier than each of the others, and ends later.
+pub spec fn follows_all(vote: Vote, others: [Vote]) -> Bool {
+  every other in others { vote.follows(other) }
+}
+
+// Whether the round is the latest of the votes' targets, if there are any.
+pub spec fn is_latest_target(round: Int, votes: [Vote]) -> Bool {
+  (every vote in votes { vote.target <= round })
+    and (votes.size == 0 or any vote in votes { vote.target == round })
+}
+
+// However the steps were written, such a vote can be given back, and the others are then left.
+pub proof fn earlier_votes_stay(steps: [ExactStep], earlier: [Vote], vote: Vote, overtaken: Int) {
+  require is_rising(steps), stand_for(steps, earlier + [vote])
+  require follows_all(vote, earlier), is_latest_target(overtaken, earlier)
+  claim is_newest(steps, vote) and can_give_back(steps, overtaken)
+  claim stand_for(given_back(steps, overtaken), earlier)
+
+  rising_ends(steps)
+  corners_are_kept(steps)
+  prove covers(steps, vote)
+  prove is_newest(steps, vote)
+  prove can_give_back(steps, overtaken)
+}

@@ -154,7 +154,7 @@ pub inline fn Stairs.try_add_usual(edit self, vote: Vote, streak_end: Round) -> 
   claim if result {
     @is_valid()
       and @allows(vote.target)
-      and streak_end != closed
+      and streak_end < vote.target
       and is_added((old self).steps_to(streak_end), vote, @steps_to(vote.target))
   }
 
@@ -363,9 +363,18 @@ pub fn Stairs.add(edit self, vote: Vote) {
 // Removes the vote with the latest target, and returns it. If it shares its start, its step doesn't
 // say which vote is then the latest, so that one's target has to be given.
 pub fn Stairs.take_back(edit self, overtaken: Round) -> Vote {
+  spec steps = (old self).steps()
+  proved require @is_valid() and model.can_give_back(steps, overtaken)
+  claim never panics
+  claim @is_valid() and @steps() == model.given_back(steps, overtaken)
+  claim model.is_newest(steps, result)
+
+  proof parts(self)
+  proof model.rising_ends(steps)
   newest = @overlay.newest()
   before = @neighbors(newest.start, @open_end()).latest_earlier
   last = @overlay.top.take() else @pop()
+  proof model.rising_split(@steps(), [last.exact()])
 
   // A writer that has given up a step may not know the one before, so that one goes on top.
   if last.earliest < last.latest {

@@ -43,7 +43,7 @@ pub fn Store.heap_size(self) -> Int { @stairs.heap_size() + (@backlog?.heap_size
 pub inline fn Store.try_add_usual(edit self, vote: Vote, streak_end: Round) -> Bool {
   proved require @is_valid(streak_end)
   claim if result {
-    @has_added(vote.target, old self, streak_end, vote)
+    @has_added(vote.target, old self, streak_end, vote) and streak_end < vote.target
   } else {
     identical(self, old self)
   }
@@ -69,6 +69,14 @@ pub inline fn Store.is_behind(self, vote: Vote, streak_end: Round) -> Bool {
 // If the store is behind the vote, returns what `take_back` would need once the vote is added. It's
 // the latest target so far, or 0 if there's none.
 pub inline fn Store.overtaken_by(self, vote: Vote, streak_end: Round) -> Round? {
+  proved require @is_valid(streak_end)
+  claim (result is not none) == model.are_behind(@stairs.steps_to(streak_end), vote)
+  claim if result is some(round) {
+    @is_clear(vote, streak_end) and model.ends_at(@stairs.steps_to(streak_end), round)
+  }
+
+  proof stairs.streak_rises(@stairs, streak_end)
+  proof model.rising_ends(@stairs.steps_to(streak_end))
   if not @is_behind(vote, streak_end) { return none }
   @stairs.newest(streak_end)?.target else 0
 }
@@ -149,10 +157,21 @@ pub fn Store.add(edit self, vote: Vote, streak_end: Round) -> Round {
 }
 
 // Removes the vote that was just added, which the store had been behind, and returns it.
-pub fn Store.take_back(edit self, overtaken: Round, edit streak_end: Round) -> Vote {
+pub fn Store.take_back(
+  edit self,
+  overtaken: Round,
+  edit streak_end: Round,
+  earlier: ProofOnly<List<Vote>>,
+  added: ProofOnly<Vote>,
+) -> Vote {
+  proved require @is_valid(streak_end) and @stands_for(earlier + [added], streak_end)
+  proved require model.follows_all(added, earlier) and model.is_latest_target(overtaken, earlier)
+  claim result == added and @is_valid(streak_end) and @stands_for(earlier, streak_end)
+
   // A backlog's rounds each need a later step, which may be the one that's going.
   if @backlog is not none { streak_end = @end_backlog() }
   @stairs.extend_to(streak_end)
+  proof model.earlier_votes_stay(@stairs.steps(), earlier, added, overtaken)
   vote = @stairs.take_back(overtaken)
   streak_end = @stairs.open_end()
   vote
@@ -211,7 +230,7 @@ fn cover_pages(edit started: Backlog, stairs: Stairs, later: ProofOnly<List<Exac
 
 fn Store.end_backlog(edit self) -> Round {
   proved require @is_valid(closed) and @has_backlog()
-  claim @is_valid(result) and @is_same_as(result, old self, closed)
+  claim @is_valid(result) and @is_same_as(result, old self, closed) and not @has_backlog()
 
   if @merged() is some(stairs) { self = Store.of(stairs) }
   @stairs.open_end()

@@ -90,3 +90,28 @@ proof fn envelope_replaces(layers: [Stairs], from: Int, envelope: Envelope) {
 
   claim are_valid(after) and have_gained(after, layers, [])
 }
+
+// A vote that was dropped has a stored one that starts no earlier, and one that ends no earlier.
+pub proof fn stored_votes_lead(layers: Layers, recorded: [Vote], vote: Vote) {
+  require layers.is_valid(), layers.stand_for(recorded)
+  claim layers.are_behind(vote) == model.follows_all(vote, recorded)
+
+  if model.follows_all(vote, recorded) {
+    kept_are_behind(layers.recent.steps(), vote)
+    prove every layer in layers.settled { model.are_behind(layer.steps(), vote) } by {
+      kept_are_behind(layer.steps(), vote)
+    }
+  }
+}
+
+proof fn kept_are_behind(steps: [ExactStep], vote: Vote) {
+  require model.is_rising(steps),
+    every other: Vote {
+      if keeps(steps, other) { vote.follows(other) }
+    }
+
+  claim model.are_behind(steps, vote)
+
+  model.rising_ends(steps)
+  model.corners_are_kept(steps)
+}

@@ -117,3 +117,24 @@ pub proof fn plain_step_decides(store: Store, streak_end: Round, vote: Vote, pla
 
   covered_is_clear(store, streak_end, plain)
 }
+
+// The last step has the latest start and the latest target of all the votes, even the backlog's.
+pub proof fn last_step_leads(store: Store, streak_end: Round, recorded: [Vote], vote: Vote) {
+  spec steps = store.stairs.steps_to(streak_end)
+
+  require store.is_valid(streak_end), store.stands_for(recorded, streak_end)
+
+  claim model.are_behind(steps, vote) == model.follows_all(vote, recorded)
+  claim every round: Round {
+    if model.ends_at(steps, round) { model.is_latest_target(round, recorded) }
+  }
+
+  claim streak_end == closed or model.ends_at(steps, streak_end)
+
+  stairs.streak_rises(store.stairs, streak_end)
+  model.rising_ends(steps)
+  model.corners_are_kept(steps)
+  if steps.last() is some(last) {
+    prove store.keeps(Vote { start: u64(last.start), target: u64(last.latest) }, streak_end)
+  }
+}
