@@ -275,7 +275,6 @@ pub fn History.take_back(edit self) -> Vote? {
   overtaken = try @overtaken
   earlier: ProofOnly<List<Vote>> = proof_only(but_last(@recorded))
   added: ProofOnly<Vote> = proof_only(@recorded[@recorded.size - 1])
-  prove @recorded == earlier + [added]
   vote = match edit @body.value {
     :single(store) => store.take_back(overtaken, edit @streak_end, earlier, added)
     :layered(layers) => layers.take_back(overtaken, earlier, added)

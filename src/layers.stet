@@ -114,7 +114,6 @@ fn is_behind(layer: Stairs, vote: Vote) -> Bool {
   proved require layer.is_valid()
   claim result == model.are_behind(layer.steps(), vote)
 
-  proof model.rising_ends(layer.steps())
   vote.follows(layer.newest(layer.open_end()) else return true)
 }
 

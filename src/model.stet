@@ -414,9 +414,6 @@ pub proof fn giving_back_undoes(steps: [ExactStep], vote: Vote, overtaken: Int) 
   require is_rising(steps), are_behind(steps, vote), ends_at(steps, overtaken)
   claim is_newest(with_vote(steps, vote), vote) and can_give_back(with_vote(steps, vote), overtaken)
   claim given_back(with_vote(steps, vote), overtaken) == steps
-
-  if steps.size > 0 { add_last(steps, vote) } else { unfold with_vote(steps, vote) }
-  rising_ends(steps)
 }
 
 // Whether the vote starts no earlier than each of the others, and ends later.
@@ -437,9 +434,5 @@ pub proof fn earlier_votes_stay(steps: [ExactStep], earlier: [Vote], vote: Vote,
   claim is_newest(steps, vote) and can_give_back(steps, overtaken)
   claim stand_for(given_back(steps, overtaken), earlier)
 
-  rising_ends(steps)
   corners_are_kept(steps)
-  prove covers(steps, vote)
-  prove is_newest(steps, vote)
-  prove can_give_back(steps, overtaken)
 }

@@ -76,7 +76,6 @@ pub inline fn Store.overtaken_by(self, vote: Vote, streak_end: Round) -> Round? 
   }
 
   proof stairs.streak_rises(@stairs, streak_end)
-  proof model.rising_ends(@stairs.steps_to(streak_end))
   if not @is_behind(vote, streak_end) { return none }
   @stairs.newest(streak_end)?.target else 0
 }

@@ -97,7 +97,6 @@ pub proof fn stored_votes_lead(layers: Layers, recorded: [Vote], vote: Vote) {
   claim layers.are_behind(vote) == model.follows_all(vote, recorded)
 
   if model.follows_all(vote, recorded) {
-    kept_are_behind(layers.recent.steps(), vote)
     prove every layer in layers.settled { model.are_behind(layer.steps(), vote) } by {
       kept_are_behind(layer.steps(), vote)
     }
@@ -112,6 +111,5 @@ proof fn kept_are_behind(steps: [ExactStep], vote: Vote) {
 
   claim model.are_behind(steps, vote)
 
-  model.rising_ends(steps)
   model.corners_are_kept(steps)
 }
