@@ -260,8 +260,8 @@ fn History.record_unusual(edit self, vote: Vote) fails Conflict {
 // Removes the vote that the last successful `record` added, and returns it. This is for when its
 // save couldn't be stored. Never call it once the signer has been given that vote.
 //
-// It returns none, and changes nothing, unless that vote ended after every held one, which a late
-// vote or a repeat doesn't. It also does after a `take_back`, a `take_in`, a `merge` or a load.
+// Returns none, and changes nothing, if that vote was late or a repeat, if there's been a
+// `take_back`, a `take_in` or a `merge` since, or if the history is new or just loaded.
 pub fn History.take_back(edit self) -> Vote? {
   claim never panics
   claim terminates

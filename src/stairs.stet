@@ -399,8 +399,16 @@ pub fn Stairs.newest(self, streak_end: Round) -> Vote? {
     steps.size == 0
   }
 
+  proof parts(self)
   proof streak_rises(self, streak_end)
-  if @is_empty() { none } else { @overlay_to(streak_end).newest() }
+  if @is_empty() { return none }
+
+  // Going through `overlay_to` would copy the stairs, for every vote that isn't a usual one.
+  if streak_end > @overlay.writer.end and @overlay.is_open() {
+    Vote { start: streak_end - 1, target: streak_end }
+  } else {
+    @overlay.newest()
+  }
 }
 
 // Whether a plain step starts at the round. It may be false for one that does.

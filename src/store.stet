@@ -58,12 +58,7 @@ pub inline fn Store.is_behind(self, vote: Vote, streak_end: Round) -> Bool {
   proved require @is_valid(streak_end)
   claim if result { @is_clear(vote, streak_end) }
 
-  proof stairs.streak_rises(@stairs, streak_end)
-  proof model.rising_ends(@stairs.steps_to(streak_end))
-
-  if vote.target <= streak_end and streak_end != closed { return false }
-  newest = @stairs.newest(streak_end) else return true
-  vote.follows(newest)
+  @overtaken_by(vote, streak_end) is not none
 }
 
 // If the store is behind the vote, returns what `take_back` would need once the vote is added. It's
@@ -76,8 +71,11 @@ pub inline fn Store.overtaken_by(self, vote: Vote, streak_end: Round) -> Round? 
   }
 
   proof stairs.streak_rises(@stairs, streak_end)
-  if not @is_behind(vote, streak_end) { return none }
-  @stairs.newest(streak_end)?.target else 0
+  proof model.rising_ends(@stairs.steps_to(streak_end))
+
+  if vote.target <= streak_end and streak_end != closed { return none }
+  newest = @stairs.newest(streak_end) else return 0
+  if vote.follows(newest) { newest.target } else { none }
 }
 
 // Adds a vote of one round that comes late, is repeated or comes just before the first, if it's
