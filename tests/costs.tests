@@ -50,6 +50,21 @@ fn memory_left() -> Int {
   runtime.read(:memory_left) else panic("the work has a limit")
 }
 
+// It took 208 bytes before a vote could be taken back, which was allowed to add 64.
+test "a history of regular votes takes at most 272 bytes in all" {
+  held = tasks.isolated(limits: tasks.Limits { memory: 1 << 30 }, () => {
+    before = memory_left()
+    var histories = List.filled(100, History.new())
+    for edit history in histories {
+      for vote in regular_votes(50, 1, 1) { history.record(vote) }
+    }
+
+    (before - memory_left()) / histories.size
+  })
+
+  expect held <= 272
+}
+
 test "a shuffled import gives back the memory that it needed halfway" {
   var rng = random.new(1)
   votes = regular_votes(20_000, 1, 2).filter(vote => vote.start % 100 != 0)
