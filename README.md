@@ -1,6 +1,6 @@
 # staircase
 
-A compact history of one validator's votes. It refuses a new vote that strictly encloses a held one, lies strictly inside one, or differs from one with the same target, and it names that held vote. A vote is *held* if it was recorded, taken in or merged in. Repeating a vote is allowed, unless it conflicts with another that's held.
+A compact history of one validator's votes. It refuses a new vote that strictly encloses a held one, lies strictly inside one, or differs from one with the same target, and it names that held vote. A vote is *held* if it was recorded, taken in or merged in, and hasn't been taken back. Repeating a vote is allowed, unless it conflicts with another that's held.
 
 Add it to a program with `stet add PATH_TO_THIS_FOLDER local/staircase`, and keep a `History` for each validator:
 
@@ -29,6 +29,7 @@ fn main() {
 | `Vote.of(start, target)` | Makes a vote from outside input, or returns none if the target comes before the start. |
 | `record(vote)` | Records the vote, or fails with a `Conflict` and changes nothing. |
 | `check(vote)` | Returns `:clear` or `:refused(conflict)`, and records nothing. |
+| `take_back()` | Removes the vote that the last successful `record` added and returns it, or returns none and changes nothing. It's only for a vote that the signer never saw. |
 | `take_in(vote)` | Holds a vote that's already signed, even if it conflicts, and returns what `check` would have just before. |
 | `merge(other)` | Holds every vote of another history too. Returns a `Clash` of one of mine (`first`) with one of theirs (`second`), or none if no such two conflict. |
 | `find_clash()` | Says whether the history is in conflict: returns a `Clash` of two held votes, or none. |
@@ -38,6 +39,46 @@ fn main() {
 | `heap_size()` | Says how many bytes the packed runs and any backlog or layers take, without their lists' spare room. |
 
 To guard a signer, `record` the vote, store `to_bytes()` safely, and only then sign. demo/main.stet keeps histories for several validators: `stet build demo/main.stet -o tmp/demo && tmp/demo`.
+
+## When storing fails
+If the save can't be stored, don't sign, and take the vote back. Otherwise it stays held, and may refuse the vote that you want when you try again.
+
+**Never call `take_back` once the signer has been given the vote,** even if signing failed or timed out. The history can't tell that it was signed, and would clear votes that conflict with it. Don't call it after a refused `record` either: that would take back the vote before, which you did sign.
+
+```stet
+import io
+import local/staircase { History, Vote }
+
+// If this fails, the vote mustn't be signed.
+fn record_and_store(edit history: History, vote: Vote) {
+  history.record(vote)
+  io.save("validator.votes", history.to_bytes()) catch error {
+    _ = history.take_back()  // The signer hasn't seen it.
+    fail error
+  }
+}
+
+fn main() {
+  var history = History.from_bytes(io.read("validator.votes"))
+  record_and_store(edit history, Vote { start: 11, target: 12 }) catch _ {
+    // The chain has moved. This has the same target, so it would be refused if 11->12 were held.
+    record_and_store(edit history, Vote { start: 10, target: 12 })
+    Console.print("10->12 may be signed")
+    return
+  }
+
+  Console.print("11->12 may be signed")
+}
+```
+
+It goes one step only, and works in a history that's in conflict too. It returns none:
+
+- if the history is new or just loaded.
+- after a `take_back`, a `take_in` or a `merge` into this history, until another vote is recorded.
+- if the last recorded vote was late, which means that it ends before some held vote does.
+- if that vote was a repeat, since it was held already and may have been signed.
+
+Checking, asking, saving and a refused recording leave the chance open. A save that was made before the call still has the vote, so if it was stored after all, a restart holds the vote again.
 
 ## Moving between machines
 Stop both machines from signing, and take the newest save of each. Don't copy votes with `record`, which drops just the ones that conflict.
@@ -78,6 +119,7 @@ A vote is clear exactly when its target falls strictly between the *latest earli
 - **The overlay.** The newest run and step wait outside the pages, so recording a validator's usual next vote only changes one number.
 - **The backlog.** Halfway through a shuffled import there are no runs to speak of, so its votes are kept as two bits a round. They're merged in once few gaps are left, or after 8 new votes. Until then, each save takes a few milliseconds. An import can't tell when it's over, so one with gaps in more than 3% of its rounds may end with a backlog, and at a few times its usual size. Saving and loading the history drops it.
 - **Layers.** Once two held votes conflict, the history is several such sets of stairs, with no conflict inside any, and a check looks at each. The latest votes have one to themselves, so regular voting stays a single run. Layers of a like size are replaced by their innermost and their outermost votes, since no others can decide an answer. Those two sets are also what's saved (src/layers.stet, src/envelopes.stet).
+- **Taking back** removes the last step, or narrows it if the vote kept its start. A history remembers the target that its last vote overtook, since a step only has its first and last. Any backlog is merged in first.
 - **Merging** goes through both histories a run at a time. Runs that overlap at different paces, or conflict all along, go a step at a time, so the time is at worst in proportion to the votes.
 
 ## Speed and size
@@ -85,15 +127,16 @@ These are for 4,000 validators over 250,000 rounds (a billion votes), on one cor
 
 | | |
 |-|-|
-| Record a vote, a round at a time | 2.6 ns, about half of it the benchmark's own |
+| Record a vote, a round at a time | 2.7 ns, about half of it the benchmark's own |
 | Check a vote from a random round long ago | 85 ns, or 140 ns without AVX-512 |
+| Take a vote back | Under 1 µs, or 2 to 3 ms with a backlog |
 | Save a history | 1.6 µs |
 | Load one | 10 µs |
 | Import one, newest first | 18 ns a vote |
 | Import one, shuffled | 35 ns a vote |
 | One history | 9 KB of pages, or 8 KB saved |
 | The whole process | 47 MB, or 83 MB while it also holds every saved history |
-| One history of perfectly regular votes | 208 bytes, and no pages |
+| One history of perfectly regular votes | 224 bytes, and no pages |
 
 All that is for votes that usually start one round before their target. Other regular votes take 13 ns each, and 9 to 13 bytes for each that's missed. The worst case is voting that's never regular, at 4 to 6 bytes a vote if the gaps are small. Recording 250,000 such votes takes 30 ns each in order, 280 ns newest first and 470 ns shuffled.
 
@@ -102,7 +145,7 @@ A history in conflict is slower and larger. These are for one validator and 250,
 | | |
 |-|-|
 | Merge two histories of usual votes | 1 ms, or 4 to 6 ms if they conflict |
-| Record a usual vote | 110 ns |
+| Record a usual vote | 45 ns |
 | Save it, or `find_clash` | 1 to 2 ms |
 | Its size, with usual votes | Up to about three times what it would be |
 | One long vote around regular ones | Under 1 KB of heap, and 29 bytes saved |
@@ -115,6 +158,7 @@ These hold for every history that the package can build, for every round up to 2
 - `check` refuses a vote exactly when it strictly encloses a held one, lies strictly inside one, or differs from one with the same target. So a held vote can be repeated, unless it conflicts with another.
 - A refusal names a vote that's held, and says truly how the two conflict.
 - `record` fails exactly when `check` refuses, and then leaves the history as it was. Otherwise the vote is held, and no other is lost or made up. It never puts a history in conflict.
+- `take_back` returns a vote exactly when the last successful `record` was of one that ended after every held vote, and there's been no `take_back`, `take_in`, `merge` or load since. It returns that vote, and the history then holds just the votes that it did before. So no vote from before that recording is lost, even if it was repeated. When it returns none, the history is as it was. Nothing proves that the signer hasn't seen the vote: that's up to you.
 - `take_in` always holds the vote, and answers just as `check` would have. `merge` holds every vote of both. Neither loses a vote or makes one up.
 - `merge` reports a clash exactly when a vote of mine conflicts with one of theirs, and `find_clash` exactly when two held votes do. A clash names such votes, and says truly how they conflict.
 - `earliest_later` and `latest_earlier` return the held vote that the table above says, ties included, and none only if there's none.
@@ -122,7 +166,7 @@ These hold for every history that the package can build, for every round up to 2
 - What `to_bytes` wrote always loads. The loaded history refuses just the votes that the saved one did, has the same staircases, and is in conflict just if that was. It has no vote that wasn't held. Of the votes that share a start, only the first and the last to end are saved, since they stand for those between. With conflicts, a vote may be left out if one that's saved is within it and another is around it.
 - The new form is written just when a history is in conflict. Bytes in an earlier form never load with a conflict, even if they were made up.
 - Bytes only load if they end with the right checksum.
-- `check`, `merge`, `find_clash`, `earliest_later`, `latest_earlier` and `from_bytes` always end and never panic, whatever they're given. The same is true of `record`, `take_in` and `to_bytes`, unless a count of pages, bytes or votes overflows 64 bits. Those counts are checked at run time.
+- `check`, `take_back`, `merge`, `find_clash`, `earliest_later`, `latest_earlier` and `from_bytes` always end and never panic, whatever they're given. The same is true of `record`, `take_in` and `to_bytes`, unless a count of pages, bytes or votes overflows 64 bits. Those counts are checked at run time.
 
 The proofs take the claims of Stet's standard library as given, including its CRC-32 and varints, and assume that memory doesn't run out. They say nothing about time or size, or about how you store the bytes: an older save loads as well as the newest, and lacks the votes since. A save doesn't name its validator either, so another's loads too.
 
@@ -134,6 +178,7 @@ To read them, start with src/model.stet, which treats a history as a list of ste
 - Recording a vote takes little more work in a history that's a hundred times as long.
 - Merging the same history again doesn't make mine grow, and one long vote around regular ones takes under 2 KB.
 - The same votes are saved as the same bytes, however they came, and both saved forms stay as they are. The reader of the earlier forms refuses the new one.
+- A history that took a vote back saves the same bytes as one that never had it, and regular voting still adds no memory if some votes are taken back and recorded again.
 - A history in the first version's form loads with the votes that it had. Only its loading safely, with no two votes in conflict, is proved.
 - A saved history that was cut short or changed is refused. That rests on the checksum, which can't stop a deliberate change.
 - Which vote a refusal names, if several conflict: the first to end of those that start later, or else the last to end.
