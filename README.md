@@ -153,24 +153,29 @@ A history in conflict is slower and larger. These are for one validator and 250,
 | Take in random votes, most of which conflict | 0.4 s in all, and then 1 µs a check |
 
 ## What's proved
-These hold for every history that the package can build, for every round up to 2^64 - 1, and for votes in any order. They're proved of the code that runs, with its shortcuts, bytes and vector searches. The claims are in staircase.stet and proved.stet, in terms of a list of every held vote that only proofs have.
+These hold for every history that the package can build, for every round up to 2^64 - 1, and for votes in any order. They're proved of the code that runs, with its shortcuts, bytes and vector searches.
 
 - `check` refuses a vote exactly when it strictly encloses a held one, lies strictly inside one, or differs from one with the same target. So a held vote can be repeated, unless it conflicts with another.
 - A refusal names a vote that's held, and says truly how the two conflict.
 - `record` fails exactly when `check` refuses, and then leaves the history as it was. Otherwise the vote is held, and no other is lost or made up. It never puts a history in conflict.
-- `take_back` returns a vote exactly when the last successful `record` was of one that ended after every held vote, and there's been no `take_back`, `take_in`, `merge` or load since. It returns that vote, and the history then holds just the votes that it did before. So no vote from before that recording is lost, even if it was repeated. When it returns none, the history is as it was. Nothing proves that the signer hasn't seen the vote: that's up to you.
+- `take_back` returns the vote of the last successful `record` exactly when that vote was neither late nor a repeat, and there's been no `take_back`, `take_in`, `merge` or load since. The history then holds just the votes that it did before that recording. Otherwise it returns none, and changes nothing.
 - `take_in` always holds the vote, and answers just as `check` would have. `merge` holds every vote of both. Neither loses a vote or makes one up.
 - `merge` reports a clash exactly when a vote of mine conflicts with one of theirs, and `find_clash` exactly when two held votes do. A clash names such votes, and says truly how they conflict.
 - `earliest_later` and `latest_earlier` return the held vote that the table above says, ties included, and none only if there's none.
 - Two histories that hold the same votes refuse the same ones and have the same staircases, however the votes came.
-- What `to_bytes` wrote always loads. The loaded history refuses just the votes that the saved one did, has the same staircases, and is in conflict just if that was. It has no vote that wasn't held. Of the votes that share a start, only the first and the last to end are saved, since they stand for those between. With conflicts, a vote may be left out if one that's saved is within it and another is around it.
-- The new form is written just when a history is in conflict. Bytes in an earlier form never load with a conflict, even if they were made up.
+- What `to_bytes` wrote always loads. The loaded history refuses just the votes that the saved one did, has the same staircases, and is in conflict just if that was. It has no vote that wasn't held. It may lack votes that none of those answers depend on, such as 5->7 if 5->6 and 5->8 are held too.
+- A history is saved in a separate form exactly when it's in conflict. Bytes in any other form never load with a conflict, even if they were made up.
 - Bytes only load if they end with the right checksum.
 - `check`, `take_back`, `merge`, `find_clash`, `earliest_later`, `latest_earlier` and `from_bytes` always end and never panic, whatever they're given. The same is true of `record`, `take_in` and `to_bytes`, unless a count of pages, bytes or votes overflows 64 bits. Those counts are checked at run time.
 
-The proofs take the claims of Stet's standard library as given, including its CRC-32 and varints, and assume that memory doesn't run out. They say nothing about time or size, or about how you store the bytes: an older save loads as well as the newest, and lacks the votes since. A save doesn't name its validator either, so another's loads too.
+The proofs take the claims of Stet's standard library as given, including its CRC-32 and varints. They don't cover:
 
-To read them, start with src/model.stet, which treats a history as a list of steps, and src/format.stet, which says what any bytes mean. Each module claims what it does to that list. src/short.stet, src/sheets.stet and src/proofs/ have the lemmas.
+- **Time or memory.** A call that always ends may still take very long, or run out of memory. A made-up save of 22 bytes can hold a trillion votes, and `merge` may go through them one by one, so only load saves that you trust.
+- **Whether a vote was signed.** It's up to you never to take back one that the signer has seen.
+- **Which save you load.** An older save loads as well as the newest, and lacks the votes since. Another validator's loads too.
+- **Making a vote.** Writing `Vote { start, target }` panics if the target comes before the start, so use `Vote.of` for outside input.
+
+The claims are in staircase.stet and proved.stet. They speak of `recorded`, a list of every held vote, which exists only in proofs. To read the proofs, start with src/model.stet, which treats a history as a list of steps, and src/format.stet, which says what any bytes mean. Each module claims what it does to that list. src/short.stet, src/sheets.stet and src/proofs/ have the lemmas.
 
 ## What's only tested
 - Regular voting takes no pages in order, and at most one if it's shuffled. Past its first 20 starts it adds no memory, with or without conflicts, though a save takes a few bytes to count the votes. In a history with no conflicts, that's for votes that come after all the held ones, since the others are an import.
