@@ -32,3 +32,31 @@ README.md or NOTES.md names each of these gaps. I tried them, and they could hur
 - Fifteen kinds of votes in five orders, at 250,000 and a million, comparing time and size. That led to bug 1.
 - Imports that are interrupted by a restart or a merge, with and without conflicts. That led to bug 2.
 - README.md's three examples, which build and print what they say. I didn't make the store fail in the second.
+
+## 2027-01-09, a second review, of 88c522a
+I looked where the review above didn't, and found no wrong answer, lost vote or panic. I found one more bug of memory. The code hasn't changed, so bugs 1 and 2 still stand.
+
+### Bugs
+**3. Importing two machines' regular votes out of order keeps 1,500 times the memory that they need.** It breaks the same rule as bug 2, but with no restart and no merge, so try both inputs on any fix.
+
+- *Input.* One machine signed i->(i + 1), and the other i->(i + 2), for each i from 0 to 249,999. Shuffle the 500,000 votes, and `take_in` each in a new history.
+- *Right answer.* Under 1 KB. Rule 6 in NOTES.md says that "memory that an import needed is given back as its gaps are filled", and no gap is left. Sorted by start, the same votes end at 552 bytes.
+- *What it did.* `heap_size` ended at 833,664 to 840,864 bytes in three shuffles, though the save is 31. Saving and loading brings it to 552.
+- *Other inputs.* Sorted by start, and then shuffled only within blocks of 1,000, they left 837,192 bytes, and the same after 250,000 more regular votes. With nothing shuffled, in blocks of 100 with the newest block first, they left 96,600.
+
+### For the owner to decide
+README.md names both gaps, but not these ways to meet them.
+
+- **Running README.md's example of a move a second time can clear a double vote.** It reads here.votes and old.votes, and only ever writes merged.votes. I ran it, and it said that 12->14 may be signed. I ran it again with 13->14 as the next vote: it overwrote merged.votes, and said that 13->14 may be signed too. That's the gap "Which save you load", but nothing beside the example says that both old saves are out of date once it has signed.
+- **In conflict, saving can go through the votes one by one, as `merge` can.** The votes of bug 3, taken in sorted, need 5 ms for each save of 31 bytes, and a million rounds of them need 20 ms. A made-up save of 45 bytes, with 2^26 such rounds, loads and then needs 1.4 s for each `to_bytes`. README.md warns of this only for `merge`.
+
+### What I tried
+- **The same votes saving the same bytes,** which is only tested. I built 910,000 histories with no conflicts from repeating patterns at the encoding's limits (94 and 752 plain steps, rises of 31 and 248, repeats near 12 bytes), with late votes, merges, reloads and taking back. After each of 62 million steps, the save was that of the same votes recorded in order. Another 50,000 agreed on a build without AVX-512.
+- **Damaged saves.** 3.4 million, of both current forms, were all refused: every flipped bit, cut and dropped byte, tails of zeros, the start of one save with the end of another, and bytes added at the end. Of those that I changed and gave a right checksum, 274,000 with no conflict loaded, and each then saved the usual bytes for its votes.
+- **Orders that a real import could have.** Sixteen kinds of votes, 250,000 of each, in fifteen orders, such as by pages, in strides, from both ends and beside live voting. None took over 0.3 s, and each kind always saved the same bytes. That led to bug 3.
+- **A standby that votes beside the main machine** for 250,000 rounds, with late and repeated votes, a log taken in twice, 1,000 daily merges, and a history merged into itself.
+- **Regular voting of large shapes,** up to 2^20 rounds in span, width and gap, in 20,000 histories with and without conflicts. None grew past its first 20 starts.
+- **README.md's second example with a store that fails,** on a real disk and in 1,298 simulated runs that end in a power cut. No signed vote was lost, and no two conflicted.
+- **The package as a user gets it.** After `stet add`, both `stet prove deps` and a `stet release` of that example pass. The demo runs, and so does the benchmark, from 1,000 rounds to 2 million.
+
+I didn't try a build for JavaScript, Wasm or another processor.
