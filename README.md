@@ -60,14 +60,14 @@ fn record_and_store(edit history: History, vote: Vote) {
 
 fn main() {
   var history = History.from_bytes(io.read("validator.votes"))
-  record_and_store(edit history, Vote { start: 11, target: 12 }) catch _ {
+  var next = Vote { start: 11, target: 12 }
+  record_and_store(edit history, next) catch _ {
     // The chain has moved. This has the same target, so it would be refused if 11->12 were held.
-    record_and_store(edit history, Vote { start: 10, target: 12 })
-    Console.print("10->12 may be signed")
-    return
+    next = Vote { start: 10, target: 12 }
+    record_and_store(edit history, next)
   }
 
-  Console.print("11->12 may be signed")
+  Console.print("{next} may be signed")
 }
 ```
 

@@ -43,8 +43,55 @@ expect() {
   esac
 }
 
+# Whether a start and a target conflict with a vote in $signed.
+conflicts() {
+  for vote in $signed; do
+    start=${vote%-*} target=${vote#*>}
+    if [ $((($1 - start) * ($2 - target) < 0 || ($2 == target && $1 != start))) = 1 ]; then
+      return 0
+    fi
+  done
+  return 1
+}
+
+# Adds a vote's two rounds to $rounds.
+draw_vote() {
+  seed=$(((seed * 1103515245 + 12345) % 2147483648))
+  drawn=$((8 + seed / 65536 % 12))
+  rounds="$rounds $drawn $((drawn + seed / 256 % 4))"
+}
+
+# Each run has to clear the first of its votes that conflicts with none that was signed or cleared
+# before, and no other. The arguments are the example, its number of votes and the signed ones.
+expect_safe_runs() {
+  example=$1 count=$2 first_signed=$3 seed=1
+  for _ in $(seq 10); do
+    begin
+    signed=$first_signed
+    for _ in $(seq 15); do
+      rounds=
+      for _ in $(seq "$count"); do draw_vote; done
+      set -- $rounds
+      while [ $# -gt 0 ] && conflicts "$1" "$2"; do shift 2; done
+      cleared=$("$built/$example" $rounds 2>&1 | sed -n 's/ may be signed$//p')
+      if [ "$cleared" != "${1:+$1->$2}" ]; then
+        echo "$example$rounds: it cleared \"$cleared\", after $signed"
+        exit 1
+      fi
+      signed="$signed $cleared"
+    done
+  done
+}
+
+# An example that's added has to be run here too.
+[ "$(grep -c 'may be signed")' README.md)" = 2 ]
+
 stet build --dev test/readme/first_saves.stet -o "$built/first_saves"
 build_example "Moving between machines" move
+build_example "When storing fails" store
+
+expect_safe_runs store 2 "10->11"
+expect_safe_runs move 1 "10->11 11->12 10->13"
 
 begin
 expect "12->14 may be signed" move 12 14

@@ -1,4 +1,4 @@
-// Writes the saves that README.md's example of a move begins with.
+// Writes the saves that README.md's examples begin with.
 
 import io
 import staircase { History, Vote }
@@ -12,4 +12,5 @@ fn save(path: Path, votes: [Vote]) {
 fn main() {
   save("here.votes", [Vote { start: 10, target: 11 }, Vote { start: 11, target: 12 }])
   save("old.votes", [Vote { start: 10, target: 13 }])
+  save("validator.votes", [Vote { start: 10, target: 11 }])
 }
