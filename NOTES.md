@@ -16,6 +16,7 @@ A vote is *held* if it was recorded, taken in or merged in, and hasn't been take
 8. A history with no conflicts saves the same bytes however its votes came, in the second form. One with conflicts uses a form that earlier versions refuse.
 9. Taking back removes only the vote that my last successful recording added, so every vote that I held before that recording stays held. When it returns none, my history is as it was.
 10. If I never take a vote back, every answer and every save is what it would be without that call.
+11. However often an example in README.md is run on its files, it refuses any vote that conflicts with one that it cleared before.
 
 ## Other rules
 - A vote is its two rounds alone. A round is any unsigned 64-bit number. A vote's target may equal its start, but can't come before it.

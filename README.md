@@ -83,7 +83,7 @@ Checking, asking, saving and a refused recording leave the chance open. A save t
 ## Moving between machines
 Stop both machines from signing, and take the newest save of each. Don't copy votes with `record`, which drops just the ones that conflict.
 
-**A save doesn't name its validator, so `merge` can't notice a mix-up.** If you merge in another validator's save, its votes are held for good, and refuse votes that are safe. Worse, the save that you meant is still missing, so votes that conflict with it are cleared. Check whose saves they are first, and keep both.
+**A save doesn't name its validator, so `merge` can't notice a mix-up.** If you merge in another validator's save, its votes are held for good, and refuse votes that are safe. Worse, the save that you meant is still missing, so votes that conflict with it are cleared. Check whose saves they are first, and keep a copy of each.
 
 ```stet
 import io
@@ -99,15 +99,18 @@ fn main() {
     Console.print("{clash}")  // vote 11->12 lies inside vote 10->13
   }
 
-  io.save("merged.votes", history.to_bytes())
+  // This replaces the save that was read, so the next run starts from all that this one holds.
+  io.save("here.votes", history.to_bytes())
 
   // Recording 12->13 would fail now, since it has the same target as 10->13.
   next = Vote { start: 12, target: 14 }
   history.record(next)
-  io.save("merged.votes", history.to_bytes())
+  io.save("here.votes", history.to_bytes())
   Console.print("{next} may be signed")
 }
 ```
+
+**From then on, use only the new here.votes,** from one program at a time. Neither machine may sign from an earlier save, whether that's old.votes or a copy of either. It lacks the votes since, so it would clear ones that conflict with them. To move again, take the newest here.votes with you.
 
 If all you have of a machine is the votes that it signed, `take_in` each of them.
 
@@ -189,4 +192,4 @@ The claims are in staircase.stet and proved.stet. They speak of `recorded`, a li
 - Which vote a refusal names, if several conflict: the first to end of those that start later, or else the last to end.
 - A shuffled import starts a backlog, which ends if no gaps are left, and usual votes meet the shortcuts' conditions. Those are only for speed, and it's the benchmark that shows what they save.
 
-The tests also compare whole histories with a plain list of every vote (tests/plain.tests), and test/load.sh checks a billion votes on the built code, and merges and takes in 250,000.
+The tests also compare whole histories with a plain list of every vote (tests/plain.tests), and test/load.sh checks a billion votes on the built code, and merges and takes in 250,000. test/readme.sh runs the two examples above that store a save, many times on the files that they leave.
