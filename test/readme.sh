@@ -86,7 +86,7 @@ expect_safe_runs() {
 # An example that's added has to be run here too.
 [ "$(grep -c 'may be signed")' README.md)" = 2 ]
 
-stet build --dev test/readme/first_saves.stet -o "$built/first_saves"
+stet build --dev demo/first_saves.stet -o "$built/first_saves"
 build_example "Moving between machines" move
 build_example "When storing fails" store
 
