@@ -50,15 +50,28 @@ test "a new history has nothing to take back, and is new again without its only 
   expect refusal(history, 1, 1) is none
 }
 
-test "saving and a refused recording leave the chance open, and a loaded history has none" {
+test "saving and asking leave the chance open, and a loaded history has none" {
   var history = recorded([(10, 11), (11, 12)])
   saved = history.to_bytes()
-  expect history.record(vote(9, 13)) fails Conflict { .. }
+  expect refusal(history, 9, 13) is not none and history.earliest_later(10) == vote(11, 12)
   expect history.take_back() == vote(11, 12)
 
   var loaded = History.from_bytes(saved)
   expect loaded.take_back() is none
   expect refusal(loaded, 10, 12) == (:same_target, vote(11, 12))
+}
+
+test "a refused recording ends the chance, and changes nothing else" {
+  var history = recorded([(10, 11), (11, 12)])
+  saved = history.to_bytes()
+  expect history.record(vote(9, 13)) fails Conflict { .. }
+  expect history.to_bytes() == saved
+  expect history.take_back() is none
+  expect refusal(history, 10, 12) == (:same_target, vote(11, 12))
+
+  history.record(vote(12, 13))
+  expect refusal(history, 9, 13) is not none
+  expect history.take_back() == vote(12, 13)
 }
 
 test "taking in or merging ends the chance" {
@@ -118,6 +131,19 @@ test "a vote can be taken back from a history that's in conflict" {
   expect history.take_back() == vote(4, 5)
   expect refusal(history, 3, 5) is none
   expect history.find_clash() == Clash { first: vote(1, 4), reason: :encloses, second: vote(2, 3) }
+}
+
+test "there too, a refused recording ends the chance" {
+  var history = taken_in([(1, 4), (2, 3)])
+  history.record(vote(4, 5))
+  expect history.record(vote(3, 5)) fails Conflict {
+    reason: :same_target,
+    recorded: Vote { start: 4, target: 5 },
+    ..,
+  }
+
+  expect history.take_back() is none
+  expect refusal(history, 3, 5) == (:same_target, vote(4, 5))
 }
 
 test "there too, the votes that shared its start are as they were" {
