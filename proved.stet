@@ -20,15 +20,19 @@ pub fn recording_adds_no_conflict(take history: History, vote: Vote) -> Bool {
   was_in_conflict == (history.find_clash() is not none)
 }
 
-// Taking back undoes a recording that was neither late nor a repeat, and otherwise does nothing.
+// Taking back undoes a recording that was neither refused, late nor a repeat, and otherwise does
+// nothing.
 pub fn taking_back_undoes_recording(edit history: History, vote: Vote) -> Vote? {
   spec before = old history.recorded
-  claim if succeeds and ends_after(vote, before) { result == vote and history.recorded == before }
-  claim if succeeds and not ends_after(vote, before) {
+  claim if conflicts(vote, before) {
+    result is none and history.recorded == before
+  } else if ends_after(vote, before) {
+    result == vote and history.recorded == before
+  } else {
     result is none and history.recorded == before + [vote]
   }
 
-  history.record(vote)
+  history.record(vote) catch _ {}
   history.take_back()
 }
 
@@ -90,13 +94,13 @@ pub fn signs_safely(take history: History, first: Vote, second: Vote) -> Bool {
   are_harmless(first, second)
 }
 
-// Nor does taking back the recording after it, even if that was the signed vote again, and however
-// often I call it.
+// Nor does taking back the recording after it, even if that was refused or was the signed vote
+// again, and however often I call it.
 pub fn takes_back_safely(take history: History, signed: Vote, unsigned: Vote, next: Vote) -> Bool {
   claim result
 
   history.record(signed) catch _ { return true }
-  history.record(unsigned) catch _ { return true }
+  history.record(unsigned) catch _ {}
   _ = history.take_back()
   _ = history.take_back()
   history.record(next) catch _ { return true }

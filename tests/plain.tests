@@ -69,6 +69,7 @@ pub fn Pair.expect_same_staircases(self, round: Round) {
 pub fn Pair.offer(edit self, vote: Vote) {
   is_allowed = @recorded.all(other => plain_reason(vote, other) is none)
   @expect_same_verdict(vote)
+  @chance = none
   @history.record(vote) catch conflict {
     expect not is_allowed and @history.check(vote) == :refused(conflict)
     return
@@ -76,7 +77,7 @@ pub fn Pair.offer(edit self, vote: Vote) {
 
   expect is_allowed
   is_late = @recorded.any(other => vote.target < other.target)
-  @chance = if is_late or @recorded.has(vote) { none } else { vote }
+  if not is_late and not @recorded.has(vote) { @chance = vote }
   @recorded.push(vote)
 }
 
