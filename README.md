@@ -27,9 +27,9 @@ fn main() {
 | Call | What it does |
 |-|-|
 | `Vote.of(start, target)` | Makes a vote from outside input, or returns none if the target comes before the start. |
-| `record(vote)` | Records the vote, or fails with a `Conflict` and changes nothing. |
+| `record(vote)` | Records the vote, or fails with a `Conflict`. That ends the chance to take back, and changes nothing else. |
 | `check(vote)` | Returns `:clear` or `:refused(conflict)`, and records nothing. |
-| `take_back()` | Removes the vote that the last successful `record` added and returns it, or returns none and changes nothing. It's only for a vote that the signer never saw. |
+| `take_back()` | Removes the vote that the last `record` added and returns it, or returns none and changes nothing. It's only for a vote that the signer never saw. |
 | `take_in(vote)` | Holds a vote that's already signed, even if it conflicts, and returns what `check` would have just before. |
 | `merge(other)` | Holds every vote of another history too. Returns a `Clash` of one of mine (`first`) with one of theirs (`second`), or none if no such two conflict. |
 | `find_clash()` | Says whether the history is in conflict: returns a `Clash` of two held votes, or none. |
@@ -43,7 +43,7 @@ To guard a signer, `record` the vote, store `to_bytes()` safely, and only then s
 ## When storing fails
 If the save can't be stored, don't sign, and take the vote back. Otherwise it stays held, and may refuse the vote that you want when you try again.
 
-**Never call `take_back` once the signer has been given the vote,** even if signing failed or timed out. The history can't tell that it was signed, and would clear votes that conflict with it. Don't call it after a refused `record` either: that would take back the vote before, which you did sign.
+**Never call `take_back` once the signer has been given the vote,** even if signing failed or timed out. The history can't tell that it was signed, and would clear votes that conflict with it.
 
 ```stet
 import io
@@ -75,10 +75,11 @@ It goes one step only, and works in a history that's in conflict too. It returns
 
 - if the history is new or just loaded.
 - after a `take_back`, a `take_in` or a `merge` into this history, until another vote is recorded.
+- if the last `record` was refused, so one handler can serve both a refusal and a failed store.
 - if the last recorded vote was late, which means that it ends before some held vote does.
 - if that vote was a repeat, since it was held already and may have been signed.
 
-Checking, asking, saving and a refused recording leave the chance open. A save that was made before the call still has the vote, so if it was stored after all, a restart holds the vote again.
+Checking, even with a refusal, asking and saving leave the chance open. A save that was made before the call still has the vote, so if it was stored after all, a restart holds the vote again.
 
 ## Moving between machines
 Stop both machines from signing, and take the newest save of each. Don't copy votes with `record`, which drops just the ones that conflict.
@@ -160,8 +161,8 @@ These hold for every history that the package can build, for every round up to 2
 
 - `check` refuses a vote exactly when it strictly encloses a held one, lies strictly inside one, or differs from one with the same target. So a held vote can be repeated, unless it conflicts with another.
 - A refusal names a vote that's held, and says truly how the two conflict.
-- `record` fails exactly when `check` refuses, and then leaves the history as it was. Otherwise the vote is held, and no other is lost or made up. It never puts a history in conflict.
-- `take_back` returns the vote of the last successful `record` exactly when that vote was neither late nor a repeat, and there's been no `take_back`, `take_in`, `merge` or load since. The history then holds just the votes that it did before that recording. Otherwise it returns none, and changes nothing.
+- `record` fails exactly when `check` refuses, and then changes nothing but to end the chance to take back. Otherwise the vote is held, and no other is lost or made up. It never puts a history in conflict.
+- `take_back` returns the vote of the last `record` exactly when that vote was neither refused, late nor a repeat, and there's been no `take_back`, `take_in`, `merge` or load since. The history then holds just the votes that it did before that recording. Otherwise it returns none, and changes nothing.
 - `take_in` always holds the vote, and answers just as `check` would have. `merge` holds every vote of both. Neither loses a vote or makes one up.
 - `merge` reports a clash exactly when a vote of mine conflicts with one of theirs, and `find_clash` exactly when two held votes do. A clash names such votes, and says truly how they conflict.
 - `earliest_later` and `latest_earlier` return the held vote that the table above says, ties included, and none only if there's none.

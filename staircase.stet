@@ -65,6 +65,11 @@ spec fn but_last(votes: [Vote]) -> [Vote] { votes[..max(votes.size - 1, 0)] }
 // Whether `take_back` would return a vote.
 pub spec fn History.can_take_back(self) -> Bool { @overtaken is not none }
 
+// Whether two histories differ in nothing but the chance to take back.
+pub spec fn History.is_stored_as(self, other: History) -> Bool {
+  @recorded == other.recorded and @streak_end == other.streak_end and identical(@body, other.body)
+}
+
 // Whether a vote is neither late nor a repeat.
 pub spec fn ends_after(vote: Vote, recorded: [Vote]) -> Bool {
   every other in recorded { other.target < vote.target }
@@ -167,7 +172,8 @@ inline fn History.neighbors(self, round: Round) -> Neighbors {
   }
 }
 
-// Records a vote, unless it conflicts with a held one. Votes may come in any order.
+// Records a vote, unless it conflicts with a held one. Votes may come in any order. A refusal ends
+// the chance to take back the vote before, and changes nothing else.
 pub inline fn History.record(edit self, vote: Vote) fails Conflict {
   // The exceptions only count pages, bytes and votes.
   claim never panics except [counts.plus, Shelves.heap_size, Store.could_use_backlog]
@@ -175,11 +181,11 @@ pub inline fn History.record(edit self, vote: Vote) fails Conflict {
   claim fails == conflicts(vote, old @recorded)
   claim fails == ((old self).check(vote) is :refused(_))
   claim if fails conflict {
-    is_fair(conflict, vote, @recorded) and identical(self, old self)
+    is_fair(conflict, vote, @recorded) and @is_stored_as(old self)
   }
 
   claim if succeeds { @recorded == old @recorded + [vote] }
-  claim if succeeds { @can_take_back() == ends_after(vote, old @recorded) }
+  claim @can_take_back() == (succeeds and ends_after(vote, old @recorded))
 
   if vote.start == @streak_end and vote.target - vote.start == 1 {
     proof if @body.value is :single(store) {
@@ -198,11 +204,11 @@ pub inline fn History.record(edit self, vote: Vote) fails Conflict {
 fn History.break_streak(edit self, vote: Vote) fails Conflict {
   claim fails == conflicts(vote, old @recorded)
   claim if fails conflict {
-    is_fair(conflict, vote, @recorded) and identical(self, old self)
+    is_fair(conflict, vote, @recorded) and @is_stored_as(old self)
   }
 
   claim if succeeds { @recorded == old @recorded + [vote] }
-  claim if succeeds { @can_take_back() == ends_after(vote, old @recorded) }
+  claim @can_take_back() == (succeeds and ends_after(vote, old @recorded))
 
   proof if @body.value is :single(store) {
     stores.clear_of_all(store, @streak_end, @recorded, vote)
@@ -221,11 +227,11 @@ fn History.break_streak(edit self, vote: Vote) fails Conflict {
 fn History.record_unusual(edit self, vote: Vote) fails Conflict {
   claim fails == conflicts(vote, old @recorded)
   claim if fails conflict {
-    is_fair(conflict, vote, @recorded) and identical(self, old self)
+    is_fair(conflict, vote, @recorded) and @is_stored_as(old self)
   }
 
   claim if succeeds { @recorded == old @recorded + [vote] }
-  claim if succeeds { @can_take_back() == ends_after(vote, old @recorded) }
+  claim @can_take_back() == (succeeds and ends_after(vote, old @recorded))
 
   proof if @body.value is :single(store) {
     stores.clear_of_all(store, @streak_end, @recorded, vote)
@@ -245,7 +251,10 @@ fn History.record_unusual(edit self, vote: Vote) fails Conflict {
       return
     }
 
-    if @check(vote) is :refused(conflict) { fail conflict }
+    if @check(vote) is :refused(conflict) {
+      @overtaken = none
+      fail conflict
+    }
   }
 
   match edit @body.value {
@@ -257,10 +266,10 @@ fn History.record_unusual(edit self, vote: Vote) fails Conflict {
   @recorded = proof_only(@recorded + [vote])
 }
 
-// Removes the vote that the last successful `record` added, and returns it. This is for when its
-// save couldn't be stored. Never call it once the signer has been given that vote.
+// Removes the vote that the last `record` added, and returns it. This is for when its save couldn't
+// be stored. Never call it once the signer has been given that vote.
 //
-// Returns none, and changes nothing, if that vote was late or a repeat, if there's been a
+// Returns none, and changes nothing, if that vote was refused, late or a repeat, if there's been a
 // `take_back`, a `take_in` or a `merge` since, or if the history is new or just loaded.
 pub fn History.take_back(edit self) -> Vote? {
   claim never panics
@@ -302,7 +311,6 @@ pub fn History.take_in(edit self, vote: Vote) -> Verdict {
     }
 
     if edit @body.value is :layered(layers) { layers.add(vote) }
-    @overtaken = none
     @recorded = proof_only(@recorded + [vote])
     return :refused(conflict)
   }
