@@ -1,0 +1,92 @@
+// Large imports of votes that conflict: what they answer, and what they cost.
+
+import random
+import runtime
+import staircase { History, Reason, Round, Vote }
+
+fn vote(start: Int, target: Int) -> Vote { Vote { start: Round(start), target: Round(target) } }
+
+// How the vote conflicts, and with which.
+fn refusal(history: History, start: Int, target: Int) -> (Reason, Vote)? {
+  :refused(conflict) = history.check(vote(start, target)) else return none
+  (conflict.reason, conflict.recorded)
+}
+
+fn taken_in(votes: [Vote]) -> History {
+  var history = History.new()
+  for signed in votes { _ = history.take_in(signed) }
+  history
+}
+
+fn steps_so_far() -> Int { runtime.read(:test_steps) else panic("this is a test") }
+
+// The steps that the test runner counts for each vote that's taken in, and for each check.
+data Work { to_take_in: Int, to_check: Int }
+
+// The yardstick is the worst case with no conflicts: irregular votes, shuffled.
+fn work_without_conflicts() -> Work {
+  var rng = random.new(1)
+  var votes = List.filled_by(2000, index => vote(10 * index + rng.below(5), 10 * index + 9))
+  rng.shuffle(edit votes)
+  before = steps_so_far()
+  history = taken_in(votes)
+  between = steps_so_far()
+  expect votes.all(signed => history.check(signed) == :clear)
+  Work {
+    to_take_in: (between - before) / votes.size,
+    to_check: (steps_so_far() - between) / votes.size,
+  }
+}
+
+// Takes in the votes, and expects the import and then each check to take at most a few times the
+// yardstick's work. It stops as soon as the import has fallen behind.
+fn taken_in_quickly(votes: [Vote]) -> History {
+  usual = work_without_conflicts()
+  var history = History.new()
+  began = steps_so_far()
+  for index, signed in votes {
+    _ = history.take_in(signed)
+    expect steps_so_far() - began <= 8 * usual.to_take_in * (index + 100)
+  }
+
+  for index in 0..votes.size by votes.size.ceil_div(100) {
+    before = steps_so_far()
+    _ = history.check(votes[index])
+    expect steps_so_far() - before <= 8 * usual.to_check
+  }
+
+  history
+}
+
+// A group's votes share their target. So many of each group come in turn.
+fn groups(count: Int, size: Int, turn: Int) -> List<Vote> {
+  var votes = List<Vote>()
+  for from in 0..size by turn {
+    for base in 0..count * size by size {
+      for index in from..min(from + turn, size) { votes.push(vote(base + index, base + size)) }
+    }
+  }
+
+  votes
+}
+
+test "three groups that each share a target are taken in quickly, two votes of each in turn" {
+  set_time_limit(120s)
+  history = taken_in_quickly(groups(3, 83_333, 2))
+  expect history.earliest_later(0) == vote(83_332, 83_333)
+  expect history.latest_earlier(83_334) == vote(83_333, 166_666)
+  expect refusal(history, 83_332, 83_334) is none
+  expect refusal(history, 83_334, 83_335) == (:lies_inside, vote(83_333, 166_666))
+}
+
+test "so are thirty such groups, and random votes that nearly all conflict" {
+  set_time_limit(120s)
+  var rng = random.new(1)
+  votes = match each("groups", "random") {
+    "groups" => groups(30, 8333, 10)
+    else => List.filled_by(250_000, _ => vote(rng.below(3000), 3000 + rng.below(3000)))
+  }
+
+  expect taken_in_quickly(votes).to_bytes()
+    == taken_in(votes.sorted_by(signed => signed.start)).to_bytes()
+}
