@@ -90,3 +90,40 @@ test "so are thirty such groups, and random votes that nearly all conflict" {
   expect taken_in_quickly(votes).to_bytes()
     == taken_in(votes.sorted_by(signed => signed.start)).to_bytes()
 }
+
+// Some votes along a line, whose starts and targets each rise, fall or stay, and may be scattered.
+fn some_line(edit rng: random.Rng, count: Int) -> List<Vote> {
+  (start_slope, target_slope) = (rng.between(-2, 2), rng.between(-2, 2))
+  scatter = if rng.chance(0.3) { rng.between(2, count) } else { 1 }
+  start = 2 * count + rng.below(100 * count)
+  target = start + if rng.chance(0.7) { 5 * count } else { rng.below(5) }
+  List.filled_by(count, index => {
+    from = start + start_slope * index + rng.below(scatter)
+    vote(from, max(from, target + target_slope * index + rng.below(scatter)))
+  })
+}
+
+type Mixing = in_turn | shuffled | sorted | newest_first
+
+test "no votes make an import or a check slow, in whatever order they come" (
+  seed: u64,
+  mixing: Mixing,
+) {
+  set_time_limit(120s)
+  var rng = random.new(seed), votes = List<Vote>()
+  (line_count, turn) = (rng.between(1, 30), rng.between(1, 25))
+  count = 3000 / line_count
+  lines = List.filled_by(line_count, _ => some_line(edit rng, count))
+  for from in 0..count by turn {
+    for line in lines { votes.extend(line[from..min(from + turn, count)]) }
+  }
+
+  match mixing {
+    :in_turn => {}
+    :shuffled => rng.shuffle(edit votes)
+    :sorted => votes.sort_by(signed => signed.start)
+    :newest_first => votes.sort_by(signed => ~signed.target)
+  }
+
+  _ = taken_in_quickly(votes)
+}
