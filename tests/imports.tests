@@ -127,3 +127,86 @@ test "no votes make an import or a check slow, in whatever order they come" (
 
   _ = taken_in_quickly(votes)
 }
+
+// The starts are `stride` rounds apart, and each has a vote of each span.
+fn regular_votes(from: Int, starts: Int, stride: Int, spans: [Int]) -> List<Vote> {
+  var votes = List<Vote>()
+  for start in from..from + starts * stride by stride {
+    for span in spans { votes.push(vote(start, start + span)) }
+  }
+
+  votes
+}
+
+fn take_in_all(edit history: History, votes: [Vote]) {
+  for signed in votes { _ = history.take_in(signed) }
+}
+
+fn record_next_20(edit history: History) {
+  for next in regular_votes(300_000, 20, 1, [1]) { history.record(next) }
+}
+
+type Interruption = restart | merge
+
+fn interrupt(edit history: History, interruption: Interruption, held: Vote) {
+  match interruption {
+    :restart => history = History.from_bytes(history.to_bytes())
+    :merge => _ = history.merge(taken_in([held]))
+  }
+}
+
+test "a shuffled import in conflict gives its memory back, though it was interrupted" {
+  set_time_limit(120s)
+  var rng = random.new(1), votes = regular_votes(0, 250_000, 1, [1])
+  rng.shuffle(edit votes)
+  var history = taken_in([vote(10, 13)] + votes[..125_000])
+  interrupt(edit history, each(Interruption.all), vote(0, 1))
+  take_in_all(edit history, votes[125_000..])
+  record_next_20(edit history)
+  expect history.heap_size() < 2000
+  expect refusal(history, 13, 14) is none
+  expect refusal(history, 11, 12) == (:lies_inside, vote(10, 13))
+}
+
+test "so does one whose gaps are filled in order" {
+  set_time_limit(120s)
+  (period, votes) = (each(Round(3), 100), regular_votes(0, 250_000, 1, [1]))
+  var history = History.new()
+  for signed in votes.filter(signed => signed.start % period != 0) { history.record(signed) }
+  if each("merge", "take in") == "merge" {
+    _ = history.merge(taken_in([vote(9, 14)]))
+  } else {
+    _ = history.take_in(vote(9, 14))
+  }
+
+  take_in_all(edit history, votes.filter(signed => signed.start % period == 0))
+  record_next_20(edit history)
+  expect history.heap_size() < 2000
+  expect refusal(history, 99, 100) is none
+  expect refusal(history, 99, 101) == (:same_target, vote(100, 101))
+  expect refusal(history, 10, 11) == (:lies_inside, vote(9, 14))
+}
+
+fn shuffle_blocks(edit rng: random.Rng, edit votes: [Vote], size: Int) {
+  for from in 0..votes.size by size { rng.shuffle(edit votes[from..min(from + size, votes.size)]) }
+}
+
+fn newest_block_first(votes: [Vote], size: Int) -> List<Vote> {
+  votes.chunks(size).list().reversed().flat_map(block => copy block)
+}
+
+test "so does one of two machines' votes, out of order" {
+  set_time_limit(120s)
+  var rng = random.new(1), votes = regular_votes(0, 250_000, 1, [1, 2])
+  match each("shuffled", "shuffled blocks", "newest block first") {
+    "shuffled" => rng.shuffle(edit votes)
+    "shuffled blocks" => shuffle_blocks(edit rng, edit votes, 1000)
+    else => votes = newest_block_first(votes, 100)
+  }
+
+  var history = taken_in(votes)
+  record_next_20(edit history)
+  expect history.heap_size() < 2000
+  expect refusal(history, 0, 1) is none and refusal(history, 250_000, 250_002) is none
+  expect refusal(history, 7, 8) == (:same_target, vote(6, 8))
+}
