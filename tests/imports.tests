@@ -3,6 +3,7 @@
 import random
 import runtime
 import staircase { History, Reason, Round, Vote }
+import tasks
 
 fn vote(start: Int, target: Int) -> Vote { Vote { start: Round(start), target: Round(target) } }
 
@@ -209,4 +210,74 @@ test "so does one of two machines' votes, out of order" {
   expect history.heap_size() < 2000
   expect refusal(history, 0, 1) is none and refusal(history, 250_000, 250_002) is none
   expect refusal(history, 7, 8) == (:same_target, vote(6, 8))
+}
+
+type Order =
+  | oldest_first
+  | newest_first
+  | shuffled
+  | shuffled_blocks
+  | newest_block_first
+  | machine_by_machine
+  | in_strides
+  | gaps_last
+  | twice
+
+// The votes have to be sorted by start.
+fn arrange(edit rng: random.Rng, edit votes: List<Vote>, order: Order) {
+  size = rng.between(2, 100)
+  match order {
+    :oldest_first => {}
+    :newest_first => votes.reverse()
+    :shuffled => rng.shuffle(edit votes)
+    :shuffled_blocks => shuffle_blocks(edit rng, edit votes, size)
+    :newest_block_first => votes = newest_block_first(votes, size)
+    :machine_by_machine => votes.sort_by(signed => signed.target - signed.start)
+    :in_strides => votes.sort_by(signed => signed.start % Round(size))
+    :gaps_last => votes.sort_by(signed => signed.start % Round(size % 7 + 2) == 0)
+    :twice => votes = votes.filter(_ => rng.chance(0.7)) + votes
+  }
+}
+
+fn memory_left() -> Int {
+  runtime.read(:memory_left) else panic("the work has a limit")
+}
+
+type Stride = Int where 1 <= it <= 4
+type Span = Int where 0 <= it <= 6
+
+// The votes that come next may go on from a machine's last, so that nothing shows that it's over.
+test "any import of one or two machines ends under 2 KB, wherever it was interrupted" (
+  seed: u64,
+  order: Order,
+  stride: Stride,
+  spans: (Span, Span),
+  interruptions: List<Interruption>,
+) {
+  set_time_limit(120s)
+  var rng = random.new(seed)
+  starts = rng.between(1000, 3000)
+  var votes = regular_votes(0, starts, stride, Set.of([spans.0, spans.1]).keys())
+  arrange(edit rng, edit votes, order)
+  if rng.chance(0.8) {
+    start = rng.below(starts * stride)
+    stray = vote(start, start + (rng.choice([0, 10, 500, 1 << 40]) else 0))
+    votes.insert(rng.below(votes.size + 1), stray)
+  }
+
+  places = interruptions.first_items(3).map(_ => rng.below(votes.size))
+  next = if rng.chance(0.5) { starts * stride } else { 300_000 }
+  votes.extend(regular_votes(next, 20, stride, [spans.0]))
+  (held, reported) = tasks.isolated(limits: tasks.Limits { memory: 1 << 30 }, () => {
+    before = memory_left()
+    var history = History.new()
+    for index, signed in votes {
+      _ = history.take_in(signed)
+      if places.find(index) is some(at) { interrupt(edit history, interruptions[at], signed) }
+    }
+
+    (before - memory_left(), history.heap_size())
+  })
+
+  expect reported <= held < 2000
 }
