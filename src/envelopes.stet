@@ -100,7 +100,13 @@ pub fn innermost(mine: Stairs, theirs: Stairs) -> Stairs {
 
     spec before = zip.steps()
     taken = zip.next() else break
-    run = ending_before(taken.earliest_votes(), zip.earliest_target())
+    narrowed = taken.earliest_votes()
+    run: Run? = if zip.earliest_target() is some(limit) {
+      narrowed.ending_before(limit)
+    } else {
+      narrowed
+    }
+
     proof inner_goes_on(inner.steps(), before, taken.steps(), zip.steps(), all, steps_of(run))
     if run is some(kept) { inner.push(kept) }
   }
@@ -144,7 +150,8 @@ pub fn outermost(mine: Stairs, theirs: Stairs) -> Stairs {
 
     spec before = zip.steps()
     taken = zip.next() else break
-    run = ending_after(taken.latest_votes(), reached)
+    narrowed = taken.latest_votes()
+    run: Run? = if reached is some(limit) { narrowed.ending_after(limit) } else { narrowed }
     proof outer_goes_on(outer.steps(), before, taken.steps(), zip.steps(), all, steps_of(run))
     if run is some(kept) {
       outer.push(kept)
@@ -154,35 +161,6 @@ pub fn outermost(mine: Stairs, theirs: Stairs) -> Stairs {
 
   proof kept_bounds(outer.steps(), mine.steps(), theirs.steps())
   outer
-}
-
-// Returns the run's steps whose earliest targets are before the limit, if there is one.
-fn ending_before(run: Run, limit: Round?) -> Run? {
-  spec count = steps_of(result).size
-  proved require is_rising(run.steps())
-  claim count <= run.steps().size and steps_of(result) == run.steps()[..count]
-  claim every index, step in run.steps() {
-    (index < count) == (if limit is some(round) { step.earliest < round })
-  }
-
-  round = limit else return run
-  if run.last().earliest < round { return run }
-  kept = run.index_ending_from(round)
-  if kept > 0 { run.part(0, kept - 1) } else { none }
-}
-
-// The same, for those after it.
-fn ending_after(run: Run, limit: Round?) -> Run? {
-  spec count = run.steps().size - steps_of(result).size
-  proved require is_rising(run.steps())
-  claim count >= 0 and steps_of(result) == run.steps()[count..]
-  claim every index, step in run.steps() {
-    (index >= count) == (if limit is some(round) { step.earliest > round })
-  }
-
-  round = limit else return run
-  if run.last().earliest <= round { return none }
-  run.part(run.index_ending_from(round + 1), run.repeats)
 }
 
 pub spec fn Envelope.is_valid(self) -> Bool { @inner.is_valid() and @outer.is_valid() }

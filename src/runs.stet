@@ -100,6 +100,69 @@ pub fn Run.part(self, first: u64, last: u64) -> Run {
   Run { first: @step(first), repeats: last - first, stride: if first < last { @stride } else { 1 } }
 }
 
+// Returns the steps that start before the round, if there are any.
+pub fn Run.starting_before(self, round: Round) -> Run? {
+  proved require is_rising(@steps())
+  claim @begins_with(result)
+    and every index, step in @steps() { (index < steps_of(result).size) == (step.start < round) }
+
+  if @last_start() < round { return self }
+  count = @index_from(round)
+  if count > 0 { @part(0, count - 1) } else { none }
+}
+
+pub fn Run.starting_after(self, round: Round) -> Run? {
+  proved require is_rising(@steps())
+  claim @ends_with(result) and every index, step in @steps() {
+    (index >= @steps().size - steps_of(result).size) == (step.start > round)
+  }
+
+  if @last_start() <= round { return none }
+  @part(@index_from(round + 1), @repeats)
+}
+
+// The same, by their earliest targets.
+pub fn Run.ending_before(self, round: Round) -> Run? {
+  proved require is_rising(@steps())
+  claim @begins_with(result)
+    and every index, step in @steps() { (index < steps_of(result).size) == (step.earliest < round) }
+
+  if @last().earliest < round { return self }
+  count = @index_ending_from(round)
+  if count > 0 { @part(0, count - 1) } else { none }
+}
+
+pub fn Run.ending_after(self, round: Round) -> Run? {
+  proved require is_rising(@steps())
+  claim @ends_with(result) and every index, step in @steps() {
+    (index >= @steps().size - steps_of(result).size) == (step.earliest > round)
+  }
+
+  if @last().earliest <= round { return none }
+  @part(@index_ending_from(round + 1), @repeats)
+}
+
+// Returns the steps that start and end before the other does.
+pub fn Run.preceding(self, other: Step) -> Run? {
+  proved require is_rising(@steps())
+  claim @begins_with(result) and every index, step in @steps() {
+    (index < steps_of(result).size) == step.precedes(other.exact())
+  }
+
+  proof shifts_alike(self, self)
+  limit = try other.earliest.checked_sub(@first.latest - @first.earliest)
+  (try @starting_before(other.start)).ending_before(limit)
+}
+
+pub fn Run.following(self, other: Step) -> Run? {
+  proved require is_rising(@steps())
+  claim @ends_with(result) and every index, step in @steps() {
+    (index >= @steps().size - steps_of(result).size) == other.exact().precedes(step)
+  }
+
+  (try @starting_after(other.start)).ending_after(other.latest)
+}
+
 // Returns the run with only the earliest vote of each step.
 pub fn Run.earliest_votes(self) -> Run {
   proved require is_rising(@steps())
@@ -173,6 +236,18 @@ pub spec fn Run.steps(self) -> [ExactStep] { spaced(@first.exact(), @stride, @re
 
 pub spec fn steps_of(run: Run?) -> [ExactStep] {
   if run is some(steps) { steps.steps() } else { [] }
+}
+
+pub spec fn Run.begins_with(self, part: Run?) -> Bool {
+  steps = steps_of(part)
+  steps.size <= @steps().size and steps == @steps()[..steps.size] and is_rising(steps)
+}
+
+pub spec fn Run.ends_with(self, part: Run?) -> Bool {
+  steps = steps_of(part)
+  steps.size <= @steps().size
+    and steps == @steps()[@steps().size - steps.size..]
+    and is_rising(steps)
 }
 
 proof fn shifts_alike(a: Run, b: Run) {

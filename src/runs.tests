@@ -34,3 +34,13 @@ test starts_around {
   30 => (20, none)
   31 => (30, none)
 }
+
+test "a step is preceded or followed by just those that are clear of it at both ends" {
+  run = Run { first: Step { start: 0, earliest: 2, latest: 4 }, repeats: 4, stride: 10 }
+  expect run.preceding(Step { start: 21, earliest: 25, latest: 25 }) == run.part(0, 2)
+  expect run.preceding(Step { start: 21, earliest: 24, latest: 25 }) == run.part(0, 1)
+  expect run.preceding(Step { start: 0, earliest: 99, latest: 99 }) is none
+  expect run.following(Step { start: 19, earliest: 20, latest: 21 }) == run.part(2, 4)
+  expect run.following(Step { start: 19, earliest: 20, latest: 22 }) == run.part(3, 4)
+  expect run.following(Step { start: 40, earliest: 40, latest: 40 }) is none
+}
