@@ -2,12 +2,12 @@
 
 import ./entries { Entry }
 import ./format { steps_in }
-import ./model { ExactStep, ends_at, is_rising, start_before }
+import ./model { ExactStep, ends_at, is_rising, precede, step_of }
 import ./pages { Position }
 import ./runs { Run, steps_of }
 import ./sheets { steps_on }
 import ./shelves { Place, Shelves, at_place, first_place }
-import ./votes { Round }
+import ./votes { Round, Vote }
 
 // Where an entry begins, or a page ends.
 pub data Mark { place: Place, position: Position }
@@ -22,18 +22,19 @@ pub fn Mark.first(shelves: Shelves) -> Mark {
   mark
 }
 
-// Returns a mark from which the entries can be written again, with a change at the round.
-pub fn Mark.before(shelves: Shelves, round: Round) -> Mark {
+// Returns a mark from which the entries can be written again, with a change to the steps that don't
+// start and end before the vote does.
+pub fn Mark.before(shelves: Shelves, vote: Vote) -> Mark {
   proved require shelves.is_linked() and shelves.starts_at_origin() and is_rising(shelves.steps())
   claim never panics
-  claim result.is_on(shelves) and start_before(result.done(shelves), round)
-  claim result.is_first() or shelves.origin() < round
+  claim result.is_on(shelves) and precede(result.done(shelves), step_of(vote))
+  claim result.is_first() or shelves.origin() < vote.start
 
-  var place = shelves.find(round)
+  var place = shelves.find(vote.start)
   loop {
     proof at_place(shelves, place)
     proof sheets.are_in_range(shelves.sheets(), shelves.number(place), shelves.origin())
-    if shelves.page(place).restart_before(shelves.base(place), round) is some(position) {
+    if shelves.page(place).restart_before(shelves.base(place), vote) is some(position) {
       mark = Mark { place, position }
       proof around(mark, shelves)
       proof model.rising_split(mark.done(shelves), mark.rest(shelves))

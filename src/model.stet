@@ -96,6 +96,10 @@ pub spec fn start_before(steps: [ExactStep], round: Int) -> Bool {
   every step in steps { step.start < round }
 }
 
+pub spec fn precede(steps: [ExactStep], later: ExactStep) -> Bool {
+  every step in steps { step.precedes(later) }
+}
+
 pub spec fn ends_at(steps: [ExactStep], round: Int) -> Bool {
   steps.size == 0 or steps[steps.size - 1].latest == round
 }
@@ -327,6 +331,20 @@ pub proof fn corners_are_kept(steps: [ExactStep]) {
 // Whether a vote was clear of some steps, and has been added to them.
 pub spec fn is_added(before: [ExactStep], vote: Vote, after: [ExactStep]) -> Bool {
   is_clear(before, vote) and after == with_vote(before, vote)
+}
+
+// Whether some steps have gained a run, and lost just those that neither precede nor follow it.
+pub spec fn is_spliced(before: [ExactStep], run: [ExactStep], after: [ExactStep]) -> Bool {
+  run.size > 0
+    and (every step in run { after.has(step) })
+    and (every step in before {
+      if is_beside(step, run) { after.has(step) }
+    })
+    and every step in after { run.has(step) or (before.has(step) and is_beside(step, run)) }
+}
+
+pub spec fn is_beside(step: ExactStep, run: [ExactStep]) -> Bool {
+  run.size > 0 and (step.precedes(run[0]) or run[run.size - 1].precedes(step))
 }
 
 // Whether a clear vote was put among some steps, ahead of at least one.

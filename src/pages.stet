@@ -9,7 +9,7 @@ import ./entries {
   byte_of, read_entry, rounds_of,
 }
 import ./format { ExactEntry, is_cut, is_whole, overlap_of, parse, rounds_in, steps_in }
-import ./model { ExactStep, are_sound, is_filled, is_rising, plain_step, plain_steps }
+import ./model { ExactStep, are_sound, is_filled, is_rising, plain_step, plain_steps, step_of }
 import ./neighbors { Neighbors }
 import ./runs { steps_of }
 import ./short { begins_entry, is_short, sum_of_rounds }
@@ -658,31 +658,33 @@ inline fn find_in_entry(entry: Entry, base: Round, round: Round, edit found: Nei
   others.find_neighbors(round, edit found)
 }
 
-// Returns the position of a late entry whose steps all start before the round, and which is known
-// not to repeat the one before it. A Writer can begin there.
-pub fn Page.restart_before(self, base: Round, round: Round) -> Position? {
+// Returns the position of a late entry whose steps all start and end before the vote does, and
+// which is known not to repeat the one before it. A Writer can begin there.
+pub fn Page.restart_before(self, base: Round, vote: Vote) -> Position? {
   proved require is_whole(@codes())
   proved require are_sound(@steps(base))
   claim never panics
   claim if result is some(found) {
-    found.is_in(@codes(), base) and any step in found.rest(@codes()) { step.start < round }
+    found.is_in(@codes(), base)
+      and any step in found.rest(@codes()) { step.precedes(step_of(vote)) }
   }
 
   proof if @codes().size > 0 { format.last_ends(@codes(), base) }
 
-  near = @position_before(base, round, 2)
+  near = @position_before(base, vote.start, 2)
   proof format.split(@codes(), near.at, base)
-  if @restart_after(near, round) is some(position) { return position }
-  if near.at > 0 { @restart_after(Position { at: 0, base }, round) } else { none }
+  if @restart_after(near, vote) is some(position) { return position }
+  if near.at > 0 { @restart_after(Position { at: 0, base }, vote) } else { none }
 }
 
-fn Page.restart_after(self, from: Position, round: Round) -> Position? {
+fn Page.restart_after(self, from: Position, vote: Vote) -> Position? {
   spec codes = @codes()
   proved require is_cut(codes, from.at)
   proved require are_sound(from.rest(codes))
   claim never panics
   claim if result is some(found) {
-    found.is_in(codes, from.origin(codes)) and any step in found.rest(codes) { step.start < round }
+    found.is_in(codes, from.origin(codes))
+      and any step in found.rest(codes) { step.precedes(step_of(vote)) }
   }
 
   var position = from, found: Position? = none, previous: Entry? = none
@@ -691,7 +693,7 @@ fn Page.restart_after(self, from: Position, round: Round) -> Position? {
 
     before = position
     entry = @read(edit position)
-    if entry.last_start(before.base) >= round { break }
+    if entry.last_start(before.base) >= vote.start or position.base >= vote.target { break }
     if entry.plain > 0 or (previous is some(other) and other != entry) { found = before }
     previous = entry
   }

@@ -9,7 +9,9 @@ import ./drafts { Draft, Insertion, append }
 import ./entries { Entry, Shape, plain_shape, usual_stretch }
 import ./format { is_whole, rounds_in, steps_in }
 import ./marks { Mark, Walk }
-import ./model { ExactStep, is_added, is_clear, is_filled, is_rising, plain_steps, with_vote }
+import ./model {
+  ExactStep, is_added, is_clear, is_filled, is_rising, is_spliced, plain_steps, with_vote,
+}
 import ./neighbors { Neighbors }
 import ./overlay { Overlay }
 import ./pages { Filling }
@@ -17,6 +19,7 @@ import ./runs { Run, Step, steps_of }
 import ./sheets
 import ./shelves { Place, Shelves, at_place }
 import ./short
+import ./splices { Splice }
 import ./votes { Round, Vote }
 import ./writer { Finished, Writer }
 
@@ -455,7 +458,7 @@ fn Stairs.insert(edit self, vote: Vote) {
   proved require steps.size > 0 and vote.start < steps[steps.size - 1].start
   claim @is_valid() and @steps() == with_vote(steps, vote)
 
-  from = Mark.before(@shelves, vote.start)
+  from = Mark.before(@shelves, vote)
   var insertion = @begin_insertion(from, vote)
   spec in_pages = @shelves.steps()
   if insert_in_pages(edit @shelves, from, edit insertion) {
@@ -597,6 +600,115 @@ inline fn Stairs.end_with(edit self, from: Place, draft: Draft) {
   @shelves.replace_end(from, draft.codes, draft.base)
 }
 
+// Puts in a run, and drops the steps that would otherwise conflict with it or be among its own.
+pub fn Stairs.splice(edit self, run: Run) {
+  spec steps = (old self).steps()
+  proved require @is_valid() and is_rising(run.steps())
+  claim @is_valid() and is_spliced(steps, run.steps(), @steps())
+
+  proof parts(self)
+  proof model.rising_ends(steps)
+  first = run.first.earliest_vote()
+  newest = @newest(@open_end()) else return @push(run)
+  if newest.start < first.start and newest.target < first.target { return @push(run) }
+
+  from = Mark.before(@shelves, first)
+  var splice = @begin_splice(from, run)
+  spec in_pages = @shelves.steps()
+  if splice_in_pages(edit @shelves, from, edit splice) {
+    proof splices.rest_is_kept(splice, in_pages, @shelves.steps(), @overlay.steps())
+    proof splices.starts_right(splice, @steps())
+    return
+  }
+
+  spec written = in_pages + @overlay.writer.steps()
+  prove steps == written + @overlay.top_steps()
+  if @overlay.writer.held() is some(held) { splice.write(held, proof_only(in_pages)) }
+  if @overlay.top.take() is some(top) { splice.write(Run { first: top }, proof_only(written)) }
+  splice.finish()
+  @end_with(from.place, splice.draft)
+  proof splices.starts_right(splice, @steps())
+}
+
+fn Stairs.begin_splice(self, from: Mark, run: Run) -> Splice {
+  proved require from.is_on(@shelves) and model.precede(from.done(@shelves), run.first.exact())
+  proved require @is_intact() and @steps().size > 0 and is_rising(run.steps())
+  claim result.steps == @steps() and result.run == run and result.stage is :before
+  claim result.has_copied(from.done(@shelves))
+  claim result.draft.earlier == @shelves.steps_before(@shelves.number(from.place))
+  claim if @shelves.number(from.place) == 0 {
+    result.draft.base == result.first_start()
+  } else {
+    result.draft.base == @shelves.sheet(from.place).base
+      and @shelves.origin() == result.first_start()
+  }
+
+  proof at_place(@shelves, from.place)
+  proof marks.around(from, @shelves)
+  proof marks.done_ends(from, @shelves)
+  var draft = Draft.up_to(from, @shelves)
+  if from.is_first() {
+    var walk = @walk_from(from)
+    oldest = walk.next(@shelves) else panic("there's a step")
+    if oldest.preceding(run.first) is none {
+      draft.base = run.first.start
+      draft.writer = Writer.at(run.first.start)
+    }
+  }
+
+  Splice { draft, run, steps: proof_only(@steps()) }
+}
+
+// As `insert_in_pages`. The pages are only replaced once a step after the run has been copied.
+fn splice_in_pages(edit shelves: Shelves, from: Mark, edit splice: Splice) -> Bool {
+  spec first = (old shelves).number(from.place)
+  spec steps = (old shelves).steps()
+  proved require from.is_on(shelves)
+    and splice.has_copied(from.done(shelves))
+    and splice.stage is :before
+  proved require splice.draft.earlier == shelves.steps_before(first)
+  proved require first == 0 or splice.draft.base == shelves.sheet(from.place).base
+  proved require steps.is_prefix_of(splice.steps)
+  claim splice.goes_on_from(old splice)
+  claim result or (identical(shelves, old shelves) and splice.has_copied(steps))
+  claim if result {
+    shelves.is_linked()
+      and shelves.end() == (old shelves).end()
+      and shelves.origin()
+        == (if first == 0 { Int(splice.draft.base) } else { (old shelves).origin() })
+      and splice.has_passed(steps, shelves.steps())
+  }
+
+  var mark = from, page_count = 1
+  loop {
+    decreases (mark.rest(shelves).size, shelves.sheets().size - shelves.number(mark.place))
+    invariant splice.goes_on_from(old splice) and splice.has_copied(mark.done(shelves))
+
+    proof marks.around(mark, shelves)
+    if mark.ends_page(shelves) {
+      if not mark.turn_page(shelves) { return false }
+      page_count = plus(page_count, 1)
+      continue
+    }
+
+    before = mark
+    entry = mark.read(shelves)
+    if splice.stage is :after and splice.draft.writer.would_keep(entry, before.position.base) {
+      proof splices.rest_is_kept(
+        splice,
+        before.done(shelves),
+        splice.draft.all_steps(),
+        before.rest(shelves),
+      )
+      replace_up_to(edit shelves, from.place, before, page_count, edit splice.draft)
+      return true
+    }
+
+    proof marks.around(mark, shelves)
+    splice.write_entry(entry, before.position.base, proof_only(before.done(shelves)))
+  }
+}
+
 // Takes the newest step back from the writer.
 fn Stairs.pop(edit self) -> Step {
   proved require @is_valid() and @overlay.top is none and @steps().size > 0
@@ -646,7 +758,7 @@ fn Stairs.pop_by_rewriting(edit self, last_start: Round) -> Step {
 
   proof parts(self)
   proof model.rising_ends(@steps())
-  from = Mark.before(@shelves, last_start)
+  from = Mark.before(@shelves, Vote { start: last_start, target: u64.max_value() })
   proof marks.around(from, @shelves)
   proof at_place(@shelves, from.place)
   proof marks.done_ends(from, @shelves)

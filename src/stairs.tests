@@ -62,3 +62,36 @@ test "stairs that give a vote back are like those that never had it" (seed: u64)
 
   expect saved_form(stairs) == saved_form(stairs_of(votes))
 }
+
+// No claim says that the entries are the usual ones, but runs wouldn't join up otherwise.
+test "stairs with a run spliced in are like those that only had the votes that are left" (
+  seed: u64,
+) {
+  var rng = random.new(seed), votes = List<Vote>()
+  (span, share) = (Round(rng.choice([1, 1, 2, 50]) else 1), rng.float())
+  for start in Round(100)..1000 {
+    if rng.chance(share) { votes.push(Vote { start, target: start + span }) }
+  }
+
+  var stairs = stairs_of(votes)
+  for _ in 0..10 {
+    start = Round(rng.below(1100))
+    first = Vote {
+      start,
+      target: start + if rng.chance(0.7) { span } else { Round(rng.below(300)) },
+    }
+
+    run = Run {
+      first: Step.of(first),
+      repeats: Round(rng.below(30)),
+      stride: Round(rng.between(1, 2)),
+    }
+
+    last = run.last().latest_vote()
+    votes = votes.filter(vote => vote.start < first.start and vote.target < first.target)
+      + List.filled_by(Int(run.repeats) + 1, index => run.step(u64(index)).latest_vote())
+      + votes.filter(vote => vote.start > last.start and vote.target > last.target)
+    stairs.splice(run)
+    expect saved_form(stairs) == saved_form(stairs_of(votes))
+  }
+}
