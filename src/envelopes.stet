@@ -6,7 +6,7 @@
 
 part proofs/envelopes
 
-import ./model { ExactStep, covers, has_around, has_within, is_rising, keeps }
+import ./model { ExactStep, are_narrow, covers, has_around, has_within, is_rising, keeps }
 import ./runs { Run, steps_of }
 import ./stairs { Stairs }
 import ./votes { Clash, Round, Vote, is_penalized }
@@ -19,12 +19,80 @@ pub fn Envelope.of(take stairs: Stairs) -> Envelope { Envelope { inner: stairs, 
 // Returns the envelope of both's votes. It depends on nothing but which votes those are.
 pub fn Envelope.join(self, other: Envelope) -> Envelope {
   proved require @is_valid() and other.is_valid()
-  claim result.is_valid() and every vote: Vote {
+  claim result.is_valid() and result.is_narrow() and every vote: Vote {
     (if @bounds(vote) or other.bounds(vote) { result.bounds(vote) })
       and if result.keeps(vote) { @keeps(vote) or other.keeps(vote) }
   }
 
   Envelope { inner: innermost(@inner, other.inner), outer: outermost(@outer, other.outer) }
+}
+
+// Adds a run's votes, and drops those that can no longer decide anything.
+pub fn Envelope.add(edit self, run: Run) {
+  proved require @is_valid() and @is_narrow() and is_rising(run.steps())
+  claim @is_valid() and @is_narrow() and every vote: Vote {
+    (if has_within(old @inner.steps(), vote) or has_within(run.steps(), vote) {
+      has_within(@inner.steps(), vote)
+    })
+      and (if has_around(old @outer.steps(), vote) or has_around(run.steps(), vote) {
+        has_around(@outer.steps(), vote)
+      })
+      and if @keeps(vote) { (old self).keeps(vote) or keeps(run.steps(), vote) }
+  }
+
+  add_inner(edit @inner, run.earliest_votes())
+  add_outer(edit @outer, run.latest_votes())
+}
+
+// Of the inner votes that start no earlier than a new one, the first is the first to end. If that
+// isn't within the new one, none is.
+fn add_inner(edit inner: Stairs, run: Run) {
+  spec all = (old inner).steps() + run.steps()
+  proved require inner.is_valid() and are_narrow(inner.steps())
+  proved require is_rising(run.steps()) and are_narrow(run.steps())
+  claim inner.is_valid() and are_inner(inner.steps(), [], all)
+
+  var left: Run? = run
+  while left is some(rest) {
+    decreases steps_of(left).size
+    invariant inner.is_valid() and is_rising(steps_of(left))
+    invariant are_inner(inner.steps(), steps_of(left), all)
+
+    spec before = inner.steps()
+    next = inner.first_from(rest.first.start) else return inner.splice(rest)
+    if rest.ending_before(next.target) is some(part) {
+      inner.splice(part)
+      left = rest.starting_after(part.last_start())
+      proof inner_is_spliced(before, part.steps(), steps_of(left), inner.steps(), all)
+    } else {
+      left = rest.starting_after(next.start)
+    }
+  }
+}
+
+// The same from the other end, by the last outer vote that starts no later.
+fn add_outer(edit outer: Stairs, run: Run) {
+  spec all = (old outer).steps() + run.steps()
+  proved require outer.is_valid() and are_narrow(outer.steps())
+  proved require is_rising(run.steps()) and are_narrow(run.steps())
+  claim outer.is_valid() and are_outer(outer.steps(), [], all)
+
+  var left: Run? = run
+  while left is some(rest) {
+    decreases steps_of(left).size
+    invariant outer.is_valid() and is_rising(steps_of(left))
+    invariant are_outer(outer.steps(), steps_of(left), all)
+
+    spec before = outer.steps()
+    previous = outer.last_up_to(rest.last_start()) else return outer.splice(rest)
+    if rest.ending_after(previous.target) is some(part) {
+      outer.splice(part)
+      left = rest.starting_before(part.first.start)
+      proof outer_is_spliced(before, part.steps(), steps_of(left), outer.steps(), all)
+    } else {
+      left = rest.starting_before(previous.start)
+    }
+  }
 }
 
 pub fn Envelope.is_same(self, other: Envelope) -> Bool {
@@ -79,7 +147,7 @@ pub fn Envelope.to_stairs(self) -> Stairs fails Clash {
 pub fn innermost(mine: Stairs, theirs: Stairs) -> Stairs {
   spec all = mine.steps() + theirs.steps()
   proved require mine.is_valid() and theirs.is_valid()
-  claim result.is_valid() and every vote: Vote {
+  claim result.is_valid() and are_narrow(result.steps()) and every vote: Vote {
     has_within(result.steps(), vote)
         == (has_within(mine.steps(), vote) or has_within(theirs.steps(), vote))
       and if keeps(result.steps(), vote) {
@@ -91,7 +159,7 @@ pub fn innermost(mine: Stairs, theirs: Stairs) -> Stairs {
   loop {
     decreases zip.steps().size
     invariant zip.is_valid() and inner.is_valid() and leads(inner.steps(), zip.steps())
-    invariant keeps_no_other(inner.steps(), zip.steps(), all)
+    invariant are_narrow(inner.steps()) and keeps_no_other(inner.steps(), zip.steps(), all)
     invariant every vote: Vote {
       if has_within(all, vote) {
         has_within(inner.steps(), vote) or has_within(zip.steps(), vote)
@@ -119,7 +187,7 @@ pub fn innermost(mine: Stairs, theirs: Stairs) -> Stairs {
 pub fn outermost(mine: Stairs, theirs: Stairs) -> Stairs {
   spec all = mine.steps() + theirs.steps()
   proved require mine.is_valid() and theirs.is_valid()
-  claim result.is_valid() and every vote: Vote {
+  claim result.is_valid() and are_narrow(result.steps()) and every vote: Vote {
     has_around(result.steps(), vote)
         == (has_around(mine.steps(), vote) or has_around(theirs.steps(), vote))
       and if keeps(result.steps(), vote) {
@@ -134,6 +202,7 @@ pub fn outermost(mine: Stairs, theirs: Stairs) -> Stairs {
     // What's kept starts before all that's left, so only its last target can rule a vote out.
     invariant zip.is_valid()
       and outer.is_valid()
+      and are_narrow(outer.steps())
       and keeps_no_other(outer.steps(), zip.steps(), all)
     invariant every step in zip.steps() { model.start_before(outer.steps(), step.start) }
     invariant if reached is some(round) {
@@ -164,6 +233,10 @@ pub fn outermost(mine: Stairs, theirs: Stairs) -> Stairs {
 }
 
 pub spec fn Envelope.is_valid(self) -> Bool { @inner.is_valid() and @outer.is_valid() }
+
+pub spec fn Envelope.is_narrow(self) -> Bool {
+  are_narrow(@inner.steps()) and are_narrow(@outer.steps())
+}
 
 pub spec fn Envelope.stands_for(self, recorded: [Vote]) -> Bool {
   model.bound(@inner.steps(), @outer.steps(), recorded)

@@ -27,6 +27,18 @@ test "an envelope has just the innermost and the outermost votes" (seed: u64) {
   expect saved_form(mine.join(theirs).outer) == saved_form(stairs_of(outer))
 }
 
+test "adding runs to an envelope gives just what joining does" (seed: u64) {
+  var rng = random.new(seed)
+  var added = some_envelope(edit rng).0, joined = added
+  for _ in 0..3 {
+    stairs = stairs_of(some_runs(edit rng))
+    joined = joined.join(Envelope.of(stairs))
+    var cursor = zips.Cursor.of(stairs)
+    while cursor.run is some(run) { added.add(cursor.take_through(run.repeats)) }
+    expect added.is_same(joined)
+  }
+}
+
 test "two envelopes clash just when their votes do" (seed: u64) {
   var rng = random.new(seed)
   (mine, my_votes) = some_envelope(edit rng)

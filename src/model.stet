@@ -30,6 +30,11 @@ pub spec fn is_rising(steps: [ExactStep]) -> Bool {
   }
 }
 
+// Whether each step is a single vote.
+pub spec fn are_narrow(steps: [ExactStep]) -> Bool {
+  every step in steps { step.earliest == step.latest }
+}
+
 // Whether the vote is one of a step's two corners. Only those are kept.
 pub spec fn keeps(steps: [ExactStep], vote: Vote) -> Bool {
   any step in steps {

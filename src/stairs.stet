@@ -451,6 +451,34 @@ pub fn Stairs.neighbors(self, round: Round, streak_end: Round) -> Neighbors {
   found
 }
 
+// Of the votes that start at the round or after it, returns the first to end.
+pub fn Stairs.first_from(self, round: Round) -> Vote? {
+  proved require @is_valid()
+  claim if result is some(vote) { vote.start >= round and model.keeps(@steps(), vote) }
+  claim every step in @steps() {
+    if step.start >= round { result is some(vote) and vote.target <= step.earliest }
+  }
+
+  if round > 0 { return @neighbors(round - 1, @open_end()).earliest_later }
+  proof parts(self)
+  proof model.rising_ends(@steps())
+  var walk = @walk_from(@first_mark())
+  walk.next(@shelves)?.first.earliest_vote()
+}
+
+// Of those that start at the round or before it, returns the last to end.
+pub fn Stairs.last_up_to(self, round: Round) -> Vote? {
+  proved require @is_valid()
+  claim if result is some(vote) { vote.start <= round and model.keeps(@steps(), vote) }
+  claim every step in @steps() {
+    if step.start <= round { result is some(vote) and vote.target >= step.latest }
+  }
+
+  if round < u64.max_value() { return @neighbors(round + 1, @open_end()).latest_earlier }
+  proof model.rising_ends(@steps())
+  @newest(@open_end())
+}
+
 // Adds a vote that starts before the newest, by writing the entries around it again.
 fn Stairs.insert(edit self, vote: Vote) {
   spec steps = (old self).steps()

@@ -67,6 +67,51 @@ proof fn outer_goes_on(
   }
 }
 
+// Whether single votes, with some that are left to add, are within all that some others are, and
+// keep no other.
+spec fn are_inner(done: [ExactStep], left: [ExactStep], all: [ExactStep]) -> Bool {
+  are_narrow(done + left) and keeps_no_other(done, left, all) and every vote: Vote {
+    if has_within(all, vote) { has_within(done, vote) or has_within(left, vote) }
+  }
+}
+
+spec fn are_outer(done: [ExactStep], left: [ExactStep], all: [ExactStep]) -> Bool {
+  are_narrow(done + left) and keeps_no_other(done, left, all) and every vote: Vote {
+    if has_around(all, vote) { has_around(done, vote) or has_around(left, vote) }
+  }
+}
+
+// If no step is within the run's, then each that it drops is around its first or its last.
+proof fn inner_is_spliced(
+  before: [ExactStep],
+  run: [ExactStep],
+  left: [ExactStep],
+  after: [ExactStep],
+  all: [ExactStep],
+) {
+  require are_inner(before, run + left, all), model.is_spliced(before, run, after)
+  require every step in before {
+    step.start < run[0].start or step.earliest > run[run.size - 1].earliest
+  }
+
+  claim are_inner(after, left, all)
+}
+
+proof fn outer_is_spliced(
+  before: [ExactStep],
+  run: [ExactStep],
+  left: [ExactStep],
+  after: [ExactStep],
+  all: [ExactStep],
+) {
+  require are_outer(before, left + run, all), model.is_spliced(before, run, after)
+  require every step in before {
+    step.start > run[run.size - 1].start or step.latest < run[0].latest
+  }
+
+  claim are_outer(after, left, all)
+}
+
 // Steps that keep only some others' votes are within or around nothing that those aren't.
 proof fn kept_bounds(steps: [ExactStep], a: [ExactStep], b: [ExactStep]) {
   require is_rising(steps), is_rising(a), is_rising(b), keeps_no_other(steps, [], a + b)
