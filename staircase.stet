@@ -307,7 +307,7 @@ pub fn History.take_in(edit self, vote: Vote) -> Verdict {
 
   @record(vote) catch conflict {
     if @body.value is :single(store) {
-      self = History.of_layers(Layers.of([store.to_stairs(@streak_end)]), @recorded)
+      self = History.of_layers(Layers.of(store.to_stairs(@streak_end), Stairs.new()), @recorded)
     }
 
     if edit @body.value is :layered(layers) { layers.add(vote) }
@@ -339,7 +339,7 @@ pub fn History.merge(edit self, other: History) -> Clash? {
   if @body.value is :layered(_) and both.is_same(mine) {
     @recorded = recorded
   } else {
-    self = History.of_layers(Layers.of([take both.inner, take both.outer]), recorded)
+    self = History.of_layers(Layers.of(take both.inner, take both.outer), recorded)
   }
 
   clash = mine.clash_with(theirs)
@@ -493,5 +493,5 @@ pub fn History.from_bytes(saved: [u8]) -> History fails LoadError {
   both = saving.load_layers(saved) else fail :damaged
   recorded: ProofOnly<List<Vote>> =
     proof_only(model.corners(both[0].steps()) + model.corners(both[1].steps()))
-  History.of_layers(Layers.of(both), recorded)
+  History.of_layers(Layers.of(both[0], both[1]), recorded)
 }

@@ -20,7 +20,10 @@ pub fn Envelope.of(take stairs: Stairs) -> Envelope { Envelope { inner: stairs, 
 pub fn Envelope.join(self, other: Envelope) -> Envelope {
   proved require @is_valid() and other.is_valid()
   claim result.is_valid() and result.is_narrow() and every vote: Vote {
-    (if @bounds(vote) or other.bounds(vote) { result.bounds(vote) })
+    has_within(result.inner.steps(), vote)
+        == (has_within(@inner.steps(), vote) or has_within(other.inner.steps(), vote))
+      and has_around(result.outer.steps(), vote)
+        == (has_around(@outer.steps(), vote) or has_around(other.outer.steps(), vote))
       and if result.keeps(vote) { @keeps(vote) or other.keeps(vote) }
   }
 

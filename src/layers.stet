@@ -1,44 +1,45 @@
-// Votes that may conflict, kept as several sets of stairs, in each of which none do.
+// Votes that may conflict, kept as three sets of stairs, in each of which none do.
 //
-// A vote goes in the first layer that it's clear of, or else starts one. Any number of layers can
-// be replaced by the two of their envelope, which drops the votes that can't decide anything.
+// One has the recent votes. The other two are the envelope of the rest, which is changed in place.
+// So their size depends on which votes they have, and not on the order that those came in.
 
 part proofs/layers
 
 import ./envelopes { Envelope, innermost, outermost }
 import ./model { ExactStep, has_around, has_within, keeps, step_of }
 import ./neighbors { Neighbors }
+import ./runs { Run }
 import ./stairs { Stairs }
 import ./votes { Round, Vote }
 import ./zips { Cursor }
 
-// The bytes that a set of stairs takes apart from its heap, and that a list does.
-const stairs_size = 176
-const list_size = 24
+// The bytes that layers take apart from their pages.
+const fixed_size = 552
 
 pub type Layers {
   // The latest votes that came in order. They're only ever added at the end, so regular ones are a
   // run in the overlay, whatever the other layers have around them.
-  recent: Stairs,
-  // These are taken in pairs, and each pair usually has over twice the steps of the next.
-  settled: List<Stairs>,
+  recent: Stairs = Stairs.new(),
+  settled: Envelope,
+  // Until this is true, either of the settled stairs may have innermost and outermost votes.
+  // Sorting them out may go vote by vote, so it's put off until there's a vote to settle.
+  is_sorted: Bool,
 }
 
-pub fn Layers.of(take settled: List<Stairs>) -> Layers {
-  proved require are_valid(settled)
+pub fn Layers.of(take first: Stairs, take second: Stairs) -> Layers {
+  proved require first.is_valid() and second.is_valid()
   claim result.is_valid() and every vote: Vote {
-    result.bounds(vote) == (have_within(settled, vote) and have_around(settled, vote))
-      and result.keeps(vote) == keep(settled, vote)
+    result.bounds(vote)
+        == ((has_within(first.steps(), vote) or has_within(second.steps(), vote))
+          and (has_around(first.steps(), vote) or has_around(second.steps(), vote)))
+      and result.keeps(vote) == (keeps(first.steps(), vote) or keeps(second.steps(), vote))
   }
 
-  Layers { recent: Stairs.new(), settled }
+  Layers { settled: Envelope { inner: first, outer: second }, is_sorted: false }
 }
 
 pub fn Layers.heap_size(self) -> Int {
-  list_size
-    + stairs_size
-    + @recent.heap_size()
-    + @settled.sum(layer => stairs_size + layer.heap_size())
+  fixed_size + @recent.heap_size() + @settled.inner.heap_size() + @settled.outer.heap_size()
 }
 
 pub fn Layers.neighbors(self, round: Round, recorded: ProofOnly<List<Vote>>) -> Neighbors {
@@ -46,7 +47,8 @@ pub fn Layers.neighbors(self, round: Round, recorded: ProofOnly<List<Vote>>) -> 
   claim result.are_right(recorded, round) and result.break_ties(recorded)
 
   var found = neighbors_in(@recent, round)
-  for layer in @settled { found.join(neighbors_in(layer, round)) }
+  found.join(neighbors_in(@settled.inner, round))
+  found.join(neighbors_in(@settled.outer, round))
 
   proof beat_all(self, recorded, found, round)
   found
@@ -72,28 +74,20 @@ fn is_clear_of(layer: Stairs, vote: Vote) -> Bool {
 
 pub fn Layers.envelope(self) -> Envelope {
   proved require @is_valid()
-  claim result.is_valid() and every vote: Vote {
-    result.bounds(vote) == @bounds(vote) and if result.keeps(vote) { @keeps(vote) }
+  claim result.is_valid() and result.is_narrow() and every vote: Vote {
+    has_within(result.inner.steps(), vote) == @has_within(vote)
+      and has_around(result.outer.steps(), vote) == @has_around(vote)
+      and if result.keeps(vote) { @keeps(vote) }
   }
 
-  envelope_of(@settled, @recent)
+  recent = Envelope.of(@recent)
+  if @is_sorted { @settled.join(recent) } else { sorted(@settled).join(recent) }
 }
 
-// The later layers are smaller, so they're joined first.
-fn envelope_of(layers: [Stairs], last: Stairs) -> Envelope {
-  proved require are_valid(layers) and last.is_valid()
-  claim is_envelope(result, layers, last)
+fn sorted(both: Envelope) -> Envelope {
+  proved require both.is_valid()
 
-  var envelope = Envelope.of(last)
-  for index, layer in reverse layers {
-    proof first_and_rest(layers[index..])
-    envelope = Envelope {
-      inner: innermost(layer, envelope.inner),
-      outer: outermost(layer, envelope.outer),
-    }
-  }
-
-  envelope
+  Envelope { inner: innermost(both.inner, both.outer), outer: outermost(both.inner, both.outer) }
 }
 
 // If the vote starts no earlier than every vote here, and ends later, returns what `take_back`
@@ -103,10 +97,8 @@ pub fn Layers.overtaken_by(self, vote: Vote) -> Round? {
   claim (result is not none) == @are_behind(vote)
   claim if result is some(round) { @recent_ends_at(round) }
 
-  if not is_behind(@recent, vote) or @settled.any(layer => not is_behind(layer, vote)) {
-    return none
-  }
-
+  if not is_behind(@recent, vote) { return none }
+  if not is_behind(@settled.inner, vote) or not is_behind(@settled.outer, vote) { return none }
   @recent.newest(@recent.open_end())?.target else 0
 }
 
@@ -151,10 +143,7 @@ pub fn Layers.add(edit self, vote: Vote) {
   is_early = @recent.newest(@recent.open_end()) is some(newest) and vote.start < newest.start
 
   // Votes that have filled a page aren't regular, and may be those that a layer is missing.
-  if is_early or @recent.page_count() > 1 or not is_clear_of(@recent, vote) {
-    settle_all(edit @settled, @recent)
-    @recent = Stairs.new()
-  }
+  if is_early or @recent.page_count() > 1 or not is_clear_of(@recent, vote) { @settle_recent() }
 
   spec before = @recent.steps()
   add_to(edit @recent, vote)
@@ -179,107 +168,64 @@ inline fn add_to(edit layer: Stairs, vote: Vote) {
 }
 
 // The votes were added one at a time, so this takes a little more work for each of those calls.
-fn settle_all(edit layers: List<Stairs>, recent: Stairs) {
-  proved require are_valid(layers) and recent.is_valid()
-  claim are_valid(layers) and have_gained(layers, old layers, recent.steps())
+fn Layers.settle_recent(edit self) {
+  proved require @is_valid()
+  claim @is_valid() and @has_gained(old self, []) and @recent.steps() == []
 
+  recent = replace(edit @recent, Stairs.new())
   var cursor = Cursor.of(recent)
+  spec emptied = self
   spec var done: List<ExactStep> = []
-  while cursor.run is not none {
+  while cursor.run is some(run) {
     decreases cursor.steps().size
     invariant cursor.is_valid() and recent.steps() == done + cursor.steps()
-    invariant are_valid(layers) and have_gained(layers, old layers, done)
+    invariant @is_valid() and @has_gained(emptied, done) and @recent.steps() == []
 
-    step = cursor.take_through(0).first
-    settle(edit layers, step.earliest_vote())
-    if step.latest > step.earliest { settle(edit layers, step.latest_vote()) }
-    spec done = done + [step.exact()]
+    taken = cursor.take_through(run.repeats)
+    @settle(taken)
+    spec done = done + taken.steps()
   }
 }
 
-fn settle(edit layers: List<Stairs>, vote: Vote) {
-  proved require are_valid(layers)
-  claim are_valid(layers) and have_gained(layers, old layers, [step_of(vote)])
+fn Layers.settle(edit self, run: Run) {
+  proved require @is_valid() and model.is_rising(run.steps())
+  claim @is_valid() and @has_gained(old self, run.steps()) and identical(@recent, old @recent)
 
-  for index in 0..layers.size {
-    if is_clear_of(layers[index], vote) {
-      add_to(edit layers[index], vote)
-      return
-    }
+  if not @is_sorted {
+    @settled = sorted(@settled)
+    @is_sorted = true
   }
 
-  var layer = Stairs.new()
-  add_to(edit layer, vote)
-  layers.push(layer)
-  compact(edit layers)
+  @settled.add(run)
 }
 
-// Only pairs of a like size are joined, so a long history isn't rewritten for a few votes.
-fn compact(edit layers: List<Stairs>) {
-  proved require are_valid(layers)
-  claim are_valid(layers) and have_gained(layers, old layers, [])
-
-  while layers.size >= 4 and layers.size % 2 == 0 {
-    decreases layers.size
-    invariant are_valid(layers) and have_gained(layers, old layers, [])
-
-    from = layers.size - 4
-    limit = 2 * count_steps(layers[from + 2..], u64.max_value())
-    if count_steps(layers[from..from + 2], limit) > limit { return }
-
-    spec before = layers
-    envelope = envelope_of(layers[from..from + 3], layers[from + 3])
-    proof envelope_replaces(before, from, envelope)
-    layers.truncate(from)
-    layers.extend([envelope.inner, envelope.outer])
-  }
+pub spec fn Layers.is_valid(self) -> Bool {
+  @recent.is_valid() and @settled.is_valid() and if @is_sorted { @settled.is_narrow() }
 }
 
-// Counts the layers' steps, and stops once there are more than the limit. Their bytes wouldn't say
-// how long joining takes, since runs that conflict may have to be compared a step at a time.
-fn count_steps(layers: [Stairs], limit: i128) -> i128 {
-  proved require are_valid(layers) and 0 <= limit <= 1 << 100
-  claim 0 <= result <= limit + (1 << 64)
-
-  var count: i128 = 0
-  for layer in layers {
-    var cursor = Cursor.of(layer)
-    while count <= limit and cursor.run is some(run) {
-      decreases cursor.steps().size
-
-      count += i128(cursor.take_through(run.repeats).repeats) + 1
-    }
-  }
-
-  count
+spec fn Layers.has_settled_within(self, vote: Vote) -> Bool {
+  has_within(@settled.inner.steps(), vote)
+    or (not @is_sorted and has_within(@settled.outer.steps(), vote))
 }
 
-pub spec fn are_valid(layers: [Stairs]) -> Bool {
-  every layer in layers { layer.is_valid() }
+spec fn Layers.has_settled_around(self, vote: Vote) -> Bool {
+  has_around(@settled.outer.steps(), vote)
+    or (not @is_sorted and has_around(@settled.inner.steps(), vote))
 }
 
-pub spec fn have_within(layers: [Stairs], vote: Vote) -> Bool {
-  any layer in layers { has_within(layer.steps(), vote) }
+pub spec fn Layers.has_within(self, vote: Vote) -> Bool {
+  has_within(@recent.steps(), vote) or @has_settled_within(vote)
 }
 
-pub spec fn have_around(layers: [Stairs], vote: Vote) -> Bool {
-  any layer in layers { has_around(layer.steps(), vote) }
+pub spec fn Layers.has_around(self, vote: Vote) -> Bool {
+  has_around(@recent.steps(), vote) or @has_settled_around(vote)
 }
-
-pub spec fn keep(layers: [Stairs], vote: Vote) -> Bool {
-  any layer in layers { keeps(layer.steps(), vote) }
-}
-
-pub spec fn Layers.is_valid(self) -> Bool { @recent.is_valid() and are_valid(@settled) }
 
 // Whether some stored vote is within this one, and some is around it.
-pub spec fn Layers.bounds(self, vote: Vote) -> Bool {
-  (has_within(@recent.steps(), vote) or have_within(@settled, vote))
-    and (has_around(@recent.steps(), vote) or have_around(@settled, vote))
-}
+pub spec fn Layers.bounds(self, vote: Vote) -> Bool { @has_within(vote) and @has_around(vote) }
 
 pub spec fn Layers.keeps(self, vote: Vote) -> Bool {
-  keeps(@recent.steps(), vote) or keep(@settled, vote)
+  keeps(@recent.steps(), vote) or @settled.keeps(vote)
 }
 
 // Whether the layers bound each of the votes, and keep no other.
@@ -291,7 +237,8 @@ pub spec fn Layers.stand_for(self, recorded: [Vote]) -> Bool {
 
 pub spec fn Layers.are_behind(self, vote: Vote) -> Bool {
   model.are_behind(@recent.steps(), vote)
-    and every layer in @settled { model.are_behind(layer.steps(), vote) }
+    and model.are_behind(@settled.inner.steps(), vote)
+    and model.are_behind(@settled.outer.steps(), vote)
 }
 
 pub spec fn Layers.recent_ends_at(self, round: Round) -> Bool {
@@ -304,10 +251,10 @@ pub spec fn Layers.can_give_back(self, vote: Vote, overtaken: Round, earlier: [V
   model.is_newest(@recent.steps(), vote)
     and model.can_give_back(@recent.steps(), overtaken)
     and (every other in earlier {
-      (has_within(left, other) or have_within(@settled, other))
-        and (has_around(left, other) or have_around(@settled, other))
+      (has_within(left, other) or @has_settled_within(other))
+        and (has_around(left, other) or @has_settled_around(other))
     })
     and every other: Vote {
-      if keeps(left, other) or keep(@settled, other) { earlier.has(other) }
+      if keeps(left, other) or @settled.keeps(other) { earlier.has(other) }
     }
 }

@@ -3,8 +3,10 @@ import random
 type Start = u64 where it < 30
 type Span = u64 where it < 12
 
+fn no_layers() -> Layers { Layers.of(Stairs.new(), Stairs.new()) }
+
 test "the layers hold each round's neighbors after every vote" (votes: List<(Start, Span)>) {
-  var layers = Layers.of([]), held = List<Vote>()
+  var layers = no_layers(), held = List<Vote>()
   for (start, span) in votes {
     layers.add(Vote { start, target: start + span })
     held.push(Vote { start, target: start + span })
@@ -19,8 +21,8 @@ test "the layers hold each round's neighbors after every vote" (votes: List<(Sta
   }
 }
 
-test "votes that all conflict with each other need only a few layers" {
-  var rng = random.new(1), layers = Layers.of([])
+test "votes that all conflict with each other need no pages" {
+  var rng = random.new(1), layers = no_layers()
   var votes =
     List.filled_by(2000, index => Vote { start: Round(index), target: Round(4000 - index) })
   match each("inward", "outward", "shuffled") {
@@ -31,15 +33,17 @@ test "votes that all conflict with each other need only a few layers" {
 
   for vote in votes {
     layers.add(vote)
-    expect layers.settled.size <= 3
+    expect layers.heap_size() == fixed_size
   }
 }
 
-test "the number of layers stays small when many votes can decide an answer" {
-  var rng = random.new(1), layers = Layers.of([])
+test "only the votes that can decide an answer stay settled" {
+  var rng = random.new(1), layers = no_layers()
   for _ in 0..10_000 {
     start = Round(rng.below(100_000))
     layers.add(Vote { start, target: start + Round(rng.below(1000)) })
-    expect layers.settled.size <= 20
   }
+
+  layers.settle_recent()
+  expect layers.settled.is_same(sorted(layers.settled))
 }

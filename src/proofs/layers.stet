@@ -32,7 +32,8 @@ proof fn beat_all(layers: Layers, recorded: [Vote], found: Neighbors, round: Rou
   require layers.stand_for(recorded),
     are_beside(found, round),
     beat(found, layers.recent.steps(), round)
-  require every layer in layers.settled { beat(found, layer.steps(), round) }
+  require beat(found, layers.settled.inner.steps(), round)
+  require beat(found, layers.settled.outer.steps(), round)
   require if found.latest_earlier is some(vote) { layers.keeps(vote) }
   require if found.earliest_later is some(vote) { layers.keeps(vote) }
   claim found.are_right(recorded, round) and found.break_ties(recorded)
@@ -48,11 +49,11 @@ spec fn has_gained(after: [ExactStep], before: [ExactStep], more: [ExactStep]) -
 }
 
 // The same, for layers.
-spec fn have_gained(after: [Stairs], before: [Stairs], more: [ExactStep]) -> Bool {
+spec fn Layers.has_gained(self, before: Layers, more: [ExactStep]) -> Bool {
   every vote: Vote {
-    (if have_within(before, vote) or has_within(more, vote) { have_within(after, vote) })
-      and (if have_around(before, vote) or has_around(more, vote) { have_around(after, vote) })
-      and if keep(after, vote) { keep(before, vote) or keeps(more, vote) }
+    (if before.has_within(vote) or has_within(more, vote) { @has_within(vote) })
+      and (if before.has_around(vote) or has_around(more, vote) { @has_around(vote) })
+      and if @keeps(vote) { before.keeps(vote) or keeps(more, vote) }
   }
 }
 
@@ -61,45 +62,14 @@ proof fn gains_vote(steps: [ExactStep], vote: Vote) {
   claim has_gained(after, steps, [step_of(vote)])
 }
 
-spec fn is_envelope(envelope: Envelope, layers: [Stairs], last: Stairs) -> Bool {
-  envelope.is_valid() and every vote: Vote {
-    has_within(envelope.inner.steps(), vote)
-        == (have_within(layers, vote) or has_within(last.steps(), vote))
-      and has_around(envelope.outer.steps(), vote)
-        == (have_around(layers, vote) or has_around(last.steps(), vote))
-      and if envelope.keeps(vote) { keep(layers, vote) or keeps(last.steps(), vote) }
-  }
-}
-
-proof fn first_and_rest(layers: [Stairs]) {
-  require layers.size > 0
-  claim every vote: Vote {
-    have_within(layers, vote)
-        == (has_within(layers[0].steps(), vote) or have_within(layers[1..], vote))
-      and have_around(layers, vote)
-        == (has_around(layers[0].steps(), vote) or have_around(layers[1..], vote))
-      and keep(layers, vote) == (keeps(layers[0].steps(), vote) or keep(layers[1..], vote))
-  }
-}
-
-proof fn envelope_replaces(layers: [Stairs], from: Int, envelope: Envelope) {
-  spec after = layers[..from] + [envelope.inner, envelope.outer]
-
-  require 0 <= from, layers.size == from + 4, are_valid(layers)
-  require is_envelope(envelope, layers[from..from + 3], layers[from + 3])
-
-  claim are_valid(after) and have_gained(after, layers, [])
-}
-
 // A vote that was dropped has a stored one that starts no earlier, and one that ends no earlier.
 pub proof fn stored_votes_lead(layers: Layers, recorded: [Vote], vote: Vote) {
   require layers.is_valid(), layers.stand_for(recorded)
   claim layers.are_behind(vote) == model.follows_all(vote, recorded)
 
   if model.follows_all(vote, recorded) {
-    prove every layer in layers.settled { model.are_behind(layer.steps(), vote) } by {
-      kept_are_behind(layer.steps(), vote)
-    }
+    kept_are_behind(layers.settled.inner.steps(), vote)
+    kept_are_behind(layers.settled.outer.steps(), vote)
   }
 }
 
