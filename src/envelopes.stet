@@ -6,6 +6,7 @@
 
 part proofs/envelopes
 
+import ./counts { plus }
 import ./model { ExactStep, are_narrow, covers, has_around, has_within, is_rising, keeps }
 import ./runs { Run, steps_of }
 import ./stairs { Stairs }
@@ -15,6 +16,14 @@ import ./zips { Zip, is_taken, keeps_no_other, leads, union }
 pub data Envelope { inner: Stairs, outer: Stairs }
 
 pub fn Envelope.of(take stairs: Stairs) -> Envelope { Envelope { inner: stairs, outer: stairs } }
+
+pub fn Envelope.page_count(self) -> Int { plus(@inner.page_count(), @outer.page_count()) }
+
+pub fn Envelope.pages_between(self, from: Round, to: Round) -> Int {
+  proved require @is_valid()
+
+  plus(@inner.pages_between(from, to), @outer.pages_between(from, to))
+}
 
 // Returns the envelope of both's votes. It depends on nothing but which votes those are.
 pub fn Envelope.join(self, other: Envelope) -> Envelope {

@@ -5,6 +5,7 @@
 
 part proofs/layers
 
+import ./counts { plus }
 import ./envelopes { Envelope, innermost, outermost }
 import ./model { ExactStep, has_around, has_within, keeps, step_of }
 import ./neighbors { Neighbors }
@@ -16,6 +17,9 @@ import ./zips { Cursor }
 // The bytes that layers take apart from their pages.
 const fixed_size = 552
 
+// Whether the recent votes fill gaps among the settled ones is asked after every so many.
+const review_interval = 16
+
 pub type Layers {
   // The latest votes that came in order. They're only ever added at the end, so regular ones are a
   // run in the overlay, whatever the other layers have around them.
@@ -24,6 +28,9 @@ pub type Layers {
   // Until this is true, either of the settled stairs may have innermost and outermost votes.
   // Sorting them out may go vote by vote, so it's put off until there's a vote to settle.
   is_sorted: Bool,
+  // The recent votes since joining them to the settled ones was last tried, and the start then.
+  tally: Int = 0,
+  tried_to: Round = 0,
 }
 
 pub fn Layers.of(take first: Stairs, take second: Stairs) -> Layers {
@@ -143,7 +150,13 @@ pub fn Layers.add(edit self, vote: Vote) {
   is_early = @recent.newest(@recent.open_end()) is some(newest) and vote.start < newest.start
 
   // Votes that have filled a page aren't regular, and may be those that a layer is missing.
-  if is_early or @recent.page_count() > 1 or not is_clear_of(@recent, vote) { @settle_recent() }
+  if is_early or @recent.page_count() > 1 or not is_clear_of(@recent, vote) {
+    @settle_recent()
+  } else if @tally % review_interval == review_interval - 1 and @may_have_filled_gaps(vote.start) {
+    @try_joining(vote.start)
+  }
+
+  @tally = plus(@tally, 1)
 
   spec before = @recent.steps()
   add_to(edit @recent, vote)
@@ -167,12 +180,38 @@ inline fn add_to(edit layer: Stairs, vote: Vote) {
   layer.add(vote)
 }
 
+// Joining reads every page. It can only free a good share of them if the recent votes have gone
+// past that many, and are enough to have filled the gaps there. A gap takes under four pages.
+fn Layers.may_have_filled_gaps(self, reached: Round) -> Bool {
+  proved require @is_valid()
+
+  share = @settled.page_count() / 4
+  from = max(@tried_to, @recent.first_start() else reached)
+  @tally >= share and @settled.pages_between(from, reached) > share
+}
+
+// Joins the recent votes to the settled ones, unless that takes more pages. Regular votes might,
+// and those mustn't add memory.
+fn Layers.try_joining(edit self, reached: Round) {
+  proved require @is_valid()
+  claim @is_valid() and @has_gained(old self, [])
+  claim @recent.steps() == [] or identical(@recent, old @recent)
+
+  joined = @envelope()
+  if joined.page_count() <= @settled.page_count() {
+    self = Layers { settled: joined, is_sorted: true }
+  } else {
+    (@tally, @tried_to) = (0, reached)
+  }
+}
+
 // The votes were added one at a time, so this takes a little more work for each of those calls.
 fn Layers.settle_recent(edit self) {
   proved require @is_valid()
   claim @is_valid() and @has_gained(old self, []) and @recent.steps() == []
 
   recent = replace(edit @recent, Stairs.new())
+  (@tally, @tried_to) = (0, 0)
   var cursor = Cursor.of(recent)
   spec emptied = self
   spec var done: List<ExactStep> = []

@@ -69,6 +69,17 @@ pub fn Shelves.page_count(self) -> Int {
   count
 }
 
+// Counts the pages before the one that `find` returns.
+pub fn Shelves.pages_before(self, round: Round) -> Int {
+  proved require @is_linked() and is_rising(@steps())
+  claim result >= 0
+
+  place = @find(round)
+  var count = place.index
+  for shelf in @shelves[..place.shelf] { count = plus(count, shelf.pages.size) }
+  count
+}
+
 // The bytes that the shelves' pages and their keys take.
 pub fn Shelves.heap_size(self) -> Int { (@page_count() - 1) * (64 + 8) }
 

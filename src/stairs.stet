@@ -63,6 +63,14 @@ pub fn Stairs.first_start(self) -> Round? {
 
 pub fn Stairs.page_count(self) -> Int { @shelves.page_count() }
 
+// Counts the pages that end between two rounds.
+pub fn Stairs.pages_between(self, from: Round, to: Round) -> Int {
+  proved require @is_valid()
+
+  proof parts(self)
+  @shelves.pages_before(to) - @shelves.pages_before(from)
+}
+
 // The overlay adds at most two entries to those in the pages.
 pub fn Stairs.most_entry_bytes(self) -> Int { (@shelves.page_count() + 2) * pages.capacity }
 
