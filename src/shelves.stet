@@ -20,6 +20,9 @@ const shelf_capacity = 256
 // A shelf's lists grow by this many pages at a time, since doubling would waste too much.
 const growth = 16
 
+// Up to this many pages they have no spare room, which would be most of a small history's memory.
+const few_pages = 4
+
 // How many keys around a guess are searched first.
 const window = 8
 
@@ -683,12 +686,12 @@ inline fn Shelves.truncate(edit self, from: Place) {
 
   if @shelves.get(from.shelf) is not none {
     edit shelf = @shelves[from.shelf]
-    room = shelf.keys.size.round_up(growth)
+    room = room_for(shelf.keys.size)
     shelf.keys.truncate(from.index)
     shelf.pages.truncate(from.index)
 
     // A page or two are usually about to be put back, so their room is kept.
-    if room - from.index >= growth { shelf.free_spare() }
+    if room_for(from.index) < room { shelf.free_spare() }
     shelf.measure(from.index)
     proof one_shelf_changed(old @shelves, @shelves, from.shelf)
     proof flat_around(@shelves, from.shelf)
@@ -799,12 +802,16 @@ fn Shelf.insert(edit self, index: Int, page: Page, base: Round) {
   claim @is_tidy() and @pages.size == old @pages.size + 1
   claim @sheets() == before[..index] + [Sheet { base, codes: page.codes() }] + before[index..]
 
-  spare = growth - @keys.size % growth
+  spare = room_for(@keys.size + 1) - @keys.size
   @keys.reserve_exact(spare)
   @pages.reserve_exact(spare)
   @keys.insert(index, base - page.overlap())
   @pages.insert(index, page)
   @measure(index)
+}
+
+fn room_for(count: Int) -> Int {
+  if count <= few_pages { count } else { count.round_up(growth) }
 }
 
 // Call this whenever pages have been taken off, or a history would hold on to the most memory that
