@@ -184,6 +184,7 @@ pub inline fn History.record(edit self, vote: Vote) fails Conflict {
     is_fair(conflict, vote, @recorded) and @is_stored_as(old self)
   }
 
+  claim if fails conflict { (old self).check(vote) == :refused(conflict) }
   claim if succeeds { @recorded == old @recorded + [vote] }
   claim @can_take_back() == (succeeds and ends_after(vote, old @recorded))
 
@@ -207,6 +208,7 @@ fn History.break_streak(edit self, vote: Vote) fails Conflict {
     is_fair(conflict, vote, @recorded) and @is_stored_as(old self)
   }
 
+  claim if fails conflict { (old self).check(vote) == :refused(conflict) }
   claim if succeeds { @recorded == old @recorded + [vote] }
   claim @can_take_back() == (succeeds and ends_after(vote, old @recorded))
 
@@ -230,6 +232,7 @@ fn History.record_unusual(edit self, vote: Vote) fails Conflict {
     is_fair(conflict, vote, @recorded) and @is_stored_as(old self)
   }
 
+  claim if fails conflict { (old self).check(vote) == :refused(conflict) }
   claim if succeeds { @recorded == old @recorded + [vote] }
   claim @can_take_back() == (succeeds and ends_after(vote, old @recorded))
 
@@ -259,9 +262,13 @@ fn History.record_unusual(edit self, vote: Vote) fails Conflict {
 
   match edit @body.value {
     :single(store) => @streak_end = store.add(vote, @streak_end)
-    :layered(layers) => layers.add(vote)
+    :layered(layers) => {
+      layers.add(vote, @recorded)
+      prove if overtaken is some(round) { layers.can_give_back(vote, round, @recorded) }
+    }
   }
 
+  prove but_last(@recorded + [vote]) == @recorded
   @overtaken = overtaken
   @recorded = proof_only(@recorded + [vote])
 }
@@ -310,7 +317,7 @@ pub fn History.take_in(edit self, vote: Vote) -> Verdict {
       self = History.of_layers(Layers.of(store.to_stairs(@streak_end), Stairs.new()), @recorded)
     }
 
-    if edit @body.value is :layered(layers) { layers.add(vote) }
+    if edit @body.value is :layered(layers) { layers.add(vote, @recorded) }
     @recorded = proof_only(@recorded + [vote])
     return :refused(conflict)
   }

@@ -9,7 +9,7 @@ import ./counts { plus }
 import ./envelopes { Envelope, innermost, outermost }
 import ./model { ExactStep, has_around, has_within, keeps, step_of }
 import ./neighbors { Neighbors }
-import ./runs { Run }
+import ./runs { Run, Step }
 import ./stairs { Stairs }
 import ./votes { Round, Vote }
 import ./zips { Cursor }
@@ -20,6 +20,13 @@ const fixed_size = 552
 // Whether the recent votes fill gaps among the settled ones is asked after every so many.
 const review_interval = 16
 
+// So many stray votes may go past a long run. With a review, they have to fit in the 20 starts that
+// regular voting has to settle down.
+const most_strays = 4
+
+// A run is long if it has this many votes for each shelved page, which pays for reading those.
+const long_run_votes = 256
+
 pub type Layers {
   // The latest votes that came in order. They're only ever added at the end, so regular ones are a
   // run in the overlay, whatever the other layers have around them.
@@ -28,9 +35,11 @@ pub type Layers {
   // Until this is true, either of the settled stairs may have innermost and outermost votes.
   // Sorting them out may go vote by vote, so it's put off until there's a vote to settle.
   is_sorted: Bool,
-  // The recent votes since joining them to the settled ones was last tried, and the start then.
+  // The recent votes since joining them to the settled ones last failed at a review, and the start
+  // then.
   tally: Int = 0,
   tried_to: Round = 0,
+  strays: u8 = 0,  // The votes that were settled ahead of the recent ones.
 }
 
 pub fn Layers.of(take first: Stairs, take second: Stairs) -> Layers {
@@ -130,7 +139,7 @@ pub fn Layers.take_back(
   @recent.take_back(overtaken)
 }
 
-pub fn Layers.add(edit self, vote: Vote) {
+pub fn Layers.add(edit self, vote: Vote, earlier: ProofOnly<List<Vote>>) {
   proved require @is_valid()
   claim @is_valid() and every other: Vote {
     (if other == vote or (old self).bounds(other) { @bounds(other) })
@@ -138,22 +147,22 @@ pub fn Layers.add(edit self, vote: Vote) {
   }
 
   claim every overtaken: Round {
-    every earlier: List<Vote> {
-      if (old self).stand_for(earlier)
-          and (old self).are_behind(vote)
-          and (old self).recent_ends_at(overtaken) {
-        @can_give_back(vote, overtaken, earlier)
-      }
+    if (old self).stand_for(earlier)
+        and (old self).are_behind(vote)
+        and (old self).recent_ends_at(overtaken) {
+      @can_give_back(vote, overtaken, earlier)
     }
   }
 
   is_early = @recent.newest(@recent.open_end()) is some(newest) and vote.start < newest.start
-
-  // Votes that have filled a page aren't regular, and may be those that a layer is missing.
-  if is_early or @recent.page_count() > 1 or not is_clear_of(@recent, vote) {
+  if is_early or not is_clear_of(@recent, vote) {
+    if @try_adding_stray(vote) { return }
+    @settle_recent()
+  } else if @recent.page_count() > 1 {
+    // Votes that have filled a page aren't regular, and may be those that the others are missing.
     @settle_recent()
   } else if @tally % review_interval == review_interval - 1 and @may_have_filled_gaps(vote.start) {
-    @try_joining(vote.start)
+    if not @try_joining() { (@tally, @tried_to) = (0, vote.start) }
   }
 
   @tally = plus(@tally, 1)
@@ -180,6 +189,23 @@ inline fn add_to(edit layer: Stairs, vote: Vote) {
   layer.add(vote)
 }
 
+// Settles a vote by itself, if the recent ones are a long run that's smaller left as it is. One
+// machine's run would break up another's that has a different pace.
+fn Layers.try_adding_stray(edit self, vote: Vote) -> Bool {
+  proved require @is_valid()
+  claim @is_valid() and @has_gained(old self, if result { [step_of(vote)] } else { [] })
+
+  if @strays == 0 {
+    is_long = @tally >= review_interval and @tally / long_run_votes + 2 >= @settled.page_count()
+    if not is_long or @try_joining() { return false }
+  }
+
+  if @strays >= most_strays { return false }
+  @strays += 1
+  @settle(Run { first: Step.of(vote) })
+  true
+}
+
 // Joining reads every page. It can only free a good share of them if the recent votes have gone
 // past that many, and are enough to have filled the gaps there. A gap takes under four pages.
 fn Layers.may_have_filled_gaps(self, reached: Round) -> Bool {
@@ -192,17 +218,15 @@ fn Layers.may_have_filled_gaps(self, reached: Round) -> Bool {
 
 // Joins the recent votes to the settled ones, unless that takes more pages. Regular votes might,
 // and those mustn't add memory.
-fn Layers.try_joining(edit self, reached: Round) {
+fn Layers.try_joining(edit self) -> Bool {
   proved require @is_valid()
   claim @is_valid() and @has_gained(old self, [])
   claim @recent.steps() == [] or identical(@recent, old @recent)
 
   joined = @envelope()
-  if joined.page_count() <= @settled.page_count() {
-    self = Layers { settled: joined, is_sorted: true }
-  } else {
-    (@tally, @tried_to) = (0, reached)
-  }
+  if joined.page_count() > @settled.page_count() { return false }
+  self = Layers { settled: joined, is_sorted: true }
+  true
 }
 
 // The votes were added one at a time, so this takes a little more work for each of those calls.
@@ -211,7 +235,7 @@ fn Layers.settle_recent(edit self) {
   claim @is_valid() and @has_gained(old self, []) and @recent.steps() == []
 
   recent = replace(edit @recent, Stairs.new())
-  (@tally, @tried_to) = (0, 0)
+  (@tally, @tried_to, @strays) = (0, 0, 0)
   var cursor = Cursor.of(recent)
   spec emptied = self
   spec var done: List<ExactStep> = []

@@ -8,7 +8,7 @@ fn no_layers() -> Layers { Layers.of(Stairs.new(), Stairs.new()) }
 test "the layers hold each round's neighbors after every vote" (votes: List<(Start, Span)>) {
   var layers = no_layers(), held = List<Vote>()
   for (start, span) in votes {
-    layers.add(Vote { start, target: start + span })
+    layers.add(Vote { start, target: start + span }, proof_only([]))
     held.push(Vote { start, target: start + span })
     for round in Round(0)..=30 {
       later = held.filter(vote => vote.start > round)
@@ -32,7 +32,7 @@ test "votes that all conflict with each other need no pages" {
   }
 
   for vote in votes {
-    layers.add(vote)
+    layers.add(vote, proof_only([]))
     expect layers.heap_size() == fixed_size
   }
 }
@@ -41,7 +41,7 @@ test "only the votes that can decide an answer stay settled" {
   var rng = random.new(1), layers = no_layers()
   for _ in 0..10_000 {
     start = Round(rng.below(100_000))
-    layers.add(Vote { start, target: start + Round(rng.below(1000)) })
+    layers.add(Vote { start, target: start + Round(rng.below(1000)) }, proof_only([]))
   }
 
   layers.settle_recent()

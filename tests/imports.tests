@@ -281,3 +281,50 @@ test "any import of one or two machines ends under 2 KB, wherever it was interru
 
   expect reported <= held < 2000
 }
+
+// Together their staircases are irregular, so they're only small while each has its own stairs.
+test "so does one of two machines at different paces, taken in one after the other" {
+  (pace, span) = each((10, 3), (3, 2), (7, 4))
+  var votes = regular_votes(0, 20_000, 1, [1]) + regular_votes(0, 20_000 / pace, pace, [span])
+  votes.insert(each(100, 21_000, votes.size), vote(9, 14))
+  var history = taken_in(votes)
+  record_next_20(edit history)
+  expect history.heap_size() < 2000
+}
+
+test "regular voting among older votes adds no memory, whether or not it fills their gaps" (
+  seed: u64,
+  stride: Stride,
+  span: Span,
+) {
+  set_time_limit(120s)
+  var rng = random.new(seed), heap_size = 0
+  share = rng.float()
+  var history = taken_in(regular_votes(0, 4000, 1, [1]).filter(_ => rng.chance(share)))
+  take_in_all(edit history, [vote(9, 14), vote(10, 11)])
+  for index, next in regular_votes(rng.below(1000), 1500, stride, [span]) {
+    _ = history.take_in(next)
+    if index >= 20 { expect history.heap_size() <= heap_size }
+    heap_size = history.heap_size()
+  }
+}
+
+test "an import stays quick when it's mixed with regular voting, or sweeps to and fro" {
+  set_time_limit(120s)
+  var rng = random.new(1), missing = List<Vote>(), votes: List<Vote> = [vote(9, 14)]
+  for signed in regular_votes(0, 60_000, 1, [1]) {
+    if rng.chance(0.5) { votes.push(signed) } else { missing.push(signed) }
+  }
+
+  if each("mixed", "sweeps") == "mixed" {
+    for index, signed in missing[..2000] {
+      votes.push(signed)
+      votes.extend(regular_votes(60_000 + 20 * index, 20, 1, [1]))
+    }
+  } else {
+    pace = each(100, 400, 3000)
+    for from in 0..pace / 2 { votes.extend(regular_votes(from, 60_000 / pace, pace, [1])) }
+  }
+
+  _ = taken_in_quickly(votes)
+}
