@@ -343,7 +343,8 @@ pub fn History.merge(edit self, other: History) -> Clash? {
   recorded: ProofOnly<List<Vote>> = proof_only(@recorded + other.recorded)
 
   // An envelope has most votes twice, so it may take more room than the layers that it came from.
-  if @body.value is :layered(_) and both.is_same(mine) {
+  if both.is_same(mine) and edit @body.value is :layered(layers) {
+    layers.note_merge()
     @recorded = recorded
   } else {
     self = History.of_layers(Layers.of(take both.inner, take both.outer), recorded)

@@ -35,11 +35,11 @@ pub type Layers {
   // Until this is true, either of the settled stairs may have innermost and outermost votes.
   // Sorting them out may go vote by vote, so it's put off until there's a vote to settle.
   is_sorted: Bool,
-  // The recent votes since joining them to the settled ones last failed at a review, and the start
-  // then.
-  tally: Int = 0,
-  tried_to: Round = 0,
-  strays: u8 = 0,  // The votes that were settled ahead of the recent ones.
+  // These say what has happened since the recent votes began, or a review last failed to join them.
+  tally: Int = 0,  // How many have been added.
+  has_merged: Bool = false,
+  tried_to: Round = 0,  // The start that they had reached at that review.
+  strays: u8 = 0,       // How many votes have been settled ahead of the recent ones.
 }
 
 pub fn Layers.of(take first: Stairs, take second: Stairs) -> Layers {
@@ -162,7 +162,7 @@ pub fn Layers.add(edit self, vote: Vote, earlier: ProofOnly<List<Vote>>) {
     // Votes that have filled a page aren't regular, and may be those that the others are missing.
     @settle_recent()
   } else if @tally % review_interval == review_interval - 1 and @may_have_filled_gaps(vote.start) {
-    if not @try_joining() { (@tally, @tried_to) = (0, vote.start) }
+    if not @try_joining() { (@tally, @has_merged, @tried_to) = (0, false, vote.start) }
   }
 
   @tally = plus(@tally, 1)
@@ -206,6 +206,10 @@ fn Layers.try_adding_stray(edit self, vote: Vote) -> Bool {
   true
 }
 
+// Call this after a merge that changed nothing. Its votes may still have filled gaps, if a recent
+// vote is around them or within them.
+pub fn Layers.note_merge(edit self) { @has_merged = true }
+
 // Joining reads every page. It can only free a good share of them if the recent votes have gone
 // past that many, and are enough to have filled the gaps there. A gap takes under four pages.
 fn Layers.may_have_filled_gaps(self, reached: Round) -> Bool {
@@ -213,7 +217,7 @@ fn Layers.may_have_filled_gaps(self, reached: Round) -> Bool {
 
   share = @settled.page_count() / 4
   from = max(@tried_to, @recent.first_start() else reached)
-  @tally >= share and @settled.pages_between(from, reached) > share
+  (@tally >= share or @has_merged) and @settled.pages_between(from, reached) > share
 }
 
 // Joins the recent votes to the settled ones, unless that takes more pages. Regular votes might,
@@ -235,7 +239,7 @@ fn Layers.settle_recent(edit self) {
   claim @is_valid() and @has_gained(old self, []) and @recent.steps() == []
 
   recent = replace(edit @recent, Stairs.new())
-  (@tally, @tried_to, @strays) = (0, 0, 0)
+  (@tally, @has_merged, @tried_to, @strays) = (0, false, 0, 0)
   var cursor = Cursor.of(recent)
   spec emptied = self
   spec var done: List<ExactStep> = []

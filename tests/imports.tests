@@ -266,8 +266,8 @@ test "any import of one or two machines ends under 2 KB, wherever it was interru
   }
 
   places = interruptions.first_items(3).map(_ => rng.below(votes.size))
+  merged_last = votes.split_off(if rng.chance(0.3) { rng.below(votes.size) } else { votes.size })
   next = if rng.chance(0.5) { starts * stride } else { 300_000 }
-  votes.extend(regular_votes(next, 20, stride, [spans.0]))
   (held, reported) = tasks.isolated(limits: tasks.Limits { memory: 1 << 30 }, () => {
     before = memory_left()
     var history = History.new()
@@ -276,10 +276,22 @@ test "any import of one or two machines ends under 2 KB, wherever it was interru
       if places.find(index) is some(at) { interrupt(edit history, interruptions[at], signed) }
     }
 
+    if not merged_last.is_empty() { _ = history.merge(taken_in(merged_last)) }
+    take_in_all(edit history, regular_votes(next, 20, stride, [spans.0]))
     (before - memory_left(), history.heap_size())
   })
 
   expect reported <= held < 2000
+}
+
+// The missing votes lie between held ones, so the merge changes no answer.
+test "so does one whose last gaps are filled by a merge, inside a stray vote" {
+  var rng = random.new(1), longer = regular_votes(0, 5000, 1, [2])
+  rng.shuffle(edit longer)
+  var history = taken_in(regular_votes(0, 5000, 1, [1]) + longer[..2500] + [vote(0, 6000)])
+  _ = history.merge(taken_in(longer[2500..]))
+  record_next_20(edit history)
+  expect history.heap_size() < 2000
 }
 
 // Together their staircases are irregular, so they're only small while each has its own stairs.
