@@ -250,6 +250,21 @@ fn time_taking_in(name: Str, votes: [Vote]) {
   Console.print("they pack into {history.heap_size()} bytes")
 }
 
+// Each group's votes share their target. So many of each group come in turn.
+fn grouped_votes(count: Int, groups: Int, turn: Int) -> List<Vote> {
+  size = count / groups
+  var votes = List<Vote>()
+  for from in 0..size by turn {
+    for base in 0..groups * size by size {
+      for start in base + from..base + min(from + turn, size) {
+        votes.push(Vote { start: Round(start), target: Round(base + size) })
+      }
+    }
+  }
+
+  votes
+}
+
 fn time_conflicts(count: Int) {
   var rng = random.new(6)
   var nested =
@@ -262,6 +277,19 @@ fn time_conflicts(count: Int) {
     start = Round(rng.below(10 * count))
     Vote { start, target: start + Round(rng.below(100)) }
   }))
+
+  time_taking_in("crowded random votes", List.filled_by(count, _ => {
+    Vote { start: Round(rng.below(3000)), target: Round(3000 + rng.below(3000)) }
+  }))
+
+  time_taking_in("three groups, in turn", grouped_votes(count, 3, 2))
+  time_taking_in("thirty groups, in turn", grouped_votes(count, 30, 10))
+  var both = List.filled_by(2 * count, index => {
+    Vote { start: Round(index / 2), target: Round(index / 2 + 1 + index % 2) }
+  })
+
+  rng.shuffle(edit both)
+  time_taking_in("two machines, shuffled", both)
 }
 
 fn main() -> u8 {
