@@ -122,7 +122,7 @@ A vote is clear exactly when its target falls strictly between the *latest earli
 - **Pages.** Those bytes are packed into 64-byte pages, which are searched with vector instructions. They're the same in whatever order the votes came, so saving a history only copies them.
 - **The overlay.** The newest run and step wait outside the pages, so recording a validator's usual next vote only changes one number.
 - **The backlog.** Halfway through a shuffled import there are no runs to speak of, so its votes are kept as two bits a round. They're merged in once few gaps are left, or after 8 new votes. Until then, each save takes a few milliseconds. An import can't tell when it's over, so one with gaps in more than 3% of its rounds may end with a backlog, and at a few times its usual size. Saving and loading the history drops it.
-- **Layers.** Once two held votes conflict, the history is several such sets of stairs, with no conflict inside any, and a check looks at each. The latest votes have one to themselves, so regular voting stays a single run. Layers of a like size are replaced by their innermost and their outermost votes, since no others can decide an answer. Those two sets are also what's saved (src/layers.stet, src/envelopes.stet).
+- **Layers.** Once two held votes conflict, the history is three such sets of stairs, with no conflict inside any, and a check looks at each. The latest votes have one to themselves, so regular voting stays a single run. The other two have the innermost and the outermost of the rest, since no others can decide an answer. They're changed in place, so they shrink as gaps are filled, and they're also what's saved. The latest votes join them when others come out of order, or when they've filled many gaps (src/layers.stet, src/envelopes.stet).
 - **Taking back** removes the last step, or narrows it if the vote kept its start. A history remembers the target that its last vote overtook, since a step only has its first and last. Any backlog is merged in first.
 - **Merging** goes through both histories a run at a time. Runs that overlap at different paces, or conflict all along, go a step at a time, so the time is at worst in proportion to the votes.
 
@@ -148,13 +148,16 @@ A history in conflict is slower and larger. These are for one validator and 250,
 
 | | |
 |-|-|
-| Merge two histories of usual votes | 1 ms, or 4 to 6 ms if they conflict |
-| Record a usual vote | 45 ns |
+| Merge two histories of usual votes | 1 ms, or 3 to 4 ms if they conflict |
+| Record a usual vote | 40 ns |
 | Save it, or `find_clash` | 1 to 2 ms |
 | Its size, with usual votes | Up to about three times what it would be |
 | One long vote around regular ones | Under 1 KB of heap, and 29 bytes saved |
-| Take in votes that all conflict with each other | 0.2 s in all, and then 0.1 µs a check |
-| Take in random votes, most of which conflict | 0.4 s in all, and then 1 µs a check |
+| Take in votes that all conflict with each other, or groups that each share a target | Under 0.1 s in all, and then 0.1 µs a check |
+| Take in random votes, most of which conflict | 0.2 s in all, and then 0.2 µs a check |
+| Take in two machines' 500,000 regular votes, shuffled | 0.6 s in all, and 552 bytes at the end |
+
+Once an import of one or two machines' regular votes has no gap left, the history takes under 2 KB, by the time that 20 more regular starts have been recorded. That's whatever the order, wherever a restart or a merge came, and also with a stray vote among them. The exception is two machines whose votes take turns in a staircase, so that it's irregular, such as i->(i + 1) with 10i->(10i + 3). Their save takes a few bytes for each turn, and so does the history, unless they conflict and one machine's votes were taken in after the other's, in order.
 
 ## What's proved
 These hold for every history that the package can build, for every round up to 2^64 - 1, and for votes in any order. They're proved of the code that runs, with its shortcuts, bytes and vector searches.
@@ -174,7 +177,7 @@ These hold for every history that the package can build, for every round up to 2
 
 The proofs take the claims of Stet's standard library as given, including its CRC-32 and varints. They don't cover:
 
-- **Time or memory.** A call that always ends may still take very long, or run out of memory. A made-up save of 22 bytes can hold a trillion votes, and `merge` may go through them one by one, so only load saves that you trust.
+- **Time or memory.** A call that always ends may still take very long, or run out of memory. A made-up save of 22 bytes can hold a trillion votes, and `merge` may go through them one by one. In conflict, so may `to_bytes`, `find_clash` and the first vote that comes out of order. So only load saves that you trust.
 - **Whether a vote was signed.** It's up to you never to take back one that the signer has seen.
 - **Which save you load.** An older save loads as well as the newest, and lacks the votes since. Another validator's loads too.
 - **Making a vote.** Writing `Vote { start, target }` panics if the target comes before the start, so use `Vote.of` for outside input.
@@ -183,8 +186,9 @@ The claims are in staircase.stet and proved.stet. They speak of `recorded`, a li
 
 ## What's only tested
 - Regular voting takes no pages in order, and at most one if it's shuffled. Past its first 20 starts it adds no memory, with or without conflicts, though a save takes a few bytes to count the votes. In a history with no conflicts, that's for votes that come after all the held ones, since the others are an import.
-- Filling in gaps gives memory back, and a history holds little more than `heap_size` says.
+- Filling in gaps gives memory back, with or without conflicts, down to the 2 KB above. A history holds little more than `heap_size` says.
 - Recording a vote takes little more work in a history that's a hundred times as long.
+- In any order, taking in conflicting votes and checking afterwards take at most a few times the work that they do in the worst history with no conflicts.
 - Merging the same history again doesn't make mine grow, and one long vote around regular ones takes under 2 KB.
 - The same votes are saved as the same bytes, however they came, and both saved forms stay as they are. The reader of the earlier forms refuses the new one.
 - A history that took a vote back saves the same bytes as one that never had it, and regular voting still adds no memory if some votes are taken back and recorded again.
