@@ -130,7 +130,6 @@ pub fn History.check(self, vote: Vote) -> Verdict {
   claim if result is :refused(conflict) { is_fair(conflict, vote, @recorded) }
 
   :single(store) = @body.value else return @check_fully(vote)
-  proof stores.clear_of_all(store, @streak_end, @recorded, vote)
   if vote.start >= @streak_end and vote.target > @streak_end {
     proof stores.past_streak(store, @streak_end, vote)
     return :clear
@@ -213,7 +212,6 @@ fn History.break_streak(edit self, vote: Vote) fails Conflict {
   claim @can_take_back() == (succeeds and ends_after(vote, old @recorded))
 
   proof if @body.value is :single(store) {
-    stores.clear_of_all(store, @streak_end, @recorded, vote)
     stores.last_step_leads(store, @streak_end, @recorded, vote)
   }
 
@@ -262,10 +260,7 @@ fn History.record_unusual(edit self, vote: Vote) fails Conflict {
 
   match edit @body.value {
     :single(store) => @streak_end = store.add(vote, @streak_end)
-    :layered(layers) => {
-      layers.add(vote, @recorded)
-      prove if overtaken is some(round) { layers.can_give_back(vote, round, @recorded) }
-    }
+    :layered(layers) => layers.add(vote, @recorded)
   }
 
   prove but_last(@recorded + [vote]) == @recorded

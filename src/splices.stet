@@ -59,10 +59,7 @@ pub fn Splice.finish(edit self) {
   claim @goes_on_from(old self) and @draft.is_valid() and @draft.knows_newest()
   claim is_spliced(@steps, @run.steps(), @draft.all_steps())
 
-  if @stage is :before {
-    proof model.rising_join(@steps, @run.steps())
-    @draft.write(@run, proof_only([]))
-  }
+  if @stage is :before { @draft.write(@run, proof_only([])) }
 }
 
 // Whether the draft has these steps, and the run in its place if they've reached that.
@@ -117,17 +114,10 @@ pub proof fn rest_is_kept(
 ) {
   require splice.has_passed(seen, written), is_rising(seen + rest)
   claim splice.has_passed(seen + rest, written + rest)
-
-  model.rising_split(seen, rest)
-  model.rising_join(written, rest)
 }
 
 pub proof fn starts_right(splice: Splice, spliced: [ExactStep]) {
   require is_rising(splice.steps), is_rising(splice.run.steps()), is_rising(spliced)
   require is_spliced(splice.steps, splice.run.steps(), spliced)
   claim spliced.size > 0 and spliced[0].start == splice.first_start()
-
-  model.rising_ends(splice.steps)
-  model.rising_ends(splice.run.steps())
-  model.rising_ends(spliced)
 }

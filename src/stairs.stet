@@ -67,7 +67,6 @@ pub fn Stairs.page_count(self) -> Int { @shelves.page_count() }
 pub fn Stairs.pages_between(self, from: Round, to: Round) -> Int {
   proved require @is_valid()
 
-  proof parts(self)
   @shelves.pages_before(to) - @shelves.pages_before(from)
 }
 
@@ -468,7 +467,6 @@ pub fn Stairs.first_from(self, round: Round) -> Vote? {
   }
 
   if round > 0 { return @neighbors(round - 1, @open_end()).earliest_later }
-  proof parts(self)
   proof model.rising_ends(@steps())
   var walk = @walk_from(@first_mark())
   walk.next(@shelves)?.first.earliest_vote()
@@ -483,7 +481,6 @@ pub fn Stairs.last_up_to(self, round: Round) -> Vote? {
   }
 
   if round < u64.max_value() { return @neighbors(round + 1, @open_end()).latest_earlier }
-  proof model.rising_ends(@steps())
   @newest(@open_end())
 }
 
@@ -579,7 +576,6 @@ inline fn insert_in_pages(edit shelves: Shelves, from: Mark, edit insertion: Ins
       return true
     }
 
-    proof marks.around(mark, shelves)
     insertion.write_entry(entry, before.position.base, proof_only(before.done(shelves)))
   }
 }
@@ -740,7 +736,6 @@ fn splice_in_pages(edit shelves: Shelves, from: Mark, edit splice: Splice) -> Bo
       return true
     }
 
-    proof marks.around(mark, shelves)
     splice.write_entry(entry, before.position.base, proof_only(before.done(shelves)))
   }
 }
@@ -792,7 +787,6 @@ fn Stairs.pop_by_rewriting(edit self, last_start: Round) -> Step {
   claim @is_joined() and @overlay.top is none and @shelves.origin() == (old @shelves).origin()
   claim @steps() + [result.exact()] == (old self).steps()
 
-  proof parts(self)
   proof model.rising_ends(@steps())
   from = Mark.before(@shelves, Vote { start: last_start, target: u64.max_value() })
   proof marks.around(from, @shelves)
@@ -804,8 +798,6 @@ fn Stairs.pop_by_rewriting(edit self, last_start: Round) -> Step {
   loop {
     decreases walk.rest(@shelves).size
     invariant walk.mark.is_on(@shelves) and draft.is_valid()
-    invariant draft.base == @shelves.sheet(from.place).base
-    invariant draft.earlier == @shelves.steps_before(@shelves.number(from.place))
     invariant draft.all_steps() + last.steps() + walk.rest(@shelves) == @steps()
     invariant draft.all_steps().size > 0 or draft.writer.end <= last.first.start
 
