@@ -157,7 +157,7 @@ A history in conflict is slower and larger. These are for one validator and 250,
 | Take in random votes, most of which conflict | 0.2 s in all, and then 0.2 µs a check |
 | Take in two machines' 500,000 regular votes, shuffled | 0.6 s in all, and 552 bytes at the end |
 
-Once an import of one or two machines' regular votes has no gap left, the history takes under 2 KB, by the time that 20 more regular starts have been recorded. That's whatever the order, wherever a restart or a merge came, and also with a stray vote among them. The exception is two machines whose votes take turns in a staircase, so that it's irregular, such as i->(i + 1) with 10i->(10i + 3). Their save takes a few bytes for each turn, and so does the history, unless they conflict and one machine's votes were taken in after the other's, in order.
+Once an import of one or two machines' regular votes has no gap left, the history takes under 2 KB, by the time that 20 more regular starts have been recorded. That's whatever the order, wherever a restart or a merge came, and also with a stray vote among them. The exception is two machines whose votes take turns in a staircase, so that it's irregular, such as i->(i + 1) with 10i->(10i + 3). Their save takes a few bytes for each turn, and in most orders so does the history.
 
 ## What's proved
 These hold for every history that the package can build, for every round up to 2^64 - 1, and for votes in any order. They're proved of the code that runs, with its shortcuts, bytes and vector searches.
@@ -188,7 +188,7 @@ The claims are in staircase.stet and proved.stet. They speak of `recorded`, a li
 - Regular voting takes no pages in order, and at most one if it's shuffled. Past its first 20 starts it adds no memory, with or without conflicts, though a save takes a few bytes to count the votes. In a history with no conflicts, that's for votes that come after all the held ones, since the others are an import.
 - Filling in gaps gives memory back, with or without conflicts, down to the 2 KB above. A history holds little more than `heap_size` says.
 - Recording a vote takes little more work in a history that's a hundred times as long.
-- In any order, taking in conflicting votes and checking afterwards take at most a few times the work that they do in the worst history with no conflicts.
+- In any order, taking in conflicting votes and checking afterwards take at most eight times the work that they do in the worst history with no conflicts.
 - Merging the same history again doesn't make mine grow, and one long vote around regular ones takes under 2 KB.
 - The same votes are saved as the same bytes, however they came, and both saved forms stay as they are. The reader of the earlier forms refuses the new one.
 - A history that took a vote back saves the same bytes as one that never had it, and regular voting still adds no memory if some votes are taken back and recorded again.
