@@ -1,6 +1,7 @@
 import random
 import staircase { History, Round, Vote }
 
+import ./helpers { reloaded }
 import ./plain { Pair }
 
 test "every sequence of three votes within five rounds agrees with the plain version" {
@@ -37,7 +38,7 @@ test "four votes within six rounds are saved alike, whether or not they were loa
   for number in 0..votes.size.pow(4) {
     var history = History.new(), recorded = List<Vote>(), sorted = History.new()
     for index in 0..4 {
-      if index == loaded_after { history = History.from_bytes(history.to_bytes()) }
+      if index == loaded_after { history = reloaded(history) }
       vote = votes[number / votes.size.pow(index) % votes.size]
       history.record(vote) catch _ { continue }
       recorded.push(vote)

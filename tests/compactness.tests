@@ -1,17 +1,7 @@
 import random
 import staircase { Conflict, History, Round, Vote }
 
-const page_size = 72
-
-fn history_of_votes(votes: [Vote]) -> History {
-  var history = History.new()
-  for vote in votes { history.record(vote) }
-  history
-}
-
-fn history_of(starts: [Int]) -> History {
-  history_of_votes(starts.map(start => Vote { start: Round(start), target: Round(start + 1) }))
-}
+import ./helpers { history_of, page_size, regular_votes, reloaded, take_in_all }
 
 test "regular voting takes no heap, at any pace" {
   stride = each(1, 2, 1000)
@@ -28,44 +18,43 @@ test "regular voting takes no heap, at any pace" {
 }
 
 test "regular votes that come newest first take no heap" {
-  expect history_of(List.filled_by(2000, index => 2000 - index)).heap_size() == 0
+  expect history_of(regular_votes(2000, from: 1).reversed()).heap_size() == 0
 }
 
 test "regular votes that come in any order end up in a page at most" (seed: u64) {
-  var rng = random.new(seed), starts = List.filled_by(600, index => index)
-  rng.shuffle(edit starts)
-  expect history_of(starts).heap_size() <= page_size
+  var rng = random.new(seed), votes = regular_votes(600)
+  rng.shuffle(edit votes)
+  expect history_of(votes).heap_size() <= page_size
 }
 
 test "so do thousands of them, at any pace" {
   stride = each(1, 2, 3, 10)
-  var rng = random.new(stride), starts = List.filled_by(5000, index => index * stride)
-  rng.shuffle(edit starts)
-  expect history_of(starts).heap_size() <= page_size
+  var rng = random.new(stride), votes = regular_votes(5000, stride: stride)
+  rng.shuffle(edit votes)
+  expect history_of(votes).heap_size() <= page_size
 }
 
 test "a missed vote costs little more than a byte, even if the votes come newest first" {
-  starts = List.filled_by(20_000, index => index).filter(start => start % 20 != 0)
-  expect history_of(starts).heap_size() < 1200
-  expect history_of(starts.reversed()).heap_size() < 1300
+  votes = regular_votes(20_000).filter(vote => vote.start % 20 != 0)
+  expect history_of(votes).heap_size() < 1200
+  expect history_of(votes.reversed()).heap_size() < 1300
 }
 
 test "repeats take no memory" {
-  starts = List.filled_by(2000, index => index).filter(start => start % 7 != 0)
-  expect history_of(starts + starts + starts).heap_size()
-    <= history_of(starts).heap_size() + page_size
+  votes = regular_votes(2000).filter(vote => vote.start % 7 != 0)
+  expect history_of(votes + votes + votes).heap_size() <= history_of(votes).heap_size() + page_size
 }
 
 type Past = empty | with_gaps | half_imported | loaded
 
 fn history_after(past: Past) -> History {
-  var rng = random.new(1), starts = List.filled_by(6000, index => index)
-  rng.shuffle(edit starts)
+  var rng = random.new(1), votes = regular_votes(6000)
+  rng.shuffle(edit votes)
   match past {
     :empty => History.new()
-    :with_gaps => history_of(starts[..5000].sorted())
-    :half_imported => history_of(starts[..3000])
-    :loaded => History.from_bytes(history_of(starts[..3000]).to_bytes())
+    :with_gaps => history_of(votes[..5000].sorted_by(vote => vote.start))
+    :half_imported => history_of(votes[..3000])
+    :loaded => reloaded(history_of(votes[..3000]))
   }
 }
 
@@ -94,25 +83,19 @@ test "a backlog's bits count toward the size" {
   expect history.heap_size() >= 6000 / 4
 }
 
-// Each start is `stride` rounds after the one before, and has a vote of each span.
-fn regular_votes(starts: Int, stride: Int, spans: [Int]) -> List<Vote> {
-  var votes = List<Vote>()
-  for start in 0..starts * stride by stride {
-    for span in spans {
-      votes.push(Vote { start: Round(start), target: Round(start + span) })
-    }
-  }
-
-  votes
-}
-
 test "regular votes that keep their starts end up in a page at most, if they're shuffled" {
-  var rng = random.new(1), votes = regular_votes(5000, 3, [1, 2])
+  var rng = random.new(1), votes = regular_votes(5000, stride: 3, spans: [1, 2])
   rng.shuffle(edit votes)
-  expect history_of_votes(votes).heap_size() <= page_size
+  expect history_of(votes).heap_size() <= page_size
 }
 
 type Small = Int where 0 <= it <= 3
+
+// Each start has `width` more votes after its shortest, and then `gap` targets are missed.
+fn votes_of_shape(starts: Int, span: Int, width: Int, gap: Int) -> List<Vote> {
+  spans = List.filled_by(width + 1, extra => span + extra)
+  regular_votes(starts, stride: width + 1 + gap, spans: spans)
+}
 
 test "so do shuffled regular votes of any shape" (
   seed: u64,
@@ -121,13 +104,9 @@ test "so do shuffled regular votes of any shape" (
   gap: Small,
 ) {
   var rng = random.new(seed)
-  var votes = regular_votes(3000, width + 1 + gap, List.filled_by(width + 1, extra => span + extra))
+  var votes = votes_of_shape(3000, span, width, gap)
   rng.shuffle(edit votes)
-  expect history_of_votes(votes).heap_size() <= page_size
-}
-
-fn take_in_all(edit history: History, votes: [Vote]) {
-  for vote in votes { _ = history.take_in(vote) }
+  expect history_of(votes).heap_size() <= page_size
 }
 
 // The regular votes begin at round 10,000, so they may conflict with this one for a while, or for
@@ -150,7 +129,7 @@ test "past its first 20 starts, regular voting adds no memory" (
   var rng = random.new(seed), history = history_after(past), heap_size = 0
 
   // The other votes leave the last page more or less full.
-  var votes = regular_votes(7000 + rng.below(400), 1, [1])[7000..].filter(_ => rng.chance(0.7))
+  var votes = regular_votes(rng.below(400), from: 7000).filter(_ => rng.chance(0.7))
   for blunder in blunders.first_items(2) {
     votes.insert(rng.below(votes.size + 1), Vote { start: blunder.start, target: blunder.target })
   }
@@ -160,7 +139,7 @@ test "past its first 20 starts, regular voting adds no memory" (
     _ = history.take_in(Vote { start: 1 << 40, target: 1 << 40 })
   }
 
-  if rng.chance(0.3) { history = History.from_bytes(history.to_bytes()) }
+  if rng.chance(0.3) { history = reloaded(history) }
   for index in 0..1000 {
     start = Round(10_000 + index * (width + 1 + gap))
     for extra in 0..=width {
@@ -185,10 +164,7 @@ test "nor does it if some of its votes are taken back and recorded again" (
   set_time_limit(120s)
   var rng = random.new(seed), history = history_after(past), heap_size = 0
   if is_in_conflict { _ = history.take_in(Vote { start: 100, target: 200 }) }
-  take_in_all(
-    edit history,
-    regular_votes(7000 + rng.below(400), 1, [1])[7000..].filter(_ => rng.chance(0.7)),
-  )
+  take_in_all(edit history, regular_votes(rng.below(400), from: 7000).filter(_ => rng.chance(0.7)))
 
   for index in 0..200 {
     start = Round(10_000 + index * (width + 1 + gap))
@@ -213,14 +189,9 @@ test "regular votes below a far later one add a page at most" (
   width: Small,
 ) {
   var rng = random.new(seed), heap_size = 0
-  var history =
-    history_of(List.filled_by(rng.below(600), index => index).filter(_ => rng.chance(0.7)))
+  var history = history_of(regular_votes(rng.below(600)).filter(_ => rng.chance(0.7)))
   for start in [Round(1) << 40, 1 << 41] { history.record(Vote { start, target: start }) }
-  for index, vote in regular_votes(
-    500,
-    width + 1,
-    List.filled_by(width + 1, extra => span + extra),
-  ) {
+  for index, vote in votes_of_shape(500, span, width, 0) {
     history.record(Vote { start: vote.start + 1000, target: vote.target + 1000 })
     if index < 20 * (width + 1) { heap_size = history.heap_size() }
     expect history.heap_size() <= heap_size + page_size
@@ -231,12 +202,12 @@ test "one long vote around 250,000 regular ones takes under 2 KB" {
   set_time_limit(120s)
   var history = History.new()
   long = Vote { start: 0, target: 250_001 }
-  votes = regular_votes(250_000, 1, [1])
+  votes = regular_votes(250_000)
   if each("first", "last") == "first" {
     history.record(long)
     take_in_all(edit history, votes)
   } else {
-    history = history_of_votes(votes)
+    history = history_of(votes)
     expect history.take_in(long) is :refused(conflict)
       and conflict.reason == :encloses
       and conflict.recorded != votes[0]
@@ -257,7 +228,7 @@ test "so does one around shuffled regular votes of any shape, whenever it comes"
 ) {
   set_time_limit(120s)
   var rng = random.new(seed), history = History.new()
-  var votes = regular_votes(2000, width + 1 + gap, List.filled_by(width + 1, extra => span + extra))
+  var votes = votes_of_shape(2000, span, width, gap)
   rng.shuffle(edit votes)
   votes.insert(rng.choice([0, votes.size / 2, votes.size]) else 0, Vote {
     start: 0,
@@ -274,7 +245,7 @@ test "merging the same history again doesn't make mine grow, even after more vot
   _ = history.merge(other)
 
   // Shuffled, these start a backlog.
-  var rng = random.new(1), later = regular_votes(20_000, 1, [1])[6000..].list()
+  var rng = random.new(1), later = regular_votes(14_000, from: 6000)
   rng.shuffle(edit later)
   take_in_all(edit history, later[..each(0, 10, 7000)])
 

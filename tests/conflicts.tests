@@ -1,19 +1,10 @@
 // Taking in signed votes and merging histories, which may leave votes that conflict.
 
 import random
-import staircase { Clash, Conflict, History, Reason, Round, Vote }
+import staircase { Clash, Conflict, History, Round, Vote }
 
+import ./helpers { history_of, refusal, reloaded, taken_in, vote }
 import ./plain { Pair }
-
-fn vote(start: Round, target: Round) -> Vote { Vote { start, target } }
-
-fn reloaded(history: History) -> History { History.from_bytes(history.to_bytes()) }
-
-// How the vote conflicts, and with which.
-fn refusal(history: History, start: Round, target: Round) -> (Reason, Vote)? {
-  :refused(conflict) = history.check(vote(start, target)) else return none
-  (conflict.reason, conflict.recorded)
-}
 
 test "a vote that's taken in is held, though it conflicts" {
   var history = History.new()
@@ -109,12 +100,6 @@ test "any votes that are taken in agree with the plain version" (votes: List<Vot
   pair.expect_agreement()
 }
 
-fn taken_in(votes: [Vote]) -> History {
-  var history = History.new()
-  for signed in votes { _ = history.take_in(signed) }
-  history
-}
-
 // There are enough of them for a backlog, and for layers of many pages.
 test "many votes give the same staircases and bytes, in whatever order they came" (seed: u64) {
   set_time_limit(120s)
@@ -143,28 +128,23 @@ test "250,000 votes that all conflict with each other can be taken in" {
   expect refusal(history, 1, 250_000) == (:lies_inside, vote(0, 500_000))
 }
 
-fn recorded(rounds: [(Round, Round)]) -> History {
-  var history = History.new()
-  for (start, target) in rounds { history.record(vote(start, target)) }
-  history
-}
-
 test "merging histories that don't conflict is like recording all of their votes" {
-  var a = recorded([(1, 2), (2, 3), (5, 6)])
-  b = recorded([(2, 3), (3, 4), (3, 5)])
+  var a = history_of([vote(1, 2), vote(2, 3), vote(5, 6)])
+  b = history_of([vote(2, 3), vote(3, 4), vote(3, 5)])
   b_saved = b.to_bytes()
   for _ in 0..2 {
     expect a.merge(b) is none and a.find_clash() is none
-    expect a.to_bytes() == recorded([(1, 2), (2, 3), (3, 4), (3, 5), (5, 6)]).to_bytes()
+    expect a.to_bytes()
+      == history_of([vote(1, 2), vote(2, 3), vote(3, 4), vote(3, 5), vote(5, 6)]).to_bytes()
     expect b.to_bytes() == b_saved
     expect refusal(a, 4, 5) == (:same_target, vote(3, 5))
   }
 }
 
 test "merging says how my vote conflicts with theirs, and holds both" {
-  var a = recorded([(10, 11)]), b = recorded([(5, 20)])
+  var a = history_of([vote(10, 11)]), b = history_of([vote(5, 20)])
   expect a.merge(b) == Clash { first: vote(10, 11), reason: :lies_inside, second: vote(5, 20) }
-  expect b.merge(recorded([(10, 11)]))
+  expect b.merge(history_of([vote(10, 11)]))
     == Clash { first: vote(5, 20), reason: :encloses, second: vote(10, 11) }
 
   for merged in [a, b] {
@@ -178,7 +158,7 @@ test "merging says how my vote conflicts with theirs, and holds both" {
 
 test "merging doesn't report a conflict that's all one history's own" {
   var a = taken_in([vote(1, 4), vote(2, 3)]), empty = History.new()
-  b = recorded([(4, 5)])
+  b = history_of([vote(4, 5)])
   clash = Clash { first: vote(1, 4), reason: :encloses, second: vote(2, 3) }
   expect a.merge(b) is none
   expect a.find_clash() == clash and b.find_clash() is none

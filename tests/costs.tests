@@ -1,12 +1,12 @@
 // What a history really costs, as the test runner counts it.
 
 import random
-import runtime
 import staircase { History, Round, Vote }
-import tasks
+
+import ./helpers { counting_memory, memory_left, page_size, regular_votes, steps_so_far }
 
 // A list of pages grows by 16 at a time.
-const spare_bytes = 16 * 72
+const spare_bytes = 16 * page_size
 
 type Order = oldest_first | newest_first | shuffled | gaps_filled_forward | gaps_filled_backward
 
@@ -23,18 +23,12 @@ fn arranged(edit rng: random.Rng, sorted: [Vote], order: Order) -> List<Vote> {
   votes
 }
 
-fn regular_votes(count: Int, stride: Int, span: Int) -> List<Vote> {
-  List.filled_by(count, index => {
-    Vote { start: Round(index * stride), target: Round(index * stride + span) }
-  })
-}
-
 // The bytes that a history holds beyond an empty one's, and its `heap_size`.
 data Memory { held: Int, reported: Int }
 
 // Records the votes, and measures the history after each.
 fn memory_after_each(votes: [Vote]) -> List<Memory> {
-  tasks.isolated(limits: tasks.Limits { memory: 1 << 30 }, () => {
+  counting_memory(() => {
     var history = History.new(), all = List.filled(votes.size, Memory { held: 0, reported: 0 })
     before = memory_left()
     for index, vote in votes {
@@ -46,17 +40,13 @@ fn memory_after_each(votes: [Vote]) -> List<Memory> {
   })
 }
 
-fn memory_left() -> Int {
-  runtime.read(:memory_left) else panic("the work has a limit")
-}
-
 // It took 208 bytes before a vote could be taken back, which was allowed to add 64.
 test "a history of regular votes takes at most 272 bytes in all" {
-  held = tasks.isolated(limits: tasks.Limits { memory: 1 << 30 }, () => {
+  held = counting_memory(() => {
     before = memory_left()
     var histories = List.filled(100, History.new())
     for edit history in histories {
-      for vote in regular_votes(50, 1, 1) { history.record(vote) }
+      for vote in regular_votes(50) { history.record(vote) }
     }
 
     (before - memory_left()) / histories.size
@@ -67,7 +57,7 @@ test "a history of regular votes takes at most 272 bytes in all" {
 
 test "a shuffled import gives back the memory that it needed halfway" {
   var rng = random.new(1)
-  votes = regular_votes(20_000, 1, 2).filter(vote => vote.start % 100 != 0)
+  votes = regular_votes(20_000, spans: [2]).filter(vote => vote.start % 100 != 0)
   memory = memory_after_each(arranged(edit rng, votes, :shuffled))[votes.size - 1]
   expect memory.held <= 2 * memory.reported + spare_bytes
 }
@@ -85,7 +75,7 @@ test "a history holds little more memory than it reports" (
 ) {
   set_time_limit(120s)
   var rng = random.new(seed)
-  votes = regular_votes(8000, stride, span).filter(_ => rng.below(1000) >= misses)
+  votes = regular_votes(8000, stride: stride, spans: [span]).filter(_ => rng.below(1000) >= misses)
   for order in Order.all {
     var most_reported = 0
     for Memory { held, reported } in memory_after_each(arranged(edit rng, votes, order)) {
@@ -102,11 +92,9 @@ fn work_to_record(edit history: History, vote: Vote) -> Int {
   steps_so_far() - before
 }
 
-fn steps_so_far() -> Int { runtime.read(:test_steps) else panic("this is a test") }
-
 test "in a shuffled import, a vote from late in a stall takes no more work than an early one" {
   var rng = random.new(1), history = History.new()
-  after_stall = arranged(edit rng, regular_votes(300_000, 1, 1)[100_000..], :shuffled)
+  after_stall = arranged(edit rng, regular_votes(300_000)[100_000..], :shuffled)
   history.record(Vote { start: 0, target: 1 })
   for vote in after_stall[..100_000] { history.record(vote) }
 
@@ -131,7 +119,7 @@ fn work_halfway(rounds: Int, opening: Opening, order: Order) -> Int {
   var rng = random.new(1), history = History.new()
   third = rounds / 3
   history.record(opening_vote(opening, 0, Round(third)))
-  later = arranged(edit rng, regular_votes(rounds, 1, 1)[third..], order)
+  later = arranged(edit rng, regular_votes(rounds)[third..], order)
   for vote in later[..third] { history.record(vote) }
 
   works = List.filled_by(101, _ => {
@@ -150,7 +138,7 @@ test "a vote takes little more work in a history that's a hundred times as long"
 // The two runs take few bytes, but their votes can only be compared one by one.
 fn work_for_nested_votes(rounds: Int) -> Int {
   var history = History.new()
-  for vote in regular_votes(rounds, 1, 1) + regular_votes(rounds, 2, 5) {
+  for vote in regular_votes(rounds) + regular_votes(rounds, stride: 2, spans: [5]) {
     _ = history.take_in(vote)
   }
 
@@ -170,9 +158,9 @@ test "so does one that's taken in among conflicts" {
 }
 
 test "a history of one long vote around regular ones really holds under 2 KB" {
-  var rng = random.new(1), votes = arranged(edit rng, regular_votes(20_000, 1, 1), each(Order.all))
+  var rng = random.new(1), votes = arranged(edit rng, regular_votes(20_000), each(Order.all))
   votes.insert(each(0, votes.size), Vote { start: 0, target: 20_001 })
-  held = tasks.isolated(limits: tasks.Limits { memory: 1 << 30 }, () => {
+  held = counting_memory(() => {
     before = memory_left()
     var history = History.new()
     for vote in votes { _ = history.take_in(vote) }

@@ -4,7 +4,7 @@
 import random
 import staircase { History, Round, Vote }
 
-const page_size = 72
+import ./helpers { history_of, page_size }
 
 type Order = oldest_first | newest_first | shuffled | every_other_first
 
@@ -22,12 +22,6 @@ fn arranged(edit rng: random.Rng, sorted: [Vote], order: Order) -> List<Vote> {
   }
 
   votes
-}
-
-fn history_of(votes: [Vote]) -> History {
-  var history = History.new()
-  for vote in votes { history.record(vote) }
-  history
 }
 
 fn expect_all_held(history: History, sorted: [Vote]) {

@@ -1,33 +1,20 @@
 // Large imports of votes that conflict: what they answer, and what they cost.
 
 import random
-import runtime
-import staircase { History, Reason, Round, Vote }
-import tasks
+import staircase { History, Round, Vote }
 
-fn vote(start: Int, target: Int) -> Vote { Vote { start: Round(start), target: Round(target) } }
-
-// How the vote conflicts, and with which.
-fn refusal(history: History, start: Int, target: Int) -> (Reason, Vote)? {
-  :refused(conflict) = history.check(vote(start, target)) else return none
-  (conflict.reason, conflict.recorded)
+import ./helpers {
+  counting_memory, memory_left, refusal, regular_votes, reloaded, steps_so_far, take_in_all,
+  taken_in, vote,
 }
-
-fn taken_in(votes: [Vote]) -> History {
-  var history = History.new()
-  for signed in votes { _ = history.take_in(signed) }
-  history
-}
-
-fn steps_so_far() -> Int { runtime.read(:test_steps) else panic("this is a test") }
 
 // The steps that the test runner counts for each vote that's taken in, and for each check.
 data Work { to_take_in: Int, to_check: Int }
 
 // The yardstick is the worst case with no conflicts: irregular votes, shuffled.
 fn work_without_conflicts() -> Work {
-  var rng = random.new(1)
-  var votes = List.filled_by(2000, index => vote(10 * index + rng.below(5), 10 * index + 9))
+  var rng = random.new(1), votes = List<Vote>()
+  for base in Round(0)..20_000 by 10 { votes.push(vote(base + Round(rng.below(5)), base + 9)) }
   rng.shuffle(edit votes)
   before = steps_so_far()
   history = taken_in(votes)
@@ -64,7 +51,9 @@ fn groups(count: Int, size: Int, turn: Int) -> List<Vote> {
   var votes = List<Vote>()
   for from in 0..size by turn {
     for base in 0..count * size by size {
-      for index in from..min(from + turn, size) { votes.push(vote(base + index, base + size)) }
+      for index in from..min(from + turn, size) {
+        votes.push(vote(Round(base + index), Round(base + size)))
+      }
     }
   }
 
@@ -85,7 +74,8 @@ test "so are thirty such groups, and random votes that nearly all conflict" {
   var rng = random.new(1)
   votes = match each("groups", "random") {
     "groups" => groups(30, 8333, 10)
-    else => List.filled_by(250_000, _ => vote(rng.below(3000), 3000 + rng.below(3000)))
+    else =>
+      List.filled_by(250_000, _ => vote(Round(rng.below(3000)), Round(3000 + rng.below(3000))))
   }
 
   expect taken_in_quickly(votes).to_bytes()
@@ -100,7 +90,7 @@ fn some_line(edit rng: random.Rng, count: Int) -> List<Vote> {
   target = start + if rng.chance(0.7) { 5 * count } else { rng.below(5) }
   List.filled_by(count, index => {
     from = start + start_slope * index + rng.below(scatter)
-    vote(from, max(from, target + target_slope * index + rng.below(scatter)))
+    vote(Round(from), Round(max(from, target + target_slope * index + rng.below(scatter))))
   })
 }
 
@@ -129,36 +119,22 @@ test "no votes make an import or a check slow, in whatever order they come" (
   _ = taken_in_quickly(votes)
 }
 
-// The starts are `stride` rounds apart, and each has a vote of each span.
-fn regular_votes(from: Int, starts: Int, stride: Int, spans: [Int]) -> List<Vote> {
-  var votes = List<Vote>()
-  for start in from..from + starts * stride by stride {
-    for span in spans { votes.push(vote(start, start + span)) }
-  }
-
-  votes
-}
-
-fn take_in_all(edit history: History, votes: [Vote]) {
-  for signed in votes { _ = history.take_in(signed) }
-}
-
 fn record_next_20(edit history: History) {
-  for next in regular_votes(300_000, 20, 1, [1]) { history.record(next) }
+  for next in regular_votes(20, from: 300_000) { history.record(next) }
 }
 
 type Interruption = restart | merge
 
 fn interrupt(edit history: History, interruption: Interruption, held: Vote) {
   match interruption {
-    :restart => history = History.from_bytes(history.to_bytes())
+    :restart => history = reloaded(history)
     :merge => _ = history.merge(taken_in([held]))
   }
 }
 
 test "a shuffled import in conflict gives its memory back, though it was interrupted" {
   set_time_limit(120s)
-  var rng = random.new(1), votes = regular_votes(0, 250_000, 1, [1])
+  var rng = random.new(1), votes = regular_votes(250_000)
   rng.shuffle(edit votes)
   var history = taken_in([vote(10, 13)] + votes[..125_000])
   interrupt(edit history, each(Interruption.all), vote(0, 1))
@@ -171,7 +147,7 @@ test "a shuffled import in conflict gives its memory back, though it was interru
 
 test "so does one whose gaps are filled in order" {
   set_time_limit(120s)
-  (period, votes) = (each(Round(3), 100), regular_votes(0, 250_000, 1, [1]))
+  (period, votes) = (each(Round(3), 100), regular_votes(250_000))
   var history = History.new()
   for signed in votes.filter(signed => signed.start % period != 0) { history.record(signed) }
   if each("merge", "take in") == "merge" {
@@ -198,7 +174,7 @@ fn newest_block_first(votes: [Vote], size: Int) -> List<Vote> {
 
 test "so does one of two machines' votes, out of order" {
   set_time_limit(120s)
-  var rng = random.new(1), votes = regular_votes(0, 250_000, 1, [1, 2])
+  var rng = random.new(1), votes = regular_votes(250_000, spans: [1, 2])
   match each("shuffled", "shuffled blocks", "newest block first") {
     "shuffled" => rng.shuffle(edit votes)
     "shuffled blocks" => shuffle_blocks(edit rng, edit votes, 1000)
@@ -239,10 +215,6 @@ fn arrange(edit rng: random.Rng, edit votes: List<Vote>, order: Order) {
   }
 }
 
-fn memory_left() -> Int {
-  runtime.read(:memory_left) else panic("the work has a limit")
-}
-
 type Stride = Int where 1 <= it <= 4
 type Span = Int where 0 <= it <= 6
 
@@ -257,18 +229,18 @@ test "any import of one or two machines ends under 2 KB, wherever it was interru
   set_time_limit(120s)
   var rng = random.new(seed)
   starts = rng.between(1000, 3000)
-  var votes = regular_votes(0, starts, stride, Set.of([spans.0, spans.1]).keys())
+  var votes = regular_votes(starts, stride: stride, spans: Set.of([spans.0, spans.1]).keys())
   arrange(edit rng, edit votes, order)
   if rng.chance(0.8) {
-    start = rng.below(starts * stride)
-    stray = vote(start, start + (rng.choice([0, 10, 500, 1 << 40]) else 0))
+    start = Round(rng.below(starts * stride))
+    stray = vote(start, start + Round(rng.choice([0, 10, 500, 1 << 40]) else 0))
     votes.insert(rng.below(votes.size + 1), stray)
   }
 
   places = interruptions.first_items(3).map(_ => rng.below(votes.size))
   merged_last = votes.split_off(if rng.chance(0.3) { rng.below(votes.size) } else { votes.size })
   next = if rng.chance(0.5) { starts * stride } else { 300_000 }
-  (held, reported) = tasks.isolated(limits: tasks.Limits { memory: 1 << 30 }, () => {
+  (held, reported) = counting_memory(() => {
     before = memory_left()
     var history = History.new()
     for index, signed in votes {
@@ -277,7 +249,7 @@ test "any import of one or two machines ends under 2 KB, wherever it was interru
     }
 
     if not merged_last.is_empty() { _ = history.merge(taken_in(merged_last)) }
-    take_in_all(edit history, regular_votes(next, 20, stride, [spans.0]))
+    take_in_all(edit history, regular_votes(20, from: next, stride: stride, spans: [spans.0]))
     (before - memory_left(), history.heap_size())
   })
 
@@ -286,9 +258,9 @@ test "any import of one or two machines ends under 2 KB, wherever it was interru
 
 // The missing votes lie between held ones, so the merge changes no answer.
 test "so does one whose last gaps are filled by a merge, inside a stray vote" {
-  var rng = random.new(1), longer = regular_votes(0, 5000, 1, [2])
+  var rng = random.new(1), longer = regular_votes(5000, spans: [2])
   rng.shuffle(edit longer)
-  var history = taken_in(regular_votes(0, 5000, 1, [1]) + longer[..2500] + [vote(0, 6000)])
+  var history = taken_in(regular_votes(5000) + longer[..2500] + [vote(0, 6000)])
   _ = history.merge(taken_in(longer[2500..]))
   record_next_20(edit history)
   expect history.heap_size() < 2000
@@ -297,7 +269,7 @@ test "so does one whose last gaps are filled by a merge, inside a stray vote" {
 // Together their staircases are irregular, so they're only small while each has its own stairs.
 test "so does one of two machines at different paces, taken in one after the other" {
   (pace, span) = each((10, 3), (3, 2), (7, 4))
-  var votes = regular_votes(0, 20_000, 1, [1]) + regular_votes(0, 20_000 / pace, pace, [span])
+  var votes = regular_votes(20_000) + regular_votes(20_000 / pace, stride: pace, spans: [span])
   votes.insert(each(100, 21_000, votes.size), vote(9, 14))
   var history = taken_in(votes)
   record_next_20(edit history)
@@ -312,9 +284,9 @@ test "regular voting among older votes adds no memory, whether or not it fills t
   set_time_limit(120s)
   var rng = random.new(seed), heap_size = 0
   share = rng.float()
-  var history = taken_in(regular_votes(0, 4000, 1, [1]).filter(_ => rng.chance(share)))
+  var history = taken_in(regular_votes(4000).filter(_ => rng.chance(share)))
   take_in_all(edit history, [vote(9, 14), vote(10, 11)])
-  for index, next in regular_votes(rng.below(1000), 1500, stride, [span]) {
+  for index, next in regular_votes(1500, from: rng.below(1000), stride: stride, spans: [span]) {
     _ = history.take_in(next)
     if index >= 20 { expect history.heap_size() <= heap_size }
     heap_size = history.heap_size()
@@ -324,18 +296,20 @@ test "regular voting among older votes adds no memory, whether or not it fills t
 test "an import stays quick when it's mixed with regular voting, or sweeps to and fro" {
   set_time_limit(120s)
   var rng = random.new(1), missing = List<Vote>(), votes: List<Vote> = [vote(9, 14)]
-  for signed in regular_votes(0, 60_000, 1, [1]) {
+  for signed in regular_votes(60_000) {
     if rng.chance(0.5) { votes.push(signed) } else { missing.push(signed) }
   }
 
   if each("mixed", "sweeps") == "mixed" {
     for index, signed in missing[..2000] {
       votes.push(signed)
-      votes.extend(regular_votes(60_000 + 20 * index, 20, 1, [1]))
+      votes.extend(regular_votes(20, from: 60_000 + 20 * index))
     }
   } else {
     pace = each(100, 400, 3000)
-    for from in 0..pace / 2 { votes.extend(regular_votes(from, 60_000 / pace, pace, [1])) }
+    for from in 0..pace / 2 {
+      votes.extend(regular_votes(60_000 / pace, from: from, stride: pace))
+    }
   }
 
   _ = taken_in_quickly(votes)

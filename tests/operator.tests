@@ -3,6 +3,7 @@
 import random
 import staircase { Conflict, History, Round, Vote }
 
+import ./helpers { history_of, reloaded }
 import ./plain { Pair }
 
 // How often a validator strays from voting regularly, for how long at a time, and how oddly.
@@ -63,12 +64,6 @@ fn arrange(edit rng: random.Rng, edit votes: List<Vote>, order: Order) {
   }
 }
 
-fn history_of(votes: [Vote]) -> History {
-  var history = History.new()
-  for vote in votes { history.record(vote) }
-  history
-}
-
 test "usual votes agree with the plain version" (seed: u64, temper: Temper, order: Order) {
   var rng = random.new(seed), pair = Pair {}
   first = rng.choice([0, 1000, u64.max_value() - 1000]) else return
@@ -111,7 +106,7 @@ test "a long history is the same in whatever order it came" (
   expect history.to_bytes() == history_of(sorted_part).to_bytes()
   for round in Round(0)..3010 { expect_staircases(history, sorted_part, round) }
 
-  if rng.chance(0.5) { history = History.from_bytes(history.to_bytes()) }
+  if rng.chance(0.5) { history = reloaded(history) }
   for vote in votes[part.size / 2..] { history.record(vote) }
   expect history.to_bytes() == history_of(sorted).to_bytes()
   for round in Round(0)..3010 { expect_staircases(history, sorted, round) }

@@ -4,18 +4,14 @@ import leb128
 import random
 import staircase { History, Round, Vote }
 
+import ./helpers { history_of, reloaded }
+
 fn sample_votes() -> List<Vote> {
   var votes = List<Vote>()
   for start in u64(0)..300 { votes.push(Vote { start, target: start + 1 }) }
   for target in u64(303)..310 { votes.push(Vote { start: 301, target }) }
   for start in u64(310)..400 by 10 { votes.push(Vote { start, target: start + 2 }) }
   votes
-}
-
-fn history_of(votes: [Vote]) -> History {
-  var history = History.new()
-  for vote in votes { history.record(vote) }
-  history
 }
 
 test "the saved form stays as it is" {
@@ -70,9 +66,7 @@ test "the same votes are saved as the same bytes, in whatever order they came" (
   expect history_of(votes).to_bytes() == in_order
 }
 
-test "an empty history can be saved" {
-  expect History.from_bytes(History.new().to_bytes()).earliest_later(0) is none
-}
+test "an empty history can be saved" { expect reloaded(History.new()).earliest_later(0) is none }
 
 test "bytes that were cut short or changed are refused" {
   saved =

@@ -1,36 +1,23 @@
 // Taking back a vote that was recorded and never signed.
 
 import random
-import staircase { Clash, Conflict, History, Reason, Round, Vote }
+import staircase { Clash, Conflict, History, Round, Vote }
 
+import ./helpers { history_of, refusal, regular_votes, taken_in, vote }
 import ./plain { Pair }
 
-fn vote(start: Round, target: Round) -> Vote { Vote { start, target } }
-
-fn recorded(rounds: [(Round, Round)]) -> History {
-  var history = History.new()
-  for (start, target) in rounds { history.record(vote(start, target)) }
-  history
-}
-
-// How the vote conflicts, and with which.
-fn refusal(history: History, start: Round, target: Round) -> (Reason, Vote)? {
-  :refused(conflict) = history.check(vote(start, target)) else return none
-  (conflict.reason, conflict.recorded)
-}
-
 test "a vote that's taken back no longer refuses another, and the earlier ones still do" {
-  var history = recorded([(10, 11), (11, 12)])
+  var history = history_of([vote(10, 11), vote(11, 12)])
   expect refusal(history, 10, 12) == (:same_target, vote(11, 12))
   expect history.take_back() == vote(11, 12)
   expect history.earliest_later(10) is none
-  expect history.to_bytes() == recorded([(10, 11)]).to_bytes()
+  expect history.to_bytes() == history_of([vote(10, 11)]).to_bytes()
   expect refusal(history, 9, 12) == (:encloses, vote(10, 11))
   expect history.record(vote(10, 12)) succeeds
 }
 
 test "taking back goes one step only, until another vote is recorded" {
-  var history = recorded([(1, 2), (2, 3)])
+  var history = history_of([vote(1, 2), vote(2, 3)])
   expect history.take_back() == vote(2, 3)
   expect history.take_back() is none
   expect refusal(history, 0, 2) == (:same_target, vote(1, 2))
@@ -51,7 +38,7 @@ test "a new history has nothing to take back, and is new again without its only 
 }
 
 test "saving and asking leave the chance open, and a loaded history has none" {
-  var history = recorded([(10, 11), (11, 12)])
+  var history = history_of([vote(10, 11), vote(11, 12)])
   saved = history.to_bytes()
   expect refusal(history, 9, 13) is not none and history.earliest_later(10) == vote(11, 12)
   expect history.take_back() == vote(11, 12)
@@ -62,7 +49,7 @@ test "saving and asking leave the chance open, and a loaded history has none" {
 }
 
 test "a refused recording ends the chance, and changes nothing else" {
-  var history = recorded([(10, 11), (11, 12)])
+  var history = history_of([vote(10, 11), vote(11, 12)])
   saved = history.to_bytes()
   expect history.record(vote(9, 13)) fails Conflict { .. }
   expect history.to_bytes() == saved
@@ -75,7 +62,7 @@ test "a refused recording ends the chance, and changes nothing else" {
 }
 
 test "taking in or merging ends the chance" {
-  var history = recorded([(10, 11)])
+  var history = history_of([vote(10, 11)])
   if each("take in", "merge") == "merge" {
     _ = history.merge(History.new())
   } else {
@@ -87,7 +74,7 @@ test "taking in or merging ends the chance" {
 }
 
 test "a late vote ends the chance, and can't be taken back" {
-  var history = recorded([(10, 11), (12, 13), (11, 12)])
+  var history = history_of([vote(10, 11), vote(12, 13), vote(11, 12)])
   expect history.take_back() is none
   expect refusal(history, 10, 12) == (:same_target, vote(11, 12))
   expect refusal(history, 11, 13) == (:same_target, vote(12, 13))
@@ -95,13 +82,13 @@ test "a late vote ends the chance, and can't be taken back" {
 
 // The vote may have been signed after it was first recorded.
 test "so does a repeat" {
-  var history = recorded([(10, 11), (11, 12), (11, 12)])
+  var history = history_of([vote(10, 11), vote(11, 12), vote(11, 12)])
   expect history.take_back() is none
   expect refusal(history, 10, 12) == (:same_target, vote(11, 12))
 }
 
 test "taking back the last vote of a stall leaves the one before it" {
-  var history = recorded([(10, 11), (10, 14), (10, 20)])
+  var history = history_of([vote(10, 11), vote(10, 14), vote(10, 20)])
   expect history.take_back() == vote(10, 20)
   expect history.latest_earlier(11) == vote(10, 14)
   expect refusal(history, 12, 14) == (:same_target, vote(10, 14))
@@ -109,23 +96,17 @@ test "taking back the last vote of a stall leaves the one before it" {
 }
 
 test "the last of 250,000 regular votes can be taken back, and recorded again" {
-  rounds = List.filled_by(250_001, index => (Round(index), Round(index + 1)))
-  var history = recorded(rounds[..250_000])
+  votes = regular_votes(250_001)
+  var history = history_of(votes[..250_000])
   expect history.take_back() == vote(249_999, 250_000)
   expect history.latest_earlier(250_000) == vote(249_998, 249_999)
   history.record(vote(249_999, 250_000))
   history.record(vote(250_000, 250_001))
-  expect history.to_bytes() == recorded(rounds).to_bytes()
-}
-
-fn taken_in(rounds: [(Round, Round)]) -> History {
-  var history = History.new()
-  for (start, target) in rounds { _ = history.take_in(vote(start, target)) }
-  history
+  expect history.to_bytes() == history_of(votes).to_bytes()
 }
 
 test "a vote can be taken back from a history that's in conflict" {
-  var history = taken_in([(1, 4), (2, 3)])
+  var history = taken_in([vote(1, 4), vote(2, 3)])
   history.record(vote(4, 5))
   expect refusal(history, 3, 5) == (:same_target, vote(4, 5))
   expect history.take_back() == vote(4, 5)
@@ -134,7 +115,7 @@ test "a vote can be taken back from a history that's in conflict" {
 }
 
 test "there too, a refused recording ends the chance" {
-  var history = taken_in([(1, 4), (2, 3)])
+  var history = taken_in([vote(1, 4), vote(2, 3)])
   history.record(vote(4, 5))
   expect history.record(vote(3, 5)) fails Conflict {
     reason: :same_target,
@@ -147,7 +128,7 @@ test "there too, a refused recording ends the chance" {
 }
 
 test "there too, the votes that shared its start are as they were" {
-  signed: List<(Round, Round)> = [(5, 20), (10, 11), (10, 13)]
+  signed = [vote(5, 20), vote(10, 11), vote(10, 13)]
   var history = taken_in(signed)
   history.record(vote(10, 21))
   expect history.take_back() == vote(10, 21)
@@ -156,16 +137,14 @@ test "there too, the votes that shared its start are as they were" {
 }
 
 test "there too, a vote is late if it ends before any held one" {
-  var history = taken_in([(10, 30), (20, 21), (1, 2)])
+  var history = taken_in([vote(10, 30), vote(20, 21), vote(1, 2)])
   history.record(vote(2, 3))
   expect history.take_back() is none
   expect refusal(history, 1, 3) == (:same_target, vote(2, 3))
 }
 
 // The bytes of a history that was given just these votes, and took nothing back.
-fn saved_form(votes: [Vote]) -> List<u8> {
-  taken_in(votes.map(held => (held.start, held.target))).to_bytes()
-}
+fn saved_form(votes: [Vote]) -> List<u8> { taken_in(votes).to_bytes() }
 
 test "after any three votes within five rounds, taking back agrees with the plain version" {
   set_time_limit(120s)
@@ -204,7 +183,7 @@ type Past = empty | half_imported | in_conflict
 
 // Half an import leaves a backlog.
 fn pair_after(edit rng: random.Rng, past: Past) -> Pair {
-  var votes = List.filled_by(2000, index => vote(Round(index), Round(index + 1)))
+  var votes = regular_votes(2000)
   rng.shuffle(edit votes)
   votes.truncate(match past {
     :empty => 0
@@ -213,7 +192,7 @@ fn pair_after(edit rng: random.Rng, past: Past) -> Pair {
   })
 
   if past is :in_conflict { votes.push(vote(5, 1990)) }
-  Pair { history: taken_in(votes.map(held => (held.start, held.target))), recorded: votes }
+  Pair { history: taken_in(votes), recorded: votes }
 }
 
 // There are enough votes for several pages, so some are taken back at the edge of one.
