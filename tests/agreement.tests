@@ -2,6 +2,7 @@ import random
 import staircase { History, Round, Vote }
 
 import ./helpers { reloaded }
+import ./orders { Order, arranged }
 import ./plain { Pair }
 
 test "every sequence of three votes within five rounds agrees with the plain version" {
@@ -109,26 +110,19 @@ fn career(edit rng: random.Rng, size: Int, longest_gap: Int) -> List<Vote> {
   votes
 }
 
-type Order = oldest_first | newest_first | a_little_late | shuffled
+type CareerOrder = Order where it is :oldest_first | :newest_first | :a_little_late | :shuffled
 type Gaps = short | long | huge
 
-test "a long career agrees with the plain version" (seed: u64, order: Order, gaps: Gaps) {
+test "a long career agrees with the plain version" (seed: u64, order: CareerOrder, gaps: Gaps) {
   var rng = random.new(seed)
-  var votes = career(edit rng, 150, match gaps {
+  sorted = career(edit rng, 150, match gaps {
     :short => 2
     :long => 500
     :huge => 1 << 55
   })
 
-  match order {
-    :oldest_first => {}
-    :newest_first => votes.reverse()
-    :a_little_late => for at in 20..votes.size { votes.swap(at, at - rng.below(20)) }
-    :shuffled => rng.shuffle(edit votes)
-  }
-
   var pair = Pair {}
-  for vote in votes {
+  for vote in arranged(edit rng, sorted, order) {
     pair.offer(vote)
     if rng.chance(0.005) { pair.save_and_load() }
 

@@ -4,24 +4,18 @@ import random
 import staircase { History, Round, Vote }
 
 import ./helpers { counting_memory, memory_left, page_size, regular_votes, steps_so_far }
+import ./orders { Order, arranged }
 
 // A list of pages grows by 16 at a time.
 const spare_bytes = 16 * page_size
 
-type Order = oldest_first | newest_first | shuffled | gaps_filled_forward | gaps_filled_backward
-
-fn arranged(edit rng: random.Rng, sorted: [Vote], order: Order) -> List<Vote> {
-  var votes = copy sorted
-  half = votes.size / 2
-  if order is not :oldest_first | :newest_first { rng.shuffle(edit votes) }
-  if order is :gaps_filled_forward | :gaps_filled_backward {
-    votes[half..].sort_by(vote => vote.target)
-  }
-
-  if order is :newest_first { votes.reverse() }
-  if order is :gaps_filled_backward { votes[half..].reverse() }
-  votes
-}
+const import_orders: List<Order> = [
+  :oldest_first,
+  :newest_first,
+  :shuffled,
+  :gaps_filled_forward,
+  :gaps_filled_backward,
+]
 
 // The bytes that a history holds beyond an empty one's, and its `heap_size`.
 data Memory { held: Int, reported: Int }
@@ -76,7 +70,7 @@ test "a history holds little more memory than it reports" (
   set_time_limit(120s)
   var rng = random.new(seed)
   votes = regular_votes(8000, stride: stride, spans: [span]).filter(_ => rng.below(1000) >= misses)
-  for order in Order.all {
+  for order in import_orders {
     var most_reported = 0
     for Memory { held, reported } in memory_after_each(arranged(edit rng, votes, order)) {
       most_reported = max(most_reported, reported)
@@ -131,7 +125,7 @@ fn work_halfway(rounds: Int, opening: Opening, order: Order) -> Int {
 
 test "a vote takes little more work in a history that's a hundred times as long" {
   set_time_limit(120s)
-  (opening, order) = (each(Opening.all), each(Order.all))
+  (opening, order) = (each(Opening.all), each(import_orders))
   expect work_halfway(600_000, opening, order) <= 2 * work_halfway(6000, opening, order)
 }
 
@@ -158,7 +152,7 @@ test "so does one that's taken in among conflicts" {
 }
 
 test "a history of one long vote around regular ones really holds under 2 KB" {
-  var rng = random.new(1), votes = arranged(edit rng, regular_votes(20_000), each(Order.all))
+  var rng = random.new(1), votes = arranged(edit rng, regular_votes(20_000), each(import_orders))
   votes.insert(each(0, votes.size), Vote { start: 0, target: 20_001 })
   held = counting_memory(() => {
     before = memory_left()

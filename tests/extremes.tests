@@ -5,24 +5,7 @@ import random
 import staircase { History, Round, Vote }
 
 import ./helpers { history_of, page_size }
-
-type Order = oldest_first | newest_first | shuffled | every_other_first
-
-fn arranged(edit rng: random.Rng, sorted: [Vote], order: Order) -> List<Vote> {
-  var votes = copy sorted
-  match order {
-    :oldest_first => {}
-    :newest_first => votes.reverse()
-    :shuffled => rng.shuffle(edit votes)
-    :every_other_first => {
-      for at in 0..sorted.size {
-        votes[at / 2 + at % 2 * sorted.size.ceil_div(2)] = sorted[at]
-      }
-    }
-  }
-
-  votes
-}
+import ./orders { Order, arranged }
 
 fn expect_all_held(history: History, sorted: [Vote]) {
   for vote in sorted {
@@ -71,7 +54,9 @@ fn at_the_end(votes: [Vote]) -> List<Vote> {
   votes.map(vote => Vote { start: vote.start + shift, target: vote.target + shift })
 }
 
-test "odd votes over several shelves are all held" (seed: u64, order: Order, is_late: Bool) {
+type OddOrder = Order where it is :oldest_first | :newest_first | :shuffled | :every_other_first
+
+test "odd votes over several shelves are all held" (seed: u64, order: OddOrder, is_late: Bool) {
   set_time_limit(120s)
   var rng = random.new(seed)
   early = odd_votes(edit rng, 5000)

@@ -7,6 +7,7 @@ import ./helpers {
   counting_memory, memory_left, refusal, regular_votes, reloaded, steps_so_far, take_in_all,
   taken_in, vote,
 }
+import ./orders { Order, arranged, newest_block_first, shuffle_blocks }
 
 // The steps that the test runner counts for each vote that's taken in, and for each check.
 data Work { to_take_in: Int, to_check: Int }
@@ -164,14 +165,6 @@ test "so does one whose gaps are filled in order" {
   expect refusal(history, 10, 11) == (:lies_inside, vote(9, 14))
 }
 
-fn shuffle_blocks(edit rng: random.Rng, edit votes: [Vote], size: Int) {
-  for from in 0..votes.size by size { rng.shuffle(edit votes[from..min(from + size, votes.size)]) }
-}
-
-fn newest_block_first(votes: [Vote], size: Int) -> List<Vote> {
-  votes.chunks(size).list().reversed().flat_map(block => copy block)
-}
-
 test "so does one of two machines' votes, out of order" {
   set_time_limit(120s)
   var rng = random.new(1), votes = regular_votes(250_000, spans: [1, 2])
@@ -188,32 +181,9 @@ test "so does one of two machines' votes, out of order" {
   expect refusal(history, 7, 8) == (:same_target, vote(6, 8))
 }
 
-type Order =
-  | oldest_first
-  | newest_first
-  | shuffled
-  | shuffled_blocks
-  | newest_block_first
-  | machine_by_machine
-  | in_strides
-  | gaps_last
-  | twice
-
-// The votes have to be sorted by start.
-fn arrange(edit rng: random.Rng, edit votes: List<Vote>, order: Order) {
-  size = rng.between(2, 100)
-  match order {
-    :oldest_first => {}
-    :newest_first => votes.reverse()
-    :shuffled => rng.shuffle(edit votes)
-    :shuffled_blocks => shuffle_blocks(edit rng, edit votes, size)
-    :newest_block_first => votes = newest_block_first(votes, size)
-    :machine_by_machine => votes.sort_by(signed => signed.target - signed.start)
-    :in_strides => votes.sort_by(signed => signed.start % Round(size))
-    :gaps_last => votes.sort_by(signed => signed.start % Round(size % 7 + 2) == 0)
-    :twice => votes = votes.filter(_ => rng.chance(0.7)) + votes
-  }
-}
+type MachineOrder = Order
+  where it is :oldest_first | :newest_first | :shuffled | :shuffled_blocks | :newest_block_first
+    | :machine_by_machine | :in_strides | :gaps_last | :twice
 
 type Stride = Int where 1 <= it <= 4
 type Span = Int where 0 <= it <= 6
@@ -221,7 +191,7 @@ type Span = Int where 0 <= it <= 6
 // The votes that come next may go on from a machine's last, so that nothing shows that it's over.
 test "any import of one or two machines ends under 2 KB, wherever it was interrupted" (
   seed: u64,
-  order: Order,
+  order: MachineOrder,
   stride: Stride,
   spans: (Span, Span),
   interruptions: List<Interruption>,
@@ -229,8 +199,8 @@ test "any import of one or two machines ends under 2 KB, wherever it was interru
   set_time_limit(120s)
   var rng = random.new(seed)
   starts = rng.between(1000, 3000)
-  var votes = regular_votes(starts, stride: stride, spans: Set.of([spans.0, spans.1]).keys())
-  arrange(edit rng, edit votes, order)
+  sorted = regular_votes(starts, stride: stride, spans: Set.of([spans.0, spans.1]).keys())
+  var votes = arranged(edit rng, sorted, order)
   if rng.chance(0.8) {
     start = Round(rng.below(starts * stride))
     stray = vote(start, start + Round(rng.choice([0, 10, 500, 1 << 40]) else 0))

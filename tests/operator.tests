@@ -4,6 +4,7 @@ import random
 import staircase { Conflict, History, Round, Vote }
 
 import ./helpers { history_of, reloaded }
+import ./orders { Order, arranged }
 import ./plain { Pair }
 
 // How often a validator strays from voting regularly, for how long at a time, and how oddly.
@@ -49,27 +50,13 @@ fn usual_votes(edit rng: random.Rng, temper: Temper, first: Round, rounds: Int) 
   votes
 }
 
-type Order = oldest_first | newest_first | some_late | shuffled
+type UsualOrder = Order where it is :oldest_first | :newest_first | :some_late | :shuffled
 
-fn arrange(edit rng: random.Rng, edit votes: List<Vote>, order: Order) {
-  match order {
-    :oldest_first => {}
-    :newest_first => votes.reverse()
-    :some_late => for at in reverse 0..votes.size {
-      if rng.chance(0.05) {
-        votes[at..min(at + rng.between(2, 50), votes.size)].rotate_left(1)
-      }
-    }
-    :shuffled => rng.shuffle(edit votes)
-  }
-}
-
-test "usual votes agree with the plain version" (seed: u64, temper: Temper, order: Order) {
+test "usual votes agree with the plain version" (seed: u64, temper: Temper, order: UsualOrder) {
   var rng = random.new(seed), pair = Pair {}
   first = rng.choice([0, 1000, u64.max_value() - 1000]) else return
-  var votes = usual_votes(edit rng, temper, first, 150)
-  arrange(edit rng, edit votes, order)
-  for vote in votes {
+  sorted = usual_votes(edit rng, temper, first, 150)
+  for vote in arranged(edit rng, sorted, order) {
     pair.offer(vote)
     if rng.chance(0.01) { pair.save_and_load() }
     if rng.chance(0.1) and rng.choice(pair.recorded) is some(near) {
@@ -92,12 +79,11 @@ fn expect_staircases(history: History, sorted: [Vote], round: Round) {
 test "a long history is the same in whatever order it came" (
   seed: u64,
   temper: Temper,
-  order: Order,
+  order: UsualOrder,
 ) {
   var rng = random.new(seed)
   sorted = usual_votes(edit rng, temper, 5, 3000)
-  var votes = copy sorted
-  arrange(edit rng, edit votes, order)
+  votes = arranged(edit rng, sorted, order)
 
   // Halfway through, there are holes everywhere.
   part = votes[..rng.below(votes.size + 1)]
