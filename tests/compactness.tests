@@ -1,7 +1,11 @@
+// The memory that a history takes as a validator votes. Imports are in import_memory.tests.
+
 import random
 import staircase { Conflict, History, Round, Vote }
 
-import ./helpers { history_of, page_size, regular_votes, reloaded, take_in_all }
+import ./helpers {
+  Small, counting_memory, history_of, memory_left, page_size, regular_votes, reloaded, take_in_all,
+}
 
 test "regular voting takes no heap, at any pace" {
   stride = each(1, 2, 1000)
@@ -17,21 +21,19 @@ test "regular voting takes no heap, at any pace" {
   expect history.heap_size() == 0
 }
 
-test "regular votes that come newest first take no heap" {
-  expect history_of(regular_votes(2000, from: 1).reversed()).heap_size() == 0
-}
+// It took 208 bytes before a vote could be taken back, which was allowed to add 64.
+test "a history of regular votes takes at most 272 bytes in all" {
+  held = counting_memory(() => {
+    before = memory_left()
+    var histories = List.filled(100, History.new())
+    for edit history in histories {
+      for vote in regular_votes(50) { history.record(vote) }
+    }
 
-test "regular votes that come in any order end up in a page at most" (seed: u64) {
-  var rng = random.new(seed), votes = regular_votes(600)
-  rng.shuffle(edit votes)
-  expect history_of(votes).heap_size() <= page_size
-}
+    (before - memory_left()) / histories.size
+  })
 
-test "so do thousands of them, at any pace" {
-  stride = each(1, 2, 3, 10)
-  var rng = random.new(stride), votes = regular_votes(5000, stride: stride)
-  rng.shuffle(edit votes)
-  expect history_of(votes).heap_size() <= page_size
+  expect held <= 272
 }
 
 test "a missed vote costs little more than a byte, even if the votes come newest first" {
@@ -76,37 +78,6 @@ test "regular voting doesn't make a history grow, whatever came before" {
   }
 
   expect history.heap_size() == heap_size and history.to_bytes().size == saved_size
-}
-
-test "a backlog's bits count toward the size" {
-  history = history_after(:half_imported)
-  expect history.heap_size() >= 6000 / 4
-}
-
-test "regular votes that keep their starts end up in a page at most, if they're shuffled" {
-  var rng = random.new(1), votes = regular_votes(5000, stride: 3, spans: [1, 2])
-  rng.shuffle(edit votes)
-  expect history_of(votes).heap_size() <= page_size
-}
-
-type Small = Int where 0 <= it <= 3
-
-// Each start has `width` more votes after its shortest, and then `gap` targets are missed.
-fn votes_of_shape(starts: Int, span: Int, width: Int, gap: Int) -> List<Vote> {
-  spans = List.filled_by(width + 1, extra => span + extra)
-  regular_votes(starts, stride: width + 1 + gap, spans: spans)
-}
-
-test "so do shuffled regular votes of any shape" (
-  seed: u64,
-  span: Small,
-  width: Small,
-  gap: Small,
-) {
-  var rng = random.new(seed)
-  var votes = votes_of_shape(3000, span, width, gap)
-  rng.shuffle(edit votes)
-  expect history_of(votes).heap_size() <= page_size
 }
 
 // The regular votes begin at round 10,000, so they may conflict with this one for a while, or for
@@ -182,22 +153,6 @@ test "nor does it if some of its votes are taken back and recorded again" (
   }
 }
 
-// These count as an import, since they start before a held vote.
-test "regular votes below a far later one add a page at most" (
-  seed: u64,
-  span: Small,
-  width: Small,
-) {
-  var rng = random.new(seed), heap_size = 0
-  var history = history_of(regular_votes(rng.below(600)).filter(_ => rng.chance(0.7)))
-  for start in [Round(1) << 40, 1 << 41] { history.record(Vote { start, target: start }) }
-  for index, vote in votes_of_shape(500, span, width, 0) {
-    history.record(Vote { start: vote.start + 1000, target: vote.target + 1000 })
-    if index < 20 * (width + 1) { heap_size = history.heap_size() }
-    expect history.heap_size() <= heap_size + page_size
-  }
-}
-
 test "one long vote around 250,000 regular ones takes under 2 KB" {
   set_time_limit(120s)
   var history = History.new()
@@ -218,25 +173,6 @@ test "one long vote around 250,000 regular ones takes under 2 KB" {
   expect history.check(Vote { start: 250_000, target: 250_002 }) == :clear
   expect history.check(votes[7])
     == :refused(Conflict { refused: votes[7], reason: :lies_inside, recorded: long })
-}
-
-test "so does one around shuffled regular votes of any shape, whenever it comes" (
-  seed: u64,
-  span: Small,
-  width: Small,
-  gap: Small,
-) {
-  set_time_limit(120s)
-  var rng = random.new(seed), history = History.new()
-  var votes = votes_of_shape(2000, span, width, gap)
-  rng.shuffle(edit votes)
-  votes.insert(rng.choice([0, votes.size / 2, votes.size]) else 0, Vote {
-    start: 0,
-    target: 20_000,
-  })
-
-  take_in_all(edit history, votes)
-  expect history.heap_size() < 1500 and history.to_bytes().size < 100
 }
 
 test "merging the same history again doesn't make mine grow, even after more votes" {

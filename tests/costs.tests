@@ -1,83 +1,10 @@
-// What a history really costs, as the test runner counts it.
+// The work that one vote takes in a long history, as the test runner counts it.
 
 import random
 import staircase { History, Round, Vote }
 
-import ./helpers { counting_memory, memory_left, page_size, regular_votes, steps_so_far }
-import ./orders { Order, arranged }
-
-// A list of pages grows by 16 at a time.
-const spare_bytes = 16 * page_size
-
-const import_orders: List<Order> = [
-  :oldest_first,
-  :newest_first,
-  :shuffled,
-  :gaps_filled_forward,
-  :gaps_filled_backward,
-]
-
-// The bytes that a history holds beyond an empty one's, and its `heap_size`.
-data Memory { held: Int, reported: Int }
-
-// Records the votes, and measures the history after each.
-fn memory_after_each(votes: [Vote]) -> List<Memory> {
-  counting_memory(() => {
-    var history = History.new(), all = List.filled(votes.size, Memory { held: 0, reported: 0 })
-    before = memory_left()
-    for index, vote in votes {
-      history.record(vote)
-      all[index] = Memory { held: before - memory_left(), reported: history.heap_size() }
-    }
-
-    all
-  })
-}
-
-// It took 208 bytes before a vote could be taken back, which was allowed to add 64.
-test "a history of regular votes takes at most 272 bytes in all" {
-  held = counting_memory(() => {
-    before = memory_left()
-    var histories = List.filled(100, History.new())
-    for edit history in histories {
-      for vote in regular_votes(50) { history.record(vote) }
-    }
-
-    (before - memory_left()) / histories.size
-  })
-
-  expect held <= 272
-}
-
-test "a shuffled import gives back the memory that it needed halfway" {
-  var rng = random.new(1)
-  votes = regular_votes(20_000, spans: [2]).filter(vote => vote.start % 100 != 0)
-  memory = memory_after_each(arranged(edit rng, votes, :shuffled))[votes.size - 1]
-  expect memory.held <= 2 * memory.reported + spare_bytes
-}
-
-type Stride = Int where 1 <= it <= 3
-type Span = Int where 0 <= it <= 3
-type MissesIn1000 = Int where 0 <= it <= 100
-
-// There's a list for every 128 pages that a history has had, and each may have its spare bytes.
-test "a history holds little more memory than it reports" (
-  seed: u64,
-  stride: Stride,
-  span: Span,
-  misses: MissesIn1000,
-) {
-  set_time_limit(120s)
-  var rng = random.new(seed)
-  votes = regular_votes(8000, stride: stride, spans: [span]).filter(_ => rng.below(1000) >= misses)
-  for order in import_orders {
-    var most_reported = 0
-    for Memory { held, reported } in memory_after_each(arranged(edit rng, votes, order)) {
-      most_reported = max(most_reported, reported)
-      expect reported <= held <= reported + most_reported / 7 + 2 * spare_bytes
-    }
-  }
-}
+import ./helpers { regular_votes, steps_so_far }
+import ./orders { Order, arranged, import_orders }
 
 // Returns the steps that the test runner counts while the vote is recorded.
 fn work_to_record(edit history: History, vote: Vote) -> Int {
@@ -149,19 +76,4 @@ fn work_for_nested_votes(rounds: Int) -> Int {
 test "so does one that's taken in among conflicts" {
   set_time_limit(120s)
   expect work_for_nested_votes(10_000) <= 2 * work_for_nested_votes(100)
-}
-
-test "a history of one long vote around regular ones really holds under 2 KB" {
-  var rng = random.new(1), votes = arranged(edit rng, regular_votes(20_000), each(import_orders))
-  votes.insert(each(0, votes.size), Vote { start: 0, target: 20_001 })
-  held = counting_memory(() => {
-    before = memory_left()
-    var history = History.new()
-    for vote in votes { _ = history.take_in(vote) }
-    held = before - memory_left()
-    expect history.heap_size() <= held
-    held
-  })
-
-  expect held < 2000
 }

@@ -24,6 +24,9 @@ pub fn regular_votes(
   votes
 }
 
+// A span, a width or a gap in the shape of some regular votes.
+pub type Small = Int where 0 <= it <= 3
+
 // Records the votes, so it fails if two of them conflict.
 pub fn history_of(votes: [Vote]) -> History {
   var history = History.new()

@@ -1,13 +1,9 @@
-// Large imports of votes that conflict: what they answer, and what they cost.
+// Large imports of votes that conflict: what they answer, and how much work they take.
 
 import random
 import staircase { History, Round, Vote }
 
-import ./helpers {
-  counting_memory, memory_left, refusal, regular_votes, reloaded, steps_so_far, take_in_all,
-  taken_in, vote,
-}
-import ./orders { Order, arranged, newest_block_first, shuffle_blocks }
+import ./helpers { refusal, regular_votes, steps_so_far, taken_in, vote }
 
 // The steps that the test runner counts for each vote that's taken in, and for each check.
 data Work { to_take_in: Int, to_check: Int }
@@ -118,149 +114,6 @@ test "no votes make an import or a check slow, in whatever order they come" (
   }
 
   _ = taken_in_quickly(votes)
-}
-
-fn record_next_20(edit history: History) {
-  for next in regular_votes(20, from: 300_000) { history.record(next) }
-}
-
-type Interruption = restart | merge
-
-fn interrupt(edit history: History, interruption: Interruption, held: Vote) {
-  match interruption {
-    :restart => history = reloaded(history)
-    :merge => _ = history.merge(taken_in([held]))
-  }
-}
-
-test "a shuffled import in conflict gives its memory back, though it was interrupted" {
-  set_time_limit(120s)
-  var rng = random.new(1), votes = regular_votes(250_000)
-  rng.shuffle(edit votes)
-  var history = taken_in([vote(10, 13)] + votes[..125_000])
-  interrupt(edit history, each(Interruption.all), vote(0, 1))
-  take_in_all(edit history, votes[125_000..])
-  record_next_20(edit history)
-  expect history.heap_size() < 2000
-  expect refusal(history, 13, 14) is none
-  expect refusal(history, 11, 12) == (:lies_inside, vote(10, 13))
-}
-
-test "so does one whose gaps are filled in order" {
-  set_time_limit(120s)
-  (period, votes) = (each(Round(3), 100), regular_votes(250_000))
-  var history = History.new()
-  for signed in votes.filter(signed => signed.start % period != 0) { history.record(signed) }
-  if each("merge", "take in") == "merge" {
-    _ = history.merge(taken_in([vote(9, 14)]))
-  } else {
-    _ = history.take_in(vote(9, 14))
-  }
-
-  take_in_all(edit history, votes.filter(signed => signed.start % period == 0))
-  record_next_20(edit history)
-  expect history.heap_size() < 2000
-  expect refusal(history, 99, 100) is none
-  expect refusal(history, 99, 101) == (:same_target, vote(100, 101))
-  expect refusal(history, 10, 11) == (:lies_inside, vote(9, 14))
-}
-
-test "so does one of two machines' votes, out of order" {
-  set_time_limit(120s)
-  var rng = random.new(1), votes = regular_votes(250_000, spans: [1, 2])
-  match each("shuffled", "shuffled blocks", "newest block first") {
-    "shuffled" => rng.shuffle(edit votes)
-    "shuffled blocks" => shuffle_blocks(edit rng, edit votes, 1000)
-    else => votes = newest_block_first(votes, 100)
-  }
-
-  var history = taken_in(votes)
-  record_next_20(edit history)
-  expect history.heap_size() < 2000
-  expect refusal(history, 0, 1) is none and refusal(history, 250_000, 250_002) is none
-  expect refusal(history, 7, 8) == (:same_target, vote(6, 8))
-}
-
-type MachineOrder = Order
-  where it is :oldest_first | :newest_first | :shuffled | :shuffled_blocks | :newest_block_first
-    | :machine_by_machine | :in_strides | :gaps_last | :twice
-
-type Stride = Int where 1 <= it <= 4
-type Span = Int where 0 <= it <= 6
-
-// The votes that come next may go on from a machine's last, so that nothing shows that it's over.
-test "any import of one or two machines ends under 2 KB, wherever it was interrupted" (
-  seed: u64,
-  order: MachineOrder,
-  stride: Stride,
-  spans: (Span, Span),
-  interruptions: List<Interruption>,
-) {
-  set_time_limit(120s)
-  var rng = random.new(seed)
-  starts = rng.between(1000, 3000)
-  sorted = regular_votes(starts, stride: stride, spans: Set.of([spans.0, spans.1]).keys())
-  var votes = arranged(edit rng, sorted, order)
-  if rng.chance(0.8) {
-    start = Round(rng.below(starts * stride))
-    stray = vote(start, start + Round(rng.choice([0, 10, 500, 1 << 40]) else 0))
-    votes.insert(rng.below(votes.size + 1), stray)
-  }
-
-  places = interruptions.first_items(3).map(_ => rng.below(votes.size))
-  merged_last = votes.split_off(if rng.chance(0.3) { rng.below(votes.size) } else { votes.size })
-  next = if rng.chance(0.5) { starts * stride } else { 300_000 }
-  (held, reported) = counting_memory(() => {
-    before = memory_left()
-    var history = History.new()
-    for index, signed in votes {
-      _ = history.take_in(signed)
-      if places.find(index) is some(at) { interrupt(edit history, interruptions[at], signed) }
-    }
-
-    if not merged_last.is_empty() { _ = history.merge(taken_in(merged_last)) }
-    take_in_all(edit history, regular_votes(20, from: next, stride: stride, spans: [spans.0]))
-    (before - memory_left(), history.heap_size())
-  })
-
-  expect reported <= held < 2000
-}
-
-// The missing votes lie between held ones, so the merge changes no answer.
-test "so does one whose last gaps are filled by a merge, inside a stray vote" {
-  var rng = random.new(1), longer = regular_votes(5000, spans: [2])
-  rng.shuffle(edit longer)
-  var history = taken_in(regular_votes(5000) + longer[..2500] + [vote(0, 6000)])
-  _ = history.merge(taken_in(longer[2500..]))
-  record_next_20(edit history)
-  expect history.heap_size() < 2000
-}
-
-// Together their staircases are irregular, so they're only small while each has its own stairs.
-test "so does one of two machines at different paces, taken in one after the other" {
-  (pace, span) = each((10, 3), (3, 2), (7, 4))
-  var votes = regular_votes(20_000) + regular_votes(20_000 / pace, stride: pace, spans: [span])
-  votes.insert(each(100, 21_000, votes.size), vote(9, 14))
-  var history = taken_in(votes)
-  record_next_20(edit history)
-  expect history.heap_size() < 2000
-}
-
-test "regular voting among older votes adds no memory, whether or not it fills their gaps" (
-  seed: u64,
-  stride: Stride,
-  span: Span,
-) {
-  set_time_limit(120s)
-  var rng = random.new(seed), heap_size = 0
-  share = rng.float()
-  var history = taken_in(regular_votes(4000).filter(_ => rng.chance(share)))
-  take_in_all(edit history, [vote(9, 14), vote(10, 11)])
-  for index, next in regular_votes(1500, from: rng.below(1000), stride: stride, spans: [span]) {
-    _ = history.take_in(next)
-    if index >= 20 { expect history.heap_size() <= heap_size }
-    heap_size = history.heap_size()
-  }
 }
 
 test "an import stays quick when it's mixed with regular voting, or sweeps to and fro" {

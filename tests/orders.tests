@@ -19,6 +19,15 @@ pub type Order =
   | gaps_last             // Every few starts are missed at first.
   | twice                 // Most of the votes come, and then all of them.
 
+// The orders in which the cost of an import is measured.
+pub const import_orders: List<Order> = [
+  :oldest_first,
+  :newest_first,
+  :shuffled,
+  :gaps_filled_forward,
+  :gaps_filled_backward,
+]
+
 // The votes have to be oldest first.
 pub fn arranged(edit rng: random.Rng, sorted: [Vote], order: Order) -> List<Vote> {
   var votes = copy sorted
