@@ -107,7 +107,9 @@ test "whatever loads is a pair of rising staircases, which can be saved again" (
   expect_sound_if_loaded(sealed(body))
 }
 
-test "so are codes in any order, which a writer might not have given" (seed: u64) {
+test "codes in any order only load as rising staircases, even if no writer would give them" (
+  seed: u64,
+) {
   var rng = random.new(seed), body: List<u8> = [9, 0x09]
   odd_codes: List<u8> = [0x01, 0x02, 0x82, 0x60, 0x61, 0x7f, 0x80, 0x81, 0xe0, 0xe1, 0xff]
   for _ in 0..rng.below(150) {
@@ -128,7 +130,7 @@ test "an envelope loads as its two sets of stairs" (seed: u64) {
   expect is_envelope(saved)
   expect load_layers(saved)?.map(saved_form) == [saved_form(inner), saved_form(outer)]
 
-  // This is all that the version before could do with it.
+  // The reader of the other forms has to refuse it, and not load a part of its votes.
   expect load(saved) fails :unknown_format
 }
 

@@ -26,7 +26,7 @@ test "a conflict reads as a sentence" {
   expect conflict.map(found => "{found}") == "vote 1->9 encloses recorded vote 2->3"
 }
 
-test "so does a clash" {
+test "a clash reads as a sentence" {
   clash = Vote { start: 2, target: 3 }.clash_with(Vote { start: 1, target: 9 })
   expect clash.map(found => "{found}") == "vote 2->3 lies inside vote 1->9"
 }

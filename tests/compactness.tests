@@ -21,7 +21,7 @@ test "regular voting takes no heap, at any pace" {
   expect history.heap_size() == 0
 }
 
-// It took 208 bytes before a vote could be taken back, which was allowed to add 64.
+// This counts the history and its boxed body, which `heap_size` leaves out.
 test "a history of regular votes takes at most 272 bytes in all" {
   held = counting_memory(() => {
     before = memory_left()
@@ -124,7 +124,7 @@ test "past its first 20 starts, regular voting adds no memory" (
   }
 }
 
-test "nor does it if some of its votes are taken back and recorded again" (
+test "regular voting adds no memory if some of its votes are taken back and recorded again" (
   seed: u64,
   past: Past,
   is_in_conflict: Bool,

@@ -73,7 +73,7 @@ fn work_for_nested_votes(rounds: Int) -> Int {
   steps_so_far() - before
 }
 
-test "so does one that's taken in among conflicts" {
+test "a vote that's taken in among conflicts takes little more work in a longer history" {
   set_time_limit(120s)
   expect work_for_nested_votes(10_000) <= 2 * work_for_nested_votes(100)
 }

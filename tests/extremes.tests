@@ -1,5 +1,6 @@
-// The proofs are about calls that return. These tests look for one that panics or hangs, in large
-// histories of odd shapes and at both ends of the rounds.
+// Large histories of odd shapes, at both ends of the rounds and at the edges of shelves. The proofs
+// cover the answers, and that no call panics or hangs. These tests also compare the saved bytes,
+// which no claim does.
 
 import random
 import staircase { History, Round, Vote }

@@ -22,7 +22,7 @@ test "regular votes that come in any order end up in a page at most" (seed: u64)
   expect history_of(votes).heap_size() <= page_size
 }
 
-test "so do thousands of them, at any pace" {
+test "thousands of shuffled regular votes end up in a page at most, at any pace" {
   stride = each(1, 2, 3, 10)
   var rng = random.new(stride), votes = regular_votes(5000, stride: stride)
   rng.shuffle(edit votes)
@@ -41,7 +41,7 @@ fn votes_of_shape(starts: Int, span: Int, width: Int, gap: Int) -> List<Vote> {
   regular_votes(starts, stride: width + 1 + gap, spans: spans)
 }
 
-test "so do shuffled regular votes of any shape" (
+test "shuffled regular votes of any shape end up in a page at most" (
   seed: u64,
   span: Small,
   width: Small,
@@ -123,7 +123,7 @@ test "a history holds little more memory than it reports" (
   }
 }
 
-test "so does one around shuffled regular votes of any shape, whenever it comes" (
+test "one long vote around shuffled regular ones of any shape takes under 2 KB, whenever it comes" (
   seed: u64,
   span: Small,
   width: Small,
@@ -183,7 +183,7 @@ test "a shuffled import in conflict gives its memory back, though it was interru
   expect refusal(history, 11, 12) == (:lies_inside, vote(10, 13))
 }
 
-test "so does one whose gaps are filled in order" {
+test "an import in conflict gives its memory back when its gaps are filled in order" {
   set_time_limit(120s)
   (period, votes) = (each(Round(3), 100), regular_votes(250_000))
   var history = History.new()
@@ -202,7 +202,7 @@ test "so does one whose gaps are filled in order" {
   expect refusal(history, 10, 11) == (:lies_inside, vote(9, 14))
 }
 
-test "so does one of two machines' votes, out of order" {
+test "an import of two machines' votes, out of order, gives its memory back" {
   set_time_limit(120s)
   var rng = random.new(1), votes = regular_votes(250_000, spans: [1, 2])
   match each("shuffled", "shuffled blocks", "newest block first") {
@@ -261,7 +261,7 @@ test "any import of one or two machines ends under 2 KB, wherever it was interru
 }
 
 // The missing votes lie between held ones, so the merge changes no answer.
-test "so does one whose last gaps are filled by a merge, inside a stray vote" {
+test "an import ends under 2 KB if a merge fills its last gaps, inside a stray vote" {
   var rng = random.new(1), longer = regular_votes(5000, spans: [2])
   rng.shuffle(edit longer)
   var history = taken_in(regular_votes(5000) + longer[..2500] + [vote(0, 6000)])
@@ -271,7 +271,7 @@ test "so does one whose last gaps are filled by a merge, inside a stray vote" {
 }
 
 // Together their staircases are irregular, so they're only small while each has its own stairs.
-test "so does one of two machines at different paces, taken in one after the other" {
+test "two machines at different paces end under 2 KB, if they're taken in one after the other" {
   (pace, span) = each((10, 3), (3, 2), (7, 4))
   var votes = regular_votes(20_000) + regular_votes(20_000 / pace, stride: pace, spans: [span])
   votes.insert(each(100, 21_000, votes.size), vote(9, 14))

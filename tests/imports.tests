@@ -66,7 +66,7 @@ test "three groups that each share a target are taken in quickly, two votes of e
   expect refusal(history, 83_334, 83_335) == (:lies_inside, vote(83_333, 166_666))
 }
 
-test "so are thirty such groups, and random votes that nearly all conflict" {
+test "thirty groups that each share a target, or crowded random votes, are taken in quickly" {
   set_time_limit(120s)
   var rng = random.new(1)
   votes = match each("groups", "random") {

@@ -33,7 +33,7 @@ fn sample_with_conflict() -> History {
   history
 }
 
-test "so does the form for votes that conflict" {
+test "the saved form for votes that conflict stays as it is" {
   saved = sample_with_conflict().to_bytes()
   expect saved[..saved.size - 4] == concat([
     "layers1\n",
@@ -44,7 +44,7 @@ test "so does the form for votes that conflict" {
   expect codec.hex(saved[saved.size - 4..]) == "fe1d91b2"
 }
 
-test "made-up bytes in that form are saved in the usual one, if they have no conflict" {
+test "a made-up envelope with no conflict is saved again in the usual form" {
   var saved = concat(["layers1\n", [3], [7, 0, 1], [5, 0, 1]])
   saved.put_le32(crc.crc32(0, saved))
   loaded = History.from_bytes(saved)

@@ -37,7 +37,7 @@ test "a new history has nothing to take back, and is new again without its only 
   expect refusal(history, 1, 1) is none
 }
 
-test "saving and asking leave the chance open, and a loaded history has none" {
+test "saving and asking leave the chance to take back, and a loaded history has none" {
   var history = history_of([vote(10, 11), vote(11, 12)])
   saved = history.to_bytes()
   expect refusal(history, 9, 13) is not none and history.earliest_later(10) == vote(11, 12)
@@ -48,7 +48,7 @@ test "saving and asking leave the chance open, and a loaded history has none" {
   expect refusal(loaded, 10, 12) == (:same_target, vote(11, 12))
 }
 
-test "a refused recording ends the chance, and changes nothing else" {
+test "a refused recording ends the chance to take back, and changes nothing else" {
   var history = history_of([vote(10, 11), vote(11, 12)])
   saved = history.to_bytes()
   expect history.record(vote(9, 13)) fails Conflict { .. }
@@ -61,7 +61,7 @@ test "a refused recording ends the chance, and changes nothing else" {
   expect history.take_back() == vote(12, 13)
 }
 
-test "taking in or merging ends the chance" {
+test "taking in or merging ends the chance to take back" {
   var history = history_of([vote(10, 11)])
   if each("take in", "merge") == "merge" {
     _ = history.merge(History.new())
@@ -73,7 +73,7 @@ test "taking in or merging ends the chance" {
   expect refusal(history, 9, 11) == (:same_target, vote(10, 11))
 }
 
-test "a late vote ends the chance, and can't be taken back" {
+test "a late vote ends the chance to take back, and can't be taken back" {
   var history = history_of([vote(10, 11), vote(12, 13), vote(11, 12)])
   expect history.take_back() is none
   expect refusal(history, 10, 12) == (:same_target, vote(11, 12))
@@ -81,7 +81,7 @@ test "a late vote ends the chance, and can't be taken back" {
 }
 
 // The vote may have been signed after it was first recorded.
-test "so does a repeat" {
+test "a repeat ends the chance to take back, and can't be taken back" {
   var history = history_of([vote(10, 11), vote(11, 12), vote(11, 12)])
   expect history.take_back() is none
   expect refusal(history, 10, 12) == (:same_target, vote(11, 12))
@@ -114,7 +114,7 @@ test "a vote can be taken back from a history that's in conflict" {
   expect history.find_clash() == Clash { first: vote(1, 4), reason: :encloses, second: vote(2, 3) }
 }
 
-test "there too, a refused recording ends the chance" {
+test "in conflict, a refused recording ends the chance to take back" {
   var history = taken_in([vote(1, 4), vote(2, 3)])
   history.record(vote(4, 5))
   expect history.record(vote(3, 5)) fails Conflict {
@@ -127,7 +127,7 @@ test "there too, a refused recording ends the chance" {
   expect refusal(history, 3, 5) == (:same_target, vote(4, 5))
 }
 
-test "there too, the votes that shared its start are as they were" {
+test "in conflict, taking a vote back leaves those that shared its start as they were" {
   signed = [vote(5, 20), vote(10, 11), vote(10, 13)]
   var history = taken_in(signed)
   history.record(vote(10, 21))
@@ -136,7 +136,7 @@ test "there too, the votes that shared its start are as they were" {
   expect history.to_bytes() == taken_in(signed).to_bytes()
 }
 
-test "there too, a vote is late if it ends before any held one" {
+test "in conflict, a vote that ends before any held one can't be taken back" {
   var history = taken_in([vote(10, 30), vote(20, 21), vote(1, 2)])
   history.record(vote(2, 3))
   expect history.take_back() is none
