@@ -166,6 +166,15 @@ test "merging doesn't report a conflict that's all one history's own" {
   expect empty.find_clash() == clash
 }
 
+test "merging in a copy changes no byte, and reports a clash just if the history has one" {
+  var nested = taken_in([vote(1, 4), vote(2, 3)]), regular = taken_in([vote(1, 2), vote(2, 3)])
+  (nested_saved, regular_saved) = (nested.to_bytes(), regular.to_bytes())
+  expect nested.merge(copy nested)
+    == Clash { first: vote(1, 4), reason: :encloses, second: vote(2, 3) }
+  expect regular.merge(copy regular) is none
+  expect nested.to_bytes() == nested_saved and regular.to_bytes() == regular_saved
+}
+
 test "every two histories of two votes within four rounds merge as the plain version does" {
   var votes = List<Vote>(), pairs = List<Pair>()
   for target in Round(0)..4 {

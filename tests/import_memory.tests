@@ -280,6 +280,22 @@ test "two machines at different paces end under 2 KB, if they're taken in one af
   expect history.heap_size() < 2000
 }
 
+test "two machines that take turns in a staircase stay under 200 KB, even if they're shuffled" {
+  set_time_limit(120s)
+  var rng = random.new(1)
+  var votes = regular_votes(250_000) + regular_votes(25_000, stride: 10, spans: [3])
+  in_order = taken_in(votes)
+  rng.shuffle(edit votes)
+  shuffled = taken_in(votes)
+  expect in_order.heap_size() < 2000 and shuffled.heap_size() < 200_000
+  expect in_order.to_bytes() == shuffled.to_bytes()
+  for history in [in_order, shuffled] {
+    expect refusal(history, 11, 12) == (:lies_inside, vote(10, 13))
+    expect refusal(history, 12, 13) == (:same_target, vote(10, 13))
+    expect refusal(history, 10, 11) is none and refusal(history, 13, 14) is none
+  }
+}
+
 test "regular voting among older votes adds no memory, whether or not it fills their gaps" (
   seed: u64,
   stride: Stride,

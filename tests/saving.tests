@@ -4,7 +4,7 @@ import leb128
 import random
 import staircase { History, Round, Vote }
 
-import ./helpers { history_of, reloaded }
+import ./helpers { history_of, reloaded, taken_in, vote }
 
 fn sample_votes() -> List<Vote> {
   var votes = List<Vote>()
@@ -66,7 +66,10 @@ test "the same votes are saved as the same bytes, in whatever order they came" (
   expect history_of(votes).to_bytes() == in_order
 }
 
-test "an empty history can be saved" { expect reloaded(History.new()).earliest_later(0) is none }
+test "an empty history is saved in 12 bytes" {
+  expect History.new().to_bytes().size == 12
+  expect reloaded(History.new()).earliest_later(0) is none
+}
 
 test "bytes that were cut short or changed are refused" {
   saved =
@@ -81,6 +84,14 @@ test "bytes that were cut short or changed are refused" {
       expect History.from_bytes(bytes) fails :damaged
     }
   }
+}
+
+test "a save with bytes added at its end is refused" {
+  history = each(History.new(), history_of([vote(10, 11)]), taken_in([vote(1, 4), vote(2, 3)]))
+  saved = history.to_bytes()
+  expect History.from_bytes(saved) succeeds
+  expect History.from_bytes(saved + [0]) fails :damaged
+  expect History.from_bytes(saved + saved) fails :damaged
 }
 
 type Small = u64 where it < 4

@@ -95,6 +95,26 @@ test "taking back the last vote of a stall leaves the one before it" {
   expect refusal(history, 12, 15) is none
 }
 
+test "a vote from the middle of a loaded stall is a repeat, and can't be taken back" {
+  saved = history_of([vote(5, 6), vote(5, 7), vote(5, 8)]).to_bytes()
+  var history = History.from_bytes(saved)
+  expect refusal(history, 4, 7) == (:encloses, vote(5, 6))
+  expect refusal(history, 6, 7) == (:lies_inside, vote(5, 8))
+  expect refusal(history, 6, 8) == (:same_target, vote(5, 8))
+  history.record(vote(5, 7))
+  expect history.take_back() is none
+  expect history.to_bytes() == saved
+}
+
+test "taking back a vote that widened a loaded stall leaves the bytes that were loaded" {
+  saved = history_of([vote(10, 11), vote(10, 14)]).to_bytes()
+  var history = History.from_bytes(saved)
+  history.record(vote(10, 20))
+  expect history.take_back() == vote(10, 20)
+  expect history.latest_earlier(11) == vote(10, 14)
+  expect history.to_bytes() == saved
+}
+
 test "the last of 250,000 regular votes can be taken back, and recorded again" {
   votes = regular_votes(250_001)
   var history = history_of(votes[..250_000])
@@ -125,6 +145,21 @@ test "in conflict, a refused recording ends the chance to take back" {
 
   expect history.take_back() is none
   expect refusal(history, 3, 5) == (:same_target, vote(4, 5))
+}
+
+test "a loaded history in conflict gives a vote back, until another is taken in" {
+  saved = taken_in([vote(1, 4), vote(2, 3)]).to_bytes()
+  var history = History.from_bytes(saved)
+  history.record(vote(4, 5))
+  expect history.take_back() == vote(4, 5)
+  expect history.to_bytes() == saved
+
+  history.record(vote(4, 5))
+  expect history.take_in(vote(0, 9))
+    == :refused(Conflict { refused: vote(0, 9), reason: :encloses, recorded: vote(2, 3) })
+  expect history.take_back() is none
+  expect refusal(history, 5, 6) == (:lies_inside, vote(0, 9))
+  expect refusal(history, 9, 10) is none
 }
 
 test "in conflict, taking a vote back leaves those that shared its start as they were" {
