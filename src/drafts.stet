@@ -1,13 +1,13 @@
 // Entries that are being written again, to take the place of some pages.
 
-import ./entries { Entry, Shape }
+import ./entries { Shape }
 import ./format { is_whole, rounds_in, steps_in }
 import ./marks { Mark }
-import ./model { ExactStep, ends_at, is_clear, is_rising, start_before, with_vote }
+import ./model { ExactStep, ends_at, is_rising }
 import ./pages
-import ./runs { Run, Step, steps_of }
+import ./runs { Run }
 import ./shelves { Shelves, at_place }
-import ./votes { Round, Vote }
+import ./votes { Round }
 import ./writer { Finished, Writer }
 
 pub data Draft {
@@ -121,92 +121,4 @@ spec fn Draft.has_written(self, before: Draft, steps: [ExactStep]) -> Bool {
     and @knows_newest()
     and @steps() == before.steps() + steps
     and @all_steps() == before.all_steps() + steps
-}
-
-// A draft that a vote goes into, when the steps that are copied reach its start.
-pub data Insertion {
-  draft: Draft,
-  vote: Vote,
-  is_waiting: Bool = true,
-  steps: ProofOnly<List<ExactStep>>,  // All the steps that there were.
-}
-
-pub fn Insertion.write(edit self, run: Run, seen: ProofOnly<List<ExactStep>>) {
-  proved require @has_copied(seen) and (seen + run.steps()).is_prefix_of(@steps)
-  claim never panics
-  claim @goes_on_from(old self) and @has_copied(seen + run.steps())
-
-  proof prefix_takes_vote(seen + run.steps(), @steps, @vote)
-  prove (seen + run.steps())[seen.size] == run.first.exact()
-  if not @is_waiting or @vote.start > run.last_start() {
-    proof if not @is_waiting { model.with_vote_before(seen, run.steps(), @vote) }
-    @draft.write(run, proof_only([]))
-    return
-  }
-
-  @is_waiting = false
-  proof model.with_vote_after(seen, run.steps(), @vote)
-  (before, step, after) = run.parts_with(@vote)
-  prove with_vote(seen + run.steps(), @vote)
-    == seen + steps_of(before) + [step.exact()] + steps_of(after)
-  if before is some(part) {
-    @draft.write(part, proof_only([step.exact()] + steps_of(after)))
-  }
-
-  @draft.write(Run { first: step }, proof_only(steps_of(after)))
-  if after is some(part) { @draft.write(part, proof_only([])) }
-}
-
-pub inline fn Insertion.write_entry(
-  edit self,
-  entry: Entry,
-  base: Round,
-  seen: ProofOnly<List<ExactStep>>,
-) {
-  spec steps = entry.exact().steps(base)
-  proved require @has_copied(seen) and (seen + steps).is_prefix_of(@steps)
-  proved require entry.count > 0 and is_rising(steps)
-  claim @goes_on_from(old self) and @has_copied(seen + steps)
-
-  (plain, others) = entry.runs(base)
-  if plain is some(run) { @write(run, seen) }
-  @write(others, proof_only(seen + steps_of(plain)))
-}
-
-// Writes the vote last, if no step has reached its start.
-pub inline fn Insertion.finish(edit self, seen: ProofOnly<List<ExactStep>>) {
-  proved require @has_copied(seen) and seen.is_prefix_of(@steps)
-  claim @goes_on_from(old self) and @draft.is_valid() and @draft.knows_newest()
-  claim @draft.all_steps() == with_vote(seen, @vote)
-
-  if @is_waiting {
-    proof model.with_vote_at(seen, [], @vote)
-    @draft.write(Run { first: Step.of(@vote) }, proof_only([]))
-  }
-}
-
-proof fn prefix_takes_vote(prefix: [ExactStep], steps: [ExactStep], vote: Vote) {
-  require prefix.is_prefix_of(steps), is_rising(steps), is_clear(steps, vote)
-  claim is_rising(prefix) and is_clear(prefix, vote) and is_rising(with_vote(prefix, vote))
-
-  model.with_vote_rises(prefix, vote)
-}
-
-// Whether the draft has these steps, and the vote too if they reach its start.
-pub spec fn Insertion.has_copied(self, seen: [ExactStep]) -> Bool {
-  @draft.is_valid()
-    and @steps.size > 0
-    and is_rising(@steps)
-    and is_clear(@steps, @vote)
-    and (seen.size > 0 or @draft.writer.end <= min(@vote.start, @steps[0].start))
-    and @is_waiting == start_before(seen, @vote.start)
-    and (@is_waiting or @draft.knows_newest())
-    and @draft.all_steps() == if @is_waiting { seen } else { with_vote(seen, @vote) }
-}
-
-pub spec fn Insertion.goes_on_from(self, before: Insertion) -> Bool {
-  @draft.base == before.draft.base
-    and @draft.earlier == before.draft.earlier
-    and @vote == before.vote
-    and @steps == before.steps
 }

@@ -4,8 +4,7 @@
 
 part proofs/stairs
 
-import ./counts { plus }
-import ./drafts { Draft, Insertion, append }
+import ./drafts { Draft, append }
 import ./entries { Entry, Shape, plain_shape, usual_stretch }
 import ./format { is_whole, rounds_in, steps_in }
 import ./marks { Mark, Walk }
@@ -15,11 +14,11 @@ import ./model {
 import ./neighbors { Neighbors }
 import ./overlay { Overlay }
 import ./pages { Filling }
+import ./rewrites { Change, Rewrite }
 import ./runs { Run, Step, steps_of }
 import ./sheets
 import ./shelves { Place, Shelves, at_place }
 import ./short
-import ./splices { Splice }
 import ./votes { Round, Vote }
 import ./writer { Finished, Writer }
 
@@ -354,7 +353,7 @@ pub fn Stairs.add(edit self, vote: Vote) {
   newest = @overlay.newest()
   prove newest.start == steps[steps.size - 1].start
     and newest.target == steps[steps.size - 1].latest
-  if vote.start < newest.start { return @insert(vote) }
+  if vote.start < newest.start { return @rewrite(:insert(vote)) }
 
   proof model.add_last(steps, vote)
   if vote.start > newest.start {
@@ -368,6 +367,19 @@ pub fn Stairs.add(edit self, vote: Vote) {
   }
 
   prove @steps() == with_vote(steps, vote)
+}
+
+// Puts in a run, and drops the steps that would otherwise conflict with it or be among its own.
+pub fn Stairs.splice(edit self, run: Run) {
+  spec steps = (old self).steps()
+  proved require @is_valid() and is_rising(run.steps())
+  claim @is_valid() and is_spliced(steps, run.steps(), @steps())
+
+  proof parts(self)
+  proof model.rising_ends(steps)
+  newest = @newest(@open_end()) else return @push(run)
+  if newest.start < run.first.start and newest.target < run.first.earliest { return @push(run) }
+  @rewrite(:splice(run))
 }
 
 // Removes the vote with the latest target, and returns it. If it shares its start, its step doesn't
@@ -484,139 +496,84 @@ pub fn Stairs.last_up_to(self, round: Round) -> Vote? {
   @newest(@open_end())
 }
 
-// Adds a vote that starts before the newest, by writing the entries around it again.
-fn Stairs.insert(edit self, vote: Vote) {
+// Makes a change among the steps, by writing the entries around it again. A vote that's inserted
+// has to start before the newest.
+fn Stairs.rewrite(edit self, change: Change) {
   spec steps = (old self).steps()
-  proved require @is_valid() and is_clear(steps, vote)
-  proved require steps.size > 0 and vote.start < steps[steps.size - 1].start
-  claim @is_valid() and @steps() == with_vote(steps, vote)
+  proved require @is_valid() and change.fits(steps)
+  proved require if change is :insert(vote) { vote.start < steps[steps.size - 1].start }
+  claim @is_valid() and change.gives(steps, @steps())
 
-  from = Mark.before(@shelves, vote)
-  var insertion = @begin_insertion(from, vote)
+  proof parts(self)
+  proof model.rising_ends(steps)
+  from = Mark.before(@shelves, change.first_vote())
+  var rewrite = @begin_rewrite(from, change)
   spec in_pages = @shelves.steps()
-  if insert_in_pages(edit @shelves, from, edit insertion) {
-    proof model.with_vote_before(in_pages, @overlay.steps(), vote)
-    proof stay_valid(old self, self, vote)
+  if rewrite.try_finish_in_pages(edit @shelves, from) {
+    proof rewrites.rest_is_kept(change, in_pages, @shelves.steps(), @overlay.steps())
+    proof rewrites.starts_right(change, steps, @steps())
+    proof if change is :insert(vote) { stay_valid(old self, self, vote) }
     return
   }
 
-  spec written = in_pages + @overlay.writer.steps()
-  if @overlay.writer.held() is some(run) { insertion.write(run, proof_only(in_pages)) }
-  insertion.finish(proof_only(written))
-  prove steps == written + @overlay.top_steps()
-  proof model.with_vote_before(written, @overlay.top_steps(), vote)
-  @end_with(from.place, insertion.draft)
-  proof stay_valid(old self, self, vote)
+  spec var seen = in_pages + @overlay.writer.steps()
+  prove steps == seen + @overlay.top_steps()
+  if @overlay.writer.held() is some(held) { rewrite.write(held, proof_only(in_pages)) }
+
+  // The top step is the newest, so only a splice can reach it.
+  if change is :splice(_) and @overlay.top.take() is some(top) {
+    rewrite.write(Run { first: top }, proof_only(seen))
+    spec seen = steps
+  }
+
+  rewrite.finish(proof_only(seen))
+  proof if change is :insert(vote) { model.with_vote_before(seen, @overlay.top_steps(), vote) }
+  @end_with(from.place, rewrite.draft)
+  prove change.gives(steps, @steps())
+  proof if change is :insert(vote) { stay_valid(old self, self, vote) }
+  proof rewrites.starts_right(change, steps, @steps())
 }
 
-inline fn Stairs.begin_insertion(self, from: Mark, vote: Vote) -> Insertion {
-  proved require from.is_on(@shelves) and model.start_before(from.done(@shelves), vote.start)
-  proved require from.is_first() or @shelves.origin() < vote.start
-  proved require @is_intact() and @steps().size > 0 and is_clear(@steps(), vote)
-  claim result.steps == @steps()
-  claim result.vote == vote and result.is_waiting and result.has_copied(from.done(@shelves))
+inline fn Stairs.begin_rewrite(self, from: Mark, change: Change) -> Rewrite {
+  proved require @is_intact() and change.fits(@steps())
+  proved require from.is_on(@shelves) and change.follows(from.done(@shelves))
+  claim result.steps == @steps() and result.change == change and result.stage is :before
+  claim result.has_copied(from.done(@shelves))
   claim result.draft.earlier == @shelves.steps_before(@shelves.number(from.place))
-  claim result.draft.base
-    == if @shelves.number(from.place) == 0 {
-      min(@shelves.origin(), vote.start)
-    } else {
-      @shelves.sheet(from.place).base
-    }
+  claim if @shelves.number(from.place) == 0 {
+    result.draft.base == change.first_start(@steps())
+  } else {
+    result.draft.base == @shelves.sheet(from.place).base
+      and @shelves.origin() == change.first_start(@steps())
+  }
 
   proof at_place(@shelves, from.place)
+  proof marks.around(from, @shelves)
   proof marks.done_ends(from, @shelves)
   var draft = Draft.up_to(from, @shelves)
-  if from.is_first() and vote.start < draft.base {
-    draft.base = vote.start
-    draft.writer = Writer.at(vote.start)
+  if @would_start_with(from, change) {
+    draft.base = change.first_vote().start
+    draft.writer = Writer.at(draft.base)
   }
 
-  Insertion { draft, vote, steps: proof_only(@steps()) }
+  Rewrite { draft, change, steps: proof_only(@steps()) }
 }
 
-// Copies entries from a mark on, until the vote is in and the rest would stay as they are. Then it
-// replaces their pages. If the pages end first, it leaves them alone, and returns false.
-inline fn insert_in_pages(edit shelves: Shelves, from: Mark, edit insertion: Insertion) -> Bool {
-  spec first = (old shelves).number(from.place)
-  spec steps = (old shelves).steps()
-  proved require from.is_on(shelves)
-    and insertion.has_copied(from.done(shelves))
-    and insertion.is_waiting
-  proved require insertion.draft.earlier == shelves.steps_before(first)
-  proved require first == 0 or insertion.draft.base == shelves.sheet(from.place).base
-  proved require steps.is_prefix_of(insertion.steps)
-  claim insertion.goes_on_from(old insertion)
-  claim result or (identical(shelves, old shelves) and insertion.has_copied(steps))
-  claim if result {
-    shelves.is_linked()
-      and shelves.end() == (old shelves).end()
-      and shelves.origin()
-        == (if first == 0 { Int(insertion.draft.base) } else { (old shelves).origin() })
-      and shelves.steps() == with_vote(steps, insertion.vote)
-      and not model.start_before(steps, insertion.vote.start)
-  }
+// Whether the change would come first, ahead of the oldest step or in its place.
+inline fn Stairs.would_start_with(self, from: Mark, change: Change) -> Bool {
+  proved require @is_intact() and change.fits(@steps()) and from.is_on(@shelves)
+  claim result == (from.is_first() and not change.follows([@steps()[0]]))
 
-  var mark = from, page_count = 1
-  loop {
-    decreases (mark.rest(shelves).size, shelves.sheets().size - shelves.number(mark.place))
-    invariant insertion.goes_on_from(old insertion) and insertion.has_copied(mark.done(shelves))
+  if not from.is_first() { return false }
+  proof marks.around(from, @shelves)
+  proof marks.done_ends(from, @shelves)
+  if change.first_vote().start <= from.position.base { return true }
 
-    if mark.ends_page(shelves) {
-      proof marks.around(mark, shelves)
-      if not mark.turn_page(shelves) { return false }
-      page_count = plus(page_count, 1)
-      continue
-    }
-
-    before = mark
-    entry = mark.read(shelves)
-    if not insertion.is_waiting and insertion.draft.writer.would_keep(entry, before.position.base) {
-      proof model.with_vote_before(before.done(shelves), before.rest(shelves), insertion.vote)
-      replace_up_to(edit shelves, from.place, before, page_count, edit insertion.draft)
-      return true
-    }
-
-    insertion.write_entry(entry, before.position.base, proof_only(before.done(shelves)))
-  }
-}
-
-// Puts a draft in place of the entries from a page up to a mark, which is in the last of so many.
-inline fn replace_up_to(
-  edit shelves: Shelves,
-  from: Place,
-  to: Mark,
-  page_count: Int,
-  edit draft: Draft,
-) {
-  spec first = (old shelves).number(from)
-  proved require shelves.has(from) and to.is_on(shelves) and draft.is_valid()
-  proved require shelves.number(to.place) == first + page_count - 1
-  proved require page_count > 1 or (page_count == 1 and to.position.at > 0)
-  proved require draft.writer.end == to.position.base
-  proved require draft.writer.count > 0 or draft.writer.end == draft.writer.written
-  proved require first == 0 or draft.base == shelves.sheet(from).base
-  claim draft.base == old draft.base
-    and shelves.is_linked()
-    and shelves.end() == (old shelves).end()
-  claim shelves.origin() == if first == 0 { Int(draft.base) } else { (old shelves).origin() }
-  claim shelves.steps()
-    == (old shelves).steps_before(first) + (old draft).steps() + to.rest(old shelves)
-
-  spec codes = shelves.sheet(to.place).codes
-  proof at_place(shelves, from)
-  proof at_place(shelves, to.place)
-  proof sheets.around(shelves.sheets(), first + page_count - 1, shelves.origin())
-  proof format.split(codes, to.position.at, shelves.sheet(to.place).base)
-  proof model.rising_ends(draft.all_steps())
-  proof sheets.are_in_range(shelves.sheets(), first + page_count - 1, shelves.origin())
-  draft.flush()
-  if to.position.at > 0 {
-    proof format.join(draft.codes, codes[to.position.at..], draft.base)
-    draft.codes.extend(shelves.page(to.place).entries()[to.position.at..])
-  }
-
-  prove codes[0..] == codes
-  shelves.replace(from, page_count - Int(to.position.at == 0), draft.codes, draft.base)
+  // A run that starts later still replaces the oldest step, unless it ends later too.
+  :splice(run) = change else return false
+  var walk = @walk_from(from)
+  oldest = walk.next(@shelves) else panic("there's a step")
+  run.first.earliest <= oldest.first.latest
 }
 
 // Puts a draft in place of the pages from one on, and of the writer.
@@ -630,114 +587,6 @@ inline fn Stairs.end_with(edit self, from: Place, draft: Draft) {
 
   @overlay.writer = draft.writer
   @shelves.replace_end(from, draft.codes, draft.base)
-}
-
-// Puts in a run, and drops the steps that would otherwise conflict with it or be among its own.
-pub fn Stairs.splice(edit self, run: Run) {
-  spec steps = (old self).steps()
-  proved require @is_valid() and is_rising(run.steps())
-  claim @is_valid() and is_spliced(steps, run.steps(), @steps())
-
-  proof parts(self)
-  proof model.rising_ends(steps)
-  first = run.first.earliest_vote()
-  newest = @newest(@open_end()) else return @push(run)
-  if newest.start < first.start and newest.target < first.target { return @push(run) }
-
-  from = Mark.before(@shelves, first)
-  var splice = @begin_splice(from, run)
-  spec in_pages = @shelves.steps()
-  if splice_in_pages(edit @shelves, from, edit splice) {
-    proof splices.rest_is_kept(splice, in_pages, @shelves.steps(), @overlay.steps())
-    proof splices.starts_right(splice, @steps())
-    return
-  }
-
-  spec written = in_pages + @overlay.writer.steps()
-  prove steps == written + @overlay.top_steps()
-  if @overlay.writer.held() is some(held) { splice.write(held, proof_only(in_pages)) }
-  if @overlay.top.take() is some(top) { splice.write(Run { first: top }, proof_only(written)) }
-  splice.finish()
-  @end_with(from.place, splice.draft)
-  proof splices.starts_right(splice, @steps())
-}
-
-fn Stairs.begin_splice(self, from: Mark, run: Run) -> Splice {
-  proved require from.is_on(@shelves) and model.precede(from.done(@shelves), run.first.exact())
-  proved require @is_intact() and @steps().size > 0 and is_rising(run.steps())
-  claim result.steps == @steps() and result.run == run and result.stage is :before
-  claim result.has_copied(from.done(@shelves))
-  claim result.draft.earlier == @shelves.steps_before(@shelves.number(from.place))
-  claim if @shelves.number(from.place) == 0 {
-    result.draft.base == result.first_start()
-  } else {
-    result.draft.base == @shelves.sheet(from.place).base
-      and @shelves.origin() == result.first_start()
-  }
-
-  proof at_place(@shelves, from.place)
-  proof marks.around(from, @shelves)
-  proof marks.done_ends(from, @shelves)
-  var draft = Draft.up_to(from, @shelves)
-  if from.is_first() {
-    var walk = @walk_from(from)
-    oldest = walk.next(@shelves) else panic("there's a step")
-    if oldest.preceding(run.first) is none {
-      draft.base = run.first.start
-      draft.writer = Writer.at(run.first.start)
-    }
-  }
-
-  Splice { draft, run, steps: proof_only(@steps()) }
-}
-
-// As `insert_in_pages`. The pages are only replaced once a step after the run has been copied.
-fn splice_in_pages(edit shelves: Shelves, from: Mark, edit splice: Splice) -> Bool {
-  spec first = (old shelves).number(from.place)
-  spec steps = (old shelves).steps()
-  proved require from.is_on(shelves)
-    and splice.has_copied(from.done(shelves))
-    and splice.stage is :before
-  proved require splice.draft.earlier == shelves.steps_before(first)
-  proved require first == 0 or splice.draft.base == shelves.sheet(from.place).base
-  proved require steps.is_prefix_of(splice.steps)
-  claim splice.goes_on_from(old splice)
-  claim result or (identical(shelves, old shelves) and splice.has_copied(steps))
-  claim if result {
-    shelves.is_linked()
-      and shelves.end() == (old shelves).end()
-      and shelves.origin()
-        == (if first == 0 { Int(splice.draft.base) } else { (old shelves).origin() })
-      and splice.has_passed(steps, shelves.steps())
-  }
-
-  var mark = from, page_count = 1
-  loop {
-    decreases (mark.rest(shelves).size, shelves.sheets().size - shelves.number(mark.place))
-    invariant splice.goes_on_from(old splice) and splice.has_copied(mark.done(shelves))
-
-    proof marks.around(mark, shelves)
-    if mark.ends_page(shelves) {
-      if not mark.turn_page(shelves) { return false }
-      page_count = plus(page_count, 1)
-      continue
-    }
-
-    before = mark
-    entry = mark.read(shelves)
-    if splice.stage is :after and splice.draft.writer.would_keep(entry, before.position.base) {
-      proof splices.rest_is_kept(
-        splice,
-        before.done(shelves),
-        splice.draft.all_steps(),
-        before.rest(shelves),
-      )
-      replace_up_to(edit shelves, from.place, before, page_count, edit splice.draft)
-      return true
-    }
-
-    splice.write_entry(entry, before.position.base, proof_only(before.done(shelves)))
-  }
 }
 
 // Takes the newest step back from the writer.
