@@ -6,7 +6,6 @@
 
 part proofs/envelopes
 
-import ./counts { plus }
 import ./model { ExactStep, are_narrow, covers, has_around, has_within, is_rising, keeps }
 import ./runs { Run, steps_of }
 import ./stairs { Stairs }
@@ -17,12 +16,11 @@ pub data Envelope { inner: Stairs, outer: Stairs }
 
 pub fn Envelope.of(take stairs: Stairs) -> Envelope { Envelope { inner: stairs, outer: stairs } }
 
-pub fn Envelope.page_count(self) -> Int { plus(@inner.page_count(), @outer.page_count()) }
+// Returns the envelope of the votes in any two sets of stairs.
+pub fn Envelope.sifted_from(first: Stairs, second: Stairs) -> Envelope {
+  proved require first.is_valid() and second.is_valid()
 
-pub fn Envelope.pages_between(self, from: Round, to: Round) -> Int {
-  proved require @is_valid()
-
-  plus(@inner.pages_between(from, to), @outer.pages_between(from, to))
+  Envelope { inner: innermost(first, second), outer: outermost(first, second) }
 }
 
 // Returns the envelope of both's votes. It depends on nothing but which votes those are.
@@ -156,7 +154,7 @@ pub fn Envelope.to_stairs(self) -> Stairs fails Clash {
 }
 
 // Returns the votes of both that have no other within them.
-pub fn innermost(mine: Stairs, theirs: Stairs) -> Stairs {
+fn innermost(mine: Stairs, theirs: Stairs) -> Stairs {
   spec all = mine.steps() + theirs.steps()
   proved require mine.is_valid() and theirs.is_valid()
   claim result.is_valid() and are_narrow(result.steps()) and every vote: Vote {
@@ -196,7 +194,7 @@ pub fn innermost(mine: Stairs, theirs: Stairs) -> Stairs {
 }
 
 // Returns the votes of both that are within no other.
-pub fn outermost(mine: Stairs, theirs: Stairs) -> Stairs {
+fn outermost(mine: Stairs, theirs: Stairs) -> Stairs {
   spec all = mine.steps() + theirs.steps()
   proved require mine.is_valid() and theirs.is_valid()
   claim result.is_valid() and are_narrow(result.steps()) and every vote: Vote {

@@ -1,15 +1,16 @@
 // Votes that may conflict, kept as three sets of stairs, in each of which none do.
 //
-// One has the recent votes. The other two are the envelope of the rest, which is changed in place.
-// So their size depends on which votes they have, and not on the order that those came in.
+// One has the recent votes. The other two have the settled ones, and become an envelope that's
+// changed in place. So their size depends on which votes they have, and not on their order.
 
 part proofs/layers
 
 import ./counts { plus }
-import ./envelopes { Envelope, innermost, outermost }
+import ./envelopes { Envelope }
 import ./model { ExactStep, has_around, has_within, keeps, step_of }
 import ./neighbors { Neighbors }
 import ./runs { Run, Step }
+import ./settled { Settled }
 import ./stairs { Stairs }
 import ./votes { Round, Vote }
 import ./zips { Cursor }
@@ -31,10 +32,7 @@ pub type Layers {
   // The latest votes that came in order. They're only ever added at the end, so regular ones are a
   // run in the overlay, whatever the other layers have around them.
   recent: Stairs = Stairs.new(),
-  settled: Envelope,
-  // Until this is true, either of the settled stairs may have innermost and outermost votes.
-  // Sorting them out may go vote by vote, so it's put off until there's a vote to settle.
-  is_sorted: Bool,
+  settled: Settled,
   // These say what has happened since the recent votes began, or a review last failed to join them.
   tally: Int = 0,  // How many have been added.
   has_merged: Bool = false,
@@ -51,20 +49,18 @@ pub fn Layers.of(take first: Stairs, take second: Stairs) -> Layers {
       and result.keeps(vote) == (keeps(first.steps(), vote) or keeps(second.steps(), vote))
   }
 
-  Layers { settled: Envelope { inner: first, outer: second }, is_sorted: false }
+  Layers { settled: :unsifted(first, second) }
 }
 
-pub fn Layers.heap_size(self) -> Int {
-  fixed_size + @recent.heap_size() + @settled.inner.heap_size() + @settled.outer.heap_size()
-}
+pub fn Layers.heap_size(self) -> Int { fixed_size + @recent.heap_size() + @settled.heap_size() }
 
 pub fn Layers.neighbors(self, round: Round, recorded: ProofOnly<List<Vote>>) -> Neighbors {
   proved require @is_valid() and @stand_for(recorded)
   claim result.are_right(recorded, round) and result.break_ties(recorded)
 
   var found = neighbors_in(@recent, round)
-  found.join(neighbors_in(@settled.inner, round))
-  found.join(neighbors_in(@settled.outer, round))
+  found.join(neighbors_in(@settled.first(), round))
+  found.join(neighbors_in(@settled.second(), round))
 
   proof beat_all(self, recorded, found, round)
   found
@@ -96,14 +92,7 @@ pub fn Layers.envelope(self) -> Envelope {
       and if result.keeps(vote) { @keeps(vote) }
   }
 
-  recent = Envelope.of(@recent)
-  if @is_sorted { @settled.join(recent) } else { sorted(@settled).join(recent) }
-}
-
-fn sorted(both: Envelope) -> Envelope {
-  proved require both.is_valid()
-
-  Envelope { inner: innermost(both.inner, both.outer), outer: outermost(both.inner, both.outer) }
+  @settled.join(Envelope.of(@recent))
 }
 
 // If the vote starts no earlier than every vote here, and ends later, returns what `take_back`
@@ -114,7 +103,7 @@ pub fn Layers.overtaken_by(self, vote: Vote) -> Round? {
   claim if result is some(round) { @recent_ends_at(round) }
 
   if not is_behind(@recent, vote) { return none }
-  if not is_behind(@settled.inner, vote) or not is_behind(@settled.outer, vote) { return none }
+  if not is_behind(@settled.first(), vote) or not is_behind(@settled.second(), vote) { return none }
   @recent.newest(@recent.open_end())?.target else 0
 }
 
@@ -202,7 +191,7 @@ fn Layers.try_adding_stray(edit self, vote: Vote) -> Bool {
 
   if @strays >= most_strays { return false }
   @strays += 1
-  @settle(Run { first: Step.of(vote) })
+  @settled.add(Run { first: Step.of(vote) })
   true
 }
 
@@ -227,9 +216,9 @@ fn Layers.try_joining(edit self) -> Bool {
   claim @is_valid() and @has_gained(old self, [])
   claim @recent.steps() == [] or identical(@recent, old @recent)
 
-  joined = @envelope()
+  joined = Settled.envelope(@envelope())
   if joined.page_count() > @settled.page_count() { return false }
-  self = Layers { settled: joined, is_sorted: true }
+  self = Layers { settled: joined }
   true
 }
 
@@ -249,43 +238,19 @@ fn Layers.settle_recent(edit self) {
     invariant @is_valid() and @has_gained(emptied, done) and @recent.steps() == []
 
     taken = cursor.take_through(run.repeats)
-    @settle(taken)
+    @settled.add(taken)
     spec done = done + taken.steps()
   }
 }
 
-fn Layers.settle(edit self, run: Run) {
-  proved require @is_valid() and model.is_rising(run.steps())
-  claim @is_valid() and @has_gained(old self, run.steps()) and identical(@recent, old @recent)
-
-  if not @is_sorted {
-    @settled = sorted(@settled)
-    @is_sorted = true
-  }
-
-  @settled.add(run)
-}
-
-pub spec fn Layers.is_valid(self) -> Bool {
-  @recent.is_valid() and @settled.is_valid() and if @is_sorted { @settled.is_narrow() }
-}
-
-spec fn Layers.has_settled_within(self, vote: Vote) -> Bool {
-  has_within(@settled.inner.steps(), vote)
-    or (not @is_sorted and has_within(@settled.outer.steps(), vote))
-}
-
-spec fn Layers.has_settled_around(self, vote: Vote) -> Bool {
-  has_around(@settled.outer.steps(), vote)
-    or (not @is_sorted and has_around(@settled.inner.steps(), vote))
-}
+pub spec fn Layers.is_valid(self) -> Bool { @recent.is_valid() and @settled.is_valid() }
 
 pub spec fn Layers.has_within(self, vote: Vote) -> Bool {
-  has_within(@recent.steps(), vote) or @has_settled_within(vote)
+  has_within(@recent.steps(), vote) or @settled.has_within(vote)
 }
 
 pub spec fn Layers.has_around(self, vote: Vote) -> Bool {
-  has_around(@recent.steps(), vote) or @has_settled_around(vote)
+  has_around(@recent.steps(), vote) or @settled.has_around(vote)
 }
 
 // Whether some stored vote is within this one, and some is around it.
@@ -304,8 +269,8 @@ pub spec fn Layers.stand_for(self, recorded: [Vote]) -> Bool {
 
 pub spec fn Layers.are_behind(self, vote: Vote) -> Bool {
   model.are_behind(@recent.steps(), vote)
-    and model.are_behind(@settled.inner.steps(), vote)
-    and model.are_behind(@settled.outer.steps(), vote)
+    and model.are_behind(@settled.first().steps(), vote)
+    and model.are_behind(@settled.second().steps(), vote)
 }
 
 pub spec fn Layers.recent_ends_at(self, round: Round) -> Bool {
@@ -318,8 +283,8 @@ pub spec fn Layers.can_give_back(self, vote: Vote, overtaken: Round, earlier: [V
   model.is_newest(@recent.steps(), vote)
     and model.can_give_back(@recent.steps(), overtaken)
     and (every other in earlier {
-      (has_within(left, other) or @has_settled_within(other))
-        and (has_around(left, other) or @has_settled_around(other))
+      (has_within(left, other) or @settled.has_within(other))
+        and (has_around(left, other) or @settled.has_around(other))
     })
     and every other: Vote {
       if keeps(left, other) or @settled.keeps(other) { earlier.has(other) }

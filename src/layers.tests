@@ -45,5 +45,6 @@ test "only the votes that can decide an answer stay settled" {
   }
 
   layers.settle_recent()
-  expect layers.settled.is_same(sorted(layers.settled))
+  expect layers.settled is :envelope(envelope)
+    and envelope.is_same(Envelope.sifted_from(envelope.inner, envelope.outer))
 }

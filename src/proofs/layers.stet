@@ -32,8 +32,8 @@ proof fn beat_all(layers: Layers, recorded: [Vote], found: Neighbors, round: Rou
   require layers.stand_for(recorded),
     are_beside(found, round),
     beat(found, layers.recent.steps(), round)
-  require beat(found, layers.settled.inner.steps(), round)
-  require beat(found, layers.settled.outer.steps(), round)
+  require beat(found, layers.settled.first().steps(), round)
+  require beat(found, layers.settled.second().steps(), round)
   require if found.latest_earlier is some(vote) { layers.keeps(vote) }
   require if found.earliest_later is some(vote) { layers.keeps(vote) }
   claim found.are_right(recorded, round) and found.break_ties(recorded)
@@ -68,8 +68,8 @@ pub proof fn stored_votes_lead(layers: Layers, recorded: [Vote], vote: Vote) {
   claim layers.are_behind(vote) == model.follows_all(vote, recorded)
 
   if model.follows_all(vote, recorded) {
-    kept_are_behind(layers.settled.inner.steps(), vote)
-    kept_are_behind(layers.settled.outer.steps(), vote)
+    kept_are_behind(layers.settled.first().steps(), vote)
+    kept_are_behind(layers.settled.second().steps(), vote)
   }
 }
 
