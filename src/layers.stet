@@ -2,42 +2,30 @@
 //
 // One has the recent votes. The other two have the settled ones, and become an envelope that's
 // changed in place. So their size depends on which votes they have, and not on their order.
+// schedule.stet decides when the recent votes settle.
 
 part proofs/layers
 
-import ./counts { plus }
 import ./envelopes { Envelope }
 import ./model { ExactStep, has_around, has_within, keeps, step_of }
 import ./neighbors { Neighbors }
 import ./runs { Run, Step }
+import ./schedule { Schedule }
 import ./settled { Settled }
 import ./stairs { Stairs }
 import ./votes { Round, Vote }
 import ./zips { Cursor }
 
-// The bytes that layers take apart from their pages.
-const fixed_size = 552
-
-// Whether the recent votes fill gaps among the settled ones is asked after every so many.
-const review_interval = 16
-
-// So many stray votes may go past a long run. With a review, they have to fit in the 20 starts that
-// regular voting has to settle down.
-const most_strays = 4
-
-// A run is long if it has this many votes for each shelved page, which pays for reading those.
-const long_run_votes = 256
+// The bytes that `heap_size` counts for layers, apart from their pages. Stairs have an overlay of
+// 80 and shelves of 96, and a schedule has three words.
+const fixed_size = 3 * (80 + 96) + 3 * 8
 
 pub type Layers {
   // The latest votes that came in order. They're only ever added at the end, so regular ones are a
   // run in the overlay, whatever the other layers have around them.
   recent: Stairs = Stairs.new(),
   settled: Settled,
-  // These say what has happened since the recent votes began, or a review last failed to join them.
-  tally: Int = 0,  // How many have been added.
-  has_merged: Bool = false,
-  tried_to: Round = 0,  // The start that they had reached at that review.
-  strays: u8 = 0,       // How many votes have been settled ahead of the recent ones.
+  schedule: Schedule = Schedule.new(),
 }
 
 pub fn Layers.of(take first: Stairs, take second: Stairs) -> Layers {
@@ -143,18 +131,22 @@ pub fn Layers.add(edit self, vote: Vote, earlier: ProofOnly<List<Vote>>) {
     }
   }
 
-  is_early = @recent.newest(@recent.open_end()) is some(newest) and vote.start < newest.start
-  if is_early or not is_clear_of(@recent, vote) {
-    if @try_adding_stray(vote) { return }
-    @settle_recent()
-  } else if @recent.page_count() > 1 {
-    // Votes that have filled a page aren't regular, and may be those that the others are missing.
-    @settle_recent()
-  } else if @tally % review_interval == review_interval - 1 and @may_have_filled_gaps(vote.start) {
-    if not @try_joining() { (@tally, @has_merged, @tried_to) = (0, false, vote.start) }
+  action = if @is_in_order(vote) {
+    @schedule.for_vote_in_order(vote, @recent, @settled)
+  } else {
+    @schedule.for_vote_out_of_order(@settled)
   }
 
-  @tally = plus(@tally, 1)
+  match action {
+    :append => {}
+    :settle_and_append => @settle_recent()
+    :review_and_append => if not @try_joining() { @schedule.note_failed_review(vote.start) }
+    :join_or_stray => if not @try_joining() { return @add_stray(vote) }
+    :stray => return @add_stray(vote)
+  }
+
+  prove if (old self).stand_for(earlier) { @stand_for(earlier) }
+  @schedule.note_append()
 
   spec before = @recent.steps()
   add_to(edit @recent, vote)
@@ -169,6 +161,16 @@ pub fn Layers.add(edit self, vote: Vote, earlier: ProofOnly<List<Vote>>) {
   }
 }
 
+// Whether the vote can go at the end of the recent ones.
+inline fn Layers.is_in_order(self, vote: Vote) -> Bool {
+  proved require @is_valid()
+  claim if result { model.is_clear(@recent.steps(), vote) }
+  claim if model.are_behind(@recent.steps(), vote) { result }
+
+  is_early = @recent.newest(@recent.open_end()) is some(newest) and vote.start < newest.start
+  not is_early and is_clear_of(@recent, vote)
+}
+
 inline fn add_to(edit layer: Stairs, vote: Vote) {
   proved require layer.is_valid() and model.is_clear(layer.steps(), vote)
   claim layer.is_valid() and has_gained(layer.steps(), (old layer).steps(), [step_of(vote)])
@@ -178,43 +180,24 @@ inline fn add_to(edit layer: Stairs, vote: Vote) {
   layer.add(vote)
 }
 
-// Settles a vote by itself, if the recent ones are a long run that's smaller left as it is. One
-// machine's run would break up another's that has a different pace.
-fn Layers.try_adding_stray(edit self, vote: Vote) -> Bool {
-  proved require @is_valid()
-  claim @is_valid() and @has_gained(old self, if result { [step_of(vote)] } else { [] })
+// Settles a vote by itself, and leaves the recent ones as they are.
+fn Layers.add_stray(edit self, vote: Vote) {
+  proved require @is_valid() and @schedule.allows_stray()
+  claim @is_valid() and @has_gained(old self, [step_of(vote)])
 
-  if @strays == 0 {
-    is_long = @tally >= review_interval and @tally / long_run_votes + 2 >= @settled.page_count()
-    if not is_long or @try_joining() { return false }
-  }
-
-  if @strays >= most_strays { return false }
-  @strays += 1
+  @schedule.note_stray()
   @settled.add(Run { first: Step.of(vote) })
-  true
 }
 
-// Call this after a merge that changed nothing. Its votes may still have filled gaps, if a recent
-// vote is around them or within them.
-pub fn Layers.note_merge(edit self) { @has_merged = true }
-
-// Joining reads every page. It can only free a good share of them if the recent votes have gone
-// past that many, and are enough to have filled the gaps there. A gap takes under four pages.
-fn Layers.may_have_filled_gaps(self, reached: Round) -> Bool {
-  proved require @is_valid()
-
-  share = @settled.page_count() / 4
-  from = max(@tried_to, @recent.first_start() else reached)
-  (@tally >= share or @has_merged) and @settled.pages_between(from, reached) > share
-}
+// Call this after a merge that changed nothing.
+pub fn Layers.note_merge(edit self) { @schedule.note_merge() }
 
 // Joins the recent votes to the settled ones, unless that takes more pages. Regular votes might,
 // and those mustn't add memory.
 fn Layers.try_joining(edit self) -> Bool {
   proved require @is_valid()
   claim @is_valid() and @has_gained(old self, [])
-  claim @recent.steps() == [] or identical(@recent, old @recent)
+  claim if result { @recent.steps() == [] } else { identical(self, old self) }
 
   joined = Settled.envelope(@envelope())
   if joined.page_count() > @settled.page_count() { return false }
@@ -228,7 +211,7 @@ fn Layers.settle_recent(edit self) {
   claim @is_valid() and @has_gained(old self, []) and @recent.steps() == []
 
   recent = replace(edit @recent, Stairs.new())
-  (@tally, @has_merged, @tried_to, @strays) = (0, false, 0, 0)
+  @schedule = Schedule.new()
   var cursor = Cursor.of(recent)
   spec emptied = self
   spec var done: List<ExactStep> = []
