@@ -63,6 +63,7 @@ pub fn Settled.add(edit self, run: Run) {
   match edit self {
     :unsifted(first, second) => {
       var envelope = Envelope.sifted_from(first, second)
+      self = :unsifted(Stairs.new(), Stairs.new())  // This frees their pages before more are added.
       envelope.add(run)
       self = :envelope(envelope)
     }
