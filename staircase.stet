@@ -9,7 +9,7 @@ pub module
 
 import ./src/counts
 import ./src/envelopes { Envelope }
-import ./src/layers as layering { Layers }
+import ./src/layers { Layers }
 import ./src/model
 import ./src/neighbors { Neighbors }
 import ./src/saving
@@ -44,21 +44,31 @@ pub type History {
   // proofs have this list, so it takes no memory.
   pub readonly recorded: ProofOnly<List<Vote>>,
 }
-  // Each of those is stored, or has one stored vote within it and one around it. No other is
-  // stored.
-  claim match @body.value {
-    :single(store) => store.is_valid(@streak_end) and store.stands_for(@recorded, @streak_end)
-    :layered(layers) => @streak_end == closed and layers.is_valid() and layers.stand_for(@recorded)
-  }
+  claim @body.stands_for(@recorded, @streak_end)
 
   // A vote that can be taken back is the last of them, and came after all the others.
   claim if @overtaken is some(round) {
     earlier = but_last(@recorded)
-    @recorded.last() is some(vote) and model.follows_all(vote, earlier) and match @body.value {
-      :single(_) => model.is_latest_target(round, earlier)
-      :layered(layers) => layers.can_give_back(vote, round, earlier)
-    }
+    @recorded.last() is some(vote)
+      and model.follows_all(vote, earlier)
+      and @body.can_give_back(vote, round, earlier)
   }
+
+// Whether each of the votes is stored, or has one stored vote within it and one around it, and no
+// other is stored.
+spec fn Body.stands_for(self, recorded: [Vote], streak_end: Round) -> Bool {
+  match self {
+    :single(store) => store.is_valid(streak_end) and store.stands_for(recorded, streak_end)
+    :layered(layers) => streak_end == closed and layers.is_valid() and layers.stand_for(recorded)
+  }
+}
+
+spec fn Body.can_give_back(self, vote: Vote, overtaken: Round, earlier: [Vote]) -> Bool {
+  match self {
+    :single(_) => model.is_latest_target(overtaken, earlier)
+    :layered(layers) => layers.can_give_back(vote, overtaken, earlier)
+  }
+}
 
 spec fn but_last(votes: [Vote]) -> [Vote] { votes[..max(votes.size - 1, 0)] }
 
@@ -129,30 +139,21 @@ pub fn History.check(self, vote: Vote) -> Verdict {
   claim (result is :refused(_)) == conflicts(vote, @recorded)
   claim if result is :refused(conflict) { is_fair(conflict, vote, @recorded) }
 
-  :single(store) = @body.value else return @check_fully(vote)
-  if vote.start >= @streak_end and vote.target > @streak_end {
-    proof stores.past_streak(store, @streak_end, vote)
-    return :clear
-  }
-
-  // Among regular votes, one plain step decides. A vote of one round repeats the step at its start,
-  // a longer one conflicts with the step after, and a shorter one with the step before.
-  deciding_end = vote.start + min(vote.target - vote.start, 2)
-  if deciding_end == 0 or not store.stairs.has_plain(deciding_end - 1) { return @check_fully(vote) }
-
-  plain = Vote { start: deciding_end - 1, target: deciding_end }
-
-  // That vote was recorded, and one that's clear of it is clear of all the others too.
-  proof stores.plain_step_decides(store, @streak_end, vote, plain)
-  :refused(vote.conflict_with(plain) else return :clear)
+  :refused(@body.find_conflict(vote, @streak_end, @recorded) else return :clear)
 }
 
-fn History.check_fully(self, vote: Vote) -> Verdict {
-  claim (result is :refused(_)) == conflicts(vote, @recorded)
-  claim if result is :refused(conflict) { is_fair(conflict, vote, @recorded) }
+inline fn Body.find_conflict(
+  self,
+  vote: Vote,
+  streak_end: Round,
+  recorded: ProofOnly<List<Vote>>,
+) -> Conflict? {
+  proved require @stands_for(recorded, streak_end)
 
-  if @body.value is :single(store) and store.is_behind(vote, @streak_end) { return :clear }
-  :refused(@neighbors(vote.start).conflict_with(vote) else return :clear)
+  match self {
+    :single(store) => store.find_conflict(vote, streak_end, recorded)
+    :layered(layers) => layers.find_conflict(vote, recorded)
+  }
 }
 
 inline fn History.neighbors(self, round: Round) -> Neighbors {
@@ -187,85 +188,52 @@ pub inline fn History.record(edit self, vote: Vote) fails Conflict {
   claim if succeeds { @recorded == old @recorded + [vote] }
   claim @can_take_back() == (succeeds and ends_after(vote, old @recorded))
 
-  if vote.start == @streak_end and vote.target - vote.start == 1 {
-    proof if @body.value is :single(store) {
-      stores.streak_grows(store, @streak_end, vote)
-      stores.last_step_leads(store, @streak_end, @recorded, vote)
-    }
-
-    @overtaken = @streak_end
-    @streak_end = vote.target
-    @recorded = proof_only(@recorded + [vote])
-  } else {
-    @break_streak(vote)
-  }
-}
-
-fn History.break_streak(edit self, vote: Vote) fails Conflict {
-  claim fails == conflicts(vote, old @recorded)
-  claim if fails conflict {
-    is_fair(conflict, vote, @recorded) and @is_stored_as(old self)
-  }
-
-  claim if fails conflict { (old self).check(vote) == :refused(conflict) }
-  claim if succeeds { @recorded == old @recorded + [vote] }
-  claim @can_take_back() == (succeeds and ends_after(vote, old @recorded))
-
-  proof if @body.value is :single(store) {
-    stores.last_step_leads(store, @streak_end, @recorded, vote)
-  }
-
-  if edit @body.value is :single(store) and store.try_add_usual(vote, @streak_end) {
-    @overtaken = @streak_end
-    @streak_end = vote.target
-    @recorded = proof_only(@recorded + [vote])
-  } else {
-    @record_unusual(vote)
-  }
-}
-
-fn History.record_unusual(edit self, vote: Vote) fails Conflict {
-  claim fails == conflicts(vote, old @recorded)
-  claim if fails conflict {
-    is_fair(conflict, vote, @recorded) and @is_stored_as(old self)
-  }
-
-  claim if fails conflict { (old self).check(vote) == :refused(conflict) }
-  claim if succeeds { @recorded == old @recorded + [vote] }
-  claim @can_take_back() == (succeeds and ends_after(vote, old @recorded))
-
-  proof if @body.value is :single(store) {
-    stores.clear_of_all(store, @streak_end, @recorded, vote)
-    stores.last_step_leads(store, @streak_end, @recorded, vote)
-  }
-
-  proof if @body.value is :layered(layers) { layering.stored_votes_lead(layers, @recorded, vote) }
-  overtaken = match @body.value {
-    :single(store) => store.overtaken_by(vote, @streak_end)
-    :layered(layers) => layers.overtaken_by(vote)
-  }
-
-  if overtaken is none {
-    if edit @body.value is :single(store) and store.try_add_old(vote, edit @streak_end) {
-      @overtaken = none
-      @recorded = proof_only(@recorded + [vote])
-      return
-    }
-
-    if @check(vote) is :refused(conflict) {
-      @overtaken = none
-      fail conflict
-    }
-  }
-
-  match edit @body.value {
-    :single(store) => @streak_end = store.add(vote, @streak_end)
-    :layered(layers) => layers.add(vote, @recorded)
+  overtaken = @body.record(vote, edit @streak_end, @recorded) catch conflict {
+    @overtaken = none
+    fail conflict
   }
 
   prove but_last(@recorded + [vote]) == @recorded
   @overtaken = overtaken
   @recorded = proof_only(@recorded + [vote])
+}
+
+// Adds a vote, or fails and changes nothing. Returns the target that the vote overtook, if it came
+// after all the others. A vote that continues the streak doesn't even read the body.
+inline fn Body.record(
+  edit self,
+  vote: Vote,
+  edit streak_end: Round,
+  earlier: ProofOnly<List<Vote>>,
+) -> Round? fails Conflict {
+  proved require @stands_for(earlier, streak_end)
+  claim fails == conflicts(vote, earlier)
+  claim if fails conflict {
+    identical(self, old self)
+      and streak_end == old streak_end
+      and (old self).find_conflict(vote, old streak_end, earlier) == conflict
+  }
+
+  claim if succeeds {
+    @stands_for(earlier + [vote], streak_end)
+      and (result is not none) == model.follows_all(vote, earlier)
+      and if result is some(round) { @can_give_back(vote, round, earlier) }
+  }
+
+  proof if self is :single(store) { stores.clear_of_all(store, streak_end, earlier, vote) }
+  if vote.start == streak_end and vote.target - vote.start == 1 {
+    proof if self is :single(store) {
+      stores.streak_grows(store, streak_end, vote)
+      stores.last_step_leads(store, streak_end, earlier, vote)
+    }
+
+    return replace(edit streak_end, vote.target)
+  }
+
+  match edit self {
+    :single(store) => store.record(vote, edit streak_end, earlier)
+    :layered(layers) => layers.record(vote, earlier)
+  }
 }
 
 // Removes the vote that the last `record` added, and returns it. This is for when its save couldn't
@@ -308,17 +276,31 @@ pub fn History.take_in(edit self, vote: Vote) -> Verdict {
   claim result == (old self).check(vote)
 
   @record(vote) catch conflict {
-    if @body.value is :single(store) {
-      self = History.of_layers(Layers.of(store.to_stairs(@streak_end), Stairs.new()), @recorded)
-    }
-
-    if edit @body.value is :layered(layers) { layers.add(vote, @recorded) }
-    @recorded = proof_only(@recorded + [vote])
+    @hold_in_layers(vote)
     return :refused(conflict)
   }
 
   @overtaken = none
   :clear
+}
+
+// Holds a vote that was refused. A store can't, so it becomes layers.
+inline fn History.hold_in_layers(edit self, vote: Vote) {
+  proved require not @can_take_back()
+  claim @recorded == old @recorded + [vote] and not @can_take_back()
+
+  recorded: ProofOnly<List<Vote>> = proof_only(@recorded + [vote])
+  match edit @body.value {
+    :single(store) => {
+      var layers = Layers.of(store.to_stairs(@streak_end), Stairs.new())
+      layers.add(vote, @recorded)
+      self = History.of_layers(layers, recorded)
+    }
+    :layered(layers) => {
+      layers.add(vote, @recorded)
+      @recorded = recorded
+    }
+  }
 }
 
 // Holds every vote of another history too, even those that conflict. Returns one of mine and one of

@@ -8,12 +8,12 @@ part proofs/layers
 
 import ./envelopes { Envelope }
 import ./model { ExactStep, has_around, has_within, keeps, step_of }
-import ./neighbors { Neighbors }
+import ./neighbors { Neighbors, is_right_answer }
 import ./runs { Run, Step }
 import ./schedule { Schedule }
 import ./settled { Settled }
 import ./stairs { Stairs }
-import ./votes { Round, Vote }
+import ./votes { Conflict, Round, Vote, is_penalized }
 import ./zips { Cursor }
 
 // The bytes that `heap_size` counts for layers, apart from their pages. Stairs have an overlay of
@@ -41,6 +41,13 @@ pub fn Layers.of(take first: Stairs, take second: Stairs) -> Layers {
 }
 
 pub fn Layers.heap_size(self) -> Int { fixed_size + @recent.heap_size() + @settled.heap_size() }
+
+pub fn Layers.find_conflict(self, vote: Vote, recorded: ProofOnly<List<Vote>>) -> Conflict? {
+  proved require @is_valid() and @stand_for(recorded)
+  claim is_right_answer(result, vote, recorded)
+
+  @neighbors(vote.start, recorded).conflict_with(vote)
+}
 
 pub fn Layers.neighbors(self, round: Round, recorded: ProofOnly<List<Vote>>) -> Neighbors {
   proved require @is_valid() and @stand_for(recorded)
@@ -83,9 +90,33 @@ pub fn Layers.envelope(self) -> Envelope {
   @settled.join(Envelope.of(@recent))
 }
 
+// Adds a vote, or fails and changes nothing. If the layers were behind the vote, returns what
+// `take_back` would need.
+pub fn Layers.record(edit self, vote: Vote, earlier: ProofOnly<List<Vote>>) -> Round?
+    fails Conflict {
+  proved require @is_valid() and @stand_for(earlier)
+  claim if fails conflict {
+    identical(self, old self) and (old self).find_conflict(vote, earlier) == conflict
+  }
+
+  claim if succeeds {
+    @is_valid()
+      and @stand_for(earlier + [vote])
+      and (every other in earlier { not is_penalized(vote, other) })
+      and (result is not none) == model.follows_all(vote, earlier)
+      and if result is some(round) { @can_give_back(vote, round, earlier) }
+  }
+
+  proof stored_votes_lead(self, earlier, vote)
+  overtaken = @overtaken_by(vote)
+  if overtaken is none and @find_conflict(vote, earlier) is some(conflict) { fail conflict }
+  @add(vote, earlier)
+  overtaken
+}
+
 // If the vote starts no earlier than every vote here, and ends later, returns what `take_back`
 // would need once it's added. That's the latest recent target, or 0 if there's none.
-pub fn Layers.overtaken_by(self, vote: Vote) -> Round? {
+fn Layers.overtaken_by(self, vote: Vote) -> Round? {
   proved require @is_valid()
   claim (result is not none) == @are_behind(vote)
   claim if result is some(round) { @recent_ends_at(round) }

@@ -66,6 +66,16 @@ pub fn Neighbors.conflict_with(self, vote: Vote) -> Conflict? {
   vote.conflict_with(try @latest_earlier)
 }
 
+// Whether this is a true conflict of the vote with a recorded one, or none if there's none.
+pub spec fn is_right_answer(answer: Conflict?, vote: Vote, recorded: [Vote]) -> Bool {
+  match answer {
+    some(conflict) => {
+      conflict.refused == vote and recorded.has(conflict.recorded) and is_truthful(conflict)
+    }
+    none => every other in recorded { not is_penalized(vote, other) }
+  }
+}
+
 // Whether these are the neighbors of a round among the recorded votes.
 pub spec fn Neighbors.are_right(self, recorded: [Vote], round: Round) -> Bool {
   earlier_is_right = match @latest_earlier {

@@ -6,10 +6,10 @@ import ./backlog { Backlog }
 import ./counts { plus }
 import ./marks
 import ./model { ExactStep, with_vote }
-import ./neighbors { Neighbors }
+import ./neighbors { Neighbors, is_right_answer }
 import ./pages { Filling }
 import ./stairs { Stairs, closed }
-import ./votes { Clash, Round, Vote, is_penalized }
+import ./votes { Clash, Conflict, Round, Vote, is_penalized }
 import ./zips { union }
 
 // Whether a backlog would help is asked after every so many old votes, apart from repeats.
@@ -40,7 +40,106 @@ pub fn Store.of(take stairs: Stairs) -> Store {
 
 pub fn Store.heap_size(self) -> Int { @stairs.heap_size() + (@backlog?.heap_size() else 0) }
 
-pub inline fn Store.try_add_usual(edit self, vote: Vote, streak_end: Round) -> Bool {
+pub fn Store.find_conflict(
+  self,
+  vote: Vote,
+  streak_end: Round,
+  recorded: ProofOnly<List<Vote>>,
+) -> Conflict? {
+  proved require @is_valid(streak_end) and @stands_for(recorded, streak_end)
+  claim is_right_answer(result, vote, recorded)
+
+  proof clear_of_all(self, streak_end, recorded, vote)
+  if vote.start >= streak_end and vote.target > streak_end {
+    proof past_streak(self, streak_end, vote)
+    return none
+  }
+
+  // Among regular votes, one plain step decides. A vote of one round repeats the step at its start,
+  // a longer one conflicts with the step after, and a shorter one with the step before.
+  deciding_end = vote.start + min(vote.target - vote.start, 2)
+  if deciding_end == 0 or not @stairs.has_plain(deciding_end - 1) {
+    return @search_for_conflict(vote, streak_end, recorded)
+  }
+
+  plain = Vote { start: deciding_end - 1, target: deciding_end }
+
+  // That vote was recorded, and one that's clear of it is clear of all the others too.
+  proof plain_step_decides(self, streak_end, vote, plain)
+  vote.conflict_with(plain)
+}
+
+fn Store.search_for_conflict(
+  self,
+  vote: Vote,
+  streak_end: Round,
+  recorded: ProofOnly<List<Vote>>,
+) -> Conflict? {
+  proved require @is_valid(streak_end) and @stands_for(recorded, streak_end)
+  claim is_right_answer(result, vote, recorded)
+
+  proof clear_of_all(self, streak_end, recorded, vote)
+  if @is_behind(vote, streak_end) { return none }
+  found = @neighbors(vote.start, streak_end)
+  proof neighbors_are_right(self, streak_end, recorded, found, vote.start)
+  found.conflict_with(vote)
+}
+
+// Adds a vote, or fails and changes nothing. If the store was behind the vote, returns what
+// `take_back` would need.
+pub fn Store.record(
+  edit self,
+  vote: Vote,
+  edit streak_end: Round,
+  earlier: ProofOnly<List<Vote>>,
+) -> Round? fails Conflict {
+  proved require @is_valid(streak_end) and @stands_for(earlier, streak_end)
+  claim if fails conflict {
+    identical(self, old self)
+      and streak_end == old streak_end
+      and (old self).find_conflict(vote, old streak_end, earlier) == conflict
+  }
+
+  claim if succeeds {
+    @has_added(streak_end, old self, old streak_end, vote) and is_overtaken(result, vote, earlier)
+  }
+
+  proof last_step_leads(self, streak_end, earlier, vote)
+  if @try_add_usual(vote, streak_end) { return replace(edit streak_end, vote.target) }
+  @record_unusual(vote, edit streak_end, earlier)
+}
+
+// This is apart from `record`, so that a usual vote doesn't pay for what it sets up.
+fn Store.record_unusual(
+  edit self,
+  vote: Vote,
+  edit streak_end: Round,
+  earlier: ProofOnly<List<Vote>>,
+) -> Round? fails Conflict {
+  proved require @is_valid(streak_end) and @stands_for(earlier, streak_end)
+  claim if fails conflict {
+    identical(self, old self)
+      and streak_end == old streak_end
+      and (old self).find_conflict(vote, old streak_end, earlier) == conflict
+  }
+
+  claim if succeeds {
+    @has_added(streak_end, old self, old streak_end, vote) and is_overtaken(result, vote, earlier)
+  }
+
+  proof last_step_leads(self, streak_end, earlier, vote)
+  proof clear_of_all(self, streak_end, earlier, vote)
+  overtaken = @overtaken_by(vote, streak_end)
+  if overtaken is none {
+    if @try_add_old(vote, edit streak_end) { return none }
+    if @find_conflict(vote, streak_end, earlier) is some(conflict) { fail conflict }
+  }
+
+  streak_end = @add(vote, streak_end)
+  overtaken
+}
+
+inline fn Store.try_add_usual(edit self, vote: Vote, streak_end: Round) -> Bool {
   proved require @is_valid(streak_end)
   claim if result {
     @has_added(vote.target, old self, streak_end, vote) and streak_end < vote.target
@@ -54,7 +153,7 @@ pub inline fn Store.try_add_usual(edit self, vote: Vote, streak_end: Round) -> B
 }
 
 // Whether the vote starts no earlier than every vote here, and ends later.
-pub inline fn Store.is_behind(self, vote: Vote, streak_end: Round) -> Bool {
+inline fn Store.is_behind(self, vote: Vote, streak_end: Round) -> Bool {
   proved require @is_valid(streak_end)
   claim if result { @is_clear(vote, streak_end) }
 
@@ -63,7 +162,7 @@ pub inline fn Store.is_behind(self, vote: Vote, streak_end: Round) -> Bool {
 
 // If the store is behind the vote, returns what `take_back` would need once the vote is added. It's
 // the latest target so far, or 0 if there's none.
-pub inline fn Store.overtaken_by(self, vote: Vote, streak_end: Round) -> Round? {
+inline fn Store.overtaken_by(self, vote: Vote, streak_end: Round) -> Round? {
   proved require @is_valid(streak_end)
   claim (result is not none) == model.are_behind(@stairs.steps_to(streak_end), vote)
   claim if result is some(round) {
@@ -80,7 +179,7 @@ pub inline fn Store.overtaken_by(self, vote: Vote, streak_end: Round) -> Round? 
 
 // Adds a vote of one round that comes late, is repeated or comes just before the first, if it's
 // quick to do and plain that it conflicts with nothing. Otherwise returns false.
-pub inline fn Store.try_add_old(edit self, vote: Vote, edit streak_end: Round) -> Bool {
+inline fn Store.try_add_old(edit self, vote: Vote, edit streak_end: Round) -> Bool {
   proved require @is_valid(streak_end)
   claim result or (identical(self, old self) and streak_end == old streak_end)
   claim if result { @has_added(streak_end, old self, old streak_end, vote) }
@@ -126,7 +225,7 @@ inline fn Store.try_fill(edit self, vote: Vote, streak_end: Round) -> Filling {
 
 // Adds the streak and then a vote, which must not conflict. Returns where the next streak may
 // begin.
-pub fn Store.add(edit self, vote: Vote, streak_end: Round) -> Round {
+fn Store.add(edit self, vote: Vote, streak_end: Round) -> Round {
   proved require @is_valid(streak_end) and @is_clear(vote, streak_end)
   claim @has_added(result, old self, streak_end, vote)
 
@@ -410,6 +509,13 @@ pub spec fn Store.has_added(
   @is_valid(streak_end)
     and before.is_clear(vote, was)
     and @has_recorded(streak_end, before, was, vote)
+}
+
+// Whether this is the latest of the earlier targets if the vote follows them all, and otherwise
+// none.
+pub spec fn is_overtaken(overtaken: Round?, vote: Vote, earlier: [Vote]) -> Bool {
+  (overtaken is not none) == model.follows_all(vote, earlier)
+    and if overtaken is some(round) { model.is_latest_target(round, earlier) }
 }
 
 pub spec fn Store.has_neighbors(self, found: Neighbors, round: Round, streak_end: Round) -> Bool {

@@ -3,12 +3,7 @@ import random
 // A store and its streak, which takes votes as a History does.
 data Holder { store: Store = Store.of(Stairs.new()), streak_end: Round = closed }
 
-fn Holder.add(edit self, vote: Vote) {
-  is_new = @store.is_behind(vote, @streak_end)
-  if is_new or not @store.try_add_old(vote, edit @streak_end) {
-    @streak_end = @store.add(vote, @streak_end)
-  }
-}
+fn Holder.add(edit self, vote: Vote) { _ = @store.record(vote, edit @streak_end, proof_only([])) }
 
 fn vote_at(start: Int) -> Vote { Vote { start: Round(start), target: Round(start + 1) } }
 

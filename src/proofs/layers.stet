@@ -63,7 +63,7 @@ proof fn gains_vote(steps: [ExactStep], vote: Vote) {
 }
 
 // A vote that was dropped has a stored one that starts no earlier, and one that ends no earlier.
-pub proof fn stored_votes_lead(layers: Layers, recorded: [Vote], vote: Vote) {
+proof fn stored_votes_lead(layers: Layers, recorded: [Vote], vote: Vote) {
   require layers.is_valid(), layers.stand_for(recorded)
   claim layers.are_behind(vote) == model.follows_all(vote, recorded)
 

@@ -100,16 +100,16 @@ pub proof fn streak_grows(store: Store, streak_end: Round, vote: Vote) {
 }
 
 // A vote that starts no earlier than the streak's end, and ends later, is clear.
-pub proof fn past_streak(store: Store, streak_end: Round, vote: Vote) {
+proof fn past_streak(store: Store, streak_end: Round, vote: Vote) {
   require store.is_valid(streak_end), vote.start >= streak_end, vote.target > streak_end
   claim store.is_clear(vote, streak_end)
 
   stairs.streak_rises(store.stairs, streak_end)
 }
 
-// The plain step that `History.check` looks at was recorded, and the vote is clear of all if it is
+// The plain step that `find_conflict` looks at was recorded, and the vote is clear of all if it is
 // of that one.
-pub proof fn plain_step_decides(store: Store, streak_end: Round, vote: Vote, plain: Vote) {
+proof fn plain_step_decides(store: Store, streak_end: Round, vote: Vote, plain: Vote) {
   require store.is_valid(streak_end), store.stairs.steps().has(model.step_of(plain))
   require plain.target == plain.start + 1, plain.target == min(vote.target, vote.start + 2)
   claim store.keeps(plain, streak_end)
