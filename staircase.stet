@@ -475,8 +475,8 @@ pub fn History.from_bytes(saved: [u8]) -> History fails LoadError {
   }
 
   if not saving.is_envelope(saved) { return History.of(saving.load(saved)) }
-  both = saving.load_layers(saved) else fail :damaged
+  (inner, outer) = saving.load_envelope(saved) else fail :damaged
   recorded: ProofOnly<List<Vote>> =
-    proof_only(model.corners(both[0].steps()) + model.corners(both[1].steps()))
-  History.of_layers(Layers.of(both[0], both[1]), recorded)
+    proof_only(model.corners(inner.steps()) + model.corners(outer.steps()))
+  History.of_layers(Layers.of(inner, outer), recorded)
 }

@@ -4,9 +4,9 @@
 // there are none, are the first start as a varint, the entries (entries.stet), a zero, and the
 // number of plain steps after the last entry as a varint.
 //
-// Votes that conflict have a signature of their own, which earlier versions refuse. Then come the
-// size of the inner votes as a varint, the inner votes and the outer ones (envelopes.stet), each in
-// the form above, and the CRC-32.
+// Votes that conflict are saved as an envelope (envelopes.stet). It has a signature of its own,
+// which earlier versions refuse. Then come the size of the inner votes as a varint, the inner votes
+// and the outer ones, each in the form above, and the CRC-32.
 //
 // The first version of the form is still read. Its votes are a list of runs, each of five varints:
 // its start less the previous run's last start (or 0), its earliest target less its start, its
@@ -28,7 +28,7 @@ import ./votes { Round }
 
 const signature = "stairs2\n"
 const first_signature = "stairs1\n"
-const envelope_signature = "layers1\n"
+const envelope_signature = "layers1\n"  // Saves have this word, so it has to stay.
 const end_of_entries: u8 = 0
 const checksum_size = 4
 
@@ -108,14 +108,14 @@ pub fn load(saved: [u8]) -> Stairs fails LoadError {
 pub fn is_envelope(saved: [u8]) -> Bool { saved.starts_with(envelope_signature) }
 
 // Returns the inner and the outer stairs that `save_envelope` wrote, or none if they're damaged.
-// Made-up bytes may give two that aren't an envelope, so use them as layers, which can be any.
-pub fn load_layers(saved: [u8]) -> List<Stairs>? {
-  claim if result is some(both) {
-    is_sealed(saved) and both.size == 2 and both[0].is_valid() and both[1].is_valid()
+// Made-up bytes may give any two stairs, so these aren't returned as an Envelope.
+pub fn load_envelope(saved: [u8]) -> (Stairs, Stairs)? {
+  claim if result is some((inner, outer)) {
+    is_sealed(saved) and inner.is_valid() and outer.is_valid()
   }
 
-  claim if saved_envelope(saved) is some((inner, outer)) {
-    result is some(both) and both[0].steps() == inner and both[1].steps() == outer
+  claim if saved_envelope(saved) is some(steps) {
+    result is some((inner, outer)) and inner.steps() == steps.0 and outer.steps() == steps.1
   }
 
   body = try checked_body(saved)
@@ -123,7 +123,7 @@ pub fn load_layers(saved: [u8]) -> List<Stairs>? {
   size = try read_varint(body, edit at)
   if size > body.size - at { return none }
   middle = at + Int(size)
-  [try read_entries(body[at..middle]), try read_entries(body[middle..])]
+  (try read_entries(body[at..middle]), try read_entries(body[middle..]))
 }
 
 // Returns what's between the signature and the checksum, if that's right.

@@ -128,19 +128,21 @@ test "an envelope loads as its two sets of stairs" (seed: u64) {
   (inner, outer) = (stairs_of(some_runs(edit rng)), stairs_of(some_runs(edit rng)))
   saved = save_envelope(Envelope { inner, outer })
   expect is_envelope(saved)
-  expect load_layers(saved)?.map(saved_form) == [saved_form(inner), saved_form(outer)]
+  expect load_envelope(saved) is some(loaded)
+    and saved_form(loaded.0) == saved_form(inner)
+    and saved_form(loaded.1) == saved_form(outer)
 
   // The reader of the other forms has to refuse it, and not load a part of its votes.
   expect load(saved) fails :unknown_format
 }
 
-fn loads_layers(body: List<u8>) -> Bool {
+fn loads_envelope(body: List<u8>) -> Bool {
   var saved = concat([envelope_signature, body])
   saved.put_le32(crc.crc32(0, saved))
-  load_layers(saved) is not none
+  load_envelope(saved) is not none
 }
 
-test loads_layers {
+test loads_envelope {
   [3, 7, 0, 3, 5, 0, 1]    => true
   []                       => false  // It has no size.
   [7, 7, 0, 3, 5, 0, 1]    => false  // The inner votes go past its end.
