@@ -1,4 +1,5 @@
-// Everything in a history but its streak: the staircases, and any backlog of votes for them.
+// The body of a history in which no votes conflict: its stairs, and any backlog of votes for them.
+// The history keeps the end of its streak, and passes that to each call.
 
 part proofs/store
 
@@ -21,16 +22,16 @@ const old_votes_per_page = 8
 // A backlog makes saving slow, so it ends once this many new votes show that the import is over.
 const most_new_votes = 8
 
+// Where the votes that fill missed rounds go.
+type Mode =
+  | direct(Int)                    // With the old votes since a backlog was last tried or ended.
+  | backlogged(Box<Backlog>, Int)  // With the new votes since the backlog was started.
+
 // While there's a backlog the stairs are kept closed, so that no vote gets past this module.
 //
 // A store is three cache lines, and its fields' order puts what a usual vote changes in two of
 // them.
-pub type Store {
-  backlog: Box<Backlog>? = none,
-  // The new votes since a backlog was started, or else the old ones since one wasn't.
-  tally: Int = 0,
-  pub readonly stairs: Stairs,
-}
+pub type Store { mode: Mode = :direct(0), pub readonly stairs: Stairs }
 
 pub fn Store.of(take stairs: Stairs) -> Store {
   claim identical(result.stairs, stairs) and not result.has_backlog()
@@ -38,7 +39,9 @@ pub fn Store.of(take stairs: Stairs) -> Store {
   Store { stairs }
 }
 
-pub fn Store.heap_size(self) -> Int { @stairs.heap_size() + (@backlog?.heap_size() else 0) }
+pub fn Store.heap_size(self) -> Int {
+  @stairs.heap_size() + if @mode is :backlogged(held, _) { held.heap_size() } else { 0 }
+}
 
 pub fn Store.find_conflict(
   self,
@@ -185,10 +188,13 @@ inline fn Store.try_add_old(edit self, vote: Vote, edit streak_end: Round) -> Bo
   claim if result { @has_added(streak_end, old self, old streak_end, vote) }
 
   if vote.target - vote.start != 1 { return false }
-  if edit @backlog is some(backlog) {
-    if not backlog.try_fill(vote.start) { return @try_fill(vote, streak_end) is not :not_done }
-    if not backlog.is_worth_keeping() { streak_end = @end_backlog() }
-    return true
+  old_votes = match edit @mode {
+    :direct(count) => count
+    :backlogged(held, _) => {
+      if not held.try_fill(vote.start) { return @try_fill(vote, streak_end) is not :not_done }
+      if not held.is_worth_keeping() { streak_end = @end_backlog() }
+      return true
+    }
   }
 
   if @stairs.try_prepend(vote, proof_only(streak_end)) {
@@ -200,8 +206,9 @@ inline fn Store.try_add_old(edit self, vote: Vote, edit streak_end: Round) -> Bo
     :not_done => return false
     :repeated => {}
     :done | :freed(_) => {
-      @tally = plus(@tally, 1)
-      if @tally % review_interval == 0 { streak_end = @review(streak_end) }
+      counted = plus(old_votes, 1)
+      @mode = :direct(counted)
+      if counted % review_interval == 0 { streak_end = @review(counted, streak_end) }
     }
   }
 
@@ -212,12 +219,12 @@ inline fn Store.try_fill(edit self, vote: Vote, streak_end: Round) -> Filling {
   proved require @is_valid(streak_end) and vote.target == vote.start + 1
   claim if result is :not_done { identical(self, old self) }
   claim result is :not_done or @has_added(streak_end, old self, streak_end, vote)
-  claim identical(@backlog, old @backlog)
+  claim identical(@mode, old @mode)
 
   filling = @stairs.try_fill(vote, streak_end)
   proof if filling is not :not_done {
     steps_took(old self, streak_end, vote, self, streak_end)
-    if @backlog is some(held) { still_fits(held, (old @stairs).steps(), vote) }
+    if @mode is :backlogged(held, _) { still_fits(held, (old @stairs).steps(), vote) }
   }
 
   filling
@@ -229,7 +236,7 @@ fn Store.add(edit self, vote: Vote, streak_end: Round) -> Round {
   proved require @is_valid(streak_end) and @is_clear(vote, streak_end)
   claim @has_added(result, old self, streak_end, vote)
 
-  if @backlog is none {
+  if @mode is :direct(_) {
     @stairs.extend_to(streak_end)
     @stairs.add(vote)
     end = @stairs.open_end()
@@ -237,10 +244,11 @@ fn Store.add(edit self, vote: Vote, streak_end: Round) -> Round {
     return end
   }
 
-  @tally = plus(@tally, Int(@is_behind(vote, streak_end)))
-  if edit @backlog is some(backlog) {
-    backlog.exclude(vote, proof_only(@stairs.steps()))
-    proof still_fits(backlog, @stairs.steps(), vote)
+  is_new = @is_behind(vote, streak_end)
+  if edit @mode is :backlogged(held, new_votes) {
+    new_votes = plus(new_votes, Int(is_new))
+    held.exclude(vote, proof_only(@stairs.steps()))
+    proof still_fits(held, @stairs.steps(), vote)
   }
 
   @stairs.add(vote)
@@ -248,7 +256,8 @@ fn Store.add(edit self, vote: Vote, streak_end: Round) -> Round {
   proof steps_took(old self, streak_end, vote, self, closed)
 
   // The vote may have closed the last gaps.
-  is_needed = @tally < most_new_votes and @backlog is some(held) and held.is_worth_keeping()
+  is_needed =
+    @mode is :backlogged(held, new_votes) and new_votes < most_new_votes and held.is_worth_keeping()
   if is_needed { closed } else { @end_backlog() }
 }
 
@@ -265,7 +274,7 @@ pub fn Store.take_back(
   claim result == added and @is_valid(streak_end) and @stands_for(earlier, streak_end)
 
   // A backlog's rounds each need a later step, which may be the one that's going.
-  if @backlog is not none { streak_end = @end_backlog() }
+  if @mode is :backlogged(_, _) { streak_end = @end_backlog() }
   @stairs.extend_to(streak_end)
   proof model.earlier_votes_stay(@stairs.steps(), earlier, added, overtaken)
   vote = @stairs.take_back(overtaken)
@@ -274,7 +283,7 @@ pub fn Store.take_back(
 }
 
 // Starts a backlog if many rounds are missed, and it wouldn't take much more than the pages do.
-fn Store.review(edit self, streak_end: Round) -> Round {
+fn Store.review(edit self, old_votes: Int, streak_end: Round) -> Round {
   proved require @is_valid(streak_end) and not @has_backlog()
   claim @is_valid(result) and @is_same_as(result, old self, streak_end)
 
@@ -282,15 +291,15 @@ fn Store.review(edit self, streak_end: Round) -> Round {
   last = @stairs.newest(streak_end)?.start else return streak_end
   proof stairs.streak_rises(@stairs, streak_end)
   proof model.rising_ends(@stairs.steps_to(streak_end))
-  if not @could_use_backlog(last - first) { return streak_end }
+  if not @could_use_backlog(old_votes, last - first) { return streak_end }
 
-  @tally = 0
+  @mode = :direct(0)
   var started = Backlog.new(first, last)
   spec steps = @stairs.steps_to(streak_end)
   cover_pages(edit started, @stairs, proof_only(@stairs.steps_after_pages(streak_end)))
   if not started.is_worth_starting() { return streak_end }
 
-  @backlog = Box.of(started)
+  @mode = :backlogged(Box.of(started), 0)
   @stairs.extend_to(streak_end)
   @stairs.close()
   prove @stairs.steps_to(closed) == steps
@@ -298,8 +307,8 @@ fn Store.review(edit self, streak_end: Round) -> Round {
 }
 
 // Whether enough old votes have come, and a backlog of so many rounds would be small enough.
-pub fn Store.could_use_backlog(self, rounds: u64) -> Bool {
-  @tally >= old_votes_per_page * @stairs.page_count()
+pub fn Store.could_use_backlog(self, old_votes: Int, rounds: u64) -> Bool {
+  old_votes >= old_votes_per_page * @stairs.page_count()
     and backlog.size_for(rounds) <= 3 * u64(@stairs.heap_size())
 }
 
@@ -343,7 +352,7 @@ pub fn Store.merged(self) -> Stairs? {
     }
   }
 
-  held = try @backlog
+  :backlogged(held, _) = @mode else return none
   spec steps = held.over(@stairs.steps(), 1 << 64)
   prove every vote: Vote {
     (if @covers(vote, closed) { model.covers(steps, vote) })
@@ -414,7 +423,7 @@ pub fn Store.neighbors(self, round: Round, streak_end: Round) -> Neighbors {
 
   spec steps = @stairs.steps_to(streak_end)
   var found = @stairs.neighbors(round, streak_end)
-  held = @backlog else return found
+  :backlogged(held, _) = @mode else return found
 
   prove steps == @stairs.steps()
   if held.latest_earlier(round) is some(vote) { found.include(round, vote) }
@@ -439,17 +448,17 @@ pub fn Store.neighbors(self, round: Round, streak_end: Round) -> Neighbors {
   found
 }
 
-pub spec fn Store.has_backlog(self) -> Bool { @backlog is not none }
+pub spec fn Store.has_backlog(self) -> Bool { @mode is :backlogged(_, _) }
 
 pub spec fn Store.is_valid(self, streak_end: Round) -> Bool {
   @stairs.is_valid()
     and @stairs.allows(streak_end)
-    and if @backlog is some(held) { @stairs.is_closed() and held.fits(@stairs.steps()) }
+    and if @mode is :backlogged(held, _) { @stairs.is_closed() and held.fits(@stairs.steps()) }
 }
 
 // Whether the backlog has the vote of one round that starts here.
 pub spec fn Store.is_filled(self, round: Round) -> Bool {
-  @backlog is some(held) and held.is_filled(round)
+  @mode is :backlogged(held, _) and held.is_filled(round)
 }
 
 // Whether the vote is stored, in the streak, the overlay, the pages or the backlog.

@@ -17,8 +17,8 @@ test "a shuffled import starts a backlog, and ends it before the last gaps are f
   var holder = Holder {}
   for index, vote in shuffled_votes(8000) {
     holder.add(vote)
-    if index is 1000 | 7000 { expect holder.store.backlog is not none }
-    if index is 100 | 7900 { expect holder.store.backlog is none }
+    if index is 1000 | 7000 { expect holder.store.mode is :backlogged(_, _) }
+    if index is 100 | 7900 { expect holder.store.mode is :direct(_) }
   }
 
   expect holder.store.heap_size() == 0
@@ -28,10 +28,10 @@ test "a backlog ends when new votes come, and keeps all of its own" {
   var holder = Holder {}
   votes = shuffled_votes(8000)[..4000].list()
   for vote in votes { holder.add(vote) }
-  expect holder.store.backlog is not none
+  expect holder.store.mode is :backlogged(_, _)
 
   for start in 8000..8000 + most_new_votes { holder.add(vote_at(start)) }
-  expect holder.store.backlog is none
+  expect holder.store.mode is :direct(_)
   for vote in votes {
     expect holder.store.neighbors(vote.target, holder.streak_end).latest_earlier == vote
   }
@@ -42,7 +42,7 @@ test "late votes among regular ones start no backlog" {
   for start in 0..20_000 {
     if start % 20 != 0 { holder.add(vote_at(start)) }
     if start % 40 == 5 { holder.add(vote_at(start - 5)) }
-    expect holder.store.backlog is none
+    expect holder.store.mode is :direct(_)
   }
 }
 
@@ -63,7 +63,7 @@ test "a backlog ends when longer votes have closed its gaps" {
   var rng = random.new(1), holder = Holder {}, votes = votes_with_stalls(edit rng, 8000, 3)
   rng.shuffle(edit votes)
   for vote in votes.sorted_by(vote => vote.target - vote.start) { holder.add(vote) }
-  expect holder.store.backlog is none
+  expect holder.store.mode is :direct(_)
 }
 
 type Longest = Int where 1 <= it <= 6
@@ -79,5 +79,5 @@ test "no backlog outlasts an import that leaves no gaps" (
   if order is not :shuffled { votes.sort_by(vote => vote.target - vote.start) }
   if order is :longest_first { votes.reverse() }
   for vote in votes { holder.add(vote) }
-  expect holder.store.backlog is none
+  expect holder.store.mode is :direct(_)
 }
