@@ -478,5 +478,7 @@ pub fn History.from_bytes(saved: [u8]) -> History fails LoadError {
   (inner, outer) = saving.load_envelope(saved) else fail :damaged
   recorded: ProofOnly<List<Vote>> =
     proof_only(model.corners(inner.steps()) + model.corners(outer.steps()))
-  History.of_layers(Layers.of(inner, outer), recorded)
+
+  // Copies don't have the spare room that the lists of pages gained as they were read.
+  History.of_layers(Layers.of(copy inner, copy outer), recorded)
 }

@@ -312,3 +312,15 @@ test "regular voting among older votes adds no memory, whether or not it fills t
     heap_size = history.heap_size()
   }
 }
+
+test "a history in conflict is loaded with no spare room for pages" {
+  votes = regular_votes(1400).filter(vote => vote.start % 3 != 0)
+  saved = taken_in(votes + [vote(9, 14)]).to_bytes()
+  (held, reported) = counting_memory(() => {
+    before = memory_left()
+    history = History.from_bytes(saved)
+    (before - memory_left(), history.heap_size())
+  })
+
+  expect reported <= held < reported + spare_bytes
+}
