@@ -117,7 +117,7 @@ fn History.of(take stairs: Stairs) -> History {
   claim result.recorded == model.corners(stairs.steps()) and not result.can_take_back()
   claim not have_conflict(result.recorded, result.recorded)
 
-  proof model.kept_votes_agree(stairs.steps())
+  proof model.covered_votes_agree(stairs.steps())
   proof model.rising_ends(stairs.steps())
   proof unfold model.is_rising(stairs.steps())
   recorded: ProofOnly<List<Vote>> = proof_only(model.corners(stairs.steps()))
@@ -350,9 +350,7 @@ fn History.try_merge_stores(edit self, other: History) -> Bool {
 
   :single(theirs) = other.body.value else return false
   :single(store) = edit @body.value else return false
-  @streak_end = store.try_merge(theirs.to_stairs(other.streak_end), @streak_end) catch _ {
-    return false
-  }
+  if not store.try_merge(theirs.to_stairs(other.streak_end), edit @streak_end) { return false }
 
   proof stores.has_no_conflict(store, @streak_end, @recorded + other.recorded)
   @recorded = proof_only(@recorded + other.recorded)

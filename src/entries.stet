@@ -181,13 +181,6 @@ pub inline fn Entry.is_short(self) -> Bool {
     and @shape.width <= most_codes * longest_extension
 }
 
-pub fn Entry.size(self) -> Int {
-  proved require @can_be_written()
-
-  var scratch = [u8(0); room_to_write]
-  @write(edit scratch)
-}
-
 pub fn Entry.append_to(self, edit out: List<u8>) {
   proved require @can_be_written()
   claim never panics

@@ -1,8 +1,4 @@
-fn bytes_of(entry: Entry) -> List<u8> {
-  var bytes = List<u8>()
-  entry.append_to(edit bytes)
-  bytes
-}
+import ./helpers { bytes_of }
 
 fn written(plain: u64, rise: u64, span: u64, width: u64, count: u64) -> List<u8> {
   bytes_of(Entry { plain, shape: Shape { rise, span, width }, count })
@@ -31,7 +27,7 @@ test "an entry is read as it was written, and a short one's codes add up to its 
         bytes = bytes_of(entry)
         var at = 0
         expect read_entry(bytes + [0x02], edit at) == entry and at == bytes.size
-        expect entry.size() == bytes.size and bytes.any(is_long) != entry.is_short()
+        expect bytes.any(is_long) != entry.is_short()
         if entry.is_short() {
           expect bytes.sum(code => u64(rounds_of(code))) == entry.end(0)
         }

@@ -6,6 +6,12 @@ import ./saving
 import ./stairs { Stairs }
 import ./votes { Round, Vote }
 
+pub fn bytes_of(entry: Entry) -> List<u8> {
+  var bytes = List<u8>()
+  entry.append_to(edit bytes)
+  bytes
+}
+
 pub fn runs_of(entry: Entry, base: Round) -> List<Run> {
   (plain, others) = entry.runs(base)
   [plain, some(others)].filter_map(run => run)

@@ -314,16 +314,6 @@ pub proof fn covered_votes_agree(steps: [ExactStep]) {
   }
 }
 
-// Nor do two that they keep.
-pub proof fn kept_votes_agree(steps: [ExactStep]) {
-  require is_rising(steps)
-  claim every vote: Vote {
-    every other: Vote {
-      if keeps(steps, vote) and keeps(steps, other) { not is_penalized(vote, other) }
-    }
-  }
-}
-
 // Sound steps keep their two corners.
 pub proof fn corners_are_kept(steps: [ExactStep]) {
   require are_sound(steps)

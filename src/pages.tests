@@ -1,7 +1,7 @@
 import random
 
 import ./entries { Shape }
-import ./helpers { runs_of }
+import ./helpers { bytes_of, runs_of }
 
 // Returns as many random entries as fit in a page, and the votes at the corners of their steps.
 fn any_entries(edit rng: random.Rng, base: Round, may_be_long: Bool) -> (List<u8>, List<Vote>) {
@@ -18,7 +18,7 @@ fn any_entries(edit rng: random.Rng, base: Round, may_be_long: Bool) -> (List<u8
 
     // No history has two steps that share a start.
     if votes.last()?.start == runs_of(entry, end)[0].first.start { continue }
-    if bytes.size + entry.size() > capacity { break }
+    if bytes.size + bytes_of(entry).size > capacity { break }
     entry.append_to(edit bytes)
     for run in runs_of(entry, end) {
       for index in 0..=run.repeats {
@@ -62,5 +62,5 @@ test "a cut comes after the last whole entry that fits" (seed: u64, may_be_long:
 test "an entry of huge numbers fits in an empty page" {
   most = u64.max_value()
   entry = Entry { plain: most, shape: Shape { rise: most, span: most, width: most }, count: most }
-  expect entry.size() <= capacity
+  expect bytes_of(entry).size <= capacity
 }

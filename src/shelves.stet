@@ -261,7 +261,7 @@ inline fn Shelves.neighbors_through(self, place: Place, round: Round) -> Neighbo
       sheets.key_bounds(@sheets(), number, @origin())
       neighbors.skip_earlier(none_yet, @steps_before(number - 1), both, found, round)
     }
-  } else {}
+  }
 
   found
 }

@@ -10,7 +10,7 @@ import ./model { ExactStep, with_vote }
 import ./neighbors { Neighbors, is_right_answer }
 import ./pages { Filling }
 import ./stairs { Stairs, closed }
-import ./votes { Clash, Conflict, Round, Vote, is_penalized }
+import ./votes { Conflict, Round, Vote, is_penalized }
 import ./zips { union }
 
 // Whether a backlog would help is asked after every so many old votes, apart from repeats.
@@ -384,36 +384,42 @@ fn Store.with_streak(self, streak_end: Round) -> Stairs {
   all
 }
 
-// Adds the votes of some other stairs, and returns where the next streak may begin. If one of them
-// conflicts with one here, it fails with the two, and changes nothing.
-pub fn Store.try_merge(edit self, theirs: Stairs, streak_end: Round) -> Round fails Clash {
+// Adds the votes of some other stairs. If one of them conflicts with one here, it returns false,
+// and changes nothing.
+pub fn Store.try_merge(edit self, theirs: Stairs, edit streak_end: Round) -> Bool {
+  spec was = old streak_end
   proved require @is_valid(streak_end) and theirs.is_valid()
-  claim if fails clash {
-    identical(self, old self)
-      and clash.is_true()
-      and @keeps(clash.first, streak_end)
-      and model.keeps(theirs.steps(), clash.second)
-  }
-
-  claim if succeeds {
-    @is_valid(result) and every vote: Vote {
-      (if (old self).covers(vote, streak_end) or model.covers(theirs.steps(), vote) {
-        @covers(vote, result)
+  claim result or (identical(self, old self) and streak_end == was)
+  claim if result {
+    @is_valid(streak_end) and every vote: Vote {
+      (if (old self).covers(vote, was) or model.covers(theirs.steps(), vote) {
+        @covers(vote, streak_end)
       })
-        and if @keeps(vote, result) {
-          (old self).keeps(vote, streak_end) or model.keeps(theirs.steps(), vote)
+        and if @keeps(vote, streak_end) {
+          (old self).keeps(vote, was) or model.keeps(theirs.steps(), vote)
         }
     }
   }
 
+  // It only gives up for a real conflict.
+  claim result or any kept: Vote {
+    (old self).keeps(kept, was) and any other: Vote {
+      model.keeps(theirs.steps(), other) and is_penalized(kept, other)
+    }
+  }
+
   mine = @with_streak(streak_end)
-  var joined = union(mine, theirs)
+  var joined = union(mine, theirs) catch _ { return false }
 
   // Writing the same votes again might take more room, above all if that ended a backlog.
-  if joined.is_same(mine) { return streak_end }
-  if @merged() is some(merged) { joined = union(merged, theirs) }
+  if joined.is_same(mine) { return true }
+  if @merged() is some(merged) {
+    joined = union(merged, theirs) catch _ { return false }
+  }
+
   self = Store.of(joined)
-  @stairs.open_end()
+  streak_end = @stairs.open_end()
+  true
 }
 
 pub fn Store.neighbors(self, round: Round, streak_end: Round) -> Neighbors {

@@ -172,8 +172,8 @@ pub fn union(mine: Stairs, theirs: Stairs) -> Stairs fails Clash {
     // Neither side conflicts with itself, so a vote that conflicts with one's is the other's.
     last = run.last().latest_vote()
     prove keeps(all, last)
-    proof model.kept_votes_agree(mine.steps())
-    proof model.kept_votes_agree(theirs.steps())
+    proof model.covered_votes_agree(mine.steps())
+    proof model.covered_votes_agree(theirs.steps())
     prove if zip.mine.steps().size > 0 { mine.steps().has(zip.mine.steps()[0]) }
     prove if zip.theirs.steps().size > 0 { theirs.steps().has(zip.theirs.steps()[0]) }
     if zip.theirs.first_vote() is some(next) and last.clash_with(next) is some(clash) { fail clash }

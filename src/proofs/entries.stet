@@ -261,7 +261,7 @@ proof fn once_reads_back(entry: Entry) {
   require entry.shape != plain_shape
   claim spells(once_codes(entry), ExactEntry { ..entry.exact(), count: 1 })
 
-  if entry.is_short() { short_reads_back(entry) } else if entry.plain == 0 {}
+  if entry.is_short() { short_reads_back(entry) }
 }
 
 proof fn repeats_read_back(entry: Entry, count: Int, base: Int) {
