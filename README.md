@@ -1,49 +1,81 @@
 # staircase
 
-A compact history of one validator's votes. It refuses a new vote that strictly encloses a held one, lies strictly inside one, or differs from one with the same target, and it names that held vote. A vote is *held* if it was recorded, taken in or merged in, and hasn't been taken back. Repeating a vote is allowed, unless it conflicts with another that's held.
+This Stet package stops a validator from signing a vote that would get it penalized.
 
-Add it to a program with `stet add PATH_TO_THIS_FOLDER local/staircase`, and keep a `History` for each validator:
+A *validator* is a participant in a blockchain, which helps to agree on the chain by signing votes. A *vote* spans two numbered rounds, its start and its target, and is written as 10->11. Two votes *conflict* if one strictly encloses the other, as 9->12 does 10->11, or if they differ and have the same target. Votes with the same start never conflict. A validator that signs two conflicting votes is penalized, however far apart it signed them.
 
-```stet
-import local/staircase { History, Vote }
+So each validator needs a `History`, which holds years of its votes in a few kilobytes. It refuses any new vote that conflicts with one that it holds, and names that one. Repeating a vote is allowed, unless it conflicts with another.
 
-fn main() {
-  var history = History.new()
-  history.record(Vote { start: 10, target: 11 })
-  history.record(Vote { start: 11, target: 12 })
+## Guarding a signer
+For each vote, **load the history, record the vote, store the history, and only then sign.** If any step fails, don't sign.
 
-  history.record(Vote { start: 10, target: 13 }) catch conflict {
-    Console.print("{conflict}")  // vote 10->13 encloses recorded vote 11->12
-  }
+To try it, make a program in an empty folder, and add this package:
 
-  restored = History.from_bytes(history.to_bytes())
-  match restored.check(Vote { start: 12, target: 13 }) {
-    :clear => Console.print("clear")
-    :refused(conflict) => Console.print("conflicts with {conflict.recorded}")
-  }
-}
+```sh
+stet new . tool empty
+stet add PATH_TO_THIS_FOLDER local/staircase
 ```
 
-| Call | What it does |
-|-|-|
-| `Vote.of(start, target)` | Makes a vote from outside input, or returns none if the target comes before the start. |
-| `record(vote)` | Records the vote, or fails with a `Conflict`. That ends the chance to take back, and changes nothing else. |
-| `check(vote)` | Returns `:clear` or `:refused(conflict)`, and records nothing. |
-| `take_back()` | Removes the vote that the last `record` added and returns it, or returns none and changes nothing. It's only for a vote that the signer never saw. |
-| `take_in(vote)` | Holds a vote that's already signed, even if it conflicts, and returns what `check` would have just before. |
-| `merge(other)` | Holds every vote of another history too. Returns a `Clash` of one of mine (`first`) with one of theirs (`second`), or none if no such two conflict. |
-| `find_clash()` | Says whether the history is in conflict: returns a `Clash` of two held votes, or none. |
-| `earliest_later(round)` | Of the votes that start after the round, returns the first to end. If several do, it's the one that starts last. |
-| `latest_earlier(round)` | Of the votes that start before the round, returns the last to end. If several do, it's the one that starts first. |
-| `to_bytes()`, `History.from_bytes(saved)` | Save and load a history, with a checksum. What earlier versions saved still loads. They refuse the save of a history that's in conflict. |
-| `heap_size()` | Says how many bytes the packed runs and any backlog or layers take, without their lists' spare room. |
+Put this in src/main.stet:
 
-To guard a signer, `record` the vote, store `to_bytes()` safely, and only then sign. demo/main.stet keeps histories for several validators: `stet build demo/main.stet -o tmp/demo && tmp/demo`.
+```stet
+import io
+import local/staircase { History, Vote }
+
+// If this fails, the vote mustn't be signed.
+fn clear_for_signing(save: Path, vote: Vote) {
+  var history = History.from_bytes(io.read(save))
+  history.record(vote)  // This fails if the vote conflicts.
+  io.save(save, history.to_bytes())
+}
+
+fn main() -> u8 {
+  args = Env.args()
+  if args is [file, "new"] {
+    io.save_new("{file}", History.new().to_bytes())  // This never replaces a save.
+  } else if args is [file, start, target] and parse_vote(start, target) is some(vote) {
+    clear_for_signing("{file}", vote)
+    Console.print("{vote} may be signed")
+  } else {
+    Log.line("usage: guard FILE new, or guard FILE START TARGET")
+    return 2
+  }
+
+  0
+}
+
+fn parse_vote(start: Str, target: Str) -> Vote? { Vote.of(try start.to_u64(), try target.to_u64()) }
+```
+
+A program doesn't build until the files that it uses are in its limits, in package.stet. The first of these commands adds them.
+
+```sh
+stet needs --fix
+stet build -o guard
+```
+
+Make the validator's first save, which is empty, and then ask about some votes:
+
+```console
+$ ./guard validator.votes new
+$ ./guard validator.votes 10 11
+10->11 may be signed
+$ ./guard validator.votes 9 12
+error: vote 9->12 encloses recorded vote 10->11
+```
+
+- **Only start from an empty save if the validator has never signed.** If its save is missing or won't load, stop, since an empty history clears any vote.
+- **Always load the newest save, from one program at a time.** An older one loads just as well, but lacks the votes since, so it would clear ones that conflict with them.
+- **Only sign what `record` has accepted.** `check` records nothing, so it can clear two votes that conflict, and `take_in` holds any vote.
+
+A program that keeps running only has to load each history once. demo/main.stet shows one with several validators.
 
 ## When storing fails
 If the save can't be stored, don't sign, and take the vote back. Otherwise it stays held, and may refuse the vote that you want when you try again.
 
 **Never call `take_back` once the signer has been given the vote,** even if signing failed or timed out. The history can't tell that it was signed, and would clear votes that conflict with it.
+
+Put this in src/main.stet instead. It uses the save that you made above.
 
 ```stet
 import io
@@ -71,20 +103,24 @@ fn main() {
 }
 ```
 
-It goes one step only, and works in a history that's in conflict too. It returns none:
+```sh
+stet needs --fix
+stet build -o retry
+```
 
-- if the history is new or just loaded.
-- after a `take_back`, a `take_in` or a `merge` into this history, until another vote is recorded.
-- if the last `record` was refused, so one handler can serve both a refusal and a failed store.
-- if the last recorded vote was late, which means that it ends before some held vote does.
-- if that vote was a repeat, since it was held already and may have been signed.
+```console
+$ ./retry
+11->12 may be signed
+```
 
-Checking, even with a refusal, asking and saving leave the chance open. A save that was made before the call still has the vote, so if it was stored after all, a restart holds the vote again.
+Taking back goes one step only. It returns none if the last recorded vote was refused, was a repeat or ended before some held vote. It also does if the history is new or just loaded, or if there's been a `take_back`, `take_in` or `merge` since. If a store that seemed to fail did succeed, a restart holds the vote again.
 
 ## Moving between machines
-Stop both machines from signing, and take the newest save of each. Don't copy votes with `record`, which drops just the ones that conflict.
+Stop both machines from signing, take the newest save of each, and `merge` them. If all you have of a machine is the votes that it signed, `take_in` each of them. Don't copy votes with `record`, which drops just the ones that conflict.
 
 **A save doesn't name its validator, so `merge` can't notice a mix-up.** If you merge in another validator's save, its votes are held for good, and refuse votes that are safe. Worse, the save that you meant is still missing, so votes that conflict with it are cleared. Check whose saves they are first, and keep a copy of each.
+
+Put this in src/main.stet:
 
 ```stet
 import io
@@ -111,90 +147,81 @@ fn main() {
 }
 ```
 
-**From then on, use only the new here.votes,** from one program at a time. Neither machine may sign from an earlier save, whether that's old.votes or a copy of either. It lacks the votes since, so it would clear ones that conflict with them. To move again, take the newest here.votes with you.
+Build it, and make two saves to try it on, with the guard from above:
 
-If all you have of a machine is the votes that it signed, `take_in` each of them.
+```sh
+stet needs --fix
+stet build -o move
+./guard here.votes new && ./guard here.votes 10 11 && ./guard here.votes 11 12
+./guard old.votes new && ./guard old.votes 10 13
+```
 
-## How it works
-A vote is clear exactly when its target falls strictly between the *latest earlier target* and the *earliest later target* of its starting round. Both only rise as the round does, so they're staircases. Without conflicts they rise at the same rounds, so they're stored together. Nothing is pruned for its age: a vote from the first round is protected as well as the newest.
+```console
+$ ./move
+vote 11->12 lies inside vote 10->13
+12->14 may be signed
+```
 
-- **Runs.** A run of regular votes, along with the missed vote or kept start that ends it, usually takes one byte. Any other evenly spaced steps of one shape are a run too, and take a few bytes (src/entries.stet).
-- **Pages.** Those bytes are packed into 64-byte pages, which are searched with vector instructions. They're the same in whatever order the votes came, so saving a history only copies them.
-- **The overlay.** The newest run and step wait outside the pages, so recording a validator's usual next vote only changes one number.
-- **The backlog.** Halfway through a shuffled import there are no runs to speak of, so its votes are kept as two bits a round. They're merged in once few gaps are left, or after 8 new votes. Until then, each save takes a few milliseconds. An import can't tell when it's over, so one with gaps in more than 3% of its rounds may end with a backlog, and at a few times its usual size. Saving and loading the history drops it.
-- **Layers.** Once two held votes conflict, the history is three such sets of stairs, with no conflict inside any, and a check looks at each. The latest votes have one to themselves, so regular voting stays a single run. The other two have the innermost and the outermost of the rest, since no others can decide an answer. They're changed in place, so they shrink as gaps are filled, and they're also what's saved. The latest votes join them when others come out of order, or when they've filled many gaps (src/layers.stet, src/envelopes.stet).
-- **Taking back** removes the last step, or narrows it if the vote kept its start. A history remembers the target that its last vote overtook, since a step only has its first and last. Any backlog is merged in first.
-- **Merging** goes through both histories a run at a time. Runs that overlap at different paces, or conflict all along, go a step at a time, so the time is at worst in proportion to the votes.
+**From then on, use only the new here.votes,** from one program at a time. Neither machine may sign from an earlier save, whether that's old.votes or a copy of either. To move again, take the newest here.votes with you.
 
-## Speed and size
-These are for 4,000 validators over 250,000 rounds (a billion votes), on one core of an EPYC server with AVX-512. Each misses one vote in a hundred, keeps the start of the vote before for two in a hundred, and has one in a thousand come late and one repeated. To repeat them, run `stet build bench/main.stet -o tmp/bench && tmp/bench 4000 250000`.
+## The calls
+A vote is *held* if it was recorded, taken in or merged in, and hasn't been taken back. A history is *in conflict* if two of its held votes conflict.
 
-| | |
+| Call | What it does |
 |-|-|
-| Record a vote, a round at a time | 2.7 ns, about half of it the benchmark's own |
-| Check a vote from a random round long ago | 85 ns, or 140 ns without AVX-512 |
-| Take a vote back | Under 1 µs, or 2 to 3 ms with a backlog |
-| Save a history | 1.6 µs |
-| Load one | 10 µs |
-| Import one, newest first | 18 ns a vote |
-| Import one, shuffled | 35 ns a vote |
-| One history | 9 KB of pages, or 8 KB saved |
-| The whole process | 47 MB, or 83 MB while it also holds every saved history |
-| One history of perfectly regular votes | 224 bytes, and no pages |
-
-All that is for votes that usually start one round before their target. Other regular votes take 13 ns each, and 9 to 13 bytes for each that's missed. The worst case is voting that's never regular, at 4 to 6 bytes a vote if the gaps are small. Recording 250,000 such votes takes 30 ns each in order, 280 ns newest first and 470 ns shuffled.
-
-A history in conflict is slower and larger. These are for one validator and 250,000 votes:
-
-| | |
-|-|-|
-| Merge two histories of usual votes | 1 ms, or 3 to 4 ms if they conflict |
-| Record a usual vote | 40 ns |
-| Save it, or `find_clash` | 1 to 2 ms |
-| Its size, with usual votes | Up to about three times what it would be |
-| One long vote around regular ones | Under 1 KB of heap, and 29 bytes saved |
-| Take in votes that all conflict with each other, or groups that each share a target | Under 0.1 s in all, and then 0.1 µs a check |
-| Take in random votes, most of which conflict | 0.2 s in all, and then 0.2 µs a check |
-| Take in two machines' 500,000 regular votes, shuffled | 0.6 s in all, and 552 bytes at the end |
-
-Once an import of one or two machines' regular votes has no gap left, the history takes under 2 KB, by the time that 20 more regular starts have been recorded. That's whatever the order, wherever a restart or a merge came, and also with a stray vote among them. The exception is two machines whose votes take turns in a staircase, so that it's irregular, such as i->(i + 1) with 10i->(10i + 3). Their save takes a few bytes for each turn, and in most orders so does the history.
+| `Vote.of(start, target)` | Makes a vote from two unsigned 64-bit rounds, or returns none if the target comes before the start. Use it for outside input, since `Vote { start, target }` would panic then. |
+| `record(vote)` | Records the vote, or fails with a `Conflict`. Votes may come in any order. |
+| `check(vote)` | Returns `:clear` or `:refused(conflict)`, and records nothing. |
+| `take_back()` | Removes the vote that the last `record` added and returns it, or returns none. |
+| `take_in(vote)` | Holds a vote that's already signed, even if it conflicts, and returns what `check` would have just before. |
+| `merge(other)` | Holds every vote of another history too. It returns a `Clash` of one of this history's votes (`first`) with one of the other's (`second`), or none. |
+| `find_clash()` | Returns a `Clash` of two held votes, or none. |
+| `earliest_later(round)` | Of the votes that start after the round, returns the first to end. If several do, it's the one that starts last. |
+| `latest_earlier(round)` | Of the votes that start before the round, returns the last to end. If several do, it's the one that starts first. |
+| `to_bytes()`, `History.from_bytes(saved)` | Save and load a history, with a checksum. What earlier versions saved still loads. |
+| `heap_size()` | Says how many bytes the history takes beyond its fixed size, without its lists' spare room. |
 
 ## What's proved
-These hold for every history that the package can build, for every round up to 2^64 - 1, and for votes in any order. They're proved of the code that runs, with its shortcuts, bytes and vector searches.
+The compiler proves these of the code that runs, for every history, every round and any order of votes. It takes the claims of Stet's standard library as given.
 
-- `check` refuses a vote exactly when it strictly encloses a held one, lies strictly inside one, or differs from one with the same target. So a held vote can be repeated, unless it conflicts with another.
-- A refusal names a vote that's held, and says truly how the two conflict.
-- `record` fails exactly when `check` refuses, and then changes nothing but to end the chance to take back. Otherwise the vote is held, and no other is lost or made up. It never puts a history in conflict.
-- `take_back` returns the vote of the last `record` exactly when that vote was neither refused, late nor a repeat, and there's been no `take_back`, `take_in`, `merge` or load since. The history then holds just the votes that it did before that recording. Otherwise it returns none, and changes nothing.
-- `take_in` always holds the vote, and answers just as `check` would have. `merge` holds every vote of both. Neither loses a vote or makes one up.
-- `merge` reports a clash exactly when a vote of mine conflicts with one of theirs, and `find_clash` exactly when two held votes do. A clash names such votes, and says truly how they conflict.
-- `earliest_later` and `latest_earlier` return the held vote that the table above says, ties included, and none only if there's none.
-- Two histories that hold the same votes refuse the same ones and have the same staircases, however the votes came.
-- What `to_bytes` wrote always loads. The loaded history refuses just the votes that the saved one did, has the same staircases, and is in conflict just if that was. It has no vote that wasn't held. It may lack votes that none of those answers depend on, such as 5->7 if 5->6 and 5->8 are held too.
-- A history is saved in a separate form exactly when it's in conflict. Bytes in any other form never load with a conflict, even if they were made up.
-- Bytes only load if they end with the right checksum.
-- `check`, `take_back`, `merge`, `find_clash`, `earliest_later`, `latest_earlier` and `from_bytes` always end and never panic, whatever they're given. The same is true of `record`, `take_in` and `to_bytes`, unless a count of pages, bytes or votes overflows 64 bits. Those counts are checked at run time.
+- `check` and `record` refuse a vote exactly when it conflicts with a held one, and `take_in` gives the same answer. A refusal names a held vote, and says truly how the two conflict.
+- `record` holds a vote that it accepts, and never puts a history in conflict. A refusal changes nothing but to end the chance to take back.
+- `take_in` always holds its vote, and `merge` holds every vote of both histories. None of `record`, `take_in` and `merge` loses a vote or makes one up.
+- `take_back` returns none in just the cases under "When storing fails", and then changes nothing. Otherwise the history holds just the votes that it did before the last recording.
+- `merge` reports a clash exactly when a vote of one history conflicts with one of the other's, and `find_clash` exactly when two held votes do. A clash names such votes, and says truly how they conflict.
+- `earliest_later` and `latest_earlier` return just what the table says. Two histories that hold the same votes agree on those, and refuse the same votes.
+- What `to_bytes` wrote always loads, and then refuses just the votes that it did before. It has no vote that wasn't held, though it may lack one that no answer depends on.
+- A history is saved in a separate form exactly when it's in conflict, and no other form ever loads with a conflict. Bytes only load if they end with the right checksum.
+- Apart from `Vote.of` and `heap_size`, which have no such claim, every call in the table ends and never panics, unless a count of pages, bytes or votes overflows 64 bits. Those counts are checked at run time.
 
-The proofs take the claims of Stet's standard library as given, including its CRC-32 and varints. They don't cover:
-
-- **Time or memory.** A call that always ends may still take very long, or run out of memory. A made-up save of 22 bytes can hold a trillion votes, and `merge` may go through them one by one. In conflict, so may `to_bytes`, `find_clash` and the first vote that comes out of order. So only load saves that you trust.
-- **Whether a vote was signed.** It's up to you never to take back one that the signer has seen.
-- **Which save you load.** An older save loads as well as the newest, and lacks the votes since. Another validator's loads too.
-- **Making a vote.** Writing `Vote { start, target }` panics if the target comes before the start, so use `Vote.of` for outside input.
-
-The claims are in staircase.stet and proved.stet. They speak of `recorded`, a list of every held vote, which exists only in proofs. To read the proofs, start with src/model.stet, which treats a history as a list of steps, and src/format.stet, which says what any bytes mean. Each module claims what it does to that list. src/short.stet, src/sheets.stet and src/proofs/ have the lemmas.
+No proof can tell whether a vote was signed, or whether you loaded the right save. Nor do the proofs cover time or memory. A made-up save of 22 bytes can hold a trillion votes, which some calls would go through one by one, so **only load saves that you trust.**
 
 ## What's only tested
-- Regular voting takes no pages in order, and at most one if it's shuffled. Past its first 20 starts it adds no memory, with or without conflicts, though a save takes a few bytes to count the votes. In a history with no conflicts, that's for votes that come after all the held ones, since the others are an import.
-- Filling in gaps gives memory back, with or without conflicts, down to the 2 KB above. A history holds little more than `heap_size` says.
-- Recording a vote takes little more work in a history that's a hundred times as long.
-- In any order, taking in conflicting votes and checking afterwards take at most eight times the work that they do in the worst history with no conflicts.
-- Merging the same history again doesn't make mine grow, and one long vote around regular ones takes under 2 KB.
-- The same votes are saved as the same bytes, however they came, and both saved forms stay as they are. The reader of the earlier forms refuses the new one.
-- A history that took a vote back saves the same bytes as one that never had it, and regular voting still adds no memory if some votes are taken back and recorded again.
-- A history in the first version's form loads with the votes that it had. Only its loading safely, with no two votes in conflict, is proved.
-- A saved history that was cut short or changed is refused. That rests on the checksum, which can't stop a deliberate change.
-- Which vote a refusal names, if several conflict: the first to end of those that start later, or else the last to end.
-- A shuffled import starts a backlog, which ends if no gaps are left, and usual votes meet the shortcuts' conditions. Those are only for speed, and it's the benchmark that shows what they save.
+- The same votes are saved as the same bytes, however they came and even if others were taken back. Saves in the first version's form load with the votes that they had.
+- A save that was cut short, added to or changed is refused. That rests on the checksum, which can't stop a deliberate change.
+- If several held votes conflict with a new one, a refusal names the first to end of those that start later, or else the last to end.
+- Past its first 20 starts, regular voting after the held votes adds no memory, and nor does merging the same history again. A history holds little more than `heap_size` says.
+- Once an import of one or two machines' regular votes has no gap left, and 20 more regular starts have been recorded, the history takes under 2 KB. **The exception is two machines whose votes take turns in a staircase,** such as i->(i + 1) with 10i->(10i + 3). Over 250,000 rounds those save as 100 KB, and may take up to 200 KB.
+- A vote takes little more work in a history that's a hundred times as long, and no order of votes makes an import or a check slow.
+- The examples above print what's shown, and never clear two votes that conflict, however often they're run.
 
-The tests also compare whole histories with a plain list of every vote (tests/plain.tests), and test/load.sh checks a billion votes on the built code, and merges and takes in 250,000. test/readme.sh runs the two examples above that store a save, many times on the files that they leave.
+## Speed and size
+These are for 4,000 validators that each cast 250,000 votes, and miss one in a hundred, on one core of an EPYC server. Irregular votes, and histories in conflict, take more time and memory. To time those too, run `stet build bench/main.stet -o tmp/bench && tmp/bench 4000 250000` in this folder.
+
+| What | Cost |
+|-|-|
+| Record a vote | 3 ns |
+| Check a vote from long ago | 85 ns, or 140 ns without AVX-512 |
+| Import a vote, in a shuffled order | 35 ns |
+| Save a history, or load one | 2 µs, or 10 µs |
+| One history | 9 KB, or 8 KB saved |
+
+## Working on the package
+A vote is clear exactly when its target falls strictly between the latest target of the votes that start earlier and the earliest target of those that start later. Both only rise with the starting round, so they're *staircases*, and regular voting makes runs of even steps that take a byte or so each.
+
+- staircase.stet has the calls and their claims, and proved.stet has the claims about several calls.
+- src/stairs.stet keeps votes that don't conflict, packed into pages (src/entries.stet, src/shelves.stet). src/store.stet adds a backlog for shuffled imports, and src/layers.stet keeps a history that's in conflict.
+- The proofs start from src/model.stet, which treats a history as a list of steps, and src/format.stet, which says what any bytes mean.
+- Many of the tests compare a history with a plain list of every vote (tests/plain.tests).
+
+NOTES.md has the rules that a change must keep. To check one, run `stet prove --thorough`, and then `stet test --thorough --scripts`.

@@ -1,4 +1,5 @@
-// Writes the saves that README.md's examples begin with.
+// Writes the saves that test/readme.sh begins each trial with. It overwrites any saves of these
+// names, so never run it beside real ones.
 
 import io
 import staircase { History, Vote }

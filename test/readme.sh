@@ -1,29 +1,53 @@
 #!/bin/sh
-# Runs README.md's examples as a user would, again and again on the files that they leave.
+# Follows README.md in an empty folder, as a new user would. Then it runs each example again and
+# again, on the files that it leaves.
 set -e
-built=$PWD/tmp/readme
-rm -rf "$built"
-mkdir -p "$built"
+package=$PWD
+built=$(mktemp -d)
+trap 'rm -rf "$built"' EXIT
+stet build --dev demo/first_saves.stet -o "$built/first_saves"
+mkdir "$built/program"
+cd "$built/program"
 
-# Builds the example under a heading, with its votes read from the arguments.
+# Turns the README into a script. Each example is written to src/main.stet, each command is run, and
+# a command that's shown after a $ has to print just the lines below it.
+awk '
+  function end_text() { if (is_open) print "END_OF_TEXT"; is_open = 0 }
+  function begin_text(command) { end_text(); print command " <<\047END_OF_TEXT\047"; is_open = 1 }
+  /^```/ {
+    end_text()
+    kind = substr($0, 4)
+    if (kind == "stet") begin_text("tee ../example" ++count ".stet > src/main.stet")
+    next
+  }
+  kind == "console" && /^[$] / { begin_text("expect_output " substr($0, 3)); next }
+  kind != "" { sub("PATH_TO_THIS_FOLDER", "\"$package\""); print }
+' "$package/README.md" > ../steps.sh
+
+expect_output() {
+  expected=$(cat)
+  said=$("$@" 2>&1) || true
+  [ "$said" = "$expected" ] || { echo "$*: expected \"$expected\", but it said: $said"; exit 1; }
+}
+
+. ../steps.sh
+mv guard ..
+
+# Builds the example with that number, with its votes read from the arguments.
 build_example() {
-  awk -v heading="## $1" '
-    /^## / { is_wanted = $0 == heading }
-    /^```/ { is_code = !is_code; next }
-    is_wanted && is_code {
-      sub("local/staircase", "staircase")
-      if (sub(/Vote [{] start: [0-9]+, target: [0-9]+ [}]/, "given(" count + 0 ")")) count++
-      print
-    }
-  ' README.md > "$built/$2.stet"
-  cat >> "$built/$2.stet" <<'END'
+  awk '{
+    if (sub(/Vote [{] start: [0-9]+, target: [0-9]+ [}]/, "given(" count + 0 ")")) count++
+    print
+  }' "../example$1.stet" > src/main.stet
+  cat >> src/main.stet <<'END'
 
 fn given(index: Int) -> Vote {
   rounds = Env.args().filter_map(arg => arg.to_u64())
   Vote { start: rounds[2 * index], target: rounds[2 * index + 1] }
 }
 END
-  stet build --dev "$built/$2.stet" -o "$built/$2"
+  stet needs --fix
+  stet build --dev -o "$built/$2"
 }
 
 # Moves to a new folder, which has the first saves.
@@ -62,7 +86,8 @@ draw_vote() {
 }
 
 # Each run has to clear the first of its votes that conflicts with none that was signed or cleared
-# before, and no other. The arguments are the example, its number of votes and the signed ones.
+# before, and no other. The arguments are the example with any first arguments of its own, its
+# number of votes and the signed ones.
 expect_safe_runs() {
   example=$1 count=$2 first_signed=$3 seed=1
   for _ in $(seq 10); do
@@ -73,7 +98,7 @@ expect_safe_runs() {
       for _ in $(seq "$count"); do draw_vote; done
       set -- $rounds
       while [ $# -gt 0 ] && conflicts "$1" "$2"; do shift 2; done
-      cleared=$("$built/$example" $rounds 2>&1 | sed -n 's/ may be signed$//p')
+      cleared=$("$built"/$example $rounds 2>&1 | sed -n 's/ may be signed$//p')
       if [ "$cleared" != "${1:+$1->$2}" ]; then
         echo "$example$rounds: it cleared \"$cleared\", after $signed"
         exit 1
@@ -84,12 +109,12 @@ expect_safe_runs() {
 }
 
 # An example that's added has to be run here too.
-[ "$(grep -c 'may be signed")' README.md)" = 2 ]
+[ "$(grep -c '^```stet' "$package/README.md")" = 3 ]
 
-stet build --dev demo/first_saves.stet -o "$built/first_saves"
-build_example "Moving between machines" move
-build_example "When storing fails" store
+build_example 2 store
+build_example 3 move
 
+expect_safe_runs "guard validator.votes" 1 "10->11"
 expect_safe_runs store 2 "10->11"
 expect_safe_runs move 1 "10->11 11->12 10->13"
 
@@ -97,3 +122,7 @@ begin
 expect "12->14 may be signed" move 12 14
 expect "13->14 has the same target as recorded vote 12->14" move 13 14
 expect "14->15 may be signed" move 14 15
+
+# Making the first save never replaces one, and a missing one clears no vote.
+expect "already exists" guard here.votes new
+expect "no such file" guard missing.votes 1 2
