@@ -119,7 +119,6 @@ fn History.of(take stairs: Stairs) -> History {
 
   proof model.covered_votes_agree(stairs.steps())
   proof model.rising_ends(stairs.steps())
-  proof unfold model.is_rising(stairs.steps())
   recorded: ProofOnly<List<Vote>> = proof_only(model.corners(stairs.steps()))
   History { streak_end: stairs.open_end(), body: Box.of(:single(Store.of(stairs))), recorded }
 }
@@ -193,7 +192,6 @@ pub inline fn History.record(edit self, vote: Vote) fails Conflict {
     fail conflict
   }
 
-  prove but_last(@recorded + [vote]) == @recorded
   @overtaken = overtaken
   @recorded = proof_only(@recorded + [vote])
 }
@@ -220,7 +218,6 @@ inline fn Body.record(
       and if result is some(round) { @can_give_back(vote, round, earlier) }
   }
 
-  proof if self is :single(store) { stores.clear_of_all(store, streak_end, earlier, vote) }
   if vote.start == streak_end and vote.target - vote.start == 1 {
     proof if self is :single(store) {
       stores.streak_grows(store, streak_end, vote)

@@ -137,7 +137,6 @@ pub fn Rewrite.write(edit self, copied: Run, seen: ProofOnly<List<ExactStep>>) {
   claim never panics
   claim @goes_on_from(old self) and @has_copied(seen + copied.steps())
 
-  proof model.rising_split(seen + copied.steps(), @steps[seen.size + copied.steps().size..])
   if @stage is :after {
     proof rest_is_kept(@change, seen, @draft.all_steps(), copied.steps())
     return @draft.write(copied, proof_only([]))
@@ -160,7 +159,6 @@ inline fn Rewrite.write_with_vote(
   claim @goes_on_from(old self) and @has_copied(seen + copied.steps())
 
   proof prefix_takes_vote(seen + copied.steps(), @steps, vote)
-  prove (seen + copied.steps())[seen.size] == copied.first.exact()
   if vote.start > copied.last_start() { return @draft.write(copied, proof_only([])) }
 
   @stage = :after
@@ -188,7 +186,6 @@ inline fn Rewrite.write_around_run(
 
   proof model.rising_split(seen + copied.steps(), @steps[seen.size + copied.steps().size..])
   proof model.rising_split(seen, copied.steps())
-  proof model.rising_ends(run.steps())
   proof model.rising_ends(copied.steps())
   if @stage is :before {
     if copied.preceding(run.first) is some(part) {
@@ -310,6 +307,4 @@ pub proof fn rest_is_kept(
 pub proof fn starts_right(change: Change, before: [ExactStep], after: [ExactStep]) {
   require change.fits(before), change.gives(before, after), is_rising(after)
   claim after.size > 0 and after[0].start == change.first_start(before)
-
-  if change is :insert(vote) { model.with_vote_rises(before, vote) }
 }

@@ -375,7 +375,6 @@ pub fn Stairs.splice(edit self, run: Run) {
   proved require @is_valid() and is_rising(run.steps())
   claim @is_valid() and is_spliced(steps, run.steps(), @steps())
 
-  proof parts(self)
   proof model.rising_ends(steps)
   newest = @newest(@open_end()) else return @push(run)
   if newest.start < run.first.start and newest.target < run.first.earliest { return @push(run) }

@@ -52,7 +52,6 @@ pub fn Store.find_conflict(
   proved require @is_valid(streak_end) and @stands_for(recorded, streak_end)
   claim is_right_answer(result, vote, recorded)
 
-  proof clear_of_all(self, streak_end, recorded, vote)
   if vote.start >= streak_end and vote.target > streak_end {
     proof past_streak(self, streak_end, vote)
     return none
@@ -81,10 +80,8 @@ fn Store.search_for_conflict(
   proved require @is_valid(streak_end) and @stands_for(recorded, streak_end)
   claim is_right_answer(result, vote, recorded)
 
-  proof clear_of_all(self, streak_end, recorded, vote)
   if @is_behind(vote, streak_end) { return none }
   found = @neighbors(vote.start, streak_end)
-  proof neighbors_are_right(self, streak_end, recorded, found, vote.start)
   found.conflict_with(vote)
 }
 
@@ -239,9 +236,7 @@ fn Store.add(edit self, vote: Vote, streak_end: Round) -> Round {
   if @mode is :direct(_) {
     @stairs.extend_to(streak_end)
     @stairs.add(vote)
-    end = @stairs.open_end()
-    proof steps_took(old self, streak_end, vote, self, end)
-    return end
+    return @stairs.open_end()
   }
 
   is_new = @is_behind(vote, streak_end)
@@ -295,14 +290,12 @@ fn Store.review(edit self, old_votes: Int, streak_end: Round) -> Round {
 
   @mode = :direct(0)
   var started = Backlog.new(first, last)
-  spec steps = @stairs.steps_to(streak_end)
   cover_pages(edit started, @stairs, proof_only(@stairs.steps_after_pages(streak_end)))
   if not started.is_worth_starting() { return streak_end }
 
   @mode = :backlogged(Box.of(started), 0)
   @stairs.extend_to(streak_end)
   @stairs.close()
-  prove @stairs.steps_to(closed) == steps
   closed
 }
 
@@ -445,6 +438,7 @@ pub fn Store.neighbors(self, round: Round, streak_end: Round) -> Neighbors {
     model.rising_ends(steps)
   }
 
+  // No vote in the backlog is a better neighbor on the later side either.
   prove every other: Round {
     if held.is_filled(other) and other > round {
       found.earliest_later is some(best) and best.target <= other + 1

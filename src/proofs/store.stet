@@ -3,7 +3,7 @@
 part of store
 
 // A vote is clear of the store exactly when it conflicts with none of the votes that it stands for.
-pub proof fn clear_of_all(store: Store, streak_end: Round, recorded: [Vote], vote: Vote) {
+proof fn clear_of_all(store: Store, streak_end: Round, recorded: [Vote], vote: Vote) {
   require store.is_valid(streak_end), store.stands_for(recorded, streak_end)
   claim store.is_clear(vote, streak_end)
     == every other in recorded { not is_penalized(vote, other) }
